@@ -1,0 +1,164 @@
+// A classroom: its benches, and what the teacher has marked on each seat.
+import json { Json }
+import ./place { NeighborRule, PaperId, Place, RoomId, max_rows }
+
+pub const max_benches = 10
+pub const max_bench_size = 4
+pub const max_spares = 99
+
+pub type RowCount = Size where 1 <= it <= max_rows, "Choose from 1 to 26 rows."
+pub type BenchCount = Size where 1 <= it <= max_benches, "Choose from 1 to 10 benches."
+pub type BenchSize = Size where 1 <= it <= max_bench_size, "Choose from 1 to 4 seats."
+pub type Spares = Size where it <= max_spares, "Choose from 0 to 99 spares."
+
+pub table Door | label: Str    | is_at_front: Bool | is_on_left: Bool {
+  front_left   | "Front left"  | true              | true
+  front_right  | "Front right" | true              | false
+  back_left    | "Back left"   | false             | true
+  back_right   | "Back right"  | false             | false
+}
+
+pub data Layout is Json { rows: RowCount, benches: BenchCount, bench_size: BenchSize, door: Door }
+
+pub fn Layout.columns(self) -> Size { @benches * @bench_size }
+
+pub fn Layout.steps_from_door(self, row: Int, column: Int) -> Int {
+  down = if @door.is_at_front { row } else { @rows - 1 - row }
+  across = if @door.is_on_left { column } else { @columns() - 1 - column }
+  down + across
+}
+
+// A broken seat keeps its paint, so that mending it puts things back as they were.
+pub data Marks is Json {
+  paper: PaperId? = none,
+  is_broken: Bool = false,
+  is_near_door: Bool = false,
+}
+
+pub fn Marks.usable_paper(self) -> PaperId? {
+  if @is_broken { none } else { @paper }
+}
+
+// `spares` is none if the room goes by the exam's choice.
+pub type Room {
+  pub readonly id: RoomId,
+  pub name: Text,
+  pub readonly layout: Layout,
+  pub readonly grid: List<List<Marks>>,
+  pub spares: Spares? = none,
+}
+  claim @grid.size == @layout.rows
+  claim every row in @grid { row.size == @layout.columns() }
+
+pub Room is Json
+
+// A new room is unpainted, and the bench beside its door is marked as near the door.
+pub fn Room.new(id: RoomId, name: Str, layout: Layout) -> Room {
+  grid = List.filled_by(layout.rows, row => List.filled_by(layout.columns(), column => {
+    Marks { is_near_door: layout.is_door_bench(row, column) }
+  }))
+
+  Room { id, name, layout, grid }
+}
+
+fn Layout.is_door_bench(self, row: Int, column: Int) -> Bool {
+  door_row = if @door.is_at_front { 0 } else { @rows - 1 }
+  row == door_row and @steps_from_door(row, column) < @bench_size
+}
+
+// Each seat that's still there keeps its marks. If the door has moved, so does what's near it.
+pub fn Room.rearranged(self, layout: Layout) -> Room {
+  grid = List.filled_by(layout.rows, row => List.filled_by(layout.columns(), column => {
+    var marks = @grid.get(row)?.get(column) else Marks {}
+    if @layout.door_corner() != layout.door_corner() {
+      marks.is_near_door = layout.is_door_bench(row, column)
+    }
+
+    marks
+  }))
+
+  Room { ..self, layout, grid }
+}
+
+fn Layout.door_corner(self) -> (Int, Int) {
+  (if @door.is_at_front { 0 } else { @rows - 1 }, if @door.is_on_left { 0 } else { @columns() - 1 })
+}
+
+pub fn Room.mark(edit self, row: Size, column: Size, marks: Marks) {
+  require row < @layout.rows and column < @layout.columns()
+
+  @grid[row][column] = marks
+}
+
+pub fn Room.place(self, row: place.Row, column: Size) -> Place {
+  Place { room: @id, row, column, bench: column / @layout.bench_size }
+}
+
+pub fn Room.has(self, place: Place) -> Bool {
+  place.row < @layout.rows
+    and place.column < @layout.columns()
+    and place == @place(place.row, place.column)
+}
+
+pub fn Room.working_seat_count(self) -> Int {
+  @grid.sum(row => row.count(marks => not marks.is_broken))
+}
+
+// A seat that a student could be given, since it's painted and isn't broken.
+pub data Seat { place: Place, paper: PaperId, is_near_door: Bool, steps_from_door: Int }
+
+pub fn Room.seat_at(self, row: place.Row, column: Size) -> Seat? {
+  marks = try (try @grid.get(row)).get(column)
+  Seat {
+    place: @place(row, column),
+    paper: try marks.usable_paper(),
+    is_near_door: marks.is_near_door,
+    steps_from_door: @layout.steps_from_door(row, column),
+  }
+}
+
+// The seats in the order that roll numbers run: down each column, from left to right.
+pub fn Room.seats(self) -> List<Seat> {
+  claim every seat in result { @seat_at(seat.place.row, seat.place.column) == seat }
+  claim every column in 0..@layout.columns() {
+    every row in 0..@layout.rows {
+      if @seat_at(row, column) is some(seat) { result.has(seat) }
+    }
+  }
+
+  var seats = List<Seat>()
+  for column in 0..@layout.columns() {
+    for row in 0..@layout.rows {
+      if @seat_at(row, column) is some(seat) { seats.push(seat) }
+    }
+  }
+
+  seats
+}
+
+pub fn are_clashing(rule: NeighborRule, a: Seat, b: Seat) -> Bool {
+  a.paper == b.paper and rule.are_neighbors(a.place, b.place)
+}
+
+// Each pair of neighbors that are painted with the same paper, once.
+pub fn clashes(seats: [Seat], rule: NeighborRule) -> List<(Seat, Seat)> {
+  claim every (a, b) in result { seats.has(a) and seats.has(b) and are_clashing(rule, a, b) }
+  claim every later in 0..seats.size {
+    every earlier in 0..later {
+      if are_clashing(rule, seats[earlier], seats[later]) {
+        result.has((seats[earlier], seats[later]))
+      }
+    }
+  }
+
+  var pairs = List<(Seat, Seat)>()
+  for later in 0..seats.size {
+    for earlier in 0..later {
+      if are_clashing(rule, seats[earlier], seats[later]) {
+        pairs.push((seats[earlier], seats[later]))
+      }
+    }
+  }
+
+  pairs
+}

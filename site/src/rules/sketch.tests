@@ -1,0 +1,42 @@
+// Helpers that let a test draw a room as text, with a line for each row and a space for each aisle.
+// A letter is a paper, from a for paper 1, and a capital is near the door. "." is unpainted, and
+// "x" is broken.
+import ./room { Layout, Marks, Room }
+
+pub fn sketch(rows: [Str], id: Int = 1) -> Room {
+  benches = rows[0].split(' ').list()
+  layout = Layout {
+    rows: rows.size,
+    benches: benches.size,
+    bench_size: benches[0].size,
+    door: :front_left,
+  }
+
+  var room = Room(id, "Room {id}", layout)
+  for row, line in rows {
+    for column, letter in line.replace(" ", "").bytes { room.mark(row, column, marks_for(letter)) }
+  }
+
+  room
+}
+
+fn marks_for(letter: u8) -> Marks {
+  match letter {
+    '.' => Marks {}
+    'x' => Marks { is_broken: true, paper: 1 }
+    'A'..='Z' => Marks { paper: Int(letter - 'A') + 1, is_near_door: true }
+    else => Marks { paper: Int(letter - 'a') + 1 }
+  }
+}
+
+pub fn picture(room: Room) -> List<Text> {
+  room.grid.map(row => {
+    row.chunks(room.layout.bench_size).map(bench => bench.map(letter_for).join("")).join(" ")
+  })
+}
+
+fn letter_for(marks: Marks) -> Text {
+  if marks.is_broken { return "x" }
+  paper = marks.paper else return "."
+  "{Char(u8(paper - 1) + if marks.is_near_door { 'A' } else { 'a' })}"
+}
