@@ -1,0 +1,164 @@
+// Fills painted seats with students.
+import ./place { NeighborRule }
+import ./room { Seat, are_clashing }
+import ./student { Student }
+
+pub data Placement { student: Student, seat: Seat }
+
+pub fn Placement.is_locked(self) -> Bool { @student.locked_seat == @seat.place }
+
+// Whether a student in one of these seats rules out a student in the other.
+pub fn are_in_conflict(rule: NeighborRule, a: Seat, b: Seat) -> Bool {
+  a.place == b.place or are_clashing(rule, a, b)
+}
+
+// `open` has the seats that could still be given to someone.
+pub type Seating {
+  pub readonly rule: NeighborRule,
+  pub readonly placed: List<Placement>,
+  pub readonly unseated: List<Student>,
+  pub readonly open: List<Seat>,
+}
+  // Everyone who has a seat has one that's painted with their own paper.
+  claim every p in @placed { p.seat.paper == p.student.paper }
+  // No two students share a seat, and no two neighbors write the same paper.
+  claim every i, a in @placed {
+    every j, b in @placed { i == j or not are_in_conflict(@rule, a.seat, b.seat) }
+  }
+  claim every p in @placed {
+    every seat in @open { not are_in_conflict(@rule, p.seat, seat) }
+  }
+  // Nobody is left out while there's a seat that they could have.
+  claim every student in @unseated {
+    every seat in @open { seat.paper != student.paper }
+  }
+
+pub spec fn Seating.everyone(self) -> [Student] { @placed.map(p => p.student) + @unseated }
+
+// Whether the seating uses only these seats, and closes one only because of someone who's seated.
+pub spec fn Seating.accounts_for(self, seats: [Seat]) -> Bool {
+  (every p in @placed { seats.has(p.seat) })
+    and (every seat in @open { seats.has(seat) })
+    and every seat in seats {
+      @open.has(seat) or any p in @placed { are_in_conflict(@rule, p.seat, seat) }
+    }
+}
+
+// Apart from locked seats, nobody has a seat that a student with access needs went without.
+pub spec fn Seating.puts_access_first(self) -> Bool {
+  every other in @placed {
+    other.student.needs_access
+      or other.is_locked()
+      or ((every left_out in @unseated {
+        not (left_out.needs_access and left_out.paper == other.student.paper)
+      })
+        and every p in @placed {
+          not (p.wants_door()
+            and p.student.paper == other.student.paper
+            and other.seat.is_near_door)
+        })
+  }
+}
+
+spec fn Placement.wants_door(self) -> Bool {
+  @student.needs_access and not @seat.is_near_door and not @is_locked()
+}
+
+// Students keep their locked seats if they can. Then those with access needs choose, and the rest
+// take the first open seat for their paper. Both lists are in the order that they're to be used.
+pub fn fill(students: [Student], seats: [Seat], rule: NeighborRule) -> Seating {
+  claim result.rule == rule
+  claim is_permutation(result.everyone(), students)
+  claim result.accounts_for(seats)
+  claim result.puts_access_first()
+
+  var seating = Seating { rule, placed: [], unseated: [], open: seats }
+  waiting = seating.keep_locked_seats(students, seats)
+  (with_needs, others) =
+    (waiting.filter(s => s.needs_access), waiting.filter(s => not s.needs_access))
+  spec kept = seating.everyone()
+
+  for at, student in with_needs {
+    invariant seating.rule == rule
+      and seating.accounts_for(seats)
+      and seating.has_no_door_seat_to_spare()
+    invariant is_permutation(seating.everyone(), kept + with_needs[..at])
+    invariant every p in seating.placed { p.student.needs_access or p.is_locked() }
+
+    seating.seat_near_door(student)
+  }
+
+  for at, student in others {
+    invariant seating.rule == rule
+      and seating.accounts_for(seats)
+      and seating.has_no_door_seat_to_spare()
+    invariant is_permutation(seating.everyone(), kept + with_needs + others[..at])
+    invariant seating.puts_access_first()
+
+    seating.seat_in_order(student)
+  }
+
+  seating
+}
+
+// No open seat near the door would suit a student who wanted one and didn't get it.
+spec fn Seating.has_no_door_seat_to_spare(self) -> Bool {
+  every p in @placed {
+    every seat in @open {
+      not (p.wants_door() and seat.is_near_door and seat.paper == p.student.paper)
+    }
+  }
+}
+
+// Returns the students who are still waiting for a seat.
+fn Seating.keep_locked_seats(edit self, students: [Student], seats: [Seat]) -> List<Student> {
+  proved require @placed.is_empty() and @unseated.is_empty() and @open == seats
+  claim @rule == old @rule and @accounts_for(seats) and @unseated.is_empty()
+  claim is_permutation(@everyone() + result, students)
+  claim every p in @placed { p.is_locked() }
+
+  var waiting = List<Student>()
+  for at, student in students {
+    invariant @rule == old @rule and @accounts_for(seats) and @unseated.is_empty()
+    invariant is_permutation(@everyone() + waiting, students[..at])
+    invariant every p in @placed { p.is_locked() }
+
+    if @open_locked_seat(student) is some(seat) {
+      @give(student, seat)
+    } else {
+      waiting.push(student)
+    }
+  }
+
+  waiting
+}
+
+fn Seating.open_locked_seat(self, student: Student) -> Seat? {
+  place = try student.locked_seat
+  @open.first_where(seat => seat.paper == student.paper and seat.place == place)
+}
+
+fn Seating.seat_in_order(edit self, student: Student) {
+  found = @open.first_where(seat => seat.paper == student.paper)
+  if found is some(seat) { @give(student, seat) } else { @unseated.push(student) }
+}
+
+// If no seat that's marked as near the door is left, the closest of the others has to do.
+fn Seating.seat_near_door(edit self, student: Student) {
+  own = @open.filter(seat => seat.paper == student.paper)
+  if own.first_where(seat => seat.is_near_door) is some(seat) {
+    @give(student, seat)
+  } else if own.min_by(seat => seat.steps_from_door) is some(seat) {
+    @give(student, seat)
+  } else {
+    @unseated.push(student)
+  }
+}
+
+fn Seating.give(edit self, student: Student, seat: Seat) {
+  proved require @open.has(seat) and seat.paper == student.paper
+
+  rule = @rule
+  @open.retain(other => not are_in_conflict(rule, seat, other))
+  @placed.push(Placement { student, seat })
+}
