@@ -90,6 +90,11 @@ pub fn Room.mark(edit self, row: Size, column: Size, marks: Marks) {
   @grid[row][column] = marks
 }
 
+pub fn Room.repainted(self, paint_over: fn(PaperId?) -> PaperId?) -> Room {
+  grid = @grid.map(row => row.map(marks => Marks { ..marks, paper: paint_over(marks.paper) }))
+  Room { ..self, grid }
+}
+
 pub fn Room.place(self, row: place.Row, column: Size) -> Place {
   Place { room: @id, row, column, bench: column / @layout.bench_size }
 }

@@ -1,7 +1,9 @@
 // Helpers that let a test draw a room as text, with a line for each row and a space for each aisle.
 // A letter is a paper, from a for paper 1, and a capital is near the door. "." is unpainted, and
 // "x" is broken.
+import ./exam { Exam }
 import ./room { Layout, Marks, Room }
+import ./student { Student }
 
 pub fn sketch(rows: [Str], id: Int = 1) -> Room {
   benches = rows[0].split(' ').list()
@@ -39,4 +41,31 @@ fn letter_for(marks: Marks) -> Text {
   if marks.is_broken { return "x" }
   paper = marks.paper else return "."
   "{Char(u8(paper - 1) + if marks.is_near_door { 'A' } else { 'a' })}"
+}
+
+// An exam in these rooms, with so many students for each paper. Their roll numbers run from 101
+// for paper a, from 201 for paper b, and so on.
+pub fn exam_in(rooms: [List<Str>], enrollment: [Int]) -> Exam {
+  var exam = Exam()
+  for count in enrollment {
+    number = exam.papers.size + 1
+    paper = exam.add_paper("Paper {number}", "P{number}")
+    for n in 1..=count {
+      expect exam.enroll(Student { roll: "{paper * 100 + n}", paper })
+    }
+  }
+
+  for rows in rooms {
+    id = exam.add_room("", sketch(rows).layout)
+    exam.put_room(sketch(rows, id: id))
+  }
+
+  exam
+}
+
+// Where everyone sits, as in "101 1:A2" for seat A2 of room 1, in order of roll number.
+pub fn whereabouts(exam: Exam) -> List<Text> {
+  seating = exam.seating()
+  seated = seating.placed.map(p => "{p.student.roll} {p.seat.place.room}:{p.seat.place.label()}")
+  (seated + seating.unseated.map(student => "{student.roll} unseated")).sorted()
 }

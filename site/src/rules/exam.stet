@@ -1,0 +1,137 @@
+// One sitting of an exam: all that the teacher has entered. The seating is worked out from it.
+import json { Json }
+import time
+import ./paper { Paper, color_count }
+import ./place { NeighborRule, PaperId, RoomId }
+import ./room { Layout, Marks, Room, Seat, Spares }
+import ./seating { Seating, fill }
+import ./student { Student, roll_order }
+
+// What's printed at the top of each sheet.
+pub data Heading is Json {
+  school: Text = "",
+  title: Text = "",
+  date: time.Date? = none,
+  hours: Text = "",
+}
+
+// Rooms are filled in the order that they're listed. Students are found by their roll numbers.
+pub type Exam {
+  pub heading: Heading = Heading {},
+  pub rule: NeighborRule = NeighborRule {},
+  pub spares: Spares = 2,
+  pub readonly papers: Map<PaperId, Paper> = Map(),
+  pub readonly students: Map<Text, Student> = Map(),
+  pub readonly rooms: List<Room> = [],
+}
+  // No two students have the same roll number, and each writes one of the exam's papers.
+  claim every roll, student in @students { student.roll == roll and @papers.has(student.paper) }
+  claim every id, paper in @papers { paper.id == id }
+  // allow(slow-guard): a school has tens of rooms.
+  claim every i, a in @rooms {
+    every j, b in @rooms { i == j or a.id != b.id }
+  }
+
+pub Exam is Json
+
+pub fn Exam.new() -> Exam { Exam {} }
+
+pub fn Exam.add_paper(edit self, name: Str, code: Str) -> PaperId {
+  id = (@papers.keys().max() else 0) + 1
+  colors = List.filled_by(color_count, color => Int(color))
+  color = colors.min_by(color => @papers.count((_, paper) => paper.color == color)) else 0
+  @papers[id] = Paper { id, name, code, color }
+  id
+}
+
+pub fn Exam.rename_paper(edit self, id: PaperId, name: Str, code: Str) {
+  paper = @papers.get(id) else return
+  @papers[id] = Paper { ..paper, name, code }
+}
+
+// The paper's students and its paint go with it.
+pub fn Exam.remove_paper(edit self, id: PaperId) {
+  @students.retain((_, student) => student.paper != id)
+  @papers.retain((other, _) => other != id)
+  @rooms = @rooms.map(room => room.repainted(paper => if paper == id { none } else { paper }))
+}
+
+// Returns false, and changes nothing, if the roll number is taken or there's no such paper.
+pub fn Exam.enroll(edit self, student: Student) -> Bool {
+  claim result == (not old @students.has(student.roll) and @papers.has(student.paper))
+  claim if result { @students.get(student.roll) == student } else { identical(self, old self) }
+  claim every roll, other in old @students { @students.get(roll) == other }
+
+  if @students.has(student.roll) or not @papers.has(student.paper) { return false }
+  @students[student.roll] = student
+  true
+}
+
+// Returns false, and changes nothing, if the student has gone, or the new details can't be
+// enrolled.
+pub fn Exam.amend(edit self, roll: Str, student: Student) -> Bool {
+  is_taken = student.roll != roll and @students.has(student.roll)
+  if is_taken or not @papers.has(student.paper) { return false }
+  before = @students.swap_remove(roll) else return false
+  @students[student.roll] = Student { ..student, locked_seat: before.locked_seat }
+  true
+}
+
+pub fn Exam.withdraw(edit self, roll: Str) { _ = @students.swap_remove(roll) }
+
+pub fn Exam.room(self, id: RoomId) -> read Room? { @rooms.first_where(room => room.id == id) }
+
+pub fn Exam.add_room(edit self, name: Str, layout: Layout) -> RoomId {
+  id = (@rooms.map(room => room.id).max() else 0) + 1
+  @rooms.push(Room(id, name, layout))
+  id
+}
+
+// Replaces the room that has the same id, if it's still there.
+pub fn Exam.put_room(edit self, take room: Room) {
+  at = @rooms.find_where(other => other.id == room.id) else return
+  @rooms[at] = room
+}
+
+pub fn Exam.remove_room(edit self, id: RoomId) { @rooms.retain(room => room.id != id) }
+
+pub fn Exam.move_room(edit self, id: RoomId, to: Size) {
+  from = @rooms.find_where(room => room.id == id) else return
+  room = @rooms.remove(from)
+  @rooms.insert(min(to, @rooms.size), room)
+}
+
+// Every seat that's painted and isn't broken, in the order that they're filled.
+pub fn Exam.seats(self) -> List<Seat> {
+  claim every seat in result {
+    any room in @rooms { is_usable_seat(room, seat) }
+  }
+
+  claim every room in @rooms {
+    every seat in room.seats() { result.has(seat) }
+  }
+
+  var seats = List<Seat>()
+  for room in @rooms { seats.extend(room.seats()) }
+  seats
+}
+
+pub fn Exam.seating(self) -> Seating {
+  // Every student is seated once or is on the unseated list, and nobody else is in either.
+  claim is_permutation(result.everyone(), @students.values())
+  claim every p in result.placed {
+    any room in @rooms { is_usable_seat(room, p.seat) }
+  }
+
+  claim result.rule == @rule and result.accounts_for(@seats()) and result.puts_access_first()
+
+  fill(@students.values().sorted_by(student => roll_order(student.roll)), @seats(), @rule)
+}
+
+// The seat is in this room, isn't broken, and has the paint and the mark that the room's grid
+// shows.
+spec fn is_usable_seat(room: Room, seat: Seat) -> Bool {
+  room.has(seat.place)
+    and room.grid[seat.place.row][seat.place.column]
+      == Marks { paper: seat.paper, is_broken: false, is_near_door: seat.is_near_door }
+}

@@ -1,0 +1,44 @@
+// A question paper, such as Class 9 Mathematics.
+import json { Json }
+import unicode
+import ./place { PaperId }
+
+// The style sheet has this many colors. Any further papers share them, and differ by their codes.
+pub const color_count = 10
+
+// `code` is the short name that's shown on a seat.
+pub data Paper is Json { key id: PaperId, name: Text, code: Text, color: Int }
+
+// Makes "9 MAT" of "Class 9 Mathematics", and "10 SS" of "Class 10 Social Science".
+pub fn suggest_code(name: Str) -> Text {
+  words = name.words().list().filter(word => not is_filler(word))
+  grade = words.first_where(word => is_grade(word))
+  subject = words.filter(word => word != grade)
+  letters = if subject is [only] { start_of(only, 3) } else { start_of(initials(subject), 3) }
+  unicode.upper("{start_of(grade else "", 4)} {letters}".trim())
+}
+
+fn is_filler(word: Str) -> Bool {
+  word.lower_ascii() is "class" | "grade" | "std" | "std." | "standard" | "and" | "&" | "-"
+}
+
+fn is_grade(word: Str) -> Bool {
+  word[0].is_digit() or word.bytes.all(letter => letter is 'I' | 'V' | 'X')
+}
+
+fn initials(words: [Str]) -> Text { words.map(word => start_of(word, 1)).join("") }
+
+fn start_of(word: Str, count: Size) -> Text {
+  var start = ""
+  for letter in word.chars {
+    if start.char_count() < count { start.push_char(letter) }
+  }
+
+  start
+}
+
+expect suggest_code("Class 9 Mathematics") == "9 MAT"
+expect suggest_code("Class 10 Social Science") == "10 SS"
+expect suggest_code("Std. XII Physics") == "XII PHY"
+expect suggest_code("Art") == "ART"
+expect suggest_code("") == ""
