@@ -1,0 +1,90 @@
+// The figures that are worked out from a seating.
+import ./exam { Exam }
+import ./paper { Paper }
+import ./place { PaperId }
+import ./room { Room }
+import ./seating { Placement, Seating }
+
+// How many copies of one question paper to pack.
+pub data Copies { paper: Paper, seated: Int, spares: Int, total: Int }
+
+spec fn writers(placed: [Placement], room: Room, paper: PaperId) -> Int {
+  placed.count(p => p.seat.place.room == room.id and p.student.paper == paper)
+}
+
+// What goes in a room's packet. A room gets no spares of a paper that nobody there is writing.
+pub fn packet(exam: Exam, seating: Seating, room: Room) -> List<Copies> {
+  claim every line in result {
+    line.seated == writers(seating.placed, room, line.paper.id)
+      and line.seated > 0
+      and line.spares == (room.spares else exam.spares)
+      and line.total == line.seated + line.spares
+  }
+
+  // No student sits down to find that their paper wasn't packed.
+  claim every p in seating.placed {
+    if p.seat.place.room == room.id and exam.papers.has(p.student.paper) {
+      any line in result { line.paper.id == p.student.paper }
+    }
+  }
+
+  claim every i, a in result {
+    every j, b in result { i == j or a.paper.id != b.paper.id }
+  }
+
+  spares = room.spares else exam.spares
+  var lines = List<Copies>()
+  for id, paper in exam.papers {
+    invariant every line in lines { not _rest.has(line.paper.id) }
+    invariant every done, _ in exam.papers {
+      _rest.has(done)
+        or writers(seating.placed, room, done) == 0
+        or any line in lines { line.paper.id == done }
+    }
+
+    seated = seating.placed.count(p => p.seat.place.room == room.id and p.student.paper == id)
+    if seated > 0 {
+      lines.push(Copies { paper, seated, spares, total: seated + spares })
+    }
+  }
+
+  lines
+}
+
+// How many copies of each paper the whole exam needs, which is the sum of the rooms' packets.
+pub fn copies_to_print(exam: Exam, seating: Seating) -> List<Copies> {
+  packed = exam.rooms.flat_map(room => packet(exam, seating, room))
+  exam.papers.values().map(paper => {
+    own = packed.filter(line => line.paper.id == paper.id)
+    Copies {
+      paper,
+      seated: own.sum(line => line.seated),
+      spares: own.sum(line => line.spares),
+      total: own.sum(line => line.total),
+    }
+  })
+}
+
+// One paper's seats, beside its enrollment. `seats` counts those that are painted and not broken.
+pub data Tally { paper: Paper, enrolled: Int, seats: Int, unseated: Int }
+
+pub fn tallies(exam: Exam, seating: Seating) -> List<Tally> {
+  seats = exam.seats()
+  exam.papers.values().map(paper => Tally {
+    paper,
+    enrolled: exam.students.count((_, student) => student.paper == paper.id),
+    seats: seats.count(seat => seat.paper == paper.id),
+    unseated: seating.unseated.count(student => student.paper == paper.id),
+  })
+}
+
+// Enough seats can still leave students out, if some of those seats are neighbors.
+pub type Balance = short(Int) | crowded(Int) | exact | spare(Int)
+
+pub fn Tally.balance(self) -> Balance {
+  claim (result is :short(_) | :crowded(_)) == (@unseated > 0)
+
+  if @unseated > 0 and @seats < @enrolled { return :short(@enrolled - @seats) }
+  if @unseated > 0 { return :crowded(@unseated) }
+  if @seats > @enrolled { :spare(@seats - @enrolled) } else { :exact }
+}
