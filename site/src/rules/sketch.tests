@@ -45,7 +45,7 @@ fn letter_for(marks: Marks) -> Text {
 
 // An exam in these rooms, with so many students for each paper. Their roll numbers run from 101
 // for paper a, from 201 for paper b, and so on.
-pub fn exam_in(rooms: [List<Str>], enrollment: [Int]) -> Exam {
+pub fn exam_in(rooms: [List<Text>], enrollment: [Int]) -> Exam {
   var exam = Exam()
   for count in enrollment {
     number = exam.papers.size + 1

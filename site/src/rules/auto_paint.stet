@@ -1,0 +1,116 @@
+// Paints blank seats for the students who have none, without making any neighbors clash.
+import ./exam { Exam }
+import ./paint_plan { Need, propose }
+import ./place { NeighborRule, PaperId, Row }
+import ./room { Marks, Room }
+
+// No neighbor of this seat is a usable seat for the paper.
+spec fn is_clear(room: Room, row: Row, column: Size, paper: PaperId, rule: NeighborRule) -> Bool {
+  every r in 0..room.layout.rows {
+    every c in 0..room.layout.columns() {
+      room.grid[r][c].usable_paper() != paper
+        or not rule.are_neighbors(room.place(row, column), room.place(r, c))
+    }
+  }
+}
+
+// The only changes are blank seats that have been painted with a paper that no neighbor has.
+spec fn is_safely_painted(before: Room, after: Room, rule: NeighborRule) -> Bool {
+  after.id == before.id and after.layout == before.layout and every row in 0..after.layout.rows {
+    every column in 0..after.layout.columns() {
+      after.grid[row][column] == before.grid[row][column]
+        or (before.grid[row][column] == Marks { ..after.grid[row][column], paper: none }
+          and not after.grid[row][column].is_broken
+          and after.grid[row][column].paper is some(paper)
+          and is_clear(after, row, column, paper, rule))
+    }
+  }
+}
+
+pub fn auto_paint(edit exam: Exam) {
+  claim exam.rooms.size == old exam.rooms.size
+  claim every at, room in exam.rooms {
+    is_safely_painted((old exam.rooms)[at], room, old exam.rule)
+  }
+
+  proposals = propose(exam.rooms, needs(exam), exam.rule)
+  for at in 0..exam.rooms.size {
+    invariant exam.rule == old exam.rule and exam.rooms.size == old exam.rooms.size
+    invariant every i, room in exam.rooms {
+      if i < at {
+        is_safely_painted((old exam.rooms)[i], room, exam.rule)
+      } else {
+        room == (old exam.rooms)[i]
+      }
+    }
+
+    exam.put_room(accept(exam.rooms[at], proposals[at], exam.rule))
+  }
+}
+
+// Clears all the paint first.
+pub fn repaint(edit exam: Exam) {
+  for room in copy exam.rooms { exam.put_room(room.repainted(_ => none)) }
+  auto_paint(edit exam)
+}
+
+fn needs(exam: Exam) -> List<Need> {
+  unseated = exam.seating().unseated
+  exam.papers.keys().map(paper => Need {
+    paper,
+    seats: unseated.count(student => student.paper == paper),
+    near_door: unseated.count(student => student.paper == paper and student.needs_access),
+  })
+}
+
+// Copies as much of the proposal's paint as is safe.
+fn accept(room: Room, proposal: Room, rule: NeighborRule) -> Room {
+  claim is_safely_painted(room, result, rule)
+
+  var painted = room
+  for row in 0..room.layout.rows {
+    invariant is_safely_painted(room, painted, rule)
+
+    for column in 0..room.layout.columns() {
+      invariant is_safely_painted(room, painted, rule)
+
+      paper = proposal.grid[row][column].paper else continue
+      _ = paint_if_clear(edit painted, row, column, paper, rule)
+    }
+  }
+
+  painted
+}
+
+pub fn paint_if_clear(
+  edit room: Room,
+  row: Row,
+  column: Size,
+  paper: PaperId,
+  rule: NeighborRule,
+) -> Bool {
+  marks = room.grid[row][column]
+  if marks.is_broken or marks.paper is not none { return false }
+  if has_neighbor_with(room, row, column, paper, rule) { return false }
+  room.mark(row, column, Marks { ..marks, paper })
+  true
+}
+
+fn has_neighbor_with(
+  room: Room,
+  row: Row,
+  column: Size,
+  paper: PaperId,
+  rule: NeighborRule,
+) -> Bool {
+  claim result == not is_clear(room, row, column, paper, rule)
+
+  for r in max(row - 1, 0)..min(row + 2, room.layout.rows) {
+    for c in max(column - 1, 0)..min(column + 2, room.layout.columns()) {
+      is_same = room.grid[r][c].usable_paper() == paper
+      if is_same and rule.are_neighbors(room.place(row, column), room.place(r, c)) { return true }
+    }
+  }
+
+  false
+}

@@ -1,0 +1,105 @@
+// Works out a good way to paint the blank seats. It only proposes, and auto_paint has the last
+// word.
+//
+// The blank seats are divided into lanes, like the black and the white squares of a chessboard, so
+// that no two seats of one lane are neighbors. The lanes are laid end to end through all the rooms,
+// and the papers are poured along them, largest first. So most rooms get just two papers, and each
+// paper's roll numbers run on from one room to the next.
+import ./auto_paint { paint_if_clear }
+import ./place { NeighborRule, PaperId, Row }
+import ./room { Room }
+
+// How many more seats a paper needs, and how many it needs near a door.
+pub data Need { paper: PaperId, seats: Int, near_door: Int }
+
+// A working seat that has no paint. `room` is a position in the list of rooms.
+data Blank { room: Size, row: Row, column: Size, lane: Int, is_near_door: Bool }
+
+data Plan { rooms: List<Room>, needs: List<Need>, rule: NeighborRule }
+
+pub fn propose(rooms: [Room], needs: [Need], rule: NeighborRule) -> List<Room> {
+  start = Plan { rooms, needs: needs.sorted_by(need => -need.seats), rule }
+  plain = start.in_fewest_rooms()
+  if plain.needs.all(need => need.near_door <= 0) { return plain.rooms }
+
+  // A seat near the door isn't worth leaving someone else with no seat at all.
+  considerate = start.with_door_seats(plain).in_fewest_rooms()
+  if considerate.shortfall() <= plain.shortfall() { considerate.rooms } else { plain.rooms }
+}
+
+fn Plan.shortfall(self) -> Int { @needs.sum(need => max(need.seats, 0)) }
+
+// Begins with just as many seats as there are students, and adds a room at a time until they fit.
+fn Plan.in_fewest_rooms(self) -> Plan {
+  blanks = @blanks()
+  var used = min(@shortfall(), blanks.size)
+  loop {
+    plan = @poured(blanks[..used])
+    if plan.shortfall() == 0 or used == blanks.size { return plan }
+    room = blanks[used].room
+    used = blanks.count(blank => blank.room <= room)
+  }
+}
+
+fn Plan.poured(take self, blanks: [Blank]) -> Plan {
+  for blank in blanks.sorted_by(blank => blank.lane) {
+    for turn in 0..@needs.size {
+      if @needs[turn].seats > 0 and @paint(blank, turn) { break }
+    }
+  }
+
+  self
+}
+
+// Sets seats aside near the doors, beginning with those that `draft` gave to the same paper.
+fn Plan.with_door_seats(take self, draft: Plan) -> Plan {
+  doors = @blanks().filter(blank => blank.is_near_door)
+  for must_match in [true, false] {
+    for blank in doors {
+      drafted = draft.rooms[blank.room].grid[blank.row][blank.column].paper
+      for turn in 0..@needs.size {
+        is_suited = not must_match or drafted == @needs[turn].paper
+        if is_suited and @needs[turn].near_door > 0 and @paint(blank, turn) { break }
+      }
+    }
+  }
+
+  self
+}
+
+// Gives a seat to the paper whose need is at `turn`, unless a neighbor has that paper.
+fn Plan.paint(edit self, blank: Blank, turn: Size) -> Bool {
+  paper = @needs[turn].paper
+  if not paint_if_clear(edit @rooms[blank.room], blank.row, blank.column, paper, @rule) {
+    return false
+  }
+
+  @needs[turn].seats -= 1
+  if blank.is_near_door { @needs[turn].near_door -= 1 }
+  true
+}
+
+fn Plan.blanks(self) -> List<Blank> {
+  var blanks = List<Blank>()
+  for at, room in @rooms {
+    for column in 0..room.layout.columns() {
+      for row in 0..room.layout.rows {
+        marks = room.grid[row][column]
+        if marks.is_broken or marks.paper is not none { continue }
+        lane = lane_of(room, row, column, @rule)
+        blanks.push(Blank { room: at, row, column, lane, is_near_door: marks.is_near_door })
+      }
+    }
+  }
+
+  blanks
+}
+
+fn lane_of(room: Room, row: Size, column: Size, rule: NeighborRule) -> Int {
+  across = if rule.crosses_aisles { column } else { column % room.layout.bench_size }
+  match rule.reach {
+    :sideways => across % 2
+    :cross => (across + row) % 2
+    :all_round => across % 2 + 2 * (row % 2)
+  }
+}
