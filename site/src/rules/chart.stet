@@ -1,0 +1,52 @@
+// What there is to show on each seat of a room.
+import ./exam { Exam }
+import ./paper { Paper }
+import ./place { Place }
+import ./room { Marks, Room, clashes }
+import ./seating { Seating }
+import ./student { Student }
+
+// `paper` is none on a broken seat, whatever it's painted with.
+pub data Desk { place: Place, marks: Marks, paper: Paper?, student: Student?, is_clashing: Bool }
+
+// The room's desks, a row at a time from the front.
+pub fn chart(exam: Exam, seating: Seating, room: Room) -> List<List<Desk>> {
+  var rows = List.filled_by(room.layout.rows, row => {
+    List.filled_by(room.layout.columns(), column => {
+      marks = room.grid[row][column]
+      paper = if marks.usable_paper() is some(id) { exam.papers.get(id) } else { none }
+      Desk { place: room.place(row, column), marks, paper, student: none, is_clashing: false }
+    })
+  })
+
+  for p in seating.placed {
+    if room.has(p.seat.place) {
+      rows[p.seat.place.row][p.seat.place.column].student = p.student
+    }
+  }
+
+  for (a, b) in clashes(room.seats(), exam.rule) {
+    rows[a.place.row][a.place.column].is_clashing = true
+    rows[b.place.row][b.place.column].is_clashing = true
+  }
+
+  rows
+}
+
+// The desk in words, for a screen reader and a tooltip.
+pub fn Desk.description(self) -> Text {
+  var parts = List<Text>()
+  if @student is some(student) {
+    parts.push("{student.roll} {student.name}".trim())
+    if student.needs_access { parts.push("access needs") }
+  } else {
+    parts.push(
+      if @marks.is_broken { "broken" } else if @paper is none { "unpainted" } else { "empty" }
+    )
+  }
+
+  if @paper is some(paper) { parts.push(paper.name) }
+  if @marks.is_near_door { parts.push("near the door") }
+  if @is_clashing { parts.push("same paper as a neighbor") }
+  "{@place.label()}: {parts.join(", ")}"
+}

@@ -1,0 +1,135 @@
+.scroller {
+  overflow-x: auto;
+  padding: 2px 14px 14px;
+  margin-inline: -14px;
+}
+
+.floor {
+  position: relative;
+  display: grid;
+  grid-template: "board board" auto ". columns" auto "rows benches" auto / 1.5rem 1fr;
+  min-width: calc(var(--columns) * 3.4rem + 4rem);
+  max-width: calc(var(--columns) * 6.5rem + 9rem);
+  margin-inline: auto;
+  padding: 0 1.25rem 1.25rem 1rem;
+  border: 6px solid var(--wall);
+  border-radius: 14px;
+  background: var(--floor);
+  user-select: none;
+}
+
+.blackboard {
+  grid-area: board;
+  justify-self: center;
+  width: 52%;
+  min-width: max-content;
+  margin-bottom: 0.4rem;
+  padding: 0.3rem 0.75rem 0.35rem;
+  border: 4px solid var(--wood-edge);
+  border-top: 0;
+  border-radius: 0 0 6px 6px;
+  background: var(--slate);
+  color: var(--chalk);
+  font: italic 0.85rem var(--font-heading);
+  text-align: center;
+}
+
+.door {
+  position: absolute;
+  padding: 0.85rem 1px;
+  border-radius: 5px;
+  background: var(--door);
+  color: white;
+  font-size: 0.65rem;
+  font-weight: 700;
+  line-height: 1rem;
+  letter-spacing: 0.12em;
+  text-transform: uppercase;
+  writing-mode: vertical-rl;
+}
+
+.door[data-corner^="front"] { top: 3.6rem }
+.door[data-corner^="back"] { bottom: 1.2rem }
+.door[data-corner$="left"] { left: -12px; rotate: 180deg }
+.door[data-corner$="right"] { right: -12px }
+
+.column-names, .column-names > div, .bench-row, .bench {
+  display: grid;
+  grid-auto-flow: column;
+  grid-auto-columns: minmax(0, 1fr);
+}
+
+.column-names, .row-names {
+  color: var(--muted-foreground);
+  font-size: 0.75rem;
+  font-weight: 600;
+  text-align: center;
+}
+
+.column-names { grid-area: columns }
+.column-names > div { margin-inline: 11px }
+.row-names { grid-area: rows; display: grid; grid-auto-rows: 1fr; align-items: center }
+.benches { grid-area: benches }
+
+/* Benches and rows all take equal shares, which is how a pointer's position becomes a seat. */
+.bench {
+  gap: 4px;
+  margin: 5px 7px 8px;
+  padding: 4px;
+  border-radius: 9px;
+  background: var(--wood);
+  box-shadow: 0 3px 0 var(--wood-edge);
+}
+
+.seat {
+  position: relative;
+  display: grid;
+  place-content: center;
+  justify-items: center;
+  gap: 0;
+  height: 3.1rem;
+  padding: 0;
+  border-radius: 6px;
+  background: var(--bare-seat);
+  container-type: inline-size;
+  line-height: 1.2;
+  white-space: nowrap;
+  transition: background-color 120ms;
+}
+
+.seat[data-color] {
+  border: 2px dashed var(--paper-strong);
+  background: var(--paper-faint);
+  color: var(--paper-ink);
+}
+
+.seat.taken { border: 0; background: var(--paper-fill) }
+.seat b { font-size: min(0.95rem, 27cqi); font-variant-numeric: tabular-nums }
+.seat small { color: inherit; font-size: min(0.68rem, 21cqi); font-weight: 500 }
+
+.seat.broken {
+  background: repeating-linear-gradient(135deg, #0003 0 3px, #0000 3px 8px);
+  color: var(--foreground);
+}
+
+.seat.clashing { box-shadow: 0 0 0 3px var(--clash) }
+
+.pin {
+  position: absolute;
+  z-index: 1;
+  display: grid;
+  place-items: center;
+  width: 1.15rem;
+  height: 1.15rem;
+  border-radius: 50%;
+  color: white;
+  font-size: 0.75rem;
+  font-style: normal;
+  font-weight: 800;
+  line-height: 1;
+}
+
+.pin :global(svg) { width: 0.8rem; height: 0.8rem }
+.near-door { top: -7px; left: -5px; background: var(--door) }
+.access { bottom: -7px; left: -5px; background: var(--access) }
+.clash { top: -7px; right: -5px; background: var(--clash) }

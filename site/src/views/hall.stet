@@ -1,0 +1,16 @@
+// The screen on which rooms are painted.
+import ../state/screen
+import ./floor { Floor }
+import ./room_list { RoomList }
+
+pub view Hall() {
+  <div class="hall">
+    <RoomList/>
+    <section class="workbench" aria-label="Room">
+      if screen.room is some(room) {
+        <header><h2>{room.name}</h2></header>
+        <Floor key={room.id} room={room}/>
+      }
+    </section>
+  </div>
+}

@@ -1,0 +1,26 @@
+// Helpers for the page's tests.
+import json
+import test_tabs { BrowserTab, css, open_blank_tab }
+import ../rules/exam { Exam }
+
+// Opens the page with this exam already saved.
+pub fn open_with(exam: Exam) -> BrowserTab {
+  tab = open_blank_tab()
+  tab.store(:local, "exam", json.encode(exam))
+  tab.visit("/")
+  tab
+}
+
+// The target for a seat such as "B4".
+pub fn seat(label: Str) -> Text { css(".seat[aria-label^='{label}:']") }
+
+// What each row of the open room shows, as in "101 P1|P2|".
+pub fn drawn_rows(tab: BrowserTab) -> List<Text> {
+  List.filled_by(tab.count(css(".bench-row")), row => {
+    List
+      .filled_by(tab.count(css(".seat[id^='seat-{row}-']")), column => {
+        tab.texts(css("#seat-{row}-{column} > :not(.pin)")).filter(text => text != "").join(" ")
+      })
+      .join("|")
+  })
+}
