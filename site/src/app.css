@@ -1,13 +1,1 @@
-.masthead {
-  display: flex;
-  flex-wrap: wrap;
-  align-items: center;
-  gap: 0.5rem 1.5rem;
-  padding: 0.6rem 1.25rem;
-  border-bottom: 4px solid var(--wood-edge);
-  background: var(--slate);
-  color: var(--chalk);
-}
-
-h1 { margin: 0; color: inherit; font-size: 1.25rem }
 main { display: block; max-width: 96rem; margin-inline: auto; padding: 1rem 1.25rem 2rem }

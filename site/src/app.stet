@@ -1,13 +1,38 @@
 // Exam Hall Seating. The rules are in rules/, what the page remembers is in state/, and what it
 // draws is in views/.
 import site
+import widgets/shortcuts { Command }
+import widgets/tooltips
+import ./state/painting
+import ./state/store
 import ./views/hall { Hall }
+import ./views/masthead { Masthead }
 
 const config = site.Config { base: "./" }
 
+type Shortcut = undo | redo | cancel
+
+const commands: List<Command<Shortcut>> = [
+  Command { id: :undo, label: "Undo", keys: "mod+z" },
+  Command { id: :redo, label: "Redo", keys: "mod+shift+z" },
+  Command { id: :redo, label: "Redo", keys: "mod+y" },
+  Command { id: :cancel, label: "Cancel the stroke", keys: "escape" },
+]
+
+fn run(shortcut: Shortcut) {
+  match shortcut {
+    :undo => store.undo_change()
+    :redo => store.redo_change()
+    :cancel => painting.cancel_stroke()
+  }
+}
+
 view Page() {
-  <div class="app">
-    <header class="masthead"><h1>"Exam Hall Seating"</h1></header>
+  var listener = shortcuts.Listener()
+
+  <div class="app" on.keydown={if @listener.press(event, commands) is some(id) { run(id) }}>
+    <Masthead/>
     <main><Hall/></main>
+    <tooltips.Tooltips/>
   </div>
 }

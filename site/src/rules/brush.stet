@@ -1,5 +1,6 @@
 // The brushes that paint and mark a room's seats.
-import ./place { PaperId, max_rows }
+import ./exam { Exam }
+import ./place { PaperId, RoomId, max_rows }
 import ./room { Marks, Room, max_bench_size, max_benches }
 
 pub type Pattern = solid | stripes | checks
@@ -58,7 +59,7 @@ pub fn whole(room: Room) -> Area {
   }
 }
 
-pub fn Brush.stroke(self, take room: Room, area: Area) -> Room {
+fn Brush.stroke(self, take room: Room, area: Area) -> Room {
   for row in 0..room.layout.rows {
     for column in 0..room.layout.columns() {
       if area.has(row, column) {
@@ -68,4 +69,12 @@ pub fn Brush.stroke(self, take room: Room, area: Area) -> Room {
   }
 
   room
+}
+
+pub data Stroke { room: RoomId, area: Area, brush: Brush }
+
+pub fn Stroke.applied_to(self, take exam: Exam) -> Exam {
+  room = copy (exam.room(@room) else return exam)
+  exam.put_room(@brush.stroke(room, @area))
+  exam
 }

@@ -1,8 +1,42 @@
-// The exam, which is saved in the browser, and the seating that follows from it.
+// The exam, which is saved in the browser, and the seating that follows from it. Every change goes
+// through `change`, so every change can be undone.
 import storage
+import extra/undo
+import ../rules/brush { Stroke }
+import ../rules/exam { Exam }
 import ../rules/example { example }
 
-live saved = storage.slot("exam", example())
+// Undo would erase another tab's work, so the history starts over when one saves.
+live saved = storage.slot("exam", example(), on.outside_change: @history.clear())
+var history = undo.History<Exam>.new(max_steps: 100)
 
-pub live exam = @saved.value
+// A stroke that's still being drawn shows everywhere, but isn't saved until it's finished.
+pub var stroke: Stroke? = none
+
+pub live exam = if @stroke is some(stroke) { stroke.applied_to(@saved.value) } else { @saved.value }
 pub live seating = @exam.seating()
+pub live can_undo = @history.can_undo()
+pub live can_redo = @history.can_redo()
+
+pub fn change(make_change: fn(edit Exam)) {
+  @stroke = none
+  var next = copy @saved.value
+  make_change(edit next)
+  if next == @saved.value { return }
+  @history.record(@saved.value)
+  @saved.set(next)
+}
+
+pub fn preview(next: Stroke?) { @stroke = next }
+
+pub fn undo_change() {
+  @stroke = none
+  var next = copy @saved.value
+  if @history.undo(edit next) { @saved.set(next) }
+}
+
+pub fn redo_change() {
+  @stroke = none
+  var next = copy @saved.value
+  if @history.redo(edit next) { @saved.set(next) }
+}

@@ -69,7 +69,9 @@
 .column-names { grid-area: columns }
 .column-names > div { margin-inline: 11px }
 .row-names { grid-area: rows; display: grid; grid-auto-rows: 1fr; align-items: center }
-.benches { grid-area: benches }
+
+/* A finger that sets off up or down scrolls the page, and one that sets off sideways paints. */
+.benches { grid-area: benches; touch-action: pan-y pinch-zoom }
 
 /* Benches and rows all take equal shares, which is how a pointer's position becomes a seat. */
 .bench {
@@ -92,6 +94,7 @@
   border-radius: 6px;
   background: var(--bare-seat);
   container-type: inline-size;
+  cursor: crosshair;
   line-height: 1.2;
   white-space: nowrap;
   transition: background-color 120ms;
@@ -112,6 +115,7 @@
   color: var(--foreground);
 }
 
+.seat:hover, .seat.in-stroke { outline: 2px solid var(--foreground); outline-offset: 0 }
 .seat.clashing { box-shadow: 0 0 0 3px var(--clash) }
 
 .pin {

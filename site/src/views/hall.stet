@@ -2,6 +2,7 @@
 import ../state/screen
 import ./floor { Floor }
 import ./room_list { RoomList }
+import ./toolbox { Toolbox }
 
 pub view Hall() {
   <div class="hall">
@@ -9,6 +10,7 @@ pub view Hall() {
     <section class="workbench" aria-label="Room">
       if screen.room is some(room) {
         <header><h2>{room.name}</h2></header>
+        <Toolbox room={room}/>
         <Floor key={room.id} room={room}/>
       }
     </section>

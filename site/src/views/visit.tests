@@ -2,6 +2,7 @@
 import json
 import test_tabs { BrowserTab, css, open_blank_tab }
 import ../rules/exam { Exam }
+import ../rules/sketch { picture }
 
 // Opens the page with this exam already saved.
 pub fn open_with(exam: Exam) -> BrowserTab {
@@ -23,4 +24,9 @@ pub fn drawn_rows(tab: BrowserTab) -> List<Text> {
       })
       .join("|")
   })
+}
+
+// The paint that's saved for the room at this position, as a sketch.
+pub fn saved_picture(tab: BrowserTab, room: Size = 0) -> List<Text> {
+  picture(json.decode<Exam>(tab.stored(:local, "exam") else "").rooms[room])
 }

@@ -1,0 +1,102 @@
+import test_tabs { BrowserTab, css, open_tab }
+import ../rules/sketch { exam_in }
+import ./visit { drawn_rows, open_with, saved_picture, seat }
+
+with test_tabs
+
+const unpainted: List<Text> = [".. ..", ".. ..", ".. .."]
+
+fn blank_room() -> BrowserTab { open_with(exam_in([unpainted], [3, 2, 1])) }
+
+fn hold_from(tab: BrowserTab, from: Str, to: Str) {
+  tab.hover(seat(from))
+  tab.pointer_down()
+  tab.hover(seat(to))
+}
+
+test "a drag shows its roll numbers at once, and is saved as one step when it ends" {
+  tab = blank_room()
+  hold_from(tab, "B3", "A2")
+  expect drawn_rows(tab) == ["|201 P2|102 P1|", "|101 P1|202 P2|", "|||"]
+  expect saved_picture(tab) == unpainted
+  tab.pointer_up()
+  expect saved_picture(tab) == [".b a.", ".a b.", ".. .."]
+
+  tab.click("Undo")
+  expect saved_picture(tab) == unpainted and tab.is_disabled("Undo")
+  tab.press("ctrl+shift+z")
+  tab.reload()
+  expect drawn_rows(tab)[0] == "|201 P2|102 P1|"
+}
+
+test "Escape abandons a stroke" {
+  tab = blank_room()
+  hold_from(tab, "A1", "C4")
+  tab.press("escape")
+  tab.pointer_up()
+  expect saved_picture(tab) == unpainted and drawn_rows(tab)[0] == "|||"
+}
+
+test "a stroke that's let go outside the room ends at the wall" {
+  tab = blank_room()
+  hold_from(tab, "B2", "B3")
+  tab.point_at(css("h1"), 1.0, 1.0)
+  tab.pointer_up()
+  expect saved_picture(tab) == ["ab ..", "ba ..", ".. .."]
+}
+
+test "a finger paints, unless it's interrupted" {
+  tab = blank_room()
+  tab.tap(seat("C4"))
+  expect saved_picture(tab) == [".. ..", ".. ..", ".. .b"]
+  tab.finger_down(seat("A1"), 20.0, 20.0)
+  tab.finger_move(seat("A3"), 20.0, 20.0)
+  expect drawn_rows(tab)[0] == "101 P1|201 P2|102 P1|"
+  tab.cancel_touch()
+  expect drawn_rows(tab)[0] == "|||"
+}
+
+test "the brush uses the papers that are picked, in their order" {
+  tab = blank_room()
+  tab.click("Striped")
+  tab.click("P3")
+  tab.click("P1")
+  tab.click("Start the pattern with the next paper")
+  tab.click("Paint whole room")
+  expect saved_picture(tab) == ["cb cb", "cb cb", "cb cb"]
+
+  tab.click("Single")
+  tab.click(seat("B2"))
+  expect saved_picture(tab)[1] == "ca cb"
+  tab.click("Erase")
+  tab.click("Erase whole room")
+  expect saved_picture(tab) == unpainted
+}
+
+test "a second click takes a mark off again" {
+  tab = open_with(exam_in([["ab ab"]], [1, 1]))
+  tab.click("Broken")
+  tab.click(seat("A1"))
+  expect drawn_rows(tab) == ["|201 P2|101 P1|P2"]
+  tab.click(seat("A1"))
+  tab.click("Near door")
+  tab.click(seat("A4"))
+  expect saved_picture(tab) == ["ab aB"]
+  tab.right_click(seat("A4"))
+  expect saved_picture(tab) == ["ab aB"]
+}
+
+test "the arrows move among the seats, and Enter paints one" {
+  tab = blank_room()
+  tab.focus(seat("A1"))
+  for key in ["up", "right", "down", "right", "enter"] { tab.press(key) }
+  expect tab.is_focused(seat("B3")) and saved_picture(tab) == [".. ..", ".. b.", ".. .."]
+}
+
+test "another tab's work shows, and can't be undone from this one" {
+  tab = blank_room()
+  tab.click(seat("A1"))
+  other = open_tab("/")
+  other.click(seat("A2"))
+  expect drawn_rows(tab)[0] == "101 P1|201 P2||" and tab.is_disabled("Undo")
+}

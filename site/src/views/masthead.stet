@@ -1,0 +1,29 @@
+// The bar along the top of the page.
+import icons { Icon }
+import ../state/store
+
+pub view Masthead() {
+  <header class="masthead dark">
+    <h1>"Exam Hall Seating"</h1>
+    <div class="actions">
+      <button
+        class="ghost icon"
+        aria-label="Undo"
+        data-tip="Undo"
+        disabled={not store.can_undo}
+        on.click={store.undo_change()}
+      >
+        <Icon name={icons.undo_2}/>
+      </button>
+      <button
+        class="ghost icon"
+        aria-label="Redo"
+        data-tip="Redo"
+        disabled={not store.can_redo}
+        on.click={store.redo_change()}
+      >
+        <Icon name={icons.redo_2}/>
+      </button>
+    </div>
+  </header>
+}
