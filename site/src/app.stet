@@ -2,6 +2,7 @@
 // draws is in views/.
 import site
 import widgets/shortcuts { Command }
+import widgets/toasts
 import widgets/tooltips
 import ./state/painting
 import ./state/store
@@ -33,6 +34,7 @@ view Page() {
   <div class="app" on.keydown={if @listener.press(event, commands) is some(id) { run(id) }}>
     <Masthead/>
     <main><Hall/></main>
+    <toasts.ToastList/>
     <tooltips.Tooltips/>
   </div>
 }

@@ -65,8 +65,9 @@ pub fn copies_to_print(exam: Exam, seating: Seating) -> List<Copies> {
   })
 }
 
-// One paper's seats, beside its enrollment. `seats` counts those that are painted and not broken.
-pub data Tally { paper: Paper, enrolled: Int, seats: Int, unseated: Int }
+// One paper's seats, beside its enrollment. `seats` counts those that are painted and not broken,
+// and `spare` those of them that another student could still have.
+pub data Tally { paper: Paper, enrolled: Int, seats: Int, unseated: Int, spare: Int }
 
 pub fn tallies(exam: Exam, seating: Seating) -> List<Tally> {
   seats = exam.seats()
@@ -75,16 +76,19 @@ pub fn tallies(exam: Exam, seating: Seating) -> List<Tally> {
     enrolled: exam.students.count((_, student) => student.paper == paper.id),
     seats: seats.count(seat => seat.paper == paper.id),
     unseated: seating.unseated.count(student => student.paper == paper.id),
+    spare: seating.open.count(seat => seat.paper == paper.id),
   })
 }
 
-// Enough seats can still leave students out, if some of those seats are neighbors.
-pub type Balance = short(Int) | crowded(Int) | exact | spare(Int)
-
-pub fn Tally.balance(self) -> Balance {
-  claim (result is :short(_) | :crowded(_)) == (@unseated > 0)
-
-  if @unseated > 0 and @seats < @enrolled { return :short(@enrolled - @seats) }
-  if @unseated > 0 { return :crowded(@unseated) }
-  if @seats > @enrolled { :spare(@seats - @enrolled) } else { :exact }
+// Students are unseated either because seats are short, or because a clash blocks the ones there
+// are.
+pub fn Tally.verdict(self) -> Text {
+  short = max(@enrolled - @seats, 0)
+  blocked = @unseated - short
+  match (short > 0, blocked > 0) {
+    (true, true) => "{short} short, {blocked} blocked"
+    (true, false) => "{short} short"
+    (false, true) => "{blocked} blocked by clashes"
+    (false, false) => if @spare > 0 { "{@spare} to spare" } else { "All seated" }
+  }
 }

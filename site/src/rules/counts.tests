@@ -17,6 +17,13 @@ test "a packet counts students and not seats, and has spares only of the papers 
 
 test "seats are compared with enrollment" {
   exam = exam_in([["ab xb", "cc dc", "d. .d"]], [3, 2, 3, 1])
-  balances = tallies(exam, exam.seating()).map(tally => tally.balance())
-  expect balances == [:short(2), :exact, :crowded(1), :spare(2)]
+  expect verdicts(exam) == ["2 short", "All seated", "1 blocked by clashes", "2 to spare"]
+}
+
+test "a seat that a clash blocks is neither enough nor spare" {
+  expect verdicts(exam_in([["aabb b..."]], [3, 1])) == ["1 short, 1 blocked", "1 to spare"]
+}
+
+fn verdicts(exam: Exam) -> List<Text> {
+  tallies(exam, exam.seating()).map(tally => tally.verdict())
 }

@@ -2,10 +2,11 @@
 import json { Json }
 import time
 import ./paper { Paper, color_count }
-import ./place { NeighborRule, PaperId, RoomId }
+import ./place { NeighborRule, PaperId, Place, RoomId }
+import ./rolls { roll_order }
 import ./room { Layout, Marks, Room, Seat, Spares }
 import ./seating { Seating, fill }
-import ./student { Student, roll_order }
+import ./student { Student }
 
 // What's printed at the top of each sheet.
 pub data Heading is Json {
@@ -80,6 +81,12 @@ pub fn Exam.amend(edit self, roll: Str, student: Student) -> Bool {
 pub fn Exam.withdraw(edit self, roll: Str) { _ = @students.swap_remove(roll) }
 
 pub fn Exam.room(self, id: RoomId) -> read Room? { @rooms.first_where(room => room.id == id) }
+
+// A seat's room and label, as in "Library, B4".
+pub fn Exam.address(self, place: Place) -> Text {
+  room = @room(place.room) else panic("a seat is always in one of the exam's rooms")
+  "{room.name}, {place.label()}"
+}
 
 pub fn Exam.add_room(edit self, name: Str, layout: Layout) -> RoomId {
   id = (@rooms.map(room => room.id).max() else 0) + 1

@@ -34,15 +34,23 @@ fn Plan.in_fewest_rooms(self) -> Plan {
   blanks = @blanks()
   var used = min(@shortfall(), blanks.size)
   loop {
-    plan = @poured(blanks[..used])
+    plan = @best_pour(blanks[..used])
     if plan.shortfall() == 0 or used == blanks.size { return plan }
     room = blanks[used].room
     used = blanks.count(blank => blank.room <= room)
   }
 }
 
+// Paint that's already there may suit the lanes better if they're taken in the other order.
+fn Plan.best_pour(self, blanks: [Blank]) -> Plan {
+  forward = @poured(blanks.sorted_by(blank => blank.lane))
+  if forward.shortfall() == 0 { return forward }
+  backward = @poured(blanks.sorted_by(blank => -blank.lane))
+  if backward.shortfall() < forward.shortfall() { backward } else { forward }
+}
+
 fn Plan.poured(take self, blanks: [Blank]) -> Plan {
-  for blank in blanks.sorted_by(blank => blank.lane) {
+  for blank in blanks {
     for turn in 0..@needs.size {
       if @needs[turn].seats > 0 and @paint(blank, turn) { break }
     }

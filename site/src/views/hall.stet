@@ -1,6 +1,7 @@
 // The screen on which rooms are painted.
 import ../state/screen
 import ./floor { Floor }
+import ./overview { Overview }
 import ./room_list { RoomList }
 import ./toolbox { Toolbox }
 
@@ -14,5 +15,6 @@ pub view Hall() {
         <Floor key={room.id} room={room}/>
       }
     </section>
+    <Overview/>
   </div>
 }

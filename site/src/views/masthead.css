@@ -4,7 +4,7 @@
   align-items: center;
   gap: 0.5rem 1.5rem;
   padding: 0.6rem 1.25rem;
-  border-bottom: 4px solid var(--wood-edge);
+  border-bottom: 4px solid #b08652;
   background: var(--slate);
   color: var(--chalk);
 }

@@ -28,7 +28,17 @@ pub view Toolbox(room: Room) {
         </button>
       }
     </div>
+    if painting.tool == :stripes and store.exam.rule.reach != :sideways { <StripesNote/> }
   </div>
+}
+
+view StripesNote() {
+  <p class="note">
+    "Stripes put the same paper one behind another, which your rule counts as a clash. "
+    <button class="link" on.click={store.change(exam => exam.rule.reach = :sideways)}>
+      "Count only side by side"
+    </button>
+  </p>
 }
 
 view ToolIcon(tool: Tool) {

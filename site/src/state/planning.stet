@@ -1,0 +1,21 @@
+// Automatic painting, and what the teacher is told about it.
+import widgets/toasts
+import ../rules/auto_paint { auto_paint, repaint }
+import ./store
+
+pub fn paint_missing_seats() {
+  store.change(exam => auto_paint(edit exam))
+  report("Add a room, or have all the rooms repainted.")
+}
+
+pub fn repaint_all_rooms() {
+  store.change(exam => repaint(edit exam))
+  report("Add a room, or count fewer seats as neighbors.")
+}
+
+fn report(advice: Str) {
+  left = store.seating.unseated.size
+  if left == 0 { return toasts.show("Everyone has a seat.", kind: :success) }
+  students = left.with_noun("student", "students")
+  toasts.show("No place was found for {students}. {advice}", kind: :warning, duration: 8s)
+}

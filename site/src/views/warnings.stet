@@ -1,0 +1,66 @@
+// What needs the teacher's attention before the lists are printed.
+import ../rules/rolls { as_ranges }
+import ../rules/room { clashes }
+import ../state/screen
+import ../state/store
+
+pub view Warnings() {
+  <Unseated/>
+  <Clashes/>
+  <FarFromDoor/>
+}
+
+view Unseated() {
+  live unseated = store.seating.unseated
+
+  if @unseated.is_empty() { return }
+  <section class="unseated" aria-label="Unseated">
+    <h3>"{@unseated.size} unseated"</h3>
+    <ul>
+      for _, paper in store.exam.papers key paper.id {
+        rolls = @unseated.filter(student => student.paper == paper.id).map(student => student.roll)
+        if rolls.is_empty() { continue }
+        <li><b>"{paper.code}: "</b>{as_ranges(rolls)}</li>
+      }
+    </ul>
+  </section>
+}
+
+view Clashes() {
+  live counts = store.exam.rooms.map(room => clashes(room.seats(), store.exam.rule).size)
+
+  if @counts.sum() == 0 { return }
+  <section class="clashes" aria-label="Clashes">
+    <h3>{@counts.sum().with_noun("clash", "clashes")}</h3>
+    <p>"Neighbors are painted with the same paper. In each pair, at least one seat stays empty."</p>
+    <ul>
+      for at, room in store.exam.rooms key room.id {
+        if @counts[at] == 0 { continue }
+        <li>
+          <button class="link" on.click={screen.open_room(room.id)}>{room.name}</button>
+          ": {@counts[at].with_noun("pair", "pairs")}"
+        </li>
+      }
+    </ul>
+  </section>
+}
+
+view FarFromDoor() {
+  live far = store.seating.placed.filter(p => p.student.needs_access and not p.seat.is_near_door)
+
+  if @far.is_empty() { return }
+  <section class="far" aria-label="Access needs">
+    <h3>"{@far.size} with access needs, not near a door"</h3>
+    <p>"Each needs a seat that's marked as near the door, and painted with their paper."</p>
+    <ul>
+      for p in @far key p.student.roll {
+        <li>
+          <button class="link" on.click={screen.open_room(p.seat.place.room)}>
+            {p.student.roll}
+          </button>
+          " is in {store.exam.address(p.seat.place)}"
+        </li>
+      }
+    </ul>
+  </section>
+}
