@@ -48,3 +48,6 @@ body {
   letter-spacing: 0.08em;
   text-transform: uppercase;
 }
+
+/* Fields that sit side by side in a form. */
+.fields { display: grid; grid-auto-flow: column; grid-auto-columns: minmax(0, 1fr); gap: 0.75rem; align-items: end }

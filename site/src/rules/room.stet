@@ -84,6 +84,8 @@ fn Layout.door_corner(self) -> (Int, Int) {
   (if @door.is_at_front { 0 } else { @rows - 1 }, if @door.is_on_left { 0 } else { @columns() - 1 })
 }
 
+pub fn Room.copied_as(self, id: RoomId, name: Str) -> Room { Room { ..self, id, name } }
+
 pub fn Room.mark(edit self, row: Size, column: Size, marks: Marks) {
   require row < @layout.rows and column < @layout.columns()
 

@@ -1,12 +1,14 @@
 .room-list { display: grid; gap: 0.5rem; align-content: start; min-width: 0 }
-ul { display: grid; gap: 0.25rem; margin: 0; padding: 0; list-style: none }
+.cards { display: grid; grid-template-columns: minmax(0, 1fr); gap: 0.25rem; margin: 0; padding: 0 }
+.cards :global(li) { gap: 0; padding: 0; border: 0; background: none; box-shadow: none }
 
 .room-card {
   display: flex;
   align-items: center;
   justify-content: start;
   gap: 0.6rem;
-  width: 100%;
+  flex: 1;
+  min-width: 0;
   padding: 0.5rem;
   border-radius: 10px;
   text-align: start;

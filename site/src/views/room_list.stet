@@ -1,15 +1,27 @@
 // The rooms, each with a small picture of its paint.
+import icons { Icon }
+import extra/sortable { Sortable }
 import ../rules/chart { chart }
 import ../rules/room { Room }
+import ../state/rooms
 import ../state/screen
 import ../state/store
 
-pub view RoomList() {
+pub view RoomList(on.add) {
   <section class="room-list" aria-label="Rooms">
-    <h2 class="eyebrow">"Rooms"</h2>
-    <ul>
-      for room in store.exam.rooms key room.id { <li><RoomCard room={room}/></li> }
-    </ul>
+    <h2 class="eyebrow">"Rooms, in filling order"</h2>
+    <Sortable
+      class="cards"
+      items={store.exam.rooms}
+      id={room => room.id}
+      name={room => room.name}
+      label="Rooms, in filling order"
+      by_handle_only
+      on.move={rooms.reorder(value.id, value.to.index)}
+    >
+      view row(room) { <RoomCard room={room}/> }
+    </Sortable>
+    <button class="ghost" on.click={on.add()}><Icon name={icons.plus}/>"Add a room"</button>
   </section>
 }
 

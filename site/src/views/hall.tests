@@ -1,0 +1,70 @@
+import test_tabs { css, role }
+import ../rules/sketch { exam_in }
+import ./visit { drawn_rows, open_with, saved_picture }
+
+with test_tabs
+
+test "a room is added with the next name, and opens" {
+  tab = open_with(exam_in([["ab"]], [1, 1]))
+  tab.click("Add a room")
+  expect tab.value("Room name") == "Room 2"
+  tab.type("Rows", "2")
+  tab.type("Benches across", "2")
+  tab.type("Seats per bench", "3")
+  expect tab.is_visible("That's 12 seats.")
+  tab.click("Save room")
+  expect tab.texts(css(".workbench h2")) == ["Room 2"] and drawn_rows(tab) == ["|||||", "|||||"]
+  expect tab.is_visible("None, since nobody is seated here.")
+}
+
+test "a room needs a name of its own and a size that makes sense" {
+  tab = open_with(exam_in([["ab"]], [1, 1]))
+  tab.click("Add a room")
+  tab.type("Room name", " room 1 ")
+  tab.click("Save room")
+  expect tab.is_visible("There's already a room called room 1.")
+  tab.type("Room name", "Lab")
+  for rows in ["", "0", "27"] {
+    tab.type("Rows", rows)
+    tab.click("Save room")
+    expect tab.is_visible(role(:dialog))
+  }
+
+  tab.click("Cancel")
+  expect tab.texts(css(".room-card b")) == ["Room 1"] and tab.is_disabled("Undo")
+}
+
+test "a room that's edited keeps its paint, and can have its own spares" {
+  tab = open_with(exam_in([["ab ab", "ba ba"]], [3, 4]))
+  expect tab.texts(css(".packet li > *"))
+    == ["5 × P1", "3 seated + 2 spare", "6 × P2", "4 seated + 2 spare"]
+  tab.click("Edit room")
+  tab.type("Rows", "1")
+  tab.type("Spares of each paper", "0")
+  tab.click("Save room")
+  expect saved_picture(tab) == ["ab ab"] and tab.texts(css(".packet b")) == ["2 × P1", "2 × P2"]
+
+  tab.click("Edit room")
+  tab.type("Spares of each paper", "")
+  tab.click("Save room")
+  expect tab.texts(css(".packet b")) == ["4 × P1", "4 × P2"]
+}
+
+test "rooms can be duplicated, put in another order and removed" {
+  tab = open_with(exam_in([["ab"]], [2, 1]))
+  tab.click("More for this room")
+  tab.click("Duplicate room")
+  expect drawn_rows(tab) == ["102 P1|P2"]
+
+  tab.focus(css(".cards li:nth-of-type(2) button:not(.room-card)"))
+  for key in ["space", "up", "space"] { tab.press(key) }
+  expect tab.texts(css(".room-card b")) == ["Room 2", "Room 1"]
+  expect drawn_rows(tab) == ["101 P1|201 P2"]
+
+  for _ in 0..2 {
+    tab.click("More for this room")
+    tab.click("Remove room")
+  }
+
+  expect tab.is_visible("There are no rooms yet") and tab.is_visible("3 unseated")
+}
