@@ -1,0 +1,141 @@
+// Reads students from what a teacher types or pastes. A line has either roll numbers and ranges, as
+// in "901-940, 952", or one student, as in "941, Asha Rao, yes", where "yes" means access needs.
+import csv
+import unicode
+import ./rolls { as_ranges, next_roll, split_roll }
+
+// No class is this large, so a longer range is a slip of the finger.
+const max_range = 1000
+
+// A longer roll number wouldn't fit on a seat.
+pub const max_roll_size = 16
+
+pub data Entry { roll: Text, name: Text = "", needs_access: Bool = false }
+pub data ClassList { entries: List<Entry> = [], problems: List<Text> = [] }
+pub data Mistake { message: Text }
+
+// `prefix` goes before each roll number, for sections that each count from 1.
+pub fn read_class_list(text: Str, prefix: Str, is_enrolled: fn(Str) -> Bool) -> ClassList {
+  var list = ClassList {}
+  for index, raw in text.replace("\u{feff}", "").lines() {
+    line = unicode.trim(raw)
+    if line.is_empty() or (list.entries.is_empty() and is_heading(line)) { continue }
+    entries = read_line(line, prefix.trim()) catch mistake {
+      list.problems.push("Line {index + 1}: {mistake.message}")
+      continue
+    }
+
+    list.entries.append(entries)
+  }
+
+  rolls = list.entries.map(entry => entry.roll)
+  (twice, enrolled) = (repeats(rolls), Set.of(rolls.filter(roll => is_enrolled(roll))).keys())
+  if not twice.is_empty() { list.problems.push("Listed twice: {as_ranges(twice)}.") }
+  if not enrolled.is_empty() {
+    list.problems.push("Already enrolled: {as_ranges(enrolled)}.")
+  }
+
+  list
+}
+
+fn repeats(rolls: [Text]) -> List<Text> {
+  var counts = Map<Text, Int>()
+  for roll in rolls { counts.get_or_insert(roll, 0) += 1 }
+  counts.keys().filter(roll => counts.get(roll) != 1)
+}
+
+fn is_heading(line: Str) -> Bool { line.lower_ascii().contains("roll") and not has_digit(line) }
+
+fn has_digit(text: Str) -> Bool { text.bytes.any(byte => byte.is_digit()) }
+
+fn read_line(line: Str, prefix: Str) -> List<Entry> {
+  spaced = line.replace("–", "-").replace(",", " ")
+  words = spaced.words().list()
+  has_name = words.any(word => not has_digit(word) and word != "to" and word != "-")
+  if has_name { return [read_student(line, prefix)] }
+
+  plain = words.join(" ").replace(" to ", "-").replace(" - ", "-")
+  var entries = List<Entry>()
+  for word in plain.words() {
+    for roll in expand(word.upper_ascii()) { entries.push(Entry { roll: read_roll(roll, prefix) }) }
+  }
+
+  entries
+}
+
+fn read_student(line: Str, prefix: Str) -> Entry {
+  cells = cells_of(line)
+  if cells.size > 3 {
+    fail Mistake { message: "give just a roll number, a name and yes or no." }
+  }
+
+  needs_access = read_answer(cells.get(2) else "")
+  Entry { roll: read_roll(cells[0], prefix), name: cells.get(1) else "", needs_access }
+}
+
+// A spreadsheet's cells have tabs between them, and a CSV file's have commas. With neither, the
+// first word is the roll number.
+fn cells_of(line: Str) -> List<Text> {
+  if line.has('\t') {
+    return line.split('\t').list().map(cell => unicode.trim(cell))
+  }
+
+  if not line.has(',') {
+    (roll, name) = line.replace(" - ", " ").cut(' ')
+    return [roll.strip_suffix(".") else roll, (name else "").trim()]
+  }
+
+  rows = csv.rows(line, ',') catch _ {
+    fail Mistake { message: "a quotation mark is out of place." }
+  }
+
+  var cells: List<Text> = rows[0].map(cell => unicode.trim(cell))
+  while cells.size > 1 and cells.last() == "" { cells.pop() }
+  cells
+}
+
+fn read_answer(cell: Str) -> Bool {
+  match cell.lower_ascii() {
+    "yes" | "y" | "access" | "true" => true
+    "no" | "n" | "false" | "" | "-" => false
+    else => fail Mistake { message: "for access needs, write yes or no in place of “{cell}”." }
+  }
+}
+
+// A roll number is kept in capitals, so that 9a01 and 9A01 are the same student.
+pub fn read_roll(typed: Str, prefix: Str = "") -> Text {
+  roll = "{prefix}{typed}".upper_ascii()
+  is_plain = roll.bytes.all(byte => byte is 'A'..='Z' | '0'..='9' | '-' | '/')
+  if not is_plain or not has_digit(typed) or roll.size > max_roll_size {
+    fail Mistake { message: "“{prefix}{typed}” isn't a roll number such as 1042 or 9A07." }
+  }
+
+  roll
+}
+
+// Lists a range such as "9A01-9A40" or "9A01-40". In "9A-01", the hyphen is just part of the roll.
+fn expand(word: Str) -> List<Text> {
+  var could_be_range = false
+  for at in 1..word.size {
+    if word[at] != '-' or not word[at - 1].is_digit() { continue }
+    could_be_range = true
+    if range(word[..at], word[at + 1..]) is some(rolls) { return rolls }
+  }
+
+  if could_be_range {
+    fail Mistake { message: "“{word}” isn't a range that runs upward, by {max_range} at most." }
+  }
+
+  [word]
+}
+
+fn range(first: Str, last: Str) -> List<Text>? {
+  ((prefix, from), (last_prefix, to)) = (split_roll(first), split_roll(last))
+  if last_prefix != prefix and last_prefix != "" { return none }
+  steps = try (try to.to_int()).checked_sub(try from.to_int())
+  if not 0 <= steps < max_range { return none }
+
+  var rolls: List<Text> = [first]
+  for at in 0..steps { rolls.push(try next_roll(rolls[at])) }
+  rolls
+}
