@@ -51,3 +51,13 @@ body {
 
 /* Fields that sit side by side in a form. */
 .fields { display: grid; grid-auto-flow: column; grid-auto-columns: minmax(0, 1fr); gap: 0.75rem; align-items: end }
+
+.paper-tag {
+  padding: 0.1rem 0.5rem;
+  border-radius: 5px;
+  background: var(--paper-fill);
+  color: var(--paper-ink);
+  font-size: 0.78rem;
+  font-weight: 700;
+  white-space: nowrap;
+}

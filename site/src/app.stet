@@ -1,11 +1,15 @@
 // Exam Hall Seating. The rules are in rules/, what the page remembers is in state/, and what it
 // draws is in views/.
 import site
+import widgets/dialog
 import widgets/shortcuts { Command }
+import widgets/tabs
 import widgets/toasts
 import widgets/tooltips
 import ./state/painting
+import ./state/screen
 import ./state/store
+import ./views/enrollment { Enrollment }
 import ./views/hall { Hall }
 import ./views/masthead { Masthead }
 
@@ -33,7 +37,15 @@ view Page() {
 
   <div class="app" on.keydown={if @listener.press(event, commands) is some(id) { run(id) }}>
     <Masthead/>
-    <main><Hall/></main>
+    <main>
+      <tabs.Panel id="steps">
+        match screen.step {
+          :students => <Enrollment/>
+          :seats => <Hall/>
+        }
+      </tabs.Panel>
+    </main>
+    <dialog.ConfirmDialog/>
     <toasts.ToastList/>
     <tooltips.Tooltips/>
   </div>

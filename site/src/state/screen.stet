@@ -2,10 +2,21 @@
 import ../rules/place { RoomId }
 import ./store
 
+pub table Step | label: Str {
+  students     | "Students"
+  seats        | "Seats"
+}
+
+pub var step = Step.seats
 var chosen_room: RoomId? = none
 
 // If the chosen room has gone, the first one is shown in its place.
 pub live room =
   store.exam.rooms.first_where(room => room.id == @chosen_room) else store.exam.rooms.first()
 
-pub fn open_room(id: RoomId) { @chosen_room = id }
+pub fn go_to(next: Step) {
+  store.preview(none)
+  @step = next
+}
+
+pub fn open_room(id: RoomId) { (@step, @chosen_room) = (:seats, id) }

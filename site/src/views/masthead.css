@@ -11,3 +11,31 @@
 
 h1 { margin: 0; color: inherit; font-size: 1.25rem }
 .actions { display: flex; gap: 0.25rem; margin-inline-start: auto }
+
+.steps { gap: 0.25rem; border: 0; box-shadow: none; counter-reset: step }
+
+.steps :global([role="tab"]) {
+  padding: 0.4rem 1rem 0.4rem 0.6rem;
+  border: 0;
+  border-radius: 2rem;
+  box-shadow: none;
+  color: var(--chalk);
+  counter-increment: step;
+}
+
+.steps :global([role="tab"])::before {
+  content: counter(step) / "";
+  width: 1.3rem;
+  border: 1px solid;
+  border-radius: 50%;
+  font-size: 0.75rem;
+  line-height: calc(1.3rem - 2px);
+  text-align: center;
+}
+
+.steps :global([aria-selected="true"]) { background: var(--chalk); color: var(--slate) }
+
+@media (width < 44rem) {
+  .masthead { padding-inline: 0.75rem; column-gap: 0 }
+  .steps { order: 1; width: 100% }
+}

@@ -1,10 +1,22 @@
 // The bar along the top of the page.
 import icons { Icon }
+import widgets/tabs
+import ../state/screen { Step }
 import ../state/store
 
 pub view Masthead() {
   <header class="masthead dark">
     <h1>"Exam Hall Seating"</h1>
+    <tabs.Tabs
+      id="steps"
+      class="steps"
+      aria-label="Steps"
+      items={Step.all}
+      selected={screen.step}
+      on.select={screen.go_to(value)}
+    >
+      view label(step) { {step.label} }
+    </tabs.Tabs>
     <div class="actions">
       <button
         class="ghost icon"
