@@ -6,16 +6,21 @@ import ../rules/paper { Paper }
 import ../rules/place { PaperId }
 import ../rules/rolls { as_ranges }
 import ../state/store
+import ./enroll_form { EnrollForm }
 import ./paper_form { PaperForm }
 
-type Form = closed | adding | renaming(PaperId)
+type Form = closed | adding | renaming(PaperId) | enrolling(PaperId)
 
 pub view Papers() {
   var form = Form.closed
 
   <ul class="papers" aria-label="Papers">
     for _, paper in store.exam.papers key paper.id {
-      <PaperCard paper={paper} on.rename={@form = :renaming(paper.id)}/>
+      <PaperCard
+        paper={paper}
+        on.rename={@form = :renaming(paper.id)}
+        on.enroll={@form = :enrolling(paper.id)}
+      />
     }
     <li class="add">
       if store.exam.papers.is_empty() {
@@ -29,6 +34,9 @@ pub view Papers() {
   </ul>
   match @form {
     :closed => {}
+    :enrolling(id) => if store.exam.papers.get(id) is some(paper) {
+      <EnrollForm key={id} paper={paper} on.close={@form = :closed}/>
+    }
     :adding => <PaperForm key="new" paper={none} on.close={@form = :closed}/>
     :renaming(id) => <PaperForm
       key={id}
@@ -38,7 +46,7 @@ pub view Papers() {
   }
 }
 
-view PaperCard(paper: Paper, on.rename) {
+view PaperCard(paper: Paper, on.rename, on.enroll) {
   live rolls = store.exam.students.values().filter(s => s.paper == paper.id).map(s => s.roll)
 
   <li class="paper" data-color={paper.color}>
@@ -55,6 +63,15 @@ view PaperCard(paper: Paper, on.rename) {
     <p class="muted rolls">
       if @rolls.is_empty() { "Nobody is enrolled yet." } else { {as_ranges(@rolls)} }
     </p>
+    <button
+      class="small"
+      class.primary={@rolls.is_empty()}
+      aria-label="Add students to {paper.name}"
+      on.click={on.enroll()}
+    >
+      <Icon name={icons.user_plus}/>
+      "Add students"
+    </button>
   </li>
 }
 

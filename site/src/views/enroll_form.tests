@@ -1,0 +1,43 @@
+import test_tabs { BrowserTab, css }
+import ../rules/sketch { exam_in }
+import ./visit { drawn_rows, open_with, seat }
+
+with test_tabs
+
+fn enrolling() -> BrowserTab {
+  tab = open_with(exam_in([["ab aB", "ba ba"]], [1, 0]))
+  tab.click("Students")
+  tab.click("Add students to Paper 2")
+  tab
+}
+
+test "ranges and names are enrolled together, and get their seats" {
+  tab = enrolling()
+  expect tab.is_disabled("Enroll")
+  tab.type("Roll numbers", "1-2\n7, Asha Rao, yes")
+  tab.type("Section prefix, if rolls repeat", "9b-")
+  expect tab.is_visible("Ready to add 9B-1–9B-2, 9B-7.")
+  tab.click("Enroll 3 students")
+  tab.click("Seats")
+  expect drawn_rows(tab) == ["101 P1|9B-2 P2|P1|9B-7 P2", "9B-1 P2|P1|P2|P1"]
+  expect tab.name_of(seat("A4")) == "A4: 9B-7 Asha Rao, access needs, Paper 2, near the door"
+}
+
+test "a list with a mistake in it enrolls nobody" {
+  tab = enrolling()
+  tab.type("Roll numbers", "100-102\nAsha")
+  expect tab.texts(css(".reading li"))
+    == ["Line 2: “Asha” isn't a roll number such as 1042 or 9A07.", "Already enrolled: 101."]
+  expect tab.is_disabled("Enroll")
+  tab.press_in("Section prefix, if rolls repeat", "enter")
+  tab.click("Cancel")
+  expect tab.texts(css(".count")) == ["1 student", "0 students"]
+}
+
+test "a CSV file is read into the form" {
+  tab = enrolling()
+  tab.add_file("9b.csv", "text/csv", "Roll,Name\n201,Asha\n202,Imran\n".bytes)
+  tab.type(css("dialog input[type=file]"), "9b.csv")
+  tab.click("Enroll 2 students")
+  expect tab.texts(css(".rolls")) == ["101", "201–202"]
+}
