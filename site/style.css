@@ -4,6 +4,7 @@
 
 /* Each view's own styles are beside it in src/views. These are the ones that they share. */
 :root {
+  --background: light-dark(#faf7f0, #171614);
   --font-heading: "Iowan Old Style", "Palatino Linotype", Georgia, "Liberation Serif", serif;
   --slate: #1f4337;
   --chalk: #f4f1e4;
@@ -11,8 +12,6 @@
   --access: #1559b7;
   --clash: #d81e2c;
 }
-
-html, body { background: light-dark(#faf7f0, #171614) }
 
 body {
   --floor: light-dark(#f1ebdd, #23211d);

@@ -78,14 +78,16 @@ pub fn Exam.amend(edit self, roll: Str, student: Student) -> Bool {
   true
 }
 
+pub fn Exam.set_access(edit self, roll: Str, needs_access: Bool) {
+  if edit @students.get(roll) is some(student) { student.needs_access = needs_access }
+}
+
 pub fn Exam.withdraw(edit self, roll: Str) { _ = @students.swap_remove(roll) }
 
 pub fn Exam.room(self, id: RoomId) -> read Room? { @rooms.first_where(room => room.id == id) }
 
-// A seat's room and label, as in "Library, B4".
-pub fn Exam.address(self, place: Place) -> Text {
-  room = @room(place.room) else panic("a seat is always in one of the exam's rooms")
-  "{room.name}, {place.label()}"
+pub fn Exam.room_name(self, place: Place) -> Text {
+  @room(place.room)?.name else panic("a seat is always in one of the exam's rooms")
 }
 
 pub fn Exam.add_room(edit self, name: Str, layout: Layout) -> RoomId {

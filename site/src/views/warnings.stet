@@ -58,7 +58,7 @@ view FarFromDoor() {
           <button class="link" on.click={screen.open_room(p.seat.place.room)}>
             {p.student.roll}
           </button>
-          " is in {store.exam.address(p.seat.place)}"
+          " is in {store.exam.room_name(p.seat.place)}, {p.seat.place.label()}"
         </li>
       }
     </ul>

@@ -1,0 +1,48 @@
+// The dialog that corrects one student's details.
+import unicode
+import widgets/dialog
+import ../rules/class_list { read_roll }
+import ../rules/student { Student }
+import ../state/store
+
+pub view StudentForm(student: Student, on.close) {
+  var roll = student.roll
+  var name = student.name
+  var paper = student.paper
+  var problem = ""
+
+  fn save() {
+    new_roll = read_roll(@roll.trim()) catch mistake {
+      @problem = mistake.message
+      return
+    }
+
+    if new_roll != student.roll and store.exam.students.has(new_roll) {
+      @problem = "Another student has the roll number {new_roll}."
+      return
+    }
+
+    amended = Student { ..student, roll: new_roll, name: unicode.trim(@name), paper: @paper }
+    store.change(exam => _ = exam.amend(student.roll, amended))
+    on.close()
+  }
+
+  <dialog.Dialog aria-labelledby="student-form-title" on.close={on.close()}>
+    <form on.submit={save()}>
+      <h2 id="student-form-title">"Edit student"</h2>
+      <label>"Roll number" <input value={edit @roll}/></label>
+      <label>"Name" <input autofocus value={edit @name}/></label>
+      <label>
+        "Paper"
+        <select value={edit @paper}>
+          for id, choice in store.exam.papers key id { <option value={id}>{choice.name}</option> }
+        </select>
+      </label>
+      if @problem != "" { <p class="alert danger" role="alert">{@problem}</p> }
+      <footer>
+        <button type="button" on.click={on.close()}>"Cancel"</button>
+        <button class="primary">"Save student"</button>
+      </footer>
+    </form>
+  </dialog.Dialog>
+}

@@ -1,0 +1,50 @@
+import test_tabs { BrowserTab, css, role }
+import ../rules/sketch { exam_in }
+import ./visit { open_with }
+
+with test_tabs
+
+fn student_list() -> BrowserTab {
+  tab = open_with(exam_in([["Ab"], ["ab"]], [3, 1]))
+  tab.click("Students")
+  tab
+}
+
+// Each row's roll number, room and seat.
+fn listed(tab: BrowserTab) -> List<Text> {
+  cells = tab.texts(css("tbody td:is(:nth-child(2), :nth-child(5), :nth-child(6))"))
+  cells.chunks(3).map(row => row.join(" ").trim())
+}
+
+test "everyone is listed with their seat, and access needs go to the front" {
+  tab = student_list()
+  expect listed(tab) == ["101 Room 1 A1", "102 Room 2 A1", "103 Unseated", "201 Room 1 A2"]
+  tab.click("103 has access needs")
+  expect listed(tab) == ["101 Room 2 A1", "102 Unseated", "103 Room 1 A1", "201 Room 1 A2"]
+  tab.type(css("input[type=search]"), "201")
+  expect listed(tab) == ["201 Room 1 A2"]
+}
+
+test "a student can change paper and roll number, but not to one that's taken" {
+  tab = student_list()
+  tab.click("Edit 103")
+  tab.type(role(:field, "Roll number"), "201")
+  tab.click("Save student")
+  expect tab.is_visible("Another student has the roll number 201.")
+  tab.type(role(:field, "Roll number"), "202")
+  tab.type(css("dialog select"), "Paper 2")
+  tab.click("Save student")
+  expect listed(tab) == ["101 Room 1 A1", "102 Room 2 A1", "201 Room 1 A2", "202 Room 2 A2"]
+}
+
+test "selected students are removed in one step" {
+  tab = student_list()
+  for row in [1, 4] {
+    tab.click(css("tbody tr:nth-of-type({row}) td:first-child input"))
+  }
+
+  tab.click("Remove 2 selected")
+  expect listed(tab) == ["102 Room 1 A1", "103 Room 2 A1"]
+  tab.click("Undo")
+  expect listed(tab).size == 4
+}
