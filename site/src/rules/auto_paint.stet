@@ -48,8 +48,9 @@ pub fn auto_paint(edit exam: Exam) {
   }
 }
 
-// Clears all the paint first.
+// Starts afresh, with no paint and no locked seats.
 pub fn repaint(edit exam: Exam) {
+  exam.unlock()
   for room in copy exam.rooms { exam.put_room(room.repainted(_ => none)) }
   auto_paint(edit exam)
 }

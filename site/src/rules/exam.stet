@@ -24,6 +24,7 @@ pub type Exam {
   pub readonly papers: Map<PaperId, Paper> = Map(),
   pub readonly students: Map<Text, Student> = Map(),
   pub readonly rooms: List<Room> = [],
+  pub readonly is_locked: Bool = false,
 }
   // No two students have the same roll number, and each writes one of the exam's papers.
   claim every roll, student in @students { student.roll == roll and @papers.has(student.paper) }
@@ -135,6 +136,23 @@ pub fn Exam.seating(self) -> Seating {
   claim result.rule == @rule and result.accounts_for(@seats()) and result.puts_access_first()
 
   fill(@students.values().sorted_by(student => roll_order(student.roll)), @seats(), @rule)
+}
+
+// Records where everyone sits now, so that later changes leave them there.
+pub fn Exam.lock(edit self) {
+  placed = @seating().placed
+  @unlock()
+  for p in placed { @lock_student(p.student.roll, p.seat.place) }
+  @is_locked = true
+}
+
+pub fn Exam.lock_student(edit self, roll: Str, place: Place) {
+  if edit @students.get(roll) is some(student) { student.locked_seat = place }
+}
+
+pub fn Exam.unlock(edit self) {
+  for _, edit student in @students { student.locked_seat = none }
+  @is_locked = false
 }
 
 // The seat is in this room, isn't broken, and has the paint and the mark that the room's grid

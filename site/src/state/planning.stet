@@ -1,4 +1,5 @@
 // Automatic painting, and what the teacher is told about it.
+import widgets/dialog
 import widgets/toasts
 import ../rules/auto_paint { auto_paint, repaint }
 import ./store
@@ -8,7 +9,14 @@ pub fn paint_missing_seats() {
   report("Add a room, or have all the rooms repainted.")
 }
 
-pub fn repaint_all_rooms() {
+pub action repaint_all_rooms() {
+  skip if running
+
+  if store.exam.is_locked {
+    detail = "Students will get new seats, so any lists that you've printed will be out of date."
+    if not await dialog.confirm("Unlock and repaint?", detail: detail, accept: "Repaint") { return }
+  }
+
   store.change(exam => repaint(edit exam))
   report("Add a room, or count fewer seats as neighbors.")
 }

@@ -2,9 +2,11 @@
 // through `change`, so every change can be undone.
 import storage
 import extra/undo
+import widgets/toasts
 import ../rules/brush { Stroke }
 import ../rules/exam { Exam }
 import ../rules/example { example }
+import ../rules/locking { describe_moves }
 
 // Undo would erase another tab's work, so the history starts over when one saves.
 live saved = storage.slot("exam", example(), on.outside_change: @history.clear())
@@ -22,7 +24,12 @@ pub fn change(make_change: fn(edit Exam)) {
   @stroke = none
   var next = copy @saved.value
   make_change(edit next)
+
+  // Anyone whom the change has given a new seat is locked into it too.
+  if next.is_locked { next.lock() }
   if next == @saved.value { return }
+
+  if describe_moves(@saved.value, next) is some(news) { toasts.show(news, duration: 8s) }
   @history.record(@saved.value)
   @saved.set(next)
 }

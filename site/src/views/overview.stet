@@ -4,6 +4,7 @@ import ../rules/counts { Tally, tallies }
 import ../rules/place { Reach }
 import ../state/planning
 import ../state/store
+import ./lock_switch { LockSwitch }
 import ./warnings { Warnings }
 
 pub view Overview() {
@@ -21,6 +22,7 @@ pub view Overview() {
       <AutoPaint/>
     </section>
     <Warnings/>
+    <LockSwitch/>
     <NeighborChoice/>
   </aside>
 }

@@ -1,0 +1,39 @@
+import test_tabs { BrowserTab, css }
+import ../rules/sketch { exam_in }
+import ./visit { drawn_rows, open_with, seat }
+
+with test_tabs
+
+fn locked() -> BrowserTab {
+  tab = open_with(exam_in([["ab ab ab"]], [2, 3]))
+  tab.click("Lock the seating")
+  tab.click("Broken")
+  tab
+}
+
+test "while the seating is locked, a broken seat moves only its own student" {
+  tab = locked()
+  tab.click(seat("A1"))
+  expect drawn_rows(tab) == ["|201 P2|102 P1|202 P2|101 P1|203 P2"]
+  expect tab.is_visible("101 now sits in Room 1, A5.")
+  tab.click(seat("A2"))
+  expect tab.is_visible("201 has no seat now.")
+
+  // Mending the seat doesn't move 101 a second time, but unlocking does.
+  tab.click(seat("A1"))
+  tab.reload()
+  expect drawn_rows(tab) == ["P1||102 P1|202 P2|101 P1|203 P2"]
+  tab.click("Lock the seating")
+  expect drawn_rows(tab) == ["101 P1||102 P1|201 P2|P1|202 P2"]
+}
+
+test "repainting a locked seating asks first" {
+  tab = locked()
+  tab.click("Repaint all rooms for me")
+  tab.click("Cancel")
+  expect tab.is_checked("Lock the seating") and drawn_rows(tab)[0].starts_with("101")
+  tab.click("Repaint all rooms for me")
+  tab.click("Repaint")
+  expect not tab.is_checked("Lock the seating")
+  expect drawn_rows(tab) == ["201 P2|101 P1|202 P2|102 P1|203 P2|"]
+}
