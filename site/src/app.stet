@@ -21,14 +21,14 @@ const commands: List<Command<Shortcut>> = [
   Command { id: :undo, label: "Undo", keys: "mod+z" },
   Command { id: :redo, label: "Redo", keys: "mod+shift+z" },
   Command { id: :redo, label: "Redo", keys: "mod+y" },
-  Command { id: :cancel, label: "Cancel the stroke", keys: "escape" },
+  Command { id: :cancel, label: "Cancel a stroke or a move", keys: "escape" },
 ]
 
 fn run(shortcut: Shortcut) {
   match shortcut {
     :undo => store.undo_change()
     :redo => store.redo_change()
-    :cancel => painting.cancel_stroke()
+    :cancel => painting.cancel()
   }
 }
 

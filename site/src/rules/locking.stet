@@ -1,7 +1,9 @@
 // While the seating is locked, a student moves only if their seat can't be theirs any more, or if
 // the teacher moves them.
 import ./exam { Exam }
+import ./place { PaperId, Place }
 import ./rolls { as_ranges }
+import ./room { Marks }
 import ./student { Student }
 
 // Those whose locked seat isn't what it was, including anyone who has gained or lost one.
@@ -19,4 +21,66 @@ pub fn describe_moves(before: Exam, after: Exam) -> Text? {
   [student] = students else return "Seats have changed for {as_ranges(students.map(s => s.roll))}."
   place = student.locked_seat else return "{student.roll} has no seat now."
   "{student.roll} now sits in {after.room_name(place)}, {place.label()}."
+}
+
+pub type Refusal = gone | broken | taken | neighbors(Text, Text)
+
+pub fn Refusal.explanation(self) -> Text {
+  match self {
+    :gone => "That student or that seat is no longer there."
+    :broken => "That seat is broken."
+    :taken => "Choose an empty seat, or its student would be left with none."
+    :neighbors(a, b) => "That would make {a} and {b} neighbors, and they write the same paper."
+  }
+}
+
+// Locks the seating, with one student moved. Whoever had the seat swaps with them, and each takes
+// their paint along.
+pub fn with_move(take exam: Exam, roll: Str, to: Place) -> Exam {
+  exam.lock()
+  mover = copy (exam.students.get(roll) else fail Refusal.gone)
+  marks = marks_at(exam, to)
+  if marks.is_broken { fail Refusal.broken }
+  sitter = exam.students.values().first_where(student => student.locked_seat == to)
+
+  if mover.locked_seat is some(from) {
+    if sitter is some(other) {
+      exam.lock_student(other.roll, from)
+      paint(edit exam, from, other.paper)
+    } else if marks.paper != mover.paper {
+      paint(edit exam, from, none)
+    }
+  } else if sitter is not none {
+    fail Refusal.taken
+  }
+
+  exam.lock_student(roll, to)
+  paint(edit exam, to, mover.paper)
+  check_neighbors(exam, roll)
+  if sitter is some(other) { check_neighbors(exam, other.roll) }
+  exam
+}
+
+fn marks_at(exam: Exam, place: Place) -> Marks {
+  room = exam.rooms.first_where(room => room.has(place)) else fail Refusal.gone
+  room.grid[place.row][place.column]
+}
+
+fn paint(edit exam: Exam, place: Place, paper: PaperId?) {
+  marks = Marks { ..marks_at(exam, place), paper }
+  var room = copy (exam.room(place.room) else fail Refusal.gone)
+  room.mark(place.row, place.column, marks)
+  exam.put_room(room)
+}
+
+// Filling would never seat such neighbors, but it would turn one of them out to avoid it.
+fn check_neighbors(exam: Exam, roll: Str) {
+  student = exam.students.get(roll) else return
+  place = student.locked_seat else return
+  for _, other in exam.students {
+    theirs = other.locked_seat else continue
+    if other.paper == student.paper and exam.rule.are_neighbors(place, theirs) {
+      fail Refusal.neighbors(roll, other.roll)
+    }
+  }
 }

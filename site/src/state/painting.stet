@@ -2,6 +2,7 @@
 import ../rules/brush { Area, Brush, Cell, Stroke }
 import ../rules/place { PaperId }
 import ../rules/room { Room }
+import ./moving
 import ./store
 
 pub table Tool | label: Str  | hint: Str {
@@ -11,6 +12,7 @@ pub table Tool | label: Str  | hint: Str {
   erase        | "Erase"     | "Click or drag to take the paint off seats."
   broken       | "Broken"    | "Click a seat that can't be used. Click it again when it's mended."
   near_door    | "Near door" | "Mark the seats that students with access needs should get first."
+  move         | "Move"      | "Click a student, and then their new seat. Anyone who's there swaps with them."
 }
 
 pub var tool = Tool.checks
@@ -32,7 +34,10 @@ fn still_there(picked: [PaperId], all: [PaperId], usual_count: Size) -> List<Pap
   if kept.is_empty() { all[..min(usual_count, all.size)] } else { kept }
 }
 
-pub fn choose_tool(next: Tool) { @tool = next }
+pub fn choose_tool(next: Tool) {
+  cancel()
+  @tool = next
+}
 
 // Adds a paper to the pattern or takes it out, though the last one stays.
 pub fn pick_paper(id: PaperId) {
@@ -50,7 +55,7 @@ pub fn shift_pattern() {
 }
 
 // A stroke that begins on a marked seat takes that mark off.
-fn brush_from(room: Room, cell: Cell) -> Brush {
+fn brush_from(room: Room, cell: Cell) -> Brush? {
   marks = room.grid[cell.row][cell.column]
   match @tool {
     :solid => :paint(:solid, @papers)
@@ -59,12 +64,13 @@ fn brush_from(room: Room, cell: Cell) -> Brush {
     :erase => :erase
     :broken => :broken(not marks.is_broken)
     :near_door => :near_door(not marks.is_near_door)
+    :move => none
   }
 }
 
 pub fn begin_stroke(room: Room, cell: Cell) {
-  area = Area { from: cell, to: cell }
-  store.preview(Stroke { room: room.id, area, brush: brush_from(room, cell) })
+  brush = brush_from(room, cell) else return
+  store.preview(Stroke { room: room.id, area: Area { from: cell, to: cell }, brush })
 }
 
 pub fn extend_stroke(to: Cell) {
@@ -79,7 +85,11 @@ pub fn finish_stroke() {
   store.change(exam => exam = stroke.applied_to(exam))
 }
 
-pub fn cancel_stroke() { store.preview(none) }
+// Drops a stroke or a move that's under way.
+pub fn cancel() {
+  store.preview(none)
+  moving.hold(none)
+}
 
 pub fn paint(room: Room, area: Area) {
   begin_stroke(room, area.from)

@@ -19,4 +19,7 @@ pub fn go_to(next: Step) {
   @step = next
 }
 
-pub fn open_room(id: RoomId) { (@step, @chosen_room) = (:seats, id) }
+pub fn open_room(id: RoomId) {
+  go_to(:seats)
+  @chosen_room = id
+}

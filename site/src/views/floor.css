@@ -71,9 +71,10 @@
 .row-names { grid-area: rows; display: grid; grid-auto-rows: 1fr; align-items: center }
 
 /* A finger that sets off up or down scrolls the page, and one that sets off sideways paints. */
-.benches { grid-area: benches; touch-action: pan-y pinch-zoom }
+.benches { grid-area: benches; cursor: crosshair; touch-action: pan-y pinch-zoom }
+.benches.moving { cursor: grab }
 
-/* Benches and rows all take equal shares, which is how a pointer's position becomes a seat. */
+/* Benches and rows all take equal shares, which is how aim.stet finds the seat under a pointer. */
 .bench {
   gap: 4px;
   margin: 5px 7px 8px;
@@ -82,58 +83,3 @@
   background: var(--wood);
   box-shadow: 0 3px 0 var(--wood-edge);
 }
-
-.seat {
-  position: relative;
-  display: grid;
-  place-content: center;
-  justify-items: center;
-  gap: 0;
-  height: 3.1rem;
-  padding: 0;
-  border-radius: 6px;
-  background: var(--bare-seat);
-  container-type: inline-size;
-  cursor: crosshair;
-  line-height: 1.2;
-  white-space: nowrap;
-  transition: background-color 120ms;
-}
-
-.seat[data-color] {
-  border: 2px dashed var(--paper-strong);
-  background: var(--paper-faint);
-  color: var(--paper-ink);
-}
-
-.seat.taken { border: 0; background: var(--paper-fill) }
-.seat b { font-size: min(0.95rem, 27cqi); font-variant-numeric: tabular-nums }
-.seat small { color: inherit; font-size: min(0.68rem, 21cqi); font-weight: 500 }
-
-.seat.broken {
-  background: repeating-linear-gradient(135deg, #0003 0 3px, #0000 3px 8px);
-  color: var(--foreground);
-}
-
-.seat:hover, .seat.in-stroke { outline: 2px solid var(--foreground); outline-offset: 0 }
-.seat.clashing { box-shadow: 0 0 0 3px var(--clash) }
-
-.pin {
-  position: absolute;
-  z-index: 1;
-  display: grid;
-  place-items: center;
-  width: 1.15rem;
-  height: 1.15rem;
-  border-radius: 50%;
-  color: white;
-  font-size: 0.75rem;
-  font-style: normal;
-  font-weight: 800;
-  line-height: 1;
-}
-
-.pin :global(svg) { width: 0.8rem; height: 0.8rem }
-.near-door { top: -7px; left: -5px; background: var(--door) }
-.access { bottom: -7px; left: -5px; background: var(--access) }
-.clash { top: -7px; right: -5px; background: var(--clash) }

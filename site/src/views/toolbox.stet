@@ -4,6 +4,7 @@ import ../rules/brush { Pattern, whole }
 import ../rules/room { Room }
 import ../state/painting { Tool }
 import ../state/store
+import ./move_tray { MoveTray }
 
 pub view Toolbox(room: Room) {
   <div class="toolbox">
@@ -21,7 +22,11 @@ pub view Toolbox(room: Room) {
       }
     </div>
     <div class="tray">
-      if painting.uses_papers { <PaperPicker/> } else { <p class="hint">{painting.tool.hint}</p> }
+      match painting.tool {
+        :checks | :stripes | :solid => <PaperPicker/>
+        :erase | :broken | :near_door => <p class="tool-hint">{painting.tool.hint}</p>
+        :move => <MoveTray/>
+      }
       if painting.uses_papers or painting.tool == :erase {
         <button class="small end" on.click={painting.paint(room, whole(room))}>
           if painting.uses_papers { "Paint whole room" } else { "Erase whole room" }
@@ -49,6 +54,7 @@ view ToolIcon(tool: Tool) {
     :erase => <Icon name={icons.eraser}/>
     :broken => <Icon name={icons.square_x}/>
     :near_door => <Icon name={icons.door_open}/>
+    :move => <Icon name={icons.hand}/>
   }
 }
 

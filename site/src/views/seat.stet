@@ -1,0 +1,32 @@
+// One seat on a bench, with its paint, its roll number and its marks.
+import icons { Icon }
+import ../rules/chart { Desk }
+import ../state/moving
+import ../state/store
+
+pub view SeatButton(desk: Desk, ...button) {
+  <button
+    id="seat-{desk.place.row}-{desk.place.column}"
+    class="plain seat"
+    class.taken={desk.student is not none}
+    class.in-stroke={store.stroke?.area.has(desk.place.row, desk.place.column) == true}
+    class.held={desk.student is not none and desk.student?.roll == moving.held?.roll}
+    class.broken={desk.marks.is_broken}
+    class.clashing={desk.is_clashing}
+    data-color={desk.paper?.color}
+    aria-label={desk.description()}
+    data-tip={if store.stroke is none { desk.description() }}
+    ...
+  >
+    if desk.marks.is_broken { <Icon name={icons.x}/> }
+    if desk.student is some(student) { <b>{student.roll}</b> }
+    if desk.paper is some(paper) { <small>{paper.code}</small> }
+    if desk.marks.is_near_door {
+      <i class="pin near-door"><Icon name={icons.door_open}/></i>
+    }
+    if desk.student?.needs_access == true {
+      <i class="pin access"><Icon name={icons.accessibility}/></i>
+    }
+    if desk.is_clashing { <i class="pin clash">"!"</i> }
+  </button>
+}
