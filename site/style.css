@@ -60,3 +60,10 @@ body {
   font-weight: 700;
   white-space: nowrap;
 }
+
+@page { size: A4; margin: 12mm }
+
+@media print {
+  :root { --background: white }
+  .toasts { display: none }
+}

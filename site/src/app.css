@@ -1,1 +1,5 @@
 main { display: block; max-width: 96rem; margin-inline: auto; padding: 1rem 1.25rem 2rem }
+
+@media print {
+  main { max-width: none; padding: 0 }
+}

@@ -12,6 +12,7 @@ import ./state/store
 import ./views/enrollment { Enrollment }
 import ./views/hall { Hall }
 import ./views/masthead { Masthead }
+import ./views/print_room { PrintRoom }
 
 const config = site.Config { base: "./" }
 
@@ -42,6 +43,7 @@ view Page() {
         match screen.step {
           :students => <Enrollment/>
           :seats => <Hall/>
+          :print => <PrintRoom/>
         }
       </tabs.Panel>
     </main>

@@ -27,7 +27,7 @@ pub fn example() -> Exam {
     school: example_school,
     title: "Annual Examination",
     date: time.Date.of(2027, 3, 8),
-    hours: "9:30 am to 12:30 pm",
+    hours: "9:30 to 12:30",
   }
 
   add_class(edit exam, "Class 8 English", [("8A", 24), ("8B", 22)])

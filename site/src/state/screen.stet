@@ -5,6 +5,7 @@ import ./store
 pub table Step | label: Str {
   students     | "Students"
   seats        | "Seats"
+  print        | "Print"
 }
 
 pub var step = Step.seats

@@ -39,3 +39,7 @@ h1 { margin: 0; color: inherit; font-size: 1.25rem }
   .masthead { padding-inline: 0.75rem; column-gap: 0 }
   .steps { order: 1; width: 100% }
 }
+
+@media print {
+  .masthead { display: none }
+}

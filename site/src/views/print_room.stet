@@ -1,0 +1,99 @@
+// The screen on which the sheets are chosen, previewed and printed.
+import icons { Icon }
+import ../rules/place { RoomId }
+import ../sheets/door_list { DoorList }
+import ../state/screen
+import ../state/store
+import ./heading_fields { HeadingFields }
+
+table Printout | label: Str   | detail: Str {
+  door_lists   | "Door lists" | "Who sits where, for each room"
+}
+
+pub view PrintRoom() {
+  var printout = Printout.door_lists
+  var only: RoomId? = none
+
+  live used_rooms =
+    store.exam.rooms.filter(room => { store.seating.placed.any(p => p.seat.place.room == room.id) })
+  live chosen = @used_rooms.first_where(room => room.id == @only)
+  live rooms = if @chosen is some(room) { [room] } else { @used_rooms }
+
+  // The browser's own Print command has to lock the seating too.
+  task lock_on_print {
+    loop {
+      await Window.wait_for(["beforeprint"])
+      lock()
+    }
+  }
+
+  <div class="print-room">
+    <section class="controls" aria-label="What to print">
+      <fieldset>
+        <legend class="eyebrow">"What to print"</legend>
+        for choice in Printout.all {
+          <label class="choice">
+            <input
+              type="radio"
+              name="printout"
+              aria-label={choice.label}
+              checked={@printout == choice}
+              on.change={@printout = choice}
+            />
+            <span><b>{choice.label}</b><small>{choice.detail}</small></span>
+          </label>
+        }
+      </fieldset>
+      <select aria-label="Rooms to print" value={@chosen?.id} on.change={@only = value}>
+        <option value="">"All rooms"</option>
+        for room in @used_rooms key room.id { <option value={room.id}>{room.name}</option> }
+      </select>
+      <PrintButton is_disabled={@rooms.is_empty()}/>
+      <HeadingFields/>
+    </section>
+    <section class="preview" aria-label="Preview" tabindex="0">
+      if @rooms.is_empty() {
+        <p class="empty">"There's nothing to print until some students have seats."</p>
+      } else {
+        match @printout {
+          :door_lists => for room in @rooms key room.id { <DoorList room={room}/> }
+        }
+      }
+    </section>
+  </div>
+}
+
+view PrintButton(is_disabled: Bool) {
+  live unseated = store.seating.unseated.size
+
+  if @unseated > 0 {
+    <p class="alert warning">
+      <span>
+        "{@unseated.with_noun("student has", "students have")} no seat yet. "
+        <button class="link" on.click={screen.go_to(:seats)}>"Back to the seats"</button>
+      </span>
+    </p>
+  }
+  <button
+    class="primary"
+    disabled={is_disabled}
+    on.click={
+      lock()
+      Window.print()
+    }
+  >
+    <Icon name={icons.printer}/>
+    "Print these sheets"
+  </button>
+  <small>
+    if store.exam.is_locked {
+      "The seating is locked, so you'll be told if a change moves anyone."
+    } else {
+      "Printing locks the seating, so that the lists stay true."
+    }
+  </small>
+}
+
+fn lock() {
+  if not store.seating.placed.is_empty() { store.change(exam => exam.lock()) }
+}

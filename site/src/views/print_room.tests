@@ -1,0 +1,65 @@
+import test_tabs { BrowserTab, css }
+import ../rules/sketch { exam_in }
+import ../rules/student { Student }
+import ./visit { open_with }
+
+with test_tabs
+
+// 104 has access needs, 203 is unseated, and nobody sits in room 3.
+fn printing() -> BrowserTab {
+  var exam = exam_in([["ab Ab", "xa .."], ["ac"], ["c."]], [3, 3, 1])
+  expect exam.enroll(Student { roll: "104", name: "Asha Rao", paper: 1, needs_access: true })
+  tab = open_with(exam)
+  tab.click("Print")
+  tab
+}
+
+// The rows of these tables, with their cells joined by bars.
+fn rows(tab: BrowserTab, tables: Str, width: Size) -> List<Text> {
+  tab.texts(css("{tables} tbody tr > *")).chunks(width).map(cells => cells.join("|"))
+}
+
+test "each room that's in use has a door list, with its rolls, its map and its names" {
+  tab = printing()
+  expect tab.texts(css(".sheet h2")) == ["Room 1", "Room 2"]
+  expect rows(tab, ".summary", 3)
+    == ["Paper 1|101–102, 104|3", "Paper 2|201–202|2", "Paper 1|103|1", "Paper 3|301|1"]
+
+  tab.type("Rooms to print", "Room 1")
+  expect tab.texts(css(".place b")) == ["101", "201", "104", "202", "×", "102", "–", "–"]
+  expect tab.texts(css(".names li b")).join(" ") == "101 A1 102 B2 104 A3 201 A2 202 A4"
+  expect tab.is_visible("Asha Rao") and not tab.screen().lower_ascii().contains("access")
+}
+
+test "the heading is printed on the sheets" {
+  tab = printing()
+  for (field, text) in [
+    ("School", "Model School"), ("Exam", "Unit Test"), ("Date", "2027-03-09"), ("Time", "10 am"),
+  ] {
+    tab.type(field, text)
+  }
+
+  tab.type("Rooms to print", "Room 2")
+  expect tab.texts(css(".sheet header div > *"))
+    == ["Model School", "Unit Test", "Door list", "Mar 9, 2027, 10 am"]
+  for _ in 0..2 { tab.click("Undo") }
+  expect tab.value("Date") == "" and tab.value("Exam") == "Unit Test"
+}
+
+test "printing locks the seating, and puts only the sheets on paper" {
+  tab = printing()
+  expect tab.has_text(css(".alert"), "1 student has no seat yet.")
+  tab.click("Print these sheets")
+  tab.set_printing(true)
+  expect tab.is_visible("Asha Rao")
+  expect not tab.is_visible("Print these sheets") and not tab.is_visible("Undo")
+  tab.set_printing(false)
+  tab.click("Back to the seats")
+  expect tab.is_checked("Lock the seating")
+}
+
+test "there's nothing to print while nobody is seated" {
+  tab = open_with(exam_in([[".."]], [1]))
+  tab.click("Print")
+  expect tab.is_disabled("Print these sheets") and tab.count(css(".sheet")) == 0
+}
