@@ -1,13 +1,19 @@
 // The screen on which the sheets are chosen, previewed and printed.
 import icons { Icon }
 import ../rules/place { RoomId }
+import ../sheets/attendance { Attendance }
 import ../sheets/door_list { DoorList }
+import ../sheets/notice { Notice }
+import ../sheets/paper_counts { PaperCounts }
 import ../state/screen
 import ../state/store
 import ./heading_fields { HeadingFields }
 
-table Printout | label: Str   | detail: Str {
-  door_lists   | "Door lists" | "Who sits where, for each room"
+table Printout | label: Str              | detail: Str                     | is_by_room: Bool {
+  door_lists   | "Door lists"            | "Who sits where in each room"   | true
+  attendance   | "Attendance sheets"     | "For each paper in each room"   | true
+  paper_counts | "Question paper counts" | "How many to pack, with spares" | false
+  notice       | "Notice board"          | "Which room each roll is in"    | false
 }
 
 pub view PrintRoom() {
@@ -44,10 +50,13 @@ pub view PrintRoom() {
           </label>
         }
       </fieldset>
-      <select aria-label="Rooms to print" value={@chosen?.id} on.change={@only = value}>
-        <option value="">"All rooms"</option>
-        for room in @used_rooms key room.id { <option value={room.id}>{room.name}</option> }
-      </select>
+      if @printout.is_by_room {
+        <select aria-label="Rooms to print" value={@chosen?.id} on.change={@only = value}>
+          <option value="">"All rooms"</option>
+          for room in @used_rooms key room.id { <option value={room.id}>{room.name}</option> }
+        </select>
+      }
+      if @printout == :paper_counts { <SparesField/> }
       <PrintButton is_disabled={@rooms.is_empty()}/>
       <HeadingFields/>
     </section>
@@ -57,10 +66,26 @@ pub view PrintRoom() {
       } else {
         match @printout {
           :door_lists => for room in @rooms key room.id { <DoorList room={room}/> }
+          :attendance => for room in @rooms key room.id { <Attendance room={room}/> }
+          :paper_counts => <PaperCounts/>
+          :notice => <Notice/>
         }
       }
     </section>
   </div>
+}
+
+view SparesField() {
+  <label>
+    "Spares of each paper, per room"
+    <input
+      type="number"
+      aria-label="Spares of each paper, per room"
+      value={store.exam.spares}
+      on.change={store.change(exam => exam.spares = value)}
+    />
+    <small>"A room can have its own number, under Edit room."</small>
+  </label>
 }
 
 view PrintButton(is_disabled: Bool) {

@@ -31,6 +31,45 @@ test "each room that's in use has a door list, with its rolls, its map and its n
   expect tab.is_visible("Asha Rao") and not tab.screen().lower_ascii().contains("access")
 }
 
+test "each paper in a room has its own attendance sheet" {
+  tab = printing()
+  tab.click("Attendance sheets")
+  tab.type("Rooms to print", "Room 1")
+  expect rows(tab, ".attendance", 5)
+    == ["101||A1||", "102||B2||", "104|Asha Rao (access needs)|A3||", "201||A2||", "202||A4||"]
+  tab.type("Rooms to print", "All rooms")
+  expect tab.texts(css(".sheet h2"))
+    == ["Room 1: Paper 1", "Room 1: Paper 2", "Room 2: Paper 1", "Room 2: Paper 3"]
+  expect tab.texts(css(".sheet dl > :first-child dd")) == ["3", "2", "1", "1"]
+}
+
+test "the counts are the seated students and the chosen spares" {
+  tab = printing()
+  tab.click("Question paper counts")
+  for spares in ["5", "-1"] {
+    tab.type("Spares of each paper, per room", spares)
+    tab.press("enter")
+  }
+
+  expect tab.texts(css(".packets tbody tr > *")).join("|")
+    == "Room 1|Paper 1|3|5|8|Paper 2|2|5|7|Room 2|Paper 1|1|5|6|Paper 3|1|5|6"
+  expect rows(tab, ".totals", 4) == ["Paper 1|4|10|14", "Paper 2|2|5|7", "Paper 3|1|5|6"]
+  expect tab.texts(css(".sheet h3"))
+    == ["All rooms together: 27 copies", "This leaves out 1 student who has no seat."]
+}
+
+test "the notice board has every roll number, seated or not" {
+  tab = printing()
+  tab.click("Notice board")
+  expect rows(tab, ".directions", 2) == [
+    "101–102, 104|Room 1",
+    "103|Room 2",
+    "201–202|Room 1",
+    "203|Unseated: ask at the office",
+    "301|Room 2",
+  ]
+}
+
 test "the heading is printed on the sheets" {
   tab = printing()
   for (field, text) in [
