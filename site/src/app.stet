@@ -9,6 +9,7 @@ import widgets/tooltips
 import ./state/painting
 import ./state/screen
 import ./state/store
+import ./views/banners { Banners }
 import ./views/enrollment { Enrollment }
 import ./views/hall { Hall }
 import ./views/masthead { Masthead }
@@ -38,6 +39,7 @@ view Page() {
 
   <div class="app" on.keydown={if @listener.press(event, commands) is some(id) { run(id) }}>
     <Masthead/>
+    <Banners/>
     <main>
       <tabs.Panel id="steps">
         match screen.step {

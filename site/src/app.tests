@@ -20,3 +20,31 @@ test "each room shows its own students, and flags its own clashes" {
   expect drawn_rows(tab) == ["104 P1|P1"] and tab.count(css(".seat.clashing")) == 2
   expect tab.name_of(seat("A2")) == "A2: empty, Paper 1, same paper as a neighbor"
 }
+
+test "a teacher goes from the example to door lists of their own" {
+  tab = open_tab("/")
+  tab.click("Start your own exam")
+  expect not tab.is_visible("Start your own exam")
+  for (paper, rolls) in [("Class 6 Hindi", "601-618"), ("Class 7 Art", "701-717")] {
+    tab.click("Add a paper")
+    tab.type("Class and subject", paper)
+    tab.click("Save paper")
+    tab.click("Add students to {paper}")
+    tab.type("Roll numbers", rolls)
+    tab.click(css("dialog .primary"))
+  }
+
+  tab.click("Seats")
+  tab.click("Add the first room")
+  tab.click("Save room")
+  tab.click("Paint whole room")
+  expect tab.texts(css(".packet b")) == ["20 × 6 HIN", "19 × 7 ART"]
+  tab.click("Print")
+  expect tab.texts(css(".summary tbody th")) == ["601–618", "701–717"]
+}
+
+test "no sequence of clicks and keys makes the page panic" {
+  set_time_limit(120s)
+  tab = open_with(exam_in([["Ab xa", "ba .."], ["c."]], [4, 2, 1]))
+  tab.run_random_steps(200)
+}

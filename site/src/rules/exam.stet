@@ -38,6 +38,16 @@ pub Exam is Json
 
 pub fn Exam.new() -> Exam { Exam {} }
 
+// The start of another exam in the same school. Broken seats and doors stay, but the paint goes.
+pub fn Exam.with_only_rooms(self) -> Exam {
+  Exam {
+    heading: Heading { school: @heading.school },
+    rule: @rule,
+    spares: @spares,
+    rooms: @rooms.map(room => room.repainted(_ => none)),
+  }
+}
+
 pub fn Exam.add_paper(edit self, name: Str, code: Str) -> PaperId {
   id = (@papers.keys().max() else 0) + 1
   colors = List.filled_by(color_count, color => Int(color))

@@ -1,4 +1,5 @@
-// The invigilator's sheets. There's one for each paper in a room, to be tied up with its answer books.
+// The invigilator's sheets. There's one for each paper in a room, to be tied up with its answer
+// books.
 import ../rules/room { Room }
 import ../rules/room_lists { Group, groups }
 import ../state/store
@@ -33,7 +34,9 @@ view Signatures(group: Group) {
       for p in group.placed key p.student.roll {
         <tr>
           <th scope="row">{p.student.roll}</th>
-          <td>{p.student.name} if p.student.needs_access { <i>" (access needs)"</i> }</td>
+          <td>
+            {p.student.name} if p.student.needs_access { <i>" (access needs)"</i> }
+          </td>
           <td>{p.seat.place.label()}</td>
           <td></td>
           <td></td>

@@ -15,7 +15,9 @@ pub view PaperCounts() {
         <tbody>
           for at, line in lines key line.paper.id {
             <tr>
-              if at == 0 { <th scope="rowgroup" rowspan={lines.size}>{room.name}</th> }
+              if at == 0 {
+                <th scope="rowgroup" rowspan={lines.size}>{room.name}</th>
+              }
               <Counts line={line}/>
             </tr>
           }
@@ -30,7 +32,9 @@ pub view PaperCounts() {
       </tbody>
     </table>
     if @unseated > 0 {
-      <h3>"This leaves out {@unseated.with_noun("student who has", "students who have")} no seat."</h3>
+      <h3>
+        "This leaves out {@unseated.with_noun("student who has", "students who have")} no seat."
+      </h3>
     }
   </Sheet>
 }

@@ -1,5 +1,5 @@
-// The exam, which is saved in the browser, and the seating that follows from it. Every change goes
-// through `change`, so every change can be undone.
+// The exam, which is saved in the browser, and the seating that follows from it. Only this file can
+// change it, so every change can be undone.
 import storage
 import extra/undo
 import widgets/toasts
@@ -17,6 +17,7 @@ pub var stroke: Stroke? = none
 
 pub live exam = if @stroke is some(stroke) { stroke.applied_to(@saved.value) } else { @saved.value }
 pub live seating = @exam.seating()
+pub live is_unreadable = @saved.is_unreadable
 pub live can_undo = @history.can_undo()
 pub live can_redo = @history.can_redo()
 
@@ -27,9 +28,12 @@ pub fn change(make_change: fn(edit Exam)) {
 
   // Anyone whom the change has given a new seat is locked into it too.
   if next.is_locked { next.lock() }
-  if next == @saved.value { return }
-
   if describe_moves(@saved.value, next) is some(news) { toasts.show(news, duration: 8s) }
+  replace_exam(next)
+}
+
+pub fn replace_exam(next: Exam) {
+  if next == @saved.value { return }
   @history.record(@saved.value)
   @saved.set(next)
 }

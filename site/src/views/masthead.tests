@@ -1,0 +1,64 @@
+import test_tabs { BrowserTab, css, open_blank_tab, open_tab }
+import ../rules/sketch { exam_in }
+import ./visit { drawn_rows, open_with, saved_picture, seat }
+
+with test_tabs
+
+fn choose(tab: BrowserTab, item: Str) {
+  tab.click("File")
+  tab.click(item)
+}
+
+fn open_file(tab: BrowserTab, contents: [u8]) {
+  tab.add_file("copy.json", "application/json", contents)
+  tab.type(css("header input[type=file]"), "copy.json")
+}
+
+test "a saved copy opens in another browser" {
+  tab = open_with(exam_in([["Ab xa"]], [2, 1]))
+  choose(tab, "Save a copy")
+  other = open_tab("/", browser: "office")
+  open_file(other, tab.downloads()[0].body)
+  expect drawn_rows(other) == ["101 P1|201 P2||102 P1"]
+}
+
+test "a file of some other kind changes nothing" {
+  tab = open_with(exam_in([["ab"]], [1, 1]))
+  open_file(tab, `{"name":"something else"}`.bytes)
+  expect tab.has_text(css(".toast"), "That isn't a file that this page saved")
+  expect tab.is_disabled("Undo")
+}
+
+test "the export has everyone, seated or not" {
+  tab = open_with(exam_in([["ba"]], [2, 0]))
+  choose(tab, "Export the seating as CSV")
+  expect tab.downloads()[0].text().lines()[1..]
+    == ["101,,no,Paper 1,Room 1,A2", "102,,no,Paper 1,Unseated,"]
+}
+
+test "a new exam in the same rooms asks first, and keeps the broken seats" {
+  tab = open_with(exam_in([["ab xa"]], [2, 1]))
+  for answer in ["Cancel", "Replace"] {
+    expect saved_picture(tab) == ["ab xa"]
+    choose(tab, "New exam in these rooms")
+    tab.click(answer)
+  }
+
+  expect saved_picture(tab) == [".. x."] and tab.is_visible("Add a paper")
+  tab.click("Undo")
+  expect saved_picture(tab) == ["ab xa"]
+}
+
+test "a damaged save is reported" {
+  tab = open_blank_tab()
+  tab.store(:local, "exam", `{"rooms": 7}`)
+  tab.visit("/")
+  expect tab.has_text(css(".alert"), "couldn't be read")
+}
+
+test "work goes on when the browser's storage is full" {
+  tab = open_with(exam_in([[".."]], [1, 1]))
+  tab.set_storage_full(true)
+  for label in ["A1", "A2"] { tab.click(seat(label)) }
+  expect drawn_rows(tab) == ["101 P1|201 P2"] and tab.screen().contains("saved")
+}
