@@ -14,7 +14,8 @@ test "each room shows its own students, and flags its own clashes" {
   expect drawn_rows(tab) == ["101 P1|202 P2||103 P1", "201 P2|102 P1||P2"]
   expect tab.name_of(seat("A1")) == "A1: 101, Paper 1, near the door"
   expect tab.name_of(seat("A3")) == "A3: broken" and tab.count(css(".seat.clashing")) == 0
-  expect tab.texts(css(".room-card small")) == ["5 of 7 seats", "1 of 2 seats", "Has clashes"]
+  expect tab.texts(css(".room-card small")) == ["5 of 7 seats", "1 of 2 seats"]
+  expect tab.texts(css(".room-card:has([title='Has clashes']) b")) == ["Room 2"]
 
   tab.click("Open Room 2")
   expect drawn_rows(tab) == ["104 P1|P1"] and tab.count(css(".seat.clashing")) == 2
@@ -47,4 +48,13 @@ test "no sequence of clicks and keys makes the page panic" {
   set_time_limit(120s)
   tab = open_with(exam_in([["Ab xa", "ba .."], ["c."]], [4, 2, 1]))
   tab.run_random_steps(200)
+}
+
+test "every screen fits a phone" {
+  tab = open_tab("/")
+  tab.resize(390, 800)
+  for step in ["Students", "Seats", "Print"] {
+    tab.click(step)
+    expect not tab.overflows_horizontally(css("html"))
+  }
 }

@@ -37,7 +37,7 @@ pub fn chart(exam: Exam, seating: Seating, room: Room) -> List<List<Desk>> {
 pub fn Desk.description(self) -> Text {
   var parts = List<Text>()
   if @student is some(student) {
-    parts.push("{student.roll} {student.name}".trim())
+    parts.push(student.title())
     if student.needs_access { parts.push("access needs") }
   } else {
     parts.push(

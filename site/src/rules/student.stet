@@ -10,3 +10,6 @@ pub data Student is Json {
   needs_access: Bool = false,
   locked_seat: Place? = none,
 }
+
+// The roll number, and the name if there is one.
+pub fn Student.title(self) -> Text { "{@roll} {@name}".trim() }

@@ -8,7 +8,7 @@
   position: relative;
   display: grid;
   grid-template: "board board" auto ". columns" auto "rows benches" auto / 1.5rem 1fr;
-  min-width: calc(var(--columns) * 3.4rem + 4rem);
+  min-width: calc(var(--columns) * max(3.1rem, var(--letters) * 0.42rem + 1rem) + 4rem);
   max-width: calc(var(--columns) * 6.5rem + 9rem);
   margin-inline: auto;
   padding: 0 1.25rem 1.25rem 1rem;
@@ -83,3 +83,5 @@
   background: var(--wood);
   box-shadow: 0 3px 0 var(--wood-edge);
 }
+
+.swipe { margin: 0; color: var(--muted-foreground); font-size: 0.8rem; text-align: center }

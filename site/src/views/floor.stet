@@ -7,17 +7,21 @@ import ../state/moving
 import ../state/painting
 import ../state/store
 import ./aim { cell_after, cell_under, is_inside, nearest_cell }
-import ./seat { SeatButton }
+import ./seat { Key, SeatButton }
 
 pub view Floor(room: Room) {
+  live longest_roll = store.exam.students.keys().map(roll => roll.size).max() else 0
+
   <div class="scroller">
-    <div class="floor" style.--columns={room.layout.columns()}>
+    <div class="floor" style.--columns={room.layout.columns()} style.--letters={@longest_roll}>
       <div class="blackboard">"Front of the room"</div>
       <div class="door" data-corner={room.layout.door.name}>"Door"</div>
       <Rulers layout={room.layout}/>
       <Benches room={room}/>
     </div>
   </div>
+  <Key/>
+  <p class="narrow-only swipe">"If the room is too wide to see, swipe along the blackboard."</p>
 }
 
 view Rulers(layout: Layout) {

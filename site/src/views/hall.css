@@ -32,7 +32,7 @@ li small { color: inherit }
 
 @media (width < 72rem) {
   .hall { grid-template-columns: 14rem minmax(0, 1fr) }
-  .hall > :global(aside) { grid-column: 1 / -1 }
+  .hall > :global(aside) { grid-column: -2 / -1 }
 }
 
 @media (width < 52rem) {

@@ -9,8 +9,13 @@
   color: var(--chalk);
 }
 
+.masthead :global(:is([role="tab"], .actions > button):focus-visible) { outline-color: #f2b01e }
+
 h1 { margin: 0; color: inherit; font-size: 1.25rem }
 .actions { display: flex; gap: 0.25rem; margin-inline-start: auto }
+
+.actions > :global(button) { color: var(--chalk) }
+.actions > :global(button:hover) { background: #fff2 }
 
 .steps { gap: 0.25rem; border: 0; box-shadow: none; counter-reset: step }
 
@@ -37,6 +42,8 @@ h1 { margin: 0; color: inherit; font-size: 1.25rem }
 
 @media (width < 44rem) {
   .masthead { padding-inline: 0.75rem; column-gap: 0 }
+  h1 { font-size: 1.1rem }
+  .actions { gap: 0 }
   .steps { order: 1; width: 100% }
 }
 

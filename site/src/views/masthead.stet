@@ -8,7 +8,7 @@ import ../state/screen { Step }
 import ../state/store
 
 pub view Masthead() {
-  <header class="masthead dark">
+  <header class="masthead">
     <h1>"Exam Hall Seating"</h1>
     <tabs.Tabs
       id="steps"
@@ -57,7 +57,7 @@ view FileActions() {
   </uploads.FileButton>
   <menus.Menu class="ghost" aria-label="File">
     view label() {
-      <span class="wide-only">"File"</span> <Icon name={icons.chevron_down}/>
+      "File" <Icon name={icons.chevron_down}/>
     }
     <menus.MenuItem on.click={files.save_copy()}>"Save a copy"</menus.MenuItem>
     <menus.MenuItem on.click={files.export_seating()}>"Export the seating as CSV"</menus.MenuItem>

@@ -69,3 +69,11 @@ test "a finger that goes on to scroll doesn't put the student down" {
   tab.tap(seat("A1"))
   expect tab.count(css(".seat.held")) == 0
 }
+
+test "the benches stay still when a student is picked up on a phone" {
+  tab = with_move_tool()
+  tab.resize(390, 1200)
+  before = tab.bounding_box(css(".benches"))
+  tab.tap(seat("A1"))
+  expect tab.count(css(".seat.held")) == 1 and tab.bounding_box(css(".benches")) == before
+}

@@ -8,6 +8,15 @@ import ../state/screen
 import ../state/store
 
 pub view RoomList(on.add) {
+  // On a narrow screen, room_list.css turns the list into a strip.
+  var is_strip = false
+  task watch_width {
+    loop {
+      @is_strip = Window.matches_media("(width < 52rem)")
+      await Window.wait_for(["resize"])
+    }
+  }
+
   <section class="room-list" aria-label="Rooms">
     <h2 class="eyebrow">"Rooms, in filling order"</h2>
     <Sortable
@@ -16,6 +25,7 @@ pub view RoomList(on.add) {
       id={room => room.id}
       name={room => room.name}
       label="Rooms, in filling order"
+      flow={if @is_strip { :across } else { :down }}
       by_handle_only
       on.move={rooms.reorder(value.id, value.to.index)}
     >
@@ -52,7 +62,7 @@ view RoomCard(room: Room) {
     <span>
       <b>{room.name}</b>
       <small>"{@seated} of {room.working_seat_count()} seats"</small>
-      if @desks.any(desk => desk.is_clashing) { <small class="danger">"Has clashes"</small> }
     </span>
+    if @desks.any(desk => desk.is_clashing) { <i title="Has clashes">"!"</i> }
   </button>
 }

@@ -22,8 +22,8 @@
 }
 
 .seat.taken { border: 0; background: var(--paper-fill) }
-.seat b { font-size: min(0.95rem, 27cqi); font-variant-numeric: tabular-nums }
-.seat small { color: inherit; font-size: min(0.68rem, 21cqi); font-weight: 500 }
+.seat b { font-size: min(0.95rem, 145cqi / var(--letters)); font-variant-numeric: tabular-nums }
+.seat small { color: inherit; font-size: min(0.68rem, 22cqi); font-weight: 500 }
 
 .seat.broken {
   background: repeating-linear-gradient(135deg, #0003 0 3px, #0000 3px 8px);
@@ -53,3 +53,8 @@
 .near-door { top: -7px; left: -5px; background: var(--door) }
 .access { bottom: -7px; left: -5px; background: var(--access) }
 .clash { top: -7px; right: -5px; background: var(--clash) }
+.vacant { border: 2px dashed var(--muted-foreground); border-radius: 4px }
+
+.key { display: flex; flex-wrap: wrap; justify-content: center; gap: 0.3rem 1.1rem; margin: -0.9rem 0 0; padding: 0 }
+.key li { display: flex; align-items: center; gap: 0.35rem; margin: 0; color: var(--muted-foreground); font-size: 0.8rem }
+.key .pin { position: static }

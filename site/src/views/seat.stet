@@ -19,7 +19,9 @@ pub view SeatButton(desk: Desk, ...button) {
     ...
   >
     if desk.marks.is_broken { <Icon name={icons.x}/> }
-    if desk.student is some(student) { <b>{student.roll}</b> }
+    if desk.student is some(student) {
+      <b style.--letters={student.roll.size}>{student.roll}</b>
+    }
     if desk.paper is some(paper) { <small>{paper.code}</small> }
     if desk.marks.is_near_door {
       <i class="pin near-door"><Icon name={icons.door_open}/></i>
@@ -29,4 +31,14 @@ pub view SeatButton(desk: Desk, ...button) {
     }
     if desk.is_clashing { <i class="pin clash">"!"</i> }
   </button>
+}
+
+// What the marks on the seats mean.
+pub view Key() {
+  <ul class="key" aria-label="Key">
+    <li><i class="pin near-door"><Icon name={icons.door_open}/></i>"Near the door"</li>
+    <li><i class="pin access"><Icon name={icons.accessibility}/></i>"Access needs"</li>
+    <li><i class="pin clash">"!"</i>"Same paper as a neighbor"</li>
+    <li><i class="pin vacant"></i>"Painted, but empty"</li>
+  </ul>
 }

@@ -25,10 +25,10 @@
 .swatch { border-radius: 4px; background: #fff8; shape-rendering: crispEdges }
 rect { fill: var(--paper-strong) }
 
-.tray, .picker { display: flex; flex-wrap: wrap; align-items: center; gap: 0.35rem }
-.tray { min-height: 2.9rem; padding: 0.4rem 0.6rem }
+.picker { display: contents }
+.tray { display: flex; flex-wrap: wrap; align-items: center; gap: 0.35rem }
+.tray { position: relative; min-height: 2.9rem; padding: 0.4rem 0.6rem }
 .tray :global(.tool-hint) { flex: 1 1 14rem; margin: 0; font-size: 0.875rem }
-.tray :global(select) { width: auto; max-width: 14rem }
 .note { margin: 0; padding: 0 0.75rem 0.6rem; font-size: 0.85rem }
 .note button { font-size: inherit }
 .end { margin-inline-start: auto }
