@@ -69,8 +69,20 @@ fn read_student(line: Str, prefix: Str) -> Entry {
     fail Mistake { message: "give just a roll number, a name and yes or no." }
   }
 
-  needs_access = read_answer(cells.get(2) else "")
-  Entry { roll: read_roll(cells[0], prefix), name: cells.get(1) else "", needs_access }
+  if is_range(cells[0]) {
+    fail Mistake { message: "put a range on a line with no name." }
+  }
+
+  roll = read_roll(cells[0], prefix)
+  if cells is [_, answer] and answer.equals_no_case_ascii("yes") {
+    return Entry { roll, needs_access: true }
+  }
+
+  Entry { roll, name: cells.get(1) else "", needs_access: read_answer(cells.get(2) else "") }
+}
+
+fn is_range(word: Str) -> Bool {
+  (expand(word.upper_ascii()).size catch _ { 1 }) > 1
 }
 
 // A spreadsheet's cells have tabs between them, and a CSV file's have commas. With neither, the

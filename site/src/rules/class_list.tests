@@ -27,6 +27,11 @@ test "students come from a spreadsheet, a CSV file or plain typing" {
   }
 }
 
+test "a student can have access needs and no name, but a range can't have either" {
+  expect read("7, Yes").entries == [Entry { roll: "7", needs_access: true }]
+  expect read("1-5, yes").problems == ["Line 1: put a range on a line with no name."]
+}
+
 test "a line that can't be read is reported, and never skipped in silence" {
   line = each("40-1", "1-1001", "9A01-9B05", "1-", "Asha Rao", "1, 901, Asha", "1,\"Asha", "9#1")
   list = read("700\n{line}")
