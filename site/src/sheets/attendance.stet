@@ -1,25 +1,33 @@
 // The invigilator's sheets. There's one for each paper in a room, to be tied up with its answer
 // books.
 import ../rules/room { Room }
-import ../rules/room_lists { Group, groups }
+import ../rules/room_lists { groups }
+import ../rules/seating { Placement }
 import ../state/store
 import ./sheet { Sheet }
 
+// A longer list goes on to another sheet, which has a heading and totals of its own.
+const rows_per_sheet = 25
+
 pub view Attendance(room: Room) {
   for group in groups(store.exam, store.seating, room) key group.paper.id {
-    <Sheet kind="Attendance sheet" title="{room.name}: {group.paper.name}">
-      <Signatures group={group}/>
-      <dl>
-        <div><dt>"On this sheet"</dt><dd>{group.placed.size}</dd></div>
-        <div><dt>"Present"</dt><dd></dd></div>
-        <div><dt>"Absent"</dt><dd></dd></div>
-        <div class="signature"><dt>"Invigilator's signature"</dt><dd></dd></div>
-      </dl>
-    </Sheet>
+    count = group.placed.size.ceil_div(rows_per_sheet)
+    for at, placed in group.placed.chunks(rows_per_sheet) key at {
+      kind = if count == 1 { "Attendance sheet" } else { "Attendance sheet {at + 1} of {count}" }
+      <Sheet kind={kind} title="{room.name}: {group.paper.name}">
+        <Signatures placed={placed}/>
+        <dl>
+          <div><dt>"On this sheet"</dt><dd>{placed.size}</dd></div>
+          <div><dt>"Present"</dt><dd></dd></div>
+          <div><dt>"Absent"</dt><dd></dd></div>
+          <div class="signature"><dt>"Invigilator's signature"</dt><dd></dd></div>
+        </dl>
+      </Sheet>
+    }
   }
 }
 
-view Signatures(group: Group) {
+view Signatures(placed: [Placement]) {
   <table class="attendance">
     <thead>
       <tr>
@@ -31,7 +39,7 @@ view Signatures(group: Group) {
       </tr>
     </thead>
     <tbody>
-      for p in group.placed key p.student.roll {
+      for p in placed key p.student.roll {
         <tr>
           <th scope="row">{p.student.roll}</th>
           <td>

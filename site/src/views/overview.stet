@@ -11,7 +11,7 @@ pub view Overview() {
   <aside class="overview" aria-label="The whole exam">
     <section>
       <p class="headline" role="status">
-        <b>{store.seating.placed.size}</b>
+        <b>{store.seating.placed.size.with_commas()}</b>
         " of {store.exam.students.size.with_noun("student", "students")} seated"
       </p>
       <ul class="tallies">

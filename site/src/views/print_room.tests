@@ -43,6 +43,17 @@ test "each paper in a room has its own attendance sheet" {
   expect tab.texts(css(".sheet dl > :first-child dd")) == ["3", "2", "1", "1"]
 }
 
+test "a long attendance list goes on to a second sheet" {
+  var exam = exam_in([List.filled(14, "ab ab")], [27])
+  exam.rule.reach = :sideways
+  tab = open_with(exam)
+  tab.click("Print")
+  tab.click("Attendance sheets")
+  expect tab.texts(css(".when b")) == ["Attendance sheet 1 of 2", "Attendance sheet 2 of 2"]
+  expect tab.texts(css(".sheet + .sheet tbody th")) == ["126", "127"]
+  expect tab.texts(css(".sheet dl > :first-child dd")) == ["25", "2"]
+}
+
 test "the counts are the seated students and the chosen spares" {
   tab = printing()
   tab.click("Question paper counts")
