@@ -4,19 +4,16 @@ import ./exam { Exam }
 import ./place { PaperId, Place }
 import ./rolls { as_ranges }
 import ./room { Marks }
-import ./student { Student }
 
-// Those whose locked seat isn't what it was, including anyone who has gained or lost one.
-fn displaced(before: Exam, after: Exam) -> List<Student> {
-  if not (before.is_locked and after.is_locked) { return [] }
-  after.students.values().filter(student => {
+// Lists may have been printed from a locked seating, so the teacher is told of every seat that
+// changes, even if it's unlocking that changes it.
+pub fn describe_moves(before: Exam, take after: Exam) -> Text? {
+  if not before.is_locked { return none }
+  after.lock()
+  students = after.students.values().filter(student => {
     before.students.get(student.roll)?.locked_seat != student.locked_seat
   })
-}
 
-// Lists may have been printed by now, so the teacher is told of every seat that changes.
-pub fn describe_moves(before: Exam, after: Exam) -> Text? {
-  students = displaced(before, after)
   if students.is_empty() { return none }
   [student] = students else return "Seats have changed for {as_ranges(students.map(s => s.roll))}."
   place = student.locked_seat else return "{student.roll} has no seat now."

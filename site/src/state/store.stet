@@ -28,7 +28,7 @@ pub fn change(make_change: fn(edit Exam)) {
 
   // Anyone whom the change has given a new seat is locked into it too.
   if next.is_locked { next.lock() }
-  if describe_moves(@saved.value, next) is some(news) { toasts.show(news, duration: 8s) }
+  tell_of_moves(next)
   replace_exam(next)
 }
 
@@ -41,13 +41,21 @@ pub fn replace_exam(next: Exam) {
 pub fn preview(next: Stroke?) { @stroke = next }
 
 pub fn undo_change() {
-  @stroke = none
   var next = copy @saved.value
-  if @history.undo(edit next) { @saved.set(next) }
+  if @history.undo(edit next) { restore(next) }
 }
 
 pub fn redo_change() {
-  @stroke = none
   var next = copy @saved.value
-  if @history.redo(edit next) { @saved.set(next) }
+  if @history.redo(edit next) { restore(next) }
+}
+
+fn restore(next: Exam) {
+  @stroke = none
+  tell_of_moves(next)
+  @saved.set(next)
+}
+
+fn tell_of_moves(next: Exam) {
+  if describe_moves(@saved.value, next) is some(news) { toasts.show(news, duration: 8s) }
 }

@@ -25,6 +25,14 @@ test "while the seating is locked, a broken seat moves only its own student" {
   expect drawn_rows(tab) == ["P1||102 P1|202 P2|101 P1|203 P2"]
   tab.click("Lock the seating")
   expect drawn_rows(tab) == ["101 P1||102 P1|201 P2|P1|202 P2"]
+  expect tab.is_visible("Seats have changed for 101, 201–203.")
+}
+
+test "the teacher is told when Undo moves someone" {
+  tab = locked()
+  tab.click(seat("A1"))
+  tab.click("Undo")
+  expect tab.is_visible("101 now sits in Room 1, A1.")
 }
 
 test "repainting a locked seating asks first" {
