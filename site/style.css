@@ -49,7 +49,13 @@ body {
 }
 
 /* Fields that sit side by side in a form. */
-.fields { display: grid; grid-auto-flow: column; grid-auto-columns: minmax(0, 1fr); gap: 0.75rem; align-items: end }
+.fields {
+  display: grid;
+  grid-auto-flow: column;
+  grid-auto-columns: minmax(0, 1fr);
+  gap: 0.75rem;
+  align-items: end;
+}
 
 .paper-tag {
   padding: 0.1rem 0.5rem;

@@ -8,7 +8,14 @@
   print-color-adjust: exact;
 }
 
-header { display: flex; justify-content: space-between; gap: 1rem; padding-bottom: 0.4rem; border-bottom: 3px double #111 }
+header {
+  display: flex;
+  justify-content: space-between;
+  gap: 1rem;
+  padding-bottom: 0.4rem;
+  border-bottom: 3px double #111;
+}
+
 header > div { display: grid; align-content: start }
 header b { font: 700 12pt var(--font-heading) }
 .when { text-align: end }
@@ -17,13 +24,28 @@ h2 { margin: 0.7rem 0; color: inherit; font: 700 24pt/1.1 var(--font-heading) }
 .sheet :global(h3) { margin: 1rem 0 0.35rem; color: inherit; font-size: 11pt; break-after: avoid }
 .sheet :global(table) { width: 100%; margin: 0; border-collapse: collapse; font-size: inherit }
 .sheet :global(tr) { background: none; break-inside: avoid }
-.sheet :global(:is(th, td)) { padding: 0.25rem 0.5rem; border: 1px solid #777; color: inherit; font-size: inherit; vertical-align: middle }
+
+.sheet :global(:is(th, td)) {
+  padding: 0.25rem 0.5rem;
+  border: 1px solid #777;
+  color: inherit;
+  font-size: inherit;
+  vertical-align: middle;
+}
+
 .sheet :global(th) { font-weight: 700; white-space: normal }
 .sheet :global(thead th) { background: #eee }
 .sheet :global(.count) { width: 5.5rem; text-align: end; font-variant-numeric: tabular-nums }
 
 @media screen {
-  .sheet { box-sizing: border-box; width: 210mm; min-height: 148mm; padding: 12mm; border-radius: 3px; box-shadow: 0 1px 8px #0003 }
+  .sheet {
+    box-sizing: border-box;
+    width: 210mm;
+    min-height: 148mm;
+    padding: 12mm;
+    border-radius: 3px;
+    box-shadow: 0 1px 8px #0003;
+  }
 }
 
 @media print {

@@ -13,7 +13,15 @@ section {
 .headline b { color: var(--foreground); font: 700 1.9rem/1.1 var(--font-heading) }
 
 .tallies { display: grid; gap: 0.6rem; margin: 0; padding: 0; list-style: none }
-li { display: grid; grid-template-columns: 1fr auto; gap: 0.15rem 0.5rem; margin: 0; line-height: 1.25 }
+
+li {
+  display: grid;
+  grid-template-columns: 1fr auto;
+  gap: 0.15rem 0.5rem;
+  margin: 0;
+  line-height: 1.25;
+}
+
 li > b, .meter { grid-column: 1 / -1 }
 li > b { font-size: 0.875rem; font-weight: 600; overflow-wrap: anywhere }
 small:not(.danger) { color: var(--muted-foreground) }

@@ -7,9 +7,28 @@
   list-style: none;
 }
 
-li { display: flex; flex-direction: column; gap: 0.35rem; margin: 0; padding: 0.7rem 0.9rem 0.9rem; border-radius: 12px }
-.paper { border: 1px solid var(--border); border-top: 5px solid var(--paper-strong); background: var(--card) }
-.add { align-items: center; justify-content: center; gap: 0.7rem; border: 2px dashed var(--border); text-align: center }
+li {
+  display: flex;
+  flex-direction: column;
+  gap: 0.35rem;
+  margin: 0;
+  padding: 0.7rem 0.9rem 0.9rem;
+  border-radius: 12px;
+}
+
+.paper {
+  border: 1px solid var(--border);
+  border-top: 5px solid var(--paper-strong);
+  background: var(--card);
+}
+
+.add {
+  align-items: center;
+  justify-content: center;
+  gap: 0.7rem;
+  border: 2px dashed var(--border);
+  text-align: center;
+}
 
 header { display: flex; align-items: center; gap: 0.5rem }
 .count { margin-inline-end: auto; font-size: 0.875rem }

@@ -1,5 +1,15 @@
 .room-list { display: grid; gap: 0.5rem; align-content: start; min-width: 0 }
-.cards { display: grid; grid-template-columns: minmax(0, 1fr); gap: 0.25rem; max-height: calc(100dvh - 13rem); margin: -3px; padding: 3px; overflow: auto }
+
+.cards {
+  display: grid;
+  grid-template-columns: minmax(0, 1fr);
+  gap: 0.25rem;
+  max-height: calc(100dvh - 13rem);
+  margin: -3px;
+  padding: 3px;
+  overflow: auto;
+}
+
 .cards :global(li) { gap: 0; padding: 0; border: 0; background: none; box-shadow: none }
 
 .room-card {

@@ -31,7 +31,14 @@
 }
 
 .seat:hover, .seat.in-stroke { outline: 2px solid var(--foreground); outline-offset: 0 }
-.seat.held { z-index: 2; outline: 3px solid var(--foreground); box-shadow: 0 6px 12px #0006; rotate: -4deg }
+
+.seat.held {
+  z-index: 2;
+  outline: 3px solid var(--foreground);
+  box-shadow: 0 6px 12px #0006;
+  rotate: -4deg;
+}
+
 .seat.clashing { box-shadow: 0 0 0 3px var(--clash) }
 
 .pin {
@@ -55,6 +62,22 @@
 .clash { top: -7px; right: -5px; background: var(--clash) }
 .vacant { border: 2px dashed var(--muted-foreground); border-radius: 4px }
 
-.key { display: flex; flex-wrap: wrap; justify-content: center; gap: 0.3rem 1.1rem; margin: -0.9rem 0 0; padding: 0 }
-.key li { display: flex; align-items: center; gap: 0.35rem; margin: 0; color: var(--muted-foreground); font-size: 0.8rem }
+.key {
+  display: flex;
+  flex-wrap: wrap;
+  justify-content: center;
+  gap: 0.3rem 1.1rem;
+  margin: -0.9rem 0 0;
+  padding: 0;
+}
+
+.key li {
+  display: flex;
+  align-items: center;
+  gap: 0.35rem;
+  margin: 0;
+  color: var(--muted-foreground);
+  font-size: 0.8rem;
+}
+
 .key .pin { position: static }
