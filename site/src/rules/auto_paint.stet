@@ -35,7 +35,6 @@ pub fn auto_paint(edit exam: Exam) {
 
   proposals = propose(exam.rooms, needs(exam), exam.rule)
   for at in 0..exam.rooms.size {
-    invariant exam.rule == old exam.rule and exam.rooms.size == old exam.rooms.size
     invariant every i, room in exam.rooms {
       if i < at {
         is_safely_painted((old exam.rooms)[i], room, exam.rule)
@@ -73,8 +72,6 @@ fn accept(room: Room, proposal: Room, rule: NeighborRule) -> Room {
     invariant is_safely_painted(room, painted, rule)
 
     for column in 0..room.layout.columns() {
-      invariant is_safely_painted(room, painted, rule)
-
       paper = proposal.grid[row][column].paper else continue
       _ = paint_if_clear(edit painted, row, column, paper, rule)
     }

@@ -8,10 +8,6 @@ import ./seating { Placement }
 pub proof fn nobody_shares_a_seat(exam: Exam, i: Size, j: Size) {
   require i < j < exam.seating().placed.size
   claim not are_apart_by(exam.seating().placed[i], exam.seating().placed[j], down: 0, across: 0)
-
-  placed = exam.seating().placed
-  prove any room in exam.rooms { room.has(placed[i].seat.place) }
-  prove any room in exam.rooms { room.has(placed[j].seat.place) }
 }
 
 pub proof fn nobody_can_copy(exam: Exam, a: Placement, b: Placement) {
@@ -41,7 +37,6 @@ pub proof fn nobody_goes_without_a_paper(exam: Exam, room: Room, p: Placement) {
   claim any line in packet(exam, exam.seating(), room) { line.paper.id == p.student.paper }
 
   prove exam.seating().everyone().has(p.student)
-  prove exam.students.values().has(p.student)
 }
 
 // Whether two students are in one room, this many rows and columns apart.

@@ -93,7 +93,6 @@ pub fn fill(students: [Student], seats: [Seat], rule: NeighborRule) -> Seating {
       and seating.accounts_for(seats)
       and seating.has_no_door_seat_to_spare()
     invariant is_permutation(seating.everyone(), kept + with_needs + others[..at])
-    invariant seating.puts_access_first()
 
     seating.seat_in_order(student)
   }
@@ -121,7 +120,6 @@ fn Seating.keep_locked_seats(edit self, students: [Student], seats: [Seat]) -> L
   for at, student in students {
     invariant @rule == old @rule and @accounts_for(seats) and @unseated.is_empty()
     invariant is_permutation(@everyone() + waiting, students[..at])
-    invariant every p in @placed { p.is_locked() }
 
     if @open_locked_seat(student) is some(seat) {
       @give(student, seat)
