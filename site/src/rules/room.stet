@@ -115,6 +115,11 @@ pub fn Room.working_seat_count(self) -> Int {
 pub data Seat { place: Place, paper: PaperId, is_near_door: Bool, steps_from_door: Int }
 
 pub fn Room.seat_at(self, row: place.Row, column: Size) -> Seat? {
+  // No seat that's painted and in working order is overlooked.
+  claim if row < @layout.rows and column < @layout.columns() {
+    result?.paper == if @grid[row][column].is_broken { none } else { @grid[row][column].paper }
+  }
+
   marks = try (try @grid.get(row)).get(column)
   Seat {
     place: @place(row, column),
