@@ -1,4 +1,5 @@
 import test_tabs { css, open_tab }
+import ./rules/room { Layout }
 import ./rules/sketch { exam_in }
 import ./views/visit { drawn_rows, open_with, seat }
 
@@ -57,4 +58,23 @@ test "every screen fits a phone" {
     tab.click(step)
     expect not tab.overflows_horizontally(css("html"))
   }
+}
+
+test "the drawings have the door, the colors and the marks where they belong" {
+  var exam = exam_in([["aB ab", ".. x."]], [2, 2])
+  exam.set_access("202", true)
+  room = copy exam.rooms[0]
+  exam.put_room(room.rearranged(Layout { ..room.layout, door: :back_right }))
+  tab = open_with(exam)
+  expect tab.attribute(css(".door"), "data-corner") == "back_right"
+  expect tab.texts(css(".column-names span, .row-names span")) == ["1", "2", "3", "4", "A", "B"]
+  expect tab.texts(css(".seat[data-color='1'] b")) == ["201", "202"]
+  expect tab.texts(css(".seat:has(.access) b")) == ["202"]
+  expect tab.count(css(".seat:has(.near-door)")) == 2
+    and tab.is_visible(css("#seat-1-3 .near-door"))
+  expect tab.attribute(css(".room-card rect[x='3'][y='0']"), "data-color") == "1"
+
+  tab.click("Print")
+  expect tab.attribute(css(".map"), "data-door") == "back_right"
+  expect tab.texts(css(".place small")).join(" ") == "A1 A2 A3 A4 B1 B2 B3 B4"
 }
