@@ -33,6 +33,16 @@ pub fn NeighborRule.are_neighbors(self, a: Place, b: Place) -> Bool {
     if (a.column - b.column).abs() == 1 { result }
   }
 
+  // Nobody is kept from a seat by a student who's in another room, or further off than the school
+  // has asked.
+  claim if result {
+    a.room == b.room
+      and (a.row - b.row).abs() <= (if @reach == :sideways { 0 } else { 1 })
+      and (a.column - b.column).abs() <= 1
+      and (@reach == :all_round or a.row == b.row or a.column == b.column)
+      and (@crosses_aisles or a.bench == b.bench)
+  }
+
   if a.room != b.room or (a.bench != b.bench and not @crosses_aisles) { return false }
   match ((a.row - b.row).abs(), (a.column - b.column).abs()) {
     (0, 1) => true

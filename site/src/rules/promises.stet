@@ -2,8 +2,41 @@
 // but are worded without the helpers that the filling uses, so a slip in one of those would show.
 import ./counts { packet }
 import ./exam { Exam }
-import ./room { Room }
+import ./room { Marks, Room }
 import ./seating { Placement }
+import ./student { Student }
+
+// A roll number that's enrolled has one seat or is on the unseated list once, and never both. One
+// that isn't enrolled has neither.
+pub proof fn everyone_is_seated_once_or_listed(exam: Exam, roll: Text) {
+  claim exam.seating().placed.count(p => p.student.roll == roll)
+      + exam.seating().unseated.count(student => student.roll == roll)
+    == if exam.students.has(roll) { 1 } else { 0 }
+
+  prove exam.seating().everyone().count(student => student.roll == roll)
+    == exam.students.values().count(student => student.roll == roll)
+  prove exam.students.values().all_distinct(student => student.roll)
+
+  counted_once(exam.students.values(), roll)
+}
+
+proof fn counted_once(students: [Student], roll: Text) {
+  require students.all_distinct(student => student.roll)
+  claim students.count(student => student.roll == roll)
+    == if students.any(student => student.roll == roll) { 1 } else { 0 }
+
+  if students.size > 0 { counted_once(students[..students.size - 1], roll) }
+}
+
+pub proof fn every_seat_works_and_has_the_right_paper(exam: Exam, p: Placement) {
+  require exam.seating().placed.has(p)
+  claim exam.students.get(p.student.roll) == p.student
+  claim any room in exam.rooms {
+    room.id == p.seat.place.room
+      and room.grid.get(p.seat.place.row)?.get(p.seat.place.column)
+        == Marks { paper: p.student.paper, is_broken: false, is_near_door: p.seat.is_near_door }
+  }
+}
 
 pub proof fn nobody_shares_a_seat(exam: Exam, i: Size, j: Size) {
   require i < j < exam.seating().placed.size
