@@ -33,6 +33,8 @@ pub type Exam {
   claim every i, a in @rooms {
     every j, b in @rooms { i == j or a.id != b.id }
   }
+  // Only a locked exam has locked seats.
+  claim @is_locked or every _, student in @students { student.locked_seat is none }
 
 pub Exam is Json
 
@@ -70,6 +72,7 @@ pub fn Exam.remove_paper(edit self, id: PaperId) {
 
 // Returns false, and changes nothing, if the roll number is taken or there's no such paper.
 pub fn Exam.enroll(edit self, student: Student) -> Bool {
+  proved require student.locked_seat is none
   claim result == (not old @students.has(student.roll) and @papers.has(student.paper))
   claim if result { @students.get(student.roll) == student } else { identical(self, old self) }
   claim every roll, other in old @students { @students.get(roll) == other }
@@ -152,11 +155,13 @@ pub fn Exam.seating(self) -> Seating {
 pub fn Exam.lock(edit self) {
   placed = @seating().placed
   @unlock()
-  for p in placed { @lock_student(p.student.roll, p.seat.place) }
   @is_locked = true
+  for p in placed { @lock_student(p.student.roll, p.seat.place) }
 }
 
 pub fn Exam.lock_student(edit self, roll: Str, place: Place) {
+  proved require @is_locked
+
   if edit @students.get(roll) is some(student) { student.locked_seat = place }
 }
 

@@ -38,3 +38,11 @@ test "an exam reads back from JSON, unless it has been made inconsistent" {
   expect json.try_decode<Exam>(text.replace(`"roll":"102"`, `"roll":"101"`)) is none
   expect json.try_decode<Exam>(text.replace(`"benches":2`, `"benches":3`)) is none
 }
+
+test "an exam doesn't read back if it's unlocked and yet has locked seats" {
+  var exam = exam_in([["ab"]], [1, 1])
+  exam.lock()
+  text = json.encode(exam)
+  expect json.try_decode<Exam>(text) == exam
+  expect json.try_decode<Exam>(text.replace(`"is_locked":true`, `"is_locked":false`)) is none
+}

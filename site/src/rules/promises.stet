@@ -65,6 +65,22 @@ pub proof fn nobody_is_left_out_needlessly(exam: Exam) {
   }
 }
 
+// Until the seating is locked, this has no exceptions. After that, it holds among the students who
+// have no locked seat, such as those whom a change has just enrolled.
+pub proof fn access_needs_come_first(exam: Exam, needy: Student, other: Placement) {
+  require exam.students.get(needy.roll) == needy and exam.seating().placed.has(other)
+  require needy.needs_access and not other.student.needs_access
+  require needy.paper == other.student.paper
+  require not exam.is_locked or (needy.locked_seat is none and other.student.locked_seat is none)
+  claim any p in exam.seating().placed {
+    p.student == needy and (p.seat.is_near_door or not other.seat.is_near_door)
+  }
+
+  every_seat_works_and_has_the_right_paper(exam, other)
+  prove exam.students.values().has(needy)
+  prove exam.seating().everyone().has(needy)
+}
+
 pub proof fn nobody_goes_without_a_paper(exam: Exam, room: Room, p: Placement) {
   require exam.seating().placed.has(p) and p.seat.place.room == room.id
   claim any line in packet(exam, exam.seating(), room) { line.paper.id == p.student.paper }
