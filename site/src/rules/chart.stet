@@ -2,7 +2,7 @@
 import ./exam { Exam }
 import ./paper { Paper }
 import ./place { Place }
-import ./room { Marks, Room, clashes }
+import ./room { Marks, Room, Seat, clashes }
 import ./seating { Seating }
 import ./student { Student }
 
@@ -11,6 +11,37 @@ pub data Desk { place: Place, marks: Marks, paper: Paper?, student: Student?, is
 
 // The room's desks, a row at a time from the front.
 pub fn chart(exam: Exam, seating: Seating, room: Room) -> List<List<Desk>> {
+  claim result.size == room.layout.rows
+  claim every row, desks in result {
+    desks.size == room.layout.columns() and every column, desk in desks {
+      desk.place == room.place(row, column)
+        and desk.marks == room.grid[row][column]
+        and desk.paper?.id
+          == (if desk.marks.usable_paper() is some(id) and exam.papers.has(id) { id } else { none })
+    }
+  }
+
+  // Each student is drawn on their own seat, and nobody is drawn anywhere else.
+  claim every p in seating.placed {
+    if room.has(p.seat.place) {
+      result[p.seat.place.row][p.seat.place.column].student == p.student
+    }
+  }
+
+  claim every desks in result {
+    every desk in desks {
+      if desk.student is some(student) {
+        any p in seating.placed { p.student == student and p.seat.place == desk.place }
+      }
+    }
+  }
+
+  claim every desks in result {
+    every desk in desks {
+      desk.is_clashing == is_in_a_pair(desk.place, clashes(room.seats(), exam.rule))
+    }
+  }
+
   var rows = List.filled_by(room.layout.rows, row => {
     List.filled_by(room.layout.columns(), column => {
       marks = room.grid[row][column]
@@ -20,17 +51,30 @@ pub fn chart(exam: Exam, seating: Seating, room: Room) -> List<List<Desk>> {
   })
 
   for p in seating.placed {
+    invariant every desks in rows {
+      every desk in desks { not desk.is_clashing }
+    }
+
     if room.has(p.seat.place) {
       rows[p.seat.place.row][p.seat.place.column].student = p.student
     }
   }
 
-  for (a, b) in clashes(room.seats(), exam.rule) {
+  pairs = clashes(room.seats(), exam.rule)
+  for at, (a, b) in pairs {
+    invariant every desks in rows {
+      every desk in desks { desk.is_clashing == is_in_a_pair(desk.place, pairs[..at]) }
+    }
+
     rows[a.place.row][a.place.column].is_clashing = true
     rows[b.place.row][b.place.column].is_clashing = true
   }
 
   rows
+}
+
+spec fn is_in_a_pair(place: Place, pairs: [(Seat, Seat)]) -> Bool {
+  any (a, b) in pairs { a.place == place or b.place == place }
 }
 
 // The desk in words, for a screen reader and a tooltip.

@@ -53,16 +53,40 @@ pub fn packet(exam: Exam, seating: Seating, room: Room) -> List<Copies> {
 
 // How many copies of each paper the whole exam needs, which is the sum of the rooms' packets.
 pub fn copies_to_print(exam: Exam, seating: Seating) -> List<Copies> {
-  packed = exam.rooms.flat_map(room => packet(exam, seating, room))
-  exam.papers.values().map(paper => {
-    own = packed.filter(line => line.paper.id == paper.id)
-    Copies {
-      paper,
-      seated: own.sum(line => line.seated),
-      spares: own.sum(line => line.spares),
-      total: own.sum(line => line.total),
+  claim result.map(line => line.paper) == exam.papers.values()
+  claim every line in result { adds_up(line, exam, seating.placed, exam.rooms) }
+
+  var totals = exam.papers.values().map(paper => Copies { paper, seated: 0, spares: 0, total: 0 })
+  for at, room in exam.rooms {
+    invariant totals.map(line => line.paper) == exam.papers.values()
+    invariant every line in totals {
+      exam.papers.has(line.paper.id) and adds_up(line, exam, seating.placed, exam.rooms[..at])
     }
-  })
+
+    packed = packet(exam, seating, room)
+    totals = totals.map(line => line.plus_share_of(packed))
+  }
+
+  totals
+}
+
+fn Copies.plus_share_of(self, packed: [Copies]) -> Copies {
+  share = packed.first_where(line => line.paper.id == @paper.id) else return self
+  Copies {
+    ..self,
+    seated: @seated + share.seated,
+    spares: @spares + share.spares,
+    total: @total + share.total,
+  }
+}
+
+// The line counts its paper's writers in these rooms, and the spares of each room that has any.
+spec fn adds_up(line: Copies, exam: Exam, placed: [Placement], rooms: [Room]) -> Bool {
+  line.seated == rooms.sum(room => writers(placed, room, line.paper.id))
+    and line.spares == rooms.sum(room => {
+      if writers(placed, room, line.paper.id) > 0 { room.spares else exam.spares } else { 0 }
+    })
+    and line.total == line.seated + line.spares
 }
 
 // One paper's seats, beside its enrollment. `seats` counts those that are painted and not broken,

@@ -1,8 +1,12 @@
 // What the page promises a school, for every exam. These follow from the claims in the other files,
 // but are worded without the helpers that the filling uses, so a slip in one of those would show.
-import ./counts { packet }
+import ./chart { chart }
+import ./counts { Copies, copies_to_print, packet }
 import ./exam { Exam }
+import ./place { PaperId }
+import ./register { register }
 import ./room { Marks, Room }
+import ./room_lists { Group, groups, rooms_in_use }
 import ./seating { Placement }
 import ./student { Student }
 
@@ -86,6 +90,63 @@ pub proof fn nobody_goes_without_a_paper(exam: Exam, room: Room, p: Placement) {
   claim any line in packet(exam, exam.seating(), room) { line.paper.id == p.student.paper }
 
   prove exam.seating().everyone().has(p.student)
+}
+
+// The door list and the attendance sheets are both printed from `groups`, and the map from `chart`.
+pub proof fn everyone_seated_is_on_their_rooms_sheets(exam: Exam, room: Room, p: Placement) {
+  require exam.seating().placed.has(p) and exam.rooms.has(room) and p.seat.place.room == room.id
+  claim rooms_in_use(exam, exam.seating()).has(room)
+  claim if chart(exam, exam.seating(), room) returns map {
+    map[p.seat.place.row][p.seat.place.column].student == p.student
+  }
+
+  claim any group in groups(exam, exam.seating(), room) {
+    group.paper.id == p.student.paper and group.placed.has(p)
+  }
+
+  every_seat_works_and_has_the_right_paper(exam, p)
+}
+
+pub proof fn each_packet_matches_its_attendance_list(exam: Exam, room: Room, group: Group) {
+  require groups(exam, exam.seating(), room).has(group)
+  claim any line in packet(exam, exam.seating(), room) {
+    line.paper.id == group.paper.id
+      and line.total == group.placed.size + (room.spares else exam.spares)
+  }
+
+  spec writers = exam.seating().placed
+    .filter(p => p.seat.place.room == room.id and p.student.paper == group.paper.id)
+  prove group.placed.size == writers.size
+  prove writers.size > 0
+  nobody_goes_without_a_paper(exam, room, writers[0])
+}
+
+pub proof fn the_totals_count_everyone_seated(exam: Exam, line: Copies) {
+  require copies_to_print(exam, exam.seating()).has(line)
+  claim line.seated == exam.seating().placed.count(p => p.student.paper == line.paper.id)
+
+  counted_room_by_room(exam.seating().placed, exam.rooms, line.paper.id)
+}
+
+proof fn counted_room_by_room(placed: [Placement], rooms: [Room], paper: PaperId) {
+  require rooms.all_distinct(room => room.id)
+  claim rooms.sum(
+    room => placed.count(p => p.seat.place.room == room.id and p.student.paper == paper)
+  )
+    == placed.count(
+      p => p.student.paper == paper and rooms.any(room => room.id == p.seat.place.room)
+    )
+
+  if rooms.size > 0 { counted_room_by_room(placed, rooms[..rooms.size - 1], paper) }
+}
+
+pub proof fn the_export_has_everyone_once(exam: Exam) {
+  claim if register(exam, exam.seating()) returns lines {
+    is_permutation(lines.map(line => line.roll), exam.students.keys())
+  }
+
+  permutation_map(exam.seating().everyone(), exam.students.values(), student => student.roll)
+  prove exam.students.values().map(student => student.roll) == exam.students.keys()
 }
 
 // Whether two students are in one room, this many rows and columns apart.

@@ -11,12 +11,41 @@ pub data Line { roll: Text, name: Text, paper: Text, needs_access: Bool, room: T
 pub Line is fields.Fields
 
 pub fn register(exam: Exam, seating: Seating) -> List<Line> {
+  claim is_permutation(
+    result.map(line => line.roll),
+    seating.everyone().map(student => student.roll),
+  )
+  claim every p in seating.placed {
+    any line in result {
+      is_about(exam, line, p.student)
+        and line.seat == p.seat.place.label()
+        and any room in exam.rooms { room.id == p.seat.place.room and line.room == room.name }
+    }
+  }
+
+  claim every student in seating.unseated {
+    any line in result {
+      is_about(exam, line, student) and line.room == "Unseated" and line.seat == ""
+    }
+  }
+
   seated = seating.placed.map(p => {
     line_for(exam, p.student, exam.room_name(p.seat.place), p.seat.place.label())
   })
 
   unseated = seating.unseated.map(student => line_for(exam, student, "Unseated", ""))
-  (seated + unseated).sorted_by(line => roll_order(line.roll))
+  spec lines = seated + unseated
+  prove lines.map(line => line.roll) == seating.everyone().map(student => student.roll)
+  sorted = (seated + unseated).sorted_by(line => roll_order(line.roll))
+  proof permutation_map(sorted, lines, line => line.roll)
+  sorted
+}
+
+spec fn is_about(exam: Exam, line: Line, student: Student) -> Bool {
+  line.roll == student.roll
+    and line.name == student.name
+    and line.needs_access == student.needs_access
+    and line.paper == exam.papers.get(student.paper)?.name
 }
 
 fn line_for(exam: Exam, student: Student, room: Str, seat: Str) -> Line {

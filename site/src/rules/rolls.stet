@@ -23,16 +23,31 @@ pub fn next_roll(roll: Str) -> Text? {
 
 // Writes roll numbers in order, with each unbroken run as a range, as in "9A01–9A22, 9B05".
 pub fn as_ranges(rolls: [Text]) -> Text {
-  var runs = List<(Text, Text)>()
-  for roll in rolls.sorted_by(roll => roll_order(roll)) {
-    if runs.last() is some((_, last)) and next_roll(last) == roll {
-      runs[runs.size - 1].1 = roll
+  runs(rolls)
+    .map(run => if run is [only] { only } else { "{run[0]}–{run[run.size - 1]}" })
+    .join(", ")
+}
+
+// A range on a door list skips no number, and no roll number is left out of the ranges.
+fn runs(rolls: [Text]) -> List<List<Text>> {
+  claim is_permutation(result.flat_map(run => run), rolls)
+  claim every run in result {
+    not run.is_empty() and every at in 1..run.size { next_roll(run[at - 1]) == run[at] }
+  }
+
+  var found = List<List<Text>>()
+  sorted = rolls.sorted_by(roll => roll_order(roll))
+  for at, roll in sorted {
+    invariant found.flat_map(run => run) == sorted[..at]
+
+    if found.last()?.last() is some(last) and next_roll(last) == roll {
+      found[found.size - 1].push(roll)
     } else {
-      runs.push((roll, roll))
+      found.push([roll])
     }
   }
 
-  runs.map(((first, last)) => if first == last { first } else { "{first}–{last}" }).join(", ")
+  found
 }
 
 expect ["10A1", "9B1", "9A10", "10", "9A2", "9"].sorted_by(roll => roll_order(roll))

@@ -1,14 +1,42 @@
 // Who sits in each room, as the printed sheets list them.
 import ./exam { Exam }
 import ./paper { Paper }
+import ./place { PaperId }
 import ./rolls { as_ranges, roll_order }
 import ./room { Room }
 import ./seating { Placement, Seating }
+
+// The rooms that get a door list and attendance sheets.
+pub fn rooms_in_use(exam: Exam, seating: Seating) -> List<Room> {
+  claim every room in exam.rooms {
+    result.has(room) == any p in seating.placed { p.seat.place.room == room.id }
+  }
+
+  claim result.all(room => exam.rooms.has(room)) and result.all_distinct(room => room.id)
+
+  exam.rooms.filter(room => seating.placed.any(p => p.seat.place.room == room.id))
+}
 
 // Those who write one paper in one room, in order of roll number.
 pub data Group { paper: Paper, placed: List<Placement> }
 
 pub fn groups(exam: Exam, seating: Seating, room: Room) -> List<Group> {
+  claim every group in result {
+    exam.papers.get(group.paper.id) == group.paper
+      and not group.placed.is_empty()
+      and is_permutation(group.placed, seating.placed.filter(p => {
+        p.seat.place.room == room.id and p.student.paper == group.paper.id
+      }))
+  }
+
+  claim every p in seating.placed {
+    if p.seat.place.room == room.id and exam.papers.has(p.student.paper) {
+      any group in result { group.paper.id == p.student.paper }
+    }
+  }
+
+  claim result.all_distinct(group => group.paper.id)
+
   in_room = seating.placed.filter(p => p.seat.place.room == room.id)
   all = exam.papers.values().map(paper => Group { paper, placed: writing(paper, in_room) })
   all.filter(group => not group.placed.is_empty())
@@ -19,3 +47,55 @@ fn writing(paper: Paper, placed: [Placement]) -> List<Placement> {
 }
 
 pub fn Group.ranges(self) -> Text { as_ranges(@placed.map(p => p.student.roll)) }
+
+// A line of the notice board. `room` is none for those who have no seat.
+pub data Direction { room: Room?, rolls: List<Text> }
+
+pub fn directions(exam: Exam, seating: Seating, paper: PaperId) -> List<Direction> {
+  // Nobody is sent to a room that they don't sit in, or to the office if they have a seat.
+  claim every line in result {
+    every roll in line.rolls {
+      if line.room is some(room) {
+        any p in seating.placed {
+          p.student.roll == roll and p.student.paper == paper and p.seat.place.room == room.id
+        }
+      } else {
+        any student in seating.unseated { student.roll == roll and student.paper == paper }
+      }
+    }
+  }
+
+  claim every p in seating.placed {
+    every room in exam.rooms {
+      if p.student.paper == paper and p.seat.place.room == room.id {
+        any line in result { line.room == room and line.rolls.has(p.student.roll) }
+      }
+    }
+  }
+
+  claim every student in seating.unseated {
+    if student.paper == paper {
+      any line in result { line.room is none and line.rolls.has(student.roll) }
+    }
+  }
+
+  placed = seating.placed.filter(p => p.student.paper == paper)
+  var lines = List<Direction>()
+  for at, room in exam.rooms {
+    invariant every p in placed {
+      every done in exam.rooms[..at] {
+        if p.seat.place.room == done.id {
+          any line in lines { line.room == done and line.rolls.has(p.student.roll) }
+        }
+      }
+    }
+
+    rolls = placed.filter(p => p.seat.place.room == room.id).map(p => p.student.roll)
+    prove every p in placed { p.seat.place.room != room.id or rolls.has(p.student.roll) }
+    if not rolls.is_empty() { lines.push(Direction { room, rolls }) }
+  }
+
+  rolls = seating.unseated.filter(student => student.paper == paper).map(student => student.roll)
+  if not rolls.is_empty() { lines.push(Direction { room: none, rolls }) }
+  lines
+}

@@ -1,6 +1,7 @@
 // The sheet for the notice board, which sends each roll number to its room.
 import ../rules/paper { Paper }
 import ../rules/rolls { as_ranges }
+import ../rules/room_lists { directions }
 import ../state/store
 import ./sheet { Sheet }
 
@@ -11,24 +12,18 @@ pub view Notice() {
 }
 
 view Directions(paper: Paper) {
-  live placed = store.seating.placed.filter(p => p.student.paper == paper.id)
-  live unseated = store.seating.unseated.filter(student => student.paper == paper.id)
+  live lines = directions(store.exam, store.seating, paper.id)
 
-  if @placed.is_empty() and @unseated.is_empty() { return }
+  if @lines.is_empty() { return }
   <h3>{paper.name}</h3>
   <table class="directions">
     <tbody>
-      for room in store.exam.rooms key room.id {
-        rolls = @placed.filter(p => p.seat.place.room == room.id).map(p => p.student.roll)
-        if not rolls.is_empty() { <Direction rolls={rolls} to={room.name}/> }
-      }
-      if not @unseated.is_empty() {
-        <Direction rolls={@unseated.map(student => student.roll)} to="Unseated: ask at the office"/>
+      for at, line in @lines key at {
+        <tr>
+          <td>{as_ranges(line.rolls)}</td>
+          <th scope="row" style.width="35%">{line.room?.name else "Unseated: ask at the office"}</th>
+        </tr>
       }
     </tbody>
   </table>
-}
-
-view Direction(rolls: [Text], to: Str) {
-  <tr><td>{as_ranges(rolls)}</td><th scope="row" style.width="35%">{to}</th></tr>
 }

@@ -1,6 +1,7 @@
 // The screen on which the sheets are chosen, previewed and printed.
 import icons { Icon }
 import ../rules/place { RoomId }
+import ../rules/room_lists { rooms_in_use }
 import ../sheets/attendance { Attendance }
 import ../sheets/door_list { DoorList }
 import ../sheets/notice { Notice }
@@ -20,8 +21,7 @@ pub view PrintRoom() {
   var printout = Printout.door_lists
   var only: RoomId? = none
 
-  live used_rooms =
-    store.exam.rooms.filter(room => { store.seating.placed.any(p => p.seat.place.room == room.id) })
+  live used_rooms = rooms_in_use(store.exam, store.seating)
   live chosen = @used_rooms.first_where(room => room.id == @only)
   live rooms = if @chosen is some(room) { [room] } else { @used_rooms }
 
