@@ -69,6 +69,19 @@ test "the counts are the seated students and the chosen spares" {
     == ["All rooms together: 27 copies", "This leaves out 1 student who has no seat."]
 }
 
+test "a room's own spares are printed in place of the usual number, even if they're 0" {
+  tab = printing()
+  tab.click("Seats")
+  tab.click("Edit room")
+  tab.type("Spares of each paper", "0")
+  tab.click("Save room")
+  tab.click("Print")
+  tab.click("Question paper counts")
+  expect tab.texts(css(".packets tbody tr > *")).join("|")
+    == "Room 1|Paper 1|3|0|3|Paper 2|2|0|2|Room 2|Paper 1|1|2|3|Paper 3|1|2|3"
+  expect rows(tab, ".totals", 4) == ["Paper 1|4|2|6", "Paper 2|2|0|2", "Paper 3|1|2|3"]
+}
+
 test "the notice board has every roll number, seated or not" {
   tab = printing()
   tab.click("Notice board")

@@ -1,0 +1,186 @@
+// Reads every sheet back from the page, and compares it with the seating. The answers are worked
+// out here, without the rules' lists and counts.
+import test_tabs { BrowserTab, css }
+import ../rules/exam { Exam }
+import ../rules/example { example }
+import ../rules/paper { Paper }
+import ../rules/rolls { as_ranges }
+import ../rules/room { Room }
+import ../rules/schools { made_up_exam }
+import ../rules/seating { Placement }
+import ../views/visit { open_with }
+
+with test_tabs
+
+// Those who write one paper in one room.
+data Class { room: Room, paper: Paper, placed: List<Placement> }
+
+fn classes_of(exam: Exam) -> List<Class> {
+  all = exam.seating().placed.sorted_by(p => p.student.roll)
+  var classes = List<Class>()
+  for room in exam.rooms {
+    for id, paper in exam.papers {
+      placed = all.filter(p => p.seat.place.room == room.id and p.student.paper == id)
+      if not placed.is_empty() { classes.push(Class { room, paper, placed }) }
+    }
+  }
+
+  classes
+}
+
+fn Class.ranges(self) -> Text { as_ranges(@placed.map(p => p.student.roll)) }
+
+fn Class.spares(self, exam: Exam) -> Int { @room.spares else exam.spares }
+
+fn label(row: Int, column: Int) -> Text { "{"ABCDEF"[row..row + 1]}{column + 1}" }
+
+fn seat_of(p: Placement) -> Text { label(p.seat.place.row, p.seat.place.column) }
+
+fn shown(tab: BrowserTab, selector: Str) -> Text { tab.texts(css(selector)).join("|") }
+
+fn check_door_lists(tab: BrowserTab, exam: Exam, classes: [Class]) {
+  rooms = exam.rooms.filter(room => classes.any(class => class.room == room))
+  expect tab.texts(css(".sheet h2")) == rooms.map(room => room.name)
+  for room in rooms {
+    sheet = ".sheet[aria-label='Door list: {room.name}']"
+    own = classes.filter(class => class.room == room)
+    summary = own.map(class => "{class.paper.name}|{class.ranges()}|{class.placed.size}")
+    expect shown(tab, "{sheet} .summary tbody tr > *") == summary.join("|")
+
+    names = own.map(class => {
+      lines = class.placed.map(p => "{p.student.roll}|{p.student.name}|{seat_of(p)}")
+      "{class.paper.name}|{lines.join("|")}"
+    })
+
+    expect shown(tab, "{sheet} .names :is(h3, li > *)") == names.join("|")
+    check_map(tab, sheet, room, own.flat_map(class => class.placed))
+  }
+}
+
+fn check_map(tab: BrowserTab, sheet: Str, room: Room, placed: [Placement]) {
+  for row, line in room.grid {
+    var places = List<Text>()
+    for column, marks in line {
+      roll = placed.first_where(p => seat_of(p) == label(row, column))?.student.roll
+      places.push("{label(row, column)}|{roll else (if marks.is_broken { "×" } else { "–" })}")
+    }
+
+    drawn = "{sheet} .map-row:nth-of-type({row + 1})"
+    expect shown(tab, "{drawn} .place > *") == places.join("|")
+    expect tab.count(css("{drawn} > div")) == room.layout.benches
+  }
+}
+
+fn check_attendance(tab: BrowserTab, classes: [Class]) {
+  var cells = List<Text>()
+  for class in classes {
+    for placed in class.placed.chunks(25) {
+      cells.push("{class.room.name}: {class.paper.name}")
+      for p in placed {
+        note = if p.student.needs_access { " (access needs)" } else { "" }
+        cells.push("{p.student.roll}|{p.student.name}{note}|{seat_of(p)}||")
+      }
+
+      cells.push("{placed.size}")
+    }
+  }
+
+  expect shown(tab, ".sheet :is(h2, tbody tr > *, dl > :first-child dd)") == cells.join("|")
+}
+
+fn counts_line(exam: Exam, paper: Paper, classes: [Class]) -> Text {
+  own = classes.filter(class => class.paper == paper)
+  (seated, spares) = (own.sum(class => class.placed.size), own.sum(class => class.spares(exam)))
+  "{paper.name}|{seated}|{spares}|{seated + spares}"
+}
+
+fn check_counts(tab: BrowserTab, exam: Exam, classes: [Class]) {
+  var packets = List<Text>()
+  for room in exam.rooms {
+    own = classes.filter(class => class.room == room)
+    if own.is_empty() { continue }
+    packets.push("{room.name}|{own.map(class => counts_line(exam, class.paper, own)).join("|")}")
+    expect tab.texts(css(".packets th[rowspan='{own.size}']")).has(room.name)
+  }
+
+  expect shown(tab, ".packets tbody tr > *") == packets.join("|")
+  totals = exam.papers.values().map(paper => counts_line(exam, paper, classes))
+  expect shown(tab, ".totals tbody tr > *") == totals.join("|")
+
+  copies = classes.sum(class => class.placed.size + class.spares(exam))
+  left_out = exam.students.size - classes.sum(class => class.placed.size)
+  notes = tab.texts(css(".sheet h3"))
+  expect notes[0].starts_with("All rooms together: {copies} cop")
+  expect notes.size == 1 + Int(left_out > 0)
+  if left_out > 0 {
+    expect notes[1].starts_with("This leaves out {left_out} student")
+  }
+}
+
+fn check_notice(tab: BrowserTab, exam: Exam, classes: [Class]) {
+  var cells = List<Text>()
+  for id, paper in exam.papers {
+    if not exam.students.any((_, student) => student.paper == id) { continue }
+    cells.push(paper.name)
+    for class in classes.filter(class => class.paper == paper) {
+      cells.push("{class.ranges()}|{class.room.name}")
+    }
+
+    unseated = exam.seating().unseated.filter(s => s.paper == id).map(s => s.roll)
+    if not unseated.is_empty() {
+      cells.push("{as_ranges(unseated)}|Unseated: ask at the office")
+    }
+  }
+
+  expect shown(tab, ".sheet :is(h3, tr > *)") == cells.join("|")
+}
+
+fn check_export(tab: BrowserTab, exam: Exam, classes: [Class]) {
+  var seats = Map<Text, Text>()
+  for class in classes {
+    for p in class.placed { seats[p.student.roll] = "{class.room.name},{seat_of(p)}" }
+  }
+
+  lines = exam.students.values().map(student => {
+    access = if student.needs_access { "yes" } else { "no" }
+    paper = exam.papers.get(student.paper)?.name else ""
+    "{student.roll},{student.name},{access},{paper},{seats.get(student.roll) else "Unseated,"}"
+  })
+
+  exported = tab.downloads()[0].text().lines()
+  expect exported[0].ends_with("Roll number,Name,Access needs,Paper,Room,Seat")
+  expect exported[1..].sorted().join("\n") == lines.sorted().join("\n")
+}
+
+fn check_sheets(exam: Exam) {
+  (tab, classes) = (open_with(exam), classes_of(exam))
+  tab.click("File")
+  tab.click("Export the seating as CSV")
+  check_export(tab, exam, classes)
+
+  tab.click("Print")
+  check_door_lists(tab, exam, classes)
+  if classes.is_empty() { return }
+  tab.click("Attendance sheets")
+  check_attendance(tab, classes)
+  tab.click("Question paper counts")
+  check_counts(tab, exam, classes)
+  tab.click("Notice board")
+  check_notice(tab, exam, classes)
+}
+
+test "every sheet, and the export, agrees with the seating" (seed: u32) {
+  set_time_limit(120s)
+  check_sheets(made_up_exam(seed))
+}
+
+test "the example school's sheets agree with its seating, when two rooms have their own spares" {
+  var exam = example()
+  for (at, spares) in [(0, 0), (3, 7)] {
+    var room = exam.rooms[at]
+    room.spares = spares
+    exam.put_room(room)
+  }
+
+  check_sheets(exam)
+}
