@@ -4,20 +4,31 @@ import ./exam { Exam }
 import ./place { PaperId, Place }
 import ./rolls { as_ranges }
 import ./room { Marks }
+import ./seating { Seating }
+
+// `to` is none if the student is left with no seat.
+pub data Move { roll: Text, to: Place? }
+
+// Those who aren't where the locked exam `before` had them.
+pub fn moves(before: Exam, after: Seating) -> List<Move> {
+  reseated = after.placed.filter(
+    p => before.students.get(p.student.roll)?.is_locked_to(p.seat.place) != true
+  )
+  turned_out =
+    after.unseated.filter(student => before.students.get(student.roll)?.locked_seat is not none)
+  reseated.map(p => Move { roll: p.student.roll, to: p.seat.place })
+    + turned_out.map(student => Move { roll: student.roll, to: none })
+}
 
 // Lists may have been printed from a locked seating, so the teacher is told of every seat that
 // changes, even if it's unlocking that changes it.
-pub fn describe_moves(before: Exam, take after: Exam) -> Text? {
+pub fn describe_moves(before: Exam, after: Exam) -> Text? {
   if not before.is_locked { return none }
-  after.lock()
-  students = after.students.values().filter(student => {
-    before.students.get(student.roll)?.locked_seat != student.locked_seat
-  })
-
-  if students.is_empty() { return none }
-  [student] = students else return "Seats have changed for {as_ranges(students.map(s => s.roll))}."
-  place = student.locked_seat else return "{student.roll} has no seat now."
-  "{student.roll} now sits in {after.room_name(place)}, {place.label()}."
+  all = moves(before, after.seating())
+  if all.is_empty() { return none }
+  [move] = all else return "Seats have changed for {as_ranges(all.map(move => move.roll))}."
+  place = move.to else return "{move.roll} has no seat now."
+  "{move.roll} now sits in {after.room_name(place)}, {place.label()}."
 }
 
 pub type Refusal = gone | broken | taken | neighbors(Text, Text)

@@ -18,6 +18,11 @@ pub fn row_letter(row: Row) -> Text { "{Char(u8(row) + 'A')}" }
 // The name that's printed for a seat, such as "B4".
 pub fn Place.label(self) -> Text { "{row_letter(@row)}{@column + 1}" }
 
+// A seat keeps its label, and its student, even if the room's benches are regrouped around it.
+pub fn Place.is_same_seat(self, other: Place) -> Bool {
+  @room == other.room and @row == other.row and @column == other.column
+}
+
 pub table Reach | label: Str {
   sideways      | "Side by side"
   cross         | "Also in front and behind"

@@ -5,11 +5,11 @@ import ./student { Student }
 
 pub data Placement { student: Student, seat: Seat }
 
-pub fn Placement.is_locked(self) -> Bool { @student.locked_seat == @seat.place }
+pub fn Placement.is_locked(self) -> Bool { @student.is_locked_to(@seat.place) }
 
 // Whether a student in one of these seats rules out a student in the other.
 pub fn are_in_conflict(rule: NeighborRule, a: Seat, b: Seat) -> Bool {
-  a.place == b.place or are_clashing(rule, a, b)
+  a.place.is_same_seat(b.place) or are_clashing(rule, a, b)
 }
 
 // `open` has the seats that could still be given to someone.
@@ -133,7 +133,7 @@ fn Seating.keep_locked_seats(edit self, students: [Student], seats: [Seat]) -> L
 
 fn Seating.open_locked_seat(self, student: Student) -> Seat? {
   place = try student.locked_seat
-  @open.first_where(seat => seat.paper == student.paper and seat.place == place)
+  @open.first_where(seat => seat.paper == student.paper and seat.place.is_same_seat(place))
 }
 
 fn Seating.seat_in_order(edit self, student: Student) {

@@ -13,3 +13,7 @@ pub data Student is Json {
 
 // The roll number, and the name if there is one.
 pub fn Student.title(self) -> Text { "{@roll} {@name}".trim() }
+
+pub fn Student.is_locked_to(self, place: Place) -> Bool {
+  @locked_seat is some(own) and own.is_same_seat(place)
+}

@@ -1,4 +1,4 @@
-import test_tabs { BrowserTab, css }
+import test_tabs { BrowserTab, css, wait }
 import ../rules/sketch { exam_in }
 import ./visit { drawn_rows, open_with, seat }
 
@@ -44,4 +44,20 @@ test "repainting a locked seating asks first" {
   tab.click("Repaint")
   expect not tab.is_checked("Lock the seating")
   expect drawn_rows(tab) == ["201 P2|101 P1|202 P2|102 P1|203 P2|"]
+}
+
+test "regrouping a room's seats into longer benches moves nobody" {
+  tab = locked()
+  tab.click("Move")
+  for label in ["A3", "A5"] { tab.press_in(seat(label), "enter") }
+  before = drawn_rows(tab)
+  expect before == ["101 P1|201 P2|P1|202 P2|102 P1|203 P2"]
+  wait(10s)
+
+  tab.click("Edit room")
+  tab.type("Benches across", "2")
+  tab.type("Seats per bench", "3")
+  tab.click("Save room")
+  expect tab.count(css(".bench")) == 2
+  expect drawn_rows(tab) == before and tab.count(css(".toast")) == 0
 }
