@@ -74,6 +74,8 @@ fn Brush.stroke(self, take room: Room, area: Area) -> Room {
 pub data Stroke { room: RoomId, area: Area, brush: Brush }
 
 pub fn Stroke.applied_to(self, take exam: Exam) -> Exam {
+  claim identical(result.students, exam.students) and result.is_locked == exam.is_locked
+
   room = copy (exam.room(@room) else return exam)
   exam.put_room(@brush.stroke(room, @area))
   exam

@@ -35,6 +35,14 @@ pub type Exam {
   }
   // Only a locked exam has locked seats.
   claim @is_locked or every _, student in @students { student.locked_seat is none }
+  // No other change lifts the lock, or touches anyone's locked seat.
+  claim every method except [lock, lock_student, unlock, amend] {
+    @is_locked == old @is_locked and keeps_locks(old @students, @students)
+  }
+
+pub spec fn keeps_locks(before: Map<Text, Student>, after: Map<Text, Student>) -> Bool {
+  every roll, student in after { student.locked_seat == before.get(roll)?.locked_seat }
+}
 
 pub Exam is Json
 
@@ -85,6 +93,16 @@ pub fn Exam.enroll(edit self, student: Student) -> Bool {
 // Returns false, and changes nothing, if the student has gone, or the new details can't be
 // enrolled.
 pub fn Exam.amend(edit self, roll: Str, student: Student) -> Bool {
+  claim @is_locked == old @is_locked
+  claim if result {
+    @students.get(student.roll)
+      == Student { ..student, locked_seat: (old @students).get(roll)?.locked_seat }
+  } else {
+    identical(self, old self)
+  }
+
+  claim every other, was in old @students { other == roll or @students.get(other) == was }
+
   is_taken = student.roll != roll and @students.has(student.roll)
   if is_taken or not @papers.has(student.paper) { return false }
   before = @students.swap_remove(roll) else return false
@@ -127,7 +145,7 @@ pub fn Exam.move_room(edit self, id: RoomId, to: Size) {
 // Every seat that's painted and isn't broken, in the order that they're filled.
 pub fn Exam.seats(self) -> List<Seat> {
   claim every seat in result {
-    any room in @rooms { is_usable_seat(room, seat) }
+    any room in @rooms { is_usable_seat(room, seat) and room.seats().has(seat) }
   }
 
   claim every room in @rooms {
@@ -142,21 +160,64 @@ pub fn Exam.seats(self) -> List<Seat> {
 pub fn Exam.seating(self) -> Seating {
   // Every student is seated once or is on the unseated list, and nobody else is in either.
   claim is_permutation(result.everyone(), @students.values())
+  claim result.everyone().all_distinct(student => student.roll)
   claim every p in result.placed {
     any room in @rooms { is_usable_seat(room, p.seat) }
   }
 
   claim result.rule == @rule and result.accounts_for(@seats()) and result.puts_access_first()
+  claim result.honors_locks(@students.values(), @seats())
 
   fill(@students.values().sorted_by(student => roll_order(student.roll)), @seats(), @rule)
 }
 
 // Records where everyone sits now, so that later changes leave them there.
 pub fn Exam.lock(edit self) {
+  claim @is_locked and differ_only_in_locks(old self, self)
+  claim records(self, (old self).seating())
+
   placed = @seating().placed
   @unlock()
   @is_locked = true
-  for p in placed { @lock_student(p.student.roll, p.seat.place) }
+  for at, p in placed {
+    invariant @is_locked and differ_only_in_locks(old self, self)
+    invariant every done in placed[..at] {
+      @students.get(done.student.roll)?.locked_seat == done.seat.place
+    }
+
+    invariant every roll, student in @students {
+      student.locked_seat is none or any done in placed[..at] {
+        done.student.roll == roll and student.locked_seat == done.seat.place
+      }
+    }
+
+    @lock_student(p.student.roll, p.seat.place)
+  }
+}
+
+// The exam's locked seats are just where this seating has its students.
+pub spec fn records(exam: Exam, seating: Seating) -> Bool {
+  (every p in seating.placed {
+    exam.students.get(p.student.roll)?.locked_seat == p.seat.place
+  })
+    and every roll, student in exam.students {
+      student.locked_seat is none or any p in seating.placed {
+        p.student.roll == roll and student.locked_seat == p.seat.place
+      }
+    }
+}
+
+pub spec fn differ_only_in_locks(a: Exam, b: Exam) -> Bool {
+  a.heading == b.heading
+    and a.rule == b.rule
+    and a.spares == b.spares
+    and a.papers == b.papers
+    and identical(a.rooms, b.rooms)
+    and (every roll, _ in b.students { a.students.has(roll) })
+    and every roll, student in a.students {
+      b.students.get(roll) is some(same)
+        and same == Student { ..student, locked_seat: same.locked_seat }
+    }
 }
 
 pub fn Exam.lock_student(edit self, roll: Str, place: Place) {
@@ -166,6 +227,8 @@ pub fn Exam.lock_student(edit self, roll: Str, place: Place) {
 }
 
 pub fn Exam.unlock(edit self) {
+  claim not @is_locked and differ_only_in_locks(old self, self)
+
   for _, edit student in @students { student.locked_seat = none }
   @is_locked = false
 }

@@ -1,16 +1,46 @@
 // While the seating is locked, a student moves only if their seat can't be theirs any more, or if
 // the teacher moves them.
-import ./exam { Exam }
+import ./exam { Exam, differ_only_in_locks, records }
 import ./place { PaperId, Place }
 import ./rolls { as_ranges }
 import ./room { Marks }
 import ./seating { Seating }
+
+// The page passes each change through this before saving it, so that anyone whom the change has
+// given a new seat is locked into it too.
+pub fn settled(take exam: Exam) -> Exam {
+  claim result.is_locked == exam.is_locked and differ_only_in_locks(exam, result)
+  claim if exam.is_locked { records(result, exam.seating()) }
+
+  if exam.is_locked { exam.lock() }
+  exam
+}
 
 // `to` is none if the student is left with no seat.
 pub data Move { roll: Text, to: Place? }
 
 // Those who aren't where the locked exam `before` had them.
 pub fn moves(before: Exam, after: Seating) -> List<Move> {
+  claim every move in result {
+    if move.to is some(place) {
+      before.students.get(move.roll)?.is_locked_to(place) != true
+        and any p in after.placed { p.student.roll == move.roll and p.seat.place == place }
+    } else {
+      before.students.get(move.roll)?.locked_seat is not none
+        and any student in after.unseated { student.roll == move.roll }
+    }
+  }
+
+  claim every p in after.placed {
+    before.students.get(p.student.roll)?.is_locked_to(p.seat.place) == true
+      or any move in result { move.roll == p.student.roll and move.to == p.seat.place }
+  }
+
+  claim every student in after.unseated {
+    before.students.get(student.roll)?.locked_seat is none
+      or any move in result { move.roll == student.roll and move.to is none }
+  }
+
   reseated = after.placed.filter(
     p => before.students.get(p.student.roll)?.is_locked_to(p.seat.place) != true
   )
@@ -23,6 +53,8 @@ pub fn moves(before: Exam, after: Seating) -> List<Move> {
 // Lists may have been printed from a locked seating, so the teacher is told of every seat that
 // changes, even if it's unlocking that changes it.
 pub fn describe_moves(before: Exam, after: Exam) -> Text? {
+  claim (result is none) == (not before.is_locked or moves(before, after.seating()).is_empty())
+
   if not before.is_locked { return none }
   all = moves(before, after.seating())
   if all.is_empty() { return none }

@@ -64,6 +64,18 @@ spec fn Placement.wants_door(self) -> Bool {
   @student.needs_access and not @seat.is_near_door and not @is_locked()
 }
 
+// Each of these students is in their locked seat, unless it isn't a seat for their paper any more,
+// or another student's locked seat rules it out.
+pub spec fn Seating.honors_locks(self, students: [Student], seats: [Seat]) -> Bool {
+  every student in students {
+    every seat in seats {
+      if student.is_locked_to(seat.place) and seat.paper == student.paper {
+        any p in @placed { p.is_locked() and are_in_conflict(@rule, p.seat, seat) }
+      }
+    }
+  }
+}
+
 // Students keep their locked seats if they can. Then those with access needs choose, and the rest
 // take the first open seat for their paper. Both lists are in the order that they're to be used.
 pub fn fill(students: [Student], seats: [Seat], rule: NeighborRule) -> Seating {
@@ -71,6 +83,7 @@ pub fn fill(students: [Student], seats: [Seat], rule: NeighborRule) -> Seating {
   claim is_permutation(result.everyone(), students)
   claim result.accounts_for(seats)
   claim result.puts_access_first()
+  claim result.honors_locks(students, seats)
 
   var seating = Seating { rule, placed: [], unseated: [], open: seats }
   waiting = seating.keep_locked_seats(students, seats)
@@ -83,6 +96,7 @@ pub fn fill(students: [Student], seats: [Seat], rule: NeighborRule) -> Seating {
       and seating.accounts_for(seats)
       and seating.has_no_door_seat_to_spare()
     invariant is_permutation(seating.everyone(), kept + with_needs[..at])
+    invariant seating.honors_locks(students, seats)
     invariant every p in seating.placed { p.student.needs_access or p.is_locked() }
 
     seating.seat_near_door(student)
@@ -93,6 +107,7 @@ pub fn fill(students: [Student], seats: [Seat], rule: NeighborRule) -> Seating {
       and seating.accounts_for(seats)
       and seating.has_no_door_seat_to_spare()
     invariant is_permutation(seating.everyone(), kept + with_needs + others[..at])
+    invariant seating.honors_locks(students, seats)
 
     seating.seat_in_order(student)
   }
@@ -115,11 +130,14 @@ fn Seating.keep_locked_seats(edit self, students: [Student], seats: [Seat]) -> L
   claim @rule == old @rule and @accounts_for(seats) and @unseated.is_empty()
   claim is_permutation(@everyone() + result, students)
   claim every p in @placed { p.is_locked() }
+  claim @honors_locks(students, seats)
 
   var waiting = List<Student>()
   for at, student in students {
     invariant @rule == old @rule and @accounts_for(seats) and @unseated.is_empty()
     invariant is_permutation(@everyone() + waiting, students[..at])
+    invariant every p in @placed { p.is_locked() }
+    invariant @honors_locks(students[..at], seats)
 
     if @open_locked_seat(student) is some(seat) {
       @give(student, seat)

@@ -21,7 +21,9 @@ view Directions(paper: Paper) {
       for at, line in @lines key at {
         <tr>
           <td>{as_ranges(line.rolls)}</td>
-          <th scope="row" style.width="35%">{line.room?.name else "Unseated: ask at the office"}</th>
+          <th scope="row" style.width="35%">
+            {line.room?.name else "Unseated: ask at the office"}
+          </th>
         </tr>
       }
     </tbody>

@@ -6,7 +6,7 @@ import widgets/toasts
 import ../rules/brush { Stroke }
 import ../rules/exam { Exam }
 import ../rules/example { example }
-import ../rules/locking { describe_moves }
+import ../rules/locking { describe_moves, settled }
 
 // Undo would erase another tab's work, so the history starts over when one saves.
 live saved = storage.slot("exam", example(), on.outside_change: @history.clear())
@@ -21,13 +21,22 @@ pub live is_unreadable = @saved.is_unreadable
 pub live can_undo = @history.can_undo()
 pub live can_redo = @history.can_redo()
 
+// The promises about a locked seating start from a settled exam.
+tested claim settled(@saved.value) == @saved.value
+
 pub fn change(make_change: fn(edit Exam)) {
   @stroke = none
   var next = copy @saved.value
   make_change(edit next)
+  save_change(next)
+}
 
-  // Anyone whom the change has given a new seat is locked into it too.
-  if next.is_locked { next.lock() }
+fn save_change(take changed: Exam) {
+  claim before replace_exam(exam) {
+    last settled returned exam and tell_of_moves(next: exam) called
+  }
+
+  next = settled(changed)
   tell_of_moves(next)
   replace_exam(next)
 }

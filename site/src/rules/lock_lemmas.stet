@@ -1,0 +1,58 @@
+// The two halves of the proof that locking moves nobody.
+part of lock_promises
+
+import ./seating { are_in_conflict }
+
+proof fn locking_keeps_a_seat(before: Exam, after: Exam, p: Placement) {
+  require differ_only_in_locks(before, after) and records(after, before.seating())
+  require before.seating().placed.has(p)
+  claim is_kept(after.seating(), p)
+
+  every_seat_works_and_has_the_right_paper(before, p)
+  prove every q in before.seating().placed { before.students.get(q.student.roll) == q.student } by {
+    every_seat_works_and_has_the_right_paper(before, q)
+  }
+
+  if after.students.get(p.student.roll) is some(student)
+      and after.rooms.first_where(room => room.id == p.seat.place.room) is some(room) {
+    prove every q in before.seating().placed {
+      q.seat.place.room != room.id or room.has(q.seat.place)
+    }
+
+    a_locked_seat_is_kept(after, student, room, p.seat.place)
+    prove every q in after.seating().placed {
+      q.seat.place.room != room.id or room.has(q.seat.place)
+    }
+
+    prove every q in after.seating().placed { after.students.get(q.student.roll) == q.student } by {
+      every_seat_works_and_has_the_right_paper(after, q)
+    }
+  }
+}
+
+proof fn locking_gives_no_seat(before: Exam, after: Exam, p: Placement) {
+  require differ_only_in_locks(before, after)
+  require every q in before.seating().placed { is_kept(after.seating(), q) }
+  require after.seating().placed.has(p)
+  claim is_kept(before.seating(), p)
+
+  every_seat_works_and_has_the_right_paper(after, p)
+  prove before.seats().has(p.seat)
+  if before.students.get(p.student.roll) is some(student) {
+    prove before.students.values().has(student)
+    prove before.seating().everyone().has(student)
+    prove every q in before.seating().placed {
+      q.student.roll == p.student.roll or not are_in_conflict(before.rule, q.seat, p.seat)
+    }
+
+    prove before.seating().placed.any(q => q.student.roll == p.student.roll)
+  }
+}
+
+spec fn is_kept(seating: Seating, p: Placement) -> Bool {
+  any q in seating.placed {
+    q.student.roll == p.student.roll
+      and q.seat.place == p.seat.place
+      and q.student.paper == p.student.paper
+  }
+}
