@@ -1,59 +1,81 @@
-import ./auto_paint { auto_paint }
-import ./brush { Area, Brush, Cell, Stroke }
+import random
+import ./changes { Change, made_up_change }
 import ./counts { copies_to_print }
-import ./place { NeighborRule }
 import ./register { register }
 import ./room_lists { groups }
+import ./schools { made_up_exam }
+import ./seating { Placement }
 import ./sketch { exam_in, whereabouts }
-import ./student { Student }
 
-type Few = Size where it < 4
+// Each seated student's seat as it's printed, as in "Room 1, A2".
+fn printed_seats(exam: Exam) -> Map<Text, Text> {
+  Map.of(exam.seating().placed, p => (p.student.roll, printed(exam, p.seat.place)))
+}
 
-type Step =
-  | paint(Few, Few, Few)
-  | break_seat(Few, Few)
-  | enroll(Few, Bool)
-  | withdraw(Few)
-  | move(Few, Few, Few)
-  | change_rule(NeighborRule)
-  | paint_missing
+fn printed(exam: Exam, place: Place) -> Text { "{exam.room_name(place)}, {place.label()}" }
 
-// Each of these steps returns the students whom it's allowed to move.
-fn take_step(edit exam: Exam, step: Step) -> List<Text> {
-  match step {
-    :paint(row, column, n) => return dab(edit exam, row, column, :paint(:solid, [n % 3 + 1]))
-    :break_seat(row, column) => return dab(edit exam, row, column, :broken(true))
-    :move(n, row, column) =>
-      return try_move(edit exam, "10{n + 1}", exam.rooms[0].place(row, column))
-    :enroll(n, needs_access) =>
-      _ = exam.enroll(Student { roll: "0{n}", paper: n % 3 + 1, needs_access })
-    :withdraw(n) => exam.withdraw("20{n}")
-    :paint_missing => auto_paint(edit exam)
-    :change_rule(rule) => {
-      exam.rule = rule
-      return exam.students.keys()
-    }
+// What the teacher should be told, worked out from the two seatings and not from locked seats.
+pub fn expected_news(before: Exam, after: Exam) -> Text? {
+  (had, has) = (printed_seats(before), printed_seats(after))
+  moved = after.students.keys().filter(roll => had.get(roll) != has.get(roll))
+  if moved.is_empty() or not before.is_locked { return none }
+  [roll] = moved else return "Seats have changed for {as_ranges(moved)}."
+  if has.get(roll) is some(seat) { "{roll} now sits in {seat}." } else { "{roll} has no seat now." }
+}
+
+// Whether the change is one that may cost this student their seat.
+fn may_move(p: Placement, change: Change, after: Exam) -> Bool {
+  (student, place) = (p.student, p.seat.place)
+  match change {
+    :paint(at, paper) => at == place and paper != student.paper
+    :erase(at) | :break_or_mend(at) => at == place
+    :withdraw(roll) => roll == student.roll
+    :amend(roll, amended) => roll == student.roll and amended.paper != student.paper
+    :move(roll, to) => roll == student.roll or to == place
+    :set_reach(_) | :switch_aisles => is_crowded_out(p, after)
+    :resize_room(id, layout) => id == place.room
+      and (place.row >= layout.rows or place.column >= layout.columns() or is_crowded_out(p, after))
+    :remove_room(id) => id == place.room
+    :remove_paper(id) => id == student.paper
+    :switch_lock => true
+    :enroll(_) | :switch_access(_) | :paint_missing | :move_room(_, _) => false
   }
-
-  []
 }
 
-fn dab(edit exam: Exam, row: Few, column: Few, brush: Brush) -> List<Text> {
-  cell = Cell { row, column }
-  exam = Stroke { room: 1, area: Area { from: cell, to: cell }, brush }.applied_to(exam)
-  sitting_at(exam, exam.rooms[0].place(row, column))
+// `after` still has the locked seats from before the change. Of two students who have become
+// neighbors, one has to go, but only if the other stays.
+fn is_crowded_out(p: Placement, after: Exam) -> Bool {
+  room = after.room(p.seat.place.room) else return false
+  place = room.place(p.seat.place.row, p.seat.place.column)
+  after.seating().placed.any(other => {
+    other.student.paper == p.student.paper
+      and other.student.locked_seat?.label() == other.seat.place.label()
+      and after.rule.are_neighbors(place, other.seat.place)
+  })
 }
 
-fn try_move(edit exam: Exam, roll: Str, to: Place) -> List<Text> {
-  (sitters, seated) = (sitting_at(exam, to), exam.seating().placed.size)
-  exam = with_move(exam, roll, to) catch _ { return [] }
-  placed = exam.seating().placed
-  expect placed.any(p => p.student.roll == roll and p.seat.place == to) and placed.size >= seated
-  sitters + [roll]
+fn check_who_stays(before: Exam, change: Change, after: Exam) {
+  has = printed_seats(settled(after))
+  for p in before.seating().placed {
+    roll = if change is :amend(was, amended) and was == p.student.roll {
+      amended.roll
+    } else {
+      p.student.roll
+    }
+
+    expect has.get(roll) == printed(before, p.seat.place) or may_move(p, change, after)
+  }
 }
 
-fn sitting_at(exam: Exam, place: Place) -> List<Text> {
-  exam.students.values().filter(s => s.locked_seat == place).map(s => s.roll)
+// A move that's allowed puts the student there, and whoever had the seat in theirs.
+fn check_move(before: Exam, roll: Str, to: Place) {
+  moved = with_move(before, roll, to) catch _ { return }
+  (had, has) = (printed_seats(before), printed_seats(moved))
+  expect moved.is_locked and has.get(roll) == printed(before, to) and has.size >= had.size
+  for other, seat in had {
+    if other == roll { continue }
+    expect has.get(other) == if seat == printed(before, to) { had.get(roll) } else { seat }
+  }
 }
 
 // The lists that are printed or exported have each student once, and agree with the counts.
@@ -64,26 +86,47 @@ fn check_lists(exam: Exam) {
   on_doors = listed.flat_map(group => group.placed.map(p => p.student.roll))
   expect (on_doors + seating.unseated.map(student => student.roll)).sorted() == rolls
   expect register(exam, seating).map(line => line.roll).sorted() == rolls
-  expect copies_to_print(exam, seating).sum(line => line.total) == on_doors.size + 2 * listed.size
+  spares = exam.rooms.sum(room => groups(exam, seating, room).size * (room.spares else exam.spares))
+  expect copies_to_print(exam, seating).sum(line => line.total) == on_doors.size + spares
 }
 
-test "once the seating is locked, a change moves only the students that it's about" (
-  steps: List<Step>,
-) {
-  var exam = exam_in([["Ab ab", "bb ca", "ac ..", ".. .."], ["ca"]], [4, 4, 2])
+fn check_changes(take exam: Exam, seed: u32) {
   unlocked = whereabouts(exam)
   exam.lock()
   expect whereabouts(exam) == unlocked
 
-  for step in steps {
-    before = copy exam.students
-    may_move = take_step(edit exam, step)
-    exam.lock()
-    for roll, student in exam.students {
-      had = before.get(roll)?.locked_seat else continue
-      expect student.locked_seat == had or may_move.has(roll)
-    }
+  var rng = random.new(seed)
+  for _ in 0..30 {
+    change = made_up_change(exam, edit rng)
+    after = change.applied_to(exam)
+    if exam.is_locked { check_who_stays(exam, change, after) }
+    if change is :move(roll, to) { check_move(exam, roll, to) }
 
-    check_lists(exam)
+    next = settled(after)
+    expect describe_moves(exam, next) == expected_news(exam, next)
+    expect describe_moves(next, exam) == expected_news(next, exam)  // This is an Undo.
+    check_lists(next)
+    exam = next
   }
+}
+
+test "once the seating is locked, a change moves only the students that it's about" (seed: u32) {
+  check_changes(exam_in([["Ab ab", "bb ca", "ac ..", ".. .."], ["ca"]], [4, 4, 2]), seed)
+}
+
+test "that holds in made-up exams too, and the teacher is told just who moved" (
+  exam: u32,
+  changes: u32,
+) {
+  check_changes(made_up_exam(exam), changes)
+}
+
+test "a stricter rule moves just one of two students whom it makes neighbors" {
+  var before = exam_in([["ab ab", "ac ca", ".. a."]], [3, 2])
+  before.rule.reach = :sideways
+  before.lock()
+  expect whereabouts(before) == ["101 1:A1", "102 1:B1", "103 1:A3", "201 1:A2", "202 1:A4"]
+  after = settled(Change.set_reach(:cross).applied_to(before))
+  expect whereabouts(after) == ["101 1:A1", "102 1:C3", "103 1:A3", "201 1:A2", "202 1:A4"]
+  expect describe_moves(before, after) == "102 now sits in Room 1, C3."
 }

@@ -1,0 +1,92 @@
+// The changes that a teacher can make, for generated tests of the rules and of the page.
+import random
+import ./auto_paint { auto_paint }
+import ./brush { Area, Brush, Cell, Stroke }
+import ./exam { Exam }
+import ./locking { with_move }
+import ./place { PaperId, Place, Reach, RoomId }
+import ./room { Layout }
+import ./schools { made_up_layout }
+import ./student { Student }
+
+pub type Change =
+  | paint(Place, PaperId)
+  | erase(Place)
+  | break_or_mend(Place)
+  | enroll(Student)
+  | withdraw(roll: Text)
+  | amend(roll: Text, Student)
+  | switch_access(roll: Text)
+  | move(roll: Text, to: Place)
+  | set_reach(Reach)
+  | switch_aisles
+  | paint_missing
+  | resize_room(RoomId, Layout)
+  | move_room(RoomId, to: Size)
+  | remove_room(RoomId)
+  | remove_paper(PaperId)
+  | switch_lock
+
+// A change that's about this exam's own rooms, papers and students. It never removes the last room
+// or the last paper.
+pub fn made_up_change(exam: Exam, edit rng: random.Rng) -> Change {
+  room = exam.rooms[rng.below(exam.rooms.size)]
+  place = room.place(rng.below(room.layout.rows), rng.below(room.layout.columns()))
+  paper = exam.papers.keys()[rng.below(exam.papers.size)]
+  unused = "{(exam.students.keys().filter_map(roll => roll.to_int()).max() else 200) + 1}"
+  newcomer = Student { roll: unused, name: "Newcomer", paper, needs_access: rng.below(2) == 0 }
+  if not exam.is_locked and rng.below(2) == 0 { return :switch_lock }
+  if exam.students.is_empty() { return :enroll(newcomer) }
+  student = copy exam.students.values()[rng.below(exam.students.size)]
+
+  match rng.below(22) {
+    0 | 1 => :paint(place, paper)
+    2 => :erase(place)
+    3 | 4 => :break_or_mend(place)
+    5 => :withdraw(student.roll)
+    6 => :amend(student.roll, Student { ..student, paper })
+    7 => :amend(student.roll, Student { ..student, roll: unused, name: "Corrected" })
+    8 => :switch_access(student.roll)
+    9 | 10 => :move(student.roll, place)
+    11 => :set_reach(Reach.all[rng.below(3)])
+    12 => :switch_aisles
+    13 if not exam.seating().unseated.is_empty() => :paint_missing
+    14 | 15 => :resize_room(room.id, made_up_layout(edit rng))
+    16 => :move_room(room.id, rng.below(exam.rooms.size))
+    17 if exam.rooms.size > 1 => :remove_room(room.id)
+    18 if exam.papers.size > 1 => :remove_paper(paper)
+    19 => :switch_lock
+    else => :enroll(newcomer)
+  }
+}
+
+pub fn Change.applied_to(self, take exam: Exam) -> Exam {
+  match self {
+    :paint(place, paper) => return dabbed(exam, place, :paint(:solid, [paper]))
+    :erase(place) => return dabbed(exam, place, :erase)
+    :break_or_mend(place) => {
+      was_broken = exam.room(place.room)?.grid[place.row][place.column].is_broken == true
+      return dabbed(exam, place, :broken(not was_broken))
+    }
+    :enroll(student) => expect exam.enroll(student)
+    :withdraw(roll) => exam.withdraw(roll)
+    :amend(roll, student) => expect exam.amend(roll, student)
+    :switch_access(roll) => exam.set_access(roll, exam.students.get(roll)?.needs_access == false)
+    :move(roll, to) => return with_move(exam, roll, to) catch _ { exam }
+    :set_reach(reach) => exam.rule.reach = reach
+    :switch_aisles => exam.rule.crosses_aisles = not exam.rule.crosses_aisles
+    :paint_missing => auto_paint(edit exam)
+    :resize_room(id, layout) => exam.put_room(exam.room(id)?.rearranged(layout) else panic("no room"))
+    :move_room(id, to) => exam.move_room(id, to)
+    :remove_room(id) => exam.remove_room(id)
+    :remove_paper(id) => exam.remove_paper(id)
+    :switch_lock => if exam.is_locked { exam.unlock() } else { exam.lock() }
+  }
+
+  exam
+}
+
+fn dabbed(exam: Exam, place: Place, brush: Brush) -> Exam {
+  cell = Cell { row: place.row, column: place.column }
+  Stroke { room: place.room, area: Area { from: cell, to: cell }, brush }.applied_to(exam)
+}
