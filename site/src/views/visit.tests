@@ -26,7 +26,9 @@ pub fn drawn_rows(tab: BrowserTab) -> List<Text> {
   })
 }
 
+pub fn saved_exam(tab: BrowserTab) -> Exam { json.decode<Exam>(tab.stored(:local, "exam") else "") }
+
 // The paint that's saved for the room at this position, as a sketch.
 pub fn saved_picture(tab: BrowserTab, room: Size = 0) -> List<Text> {
-  picture(json.decode<Exam>(tab.stored(:local, "exam") else "").rooms[room])
+  picture(saved_exam(tab).rooms[room])
 }

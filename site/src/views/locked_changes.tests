@@ -1,0 +1,165 @@
+// Makes generated changes by the page's own controls. rules/locking.tests checks what each change
+// may do, so this checks that the page saves the same exam, and says who moved.
+import random
+import test_tabs { BrowserTab, css, role, wait }
+import ../rules/changes { Change, made_up_change }
+import ../rules/exam { Exam }
+import ../rules/locking { expected_news, settled }
+import ../rules/place { Place, RoomId }
+import ../rules/schools { made_up_exam }
+import ../rules/sketch { exam_in, whereabouts }
+import ./visit { open_with, saved_exam, seat }
+
+with test_tabs
+
+fn open_room(tab: BrowserTab, exam: Exam, id: RoomId) {
+  tab.click("Open {exam.room(id)?.name else ""}")
+}
+
+fn use_tool(tab: BrowserTab, exam: Exam, place: Place) {
+  open_room(tab, exam, place.room)
+  tab.press_in(seat(place.label()), "enter")
+}
+
+fn find_student(tab: BrowserTab, roll: Str) {
+  tab.click("Students")
+  tab.type(css("input[type=search]"), roll)
+}
+
+fn make(tab: BrowserTab, exam: Exam, change: Change) {
+  tab.click("Seats")
+  match change {
+    :paint(place, paper) => {
+      for control in ["Single", "P{paper}"] { tab.click(control) }
+      use_tool(tab, exam, place)
+    }
+    :erase(place) => {
+      tab.click("Erase")
+      use_tool(tab, exam, place)
+    }
+    :break_or_mend(place) => {
+      tab.click("Broken")
+      use_tool(tab, exam, place)
+    }
+    :enroll(student) => {
+      for control in ["Students", "Add students to Paper {student.paper}"] { tab.click(control) }
+      answer = if student.needs_access { "yes" } else { "no" }
+      tab.type("Roll numbers", "{student.roll}, {student.name}, {answer}")
+      tab.click("Enroll 1 student")
+    }
+    :withdraw(roll) => {
+      find_student(tab, roll)
+      tab.click(css("tbody td:first-child input"))
+      tab.click("Remove 1 selected")
+    }
+    :amend(roll, student) => {
+      find_student(tab, roll)
+      tab.click("Edit {roll}")
+      tab.type(role(:field, "Roll number"), student.roll)
+      tab.type(role(:field, "Name"), student.name)
+      tab.type(css("dialog select"), "Paper {student.paper}")
+      tab.click("Save student")
+    }
+    :switch_access(roll) => {
+      find_student(tab, roll)
+      tab.click("{roll} has access needs")
+    }
+    :move(roll, to) => {
+      tab.click("Move")
+      if exam.seating().placed.first_where(p => p.student.roll == roll) is some(p) {
+        use_tool(tab, exam, p.seat.place)
+      } else {
+        tab.type("Unseated student to place", exam.students.get(roll)?.title() else "")
+      }
+
+      use_tool(tab, exam, to)
+    }
+    :set_reach(reach) => tab.click(reach.label)
+    :switch_aisles => tab.click("Even across an aisle")
+    :paint_missing => tab.click("Paint the missing seats")
+    :resize_room(id, layout) => {
+      open_room(tab, exam, id)
+      tab.click("Edit room")
+      tab.type("Rows", "{layout.rows}")
+      tab.type("Benches across", "{layout.benches}")
+      tab.type("Seats per bench", "{layout.bench_size}")
+      tab.type(css("dialog select"), layout.door.label)
+      tab.click("Save room")
+    }
+    :move_room(id, to) => {
+      from = exam.rooms.find_where(room => room.id == id) else panic("no room")
+      tab.focus(css(".cards li:nth-of-type({from + 1}) button:not(.room-card)"))
+      tab.press("space")
+      for _ in 0..(to - from).abs() {
+        tab.press(if to < from { "up" } else { "down" })
+      }
+
+      tab.press("space")
+    }
+    :remove_room(id) => {
+      open_room(tab, exam, id)
+      for control in ["More for this room", "Remove room"] { tab.click(control) }
+    }
+    :remove_paper(id) => for control in [
+      "Students",
+      "More for Paper {id}",
+      "Remove paper",
+      "Remove",
+    ] {
+      tab.click(control)
+    }
+    :switch_lock => tab.click("Lock the seating")
+  }
+}
+
+// Reads the toasts that are about moves, each with its closing button, and waits for them all to
+// go.
+fn check_step(tab: BrowserTab, before: Exam, after: Exam) {
+  expect saved_exam(tab) == after
+  news = tab.texts(css(".toast")).filter(text => {
+    ["now sits in", "has no seat now", "Seats have changed"].any(words => text.contains(words))
+  })
+
+  expect news == if expected_news(before, after) is some(text) { ["{text} ×"] } else { [] }
+  wait(20s)
+}
+
+// Makes the change, undoes it and makes it again.
+fn check_change(tab: BrowserTab, before: Exam, change: Change) -> Exam {
+  after = settled(change.applied_to(before))
+  make(tab, before, change)
+  check_step(tab, before, after)
+  if after == before { return after }
+  tab.click("Undo")
+  check_step(tab, after, before)
+  tab.click("Redo")
+  check_step(tab, before, after)
+  after
+}
+
+fn opened_and_locked(take exam: Exam) -> (BrowserTab, Exam) {
+  tab = open_with(exam)
+  (tab, check_change(tab, exam, :switch_lock))
+}
+
+// A run takes seconds, so this has a few fixed seeds, which between them make every kind of change.
+test "the page keeps a locked seating through any changes, and says who moves" {
+  set_time_limit(120s)
+  seed = u32(each(0..16))
+  (tab, start) = opened_and_locked(made_up_exam(seed))
+  var exam = start, rng = random.stream(seed, 1)
+  for _ in 0..8 {
+    change = made_up_change(exam, edit rng)
+
+    // Reordering needs Chromium, which is too slow for many runs, so it has the next test.
+    if change is not :move_room(_, _) { exam = check_change(tab, exam, change) }
+  }
+}
+
+test "reordering the rooms of a locked seating moves nobody, until it's unlocked" {
+  (tab, start) = opened_and_locked(exam_in([["ab"], ["ba"]], [1, 2]))
+  reordered = check_change(tab, start, :move_room(2, 0))
+  expect whereabouts(reordered) == ["101 1:A1", "201 1:A2", "202 2:A1"]
+  expect whereabouts(check_change(tab, reordered, :switch_lock))
+    == ["101 2:A2", "201 2:A1", "202 1:A2"]
+}
