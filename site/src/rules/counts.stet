@@ -2,8 +2,8 @@
 import ./exam { Exam }
 import ./paper { Paper }
 import ./place { PaperId }
-import ./room { Room }
-import ./seating { Placement, Seating }
+import ./room { Room, Seat }
+import ./seating { Placement, Seating, are_in_conflict }
 
 // How many copies of one question paper to pack.
 pub data Copies { paper: Paper, seated: Int, spares: Int, total: Int }
@@ -90,7 +90,7 @@ spec fn adds_up(line: Copies, exam: Exam, placed: [Placement], rooms: [Room]) ->
 }
 
 // One paper's seats, beside its enrollment. `seats` counts those that are painted and not broken,
-// and `spare` those of them that another student could still have.
+// and `spare` is how many more students they could take.
 pub data Tally { paper: Paper, enrolled: Int, seats: Int, unseated: Int, spare: Int }
 
 pub fn tallies(exam: Exam, seating: Seating) -> List<Tally> {
@@ -100,15 +100,31 @@ pub fn tallies(exam: Exam, seating: Seating) -> List<Tally> {
     enrolled: exam.students.count((_, student) => student.paper == paper.id),
     seats: seats.count(seat => seat.paper == paper.id),
     unseated: seating.unseated.count(student => student.paper == paper.id),
-    spare: seating.open.count(seat => seat.paper == paper.id),
+    spare: spare_seats(seating, paper.id).size,
   })
+}
+
+// The seats that more students of this paper would get, one after another. Open seats can clash
+// with each other, so that may not be all of them.
+pub fn spare_seats(seating: Seating, paper: PaperId) -> List<Seat> {
+  var spare = List<Seat>()
+  for seat in seating.open {
+    if seat.paper == paper and not spare.any(taken => are_in_conflict(seating.rule, taken, seat)) {
+      spare.push(seat)
+    }
+  }
+
+  spare
 }
 
 // Students are unseated either because seats are short, or because a clash blocks the ones there
 // are.
+pub fn Tally.short(self) -> Int { max(@enrolled - @seats, 0) }
+
+pub fn Tally.blocked(self) -> Int { @unseated - @short() }
+
 pub fn Tally.verdict(self) -> Text {
-  short = max(@enrolled - @seats, 0)
-  blocked = @unseated - short
+  (short, blocked) = (@short(), @blocked())
   match (short > 0, blocked > 0) {
     (true, true) => "{short} short, {blocked} blocked"
     (true, false) => "{short} short"

@@ -1,4 +1,8 @@
+import ./locking { settled }
+import ./room { Layout, Marks }
+import ./schools { made_up_exam, paper_ids }
 import ./sketch { exam_in }
+import ./student { Student }
 
 fn sums(lines: [Copies]) -> List<Text> {
   lines.map(line => "{line.paper.code}: {line.seated}+{line.spares}={line.total}")
@@ -22,6 +26,67 @@ test "seats are compared with enrollment" {
 
 test "a seat that a clash blocks is neither enough nor spare" {
   expect verdicts(exam_in([["aabb b..."]], [3, 1])) == ["1 short, 1 blocked", "1 to spare"]
+}
+
+test "empty seats that clash with each other aren't all to spare" {
+  expect verdicts(exam_in([["aa aa"]], [0])) == ["2 to spare"]
+  expect verdicts(exam_in([["ab aa", "ba aa"]], [1, 2])) == ["3 to spare", "All seated"]
+}
+
+fn tally_of(exam: Exam, paper: PaperId) -> Tally {
+  tallies(exam, exam.seating()).first_where(tally => tally.paper.id == paper) else panic("no paper")
+}
+
+// Some of the new roll numbers come before the made-up exam's, and some after.
+fn enroll_another(edit exam: Exam, paper: PaperId) {
+  number = exam.students.size
+  expect exam.enroll(Student { roll: "{number + 1000 * (number % 2)}", paper })
+  exam = settled(exam)
+}
+
+test "just as many more students get seats as there are said to be to spare" (
+  seed: u32,
+  is_locked: Bool,
+) {
+  var exam = made_up_exam(seed)
+  if is_locked { exam.lock() }
+  for paper in paper_ids {
+    start = tally_of(exam, paper)
+    for left in reverse 1..=start.spare {
+      expect tally_of(exam, paper).verdict() == "{left} to spare"
+      enroll_another(edit exam, paper)
+    }
+
+    if start.unseated == 0 { expect tally_of(exam, paper).verdict() == "All seated" }
+    enroll_another(edit exam, paper)
+    expect exam.seating().unseated.count(student => student.paper == paper) == start.unseated + 1
+  }
+}
+
+// A room of one seat, which can't clash with anything.
+fn add_seat(edit exam: Exam, paper: PaperId) {
+  layout = Layout { rows: 1, benches: 1, bench_size: 1, door: :front_left }
+  var room = Room(exam.add_room("Annex", layout), "Annex", layout)
+  room.mark(0, 0, Marks { paper })
+  exam.put_room(room)
+}
+
+test "painting the seats that are short and blocked seats everyone, with none to spare" (
+  seed: u32,
+) {
+  var exam = made_up_exam(seed)
+  exam.lock()
+  for paper in paper_ids {
+    start = tally_of(exam, paper)
+    painted = exam.rooms.sum(room => room.grid.sum(row => {
+      row.count(marks => marks.paper == paper and not marks.is_broken)
+    }))
+
+    expect start.seats == painted
+    if start.unseated == 0 { continue }
+    for _ in 0..start.short() + start.blocked() { add_seat(edit exam, paper) }
+    expect tally_of(exam, paper).verdict() == "All seated"
+  }
 }
 
 fn verdicts(exam: Exam) -> List<Text> {
