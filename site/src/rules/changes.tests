@@ -76,7 +76,8 @@ pub fn Change.applied_to(self, take exam: Exam) -> Exam {
     :set_reach(reach) => exam.rule.reach = reach
     :switch_aisles => exam.rule.crosses_aisles = not exam.rule.crosses_aisles
     :paint_missing => auto_paint(edit exam)
-    :resize_room(id, layout) => exam.put_room(exam.room(id)?.rearranged(layout) else panic("no room"))
+    :resize_room(id, layout) =>
+      exam.put_room(exam.room(id)?.rearranged(layout) else panic("no room"))
     :move_room(id, to) => exam.move_room(id, to)
     :remove_room(id) => exam.remove_room(id)
     :remove_paper(id) => exam.remove_paper(id)

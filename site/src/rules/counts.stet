@@ -94,6 +94,14 @@ spec fn adds_up(line: Copies, exam: Exam, placed: [Placement], rooms: [Room]) ->
 pub data Tally { paper: Paper, enrolled: Int, seats: Int, unseated: Int, spare: Int }
 
 pub fn tallies(exam: Exam, seating: Seating) -> List<Tally> {
+  claim result.map(tally => tally.paper) == exam.papers.values()
+  claim every tally in result {
+    tally.enrolled == exam.students.values().count(student => student.paper == tally.paper.id)
+      and tally.seats == exam.seats().count(seat => seat.paper == tally.paper.id)
+      and tally.unseated == seating.unseated.count(student => student.paper == tally.paper.id)
+      and tally.spare == spare_seats(seating, tally.paper.id).size
+  }
+
   seats = exam.seats()
   exam.papers.values().map(paper => Tally {
     paper,
@@ -107,6 +115,16 @@ pub fn tallies(exam: Exam, seating: Seating) -> List<Tally> {
 // The seats that more students of this paper would get, one after another. Open seats can clash
 // with each other, so that may not be all of them.
 pub fn spare_seats(seating: Seating, paper: PaperId) -> List<Seat> {
+  // They could all be used at once, and then no other seat for the paper could.
+  claim every seat in result { seat.paper == paper and seating.open.has(seat) }
+  claim every i, a in result {
+    every j, b in result { i == j or not are_in_conflict(seating.rule, a, b) }
+  }
+
+  claim every seat in seating.open {
+    seat.paper != paper or any taken in result { are_in_conflict(seating.rule, taken, seat) }
+  }
+
   var spare = List<Seat>()
   for seat in seating.open {
     if seat.paper == paper and not spare.any(taken => are_in_conflict(seating.rule, taken, seat)) {

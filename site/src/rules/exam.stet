@@ -152,8 +152,17 @@ pub fn Exam.seats(self) -> List<Seat> {
     every seat in room.seats() { result.has(seat) }
   }
 
+  claim result.all_distinct(seat => seat.place)
+
   var seats = List<Seat>()
-  for room in @rooms { seats.extend(room.seats()) }
+  for at, room in @rooms {
+    invariant every seat in seats {
+      any done in @rooms[..at] { seat.place.room == done.id }
+    }
+
+    seats.extend(room.seats())
+  }
+
   seats
 }
 

@@ -138,9 +138,17 @@ pub fn Room.seats(self) -> List<Seat> {
     }
   }
 
+  claim result.all_distinct(seat => seat.place)
+
   var seats = List<Seat>()
   for column in 0..@layout.columns() {
+    invariant every seat in seats { seat.place.column < column }
+
     for row in 0..@layout.rows {
+      invariant every seat in seats {
+        seat.place.column < column or (seat.place.column == column and seat.place.row < row)
+      }
+
       if @seat_at(row, column) is some(seat) { seats.push(seat) }
     }
   }
