@@ -69,20 +69,43 @@ fn read_student(line: Str, prefix: Str) -> Entry {
     fail Mistake { message: "give just a roll number, a name and yes or no." }
   }
 
-  if is_range(cells[0]) {
+  (name, answer) = match cells {
+    [_, only] if answer_in(only) is not none => ("", only)
+    else => (cells.get(1) else "", cells.get(2) else "")
+  }
+
+  // Only a name shows that something like 2027-09 is one student, and not a mistyped range.
+  word = cells[0].upper_ascii()
+  if (expand(word) != [word]) catch _ { name.is_empty() } {
     fail Mistake { message: "put a range on a line with no name." }
   }
 
-  roll = read_roll(cells[0], prefix)
-  if cells is [_, answer] and answer.equals_no_case_ascii("yes") {
-    return Entry { roll, needs_access: true }
+  Entry {
+    roll: read_roll(cells[0], prefix),
+    name: read_name(name),
+    needs_access: read_answer(answer),
   }
-
-  Entry { roll, name: cells.get(1) else "", needs_access: read_answer(cells.get(2) else "") }
 }
 
-fn is_range(word: Str) -> Bool {
-  (expand(word.upper_ascii()).size catch _ { 1 }) > 1
+// Whatever follows a roll number is taken as a name, so another student or a yes could be lost in
+// it.
+fn read_name(cell: Str) -> Text {
+  if cell.chars.any(letter => unicode.is_digit(letter)) {
+    fail Mistake {
+      message: "“{cell}” isn't a name, so give each student or range a line of its own.",
+    }
+  }
+
+  var spaced = ""
+  for letter in cell.lower_ascii().chars {
+    spaced.push_char(if unicode.is_letter(letter) { letter } else { ' ' })
+  }
+
+  if spaced.words().any(word => word is "yes" | "access") {
+    fail Mistake { message: "for access needs, put a comma and then yes after the name." }
+  }
+
+  cell
 }
 
 // A spreadsheet's cells have tabs between them, and a CSV file's have commas. With neither, the
@@ -107,10 +130,15 @@ fn cells_of(line: Str) -> List<Text> {
 }
 
 fn read_answer(cell: Str) -> Bool {
+  answer_in(cell)
+    else fail Mistake { message: "for access needs, write yes or no in place of “{cell}”." }
+}
+
+fn answer_in(cell: Str) -> Bool? {
   match cell.lower_ascii() {
     "yes" | "y" | "access" | "true" => true
     "no" | "n" | "false" | "" | "-" => false
-    else => fail Mistake { message: "for access needs, write yes or no in place of “{cell}”." }
+    else => none
   }
 }
 
@@ -118,7 +146,7 @@ fn read_answer(cell: Str) -> Bool {
 pub fn read_roll(typed: Str, prefix: Str = "") -> Text {
   roll = "{prefix}{typed}".upper_ascii()
   is_plain = roll.bytes.all(byte => byte is 'A'..='Z' | '0'..='9' | '-' | '/')
-  if not is_plain or not has_digit(typed) or roll.size > max_roll_size {
+  if not is_plain or typed.starts_with("-") or not has_digit(typed) or roll.size > max_roll_size {
     fail Mistake { message: "“{prefix}{typed}” isn't a roll number such as 1042 or 9A07." }
   }
 

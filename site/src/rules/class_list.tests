@@ -39,6 +39,113 @@ test "a line that can't be read is reported, and never skipped in silence" {
   expect list.problems[0].starts_with("Line 2: ")
 }
 
+test "a line is refused if a roll number or a yes would be lost in it" {
+  line = each(
+    "101, 102, yes",
+    "101 to 105 yes",
+    "101 TO 105",
+    "101 - 105 yes",
+    "101, 102 and 103",
+    "1 Asha 2 Imran",
+    "101, १०२",
+    "101 -105",
+    "1-2000, yes",
+    "9A01-9B05, yes",
+    "5-5, Asha",
+    "7 Asha Rao yes",
+    "7, Asha Rao (access needs)",
+    "7, Yes, no",
+  )
+
+  list = read("700\n{line}")
+  expect list.entries.size == 1 and list.problems.size == 1
+  expect list.problems[0].starts_with("Line 2: ")
+}
+
+test "an answer with no name before it isn't taken for a name" {
+  (answer, needs_access) =
+    each(("y", true), ("TRUE", true), ("access", true), ("No", false), ("n", false))
+  expect read("7, {answer}") == ClassList { entries: [Entry { roll: "7", needs_access }] }
+}
+
+test "names and roll numbers that only look like answers and ranges are kept" {
+  expect read("7 Asha Y\n8, Yesudas\n2027-09, Ann Reyes").entries == [
+    Entry { roll: "7", name: "Asha Y" },
+    Entry { roll: "8", name: "Yesudas" },
+    Entry { roll: "2027-09", name: "Ann Reyes" },
+  ]
+}
+
+table Gap | text: Str {
+  space   | " "
+  comma   | ", "
+  tab     | "\t"
+  semi    | "; "
+  both    | " and "
+}
+
+table Link | text: Str {
+  hyphen   | "-"
+  dash     | " – "
+  lopsided | " -"
+  word     | " to "
+  capitals | " TO "
+}
+
+type Piece = roll | range(Link) | name | yes
+type Line = List<(Piece, Gap)> where it.size <= 4
+
+test "a line that's typed in any way is either refused, or loses no roll number and no yes" (
+  pieces: Line,
+) {
+  var line = "", rolls = List<Text>()
+  for at, (piece, gap) in pieces {
+    first = 10 * (at + 1)
+    if at > 0 { line.add(gap.text) }
+    match piece {
+      :roll => {
+        line.add("{first}")
+        rolls.push("{first}")
+      }
+      :range(link) => {
+        line.add("{first}{link.text}{first + 2}")
+        for number in first..=first + 2 { rolls.push("{number}") }
+      }
+      :name => line.add("Asha Rao")
+      :yes => line.add("yes")
+    }
+  }
+
+  list = read(line)
+  if not list.problems.is_empty() { return }
+  expect list.entries.map(entry => entry.roll) == rolls
+  expect list.entries.all(entry => entry.needs_access == line.contains("yes"))
+}
+
+type Style = commas | tabs | quoted
+
+test "a spreadsheet's rows are all accepted, with their names and access needs" (
+  rows: List<(Bool, Bool)>,
+  style: Style,
+) {
+  entries = List.filled_by(rows.size, at => Entry {
+    roll: "9A{at}",
+    name: if rows[at].0 { "गौरी D'Souza" } else { "" },
+    needs_access: rows[at].1,
+  })
+
+  lines = entries.map(entry => {
+    cells = [entry.roll, entry.name, if entry.needs_access { "Yes" } else { "No" }]
+    match style {
+      :commas => cells.join(",")
+      :tabs => cells.join("\t")
+      :quoted => cells.map(cell => "\"{cell}\"").join(",")
+    }
+  })
+
+  expect read("Roll,Name,Access\r\n{lines.join("\r\n")}") == ClassList { entries }
+}
+
 test "repeated and enrolled roll numbers are reported" {
   expect read("1-3\n2-4\n499-502").problems == ["Listed twice: 2–3.", "Already enrolled: 500–501."]
 }
