@@ -2,7 +2,10 @@
 // in "901-940, 952", or one student, as in "941, Asha Rao, yes", where "yes" means access needs.
 import csv
 import unicode
+import ./exam { Exam }
+import ./place { PaperId }
 import ./rolls { as_ranges, next_roll, split_roll }
+import ./student { Student }
 
 // No class is this large, so a longer range is a slip of the finger.
 const max_range = 1000
@@ -15,10 +18,19 @@ pub data ClassList { entries: List<Entry> = [], problems: List<Text> = [] }
 pub data Mistake { message: Text }
 
 // `prefix` goes before each roll number, for sections that each count from 1.
-pub fn read_class_list(text: Str, prefix: Str, is_enrolled: fn(Str) -> Bool) -> ClassList {
+pub fn read_class_list(text: Str, prefix: Str, enrolled: Map<Text, Student>) -> ClassList {
+  // If there's no problem to show, then no line was dropped, and each student can be enrolled.
+  claim if result.problems.is_empty() {
+    every line in lines_of(text) { is_taken_in(line, prefix, result.entries) }
+  }
+
+  claim if result.problems.is_empty() { are_all_new(result.entries, enrolled) }
+
   var list = ClassList {}
-  for index, raw in text.replace("\u{feff}", "").lines() {
-    line = unicode.trim(raw)
+  lines = lines_of(text)
+  for index, line in lines {
+    invariant not list.problems.is_empty() or every done in lines[..index] { is_taken_in(done, prefix, list.entries) }
+
     if line.is_empty() or (list.entries.is_empty() and is_heading(line)) { continue }
     entries = read_line(line, prefix.trim()) catch mistake {
       list.problems.push("Line {index + 1}: {mistake.message}")
@@ -28,20 +40,78 @@ pub fn read_class_list(text: Str, prefix: Str, is_enrolled: fn(Str) -> Bool) -> 
     list.entries.append(entries)
   }
 
-  rolls = list.entries.map(entry => entry.roll)
-  (twice, enrolled) = (repeats(rolls), Set.of(rolls.filter(roll => is_enrolled(roll))).keys())
-  if not twice.is_empty() { list.problems.push("Listed twice: {as_ranges(twice)}.") }
-  if not enrolled.is_empty() {
-    list.problems.push("Already enrolled: {as_ranges(enrolled)}.")
-  }
-
+  list.problems.append(overlaps(list.entries, enrolled))
   list
 }
 
+fn overlaps(entries: [Entry], enrolled: Map<Text, Student>) -> List<Text> {
+  claim result.is_empty() == are_all_new(entries, enrolled)
+
+  rolls = entries.map(entry => entry.roll)
+  (twice, taken) = (repeats(rolls), rolls.filter(roll => enrolled.has(roll)))
+  var problems = List<Text>()
+  if not twice.is_empty() { problems.push("Listed twice: {as_ranges(twice)}.") }
+  if not taken.is_empty() { problems.push("Already enrolled: {as_ranges(Set.of(taken).keys())}.") }
+  problems
+}
+
+spec fn are_all_new(entries: [Entry], enrolled: Map<Text, Student>) -> Bool {
+  entries.all_distinct(entry => entry.roll) and every entry in entries { not enrolled.has(entry.roll) }
+}
+
+// The line has no number on it, or all that's read from it is among the entries.
+spec fn is_taken_in(line: Str, prefix: Str, entries: [Entry]) -> Bool {
+  not line.bytes.any(byte => '0' <= byte <= '9')
+    or (read_line(line, prefix.trim()) returns found and every entry in found { entries.has(entry) })
+}
+
+fn lines_of(text: Str) -> List<Text> {
+  text.replace("\u{feff}", "").lines().map(line => unicode.trim(line))
+}
+
 fn repeats(rolls: [Text]) -> List<Text> {
-  var counts = Map<Text, Int>()
-  for roll in rolls { counts.get_or_insert(roll, 0) += 1 }
-  counts.keys().filter(roll => counts.get(roll) != 1)
+  claim result.is_empty() == rolls.all_distinct(roll => roll)
+
+  var seen = Set<Text>(), again = Set<Text>()
+  for at, roll in rolls {
+    invariant every done in rolls[..at] { seen.has(done) }
+    invariant every done in seen { rolls[..at].has(done) }
+    invariant again.is_empty() == rolls[..at].all_distinct(done => done)
+
+    if seen.has(roll) { again.add(roll) } else { seen.add(roll) }
+  }
+
+  again.keys()
+}
+
+// Enrolls each of the entries for this paper.
+pub fn with_class(take exam: Exam, paper: PaperId, entries: [Entry]) -> Exam {
+  claim if exam.papers.has(paper) and entries.all_distinct(entry => entry.roll) {
+    every entry in entries {
+      exam.students.has(entry.roll) or is_enrolled_in(result, paper, entry)
+    }
+  }
+
+  claim every roll, student in exam.students { result.students.get(roll) == student }
+  claim every roll, _ in result.students { exam.students.has(roll) or any entry in entries { entry.roll == roll } }
+
+  for at, entry in entries {
+    invariant exam.papers.has(paper) == (old exam).papers.has(paper)
+    invariant every roll, _ in exam.students { (old exam).students.has(roll) or any done in entries[..at] { done.roll == roll } }
+    invariant if exam.papers.has(paper) and entries.all_distinct(each => each.roll) {
+      every done in entries[..at] { (old exam).students.has(done.roll) or is_enrolled_in(exam, paper, done) }
+    }
+
+    (roll, name, needs_access) = (entry.roll, entry.name, entry.needs_access)
+    _ = exam.enroll(Student { roll, name, paper, needs_access })
+  }
+
+  exam
+}
+
+spec fn is_enrolled_in(exam: Exam, paper: PaperId, entry: Entry) -> Bool {
+  exam.students.get(entry.roll)
+    == Student { roll: entry.roll, name: entry.name, paper, needs_access: entry.needs_access }
 }
 
 fn is_heading(line: Str) -> Bool { line.lower_ascii().contains("roll") and not has_digit(line) }

@@ -1,6 +1,7 @@
 // What the page promises a school, for every exam. These follow from the claims in the other files,
 // but are worded without the helpers that the filling uses, so a slip in one of those would show.
 import ./chart { chart }
+import ./class_list { read_class_list, with_class }
 import ./counts { Copies, copies_to_print, packet }
 import ./exam { Exam }
 import ./place { PaperId }
@@ -9,6 +10,18 @@ import ./room { Marks, Room }
 import ./room_lists { Group, groups, rooms_in_use }
 import ./seating { Placement }
 import ./student { Student }
+
+// The form reads the list in this way, and only enrolls it if there's no problem.
+pub proof fn everyone_on_an_accepted_list_is_enrolled(exam: Exam, paper: PaperId, text: Text, prefix: Text) {
+  require exam.papers.has(paper)
+  claim if read_class_list(text, prefix, exam.students) returns list and list.problems.is_empty() {
+    every entry in list.entries {
+      with_class(exam, paper, list.entries).students.get(entry.roll) is some(student)
+        and student.paper == paper
+        and student.needs_access == entry.needs_access
+    }
+  }
+}
 
 // A roll number that's enrolled has one seat or is on the unseated list once, and never both. One
 // that isn't enrolled has neither.

@@ -2,10 +2,9 @@
 import uploads
 import widgets/dialog
 import widgets/toasts
-import ../rules/class_list { read_class_list }
+import ../rules/class_list { read_class_list, with_class }
 import ../rules/paper { Paper }
 import ../rules/rolls { as_ranges }
-import ../rules/student { Student }
 import ../state/store
 
 const problems_shown = 4
@@ -13,7 +12,7 @@ const problems_shown = 4
 pub view EnrollForm(paper: Paper, on.close) {
   var text = ""
   var prefix = ""
-  live list = read_class_list(@text, @prefix, roll => store.exam.students.has(roll))
+  live list = read_class_list(@text, @prefix, store.exam.students)
   live is_ready = @list.problems.is_empty() and not @list.entries.is_empty()
 
   action load(file: File) {
@@ -28,14 +27,7 @@ pub view EnrollForm(paper: Paper, on.close) {
 
   fn enroll() {
     if not @is_ready { return }
-    students = @list.entries.map(entry => Student {
-      roll: entry.roll,
-      name: entry.name,
-      paper: paper.id,
-      needs_access: entry.needs_access,
-    })
-
-    store.change(exam => for student in students { _ = exam.enroll(student) })
+    store.change(exam => exam = with_class(exam, paper.id, @list.entries))
     on.close()
   }
 

@@ -1,4 +1,4 @@
-import test_tabs { BrowserTab, css }
+import test_tabs { BrowserTab, css, open_tab }
 import ../rules/sketch { exam_in }
 import ./visit { drawn_rows, open_with, seat }
 
@@ -40,4 +40,14 @@ test "a CSV file is read into the form" {
   tab.type(css("dialog input[type=file]"), "9b.csv")
   tab.click("Enroll 2 students")
   expect tab.texts(css(".rolls")) == ["101", "201–202"]
+}
+
+test "a list is refused, and not enrolled in part, if another tab has taken one of its rolls" {
+  tab = enrolling()
+  tab.type("Roll numbers", "201-203")
+  other = open_tab("/")
+  for control in ["Students", "Add students to Paper 1"] { other.click(control) }
+  other.type("Roll numbers", "202")
+  other.click("Enroll 1 student")
+  expect tab.texts(css(".reading li")) == ["Already enrolled: 202."] and tab.is_disabled("Enroll")
 }
