@@ -27,11 +27,56 @@ spec fn is_safely_painted(before: Room, after: Room, rule: NeighborRule) -> Bool
   }
 }
 
-pub fn auto_paint(edit exam: Exam) {
-  claim exam.rooms.size == old exam.rooms.size
-  claim every at, room in exam.rooms {
-    is_safely_painted((old exam.rooms)[at], room, old exam.rule)
+// The seat is broken, is painted already, or is next to a seat for this paper.
+spec fn is_ruled_out(
+  room: Room,
+  row: Row,
+  column: Size,
+  paper: PaperId,
+  rule: NeighborRule,
+) -> Bool {
+  room.grid[row][column].is_broken
+    or room.grid[row][column].paper is not none
+    or not is_clear(room, row, column, paper, rule)
+}
+
+spec fn is_full_for(room: Room, paper: PaperId, rule: NeighborRule) -> Bool {
+  every row in 0..room.layout.rows {
+    every column in 0..room.layout.columns() { is_ruled_out(room, row, column, paper, rule) }
   }
+}
+
+spec fn has_only_gained_paint(before: Exam, after: Exam) -> Bool {
+  identical(after.students, before.students)
+    and identical(after.papers, before.papers)
+    and after.rule == before.rule
+    and after.is_locked == before.is_locked
+    and after.rooms.size == before.rooms.size
+    and every at, room in after.rooms { is_safely_painted(before.rooms[at], room, before.rule) }
+}
+
+pub fn auto_paint(edit exam: Exam) {
+  claim has_only_gained_paint(old exam, exam)
+
+  // It leaves a student out only if there's no blank seat that it could paint for them.
+  claim every student in exam.seating().unseated {
+    every room in exam.rooms { is_full_for(room, student.paper, exam.rule) }
+  }
+
+  paint_as_proposed(edit exam)
+
+  // A new seat can draw a student with access needs away from clashing seats, so that they fill in
+  // another order, and hold fewer than the proposal counted on.
+  loop {
+    invariant has_only_gained_paint(old exam, exam)
+
+    room = room_with_another_seat(exam) else return
+    exam.put_room(room)
+  }
+}
+
+fn paint_as_proposed(edit exam: Exam) {
+  claim has_only_gained_paint(old exam, exam)
 
   proposals = propose(exam.rooms, needs(exam), exam.rule)
   for at in 0..exam.rooms.size {
@@ -45,6 +90,60 @@ pub fn auto_paint(edit exam: Exam) {
 
     exam.put_room(accept(exam.rooms[at], proposals[at], exam.rule))
   }
+}
+
+// One of the exam's rooms, with a blank seat painted for someone who's unseated.
+fn room_with_another_seat(exam: Exam) -> Room? {
+  claim if result is some(painted) {
+    any room in exam.rooms { is_safely_painted(room, painted, exam.rule) }
+  } else {
+    every student in exam.seating().unseated {
+      every room in exam.rooms { is_full_for(room, student.paper, exam.rule) }
+    }
+  }
+
+  unseated = exam.seating().unseated
+  prove every student in unseated { exam.students.values().has(student) }
+  prove every student in unseated { exam.papers.has(student.paper) }
+  for paper, _ in exam.papers {
+    invariant every student in unseated {
+      _rest.has(student.paper)
+        or every room in exam.rooms { is_full_for(room, student.paper, exam.rule) }
+    }
+
+    if not unseated.any(student => student.paper == paper) { continue }
+    for at, room in exam.rooms {
+      invariant every done in exam.rooms[..at] { is_full_for(done, paper, exam.rule) }
+
+      if with_another_seat(room, paper, exam.rule) is some(painted) { return painted }
+    }
+  }
+
+  none
+}
+
+fn with_another_seat(take room: Room, paper: PaperId, rule: NeighborRule) -> Room? {
+  claim if result is some(painted) {
+    is_safely_painted(room, painted, rule)
+  } else {
+    is_full_for(room, paper, rule)
+  }
+
+  for row in 0..room.layout.rows {
+    invariant identical(room, old room)
+    invariant every r in 0..row {
+      every c in 0..room.layout.columns() { is_ruled_out(room, r, c, paper, rule) }
+    }
+
+    for column in 0..room.layout.columns() {
+      invariant identical(room, old room)
+      invariant every c in 0..column { is_ruled_out(room, row, c, paper, rule) }
+
+      if paint_if_clear(edit room, row, column, paper, rule) { return room }
+    }
+  }
+
+  none
 }
 
 // Starts afresh, with no paint and no locked seats.

@@ -1,4 +1,5 @@
 import ./room { clashes }
+import ./schools { made_up_exam }
 import ./sketch { exam_in, picture, whereabouts }
 import ./student { Student }
 
@@ -64,15 +65,41 @@ test "a student is left out only if every blank seat is beside their paper" (
   seats = exam.seats()
   seating = exam.seating()
   expect clashes(seats, rule).is_empty() and seating.placed.size == seats.size
+  check_no_blank_seat_would_do(exam)
+}
+
+fn check_no_blank_seat_would_do(exam: Exam) {
+  (seats, seating, rule) = (exam.seats(), exam.seating(), exam.rule)
   for paper in Set.of(seating.unseated.map(student => student.paper)) {
     for room in exam.rooms {
       for row, line in room.grid {
         for column, marks in line {
-          if marks.paper is not none { continue }
+          if marks.paper is not none or marks.is_broken { continue }
           place = room.place(row, column)
           expect seats.any(seat => seat.paper == paper and rule.are_neighbors(seat.place, place))
         }
       }
     }
   }
+}
+
+test "that holds around the teacher's own paint and clashes too" (seed: u32, is_locked: Bool) {
+  var before = made_up_exam(seed)
+  if is_locked { before.lock() }
+  after = painted(before)
+  check_no_blank_seat_would_do(after)
+  if before.seating().unseated.is_empty() { expect after == before }
+}
+
+test "the made-up exam that first showed a blank seat going unused" {
+  check_no_blank_seat_would_do(painted(made_up_exam(1199810279)))
+}
+
+// 101 leaves B2 for the new seat by a door. Then 102 takes B1, which blocks both of its neighbors.
+test "one more seat is painted if the first one changes who is blocked by a clash" {
+  var exam = exam_in([["A"], ["xx", "aA", "ax"], ["."]], [3])
+  exam.put_room(exam.rooms[0].repainted(_ => none))
+  exam.set_access("101", true)
+  expect whereabouts(exam) == ["101 2:B2", "102 2:C1", "103 unseated"]
+  expect whereabouts(painted(exam)) == ["101 1:A1", "102 2:B1", "103 3:A1"]
 }

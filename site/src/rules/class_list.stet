@@ -29,7 +29,8 @@ pub fn read_class_list(text: Str, prefix: Str, enrolled: Map<Text, Student>) -> 
   var list = ClassList {}
   lines = lines_of(text)
   for index, line in lines {
-    invariant not list.problems.is_empty() or every done in lines[..index] { is_taken_in(done, prefix, list.entries) }
+    invariant not list.problems.is_empty()
+      or every done in lines[..index] { is_taken_in(done, prefix, list.entries) }
 
     if line.is_empty() or (list.entries.is_empty() and is_heading(line)) { continue }
     entries = read_line(line, prefix.trim()) catch mistake {
@@ -51,18 +52,23 @@ fn overlaps(entries: [Entry], enrolled: Map<Text, Student>) -> List<Text> {
   (twice, taken) = (repeats(rolls), rolls.filter(roll => enrolled.has(roll)))
   var problems = List<Text>()
   if not twice.is_empty() { problems.push("Listed twice: {as_ranges(twice)}.") }
-  if not taken.is_empty() { problems.push("Already enrolled: {as_ranges(Set.of(taken).keys())}.") }
+  if not taken.is_empty() {
+    problems.push("Already enrolled: {as_ranges(Set.of(taken).keys())}.")
+  }
+
   problems
 }
 
 spec fn are_all_new(entries: [Entry], enrolled: Map<Text, Student>) -> Bool {
-  entries.all_distinct(entry => entry.roll) and every entry in entries { not enrolled.has(entry.roll) }
+  entries.all_distinct(entry => entry.roll)
+    and every entry in entries { not enrolled.has(entry.roll) }
 }
 
 // The line has no number on it, or all that's read from it is among the entries.
 spec fn is_taken_in(line: Str, prefix: Str, entries: [Entry]) -> Bool {
   not line.bytes.any(byte => '0' <= byte <= '9')
-    or (read_line(line, prefix.trim()) returns found and every entry in found { entries.has(entry) })
+    or (read_line(line, prefix.trim()) returns found
+      and every entry in found { entries.has(entry) })
 }
 
 fn lines_of(text: Str) -> List<Text> {
@@ -93,13 +99,20 @@ pub fn with_class(take exam: Exam, paper: PaperId, entries: [Entry]) -> Exam {
   }
 
   claim every roll, student in exam.students { result.students.get(roll) == student }
-  claim every roll, _ in result.students { exam.students.has(roll) or any entry in entries { entry.roll == roll } }
+  claim every roll, _ in result.students {
+    exam.students.has(roll) or any entry in entries { entry.roll == roll }
+  }
 
   for at, entry in entries {
     invariant exam.papers.has(paper) == (old exam).papers.has(paper)
-    invariant every roll, _ in exam.students { (old exam).students.has(roll) or any done in entries[..at] { done.roll == roll } }
+    invariant every roll, _ in exam.students {
+      (old exam).students.has(roll) or any done in entries[..at] { done.roll == roll }
+    }
+
     invariant if exam.papers.has(paper) and entries.all_distinct(each => each.roll) {
-      every done in entries[..at] { (old exam).students.has(done.roll) or is_enrolled_in(exam, paper, done) }
+      every done in entries[..at] {
+        (old exam).students.has(done.roll) or is_enrolled_in(exam, paper, done)
+      }
     }
 
     (roll, name, needs_access) = (entry.roll, entry.name, entry.needs_access)

@@ -12,7 +12,12 @@ import ./seating { Placement }
 import ./student { Student }
 
 // The form reads the list in this way, and only enrolls it if there's no problem.
-pub proof fn everyone_on_an_accepted_list_is_enrolled(exam: Exam, paper: PaperId, text: Text, prefix: Text) {
+pub proof fn everyone_on_an_accepted_list_is_enrolled(
+  exam: Exam,
+  paper: PaperId,
+  text: Text,
+  prefix: Text,
+) {
   require exam.papers.has(paper)
   claim if read_class_list(text, prefix, exam.students) returns list and list.problems.is_empty() {
     every entry in list.entries {
