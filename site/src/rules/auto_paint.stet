@@ -103,8 +103,6 @@ fn room_with_another_seat(exam: Exam) -> Room? {
   }
 
   unseated = exam.seating().unseated
-  prove every student in unseated { exam.students.values().has(student) }
-  prove every student in unseated { exam.papers.has(student.paper) }
   for paper, _ in exam.papers {
     invariant every student in unseated {
       _rest.has(student.paper)
@@ -130,11 +128,6 @@ fn with_another_seat(take room: Room, paper: PaperId, rule: NeighborRule) -> Roo
   }
 
   for row in 0..room.layout.rows {
-    invariant identical(room, old room)
-    invariant every r in 0..row {
-      every c in 0..room.layout.columns() { is_ruled_out(room, r, c, paper, rule) }
-    }
-
     for column in 0..room.layout.columns() {
       invariant identical(room, old room)
       invariant every c in 0..column { is_ruled_out(room, row, c, paper, rule) }

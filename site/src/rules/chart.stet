@@ -51,10 +51,6 @@ pub fn chart(exam: Exam, seating: Seating, room: Room) -> List<List<Desk>> {
   })
 
   for p in seating.placed {
-    invariant every desks in rows {
-      every desk in desks { not desk.is_clashing }
-    }
-
     if room.has(p.seat.place) {
       rows[p.seat.place.row][p.seat.place.column].student = p.student
     }

@@ -104,7 +104,6 @@ pub fn with_class(take exam: Exam, paper: PaperId, entries: [Entry]) -> Exam {
   }
 
   for at, entry in entries {
-    invariant exam.papers.has(paper) == (old exam).papers.has(paper)
     invariant every roll, _ in exam.students {
       (old exam).students.has(roll) or any done in entries[..at] { done.roll == roll }
     }

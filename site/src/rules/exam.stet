@@ -194,12 +194,6 @@ pub fn Exam.lock(edit self) {
       @students.get(done.student.roll)?.locked_seat == done.seat.place
     }
 
-    invariant every roll, student in @students {
-      student.locked_seat is none or any done in placed[..at] {
-        done.student.roll == roll and student.locked_seat == done.seat.place
-      }
-    }
-
     @lock_student(p.student.roll, p.seat.place)
   }
 }

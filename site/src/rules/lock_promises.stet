@@ -22,12 +22,6 @@ pub proof fn locking_moves_nobody(before: Exam, after: Exam) {
 
   claim records(after, after.seating())
 
-  prove every seat in before.seats() { after.seats().has(seat) }
-  prove every seat in after.seats() { before.seats().has(seat) }
-  prove every p in after.seating().placed { after.students.get(p.student.roll) == p.student } by {
-    every_seat_works_and_has_the_right_paper(after, p)
-  }
-
   prove every p in before.seating().placed { is_kept(after.seating(), p) } by {
     locking_keeps_a_seat(before, after, p)
   }
@@ -80,11 +74,7 @@ pub proof fn a_locked_seat_is_kept(exam: Exam, student: Student, room: Room, pla
 
   claim sits_at(exam.seating(), student.roll, place)
 
-  prove exam.students.values().has(student)
-  prove room.seat_at(place.row, place.column) is not none
-
   if room.seat_at(place.row, place.column) is some(seat) {
-    prove room.seats().has(seat)
     prove exam.seats().has(seat)
     prove every p in exam.seating().placed { exam.students.get(p.student.roll) == p.student } by {
       every_seat_works_and_has_the_right_paper(exam, p)

@@ -99,7 +99,6 @@ pub proof fn access_needs_come_first(exam: Exam, needy: Student, other: Placemen
   }
 
   every_seat_works_and_has_the_right_paper(exam, other)
-  prove exam.students.values().has(needy)
   prove exam.seating().everyone().has(needy)
 }
 
@@ -134,8 +133,6 @@ pub proof fn each_packet_matches_its_attendance_list(exam: Exam, room: Room, gro
 
   spec writers = exam.seating().placed
     .filter(p => p.seat.place.room == room.id and p.student.paper == group.paper.id)
-  prove group.placed.size == writers.size
-  prove writers.size > 0
   nobody_goes_without_a_paper(exam, room, writers[0])
 }
 

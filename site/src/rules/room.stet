@@ -142,8 +142,6 @@ pub fn Room.seats(self) -> List<Seat> {
 
   var seats = List<Seat>()
   for column in 0..@layout.columns() {
-    invariant every seat in seats { seat.place.column < column }
-
     for row in 0..@layout.rows {
       invariant every seat in seats {
         seat.place.column < column or (seat.place.column == column and seat.place.row < row)

@@ -91,7 +91,6 @@ pub fn directions(exam: Exam, seating: Seating, paper: PaperId) -> List<Directio
     }
 
     rolls = placed.filter(p => p.seat.place.room == room.id).map(p => p.student.roll)
-    prove every p in placed { p.seat.place.room != room.id or rolls.has(p.student.roll) }
     if not rolls.is_empty() { lines.push(Direction { room, rolls }) }
   }
 

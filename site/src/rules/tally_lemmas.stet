@@ -24,10 +24,6 @@ proof fn each_writer_takes_a_seat(exam: Exam, paper: PaperId) {
 proof fn no_seat_is_spare_while_one_waits(seating: Seating, paper: PaperId) {
   claim seating.unseated.count(student => student.paper == paper) == 0
     or spare_seats(seating, paper).size == 0
-
-  if spare_seats(seating, paper).first() is some(seat) {
-    prove seating.open.has(seat) and seat.paper == paper
-  }
 }
 
 proof fn each_seat_is_used_or_spare(exam: Exam, paper: PaperId) {
