@@ -39,6 +39,10 @@ pub type Exam {
   claim every method except [lock, lock_student, unlock, amend] {
     @is_locked == old @is_locked and keeps_locks(old @students, @students)
   }
+  // Nor does any other change drop a student, who would then be neither seated nor listed.
+  claim every method except [withdraw, remove_paper, amend] {
+    every roll, _ in old @students { @students.has(roll) }
+  }
 
 pub spec fn keeps_locks(before: Map<Text, Student>, after: Map<Text, Student>) -> Bool {
   every roll, student in after { student.locked_seat == before.get(roll)?.locked_seat }
@@ -73,6 +77,10 @@ pub fn Exam.rename_paper(edit self, id: PaperId, name: Str, code: Str) {
 
 // The paper's students and its paint go with it.
 pub fn Exam.remove_paper(edit self, id: PaperId) {
+  claim every roll, student in old @students {
+    @students.get(roll) == if student.paper == id { none } else { student }
+  }
+
   @students.retain((_, student) => student.paper != id)
   @papers.retain((other, _) => other != id)
   @rooms = @rooms.map(room => room.repainted(paper => if paper == id { none } else { paper }))
@@ -114,7 +122,13 @@ pub fn Exam.set_access(edit self, roll: Str, needs_access: Bool) {
   if edit @students.get(roll) is some(student) { student.needs_access = needs_access }
 }
 
-pub fn Exam.withdraw(edit self, roll: Str) { _ = @students.swap_remove(roll) }
+pub fn Exam.withdraw(edit self, roll: Str) {
+  claim every other, student in old @students {
+    @students.get(other) == if other == roll { none } else { student }
+  }
+
+  _ = @students.swap_remove(roll)
+}
 
 pub fn Exam.room(self, id: RoomId) -> read Room? { @rooms.first_where(room => room.id == id) }
 
