@@ -16,6 +16,14 @@ test "ranges and lists of roll numbers" {
   expect rolls_in("01-02\n03, Asha", prefix: "9b") == "9B01 9B02 9B03"
 }
 
+test "a range has every number from its first to its last, up to the longest that's allowed" (
+  first: u16,
+) {
+  (size, prefix) = (each(1, 2, 61, 1000), each("1", "9A", "9B-"))
+  rolls = List.filled_by(size, at => "{prefix}{(Int(first) + at).zero_pad(5)}")
+  expect rolls_in("{rolls[0]}-{rolls[size - 1]}") == rolls.join(" ")
+}
+
 test "students come from a spreadsheet, a CSV file or plain typing" {
   text = "\u{feff}Roll no,Name,Access\r\n1,\"Rao, Asha\",Yes,\r\n2\tगौरी दास\tno\n3. Imran Khan\n4 - Zoya"
   expect read(text) == ClassList {

@@ -8,6 +8,7 @@ import ../rules/locking { expected_news, settled }
 import ../rules/place { Place, RoomId }
 import ../rules/schools { made_up_exam }
 import ../rules/sketch { exam_in, whereabouts }
+import ../rules/student { Student }
 import ./visit { open_with, saved_exam, seat }
 
 with test_tabs
@@ -162,4 +163,12 @@ test "reordering the rooms of a locked seating moves nobody, until it's unlocked
   expect whereabouts(reordered) == ["101 1:A1", "201 1:A2", "202 2:A1"]
   expect whereabouts(check_change(tab, reordered, :switch_lock))
     == ["101 2:A2", "201 2:A1", "202 1:A2"]
+}
+
+test "a student whose details are corrected keeps their seat, even if an earlier one is free" {
+  (tab, start) = opened_and_locked(exam_in([["ab ab"]], [2]))
+  alone = check_change(tab, start, :withdraw("101"))
+  corrected =
+    check_change(tab, alone, :amend("102", Student { roll: "107", name: "Asha", paper: 1 }))
+  expect whereabouts(corrected) == ["107 1:A3"]
 }
