@@ -101,6 +101,10 @@ pub fn Exam.enroll(edit self, student: Student) -> Bool {
 // Returns false, and changes nothing, if the student has gone, or the new details can't be
 // enrolled.
 pub fn Exam.amend(edit self, roll: Str, student: Student) -> Bool {
+  claim result
+    == (old @students.has(roll)
+      and @papers.has(student.paper)
+      and (student.roll == roll or not old @students.has(student.roll)))
   claim @is_locked == old @is_locked
   claim if result {
     @students.get(student.roll)
@@ -110,6 +114,7 @@ pub fn Exam.amend(edit self, roll: Str, student: Student) -> Bool {
   }
 
   claim every other, was in old @students { other == roll or @students.get(other) == was }
+  claim @students.size == old @students.size
 
   is_taken = student.roll != roll and @students.has(student.roll)
   if is_taken or not @papers.has(student.paper) { return false }
