@@ -205,12 +205,31 @@ pub fn Exam.lock(edit self) {
   claim records(self, (old self).seating())
 
   placed = @seating().placed
+
+  // Each seated student is enrolled, and comes up once, so no turn of the loop undoes another.
+  prove every p in placed { @students.has(p.student.roll) } by {
+    prove @seating().everyone().has(p.student)
+    prove @students.values().has(p.student)
+  }
+
+  // That's the first part of `everyone`, whose roll numbers all differ.
+  prove placed.all_distinct(p => p.student.roll) by {
+    prove every at, p in placed { @seating().everyone()[at] == p.student }
+  }
+
   @unlock()
   @is_locked = true
   for at, p in placed {
     invariant @is_locked and differ_only_in_locks(old self, self)
     invariant every done in placed[..at] {
       @students.get(done.student.roll)?.locked_seat == done.seat.place
+    }
+
+    // Nobody else has been given a locked seat.
+    invariant every roll, student in @students {
+      student.locked_seat is none or any done in placed[..at] {
+        done.student.roll == roll and student.locked_seat == done.seat.place
+      }
     }
 
     @lock_student(p.student.roll, p.seat.place)
