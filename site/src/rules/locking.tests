@@ -130,3 +130,13 @@ test "a stricter rule moves just one of two students whom it makes neighbors" {
   expect whereabouts(after) == ["101 1:A1", "102 1:C3", "103 1:A3", "201 1:A2", "202 1:A4"]
   expect describe_moves(before, after) == "102 now sits in Room 1, C3."
 }
+
+test "if only one of those two has access needs, it's the other who moves" {
+  var before = exam_in([["A", "a"]], [2])
+  before.rule.reach = :sideways
+  before.set_access("102", true)
+  before.lock()
+  expect whereabouts(before) == ["101 1:B1", "102 1:A1"]
+  after = settled(Change.set_reach(:cross).applied_to(before))
+  expect whereabouts(after) == ["101 unseated", "102 1:A1"]
+}
