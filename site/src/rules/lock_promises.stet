@@ -61,14 +61,15 @@ pub proof fn a_change_moves_nobody_whose_seat_it_leaves(
   }
 }
 
-// This covers the changes that the promise above doesn't, such as a corrected roll number.
+// This covers the changes that the promise above doesn't, such as a corrected roll number, or one
+// that puts a student with access needs beside a classmate who has none.
 pub proof fn a_locked_seat_is_kept(exam: Exam, student: Student, room: Room, place: Place) {
   require exam.students.get(student.roll) == student and student.locked_seat == place
   require exam.rooms.has(room) and is_usable_by(student, room, place)
   require every roll, other in exam.students {
     if other.locked_seat is some(theirs) and roll != student.roll {
       not is_at(theirs, place)
-        and (other.paper != student.paper or not are_neighbors_in(exam, room, theirs, place))
+        and not (may_give_way(student, other) and are_neighbors_in(exam, room, theirs, place))
     }
   }
 
@@ -112,6 +113,12 @@ spec fn is_usable_by(student: Student, room: Room, place: Place) -> Bool {
     and room.grid.get(place.row)?.get(place.column) is some(marks)
     and marks.paper == student.paper
     and not marks.is_broken
+}
+
+// Of two neighbors who write one paper, one has to go. It's never a student with access needs, if
+// the other has none.
+spec fn may_give_way(student: Student, other: Student) -> Bool {
+  other.paper == student.paper and (other.needs_access or not student.needs_access)
 }
 
 // A stricter rule, or longer benches, can make neighbors of two seats that weren't.

@@ -43,12 +43,13 @@ fn may_move(p: Placement, change: Change, after: Exam) -> Bool {
 }
 
 // `after` still has the locked seats from before the change. Of two students who have become
-// neighbors, one has to go, but only if the other stays.
+// neighbors, one has to go, but only if the other stays, and access needs come first.
 fn is_crowded_out(p: Placement, after: Exam) -> Bool {
   room = after.room(p.seat.place.room) else return false
   place = room.place(p.seat.place.row, p.seat.place.column)
   after.seating().placed.any(other => {
     other.student.paper == p.student.paper
+      and (other.student.needs_access or not p.student.needs_access)
       and other.student.locked_seat?.label() == other.seat.place.label()
       and after.rule.are_neighbors(place, other.seat.place)
   })
