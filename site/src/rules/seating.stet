@@ -65,12 +65,16 @@ spec fn Placement.wants_door(self) -> Bool {
 }
 
 // Each of these students is in their locked seat, unless it isn't a seat for their paper any more,
-// or another student's locked seat rules it out.
+// or another student's locked seat rules it out. Access needs only give way to access needs.
 pub spec fn Seating.honors_locks(self, students: [Student], seats: [Seat]) -> Bool {
   every student in students {
     every seat in seats {
       if student.is_locked_to(seat.place) and seat.paper == student.paper {
-        any p in @placed { p.is_locked() and are_in_conflict(@rule, p.seat, seat) }
+        any p in @placed {
+          p.is_locked()
+            and are_in_conflict(@rule, p.seat, seat)
+            and (p.student.needs_access or not student.needs_access)
+        }
       }
     }
   }
@@ -124,7 +128,8 @@ spec fn Seating.has_no_door_seat_to_spare(self) -> Bool {
   }
 }
 
-// Returns the students who are still waiting for a seat.
+// Returns the students who are still waiting for a seat. Two locked seats may have become
+// neighbors, so those with access needs take theirs first.
 fn Seating.keep_locked_seats(edit self, students: [Student], seats: [Seat]) -> List<Student> {
   proved require @placed.is_empty() and @unseated.is_empty() and @open == seats
   claim @rule == old @rule and @accounts_for(seats) and @unseated.is_empty()
@@ -133,11 +138,12 @@ fn Seating.keep_locked_seats(edit self, students: [Student], seats: [Seat]) -> L
   claim @honors_locks(students, seats)
 
   var waiting = List<Student>()
-  for at, student in students {
+  queue = access_needs_first(students)
+  for at, student in queue {
     invariant @rule == old @rule and @accounts_for(seats) and @unseated.is_empty()
-    invariant is_permutation(@everyone() + waiting, students[..at])
-    invariant every p in @placed { p.is_locked() }
-    invariant @honors_locks(students[..at], seats)
+    invariant is_permutation(@everyone() + waiting, queue[..at])
+    invariant every p in @placed { p.is_locked() and queue[..at].has(p.student) }
+    invariant @honors_locks(queue[..at], seats)
 
     if @open_locked_seat(student) is some(seat) {
       @give(student, seat)
@@ -147,6 +153,15 @@ fn Seating.keep_locked_seats(edit self, students: [Student], seats: [Seat]) -> L
   }
 
   waiting
+}
+
+fn access_needs_first(students: [Student]) -> List<Student> {
+  claim is_permutation(result, students)
+  claim every at, student in result {
+    not student.needs_access or every earlier in result[..at] { earlier.needs_access }
+  }
+
+  students.filter(s => s.needs_access) + students.filter(s => not s.needs_access)
 }
 
 fn Seating.open_locked_seat(self, student: Student) -> Seat? {
