@@ -126,3 +126,10 @@ test "there's nothing to print while nobody is seated" {
   tab.click("Print")
   expect tab.is_disabled("Print these sheets") and tab.count(css(".sheet")) == 0
 }
+
+test "the teacher is told if Undo takes back the lock that printing set" {
+  tab = printing()
+  tab.click("Print these sheets")
+  tab.click("Undo")
+  expect tab.has_text(css(".toasts"), "The seating is no longer locked")
+}
