@@ -113,8 +113,8 @@ fn make(tab: BrowserTab, exam: Exam, change: Change) {
   }
 }
 
-// Reads the toasts that are about moves, each with its closing button, and waits for them all to
-// go.
+// Reads the toasts that are about moves and the lock, each with its closing button, and waits for
+// them all to go.
 fn check_step(tab: BrowserTab, before: Exam, after: Exam) {
   expect saved_exam(tab) == after
   news = tab.texts(css(".toast")).filter(text => {
@@ -122,6 +122,10 @@ fn check_step(tab: BrowserTab, before: Exam, after: Exam) {
   })
 
   expect news == if expected_news(before, after) is some(text) { ["{text} ×"] } else { [] }
+
+  // Moves go untold once the lock is off, so it mustn't come off unnoticed.
+  is_told = tab.texts(css(".toast")).any(text => text.contains("no longer locked"))
+  expect is_told == (before.is_locked and not after.is_locked)
   wait(20s)
 }
 
