@@ -65,6 +65,11 @@ fn restore(next: Exam) {
   @saved.set(next)
 }
 
+// Later moves go untold if the lock comes off, so that's news too.
 fn tell_of_moves(next: Exam) {
+  if @saved.value.is_locked and not next.is_locked {
+    toasts.show("The seating is no longer locked, so roll numbers can shift.", duration: 8s)
+  }
+
   if describe_moves(@saved.value, next) is some(news) { toasts.show(news, duration: 8s) }
 }
