@@ -1,7 +1,8 @@
 import test_tabs { BrowserTab, css }
 import ../rules/sketch { exam_in }
 import ../rules/student { Student }
-import ./visit { open_with }
+import ../state/screen { Step }
+import ./visit { open_with, saved_exam }
 
 with test_tabs
 
@@ -132,4 +133,11 @@ test "the teacher is told if Undo takes back the lock that printing set" {
   tab.click("Print these sheets")
   tab.click("Undo")
   expect tab.has_text(css(".toasts"), "The seating is no longer locked")
+}
+
+test "the browser's own Print command locks the seating, on every screen" {
+  tab = printing()
+  tab.click(each(Step.all).label)
+  tab.set_printing(true)
+  expect saved_exam(tab).is_locked
 }
