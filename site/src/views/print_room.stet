@@ -17,6 +17,14 @@ table Printout | label: Str              | detail: Str                     | is_
   notice       | "Notice board"          | "Which room each roll is in"    | false
 }
 
+// The browser's own Print command has to lock the seating too, whichever screen is open.
+task lock_on_print {
+  loop {
+    await Window.wait_for(["beforeprint"])
+    lock()
+  }
+}
+
 pub view PrintRoom() {
   var printout = Printout.door_lists
   var only: RoomId? = none
@@ -24,14 +32,6 @@ pub view PrintRoom() {
   live used_rooms = rooms_in_use(store.exam, store.seating)
   live chosen = @used_rooms.first_where(room => room.id == @only)
   live rooms = if @chosen is some(room) { [room] } else { @used_rooms }
-
-  // The browser's own Print command has to lock the seating too.
-  task lock_on_print {
-    loop {
-      await Window.wait_for(["beforeprint"])
-      lock()
-    }
-  }
 
   <div class="print-room">
     <section class="controls" aria-label="What to print">
