@@ -1,5 +1,5 @@
 import test_tabs { BrowserTab, css, wait }
-import ../rules/sketch { exam_in }
+import ../rules/sketch { exam_in, sketch }
 import ./visit { drawn_rows, open_with, seat }
 
 with test_tabs
@@ -60,4 +60,15 @@ test "regrouping a room's seats into longer benches moves nobody" {
   tab.click("Save room")
   expect tab.count(css(".bench")) == 2
   expect drawn_rows(tab) == before and tab.count(css(".toast")) == 0
+}
+
+test "a student stays put in a locked exam that was edited by hand" {
+  var exam = exam_in([["ab ab ab"]], [2, 3])
+  exam.lock()
+  exam.put_room(sketch(["xb ab ab"]))
+  tab = open_with(exam)
+  expect drawn_rows(tab) == ["|201 P2|102 P1|202 P2|101 P1|203 P2"]
+  tab.click("Broken")
+  tab.click(seat("A1"))
+  expect drawn_rows(tab) == ["P1|201 P2|102 P1|202 P2|101 P1|203 P2"]
 }
