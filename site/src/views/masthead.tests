@@ -1,4 +1,10 @@
+import json
+import random
 import test_tabs { BrowserTab, css, open_blank_tab, open_tab }
+import ../rules/changes { made_up_change }
+import ../rules/exam { Exam }
+import ../rules/locking { settled }
+import ../rules/schools { made_up_exam }
 import ../rules/sketch { exam_in }
 import ./visit { drawn_rows, open_with, saved_picture, seat }
 
@@ -20,6 +26,20 @@ test "a saved copy opens in another browser" {
   other = open_tab("/", browser: "office")
   open_file(other, tab.downloads()[0].body)
   expect drawn_rows(other) == ["101 P1|201 P2||102 P1"]
+}
+
+fn copy_of(exam: Exam) -> Text { "\{\"exam_hall_seating\":{json.encode(exam)}}" }
+
+test "a locked exam that was edited by hand is locked again as it's opened" {
+  (seed, is_file) = (u32(each(0..6)), each(false, true))
+  var exam = made_up_exam(seed), rng = random.stream(seed, 1)
+  exam.lock()
+  for _ in 0..6 { exam = made_up_change(exam, edit rng).applied_to(exam) }
+
+  tab = open_with(if is_file { Exam() } else { exam })
+  if is_file { open_file(tab, copy_of(exam)) }
+  choose(tab, "Save a copy")
+  expect tab.downloads()[0].text() == copy_of(settled(exam))
 }
 
 test "a file of some other kind changes nothing" {
