@@ -1,5 +1,6 @@
 // The exam, which is saved in the browser, and the seating that follows from it. Only this file can
 // change it, so every change can be undone.
+import json
 import storage
 import extra/undo
 import widgets/toasts
@@ -9,7 +10,7 @@ import ../rules/example { example }
 import ../rules/locking { describe_moves, settled }
 
 // Undo would erase another tab's work, so the history starts over when one saves.
-live saved = storage.slot("exam", example(), on.outside_change: @history.clear())
+live saved = storage.slot("exam", example(), from_text: read_saved, on.outside_change: @history.clear())
 var history = undo.History<Exam>.new(max_steps: 100)
 
 // A stroke that's still being drawn shows everywhere, but isn't saved until it's finished.
@@ -24,6 +25,9 @@ pub live can_redo = @history.can_redo()
 // The promises about a locked seating start from a settled exam.
 tested claim settled(@saved.value) == @saved.value
 
+// The text may have been edited by hand, so its locked seats may not match its seating.
+fn read_saved(text: Str) -> Exam? { settled(try json.try_decode<Exam>(text)) }
+
 pub fn change(make_change: fn(edit Exam)) {
   @stroke = none
   var next = copy @saved.value
@@ -32,16 +36,18 @@ pub fn change(make_change: fn(edit Exam)) {
 }
 
 fn save_change(take changed: Exam) {
-  claim before replace_exam(exam) {
+  claim before save(exam) {
     last settled returned exam and tell_of_moves(next: exam) called
   }
 
   next = settled(changed)
   tell_of_moves(next)
-  replace_exam(next)
+  save(next)
 }
 
-pub fn replace_exam(next: Exam) {
+pub fn replace_exam(next: Exam) { save(settled(next)) }
+
+fn save(next: Exam) {
   if next == @saved.value { return }
   @history.record(@saved.value)
   @saved.set(next)
