@@ -71,6 +71,12 @@ test "a line is refused if a roll number or a yes would be lost in it" {
   expect list.problems[0].starts_with("Line 2: ")
 }
 
+test "a range that can't be counted through isn't taken for one student" {
+  line = each("101A-140A", "1/9A-40/9A", "9A01to9A40", "101TO140", "9A01-9B05 girls")
+  list = read(line)
+  expect list.entries.is_empty() and list.problems.size == 1
+}
+
 test "an answer with no name before it isn't taken for a name" {
   (answer, needs_access) =
     each(("y", true), ("TRUE", true), ("access", true), ("No", false), ("n", false))
