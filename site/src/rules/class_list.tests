@@ -105,13 +105,29 @@ table Link | text: Str {
   lopsided | " -"
   word     | " to "
   capitals | " TO "
+  joined   | "to"
 }
+
+// What a school puts round the number that counts up.
+table Shape | before: Str | after: Str {
+  plain     | ""          | ""
+  section   | "9A"        | ""
+  hyphened  | "9A-"       | ""
+  dated     | "2027/"     | ""
+  lettered  | ""          | "A"
+  slashed   | ""          | "/9A"
+  yearly    | ""          | "/27"
+  wrapped   | "S"         | "B"
+}
+
+fn Shape.roll(self, number: Int) -> Text { "{@before}{number}{@after}" }
 
 type Piece = roll | range(Link) | name | yes
 type Line = List<(Piece, Gap)> where it.size <= 4
 
 test "a line that's typed in any way is either refused, or loses no roll number and no yes" (
   pieces: Line,
+  shape: Shape,
 ) {
   var line = "", rolls = List<Text>()
   for at, (piece, gap) in pieces {
@@ -119,12 +135,12 @@ test "a line that's typed in any way is either refused, or loses no roll number 
     if at > 0 { line.add(gap.text) }
     match piece {
       :roll => {
-        line.add("{first}")
-        rolls.push("{first}")
+        line.add(shape.roll(first))
+        rolls.push(shape.roll(first))
       }
       :range(link) => {
-        line.add("{first}{link.text}{first + 2}")
-        for number in first..=first + 2 { rolls.push("{number}") }
+        line.add("{shape.roll(first)}{link.text}{shape.roll(first + 2)}")
+        for number in first..=first + 2 { rolls.push(shape.roll(number)) }
       }
       :name => line.add("Asha Rao")
       :yes => line.add("yes")
@@ -135,6 +151,11 @@ test "a line that's typed in any way is either refused, or loses no roll number 
   if not list.problems.is_empty() { return }
   expect list.entries.map(entry => entry.roll) == rolls
   expect list.entries.all(entry => entry.needs_access == line.contains("yes"))
+}
+
+test "each of those roll numbers is accepted, with a name or without" {
+  (roll, rest) = (each(Shape.all).roll(12), each("", " Asha", ", Asha, yes"))
+  expect rolls_in("{roll}{rest}") == roll
 }
 
 type Style = commas | tabs | quoted
