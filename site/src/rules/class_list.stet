@@ -158,7 +158,7 @@ fn read_student(line: Str, prefix: Str) -> Entry {
 
   // Only a name shows that something like 2027-09 is one student, and not a mistyped range.
   word = cells[0].upper_ascii()
-  if (expand(word) != [word]) catch _ { name.is_empty() } {
+  if (expand(word) != [word]) catch _ { name.is_empty() or looks_like_a_range(word) } {
     fail Mistake { message: "put a range on a line with no name." }
   }
 
@@ -248,7 +248,44 @@ fn expand(word: Str) -> List<Text> {
     fail Mistake { message: "“{word}” isn't a range that runs upward, by {max_range} at most." }
   }
 
+  if looks_like_a_range(word) {
+    fail Mistake {
+      message: "“{word}” looks like a range. Write one as 9A01-9A40, or list each roll number.",
+    }
+  }
+
   [word]
+}
+
+// Whether the word is two roll numbers of one kind, as in "101A-140A" or "101TO140". Two plain
+// numbers round a hyphen don't count, since 2027-09 could be one student.
+fn looks_like_a_range(word: Str) -> Bool {
+  for at in 1..word.size {
+    if word[at] == '-' {
+      first = outline(word[..at])
+      if first.has('0') and first.size > 1 and first == outline(word[at + 1..]) { return true }
+    } else if word.bytes[at..].starts_with("TO") and has_digit(word[at..]) {
+      if word[at - 1].is_digit() or outline(word[..at]) == outline(word[at + 2..]) { return true }
+    }
+  }
+
+  false
+}
+
+// Writes each number as 0, and each section after a number as A, so "S9B14" is "S0A0".
+fn outline(roll: Str) -> List<u8> {
+  var shape = List<u8>()
+  for byte in roll.bytes {
+    mark: u8 = match byte {
+      '0'..='9' => '0'
+      'A'..='Z' if shape.has('0') => 'A'
+      else => byte
+    }
+
+    if shape.last() != mark { shape.push(mark) }
+  }
+
+  shape
 }
 
 fn range(first: Str, last: Str) -> List<Text>? {

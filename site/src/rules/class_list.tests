@@ -153,7 +153,12 @@ test "a line that's typed in any way is either refused, or loses no roll number 
   expect list.entries.all(entry => entry.needs_access == line.contains("yes"))
 }
 
-test "each of those roll numbers is accepted, with a name or without" {
+test "roll numbers with a hyphen or the letters TO aren't all taken for ranges" {
+  roll = each("G9-A12", "2024-25-9A01", "21CS-045", "21AUTO45", "TO12", "12-3456")
+  expect rolls_in("{roll}, Asha") == roll
+}
+
+test "each shape of roll number is accepted, with a name or without" {
   (roll, rest) = (each(Shape.all).roll(12), each("", " Asha", ", Asha, yes"))
   expect rolls_in("{roll}{rest}") == roll
 }
