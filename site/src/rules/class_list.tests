@@ -64,6 +64,10 @@ test "a line is refused if a roll number or a yes would be lost in it" {
     "7 Asha Rao yes",
     "7, Asha Rao (access needs)",
     "7, Yes, no",
+    "7 Asha Rao TRUE",
+    "7 Asha Rao - Y",
+    "7, Asha Rao (Y)",
+    "7, Asha Rao y",
   )
 
   list = read("700\n{line}")
