@@ -157,6 +157,26 @@ test "a line that's typed in any way is either refused, or loses no roll number 
   expect list.entries.all(entry => entry.needs_access == line.contains("yes"))
 }
 
+test "every answer that means yes is either read or refused, however it follows a name" {
+  answer = each("yes", "YES", "y", "Y", "true", "True", "access")
+  expect read("7, Asha Rao, {answer}").entries[0].needs_access
+
+  (start, before, after) =
+    (each("7 ", "7, ", "7\t"), each(" ", " - ", "-", "; ", " ("), each("", ")"))
+  list = read("{start}Asha Rao{before}{answer}{after}")
+  if before == " " and answer == "Y" and after == "" {
+    // That's an initial.
+    expect list.entries == [Entry { roll: "7", name: "Asha Rao Y" }]
+  } else {
+    expect not list.problems.is_empty() or list.entries[0].needs_access
+  }
+}
+
+test "a name can have Y as an initial" {
+  name = each("Y. Asha", "Y Asha", "Asha Y.", "Asha K.Y.", "Asha Y Rao", "ASHA REDDY", "Asha Roy")
+  expect read("7, {name}") == ClassList { entries: [Entry { roll: "7", name }] }
+}
+
 test "roll numbers with a hyphen or the letters TO aren't all taken for ranges" {
   roll = each("G9-A12", "2024-25-9A01", "21CS-045", "21AUTO45", "TO12", "12-3456")
   expect rolls_in("{roll}, Asha") == roll
