@@ -183,11 +183,19 @@ fn read_name(cell: Str) -> Text {
     spaced.push_char(if unicode.is_letter(letter) { letter } else { ' ' })
   }
 
-  if spaced.words().any(word => word is "yes" | "access") {
+  words = spaced.words().list()
+  has_yes = words.any(word => word != "y" and answer_in(word) == true)
+  if has_yes or (words.last() == "y" and not ends_in_initial_y(cell)) {
     fail Mistake { message: "for access needs, put a comma and then yes after the name." }
   }
 
   cell
+}
+
+// As "Asha Y" and "Asha K.Y." do, and "Asha y" and "Asha - Y" don't.
+fn ends_in_initial_y(name: Str) -> Bool {
+  rest = (name.strip_suffix(".") else name).strip_suffix("Y") else return false
+  rest.trim().chars.last() is not some('-' | '–' | ',' | ';' | ':' | '/' | '(')
 }
 
 // A spreadsheet's cells have tabs between them, and a CSV file's have commas. With neither, the
@@ -198,8 +206,9 @@ fn cells_of(line: Str) -> List<Text> {
   }
 
   if not line.has(',') {
-    (roll, name) = line.replace(" - ", " ").cut(' ')
-    return [roll.strip_suffix(".") else roll, (name else "").trim()]
+    (roll, rest) = line.cut(' ')
+    name = (rest else "").trim()
+    return [roll.strip_suffix(".") else roll, (name.strip_prefix("- ") else name).trim()]
   }
 
   rows = csv.rows(line, ',') catch _ {
