@@ -225,3 +225,7 @@ test "the ranges on a door list stand for exactly the rolls that they were made 
 test "any text can be read without a panic" (text: Text, prefix: Text) {
   _ = read(text, prefix: prefix)
 }
+
+test "a first student who has no roll number isn't taken for the heading" {
+  expect read(", Anne Carroll, yes\n2, Asha").problems.size == 1
+}
