@@ -229,3 +229,23 @@ test "any text can be read without a panic" (text: Text, prefix: Text) {
 test "a first student who has no roll number isn't taken for the heading" {
   expect read(", Anne Carroll, yes\n2, Asha").problems.size == 1
 }
+
+test "the usual headings are skipped, and any name without a roll number is reported" {
+  heading = each(
+    "Roll no,Name",
+    "ROLL NO.",
+    "RollNo\tName",
+    "roll_number",
+    "RollNumber",
+    "Rolls",
+    "Class IX roll list",
+    "Enrollment No, Name",
+  )
+  expect rolls_in("{heading}\n2, Asha") == "2"
+
+  name = each("Asha Rao", "Anne Carroll", "Rolland D'Souza", "Rollins", "Sam Trollope")
+  line = "{each("", ", ", "\t", "१०१, ")}{name}{each("", ", yes")}"
+  for text in ["{line}\n2", "{heading}\n{line}\n2", "2\n{line}"] {
+    expect read(text).problems.size == 1
+  }
+}
