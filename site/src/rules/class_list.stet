@@ -13,6 +13,8 @@ const max_range = 1000
 // A longer roll number wouldn't fit on a seat.
 pub const max_roll_size = 16
 
+const heading_words = ["roll", "rolls", "rollno", "rollnum", "rollnumber", "enrollment"]
+
 pub data Entry { roll: Text, name: Text = "", needs_access: Bool = false }
 pub data ClassList { entries: List<Entry> = [], problems: List<Text> = [] }
 pub data Mistake { message: Text }
@@ -126,7 +128,20 @@ spec fn is_enrolled_in(exam: Exam, paper: PaperId, entry: Entry) -> Bool {
     == Student { roll: entry.roll, name: entry.name, paper, needs_access: entry.needs_access }
 }
 
-fn is_heading(line: Str) -> Bool { line.lower_ascii().contains("roll") and not has_digit(line) }
+// It takes a whole word, since a student called Carroll may be missing a roll number.
+fn is_heading(line: Str) -> Bool {
+  not has_digit(line) and words_of(line).any(word => heading_words.has(word))
+}
+
+// The runs of letters in the text, without capitals.
+fn words_of(text: Str) -> List<Text> {
+  var spaced = ""
+  for letter in text.lower_ascii().chars {
+    spaced.push_char(if unicode.is_letter(letter) { letter } else { ' ' })
+  }
+
+  spaced.words().list().map(word => "{word}")
+}
 
 fn has_digit(text: Str) -> Bool { text.bytes.any(byte => byte.is_digit()) }
 
@@ -178,12 +193,7 @@ fn read_name(cell: Str) -> Text {
     }
   }
 
-  var spaced = ""
-  for letter in cell.lower_ascii().chars {
-    spaced.push_char(if unicode.is_letter(letter) { letter } else { ' ' })
-  }
-
-  words = spaced.words().list()
+  words = words_of(cell)
   has_yes = words.any(word => word != "y" and answer_in(word) == true)
   if has_yes or (words.last() == "y" and not ends_in_initial_y(cell)) {
     fail Mistake { message: "for access needs, put a comma and then yes after the name." }
