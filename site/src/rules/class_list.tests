@@ -193,6 +193,7 @@ test "a spreadsheet's rows are all accepted, with their names and access needs" 
   rows: List<(Bool, Bool)>,
   style: Style,
 ) {
+  ending = each("\n", "\r\n", "\r")
   entries = List.filled_by(rows.size, at => Entry {
     roll: "9A{at}",
     name: if rows[at].0 { "गौरी D'Souza" } else { "" },
@@ -208,7 +209,7 @@ test "a spreadsheet's rows are all accepted, with their names and access needs" 
     }
   })
 
-  expect read("Roll,Name,Access\r\n{lines.join("\r\n")}") == ClassList { entries }
+  expect read("Roll,Name,Access{ending}{lines.join(ending)}") == ClassList { entries }
 }
 
 test "repeated and enrolled roll numbers are reported" {
