@@ -73,8 +73,10 @@ spec fn is_taken_in(line: Str, prefix: Str, entries: [Entry]) -> Bool {
       and every entry in found { entries.has(entry) })
 }
 
+// A file from a Mac may end its lines with just a CR.
 fn lines_of(text: Str) -> List<Text> {
-  text.replace("\u{feff}", "").lines().map(line => unicode.trim(line))
+  plain = text.replace("\u{feff}", "").replace("\r\n", "\n").replace("\r", "\n")
+  plain.lines().map(line => unicode.trim(line))
 }
 
 fn repeats(rolls: [Text]) -> List<Text> {
