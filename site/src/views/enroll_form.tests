@@ -51,3 +51,11 @@ test "a list is refused, and not enrolled in part, if another tab has taken one 
   other.click("Enroll 1 student")
   expect tab.texts(css(".reading li")) == ["Already enrolled: 202."] and tab.is_disabled("Enroll")
 }
+
+test "opening a file doesn't wipe out a list that has been typed" {
+  tab = enrolling()
+  tab.type("Roll numbers", "7, Asha Rao")
+  tab.add_file("9b.csv", "text/csv", "201,Imran\n".bytes)
+  tab.type(css("dialog input[type=file]"), "9b.csv")
+  expect tab.value("Roll numbers") == "7, Asha Rao"
+}
