@@ -59,3 +59,17 @@ test "opening a file doesn't wipe out a list that has been typed" {
   tab.type(css("dialog input[type=file]"), "9b.csv")
   expect tab.value("Roll numbers") == "7, Asha Rao"
 }
+
+test "short of Cancel, no control or key throws away a typed list unless the teacher agrees" {
+  tab = enrolling()
+  typed = "7, Asha Rao\nImran"
+  tab.type("Roll numbers", typed)
+  tab.add_file("9b.csv", "text/csv", "201,Imran\n".bytes)
+  match each("escape", "file", "enter") {
+    "file" => tab.type(css("dialog input[type=file]"), "9b.csv")
+    key => tab.press_in("Section prefix, if rolls repeat", key)
+  }
+
+  if tab.is_visible("Keep it") { tab.click("Keep it") }
+  expect tab.count(css("dialog")) == 1 and tab.value("Roll numbers") == typed
+}
