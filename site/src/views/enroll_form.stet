@@ -12,14 +12,29 @@ const problems_shown = 4
 pub view EnrollForm(paper: Paper, on.close) {
   var text = ""
   var prefix = ""
+  var from_file = ""
   live list = read_class_list(@text, @prefix, store.exam.students)
   live is_ready = @list.problems.is_empty() and not @list.entries.is_empty()
+
+  // Undo can't bring back what has only been typed here.
+  fn may_discard(question: Str) -> Bool {
+    if @text.is_blank() or @text == @from_file { return true }
+    await dialog.confirm(question, accept: "Discard it", decline: "Keep it", is_destructive: true)
+  }
+
+  action dismiss() {
+    skip if running
+
+    if await may_discard("Discard the list that you've typed?") { await on.close() }
+  }
 
   action load(file: File) {
     restart if running
 
     if await Files.read_text(file) is some(contents) {
-      @text = contents
+      if await may_discard("Discard the list that you've typed, and open the file?") {
+        (@text, @from_file) = (contents, contents)
+      }
     } else {
       toasts.show("That file isn't text. Save the sheet as CSV (UTF-8) first.", kind: :error)
     }
@@ -32,7 +47,7 @@ pub view EnrollForm(paper: Paper, on.close) {
   }
 
   // A stray click outside the dialog mustn't throw away a long list.
-  <dialog.AlertDialog aria-labelledby="enroll-title" on.close={on.close()}>
+  <dialog.AlertDialog aria-labelledby="enroll-title" on.close={dismiss()}>
     <form on.submit={enroll()}>
       <h2 id="enroll-title">"Add students to {paper.name}"</h2>
       <label>

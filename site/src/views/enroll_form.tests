@@ -73,3 +73,22 @@ test "short of Cancel, no control or key throws away a typed list unless the tea
   if tab.is_visible("Keep it") { tab.click("Keep it") }
   expect tab.count(css("dialog")) == 1 and tab.value("Roll numbers") == typed
 }
+
+test "a typed list goes if the teacher agrees, and a file's needs no question" {
+  tab = enrolling()
+  tab.type("Roll numbers", "7, Asha Rao")
+  for name in ["201", "202"] {
+    tab.add_file("{name}.csv", "text/csv", "{name},Imran".bytes)
+    tab.type(css("dialog input[type=file]"), "{name}.csv")
+    if name == "201" { tab.click("Discard it") }
+    expect tab.value("Roll numbers") == "{name},Imran"
+  }
+
+  // A second Escape only closes the question.
+  tab.type("Roll numbers", "7, Asha Rao")
+  for _ in 0..4 { tab.press("escape") }
+  expect tab.value("Roll numbers") == "7, Asha Rao"
+  tab.press("escape")
+  tab.click("Discard it")
+  expect tab.count(css("dialog")) == 0
+}
