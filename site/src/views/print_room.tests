@@ -141,3 +141,10 @@ test "the browser's own Print command locks the seating, on every screen" {
   tab.set_printing(true)
   expect saved_exam(tab).is_locked
 }
+
+test "what's being typed in the heading outlasts a reload" {
+  tab = printing()
+  tab.type("School", "Model School")
+  tab.reload()
+  expect saved_exam(tab).heading.school == "Model School"
+}
