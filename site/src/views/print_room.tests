@@ -1,4 +1,4 @@
-import test_tabs { BrowserTab, css }
+import test_tabs { BrowserTab, css, open_tab }
 import ../rules/sketch { exam_in }
 import ../rules/student { Student }
 import ../state/screen { Step }
@@ -147,4 +147,24 @@ test "what's being typed in the heading outlasts a reload" {
   tab.type("School", "Model School")
   tab.reload()
   expect saved_exam(tab).heading.school == "Model School"
+}
+
+test "whichever field is being typed in, closing the tab or reloading it loses nothing" {
+  tab = printing()
+  tab.click("Question paper counts")
+  fields = [
+    ("School", "Model School"),
+    ("Exam", "Unit Test"),
+    ("Date", "2027-03-09"),
+    ("Time", "10 am"),
+    ("Spares of each paper, per room", "7"),
+  ]
+  expect tab.count(css(".controls input:not([type=radio])")) == fields.size
+
+  (field, text) = each(fields)
+  tab.type(field, text)
+  if each(false, true) { tab.close() } else { tab.reload() }
+  later = open_tab("/")
+  for control in ["Print", "Question paper counts"] { later.click(control) }
+  expect later.value(field) == text
 }
