@@ -33,6 +33,16 @@ pub view PrintRoom() {
   live chosen = @used_rooms.first_where(room => room.id == @only)
   live rooms = if @chosen is some(room) { [room] } else { @used_rooms }
 
+  // A field is saved when the cursor leaves it, which may not happen before printing or closing.
+  task save_typing {
+    loop {
+      await Window.wait_for(["beforeprint", "pagehide"])
+      for (id, has_focus) in Window.find(".controls input[id]", "id") {
+        if has_focus { Window.report_change(id) }
+      }
+    }
+  }
+
   <div class="print-room">
     <section class="controls" aria-label="What to print">
       <fieldset>
@@ -79,6 +89,7 @@ view SparesField() {
   <label>
     "Spares of each paper, per room"
     <input
+      id="spares"
       type="number"
       aria-label="Spares of each paper, per room"
       value={store.exam.spares}
