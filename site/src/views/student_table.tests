@@ -1,4 +1,4 @@
-import test_tabs { BrowserTab, css, role }
+import test_tabs { BrowserTab, css, open_tab, role }
 import ../rules/sketch { exam_in }
 import ./visit { open_with }
 
@@ -47,4 +47,14 @@ test "selected students are removed in one step" {
   expect listed(tab) == ["102 Room 1 A1", "103 Room 2 A1"]
   tab.click("Undo")
   expect listed(tab).size == 4
+}
+
+test "a correction isn't dropped in silence if another tab has removed its paper" {
+  tab = student_list()
+  tab.click("Edit 103")
+  tab.type(css("dialog select"), "Paper 2")
+  other = open_tab("/")
+  for control in ["Students", "More for Paper 2", "Remove paper", "Remove"] { other.click(control) }
+  tab.click("Save student")
+  expect tab.is_visible("That paper has been removed, so choose another.")
 }
