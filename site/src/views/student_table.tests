@@ -1,6 +1,9 @@
+import json
 import test_tabs { BrowserTab, css, open_tab, role }
+import ../rules/changes { Change }
 import ../rules/sketch { exam_in }
-import ./visit { open_with }
+import ../rules/student { Student }
+import ./visit { open_with, saved_exam }
 
 with test_tabs
 
@@ -57,4 +60,34 @@ test "a correction isn't dropped in silence if another tab has removed its paper
   for control in ["Students", "More for Paper 2", "Remove paper", "Remove"] { other.click(control) }
   tab.click("Save student")
   expect tab.is_visible("That paper has been removed, so choose another.")
+}
+
+test "whatever another tab does meanwhile, a correction is saved or the form says why not" {
+  changes: List<Change> = [
+    :remove_paper(2),
+    :enroll(Student { roll: "202", paper: 1 }),
+    :amend("201", Student { roll: "202", paper: 2 }),
+    :amend("103", Student { roll: "103", paper: 2 }),
+    :switch_access("103"),
+    :withdraw("101"),
+    :remove_room(1),
+    :switch_lock,
+  ]
+
+  tab = student_list()
+  tab.click("Edit 103")
+  tab.type(role(:field, "Roll number"), "202")
+  tab.type(role(:field, "Name"), "Asha")
+  tab.type(css("dialog select"), "Paper 2")
+  meanwhile = each(changes).applied_to(saved_exam(tab))
+  tab.store(:local, "exam", json.encode(meanwhile))
+  tab.click("Save student")
+
+  if meanwhile.papers.has(2) and not meanwhile.students.has("202") {
+    saved = saved_exam(tab).students.get("202") else panic("the correction was lost")
+    expect (saved.name, saved.paper) == ("Asha", 2) and not tab.is_visible(role(:dialog))
+    expect saved.needs_access == meanwhile.students.get("103")?.needs_access
+  } else {
+    expect saved_exam(tab) == meanwhile and tab.is_visible(css("dialog .alert"))
+  }
 }
