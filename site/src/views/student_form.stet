@@ -23,8 +23,11 @@ pub view StudentForm(student: Student, on.close) {
     }
 
     amended = Student { ..student, roll: new_roll, name: unicode.trim(@name), paper: @paper }
-    store.change(exam => _ = exam.amend(student.roll, amended))
-    on.close()
+    var is_saved = false
+    store.change(exam => is_saved = exam.amend(student.roll, amended))
+
+    // The student is still here and the roll number is free, which leaves just one reason.
+    if is_saved { on.close() } else { @problem = "That paper has been removed, so choose another." }
   }
 
   <dialog.Dialog aria-labelledby="student-form-title" on.close={on.close()}>
