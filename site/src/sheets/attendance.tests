@@ -1,0 +1,32 @@
+// How the sheets lie on paper, which takes a real browser.
+import test_tabs { BrowserTab, css }
+import ../rules/sketch { exam_in }
+import ../rules/student { Student }
+import ../views/visit { open_with }
+
+with test_tabs
+
+// A4 inside its margins, in pixels.
+const page_width = 703
+const page_height = 1031.0
+
+// A full sheet of students, of whom only the first has this name.
+fn printed(printout: Str, prefix: Str, name: Str) -> BrowserTab {
+  var exam = exam_in([List.filled(5, "ab ab ab ab ab")], [0, 0])
+  exam.rule.reach = :sideways
+  for number in 10..35 {
+    given = if number == 10 { name } else { "Asha Rao" }
+    expect exam.enroll(Student { roll: "{prefix}{number}", name: given, paper: 1 })
+  }
+
+  tab = open_with(exam)
+  tab.resize(page_width, 1000)
+  for control in ["Print", printout] { tab.click(control) }
+  tab.set_printing(true)
+  tab
+}
+
+test "one long name doesn't push an attendance sheet off its page" {
+  tab = printed("Attendance sheets", "2027/10A/0", "VENKATA SATYANARAYANA MURTHY")
+  expect tab.bounding_box(css(".sheet")).height <= page_height
+}
