@@ -30,3 +30,16 @@ test "one long name doesn't push an attendance sheet off its page" {
   tab = printed("Attendance sheets", "2027/10A/0", "VENKATA SATYANARAYANA MURTHY")
   expect tab.bounding_box(css(".sheet")).height <= page_height
 }
+
+test "no roll number or seat is broken across lines, whatever the names are" {
+  set_time_limit(120s)
+
+  // What to measure, and how many pixels it has room for with one line of text.
+  (printout, target, one_line) =
+    each(("Attendance sheets", "thead tr, tbody tr + tr", 30.0), ("Door lists", ".place b", 17.0))
+  prefix = each("9B-", "2027/10A/0", "2027-2028/10-0")
+  tab = printed(printout, prefix, each("Venkata Satyanarayana ".repeat(4), "W".repeat(60)))
+  heights = tab.bounding_boxes(css(target)).map(box => box.height)
+  expect heights.size >= 25 and heights.all(height => height <= one_line)
+  expect not tab.overflows_horizontally(css("html"))
+}
