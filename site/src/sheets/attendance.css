@@ -1,6 +1,9 @@
 tbody tr { height: 7.8mm }
 .blank { width: 22% }
 
+/* A long name wraps, and mustn't squeeze a roll number or a seat in two. */
+.attendance tr > .whole { white-space: nowrap }
+
 dl { display: flex; gap: 8mm; margin: 6mm 0 0; break-inside: avoid }
 dl > div { flex: 1 }
 dl > .signature { flex: 2.5 }

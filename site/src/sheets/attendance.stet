@@ -31,9 +31,9 @@ view Signatures(placed: [Placement]) {
   <table class="attendance">
     <thead>
       <tr>
-        <th>"Roll number"</th>
+        <th class="whole">"Roll number"</th>
         <th>"Name"</th>
-        <th>"Seat"</th>
+        <th class="whole">"Seat"</th>
         <th class="blank">"Answer book no."</th>
         <th class="blank">"Signature"</th>
       </tr>
@@ -41,11 +41,11 @@ view Signatures(placed: [Placement]) {
     <tbody>
       for p in placed key p.student.roll {
         <tr>
-          <th scope="row">{p.student.roll}</th>
+          <th scope="row" class="whole">{p.student.roll}</th>
           <td>
             {p.student.name} if p.student.needs_access { <i>" (access needs)"</i> }
           </td>
-          <td>{p.seat.place.label()}</td>
+          <td class="whole">{p.seat.place.label()}</td>
           <td></td>
           <td></td>
         </tr>

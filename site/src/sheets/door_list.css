@@ -45,7 +45,7 @@
 
 .place[data-color] { background: var(--paper-faint) }
 .place small { color: #444; font-size: min(7pt, 36cqi) }
-.place b { font-size: clamp(5pt, 24cqi, 10.5pt) }
+.place b { font-size: clamp(5pt, min(24cqi, 165cqi / var(--letters)), 10.5pt) }
 
 .names { margin-top: 4mm; columns: 3; column-gap: 7mm; font-size: 9pt }
 .names h3 { margin: 0; padding-top: 2mm; border-bottom: 1px solid #111; font-size: 9.5pt }

@@ -41,7 +41,7 @@ view SeatMap(room: Room) {
             for desk in seats key desk.place.column {
               <div class="place" data-color={if desk.student is not none { desk.paper?.color }}>
                 <small>{desk.place.label()}</small>
-                <b>
+                <b style.--letters={desk.student?.roll.size else 1}>
                   {desk.student?.roll else (if desk.marks.is_broken { "×" } else { "–" })}
                 </b>
               </div>
