@@ -10,7 +10,9 @@ import ../rules/example { example }
 import ../rules/locking { describe_moves, settled }
 
 // Undo would erase another tab's work, so the history starts over when one saves.
-live saved = storage.slot("exam", example(), from_text: read_saved, on.outside_change: @history.clear())
+live saved =
+  storage.slot("exam", example(), from_text: read_saved, on.outside_change: @history.clear())
+
 var history = undo.History<Exam>.new(max_steps: 100)
 
 // A stroke that's still being drawn shows everywhere, but isn't saved until it's finished.

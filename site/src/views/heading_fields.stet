@@ -16,11 +16,19 @@ pub view HeadingFields() {
     <legend class="eyebrow">"At the top of each sheet"</legend>
     <label>
       "School"
-      <input id="heading-school" value={@heading.school} on.change={store.change(exam => exam.heading.school = value)}/>
+      <input
+        id="heading-school"
+        value={@heading.school}
+        on.change={store.change(exam => exam.heading.school = value)}
+      />
     </label>
     <label>
       "Exam"
-      <input id="heading-title" value={@heading.title} on.change={store.change(exam => exam.heading.title = value)}/>
+      <input
+        id="heading-title"
+        value={@heading.title}
+        on.change={store.change(exam => exam.heading.title = value)}
+      />
     </label>
     <div class="fields">
       <label>
@@ -33,7 +41,11 @@ pub view HeadingFields() {
       </label>
       <label>
         "Time"
-        <input id="heading-hours" value={@heading.hours} on.change={store.change(exam => exam.heading.hours = value)}/>
+        <input
+          id="heading-hours"
+          value={@heading.hours}
+          on.change={store.change(exam => exam.heading.hours = value)}
+        />
       </label>
     </div>
   </fieldset>
