@@ -60,6 +60,15 @@ pub proof fn every_seat_works_and_has_the_right_paper(exam: Exam, p: Placement) 
   }
 }
 
+// `nobody_can_copy` lets an aisle separate two students, so their benches have to be the real ones.
+pub proof fn benches_are_as_the_room_has_them(exam: Exam, p: Placement) {
+  require exam.seating().placed.has(p)
+  claim any room in exam.rooms {
+    room.id == p.seat.place.room
+      and p.seat.place.bench == p.seat.place.column / room.layout.bench_size
+  }
+}
+
 pub proof fn nobody_shares_a_seat(exam: Exam, i: Size, j: Size) {
   require i < j < exam.seating().placed.size
   claim not are_apart_by(exam.seating().placed[i], exam.seating().placed[j], down: 0, across: 0)
