@@ -281,6 +281,8 @@ fn expand(word: Str) -> List<Text> {
 // Whether the word is two roll numbers of one kind, as in "101A-140A" or "101TO140". Two plain
 // numbers round a hyphen don't count, since 2027-09 could be one student.
 fn looks_like_a_range(word: Str) -> Bool {
+  // A longer word is refused anyway, and would be slow to try.
+  if word.size > 2 * max_roll_size + "TO".size { return false }
   for at in 1..word.size {
     if word[at] == '-' {
       first = outline(word[..at])

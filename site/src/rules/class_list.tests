@@ -81,6 +81,10 @@ test "a range that can't be counted through isn't taken for one student" {
   expect list.entries.is_empty() and list.problems.size == 1
 }
 
+test "a huge word with many hyphens is refused without a long wait" {
+  expect read("{"1A-".repeat(100_000)}7").problems.size == 1
+}
+
 test "an answer with no name before it isn't taken for a name" {
   (answer, needs_access) =
     each(("y", true), ("TRUE", true), ("access", true), ("No", false), ("n", false))
