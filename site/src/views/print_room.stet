@@ -34,6 +34,7 @@ pub view PrintRoom() {
   live rooms = if @chosen is some(room) { [room] } else { @used_rooms }
 
   // A field is saved when the cursor leaves it, which may not happen before printing or closing.
+  // Each one needs an id for this, apart from the date, which is saved as it's typed.
   task save_typing {
     loop {
       await Window.wait_for(["beforeprint", "pagehide"])
