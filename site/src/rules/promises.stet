@@ -149,6 +149,8 @@ pub proof fn the_totals_count_everyone_seated(exam: Exam, line: Copies) {
   require copies_to_print(exam, exam.seating()).has(line)
   claim line.seated == exam.seating().placed.count(p => p.student.paper == line.paper.id)
 
+  prove every p in exam.seating().placed { exam.rooms.any(room => room.id == p.seat.place.room) }
+  prove exam.rooms.all_distinct(room => room.id)
   counted_room_by_room(exam.seating().placed, exam.rooms, line.paper.id)
 }
 
