@@ -151,6 +151,7 @@ pub proof fn the_totals_count_everyone_seated(exam: Exam, line: Copies) {
 
   prove every p in exam.seating().placed { exam.rooms.any(room => room.id == p.seat.place.room) }
   prove exam.rooms.all_distinct(room => room.id)
+
   counted_room_by_room(exam.seating().placed, exam.rooms, line.paper.id)
 }
 
