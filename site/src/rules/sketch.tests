@@ -69,3 +69,17 @@ pub fn whereabouts(exam: Exam) -> List<Text> {
   seated = seating.placed.map(p => "{p.student.roll} {p.seat.place.room}:{p.seat.place.label()}")
   (seated + seating.unseated.map(student => "{student.roll} unseated")).sorted()
 }
+
+// A locked exam with no seat to spare. Row A has 6A01, 7A02, 6A03 and 7A04, and row B has 7A01,
+// 6A02, 7A03 and 6A04. Only 6A01 has access needs.
+pub fn full_and_locked() -> Exam {
+  var exam = exam_in([["AB ab", "ba ba"]], [])
+  for class in [6, 7] {
+    paper = exam.add_paper("Class {class}", "C{class}")
+    for n in 1..=4 { expect exam.enroll(Student { roll: "{class}A0{n}", paper }) }
+  }
+
+  exam.set_access("6A01", true)
+  exam.lock()
+  exam
+}

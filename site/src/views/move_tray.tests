@@ -1,6 +1,6 @@
-import test_tabs { BrowserTab, css }
-import ../rules/sketch { exam_in }
-import ./visit { drawn_rows, open_with, seat }
+import test_tabs { BrowserTab, css, wait }
+import ../rules/sketch { exam_in, full_and_locked }
+import ./visit { drawn_rows, open_with, saved_exam, seat }
 
 with test_tabs
 
@@ -76,4 +76,60 @@ test "the benches stay still when a student is picked up on a phone" {
   before = tab.bounding_box(css(".benches"))
   tab.tap(seat("A1"))
   expect tab.count(css(".seat.held")) == 1 and tab.bounding_box(css(".benches")) == before
+}
+
+// 6A01, who has access needs, has lost seat A1.
+fn stranded() -> BrowserTab {
+  tab = open_with(full_and_locked())
+  tab.click("Broken")
+  tab.press_in(seat("A1"), "enter")
+  tab
+}
+
+fn place_unseated(tab: BrowserTab, roll: Str, label: Str) {
+  wait(10s)  // Earlier toasts go.
+  tab.click("Move")
+  tab.type("Unseated student to place", roll)
+  tab.press_in(seat(label), "enter")
+}
+
+test "the Unseated panel says who has access needs, and the public sheets don't" {
+  tab = stranded()
+  expect drawn_rows(tab) == ["|7A02 C7|6A03 C6|7A04 C7", "7A01 C7|6A02 C6|7A03 C7|6A04 C6"]
+  tab.press_in(seat("B4"), "enter")
+  expect tab.texts(css(".unseated li")) == ["C6: 6A01, 6A04"]
+  expect tab.texts(css(".unseated .needs b")) == ["With access needs: 6A01."]
+
+  tab.click("Print")
+  for sheets in ["Notice board", "Door lists"] {
+    tab.click(sheets)
+    expect not tab.screen().lower_ascii().contains("access")
+  }
+}
+
+test "an unseated student with access needs can be given a classmate's seat" {
+  tab = stranded()
+  place_unseated(tab, "6A01", "A3")
+  expect drawn_rows(tab) == ["|7A02 C7|6A01 C6|7A04 C7", "7A01 C7|6A02 C6|7A03 C7|6A04 C6"]
+  expect tab.is_visible("Seats have changed for 6A01, 6A03.")
+  expect tab.texts(css(".unseated :is(li, .needs)")) == ["C6: 6A03"]
+  expect tab.texts(css(".packet b")) == ["5 × C6", "6 × C7"]
+
+  tab.click("Undo")
+  expect drawn_rows(tab)[0] == "|7A02 C7|6A03 C6|7A04 C7" and tab.is_checked("Lock the seating")
+}
+
+fn check_refused(tab: BrowserTab, roll: Str, label: Str, advice: Str) {
+  before = saved_exam(tab)
+  place_unseated(tab, roll, label)
+  expect saved_exam(tab) == before and tab.has_text(css(".toast"), advice)
+}
+
+test "any other move of an unseated student onto a taken seat is refused" {
+  tab = stranded()
+  check_refused(tab, "6A01", "A2", "who writes the same paper and has no access needs")
+  for control in ["Students", "6A02 has access needs", "Seats"] { tab.click(control) }
+  check_refused(tab, "6A01", "B2", "who writes the same paper and has no access needs")
+  place_unseated(tab, "6A01", "A3")
+  check_refused(tab, "6A03", "B4", "Choose an empty seat, or its student would be left with none.")
 }
