@@ -141,3 +141,21 @@ test "if only one of those two has access needs, it's the other who moves" {
   after = settled(Change.set_reach(:cross).applied_to(before))
   expect whereabouts(after) == ["101 unseated", "102 1:A1"]
 }
+
+test "an unseated student gets a taken seat just if their access needs outrank its student's" (
+  seed: u32,
+) {
+  var exam = made_up_exam(seed), rng = random.new(seed)
+  exam.lock()
+  for student in exam.seating().unseated { exam.set_access(student.roll, rng.below(2) == 0) }
+
+  seating = exam.seating()
+  for mover in seating.unseated {
+    for p in seating.placed {
+      is_allowed = (with_move(exam, mover.roll, p.seat.place) != exam) catch _ { false }
+      expect is_allowed
+        == (mover.needs_access and not p.student.needs_access and p.student.paper == mover.paper)
+      if is_allowed { check_move(exam, mover.roll, p.seat.place) }
+    }
+  }
+}
