@@ -63,19 +63,22 @@ pub fn describe_moves(before: Exam, after: Exam) -> Text? {
   "{move.roll} now sits in {after.room_name(place)}, {place.label()}."
 }
 
-pub type Refusal = gone | broken | taken | neighbors(Text, Text)
+pub type Refusal = gone | broken | taken | cannot_give_way | neighbors(Text, Text)
 
 pub fn Refusal.explanation(self) -> Text {
   match self {
     :gone => "That student or that seat is no longer there."
     :broken => "That seat is broken."
     :taken => "Choose an empty seat, or its student would be left with none."
+    :cannot_give_way =>
+      "Choose an empty seat, or that of someone who writes the same paper and has no access needs."
     :neighbors(a, b) => "That would make {a} and {b} neighbors, and they write the same paper."
   }
 }
 
 // Locks the seating, with one student moved. Whoever had the seat swaps with them, and each takes
-// their paint along.
+// their paint along. An unseated student has no seat to swap, so only one with access needs can
+// take another's.
 pub fn with_move(take exam: Exam, roll: Str, to: Place) -> Exam {
   exam.lock()
   mover = copy (exam.students.get(roll) else fail Refusal.gone)
@@ -90,8 +93,11 @@ pub fn with_move(take exam: Exam, roll: Str, to: Place) -> Exam {
     } else if marks.paper != mover.paper {
       paint(edit exam, from, none)
     }
-  } else if sitter is not none {
-    fail Refusal.taken
+  } else if sitter is some(other) {
+    // Both will be locked to the one seat. Filling gives it to the student with access needs, and
+    // treats the other as if it had broken.
+    if not mover.needs_access { fail Refusal.taken }
+    if other.needs_access or other.paper != mover.paper { fail Refusal.cannot_give_way }
   }
 
   exam.lock_student(roll, to)

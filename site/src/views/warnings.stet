@@ -12,6 +12,7 @@ pub view Warnings() {
 
 view Unseated() {
   live unseated = store.seating.unseated
+  live with_needs = @unseated.filter(student => student.needs_access).map(student => student.roll)
 
   if @unseated.is_empty() { return }
   <section class="unseated" aria-label="Unseated">
@@ -23,6 +24,12 @@ view Unseated() {
         <li><b>"{paper.code}: "</b>{as_ranges(rolls)}</li>
       }
     </ul>
+    if not @with_needs.is_empty() {
+      <p class="needs">
+        <b>"With access needs: {as_ranges(@with_needs)}."</b>
+        if store.exam.is_locked { " Move can give them the seat of a classmate without such needs." }
+      </p>
+    }
   </section>
 }
 
