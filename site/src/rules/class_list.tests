@@ -254,3 +254,23 @@ test "the usual headings are skipped, and any name without a roll number is repo
     expect read(text).problems.size == 1
   }
 }
+
+test "several roll numbers on a line need a comma and a space between each two" {
+  list = read(each("1\t9A01", "1,901", "9A 01-40", "7 9 12", "7, 9 12"))
+  expect list.entries.is_empty() and list.problems.size == 1
+  expect list.problems[0].starts_with("Line 1: put a comma and a space between")
+}
+
+test "lists, spaced ranges and a CSV file's rows are still accepted" {
+  (line, count) = each(
+    ("7, 9, 12", 3),
+    ("901-940, 952", 41),
+    ("9A01 - 9A03", 3),
+    ("9A01 to 9A03", 3),
+    ("201,Asha", 1),
+    ("201,,", 1),
+    ("1, 901", 2),
+  )
+
+  expect read(line).problems.is_empty() and read(line).entries.size == count
+}
