@@ -274,3 +274,30 @@ test "lists, spaced ranges and a CSV file's rows are still accepted" {
 
   expect read(line).problems.is_empty() and read(line).entries.size == count
 }
+
+type Separator = Size where it < separators.size
+type Numbers = List<(Bool, Separator)> where it.size <= 4
+
+const separators = [", ", ", ", " , ", ",  ", ",, ", ",", ",,", " ,", ",\t", " ", "  ", "\t"]
+
+test "a line of roll numbers and ranges is read just if a comma and a space part each two" (
+  numbers: Numbers,
+) {
+  (shape, link) = (each(Shape.plain, Shape.section, Shape.hyphened), each("-", " – ", "  to "))
+  var line = shape.roll(1), rolls: List<Text> = [shape.roll(1)]
+  for at, (is_range, separator) in numbers {
+    first = 10 * (at + 1)
+    line.add("{separators[separator]}{shape.roll(first)}")
+    rolls.push(shape.roll(first))
+    if is_range {
+      line.add("{link}{shape.roll(first + 1)}")
+      rolls.push(shape.roll(first + 1))
+    }
+  }
+
+  if numbers.all(((_, separator)) => separators[separator].contains(", ")) {
+    expect rolls_in(line) == rolls.join(" ")
+  } else {
+    expect read(line).entries.is_empty() and read(line).problems.size == 1
+  }
+}
