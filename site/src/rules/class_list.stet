@@ -148,18 +148,31 @@ fn words_of(text: Str) -> List<Text> {
 fn has_digit(text: Str) -> Bool { text.bytes.any(byte => byte.is_digit()) }
 
 fn read_line(line: Str, prefix: Str) -> List<Entry> {
-  spaced = line.replace("–", "-").replace(",", " ")
-  words = spaced.words().list()
-  has_name = words.any(word => not has_digit(word) and word != "to" and word != "-")
+  has_name = terms_of(line).any(term => not has_digit(term) and term != "to" and term != "-")
   if has_name { return [read_student(line, prefix)] }
 
-  plain = words.join(" ").replace(" to ", "-").replace(" - ", "-")
   var entries = List<Entry>()
-  for word in plain.words() {
+  for item in line.split_text(", ") {
+    word = terms_of(item).join(" ").replace(" to ", "-").replace(" - ", "-")
+    if word.is_empty() { continue }
+
+    // A number that's set apart in any other way may be a serial number or a section.
+    if word.has(' ') {
+      fail Mistake {
+        message: "put a comma and a space between roll numbers or ranges, as in 9A01-40, 9A52. Leave out serial numbers, and spaces inside a roll number.",
+      }
+    }
+
     for roll in expand(word.upper_ascii()) { entries.push(Entry { roll: read_roll(roll, prefix) }) }
   }
 
   entries
+}
+
+// What stands between the text's spaces, tabs and commas, with each dash as a hyphen.
+fn terms_of(text: Str) -> List<Text> {
+  spaced = text.replace("–", "-").replace(",", " ")
+  spaced.words().list().map(term => "{term}")
 }
 
 fn read_student(line: Str, prefix: Str) -> Entry {

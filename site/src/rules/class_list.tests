@@ -10,7 +10,7 @@ fn rolls_in(text: Str, prefix: Str = "") -> Text {
 }
 
 test "ranges and lists of roll numbers" {
-  expect rolls_in("98-101, 7 8\n\n,,\n9a08 to 9A10") == "98 99 100 101 7 8 9A08 9A09 9A10"
+  expect rolls_in("98-101, 7, 8\n\n,,\n9a08 to 9A10") == "98 99 100 101 7 8 9A08 9A09 9A10"
   expect rolls_in("9A-01–9A-02, 9B-07, 9C01 - 02") == "9A-01 9A-02 9B-07 9C01 9C02"
   expect rolls_in("2027-09-2027-10") == "2027-09 2027-10"
   expect rolls_in("01-02\n03, Asha", prefix: "9b") == "9B01 9B02 9B03"
