@@ -92,3 +92,14 @@ test "a typed list goes if the teacher agrees, and a file's needs no question" {
   tab.click("Discard it")
   expect tab.count(css("dialog")) == 0
 }
+
+test "the form shows who will have access needs, or that nobody will" {
+  tab = enrolling()
+  tab.type("Roll numbers", "7 Asha Y\n8, Imran Khan, yes")
+  expect tab.texts(css(".reading p")) == ["Ready to add 7–8.", "With access needs: 8."]
+  for line in ["7 Asha Y", "7, हाँ"] {
+    tab.type("Roll numbers", line)
+    expect tab.texts(css(".reading p"))
+      == ["Ready to add 7.", "Nobody on this list has access needs."]
+  }
+}
