@@ -1,6 +1,7 @@
 import test_tabs { BrowserTab, css, open_tab }
+import ../rules/rolls { as_ranges }
 import ../rules/sketch { exam_in }
-import ./visit { drawn_rows, open_with, seat }
+import ./visit { drawn_rows, open_with, saved_exam, seat }
 
 with test_tabs
 
@@ -102,4 +103,27 @@ test "the form shows who will have access needs, or that nobody will" {
     expect tab.texts(css(".reading p"))
       == ["Ready to add 7.", "Nobody on this list has access needs."]
   }
+}
+
+const endings = ["", " Asha Y", ", हाँ", ", Asha, yes", ", Asha, no", ", y", "\tAsha\tTRUE"]
+
+type Ending = Size where it < endings.size
+
+test "those whom the form shows with access needs are just those who are enrolled with them" (
+  picks: [Ending; 3],
+) {
+  tab = enrolling()
+  lines = List.filled_by(picks.size, at => "{at + 1}{endings[picks[at]]}")
+  tab.paste("Roll numbers", lines.join("\n"))
+  tab.type("Section prefix, if rolls repeat", "9b")
+  shown = tab.texts(css(".reading p")).last()
+  tab.click("Enroll 3 students")
+
+  rolls = saved_exam(tab).students.values().filter(s => s.needs_access).map(s => s.roll)
+  expect shown
+    == if rolls.is_empty() {
+      "Nobody on this list has access needs."
+    } else {
+      "With access needs: {as_ranges(rolls)}."
+    }
 }
