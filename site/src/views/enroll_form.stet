@@ -15,6 +15,7 @@ pub view EnrollForm(paper: Paper, on.close) {
   var from_file = ""
   live list = read_class_list(@text, @prefix, store.exam.students)
   live is_ready = @list.problems.is_empty() and not @list.entries.is_empty()
+  live with_needs = @list.entries.filter(entry => entry.needs_access).map(entry => entry.roll)
 
   // Undo can't bring back what has only been typed here.
   fn may_discard(question: Str) -> Bool {
@@ -85,6 +86,13 @@ pub view EnrollForm(paper: Paper, on.close) {
           </ul>
         } else if @is_ready {
           <p>"Ready to add {as_ranges(@list.entries.map(entry => entry.roll))}."</p>
+          <p class="needs">
+            if @with_needs.is_empty() {
+              "Nobody on this list has access needs."
+            } else {
+              "With access needs: {as_ranges(@with_needs)}."
+            }
+          </p>
         }
       </div>
       <footer>
