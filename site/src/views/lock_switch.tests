@@ -1,6 +1,6 @@
 import test_tabs { BrowserTab, css, wait }
 import ../rules/sketch { exam_in, sketch }
-import ./visit { drawn_rows, open_with, seat }
+import ./visit { drawn_rows, open_with, saved_exam, seat }
 
 with test_tabs
 
@@ -71,4 +71,17 @@ test "a student stays put in a locked exam that was edited by hand" {
   tab.click("Broken")
   tab.click(seat("A1"))
   expect drawn_rows(tab) == ["P1|201 P2|102 P1|202 P2|101 P1|203 P2"]
+}
+
+test "a repaint that would seat fewer changes nothing, and gives both counts" {
+  var exam = exam_in([["aba", "cdc"]], [2, 1, 2, 1])
+  exam.rule.reach = :all_round
+  if each(true, false) { exam.lock() }
+  tab = open_with(exam)
+  tab.click("Repaint all rooms for me")
+  if exam.is_locked { tab.click("Repaint") }
+  expect drawn_rows(tab) == ["101 P1|201 P2|102 P1", "301 P3|401 P4|302 P3"]
+  expect saved_exam(tab) == exam and tab.is_disabled("Undo")
+  expect tab.texts(css(".toast"))
+    == ["Repainting would seat 5 students, where 6 are seated now, so nothing was changed. ×"]
 }
