@@ -141,6 +141,8 @@ fn with_another_seat(take room: Room, paper: PaperId, rule: NeighborRule) -> Roo
 
 // Starts afresh, with no paint and no locked seats.
 pub fn repaint(edit exam: Exam) {
+  claim exam.seating().placed.size >= (old exam).seating().placed.size
+
   exam.unlock()
   for room in copy exam.rooms { exam.put_room(room.repainted(_ => none)) }
   auto_paint(edit exam)
