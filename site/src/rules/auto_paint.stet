@@ -139,13 +139,21 @@ fn with_another_seat(take room: Room, paper: PaperId, rule: NeighborRule) -> Roo
   none
 }
 
-// Starts afresh, with no paint and no locked seats.
+pub data SeatsFewer { would_seat: Size, seated: Size }
+
+// Starts afresh, with no paint and no locked seats, unless that would seat fewer students.
 pub fn repaint(edit exam: Exam) {
   claim exam.seating().placed.size >= (old exam).seating().placed.size
+  claim if fails { identical(exam, old exam) } else { not exam.is_locked }
 
-  exam.unlock()
-  for room in copy exam.rooms { exam.put_room(room.repainted(_ => none)) }
-  auto_paint(edit exam)
+  var fresh = copy exam
+  fresh.unlock()
+  for room in exam.rooms { fresh.put_room(room.repainted(_ => none)) }
+  auto_paint(edit fresh)
+
+  (would_seat, seated) = (fresh.seating().placed.size, exam.seating().placed.size)
+  if would_seat < seated { fail SeatsFewer { would_seat, seated } }
+  exam = fresh
 }
 
 fn needs(exam: Exam) -> List<Need> {

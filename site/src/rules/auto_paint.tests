@@ -103,3 +103,21 @@ test "one more seat is painted if the first one changes who is blocked by a clas
   expect whereabouts(exam) == ["101 2:B2", "102 2:C1", "103 unseated"]
   expect whereabouts(painted(exam)) == ["101 1:A1", "102 2:B1", "103 3:A1"]
 }
+
+test "a repaint goes ahead just if it seats as many as are seated now" (
+  seed: u32,
+  is_locked: Bool,
+) {
+  var before = painted(made_up_exam(seed)), bare = made_up_exam(seed)
+  if is_locked { before.lock() }
+  for room in before.rooms { bare.put_room(room.repainted(_ => none)) }
+  (would_seat, seated) = (painted(bare).seating().placed.size, before.seating().placed.size)
+
+  var after = copy before
+  repaint(edit after) catch fewer {
+    expect would_seat < seated and fewer == SeatsFewer { would_seat, seated } and after == before
+    return
+  }
+
+  expect would_seat >= seated and after == painted(bare)
+}

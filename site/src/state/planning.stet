@@ -17,7 +17,18 @@ pub action repaint_all_rooms() {
     if not await dialog.confirm("Unlock and repaint?", detail: detail, accept: "Repaint") { return }
   }
 
-  store.change(exam => repaint(edit exam))
+  var repainted = copy store.exam
+  repaint(edit repainted) catch fewer {
+    students = fewer.would_seat.with_noun("student", "students")
+    toasts.show(
+      "Repainting would seat {students}, where {fewer.seated.with_commas()} are seated now, so nothing was changed.",
+      kind: :warning,
+      duration: 8s,
+    )
+    return
+  }
+
+  store.change(exam => exam = copy repainted)
   report("Add a room, or count fewer seats as neighbors.")
 }
 
