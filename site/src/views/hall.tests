@@ -1,6 +1,7 @@
-import test_tabs { css, role }
+import test_tabs { BrowserTab, css, role }
+import ../rules/room { Layout }
 import ../rules/sketch { exam_in }
-import ./visit { drawn_rows, open_with, saved_picture }
+import ./visit { drawn_rows, open_with, saved_picture, seat }
 
 with test_tabs
 
@@ -67,4 +68,32 @@ test "rooms can be duplicated, put in another order and removed" {
   }
 
   expect tab.is_visible("There are no rooms yet") and tab.is_visible("3 unseated")
+}
+
+fn edit_room(tab: BrowserTab, field: Str, value: Str) {
+  tab.click("Edit room")
+  tab.type(field, value)
+  tab.click("Save room")
+}
+
+fn check_near_door(tab: BrowserTab, labels: [Str]) {
+  expect tab.count(css(".seat .near-door")) == labels.size
+  for label in labels { expect tab.name_of(seat(label)).contains("near the door") }
+}
+
+test "the teacher's marks near a back door outlast a new row, but not another door" {
+  var exam = exam_in([], [])
+  _ = exam.add_room("Lab", Layout { rows: 3, benches: 2, bench_size: 2, door: :back_left })
+  tab = open_with(exam)
+  tab.click("Near door")
+  tab.press_in(seat("A4"), "enter")
+  check_near_door(tab, ["A4", "C1", "C2"])
+
+  edit_room(tab, "Rows", "4")
+  check_near_door(tab, ["A4", "D1", "D2"])
+  expect tab.count(css(".toast")) == 0
+
+  edit_room(tab, css("dialog select"), "Front left")
+  check_near_door(tab, ["A1", "A2"])
+  expect tab.is_visible("The door has moved, so the marks near the door have started over.")
 }
