@@ -68,6 +68,17 @@ fn Layout.is_door_bench(self, row: Int, column: Int) -> Bool {
 
 // Each seat that's still there keeps its marks. If the door has moved, so does what's near it.
 pub fn Room.rearranged(self, layout: Layout) -> Room {
+  // With the same door, nothing changes on a seat that's on neither its old bench nor its new one.
+  claim result.layout == layout
+  claim every row in 0..min(@layout.rows, layout.rows) {
+    every column in 0..min(@layout.columns(), layout.columns()) {
+      layout.door != @layout.door
+        or @layout.is_door_bench(row, column)
+        or layout.is_door_bench(row, column)
+        or result.grid[row][column] == @grid[row][column]
+    }
+  }
+
   grid = List.filled_by(layout.rows, row => List.filled_by(layout.columns(), column => {
     var marks = @grid.get(row)?.get(column) else Marks {}
     if @layout.door_corner() != layout.door_corner() {

@@ -1,3 +1,5 @@
+import random
+import ./schools { made_up_exam, made_up_layout }
 import ./sketch { picture, sketch }
 
 fn flagged(rows: [Str], rule: NeighborRule) -> List<Text> {
@@ -41,4 +43,35 @@ test "a room that's resized keeps the marks of the seats that remain" {
   room = sketch(["Ab xb", "ba Ba"])
   expect picture(room.rearranged(Layout { ..room.layout, rows: 3 })) == ["Ab xb", "ba Ba", ".. .."]
   expect picture(room.rearranged(Layout { ..room.layout, benches: 1 })) == ["Ab", "ba"]
+}
+
+// The seats of the bench beside the door, beginning with the one in the corner.
+fn door_bench(layout: Layout) -> List<(Int, Int)> {
+  row: Int = if layout.door.is_at_front { 0 } else { layout.rows - 1 }
+  List.filled_by(layout.bench_size, at => {
+    (row, if layout.door.is_on_left { Int(at) } else { layout.columns() - 1 - at })
+  })
+}
+
+test "a new size moves just the door bench's marks, and another door starts them all over" (
+  seed: u32,
+) {
+  var rng = random.stream(seed, 1)
+  before = copy made_up_exam(seed).rooms[0]
+  layout = Layout { ..made_up_layout(edit rng), door: each(Door.all) }
+  (old_bench, new_bench) = (door_bench(before.layout), door_bench(layout))
+  after = before.rearranged(layout)
+  for row, line in after.grid {
+    for column, marks in line {
+      var expected = copy (before.grid.get(row)?.get(column) else Marks {})
+      if layout.door != before.layout.door {
+        expected.is_near_door = new_bench.has((row, column))
+      } else if old_bench[0] != new_bench[0] {
+        if old_bench.has((row, column)) { expected.is_near_door = false }
+        if new_bench.has((row, column)) { expected.is_near_door = true }
+      }
+
+      expect marks == expected
+    }
+  }
 }
