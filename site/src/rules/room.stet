@@ -66,7 +66,8 @@ fn Layout.is_door_bench(self, row: Int, column: Int) -> Bool {
   row == door_row and @steps_from_door(row, column) < @bench_size
 }
 
-// Each seat that's still there keeps its marks. If the door has moved, so does what's near it.
+// Each seat that's still there keeps its marks. Those near the door start over if it's another
+// door. If a new size moves the door's corner, just its bench's marks go along with it.
 pub fn Room.rearranged(self, layout: Layout) -> Room {
   // With the same door, nothing changes on a seat that's on neither its old bench nor its new one.
   claim result.layout == layout
@@ -81,8 +82,11 @@ pub fn Room.rearranged(self, layout: Layout) -> Room {
 
   grid = List.filled_by(layout.rows, row => List.filled_by(layout.columns(), column => {
     var marks = @grid.get(row)?.get(column) else Marks {}
-    if @layout.door_corner() != layout.door_corner() {
+    if layout.door != @layout.door {
       marks.is_near_door = layout.is_door_bench(row, column)
+    } else if layout.door_corner() != @layout.door_corner() {
+      marks.is_near_door = layout.is_door_bench(row, column)
+        or (marks.is_near_door and not @layout.is_door_bench(row, column))
     }
 
     marks

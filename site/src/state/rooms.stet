@@ -27,6 +27,10 @@ pub fn unused_name() -> Text {
 pub fn save(id: RoomId?, name: Str, layout: Layout, spares: Spares?) {
   store.change(exam => {
     var room = if exam.rooms.first_where(room => room.id == id) is some(existing) {
+      if existing.layout.door != layout.door {
+        toasts.show("The door has moved, so the marks near the door have started over.")
+      }
+
       existing.rearranged(layout)
     } else {
       Room(exam.add_room(name, layout), name, layout)
