@@ -100,3 +100,16 @@ test "another tab's work shows, and can't be undone from this one" {
   other.click(seat("A2"))
   expect drawn_rows(tab)[0] == "101 P1|201 P2||" and tab.is_disabled("Undo")
 }
+
+test "no mark on a seat overlaps another, however the benches and the window are sized" {
+  row: Text = each("AAAA AAAA", "AA AA AA AA", "A A A A A A A A")
+  var exam = exam_in([List.filled(2, row)], [8])
+  for roll in exam.students.keys() { exam.set_access(roll, true) }
+  tab = open_with(exam)
+  for width in [1280, 390] {
+    tab.resize(width, 800)
+    pins = tab.bounding_boxes(css(".seat .pin"))
+    expect pins.size == 16 + 16 + 8
+    for at, pin in pins { expect not pins[..at].any(other => other.overlaps(pin)) }
+  }
+}
