@@ -62,6 +62,10 @@
 .clash { top: -7px; right: -5px; background: var(--clash) }
 .vacant { border: 2px dashed var(--muted-foreground); border-radius: 4px }
 
+/* The next seat's door mark hangs over the gap between them, and a narrow seat has to fit two. */
+.seat:not(:last-child) .clash { right: 3px }
+.seat .pin { width: clamp(1rem, 50cqi, 1.15rem); height: auto; aspect-ratio: 1 }
+
 .key {
   display: flex;
   flex-wrap: wrap;
