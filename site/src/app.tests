@@ -15,7 +15,7 @@ test "each room shows its own students, and flags its own clashes" {
   expect drawn_rows(tab) == ["101 P1|202 P2||103 P1", "201 P2|102 P1||P2"]
   expect tab.name_of(seat("A1")) == "A1: 101, Paper 1, near the door"
   expect tab.name_of(seat("A3")) == "A3: broken" and tab.count(css(".seat.clashing")) == 0
-  expect tab.texts(css(".room-card small")) == ["5 of 7 seats", "1 of 2 seats"]
+  expect tab.texts(css(".room-card small")) == ["5 of 7 seats filled", "1 of 2 seats filled"]
   expect tab.texts(css(".room-card:has([title='Has clashes']) b")) == ["Room 2"]
 
   tab.click("Open Room 2")

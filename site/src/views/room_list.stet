@@ -61,7 +61,7 @@ view RoomCard(room: Room) {
     </svg>
     <span>
       <b>{room.name}</b>
-      <small>"{@seated} of {room.working_seat_count()} seats"</small>
+      <small>"{@seated} of {room.working_seat_count()} seats filled"</small>
     </span>
     if @desks.any(desk => desk.is_clashing) { <i title="Has clashes">"!"</i> }
   </button>
