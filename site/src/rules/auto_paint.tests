@@ -1,3 +1,4 @@
+import ./brush { Stroke, whole }
 import ./room { clashes }
 import ./schools { made_up_exam }
 import ./sketch { exam_in, picture, whereabouts }
@@ -104,12 +105,9 @@ test "one more seat is painted if the first one changes who is blocked by a clas
   expect whereabouts(painted(exam)) == ["101 1:A1", "102 2:B1", "103 3:A1"]
 }
 
-test "a repaint goes ahead just if it seats as many as are seated now" (
-  seed: u32,
-  is_locked: Bool,
-) {
-  var before = painted(made_up_exam(seed)), bare = made_up_exam(seed)
-  if is_locked { before.lock() }
+fn check_repaint(take before: Exam) {
+  var bare = copy before
+  if each(false, true) { before.lock() }
   for room in before.rooms { bare.put_room(room.repainted(_ => none)) }
   (would_seat, seated) = (painted(bare).seating().placed.size, before.seating().placed.size)
 
@@ -120,4 +118,21 @@ test "a repaint goes ahead just if it seats as many as are seated now" (
   }
 
   expect would_seat >= seated and after == painted(bare)
+}
+
+test "a repaint goes ahead just if it seats as many as are seated now" (seed: u32) {
+  check_repaint(made_up_exam(seed))
+}
+
+test "that holds in a checkered hall that's exactly full" (
+  rows: Small,
+  size: Small,
+  rule: NeighborRule,
+) {
+  var exam = exam_in([List.filled(rows, ".".repeat(size))], [9, 9, 9, 9])
+  exam.rule = rule
+  area = whole(exam.rooms[0])
+  exam = Stroke { room: 1, area, brush: :paint(:checks, [1, 2, 3, 4]) }.applied_to(exam)
+  for student in exam.seating().unseated { exam.withdraw(student.roll) }
+  check_repaint(exam)
 }
