@@ -1,5 +1,5 @@
-import test_tabs { BrowserTab, open_blank_tab }
-import ../rules/sketch { full_and_locked }
+import test_tabs { BrowserTab, css, open_blank_tab }
+import ../rules/sketch { exam_in, full_and_locked }
 import ../views/visit { drawn_rows, seat }
 
 with test_tabs
@@ -21,4 +21,46 @@ test "an older page's exam opens as it was, and a change is saved where it outla
   tab.reload()
   expect tab.name_of(seat("A1")) == "A1: broken, near the door"
   expect tab.stored(:unsent, "exam") is not none
+}
+
+// The text of a copy of the exam that's open.
+fn open_exam(tab: BrowserTab) -> Text {
+  for control in ["File", "Save a copy"] { tab.click(control) }
+  tab.downloads().last()?.text() else panic("no copy was saved")
+}
+
+test "each way of saving uses the safe place, and an older page's exam never replaces it" {
+  ways: List<List<Text>> = [
+    ["Lock the seating"],
+    ["Lock the seating", "Undo"],
+    ["Lock the seating", "Undo", "Redo"],
+    ["File", "New exam from nothing", "Replace"],
+    ["File", "Load the example school", "Replace"],
+  ]
+
+  tab = upgraded()
+  for control in each(ways) { tab.click(control) }
+  text = open_exam(tab)
+  expect text == "\{\"exam_hall_seating\":{tab.stored(:unsent, "exam") else ""}}"
+
+  tab.store(:local, "exam", each(json.encode(exam_in([["ab"]], [1, 1])), "damaged"))
+  expect open_exam(tab) == text
+  tab.reload()
+  expect open_exam(tab) == text and tab.count(css(".alert")) == 0
+}
+
+// After a crash, the safe place may be empty until a moment after the page opens.
+test "opening an older page's exam saves nothing, so work that a crash took can come back" {
+  tab = upgraded()
+  expect tab.stored(:unsent, "exam") is none
+  tab.store(:unsent, "exam", json.encode(exam_in([["ab"]], [1, 1])))
+  expect drawn_rows(tab) == ["101 P1|201 P2"]
+}
+
+test "a damaged save is reported, and an older page's exam isn't passed off as it" {
+  tab = upgraded()
+  tab.store(:unsent, "exam", "damaged")
+  tab.reload()
+  expect tab.count(css(".alert"), showing: "couldn't be read") == 1
+  expect tab.is_visible("Start your own exam")
 }
