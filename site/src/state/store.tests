@@ -1,5 +1,6 @@
 import test_tabs { BrowserTab, css, open_blank_tab }
 import ../rules/sketch { exam_in, full_and_locked }
+import ../rules/student { Student }
 import ../views/visit { drawn_rows, seat }
 
 with test_tabs
@@ -63,4 +64,14 @@ test "a damaged save is reported, and an older page's exam isn't passed off as i
   tab.reload()
   expect tab.count(css(".alert"), showing: "couldn't be read") == 1
   expect tab.is_visible("Start your own exam")
+}
+
+test "a locked exam that was edited by hand in the safe place is locked again too" {
+  var edited = exam_in([["ab"]], [0])
+  edited.lock()
+  expect edited.enroll(Student { roll: "101", paper: 1 })
+  tab = upgraded()
+  tab.store(:unsent, "exam", json.encode(edited))
+  tab.reload()
+  expect open_exam(tab).contains(json.encode(settled(edited))) and settled(edited) != edited
 }

@@ -80,7 +80,7 @@ test "whatever another tab does meanwhile, a correction is saved or the form say
   tab.type(role(:field, "Name"), "Asha")
   tab.type(css("dialog select"), "Paper 2")
   meanwhile = each(changes).applied_to(saved_exam(tab))
-  tab.store(:local, "exam", json.encode(meanwhile))
+  tab.store(:unsent, "exam", json.encode(meanwhile))
   tab.click("Save student")
 
   if meanwhile.papers.has(2) and not meanwhile.students.has("202") {

@@ -4,7 +4,8 @@ import test_tabs { BrowserTab, css, open_blank_tab }
 import ../rules/exam { Exam }
 import ../rules/sketch { picture }
 
-// Opens the page with this exam already saved.
+// Opens the page with this exam already saved. It goes where an older page would have put it,
+// since a test can't reach the safer place until the page is open.
 pub fn open_with(exam: Exam) -> BrowserTab {
   tab = open_blank_tab()
   tab.store(:local, "exam", json.encode(exam))
@@ -26,7 +27,9 @@ pub fn drawn_rows(tab: BrowserTab) -> List<Text> {
   })
 }
 
-pub fn saved_exam(tab: BrowserTab) -> Exam { json.decode<Exam>(tab.stored(:local, "exam") else "") }
+pub fn saved_exam(tab: BrowserTab) -> Exam {
+  json.decode<Exam>(tab.stored(:unsent, "exam") else (tab.stored(:local, "exam") else ""))
+}
 
 // The paint that's saved for the room at this position, as a sketch.
 pub fn saved_picture(tab: BrowserTab, room: Size = 0) -> List<Text> {
