@@ -1,5 +1,5 @@
 import test_tabs { BrowserTab, css, open_tab }
-import ../rules/sketch { exam_in }
+import ../rules/sketch { exam_in, full_and_locked }
 import ../rules/student { Student }
 import ../state/screen { Step }
 import ./visit { open_with, saved_exam }
@@ -167,4 +167,13 @@ test "whichever field is being typed in, closing the tab or reloading it loses n
   later = open_tab("/")
   for control in ["Print", "Question paper counts"] { later.click(control) }
   expect later.value(field) == text
+}
+
+test "the browser's Print, on Seats, prints just the door list" {
+  tab = open_with(full_and_locked())
+  tab.set_printing(true)
+  expect tab.texts(css(".sheet :is(.when b, h2)")) == ["Door list", "Room 1"]
+  expect not tab.is_visible("Checkered") and not tab.screen().lower_ascii().contains("access")
+  tab.set_printing(false)
+  expect tab.is_visible("Checkered") and tab.count(css(".sheet")) == 0
 }
