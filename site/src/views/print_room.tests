@@ -177,3 +177,42 @@ test "the browser's Print, on Seats, prints just the door list" {
   tab.set_printing(false)
   expect tab.is_visible("Checkered") and tab.count(css(".sheet")) == 0
 }
+
+// All that the browser's Print would put on paper.
+fn on_paper(tab: BrowserTab) -> Text {
+  tab.set_printing(true)
+  text = tab.texts(css("body")).join(" ")
+  tab.set_printing(false)
+  text
+}
+
+test "the browser's Print gives just the sheets last chosen, whatever is open" {
+  set_time_limit(120s)
+  tab = printing()
+  sheets = each("Door lists", "Attendance sheets", "Question paper counts", "Notice board")
+  tab.type("Rooms to print", "Room 2")
+  tab.click(sheets)
+  previewed = tab.texts(css(".sheet")).join(" ")
+
+  ways: List<List<Text>> = [
+    ["Students"],
+    ["Add students to Paper 1"],
+    ["Seats"],
+    ["Edit room"],
+    ["Repaint all rooms for me"],
+    ["Print", "File"],
+    ["File", "New exam from nothing"],
+  ]
+
+  for controls in ways {
+    for control in controls { tab.click(control) }
+    expect on_paper(tab) == previewed
+    tab.press("escape")
+  }
+}
+
+test "with nobody seated, the browser's Print only says so, on every screen" {
+  tab = open_with(exam_in([[".."]], [1]))
+  tab.click(each(Step.all).label)
+  expect on_paper(tab) == "There's nothing to print until some students have seats."
+}
