@@ -71,5 +71,5 @@ body {
 
 @media print {
   :root { --background: white }
-  .toasts { display: none }
+  body > :not(.app), .app > :not(.on-paper) { display: none !important }
 }

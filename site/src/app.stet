@@ -6,7 +6,9 @@ import widgets/shortcuts { Command }
 import widgets/tabs
 import widgets/toasts
 import widgets/tooltips
+import ./sheets/chosen { ChosenSheets }
 import ./state/painting
+import ./state/print_job
 import ./state/screen
 import ./state/store
 import ./views/banners { Banners }
@@ -40,7 +42,7 @@ view Page() {
   <div class="app" on.keydown={if @listener.press(event, commands) is some(id) { run(id) }}>
     <Masthead/>
     <Banners/>
-    <main>
+    <main class.on-paper={screen.step == :print}>
       <tabs.Panel id="steps">
         match screen.step {
           :students => <Enrollment/>
@@ -49,6 +51,10 @@ view Page() {
         }
       </tabs.Panel>
     </main>
+    // The other screens only draw the sheets to print them, so that painting stays quick.
+    if print_job.is_printing and screen.step != :print {
+      <div class="on-paper off-screen"><ChosenSheets/></div>
+    }
     <dialog.ConfirmDialog/>
     <toasts.ToastList/>
     <tooltips.Tooltips/>

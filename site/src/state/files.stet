@@ -8,6 +8,7 @@ import ../rules/exam { Exam }
 import ../rules/example { example, example_school }
 import ../rules/register { register }
 import ./painting
+import ./print_job
 import ./screen
 import ./store
 
@@ -74,6 +75,7 @@ fn switch_to(next: Exam, question: Str) {
   }
 
   painting.cancel()
+  print_job.choose_room(none)
   store.replace_exam(next)
   screen.go_to(if next.students.is_empty() { :students } else { :seats })
 }

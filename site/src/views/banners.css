@@ -7,7 +7,3 @@ p { margin: 0; border-radius: 0; text-align: center }
 }
 
 button { color: inherit; font-size: inherit; font-weight: 600 }
-
-@media print {
-  p { display: none }
-}

@@ -46,7 +46,3 @@ h1 { margin: 0; color: inherit; font-size: 1.25rem }
   .actions { gap: 0 }
   .steps { order: 1; width: 100% }
 }
-
-@media print {
-  .masthead { display: none }
-}

@@ -200,8 +200,8 @@ test "the browser's Print gives just the sheets last chosen, whatever is open" {
     ["Seats"],
     ["Edit room"],
     ["Repaint all rooms for me"],
-    ["Print", "File"],
-    ["File", "New exam from nothing"],
+    ["Print", "File", "New exam from nothing"],
+    ["File"],
   ]
 
   for controls in ways {
@@ -215,4 +215,19 @@ test "with nobody seated, the browser's Print only says so, on every screen" {
   tab = open_with(exam_in([[".."]], [1]))
   tab.click(each(Step.all).label)
   expect on_paper(tab) == "There's nothing to print until some students have seats."
+}
+
+test "the room that was chosen isn't mistaken for a later one, or for another exam's" {
+  tab = open_with(exam_in([["ab"], ["ab"]], [2, 2]))
+  tab.click("Print")
+  tab.type("Rooms to print", "Room 2")
+  ways: List<List<Text>> = [
+    ["Open Room 2", "More for this room", "Remove room", "More for this room", "Duplicate room"],
+    ["File", "Load the example school", "Replace"],
+  ]
+
+  tab.click("Seats")
+  for control in each(ways) { tab.click(control) }
+  tab.click("Print")
+  expect tab.count(css(".sheet")) == saved_exam(tab).rooms.size
 }
