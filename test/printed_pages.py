@@ -1,0 +1,47 @@
+#!/usr/bin/env -S python3 -B
+"""Prints large halls to PDF and reads each page, since a page test isn't split into pages."""
+import base64
+import tempfile
+
+from support.chromium import open_tab, serve_site
+from support.pdf import page_texts
+
+
+def checkered_hall(rows, benches, name, room="Main Hall", subject="Class", school="Model School"):
+    """A full hall of two-seat benches, for two classes whose students all have this name."""
+    papers = {id: {"id": id, "name": f"{subject} {id}", "code": f"C{id}", "color": id}
+              for id in (6, 7)}
+    students = [{"roll": f"{id}Z{number:03}", "name": name, "paper": id}
+                for id in papers for number in range(rows * benches)]
+    layout = {"rows": rows, "benches": benches, "bench_size": 2, "door": "back_left"}
+    grid = [[{"paper": 6 + (row + column) % 2} for column in range(2 * benches)]
+            for row in range(rows)]
+    return {
+        "heading": {"school": school},
+        "papers": list(papers.items()),
+        "students": {student["roll"]: student for student in students},
+        "rooms": [{"id": 1, "name": room, "layout": layout, "grid": grid}],
+    }
+
+
+def check(tab, exam, controls, times_listed):
+    """Every page names the room, and the pages have each student so many times."""
+    tab.visit(address, older_exam=exam)
+    for label in controls:
+        tab.click(label)
+    pdf = base64.b64decode(tab.call("Page.printToPDF", preferCSSPageSize=True)["data"])
+    pages = page_texts(pdf)
+
+    room = exam["rooms"][0]["name"]
+    for number, page in enumerate(pages, 1):
+        assert room.replace(" ", "") in page, f"page {number} of {len(pages)} doesn't name {room}"
+    text = "".join(pages)
+    for roll in exam["students"]:
+        in_ranges = text.count(f"{roll}–") + text.count(f"–{roll}")
+        assert text.count(roll) - in_ranges == times_listed, f"{roll} is lost or repeated"
+        assert text.count(roll + exam["students"][roll]["name"].replace(" ", "")) == 1, roll
+
+
+address = serve_site()
+with tempfile.TemporaryDirectory(ignore_cleanup_errors=True) as profile, open_tab(profile) as tab:
+    check(tab, checkered_hall(20, 5, "Asha Rao"), ["Print"], times_listed=2)
