@@ -45,3 +45,14 @@ def check(tab, exam, controls, times_listed):
 address = serve_site()
 with tempfile.TemporaryDirectory(ignore_cleanup_errors=True) as profile, open_tab(profile) as tab:
     check(tab, checkered_hall(20, 5, "Asha Rao"), ["Print"], times_listed=2)
+
+    # The largest room, and the longest names that the forms allow for a room and a paper.
+    long_name = "Venkata Satyanarayana Murthy " * 2 + "Rao"
+    for exam in [
+        checkered_hall(6, 4, long_name),
+        checkered_hall(26, 2, "Asha Rao"),
+        checkered_hall(26, 10, long_name),
+        checkered_hall(26, 2, long_name, room="W" * 40, subject="M" * 58, school="School " * 60),
+    ]:
+        check(tab, exam, [], times_listed=2)
+        check(tab, exam, ["Print", "Attendance sheets"], times_listed=1)
