@@ -11,7 +11,7 @@ def checkered_hall(rows, benches, name, room="Main Hall", subject="Class", schoo
     """A full hall of two-seat benches, for two classes whose students all have this name."""
     papers = {id: {"id": id, "name": f"{subject} {id}", "code": f"C{id}", "color": id}
               for id in (6, 7)}
-    students = [{"roll": f"{id}Z{number:03}", "name": name, "paper": id}
+    students = [{"roll": f"{id}/{number:03}", "name": name, "paper": id}
                 for id in papers for number in range(rows * benches)]
     layout = {"rows": rows, "benches": benches, "bench_size": 2, "door": "back_left"}
     grid = [[{"paper": 6 + (row + column) % 2} for column in range(2 * benches)]
@@ -24,14 +24,19 @@ def checkered_hall(rows, benches, name, room="Main Hall", subject="Class", schoo
     }
 
 
-def check(tab, exam, controls, times_listed):
-    """Every page names the room, and the pages have each student so many times."""
-    tab.visit(address, older_exam=exam)
-    for label in controls:
-        tab.click(label)
-    pdf = base64.b64decode(tab.call("Page.printToPDF", preferCSSPageSize=True)["data"])
-    pages = page_texts(pdf)
+def printed(exam, controls):
+    """What the browser's Print gives, in a new browser, after these controls are clicked."""
+    with tempfile.TemporaryDirectory(ignore_cleanup_errors=True) as profile:
+        with open_tab(profile) as tab:
+            tab.visit(address, older_exam=exam)
+            for label in controls:
+                tab.click(label)
+            return base64.b64decode(tab.call("Page.printToPDF", preferCSSPageSize=True)["data"])
 
+
+def check(exam, controls, times_listed):
+    """Every page names the room, and the pages have each student so many times."""
+    pages = page_texts(printed(exam, controls))
     room = exam["rooms"][0]["name"]
     for number, page in enumerate(pages, 1):
         assert room.replace(" ", "") in page, f"page {number} of {len(pages)} doesn't name {room}"
@@ -43,16 +48,15 @@ def check(tab, exam, controls, times_listed):
 
 
 address = serve_site()
-with tempfile.TemporaryDirectory(ignore_cleanup_errors=True) as profile, open_tab(profile) as tab:
-    check(tab, checkered_hall(20, 5, "Asha Rao"), ["Print"], times_listed=2)
+check(checkered_hall(20, 5, "Asha Rao"), ["Print"], times_listed=2)
 
-    # The largest room, and the longest names that the forms allow for a room and a paper.
-    long_name = "Venkata Satyanarayana Murthy " * 2 + "Rao"
-    for exam in [
-        checkered_hall(6, 4, long_name),
-        checkered_hall(26, 2, "Asha Rao"),
-        checkered_hall(26, 10, long_name),
-        checkered_hall(26, 2, long_name, room="W" * 40, subject="M" * 58, school="School " * 60),
-    ]:
-        check(tab, exam, [], times_listed=2)
-        check(tab, exam, ["Print", "Attendance sheets"], times_listed=1)
+# The largest room, and the longest names that the forms allow for a room and a paper.
+long_name = "Venkata Satyanarayana Murthy " * 2 + "Rao"
+for exam in [
+    checkered_hall(6, 4, long_name),
+    checkered_hall(26, 2, "Asha Rao"),
+    checkered_hall(26, 10, long_name),
+    checkered_hall(26, 2, long_name, room="W" * 40, subject="M" * 58, school="School " * 60),
+]:
+    check(exam, [], times_listed=2)
+    check(exam, ["Print", "Attendance sheets"], times_listed=1)

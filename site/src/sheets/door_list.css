@@ -32,7 +32,7 @@
   grid-auto-columns: minmax(0, 1fr);
 }
 
-.map-row { gap: 2% }
+.map-row { gap: 2%; break-inside: avoid }
 
 .place {
   display: grid;

@@ -13,7 +13,9 @@ pub view Sheet(title: Str, kind: Str, children: view()) {
       <div><b>{@heading.school}</b><span>{@heading.title}</span></div>
       <div class="when"><b>{kind}</b><span>{@when}</span></div>
     </header>
-    <h2>{title}</h2>
-    children()
+    <div class="pages">
+      <div class="running-title"><h2>{title}</h2></div>
+      <div>children()</div>
+    </div>
   </article>
 }
