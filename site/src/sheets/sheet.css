@@ -51,7 +51,7 @@ h2 { margin: 0.7rem 0; color: inherit; font: 700 24pt/1.1 var(--font-heading) }
 @media print {
   .sheet + .sheet { break-before: page }
 
-  /* A browser repeats a table's head on each page, so that a long sheet's pages all have its title. */
+  /* A browser repeats a table's head on each page, so every page of a sheet gets its title. */
   .pages { display: table; width: 100%; table-layout: fixed }
   .running-title { display: table-header-group; break-inside: avoid }
 }
