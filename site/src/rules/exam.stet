@@ -263,6 +263,7 @@ pub spec fn differ_only_in_locks(a: Exam, b: Exam) -> Bool {
 
 pub fn Exam.lock_student(edit self, roll: Str, place: Place) {
   proved require @is_locked
+  claim every other, student in old @students { other == roll or @students.get(other) == student }
 
   if edit @students.get(roll) is some(student) { student.locked_seat = place }
 }

@@ -80,11 +80,22 @@ pub fn Refusal.explanation(self) -> Text {
 // their paint along. An unseated student has no seat to swap, so only one with access needs can
 // take another's.
 pub fn with_move(take exam: Exam, roll: Str, to: Place) -> Exam {
+  // Everyone else is still locked to the seat that they had.
+  claim if succeeds {
+    every p in exam.seating().placed {
+      p.student.roll == roll
+        or p.seat.place == to
+        or result.students.get(p.student.roll)?.locked_seat == p.seat.place
+    }
+  }
+
   exam.lock()
+  spec locked = exam
   mover = copy (exam.students.get(roll) else fail Refusal.gone)
   marks = marks_at(exam, to)
   if marks.is_broken { fail Refusal.broken }
   sitter = exam.students.values().first_where(student => student.locked_seat == to)
+  prove if sitter is some(other) { exam.students.get(other.roll)?.locked_seat == to }
 
   if mover.locked_seat is some(from) {
     if sitter is some(other) {
@@ -102,6 +113,10 @@ pub fn with_move(take exam: Exam, roll: Str, to: Place) -> Exam {
 
   exam.lock_student(roll, to)
   paint(edit exam, to, mover.paper)
+  prove every other, student in locked.students {
+    other == roll or other == sitter?.roll or exam.students.get(other) == student
+  }
+
   check_neighbors(exam, roll)
   if sitter is some(other) { check_neighbors(exam, other.roll) }
   exam
@@ -113,6 +128,8 @@ fn marks_at(exam: Exam, place: Place) -> Marks {
 }
 
 fn paint(edit exam: Exam, place: Place, paper: PaperId?) {
+  claim identical(exam.students, old exam.students)
+
   marks = Marks { ..marks_at(exam, place), paper }
   var room = copy (exam.room(place.room) else fail Refusal.gone)
   room.mark(place.row, place.column, marks)

@@ -4,10 +4,10 @@ import ../rules/room_lists { rooms_in_use }
 import ./store
 
 pub table Printout | label: Str              | detail: Str                     | is_by_room: Bool {
-  door_lists   | "Door lists"            | "Who sits where in each room"   | true
-  attendance   | "Attendance sheets"     | "For each paper in each room"   | true
-  paper_counts | "Question paper counts" | "How many to pack, with spares" | false
-  notice       | "Notice board"          | "Which room each roll is in"    | false
+  door_lists       | "Door lists"            | "Who sits where in each room"   | true
+  attendance       | "Attendance sheets"     | "For each paper in each room"   | true
+  paper_counts     | "Question paper counts" | "How many to pack, with spares" | false
+  notice           | "Notice board"          | "Which room each roll is in"    | false
 }
 
 pub var printout = Printout.door_lists

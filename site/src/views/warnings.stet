@@ -27,7 +27,9 @@ view Unseated() {
     if not @with_needs.is_empty() {
       <p class="needs">
         <b>"With access needs: {as_ranges(@with_needs)}."</b>
-        if store.exam.is_locked { " Move can give them the seat of a classmate without such needs." }
+        if store.exam.is_locked {
+          " Move can give them the seat of a classmate without such needs."
+        }
       </p>
     }
   </section>
