@@ -95,7 +95,6 @@ pub fn with_move(take exam: Exam, roll: Str, to: Place) -> Exam {
   marks = marks_at(exam, to)
   if marks.is_broken { fail Refusal.broken }
   sitter = exam.students.values().first_where(student => student.locked_seat == to)
-  prove if sitter is some(other) { exam.students.get(other.roll)?.locked_seat == to }
 
   if mover.locked_seat is some(from) {
     if sitter is some(other) {
