@@ -21,12 +21,12 @@ body {
   --bare-seat: light-dark(#ead5b5, #735a3e);
 }
 
-/* A paper's color is a hue, from which come a strong shade, a fill, a faint wash and an ink. */
+/* A class's color is a hue, from which come a strong shade, a fill, a faint wash and an ink. */
 [data-color] {
-  --paper-strong: oklch(0.73 0.14 var(--hue));
-  --paper-fill: light-dark(oklch(0.9 0.095 var(--hue)), oklch(0.8 0.11 var(--hue)));
-  --paper-faint: light-dark(oklch(0.97 0.025 var(--hue)), oklch(0.88 0.04 var(--hue)));
-  --paper-ink: oklch(0.27 0.06 var(--hue));
+  --class-strong: oklch(0.73 0.14 var(--hue));
+  --class-fill: light-dark(oklch(0.9 0.095 var(--hue)), oklch(0.8 0.11 var(--hue)));
+  --class-faint: light-dark(oklch(0.97 0.025 var(--hue)), oklch(0.88 0.04 var(--hue)));
+  --class-ink: oklch(0.27 0.06 var(--hue));
 }
 
 [data-color="0"] { --hue: 350 }
@@ -57,11 +57,11 @@ body {
   align-items: end;
 }
 
-.paper-tag {
+.class-tag {
   padding: 0.1rem 0.5rem;
   border-radius: 5px;
-  background: var(--paper-fill);
-  color: var(--paper-ink);
+  background: var(--class-fill);
+  color: var(--class-ink);
   font-size: 0.78rem;
   font-weight: 700;
   white-space: nowrap;

@@ -12,26 +12,26 @@ test "a first visit shows an example school" {
 
 test "each room shows its own students, and flags its own clashes" {
   tab = open_with(exam_in([["Ab xa", "ba .b"], ["aa"]], [4, 2]))
-  expect drawn_rows(tab) == ["101 P1|202 P2||103 P1", "201 P2|102 P1||P2"]
-  expect tab.name_of(seat("A1")) == "A1: 101, Paper 1, near the door"
+  expect drawn_rows(tab) == ["101 C1|202 C2||103 C1", "201 C2|102 C1||C2"]
+  expect tab.name_of(seat("A1")) == "A1: 101, Class 1, near the door"
   expect tab.name_of(seat("A3")) == "A3: broken" and tab.count(css(".seat.clashing")) == 0
   expect tab.texts(css(".room-card small")) == ["5 of 7 seats filled", "1 of 2 seats filled"]
   expect tab.texts(css(".room-card:has([title='Has clashes']) b")) == ["Room 2"]
 
   tab.click("Open Room 2")
-  expect drawn_rows(tab) == ["104 P1|P1"] and tab.count(css(".seat.clashing")) == 2
-  expect tab.name_of(seat("A2")) == "A2: empty, Paper 1, same paper as a neighbor"
+  expect drawn_rows(tab) == ["104 C1|C1"] and tab.count(css(".seat.clashing")) == 2
+  expect tab.name_of(seat("A2")) == "A2: empty, Class 1, same class as a neighbor"
 }
 
 test "a teacher goes from the example to door lists of their own" {
   tab = open_tab("/")
   tab.click("Start your own exam")
   expect not tab.is_visible("Start your own exam")
-  for (paper, rolls) in [("Class 6 Hindi", "601-618"), ("Class 7 Art", "701-717")] {
-    tab.click("Add a paper")
-    tab.type("Class and subject", paper)
-    tab.click("Save paper")
-    tab.click("Add students to {paper}")
+  for (class, rolls) in [("Class 6 Hindi", "601-618"), ("Class 7 Art", "701-717")] {
+    tab.click("Add a class")
+    tab.type("Class name", class)
+    tab.click("Save class")
+    tab.click("Add students to {class}")
     tab.type("Roll numbers", rolls)
     tab.click(css("dialog .primary"))
   }

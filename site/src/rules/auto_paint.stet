@@ -1,54 +1,54 @@
 // Paints blank seats for the students who have none, without making any neighbors clash.
 import ./exam { Exam }
 import ./paint_plan { Need, propose }
-import ./place { NeighborRule, PaperId, Row }
+import ./place { NeighborRule, ClassId, Row }
 import ./room { Marks, Room }
 
-// No neighbor of this seat is a usable seat for the paper.
-spec fn is_clear(room: Room, row: Row, column: Size, paper: PaperId, rule: NeighborRule) -> Bool {
+// No neighbor of this seat is a usable seat for the class.
+spec fn is_clear(room: Room, row: Row, column: Size, class: ClassId, rule: NeighborRule) -> Bool {
   every r in 0..room.layout.rows {
     every c in 0..room.layout.columns() {
-      room.grid[r][c].usable_paper() != paper
+      room.grid[r][c].usable_class() != class
         or not rule.are_neighbors(room.place(row, column), room.place(r, c))
     }
   }
 }
 
-// The only changes are blank seats that have been painted with a paper that no neighbor has.
+// The only changes are blank seats that have been painted with a class that no neighbor has.
 spec fn is_safely_painted(before: Room, after: Room, rule: NeighborRule) -> Bool {
   after.id == before.id and after.layout == before.layout and every row in 0..after.layout.rows {
     every column in 0..after.layout.columns() {
       after.grid[row][column] == before.grid[row][column]
-        or (before.grid[row][column] == Marks { ..after.grid[row][column], paper: none }
+        or (before.grid[row][column] == Marks { ..after.grid[row][column], class: none }
           and not after.grid[row][column].is_broken
-          and after.grid[row][column].paper is some(paper)
-          and is_clear(after, row, column, paper, rule))
+          and after.grid[row][column].class is some(class)
+          and is_clear(after, row, column, class, rule))
     }
   }
 }
 
-// The seat is broken, is painted already, or is next to a seat for this paper.
+// The seat is broken, is painted already, or is next to a seat for this class.
 spec fn is_ruled_out(
   room: Room,
   row: Row,
   column: Size,
-  paper: PaperId,
+  class: ClassId,
   rule: NeighborRule,
 ) -> Bool {
   room.grid[row][column].is_broken
-    or room.grid[row][column].paper is not none
-    or not is_clear(room, row, column, paper, rule)
+    or room.grid[row][column].class is not none
+    or not is_clear(room, row, column, class, rule)
 }
 
-spec fn is_full_for(room: Room, paper: PaperId, rule: NeighborRule) -> Bool {
+spec fn is_full_for(room: Room, class: ClassId, rule: NeighborRule) -> Bool {
   every row in 0..room.layout.rows {
-    every column in 0..room.layout.columns() { is_ruled_out(room, row, column, paper, rule) }
+    every column in 0..room.layout.columns() { is_ruled_out(room, row, column, class, rule) }
   }
 }
 
 spec fn has_only_gained_paint(before: Exam, after: Exam) -> Bool {
   identical(after.students, before.students)
-    and identical(after.papers, before.papers)
+    and identical(after.classes, before.classes)
     and after.rule == before.rule
     and after.is_locked == before.is_locked
     and after.rooms.size == before.rooms.size
@@ -60,7 +60,7 @@ pub fn auto_paint(edit exam: Exam) {
 
   // It leaves a student out only if there's no blank seat that it could paint for them.
   claim every student in exam.seating().unseated {
-    every room in exam.rooms { is_full_for(room, student.paper, exam.rule) }
+    every room in exam.rooms { is_full_for(room, student.class, exam.rule) }
   }
 
   paint_as_proposed(edit exam)
@@ -98,41 +98,41 @@ fn room_with_another_seat(exam: Exam) -> Room? {
     any room in exam.rooms { is_safely_painted(room, painted, exam.rule) }
   } else {
     every student in exam.seating().unseated {
-      every room in exam.rooms { is_full_for(room, student.paper, exam.rule) }
+      every room in exam.rooms { is_full_for(room, student.class, exam.rule) }
     }
   }
 
   unseated = exam.seating().unseated
-  for paper, _ in exam.papers {
+  for class, _ in exam.classes {
     invariant every student in unseated {
-      _rest.has(student.paper)
-        or every room in exam.rooms { is_full_for(room, student.paper, exam.rule) }
+      _rest.has(student.class)
+        or every room in exam.rooms { is_full_for(room, student.class, exam.rule) }
     }
 
-    if not unseated.any(student => student.paper == paper) { continue }
+    if not unseated.any(student => student.class == class) { continue }
     for at, room in exam.rooms {
-      invariant every done in exam.rooms[..at] { is_full_for(done, paper, exam.rule) }
+      invariant every done in exam.rooms[..at] { is_full_for(done, class, exam.rule) }
 
-      if with_another_seat(room, paper, exam.rule) is some(painted) { return painted }
+      if with_another_seat(room, class, exam.rule) is some(painted) { return painted }
     }
   }
 
   none
 }
 
-fn with_another_seat(take room: Room, paper: PaperId, rule: NeighborRule) -> Room? {
+fn with_another_seat(take room: Room, class: ClassId, rule: NeighborRule) -> Room? {
   claim if result is some(painted) {
     is_safely_painted(room, painted, rule)
   } else {
-    is_full_for(room, paper, rule)
+    is_full_for(room, class, rule)
   }
 
   for row in 0..room.layout.rows {
     for column in 0..room.layout.columns() {
       invariant identical(room, old room)
-      invariant every c in 0..column { is_ruled_out(room, row, c, paper, rule) }
+      invariant every c in 0..column { is_ruled_out(room, row, c, class, rule) }
 
-      if paint_if_clear(edit room, row, column, paper, rule) { return room }
+      if paint_if_clear(edit room, row, column, class, rule) { return room }
     }
   }
 
@@ -158,10 +158,10 @@ pub fn repaint(edit exam: Exam) {
 
 fn needs(exam: Exam) -> List<Need> {
   unseated = exam.seating().unseated
-  exam.papers.keys().map(paper => Need {
-    paper,
-    seats: unseated.count(student => student.paper == paper),
-    near_door: unseated.count(student => student.paper == paper and student.needs_access),
+  exam.classes.keys().map(class => Need {
+    class,
+    seats: unseated.count(student => student.class == class),
+    near_door: unseated.count(student => student.class == class and student.needs_access),
   })
 }
 
@@ -174,8 +174,8 @@ fn accept(room: Room, proposal: Room, rule: NeighborRule) -> Room {
     invariant is_safely_painted(room, painted, rule)
 
     for column in 0..room.layout.columns() {
-      paper = proposal.grid[row][column].paper else continue
-      _ = paint_if_clear(edit painted, row, column, paper, rule)
+      class = proposal.grid[row][column].class else continue
+      _ = paint_if_clear(edit painted, row, column, class, rule)
     }
   }
 
@@ -186,13 +186,13 @@ pub fn paint_if_clear(
   edit room: Room,
   row: Row,
   column: Size,
-  paper: PaperId,
+  class: ClassId,
   rule: NeighborRule,
 ) -> Bool {
   marks = room.grid[row][column]
-  if marks.is_broken or marks.paper is not none { return false }
-  if has_neighbor_with(room, row, column, paper, rule) { return false }
-  room.mark(row, column, Marks { ..marks, paper })
+  if marks.is_broken or marks.class is not none { return false }
+  if has_neighbor_with(room, row, column, class, rule) { return false }
+  room.mark(row, column, Marks { ..marks, class })
   true
 }
 
@@ -200,14 +200,14 @@ fn has_neighbor_with(
   room: Room,
   row: Row,
   column: Size,
-  paper: PaperId,
+  class: ClassId,
   rule: NeighborRule,
 ) -> Bool {
-  claim result == not is_clear(room, row, column, paper, rule)
+  claim result == not is_clear(room, row, column, class, rule)
 
   for r in max(row - 1, 0)..min(row + 2, room.layout.rows) {
     for c in max(column - 1, 0)..min(column + 2, room.layout.columns()) {
-      is_same = room.grid[r][c].usable_paper() == paper
+      is_same = room.grid[r][c].usable_class() == class
       if is_same and rule.are_neighbors(room.place(row, column), room.place(r, c)) { return true }
     }
   }

@@ -11,7 +11,7 @@ fn painted(take exam: Exam) -> Exam {
   exam
 }
 
-test "three papers fill three rooms exactly, with two papers in each" {
+test "three classes fill three rooms exactly, with two classes in each" {
   exam = painted(exam_in([blank(2), blank(2), blank(2)], [8, 8, 8]))
   expect exam.rooms.map(picture) == [["ab ab", "ba ba"], ["ac ac", "ca ca"], ["bc bc", "cb cb"]]
 }
@@ -21,7 +21,7 @@ test "a room that isn't needed stays empty" {
   expect exam.rooms.map(picture) == [["ab ab"], [".. .."]]
 }
 
-test "one large paper spreads over more rooms, and what won't fit is unseated" {
+test "one large class spreads over more rooms, and what won't fit is unseated" {
   exam = painted(exam_in([blank(1), blank(1)], [5, 1]))
   expect exam.rooms.map(picture) == [["ab a."], ["a. a."]]
   expect exam.seating().unseated.map(student => student.roll) == ["105"]
@@ -42,7 +42,7 @@ test "the teacher's own paint stays, unless everything is repainted" {
 
 test "a seat near the door is set aside for a student with access needs" {
   var exam = exam_in([["Ab ab", "ba ba", "ab ab"]], [3, 3])
-  expect exam.amend("203", Student { roll: "203", paper: 2, needs_access: true })
+  expect exam.amend("203", Student { roll: "203", class: 2, needs_access: true })
   repaint(edit exam)
   expect whereabouts(exam).has("203 1:A1") and exam.seating().unseated.is_empty()
 }
@@ -50,7 +50,7 @@ test "a seat near the door is set aside for a student with access needs" {
 type Small = Size where 1 <= it <= 4
 type Count = Int where 0 <= it <= 30
 
-test "a student is left out only if every blank seat is beside their paper" (
+test "a student is left out only if every blank seat is beside their class" (
   shapes: [(Small, Small, Small); 3],
   enrollment: [Count; 4],
   rule: NeighborRule,
@@ -71,13 +71,13 @@ test "a student is left out only if every blank seat is beside their paper" (
 
 fn check_no_blank_seat_would_do(exam: Exam) {
   (seats, seating, rule) = (exam.seats(), exam.seating(), exam.rule)
-  for paper in Set.of(seating.unseated.map(student => student.paper)) {
+  for class in Set.of(seating.unseated.map(student => student.class)) {
     for room in exam.rooms {
       for row, line in room.grid {
         for column, marks in line {
-          if marks.paper is not none or marks.is_broken { continue }
+          if marks.class is not none or marks.is_broken { continue }
           place = room.place(row, column)
-          expect seats.any(seat => seat.paper == paper and rule.are_neighbors(seat.place, place))
+          expect seats.any(seat => seat.class == class and rule.are_neighbors(seat.place, place))
         }
       }
     }

@@ -1,11 +1,11 @@
 // The brushes that paint and mark a room's seats.
 import ./exam { Exam }
-import ./place { PaperId, RoomId, max_rows }
+import ./place { ClassId, RoomId, max_rows }
 import ./room { Marks, Room, max_bench_size, max_benches }
 
 pub type Pattern = solid | stripes | checks
 
-// Which of `count` papers a pattern puts on a seat. Patterns are laid from the room's corner, and
+// Which of `count` classes a pattern puts on a seat. Patterns are laid from the room's corner, and
 // not from where a stroke begins, so that separate strokes join up.
 fn Pattern.turn(self, row: Size, column: Size, count: Size) -> Size {
   require count >= 2
@@ -14,7 +14,7 @@ fn Pattern.turn(self, row: Size, column: Size, count: Size) -> Size {
   match self {
     :solid => 0
     :stripes => column % count
-    // With four papers or more, stepping two for each row keeps diagonals apart as well.
+    // With four classes or more, stepping two for each row keeps diagonals apart as well.
     :checks => (column + if count >= 4 { 2 * row } else { row }) % count
   }
 }
@@ -26,17 +26,17 @@ pub proof fn patterns_alternate(row: Size, column: Size, count: Size) {
   claim Pattern.checks.turn(row, column, count) != Pattern.checks.turn(row + 1, column, count)
 }
 
-// A pattern of just one paper alternates it with unpainted seats.
-pub fn Pattern.paper_at(self, papers: [PaperId], row: Size, column: Size) -> PaperId? {
-  papers.get(@turn(row, column, max(papers.size, 2)))
+// A pattern of just one class alternates it with unpainted seats.
+pub fn Pattern.class_at(self, classes: [ClassId], row: Size, column: Size) -> ClassId? {
+  classes.get(@turn(row, column, max(classes.size, 2)))
 }
 
-pub type Brush = paint(Pattern, List<PaperId>) | erase | broken(Bool) | near_door(Bool)
+pub type Brush = paint(Pattern, List<ClassId>) | erase | broken(Bool) | near_door(Bool)
 
 fn Brush.applied_to(self, marks: Marks, row: Size, column: Size) -> Marks {
   match self {
-    :paint(pattern, papers) => Marks { ..marks, paper: pattern.paper_at(papers, row, column) }
-    :erase => Marks { ..marks, paper: none }
+    :paint(pattern, classes) => Marks { ..marks, class: pattern.class_at(classes, row, column) }
+    :erase => Marks { ..marks, class: none }
     :broken(is_broken) => Marks { ..marks, is_broken }
     :near_door(is_near_door) => Marks { ..marks, is_near_door }
   }

@@ -6,20 +6,20 @@ const blank = [".. ..", ".. ..", ".. .."]
 
 fn covered(brush: Brush, rows: [Str]) -> Room { brush.stroke(sketch(rows), whole(sketch(rows))) }
 
-test "each pattern lays out its papers in the order that they were picked" {
+test "each pattern lays out its classes in the order that they were picked" {
   expect picture(covered(:paint(:solid, [2, 1]), blank)) == ["bb bb", "bb bb", "bb bb"]
   expect picture(covered(:paint(:stripes, [2, 1, 3]), blank)) == ["ba cb", "ba cb", "ba cb"]
   expect picture(covered(:paint(:checks, [1, 2]), blank)) == ["ab ab", "ba ba", "ab ab"]
   expect picture(covered(:paint(:checks, [1, 2, 3]), blank)) == ["ab ca", "bc ab", "ca bc"]
 }
 
-test "a pattern of one paper leaves every other seat empty" {
+test "a pattern of one class leaves every other seat empty" {
   expect picture(covered(:paint(:checks, [1]), blank)) == ["a. a.", ".a .a", "a. a."]
 }
 
-test "checks of four papers or more keep diagonal neighbors apart too" {
-  papers = List.filled_by(each(4..=9), n => n + 1)
-  room = covered(:paint(:checks, papers), ["... ... ..."; 6])
+test "checks of four classes or more keep diagonal neighbors apart too" {
+  classes = List.filled_by(each(4..=9), n => n + 1)
+  room = covered(:paint(:checks, classes), ["... ... ..."; 6])
   expect clashes(room.seats(), NeighborRule { reach: :all_round }).is_empty()
 }
 

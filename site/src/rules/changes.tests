@@ -4,13 +4,13 @@ import ./auto_paint { auto_paint }
 import ./brush { Area, Brush, Cell, Stroke }
 import ./exam { Exam }
 import ./locking { with_move }
-import ./place { PaperId, Place, Reach, RoomId }
+import ./place { ClassId, Place, Reach, RoomId }
 import ./room { Layout }
 import ./schools { made_up_layout }
 import ./student { Student }
 
 pub type Change =
-  | paint(Place, PaperId)
+  | paint(Place, ClassId)
   | erase(Place)
   | break_or_mend(Place)
   | enroll(Student)
@@ -24,27 +24,27 @@ pub type Change =
   | resize_room(RoomId, Layout)
   | move_room(RoomId, to: Size)
   | remove_room(RoomId)
-  | remove_paper(PaperId)
+  | remove_class(ClassId)
   | switch_lock
 
-// A change that's about this exam's own rooms, papers and students. It never removes the last room
-// or the last paper.
+// A change that's about this exam's own rooms, classes and students. It never removes the last room
+// or the last class.
 pub fn made_up_change(exam: Exam, edit rng: random.Rng) -> Change {
   room = exam.rooms[rng.below(exam.rooms.size)]
   place = room.place(rng.below(room.layout.rows), rng.below(room.layout.columns()))
-  paper = exam.papers.keys()[rng.below(exam.papers.size)]
+  class = exam.classes.keys()[rng.below(exam.classes.size)]
   unused = "{(exam.students.keys().filter_map(roll => roll.to_int()).max() else 200) + 1}"
-  newcomer = Student { roll: unused, name: "Newcomer", paper, needs_access: rng.below(2) == 0 }
+  newcomer = Student { roll: unused, name: "Newcomer", class, needs_access: rng.below(2) == 0 }
   if not exam.is_locked and rng.below(2) == 0 { return :switch_lock }
   if exam.students.is_empty() { return :enroll(newcomer) }
   student = copy exam.students.values()[rng.below(exam.students.size)]
 
   match rng.below(22) {
-    0 | 1 => :paint(place, paper)
+    0 | 1 => :paint(place, class)
     2 => :erase(place)
     3 | 4 => :break_or_mend(place)
     5 => :withdraw(student.roll)
-    6 => :amend(student.roll, Student { ..student, paper })
+    6 => :amend(student.roll, Student { ..student, class })
     7 => :amend(student.roll, Student { ..student, roll: unused, name: "Corrected" })
     8 => :switch_access(student.roll)
     9 | 10 => :move(student.roll, place)
@@ -54,7 +54,7 @@ pub fn made_up_change(exam: Exam, edit rng: random.Rng) -> Change {
     14 | 15 => :resize_room(room.id, made_up_layout(edit rng))
     16 => :move_room(room.id, rng.below(exam.rooms.size))
     17 if exam.rooms.size > 1 => :remove_room(room.id)
-    18 if exam.papers.size > 1 => :remove_paper(paper)
+    18 if exam.classes.size > 1 => :remove_class(class)
     19 => :switch_lock
     else => :enroll(newcomer)
   }
@@ -62,7 +62,7 @@ pub fn made_up_change(exam: Exam, edit rng: random.Rng) -> Change {
 
 pub fn Change.applied_to(self, take exam: Exam) -> Exam {
   match self {
-    :paint(place, paper) => return dabbed(exam, place, :paint(:solid, [paper]))
+    :paint(place, class) => return dabbed(exam, place, :paint(:solid, [class]))
     :erase(place) => return dabbed(exam, place, :erase)
     :break_or_mend(place) => {
       was_broken = exam.room(place.room)?.grid[place.row][place.column].is_broken == true
@@ -80,7 +80,7 @@ pub fn Change.applied_to(self, take exam: Exam) -> Exam {
       exam.put_room(exam.room(id)?.rearranged(layout) else panic("no room"))
     :move_room(id, to) => exam.move_room(id, to)
     :remove_room(id) => exam.remove_room(id)
-    :remove_paper(id) => exam.remove_paper(id)
+    :remove_class(id) => exam.remove_class(id)
     :switch_lock => if exam.is_locked { exam.unlock() } else { exam.lock() }
   }
 

@@ -1,13 +1,13 @@
 // What there is to show on each seat of a room.
 import ./exam { Exam }
-import ./paper { Paper }
+import ./class { Class }
 import ./place { Place }
 import ./room { Marks, Room, Seat, clashes }
 import ./seating { Seating }
 import ./student { Student }
 
-// `paper` is none on a broken seat, whatever it's painted with.
-pub data Desk { place: Place, marks: Marks, paper: Paper?, student: Student?, is_clashing: Bool }
+// `class` is none on a broken seat, whatever it's painted with.
+pub data Desk { place: Place, marks: Marks, class: Class?, student: Student?, is_clashing: Bool }
 
 // The room's desks, a row at a time from the front.
 pub fn chart(exam: Exam, seating: Seating, room: Room) -> List<List<Desk>> {
@@ -16,8 +16,12 @@ pub fn chart(exam: Exam, seating: Seating, room: Room) -> List<List<Desk>> {
     desks.size == room.layout.columns() and every column, desk in desks {
       desk.place == room.place(row, column)
         and desk.marks == room.grid[row][column]
-        and desk.paper?.id
-          == (if desk.marks.usable_paper() is some(id) and exam.papers.has(id) { id } else { none })
+        and desk.class?.id
+          == (if desk.marks.usable_class() is some(id) and exam.classes.has(id) {
+            id
+          } else {
+            none
+          })
     }
   }
 
@@ -45,8 +49,8 @@ pub fn chart(exam: Exam, seating: Seating, room: Room) -> List<List<Desk>> {
   var rows = List.filled_by(room.layout.rows, row => {
     List.filled_by(room.layout.columns(), column => {
       marks = room.grid[row][column]
-      paper = if marks.usable_paper() is some(id) { exam.papers.get(id) } else { none }
-      Desk { place: room.place(row, column), marks, paper, student: none, is_clashing: false }
+      class = if marks.usable_class() is some(id) { exam.classes.get(id) } else { none }
+      Desk { place: room.place(row, column), marks, class, student: none, is_clashing: false }
     })
   })
 
@@ -81,12 +85,12 @@ pub fn Desk.description(self) -> Text {
     if student.needs_access { parts.push("access needs") }
   } else {
     parts.push(
-      if @marks.is_broken { "broken" } else if @paper is none { "unpainted" } else { "empty" }
+      if @marks.is_broken { "broken" } else if @class is none { "unpainted" } else { "empty" }
     )
   }
 
-  if @paper is some(paper) { parts.push(paper.name) }
+  if @class is some(class) { parts.push(class.name) }
   if @marks.is_near_door { parts.push("near the door") }
-  if @is_clashing { parts.push("same paper as a neighbor") }
+  if @is_clashing { parts.push("same class as a neighbor") }
   "{@place.label()}: {parts.join(", ")}"
 }

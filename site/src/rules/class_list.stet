@@ -3,7 +3,7 @@
 import csv
 import unicode
 import ./exam { Exam }
-import ./place { PaperId }
+import ./place { ClassId }
 import ./rolls { as_ranges, next_roll, split_roll }
 import ./student { Student }
 
@@ -94,11 +94,11 @@ fn repeats(rolls: [Text]) -> List<Text> {
   again.keys()
 }
 
-// Enrolls each of the entries for this paper.
-pub fn with_class(take exam: Exam, paper: PaperId, entries: [Entry]) -> Exam {
-  claim if exam.papers.has(paper) and entries.all_distinct(entry => entry.roll) {
+// Enrolls each of the entries in this class.
+pub fn with_class(take exam: Exam, class: ClassId, entries: [Entry]) -> Exam {
+  claim if exam.classes.has(class) and entries.all_distinct(entry => entry.roll) {
     every entry in entries {
-      exam.students.has(entry.roll) or is_enrolled_in(result, paper, entry)
+      exam.students.has(entry.roll) or is_enrolled_in(result, class, entry)
     }
   }
 
@@ -112,22 +112,22 @@ pub fn with_class(take exam: Exam, paper: PaperId, entries: [Entry]) -> Exam {
       (old exam).students.has(roll) or any done in entries[..at] { done.roll == roll }
     }
 
-    invariant if exam.papers.has(paper) and entries.all_distinct(each => each.roll) {
+    invariant if exam.classes.has(class) and entries.all_distinct(each => each.roll) {
       every done in entries[..at] {
-        (old exam).students.has(done.roll) or is_enrolled_in(exam, paper, done)
+        (old exam).students.has(done.roll) or is_enrolled_in(exam, class, done)
       }
     }
 
     (roll, name, needs_access) = (entry.roll, entry.name, entry.needs_access)
-    _ = exam.enroll(Student { roll, name, paper, needs_access })
+    _ = exam.enroll(Student { roll, name, class, needs_access })
   }
 
   exam
 }
 
-spec fn is_enrolled_in(exam: Exam, paper: PaperId, entry: Entry) -> Bool {
+spec fn is_enrolled_in(exam: Exam, class: ClassId, entry: Entry) -> Bool {
   exam.students.get(entry.roll)
-    == Student { roll: entry.roll, name: entry.name, paper, needs_access: entry.needs_access }
+    == Student { roll: entry.roll, name: entry.name, class, needs_access: entry.needs_access }
 }
 
 // It takes a whole word, since a student called Carroll may be missing a roll number.

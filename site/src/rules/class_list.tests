@@ -1,6 +1,6 @@
 fn read(text: Str, prefix: Str = "") -> ClassList {
   enrolled: List<Text> = ["500", "501"]
-  read_class_list(text, prefix, Map.of(enrolled, roll => (roll, Student { roll, paper: 1 })))
+  read_class_list(text, prefix, Map.of(enrolled, roll => (roll, Student { roll, class: 1 })))
 }
 
 fn rolls_in(text: Str, prefix: Str = "") -> Text {

@@ -1,21 +1,21 @@
 // The figures that are worked out from a seating.
 import ./exam { Exam }
-import ./paper { Paper }
-import ./place { PaperId }
+import ./class { Class }
+import ./place { ClassId }
 import ./room { Room, Seat }
 import ./seating { Placement, Seating, are_in_conflict }
 
 // How many copies of one question paper to pack.
-pub data Copies { paper: Paper, seated: Int, spares: Int, total: Int }
+pub data Copies { class: Class, seated: Int, spares: Int, total: Int }
 
-spec fn writers(placed: [Placement], room: Room, paper: PaperId) -> Int {
-  placed.count(p => p.seat.place.room == room.id and p.student.paper == paper)
+spec fn writers(placed: [Placement], room: Room, class: ClassId) -> Int {
+  placed.count(p => p.seat.place.room == room.id and p.student.class == class)
 }
 
 // What goes in a room's packet. A room gets no spares of a paper that nobody there is writing.
 pub fn packet(exam: Exam, seating: Seating, room: Room) -> List<Copies> {
   claim every line in result {
-    line.seated == writers(seating.placed, room, line.paper.id)
+    line.seated == writers(seating.placed, room, line.class.id)
       and line.seated > 0
       and line.spares == (room.spares else exam.spares)
       and line.total == line.seated + line.spares
@@ -23,28 +23,28 @@ pub fn packet(exam: Exam, seating: Seating, room: Room) -> List<Copies> {
 
   // No student sits down to find that their paper wasn't packed.
   claim every p in seating.placed {
-    if p.seat.place.room == room.id and exam.papers.has(p.student.paper) {
-      any line in result { line.paper.id == p.student.paper }
+    if p.seat.place.room == room.id and exam.classes.has(p.student.class) {
+      any line in result { line.class.id == p.student.class }
     }
   }
 
   claim every i, a in result {
-    every j, b in result { i == j or a.paper.id != b.paper.id }
+    every j, b in result { i == j or a.class.id != b.class.id }
   }
 
   spares = room.spares else exam.spares
   var lines = List<Copies>()
-  for id, paper in exam.papers {
-    invariant every line in lines { not _rest.has(line.paper.id) }
-    invariant every done, _ in exam.papers {
+  for id, class in exam.classes {
+    invariant every line in lines { not _rest.has(line.class.id) }
+    invariant every done, _ in exam.classes {
       _rest.has(done)
         or writers(seating.placed, room, done) == 0
-        or any line in lines { line.paper.id == done }
+        or any line in lines { line.class.id == done }
     }
 
-    seated = seating.placed.count(p => p.seat.place.room == room.id and p.student.paper == id)
+    seated = seating.placed.count(p => p.seat.place.room == room.id and p.student.class == id)
     if seated > 0 {
-      lines.push(Copies { paper, seated, spares, total: seated + spares })
+      lines.push(Copies { class, seated, spares, total: seated + spares })
     }
   }
 
@@ -53,14 +53,14 @@ pub fn packet(exam: Exam, seating: Seating, room: Room) -> List<Copies> {
 
 // How many copies of each paper the whole exam needs, which is the sum of the rooms' packets.
 pub fn copies_to_print(exam: Exam, seating: Seating) -> List<Copies> {
-  claim result.map(line => line.paper) == exam.papers.values()
+  claim result.map(line => line.class) == exam.classes.values()
   claim every line in result { adds_up(line, exam, seating.placed, exam.rooms) }
 
-  var totals = exam.papers.values().map(paper => Copies { paper, seated: 0, spares: 0, total: 0 })
+  var totals = exam.classes.values().map(class => Copies { class, seated: 0, spares: 0, total: 0 })
   for at, room in exam.rooms {
-    invariant totals.map(line => line.paper) == exam.papers.values()
+    invariant totals.map(line => line.class) == exam.classes.values()
     invariant every line in totals {
-      exam.papers.has(line.paper.id) and adds_up(line, exam, seating.placed, exam.rooms[..at])
+      exam.classes.has(line.class.id) and adds_up(line, exam, seating.placed, exam.rooms[..at])
     }
 
     packed = packet(exam, seating, room)
@@ -71,7 +71,7 @@ pub fn copies_to_print(exam: Exam, seating: Seating) -> List<Copies> {
 }
 
 fn Copies.plus_share_of(self, packed: [Copies]) -> Copies {
-  share = packed.first_where(line => line.paper.id == @paper.id) else return self
+  share = packed.first_where(line => line.class.id == @class.id) else return self
   Copies {
     ..self,
     seated: @seated + share.seated,
@@ -80,54 +80,54 @@ fn Copies.plus_share_of(self, packed: [Copies]) -> Copies {
   }
 }
 
-// The line counts its paper's writers in these rooms, and the spares of each room that has any.
+// The line counts its class's writers in these rooms, and the spares of each room that has any.
 spec fn adds_up(line: Copies, exam: Exam, placed: [Placement], rooms: [Room]) -> Bool {
-  line.seated == rooms.sum(room => writers(placed, room, line.paper.id))
+  line.seated == rooms.sum(room => writers(placed, room, line.class.id))
     and line.spares == rooms.sum(room => {
-      if writers(placed, room, line.paper.id) > 0 { room.spares else exam.spares } else { 0 }
+      if writers(placed, room, line.class.id) > 0 { room.spares else exam.spares } else { 0 }
     })
     and line.total == line.seated + line.spares
 }
 
-// One paper's seats, beside its enrollment. `seats` counts those that are painted and not broken,
+// One class's seats, beside its enrollment. `seats` counts those that are painted and not broken,
 // and `spare` is how many more students they could take.
-pub data Tally { paper: Paper, enrolled: Int, seats: Int, unseated: Int, spare: Int }
+pub data Tally { class: Class, enrolled: Int, seats: Int, unseated: Int, spare: Int }
 
 pub fn tallies(exam: Exam, seating: Seating) -> List<Tally> {
-  claim result.map(tally => tally.paper) == exam.papers.values()
+  claim result.map(tally => tally.class) == exam.classes.values()
   claim every tally in result {
-    tally.enrolled == exam.students.values().count(student => student.paper == tally.paper.id)
-      and tally.seats == exam.seats().count(seat => seat.paper == tally.paper.id)
-      and tally.unseated == seating.unseated.count(student => student.paper == tally.paper.id)
-      and tally.spare == spare_seats(seating, tally.paper.id).size
+    tally.enrolled == exam.students.values().count(student => student.class == tally.class.id)
+      and tally.seats == exam.seats().count(seat => seat.class == tally.class.id)
+      and tally.unseated == seating.unseated.count(student => student.class == tally.class.id)
+      and tally.spare == spare_seats(seating, tally.class.id).size
   }
 
   seats = exam.seats()
-  exam.papers.values().map(paper => Tally {
-    paper,
-    enrolled: exam.students.count((_, student) => student.paper == paper.id),
-    seats: seats.count(seat => seat.paper == paper.id),
-    unseated: seating.unseated.count(student => student.paper == paper.id),
-    spare: spare_seats(seating, paper.id).size,
+  exam.classes.values().map(class => Tally {
+    class,
+    enrolled: exam.students.count((_, student) => student.class == class.id),
+    seats: seats.count(seat => seat.class == class.id),
+    unseated: seating.unseated.count(student => student.class == class.id),
+    spare: spare_seats(seating, class.id).size,
   })
 }
 
-// The seats that more students of this paper would get, one after another. Open seats can clash
+// The seats that more students of this class would get, one after another. Open seats can clash
 // with each other, so that may not be all of them.
-pub fn spare_seats(seating: Seating, paper: PaperId) -> List<Seat> {
-  // They could all be used at once, and then no other seat for the paper could.
-  claim every seat in result { seat.paper == paper and seating.open.has(seat) }
+pub fn spare_seats(seating: Seating, class: ClassId) -> List<Seat> {
+  // They could all be used at once, and then no other seat for the class could.
+  claim every seat in result { seat.class == class and seating.open.has(seat) }
   claim every i, a in result {
     every j, b in result { i == j or not are_in_conflict(seating.rule, a, b) }
   }
 
   claim every seat in seating.open {
-    seat.paper != paper or any taken in result { are_in_conflict(seating.rule, taken, seat) }
+    seat.class != class or any taken in result { are_in_conflict(seating.rule, taken, seat) }
   }
 
   var spare = List<Seat>()
   for seat in seating.open {
-    if seat.paper == paper and not spare.any(taken => are_in_conflict(seating.rule, taken, seat)) {
+    if seat.class == class and not spare.any(taken => are_in_conflict(seating.rule, taken, seat)) {
       spare.push(seat)
     }
   }

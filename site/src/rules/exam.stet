@@ -1,8 +1,8 @@
-// One sitting of an exam: all that the teacher has entered. The seating is worked out from it.
+// An exam: all that the teacher has entered. The seating is worked out from it.
 import json { Json }
 import time
-import ./paper { Paper, color_count }
-import ./place { NeighborRule, PaperId, Place, RoomId }
+import ./class { Class, color_count }
+import ./place { NeighborRule, ClassId, Place, RoomId }
 import ./rolls { roll_order }
 import ./room { Layout, Marks, Room, Seat, Spares }
 import ./seating { Seating, fill }
@@ -21,14 +21,14 @@ pub type Exam {
   pub heading: Heading = Heading {},
   pub rule: NeighborRule = NeighborRule {},
   pub spares: Spares = 2,
-  pub readonly papers: Map<PaperId, Paper> = Map(),
+  pub readonly classes: Map<ClassId, Class> = Map(),
   pub readonly students: Map<Text, Student> = Map(),
   pub readonly rooms: List<Room> = [],
   pub readonly is_locked: Bool = false,
 }
-  // No two students have the same roll number, and each writes one of the exam's papers.
-  claim every roll, student in @students { student.roll == roll and @papers.has(student.paper) }
-  claim every id, paper in @papers { paper.id == id }
+  // No two students have the same roll number, and each is in one of the exam's classes.
+  claim every roll, student in @students { student.roll == roll and @classes.has(student.class) }
+  claim every id, class in @classes { class.id == id }
   // allow(slow-guard): a school has tens of rooms.
   claim every i, a in @rooms {
     every j, b in @rooms { i == j or a.id != b.id }
@@ -40,7 +40,7 @@ pub type Exam {
     @is_locked == old @is_locked and keeps_locks(old @students, @students)
   }
   // Nor does any other change drop a student, who would then be neither seated nor listed.
-  claim every method except [withdraw, remove_paper, amend] {
+  claim every method except [withdraw, remove_class, amend] {
     every roll, _ in old @students { @students.has(roll) }
   }
 
@@ -48,7 +48,7 @@ pub spec fn keeps_locks(before: Map<Text, Student>, after: Map<Text, Student>) -
   every roll, student in after { student.locked_seat == before.get(roll)?.locked_seat }
 }
 
-pub Exam is Json
+pub Exam is Json { classes as "papers" }
 
 pub fn Exam.new() -> Exam { Exam {} }
 
@@ -62,38 +62,38 @@ pub fn Exam.with_only_rooms(self) -> Exam {
   }
 }
 
-pub fn Exam.add_paper(edit self, name: Str, code: Str) -> PaperId {
-  id = (@papers.keys().max() else 0) + 1
+pub fn Exam.add_class(edit self, name: Str, code: Str) -> ClassId {
+  id = (@classes.keys().max() else 0) + 1
   colors = List.filled_by(color_count, color => Int(color))
-  color = colors.min_by(color => @papers.count((_, paper) => paper.color == color)) else 0
-  @papers[id] = Paper { id, name, code, color }
+  color = colors.min_by(color => @classes.count((_, class) => class.color == color)) else 0
+  @classes[id] = Class { id, name, code, color }
   id
 }
 
-pub fn Exam.rename_paper(edit self, id: PaperId, name: Str, code: Str) {
-  paper = @papers.get(id) else return
-  @papers[id] = Paper { ..paper, name, code }
+pub fn Exam.rename_class(edit self, id: ClassId, name: Str, code: Str) {
+  class = @classes.get(id) else return
+  @classes[id] = Class { ..class, name, code }
 }
 
-// The paper's students and its paint go with it.
-pub fn Exam.remove_paper(edit self, id: PaperId) {
+// The class's students and its paint go with it.
+pub fn Exam.remove_class(edit self, id: ClassId) {
   claim every roll, student in old @students {
-    @students.get(roll) == if student.paper == id { none } else { student }
+    @students.get(roll) == if student.class == id { none } else { student }
   }
 
-  @students.retain((_, student) => student.paper != id)
-  @papers.retain((other, _) => other != id)
-  @rooms = @rooms.map(room => room.repainted(paper => if paper == id { none } else { paper }))
+  @students.retain((_, student) => student.class != id)
+  @classes.retain((other, _) => other != id)
+  @rooms = @rooms.map(room => room.repainted(class => if class == id { none } else { class }))
 }
 
-// Returns false, and changes nothing, if the roll number is taken or there's no such paper.
+// Returns false, and changes nothing, if the roll number is taken or there's no such class.
 pub fn Exam.enroll(edit self, student: Student) -> Bool {
   proved require student.locked_seat is none
-  claim result == (not old @students.has(student.roll) and @papers.has(student.paper))
+  claim result == (not old @students.has(student.roll) and @classes.has(student.class))
   claim if result { @students.get(student.roll) == student } else { identical(self, old self) }
   claim every roll, other in old @students { @students.get(roll) == other }
 
-  if @students.has(student.roll) or not @papers.has(student.paper) { return false }
+  if @students.has(student.roll) or not @classes.has(student.class) { return false }
   @students[student.roll] = student
   true
 }
@@ -103,7 +103,7 @@ pub fn Exam.enroll(edit self, student: Student) -> Bool {
 pub fn Exam.amend(edit self, roll: Str, student: Student) -> Bool {
   claim result
     == (old @students.has(roll)
-      and @papers.has(student.paper)
+      and @classes.has(student.class)
       and (student.roll == roll or not old @students.has(student.roll)))
   claim @is_locked == old @is_locked
   claim if result {
@@ -117,7 +117,7 @@ pub fn Exam.amend(edit self, roll: Str, student: Student) -> Bool {
   claim @students.size == old @students.size
 
   is_taken = student.roll != roll and @students.has(student.roll)
-  if is_taken or not @papers.has(student.paper) { return false }
+  if is_taken or not @classes.has(student.class) { return false }
   before = @students.swap_remove(roll) else return false
   @students[student.roll] = Student { ..student, locked_seat: before.locked_seat }
   true
@@ -252,7 +252,7 @@ pub spec fn differ_only_in_locks(a: Exam, b: Exam) -> Bool {
   a.heading == b.heading
     and a.rule == b.rule
     and a.spares == b.spares
-    and a.papers == b.papers
+    and a.classes == b.classes
     and identical(a.rooms, b.rooms)
     and (every roll, _ in b.students { a.students.has(roll) })
     and every roll, student in a.students {
@@ -280,5 +280,5 @@ pub fn Exam.unlock(edit self) {
 spec fn is_usable_seat(room: Room, seat: Seat) -> Bool {
   room.has(seat.place)
     and room.grid[seat.place.row][seat.place.column]
-      == Marks { paper: seat.paper, is_broken: false, is_near_door: seat.is_near_door }
+      == Marks { class: seat.class, is_broken: false, is_near_door: seat.is_near_door }
 }

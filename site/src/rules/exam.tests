@@ -11,24 +11,24 @@ test "rooms fill in the order that they're listed" {
 
 test "students are seated by roll number, and not in the order that they were enrolled" {
   var exam = exam_in([["a. a."]], [0])
-  for roll in ["9A10", "9A9"] { expect exam.enroll(Student { roll, paper: 1 }) }
+  for roll in ["9A10", "9A9"] { expect exam.enroll(Student { roll, class: 1 }) }
   expect whereabouts(exam) == ["9A10 1:A3", "9A9 1:A1"]
 }
 
 test "a roll number can't be used twice, by enrolling or by amending" {
   var exam = exam_in([], [2, 0])
-  expect not exam.enroll(Student { roll: "101", paper: 2 })
-  expect not exam.amend("102", Student { roll: "101", paper: 1 })
-  expect exam.amend("102", Student { roll: "207", paper: 2 })
+  expect not exam.enroll(Student { roll: "101", class: 2 })
+  expect not exam.amend("102", Student { roll: "101", class: 1 })
+  expect exam.amend("102", Student { roll: "207", class: 2 })
   expect exam.students.keys() == ["101", "207"]
 }
 
-test "removing a paper removes its students and its paint, and frees its color" {
+test "removing a class removes its students and its paint, and frees its color" {
   var exam = exam_in([["ab Ab"]], [1, 1])
-  exam.remove_paper(1)
+  exam.remove_class(1)
   expect picture(exam.rooms[0]) == [".b .b"] and whereabouts(exam) == ["201 1:A2"]
-  id = exam.add_paper("Art", "ART")
-  expect exam.papers.get(id)?.color == 0
+  id = exam.add_class("Art", "ART")
+  expect exam.classes.get(id)?.color == 0
 }
 
 test "an exam reads back from JSON, unless it has been made inconsistent" {

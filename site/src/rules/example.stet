@@ -2,7 +2,7 @@
 import time
 import ./auto_paint { auto_paint }
 import ./exam { Exam, Heading }
-import ./paper { suggest_code }
+import ./class { suggest_code }
 import ./room { Layout, Marks, Room }
 import ./student { Student }
 
@@ -30,10 +30,10 @@ pub fn example() -> Exam {
     hours: "9:30 to 12:30",
   }
 
-  add_class(edit exam, "Class 8 English", [("8A", 24), ("8B", 22)])
-  add_class(edit exam, "Class 9 Mathematics", [("9A", 28), ("9B", 26)])
-  add_class(edit exam, "Class 10 Science", [("10A", 25), ("10B", 23)])
-  add_class(edit exam, "Class 11 Economics", [("11A", 30)])
+  enroll_class(edit exam, "Class 8 English", [("8A", 24), ("8B", 22)])
+  enroll_class(edit exam, "Class 9 Mathematics", [("9A", 28), ("9B", 26)])
+  enroll_class(edit exam, "Class 10 Science", [("10A", 25), ("10B", 23)])
+  enroll_class(edit exam, "Class 11 Economics", [("11A", 30)])
 
   classroom = Layout { rows: 6, benches: 3, bench_size: 2, door: :front_left }
   add_room(edit exam, "Room 101", Layout { ..classroom, benches: 4 }, broken: [(3, 5)])
@@ -45,15 +45,15 @@ pub fn example() -> Exam {
   exam
 }
 
-fn add_class(edit exam: Exam, name: Str, sections: [(Str, Int)]) {
-  paper = exam.add_paper(name, suggest_code(name))
+fn enroll_class(edit exam: Exam, name: Str, sections: [(Str, Int)]) {
+  class = exam.add_class(name, suggest_code(name))
   for (section, size) in sections {
     for number in 1..=size {
       roll = "{section}{number.zero_pad(2)}"
       given = given_names[(number - 1) * given_names.size / size]
       family = family_names[exam.students.size * 7 % family_names.size]
       needs_access = access_rolls.has(roll)
-      _ = exam.enroll(Student { roll, name: "{given} {family}", paper, needs_access })
+      _ = exam.enroll(Student { roll, name: "{given} {family}", class, needs_access })
     }
   }
 }

@@ -8,9 +8,9 @@ proof fn locking_keeps_a_seat(before: Exam, after: Exam, p: Placement) {
   require before.seating().placed.has(p)
   claim is_kept(after.seating(), p)
 
-  every_seat_works_and_has_the_right_paper(before, p)
+  every_seat_works_and_has_the_right_class(before, p)
   prove every q in before.seating().placed { before.students.get(q.student.roll) == q.student } by {
-    every_seat_works_and_has_the_right_paper(before, q)
+    every_seat_works_and_has_the_right_class(before, q)
   }
 
   if after.students.get(p.student.roll) is some(student)
@@ -25,7 +25,7 @@ proof fn locking_keeps_a_seat(before: Exam, after: Exam, p: Placement) {
     }
 
     prove every q in after.seating().placed { after.students.get(q.student.roll) == q.student } by {
-      every_seat_works_and_has_the_right_paper(after, q)
+      every_seat_works_and_has_the_right_class(after, q)
     }
   }
 }
@@ -36,7 +36,7 @@ proof fn locking_gives_no_seat(before: Exam, after: Exam, p: Placement) {
   require after.seating().placed.has(p)
   claim is_kept(before.seating(), p)
 
-  every_seat_works_and_has_the_right_paper(after, p)
+  every_seat_works_and_has_the_right_class(after, p)
   prove before.seats().has(p.seat)
   if before.students.get(p.student.roll) is some(student) {
     prove before.students.values().has(student)
@@ -53,6 +53,6 @@ spec fn is_kept(seating: Seating, p: Placement) -> Bool {
   any q in seating.placed {
     q.student.roll == p.student.roll
       and q.seat.place == p.seat.place
-      and q.student.paper == p.student.paper
+      and q.student.class == p.student.class
   }
 }

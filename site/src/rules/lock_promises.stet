@@ -2,7 +2,7 @@
 import ./exam { Exam, differ_only_in_locks, keeps_locks, records }
 import ./locking { moves, settled }
 import ./place { Place }
-import ./promises { every_seat_works_and_has_the_right_paper }
+import ./promises { every_seat_works_and_has_the_right_class }
 import ./room { Room }
 import ./seating { Placement, Seating }
 import ./student { Student }
@@ -41,10 +41,10 @@ pub proof fn a_change_moves_nobody_whose_seat_it_leaves(
 ) {
   require records(before, before.seating()) and keeps_locks(before.students, after.students)
   require before.seating().placed.has(p)
-    and after.students.get(p.student.roll)?.paper == p.student.paper
+    and after.students.get(p.student.roll)?.class == p.student.class
   require after.rooms.has(room) and is_usable_by(p.student, room, p.seat.place)
   require every other in before.seating().placed {
-    after.students.get(other.student.roll)?.paper != p.student.paper
+    after.students.get(other.student.roll)?.class != p.student.class
       or not are_neighbors_in(after, room, other.seat.place, p.seat.place)
   }
 
@@ -78,7 +78,7 @@ pub proof fn a_locked_seat_is_kept(exam: Exam, student: Student, room: Room, pla
   if room.seat_at(place.row, place.column) is some(seat) {
     prove exam.seats().has(seat)
     prove every p in exam.seating().placed { exam.students.get(p.student.roll) == p.student } by {
-      every_seat_works_and_has_the_right_paper(exam, p)
+      every_seat_works_and_has_the_right_class(exam, p)
     }
 
     prove every p in exam.seating().placed {
@@ -111,14 +111,14 @@ spec fn is_at(a: Place, b: Place) -> Bool {
 spec fn is_usable_by(student: Student, room: Room, place: Place) -> Bool {
   room.id == place.room
     and room.grid.get(place.row)?.get(place.column) is some(marks)
-    and marks.paper == student.paper
+    and marks.class == student.class
     and not marks.is_broken
 }
 
-// Of two neighbors who write one paper, one has to go. It's never a student with access needs, if
+// Of two neighbors of one class, one has to go. It's never a student with access needs, if
 // the other has none.
 spec fn may_give_way(student: Student, other: Student) -> Bool {
-  other.paper == student.paper and (other.needs_access or not student.needs_access)
+  other.class == student.class and (other.needs_access or not student.needs_access)
 }
 
 // A stricter rule, or longer benches, can make neighbors of two seats that weren't.

@@ -1,7 +1,7 @@
 // While the seating is locked, a student moves only if their seat can't be theirs any more, or if
 // the teacher moves them.
 import ./exam { Exam, differ_only_in_locks, records }
-import ./place { PaperId, Place }
+import ./place { ClassId, Place }
 import ./rolls { as_ranges }
 import ./room { Marks }
 import ./seating { Seating }
@@ -70,9 +70,8 @@ pub fn Refusal.explanation(self) -> Text {
     :gone => "That student or that seat is no longer there."
     :broken => "That seat is broken."
     :taken => "Choose an empty seat, or its student would be left with none."
-    :cannot_give_way =>
-      "Choose an empty seat, or that of someone who writes the same paper and has no access needs."
-    :neighbors(a, b) => "That would make {a} and {b} neighbors, and they write the same paper."
+    :cannot_give_way => "Choose an empty seat, or that of a classmate who has no access needs."
+    :neighbors(a, b) => "That would make {a} and {b} neighbors, and they're classmates."
   }
 }
 
@@ -99,19 +98,19 @@ pub fn with_move(take exam: Exam, roll: Str, to: Place) -> Exam {
   if mover.locked_seat is some(from) {
     if sitter is some(other) {
       exam.lock_student(other.roll, from)
-      paint(edit exam, from, other.paper)
-    } else if marks.paper != mover.paper {
+      paint(edit exam, from, other.class)
+    } else if marks.class != mover.class {
       paint(edit exam, from, none)
     }
   } else if sitter is some(other) {
     // Both will be locked to the one seat. Filling gives it to the student with access needs, and
     // treats the other as if it had broken.
     if not mover.needs_access { fail Refusal.taken }
-    if other.needs_access or other.paper != mover.paper { fail Refusal.cannot_give_way }
+    if other.needs_access or other.class != mover.class { fail Refusal.cannot_give_way }
   }
 
   exam.lock_student(roll, to)
-  paint(edit exam, to, mover.paper)
+  paint(edit exam, to, mover.class)
   prove every other, student in locked.students {
     other == roll or other == sitter?.roll or exam.students.get(other) == student
   }
@@ -126,10 +125,10 @@ fn marks_at(exam: Exam, place: Place) -> Marks {
   room.grid[place.row][place.column]
 }
 
-fn paint(edit exam: Exam, place: Place, paper: PaperId?) {
+fn paint(edit exam: Exam, place: Place, class: ClassId?) {
   claim identical(exam.students, old exam.students)
 
-  marks = Marks { ..marks_at(exam, place), paper }
+  marks = Marks { ..marks_at(exam, place), class }
   var room = copy (exam.room(place.room) else fail Refusal.gone)
   room.mark(place.row, place.column, marks)
   exam.put_room(room)
@@ -141,7 +140,7 @@ fn check_neighbors(exam: Exam, roll: Str) {
   place = student.locked_seat else return
   for _, other in exam.students {
     theirs = other.locked_seat else continue
-    if other.paper == student.paper and exam.rule.are_neighbors(place, theirs) {
+    if other.class == student.class and exam.rule.are_neighbors(place, theirs) {
       fail Refusal.neighbors(roll, other.roll)
     }
   }

@@ -27,16 +27,16 @@ pub fn expected_news(before: Exam, after: Exam) -> Text? {
 fn may_move(p: Placement, change: Change, after: Exam) -> Bool {
   (student, place) = (p.student, p.seat.place)
   match change {
-    :paint(at, paper) => at == place and paper != student.paper
+    :paint(at, class) => at == place and class != student.class
     :erase(at) | :break_or_mend(at) => at == place
     :withdraw(roll) => roll == student.roll
-    :amend(roll, amended) => roll == student.roll and amended.paper != student.paper
+    :amend(roll, amended) => roll == student.roll and amended.class != student.class
     :move(roll, to) => roll == student.roll or to == place
     :set_reach(_) | :switch_aisles => is_crowded_out(p, after)
     :resize_room(id, layout) => id == place.room
       and (place.row >= layout.rows or place.column >= layout.columns() or is_crowded_out(p, after))
     :remove_room(id) => id == place.room
-    :remove_paper(id) => id == student.paper
+    :remove_class(id) => id == student.class
     :switch_lock => true
     :enroll(_) | :switch_access(_) | :paint_missing | :move_room(_, _) => false
   }
@@ -48,7 +48,7 @@ fn is_crowded_out(p: Placement, after: Exam) -> Bool {
   room = after.room(p.seat.place.room) else return false
   place = room.place(p.seat.place.row, p.seat.place.column)
   after.seating().placed.any(other => {
-    other.student.paper == p.student.paper
+    other.student.class == p.student.class
       and (other.student.needs_access or not p.student.needs_access)
       and other.student.locked_seat?.label() == other.seat.place.label()
       and after.rule.are_neighbors(place, other.seat.place)
@@ -154,7 +154,7 @@ test "an unseated student gets a taken seat just if their access needs outrank i
     for p in seating.placed {
       is_allowed = (with_move(exam, mover.roll, p.seat.place) != exam) catch _ { false }
       expect is_allowed
-        == (mover.needs_access and not p.student.needs_access and p.student.paper == mover.paper)
+        == (mover.needs_access and not p.student.needs_access and p.student.class == mover.class)
       if is_allowed { check_move(exam, mover.roll, p.seat.place) }
     }
   }

@@ -3,14 +3,14 @@
 //
 // The blank seats are divided into lanes, like the black and the white squares of a chessboard, so
 // that no two seats of one lane are neighbors. The lanes are laid end to end through all the rooms,
-// and the papers are poured along them, largest first. So most rooms get just two papers, and each
-// paper's roll numbers run on from one room to the next.
+// and the classes are poured along them, largest first. So most rooms get just two classes, and
+// each class's roll numbers run on from one room to the next.
 import ./auto_paint { paint_if_clear }
-import ./place { NeighborRule, PaperId, Row }
+import ./place { NeighborRule, ClassId, Row }
 import ./room { Room }
 
-// How many more seats a paper needs, and how many it needs near a door.
-pub data Need { paper: PaperId, seats: Int, near_door: Int }
+// How many more seats a class needs, and how many it needs near a door.
+pub data Need { class: ClassId, seats: Int, near_door: Int }
 
 // A working seat that has no paint. `room` is a position in the list of rooms.
 data Blank { room: Size, row: Row, column: Size, lane: Int, is_near_door: Bool }
@@ -59,14 +59,14 @@ fn Plan.poured(take self, blanks: [Blank]) -> Plan {
   self
 }
 
-// Sets seats aside near the doors, beginning with those that `draft` gave to the same paper.
+// Sets seats aside near the doors, beginning with those that `draft` gave to the same class.
 fn Plan.with_door_seats(take self, draft: Plan) -> Plan {
   doors = @blanks().filter(blank => blank.is_near_door)
   for must_match in [true, false] {
     for blank in doors {
-      drafted = draft.rooms[blank.room].grid[blank.row][blank.column].paper
+      drafted = draft.rooms[blank.room].grid[blank.row][blank.column].class
       for turn in 0..@needs.size {
-        is_suited = not must_match or drafted == @needs[turn].paper
+        is_suited = not must_match or drafted == @needs[turn].class
         if is_suited and @needs[turn].near_door > 0 and @paint(blank, turn) { break }
       }
     }
@@ -75,10 +75,10 @@ fn Plan.with_door_seats(take self, draft: Plan) -> Plan {
   self
 }
 
-// Gives a seat to the paper whose need is at `turn`, unless a neighbor has that paper.
+// Gives a seat to the class whose need is at `turn`, unless a neighbor has that class.
 fn Plan.paint(edit self, blank: Blank, turn: Size) -> Bool {
-  paper = @needs[turn].paper
-  if not paint_if_clear(edit @rooms[blank.room], blank.row, blank.column, paper, @rule) {
+  class = @needs[turn].class
+  if not paint_if_clear(edit @rooms[blank.room], blank.row, blank.column, class, @rule) {
     return false
   }
 
@@ -93,7 +93,7 @@ fn Plan.blanks(self) -> List<Blank> {
     for column in 0..room.layout.columns() {
       for row in 0..room.layout.rows {
         marks = room.grid[row][column]
-        if marks.is_broken or marks.paper is not none { continue }
+        if marks.is_broken or marks.class is not none { continue }
         lane = lane_of(room, row, column, @rule)
         blanks.push(Blank { room: at, row, column, lane, is_near_door: marks.is_near_door })
       }

@@ -2,7 +2,7 @@
 import json { Json }
 
 pub type RoomId = Int
-pub type PaperId = Int
+pub type ClassId = Int
 
 // Rows are lettered from A at the front, so a room has no more rows than the alphabet has letters.
 pub const max_rows = 26

@@ -4,7 +4,7 @@ import ./chart { chart }
 import ./class_list { read_class_list, with_class }
 import ./counts { Copies, copies_to_print, packet }
 import ./exam { Exam }
-import ./place { PaperId }
+import ./place { ClassId }
 import ./register { register }
 import ./room { Marks, Room }
 import ./room_lists { Group, groups, rooms_in_use }
@@ -14,15 +14,15 @@ import ./student { Student }
 // The form reads the list in this way, and only enrolls it if there's no problem.
 pub proof fn everyone_on_an_accepted_list_is_enrolled(
   exam: Exam,
-  paper: PaperId,
+  class: ClassId,
   text: Text,
   prefix: Text,
 ) {
-  require exam.papers.has(paper)
+  require exam.classes.has(class)
   claim if read_class_list(text, prefix, exam.students) returns list and list.problems.is_empty() {
     every entry in list.entries {
-      with_class(exam, paper, list.entries).students.get(entry.roll) is some(student)
-        and student.paper == paper
+      with_class(exam, class, list.entries).students.get(entry.roll) is some(student)
+        and student.class == class
         and student.needs_access == entry.needs_access
     }
   }
@@ -50,13 +50,13 @@ proof fn counted_once(students: [Student], roll: Text) {
   if students.size > 0 { counted_once(students[..students.size - 1], roll) }
 }
 
-pub proof fn every_seat_works_and_has_the_right_paper(exam: Exam, p: Placement) {
+pub proof fn every_seat_works_and_has_the_right_class(exam: Exam, p: Placement) {
   require exam.seating().placed.has(p)
   claim exam.students.get(p.student.roll) == p.student
   claim any room in exam.rooms {
     room.id == p.seat.place.room
       and room.grid.get(p.seat.place.row)?.get(p.seat.place.column)
-        == Marks { paper: p.student.paper, is_broken: false, is_near_door: p.seat.is_near_door }
+        == Marks { class: p.student.class, is_broken: false, is_near_door: p.seat.is_near_door }
   }
 }
 
@@ -76,21 +76,21 @@ pub proof fn nobody_shares_a_seat(exam: Exam, i: Size, j: Size) {
 
 pub proof fn nobody_can_copy(exam: Exam, a: Placement, b: Placement) {
   require exam.seating().placed.has(a) and exam.seating().placed.has(b)
-  require a.student.paper == b.student.paper
+  require a.student.class == b.student.class
   require exam.rule.crosses_aisles or a.seat.place.bench == b.seat.place.bench
   claim not are_apart_by(a, b, down: 0, across: 1)
   claim exam.rule.reach == :sideways or not are_apart_by(a, b, down: 1, across: 0)
   claim exam.rule.reach != :all_round or not are_apart_by(a, b, down: 1, across: 1)
 }
 
-// A student is left out only if each seat for their paper is taken, or is next to one of its
-// writers.
+// A student is left out only if each seat for their class is taken, or is next to one of its
+// students.
 pub proof fn nobody_is_left_out_needlessly(exam: Exam) {
   claim every student in exam.seating().unseated {
     every seat in exam.seats() {
-      seat.paper != student.paper or any p in exam.seating().placed {
+      seat.class != student.class or any p in exam.seating().placed {
         p.seat.place == seat.place
-          or (p.student.paper == seat.paper and exam.rule.are_neighbors(p.seat.place, seat.place))
+          or (p.student.class == seat.class and exam.rule.are_neighbors(p.seat.place, seat.place))
       }
     }
   }
@@ -101,19 +101,19 @@ pub proof fn nobody_is_left_out_needlessly(exam: Exam) {
 pub proof fn access_needs_come_first(exam: Exam, needy: Student, other: Placement) {
   require exam.students.get(needy.roll) == needy and exam.seating().placed.has(other)
   require needy.needs_access and not other.student.needs_access
-  require needy.paper == other.student.paper
+  require needy.class == other.student.class
   require not exam.is_locked or (needy.locked_seat is none and other.student.locked_seat is none)
   claim any p in exam.seating().placed {
     p.student == needy and (p.seat.is_near_door or not other.seat.is_near_door)
   }
 
-  every_seat_works_and_has_the_right_paper(exam, other)
+  every_seat_works_and_has_the_right_class(exam, other)
   prove exam.seating().everyone().has(needy)
 }
 
 pub proof fn nobody_goes_without_a_paper(exam: Exam, room: Room, p: Placement) {
   require exam.seating().placed.has(p) and p.seat.place.room == room.id
-  claim any line in packet(exam, exam.seating(), room) { line.paper.id == p.student.paper }
+  claim any line in packet(exam, exam.seating(), room) { line.class.id == p.student.class }
 
   prove exam.seating().everyone().has(p.student)
 }
@@ -127,44 +127,44 @@ pub proof fn everyone_seated_is_on_their_rooms_sheets(exam: Exam, room: Room, p:
   }
 
   claim any group in groups(exam, exam.seating(), room) {
-    group.paper.id == p.student.paper and group.placed.has(p)
+    group.class.id == p.student.class and group.placed.has(p)
   }
 
-  every_seat_works_and_has_the_right_paper(exam, p)
+  every_seat_works_and_has_the_right_class(exam, p)
 }
 
 pub proof fn each_packet_matches_its_attendance_list(exam: Exam, room: Room, group: Group) {
   require groups(exam, exam.seating(), room).has(group)
   claim any line in packet(exam, exam.seating(), room) {
-    line.paper.id == group.paper.id
+    line.class.id == group.class.id
       and line.total == group.placed.size + (room.spares else exam.spares)
   }
 
   spec writers = exam.seating().placed
-    .filter(p => p.seat.place.room == room.id and p.student.paper == group.paper.id)
+    .filter(p => p.seat.place.room == room.id and p.student.class == group.class.id)
   nobody_goes_without_a_paper(exam, room, writers[0])
 }
 
 pub proof fn the_totals_count_everyone_seated(exam: Exam, line: Copies) {
   require copies_to_print(exam, exam.seating()).has(line)
-  claim line.seated == exam.seating().placed.count(p => p.student.paper == line.paper.id)
+  claim line.seated == exam.seating().placed.count(p => p.student.class == line.class.id)
 
   prove every p in exam.seating().placed { exam.rooms.any(room => room.id == p.seat.place.room) }
   prove exam.rooms.all_distinct(room => room.id)
 
-  counted_room_by_room(exam.seating().placed, exam.rooms, line.paper.id)
+  counted_room_by_room(exam.seating().placed, exam.rooms, line.class.id)
 }
 
-proof fn counted_room_by_room(placed: [Placement], rooms: [Room], paper: PaperId) {
+proof fn counted_room_by_room(placed: [Placement], rooms: [Room], class: ClassId) {
   require rooms.all_distinct(room => room.id)
   claim rooms.sum(
-    room => placed.count(p => p.seat.place.room == room.id and p.student.paper == paper)
+    room => placed.count(p => p.seat.place.room == room.id and p.student.class == class)
   )
     == placed.count(
-      p => p.student.paper == paper and rooms.any(room => room.id == p.seat.place.room)
+      p => p.student.class == class and rooms.any(room => room.id == p.seat.place.room)
     )
 
-  if rooms.size > 0 { counted_room_by_room(placed, rooms[..rooms.size - 1], paper) }
+  if rooms.size > 0 { counted_room_by_room(placed, rooms[..rooms.size - 1], class) }
 }
 
 pub proof fn the_export_has_everyone_once(exam: Exam) {

@@ -1,4 +1,4 @@
-// Every student with their paper and their seat, in order of roll number.
+// Every student with their class and their seat, in order of roll number.
 import fields
 import ./exam { Exam }
 import ./rolls { roll_order }
@@ -6,7 +6,7 @@ import ./seating { Seating }
 import ./student { Student }
 
 // An unseated student's room is "Unseated", and their seat is empty.
-pub data Line { roll: Text, name: Text, paper: Text, needs_access: Bool, room: Text, seat: Text }
+pub data Line { roll: Text, name: Text, class: Text, needs_access: Bool, room: Text, seat: Text }
 
 pub Line is fields.Fields
 
@@ -45,15 +45,15 @@ spec fn is_about(exam: Exam, line: Line, student: Student) -> Bool {
   line.roll == student.roll
     and line.name == student.name
     and line.needs_access == student.needs_access
-    and line.paper == exam.papers.get(student.paper)?.name
+    and line.class == exam.classes.get(student.class)?.name
 }
 
 fn line_for(exam: Exam, student: Student, room: Str, seat: Str) -> Line {
-  paper = exam.papers.get(student.paper) else panic("a student writes one of the exam's papers")
+  class = exam.classes.get(student.class) else panic("a student is in one of the exam's classes")
   Line {
     roll: student.roll,
     name: student.name,
-    paper: paper.name,
+    class: class.name,
     needs_access: student.needs_access,
     room,
     seat,

@@ -1,6 +1,6 @@
 // A classroom: its benches, and what the teacher has marked on each seat.
 import json { Json }
-import ./place { NeighborRule, PaperId, Place, RoomId, max_rows }
+import ./place { NeighborRule, ClassId, Place, RoomId, max_rows }
 
 pub const max_benches = 10
 pub const max_bench_size = 4
@@ -29,14 +29,12 @@ pub fn Layout.steps_from_door(self, row: Int, column: Int) -> Int {
 }
 
 // A broken seat keeps its paint, so that mending it puts things back as they were.
-pub data Marks is Json {
-  paper: PaperId? = none,
-  is_broken: Bool = false,
-  is_near_door: Bool = false,
-}
+pub data Marks { class: ClassId? = none, is_broken: Bool = false, is_near_door: Bool = false }
 
-pub fn Marks.usable_paper(self) -> PaperId? {
-  if @is_broken { none } else { @paper }
+pub Marks is Json { class as "paper" }
+
+pub fn Marks.usable_class(self) -> ClassId? {
+  if @is_broken { none } else { @class }
 }
 
 // `spares` is none if the room goes by the exam's choice.
@@ -107,8 +105,8 @@ pub fn Room.mark(edit self, row: Size, column: Size, marks: Marks) {
   @grid[row][column] = marks
 }
 
-pub fn Room.repainted(self, paint_over: fn(PaperId?) -> PaperId?) -> Room {
-  grid = @grid.map(row => row.map(marks => Marks { ..marks, paper: paint_over(marks.paper) }))
+pub fn Room.repainted(self, paint_over: fn(ClassId?) -> ClassId?) -> Room {
+  grid = @grid.map(row => row.map(marks => Marks { ..marks, class: paint_over(marks.class) }))
   Room { ..self, grid }
 }
 
@@ -127,18 +125,18 @@ pub fn Room.working_seat_count(self) -> Int {
 }
 
 // A seat that a student could be given, since it's painted and isn't broken.
-pub data Seat { place: Place, paper: PaperId, is_near_door: Bool, steps_from_door: Int }
+pub data Seat { place: Place, class: ClassId, is_near_door: Bool, steps_from_door: Int }
 
 pub fn Room.seat_at(self, row: place.Row, column: Size) -> Seat? {
   // No seat that's painted and in working order is overlooked.
   claim if row < @layout.rows and column < @layout.columns() {
-    result?.paper == if @grid[row][column].is_broken { none } else { @grid[row][column].paper }
+    result?.class == if @grid[row][column].is_broken { none } else { @grid[row][column].class }
   }
 
   marks = try (try @grid.get(row)).get(column)
   Seat {
     place: @place(row, column),
-    paper: try marks.usable_paper(),
+    class: try marks.usable_class(),
     is_near_door: marks.is_near_door,
     steps_from_door: @layout.steps_from_door(row, column),
   }
@@ -170,10 +168,10 @@ pub fn Room.seats(self) -> List<Seat> {
 }
 
 pub fn are_clashing(rule: NeighborRule, a: Seat, b: Seat) -> Bool {
-  a.paper == b.paper and rule.are_neighbors(a.place, b.place)
+  a.class == b.class and rule.are_neighbors(a.place, b.place)
 }
 
-// Each pair of neighbors that are painted with the same paper, once.
+// Each pair of neighbors that are painted with the same class, once.
 pub fn clashes(seats: [Seat], rule: NeighborRule) -> List<(Seat, Seat)> {
   claim every (a, b) in result { seats.has(a) and seats.has(b) and are_clashing(rule, a, b) }
   claim every later in 0..seats.size {

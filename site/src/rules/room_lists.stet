@@ -1,7 +1,7 @@
 // Who sits in each room, as the printed sheets list them.
 import ./exam { Exam }
-import ./paper { Paper }
-import ./place { PaperId }
+import ./class { Class }
+import ./place { ClassId }
 import ./rolls { as_ranges, roll_order }
 import ./room { Room }
 import ./seating { Placement, Seating }
@@ -17,33 +17,33 @@ pub fn rooms_in_use(exam: Exam, seating: Seating) -> List<Room> {
   exam.rooms.filter(room => seating.placed.any(p => p.seat.place.room == room.id))
 }
 
-// Those who write one paper in one room, in order of roll number.
-pub data Group { paper: Paper, placed: List<Placement> }
+// Those of one class who sit in one room, in order of roll number.
+pub data Group { class: Class, placed: List<Placement> }
 
 pub fn groups(exam: Exam, seating: Seating, room: Room) -> List<Group> {
   claim every group in result {
-    exam.papers.get(group.paper.id) == group.paper
+    exam.classes.get(group.class.id) == group.class
       and not group.placed.is_empty()
       and is_permutation(group.placed, seating.placed.filter(p => {
-        p.seat.place.room == room.id and p.student.paper == group.paper.id
+        p.seat.place.room == room.id and p.student.class == group.class.id
       }))
   }
 
   claim every p in seating.placed {
-    if p.seat.place.room == room.id and exam.papers.has(p.student.paper) {
-      any group in result { group.paper.id == p.student.paper }
+    if p.seat.place.room == room.id and exam.classes.has(p.student.class) {
+      any group in result { group.class.id == p.student.class }
     }
   }
 
-  claim result.all_distinct(group => group.paper.id)
+  claim result.all_distinct(group => group.class.id)
 
   in_room = seating.placed.filter(p => p.seat.place.room == room.id)
-  all = exam.papers.values().map(paper => Group { paper, placed: writing(paper, in_room) })
+  all = exam.classes.values().map(class => Group { class, placed: members(class, in_room) })
   all.filter(group => not group.placed.is_empty())
 }
 
-fn writing(paper: Paper, placed: [Placement]) -> List<Placement> {
-  placed.filter(p => p.student.paper == paper.id).sorted_by(p => roll_order(p.student.roll))
+fn members(class: Class, placed: [Placement]) -> List<Placement> {
+  placed.filter(p => p.student.class == class.id).sorted_by(p => roll_order(p.student.roll))
 }
 
 pub fn Group.ranges(self) -> Text { as_ranges(@placed.map(p => p.student.roll)) }
@@ -51,35 +51,35 @@ pub fn Group.ranges(self) -> Text { as_ranges(@placed.map(p => p.student.roll)) 
 // A line of the notice board. `room` is none for those who have no seat.
 pub data Direction { room: Room?, rolls: List<Text> }
 
-pub fn directions(exam: Exam, seating: Seating, paper: PaperId) -> List<Direction> {
+pub fn directions(exam: Exam, seating: Seating, class: ClassId) -> List<Direction> {
   // Nobody is sent to a room that they don't sit in, or to the office if they have a seat.
   claim every line in result {
     every roll in line.rolls {
       if line.room is some(room) {
         any p in seating.placed {
-          p.student.roll == roll and p.student.paper == paper and p.seat.place.room == room.id
+          p.student.roll == roll and p.student.class == class and p.seat.place.room == room.id
         }
       } else {
-        any student in seating.unseated { student.roll == roll and student.paper == paper }
+        any student in seating.unseated { student.roll == roll and student.class == class }
       }
     }
   }
 
   claim every p in seating.placed {
     every room in exam.rooms {
-      if p.student.paper == paper and p.seat.place.room == room.id {
+      if p.student.class == class and p.seat.place.room == room.id {
         any line in result { line.room == room and line.rolls.has(p.student.roll) }
       }
     }
   }
 
   claim every student in seating.unseated {
-    if student.paper == paper {
+    if student.class == class {
       any line in result { line.room is none and line.rolls.has(student.roll) }
     }
   }
 
-  placed = seating.placed.filter(p => p.student.paper == paper)
+  placed = seating.placed.filter(p => p.student.class == class)
   var lines = List<Direction>()
   for at, room in exam.rooms {
     invariant every p in placed {
@@ -94,7 +94,7 @@ pub fn directions(exam: Exam, seating: Seating, paper: PaperId) -> List<Directio
     if not rolls.is_empty() { lines.push(Direction { room, rolls }) }
   }
 
-  rolls = seating.unseated.filter(student => student.paper == paper).map(student => student.roll)
+  rolls = seating.unseated.filter(student => student.class == class).map(student => student.roll)
   if not rolls.is_empty() { lines.push(Direction { room: none, rolls }) }
   lines
 }

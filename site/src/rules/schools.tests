@@ -1,21 +1,21 @@
 // Makes up untidy exams for generated tests. A generated Exam would seldom seat anyone, since its
-// paint and its students would have different papers.
+// paint and its students would have different classes.
 import random
 import ./exam { Exam }
 import ./place { NeighborRule, Reach }
 import ./room { Door, Layout, Marks, Room }
 import ./student { Student }
 
-pub const paper_ids = [2, 3, 4]
+pub const class_ids = [2, 3, 4]
 
-// Three papers in three rooms, with clashes, blanks, broken seats and often too few seats. No id is
-// the same as its position, and students aren't enrolled in order.
+// Three classes in three rooms, with clashes, blanks, broken seats and often too few seats. No id
+// is the same as its position, and students aren't enrolled in order.
 pub fn made_up_exam(seed: u32) -> Exam {
   var rng = random.new(seed), exam = Exam()
   exam.rule = NeighborRule { reach: Reach.all[rng.below(3)], crosses_aisles: rng.below(2) == 0 }
   exam.spares = rng.below(4)
-  for number in 1..=4 { _ = exam.add_paper("Paper {number}", "P{number}") }
-  exam.remove_paper(1)
+  for number in 1..=4 { _ = exam.add_class("Class {number}", "C{number}") }
+  exam.remove_class(1)
 
   for number in 1..=3 {
     layout = made_up_layout(edit rng)
@@ -31,8 +31,8 @@ pub fn made_up_exam(seed: u32) -> Exam {
   exam.move_room(3, 0)
   for number in 0..rng.below(36) {
     roll = "{100 + number * 7 % 40}"
-    (paper, needs_access) = (paper_ids[rng.below(3)], rng.below(5) == 0)
-    expect exam.enroll(Student { roll, name: "Pupil {roll}", paper, needs_access })
+    (class, needs_access) = (class_ids[rng.below(3)], rng.below(5) == 0)
+    expect exam.enroll(Student { roll, name: "Pupil {roll}", class, needs_access })
   }
 
   exam
@@ -49,7 +49,7 @@ pub fn made_up_layout(edit rng: random.Rng) -> Layout {
 
 fn made_up_marks(edit rng: random.Rng) -> Marks {
   Marks {
-    paper: paper_ids.get(rng.below(4)),
+    class: class_ids.get(rng.below(4)),
     is_broken: rng.below(8) == 0,
     is_near_door: rng.below(5) == 0,
   }

@@ -19,9 +19,9 @@ pub type Seating {
   pub readonly unseated: List<Student>,
   pub readonly open: List<Seat>,
 }
-  // Everyone who has a seat has one that's painted with their own paper.
-  claim every p in @placed { p.seat.paper == p.student.paper }
-  // No two students share a seat, and no two neighbors write the same paper.
+  // Everyone who has a seat has one that's painted with their own class.
+  claim every p in @placed { p.seat.class == p.student.class }
+  // No two students share a seat, and no two neighbors are classmates.
   claim every i, a in @placed {
     every j, b in @placed { i == j or not are_in_conflict(@rule, a.seat, b.seat) }
   }
@@ -30,7 +30,7 @@ pub type Seating {
   }
   // Nobody is left out while there's a seat that they could have.
   claim every student in @unseated {
-    every seat in @open { seat.paper != student.paper }
+    every seat in @open { seat.class != student.class }
   }
 
 pub spec fn Seating.everyone(self) -> [Student] { @placed.map(p => p.student) + @unseated }
@@ -50,11 +50,11 @@ pub spec fn Seating.puts_access_first(self) -> Bool {
     other.student.needs_access
       or other.is_locked()
       or ((every left_out in @unseated {
-        not (left_out.needs_access and left_out.paper == other.student.paper)
+        not (left_out.needs_access and left_out.class == other.student.class)
       })
         and every p in @placed {
           not (p.wants_door()
-            and p.student.paper == other.student.paper
+            and p.student.class == other.student.class
             and other.seat.is_near_door)
         })
   }
@@ -64,12 +64,12 @@ spec fn Placement.wants_door(self) -> Bool {
   @student.needs_access and not @seat.is_near_door and not @is_locked()
 }
 
-// Each of these students is in their locked seat, unless it isn't a seat for their paper any more,
+// Each of these students is in their locked seat, unless it isn't a seat for their class any more,
 // or another student's locked seat rules it out. Access needs only give way to access needs.
 pub spec fn Seating.honors_locks(self, students: [Student], seats: [Seat]) -> Bool {
   every student in students {
     every seat in seats {
-      if student.is_locked_to(seat.place) and seat.paper == student.paper {
+      if student.is_locked_to(seat.place) and seat.class == student.class {
         any p in @placed {
           p.is_locked()
             and are_in_conflict(@rule, p.seat, seat)
@@ -81,7 +81,7 @@ pub spec fn Seating.honors_locks(self, students: [Student], seats: [Seat]) -> Bo
 }
 
 // Students keep their locked seats if they can. Then those with access needs choose, and the rest
-// take the first open seat for their paper. Both lists are in the order that they're to be used.
+// take the first open seat for their class. Both lists are in the order that they're to be used.
 pub fn fill(students: [Student], seats: [Seat], rule: NeighborRule) -> Seating {
   claim result.rule == rule
   claim is_permutation(result.everyone(), students)
@@ -123,7 +123,7 @@ pub fn fill(students: [Student], seats: [Seat], rule: NeighborRule) -> Seating {
 spec fn Seating.has_no_door_seat_to_spare(self) -> Bool {
   every p in @placed {
     every seat in @open {
-      not (p.wants_door() and seat.is_near_door and seat.paper == p.student.paper)
+      not (p.wants_door() and seat.is_near_door and seat.class == p.student.class)
     }
   }
 }
@@ -166,17 +166,17 @@ fn access_needs_first(students: [Student]) -> List<Student> {
 
 fn Seating.open_locked_seat(self, student: Student) -> Seat? {
   place = try student.locked_seat
-  @open.first_where(seat => seat.paper == student.paper and seat.place.is_same_seat(place))
+  @open.first_where(seat => seat.class == student.class and seat.place.is_same_seat(place))
 }
 
 fn Seating.seat_in_order(edit self, student: Student) {
-  found = @open.first_where(seat => seat.paper == student.paper)
+  found = @open.first_where(seat => seat.class == student.class)
   if found is some(seat) { @give(student, seat) } else { @unseated.push(student) }
 }
 
 // If no seat that's marked as near the door is left, the closest of the others has to do.
 fn Seating.seat_near_door(edit self, student: Student) {
-  own = @open.filter(seat => seat.paper == student.paper)
+  own = @open.filter(seat => seat.class == student.class)
   if own.first_where(seat => seat.is_near_door) is some(seat) {
     @give(student, seat)
   } else if own.min_by(seat => seat.steps_from_door) is some(seat) {
@@ -187,7 +187,7 @@ fn Seating.seat_near_door(edit self, student: Student) {
 }
 
 fn Seating.give(edit self, student: Student, seat: Seat) {
-  proved require @open.has(seat) and seat.paper == student.paper
+  proved require @open.has(seat) and seat.class == student.class
 
   rule = @rule
   @open.retain(other => not are_in_conflict(rule, seat, other))

@@ -1,7 +1,7 @@
 import ./sketch { sketch }
 
-fn pupil(roll: Str, paper: Int, needs_access: Bool = false) -> Student {
-  Student { roll, paper, needs_access }
+fn pupil(roll: Str, class: Int, needs_access: Bool = false) -> Student {
+  Student { roll, class, needs_access }
 }
 
 fn outcome(rows: [Str], students: [Student]) -> List<Text> {
@@ -10,17 +10,17 @@ fn outcome(rows: [Str], students: [Student]) -> List<Text> {
     + seating.unseated.map(student => "{student.roll} unseated")
 }
 
-test "roll numbers run down the columns of their own paper" {
+test "roll numbers run down the columns of their own class" {
   students = [pupil("1", 1), pupil("2", 1), pupil("3", 1), pupil("4", 2)]
   expect outcome(["ab", "ba", "ab"], students) == ["1 A1", "2 C1", "3 B2", "4 B1"]
 }
 
-test "a seat stays empty if its neighbor writes the same paper" {
+test "a seat stays empty if its neighbor is a classmate" {
   students = [pupil("1", 1), pupil("2", 1), pupil("3", 1)]
   expect outcome(["aa", "aa"], students) == ["1 A1", "2 B2", "3 unseated"]
 }
 
-test "nobody gets a broken seat, or one for another paper" {
+test "nobody gets a broken seat, or one for another class" {
   expect outcome(["xb"], [pupil("1", 1)]) == ["1 unseated"]
 }
 

@@ -1,5 +1,5 @@
 // Helpers that let a test draw a room as text, with a line for each row and a space for each aisle.
-// A letter is a paper, from a for paper 1, and a capital is near the door. "." is unpainted, and
+// A letter is a class, from a for class 1, and a capital is near the door. "." is unpainted, and
 // "x" is broken.
 import ./exam { Exam }
 import ./room { Layout, Marks, Room }
@@ -25,9 +25,9 @@ pub fn sketch(rows: [Str], id: Int = 1) -> Room {
 fn marks_for(letter: u8) -> Marks {
   match letter {
     '.' => Marks {}
-    'x' => Marks { is_broken: true, paper: 1 }
-    'A'..='Z' => Marks { paper: Int(letter - 'A') + 1, is_near_door: true }
-    else => Marks { paper: Int(letter - 'a') + 1 }
+    'x' => Marks { is_broken: true, class: 1 }
+    'A'..='Z' => Marks { class: Int(letter - 'A') + 1, is_near_door: true }
+    else => Marks { class: Int(letter - 'a') + 1 }
   }
 }
 
@@ -39,19 +39,19 @@ pub fn picture(room: Room) -> List<Text> {
 
 fn letter_for(marks: Marks) -> Text {
   if marks.is_broken { return "x" }
-  paper = marks.paper else return "."
-  "{Char(u8(paper - 1) + if marks.is_near_door { 'A' } else { 'a' })}"
+  class = marks.class else return "."
+  "{Char(u8(class - 1) + if marks.is_near_door { 'A' } else { 'a' })}"
 }
 
-// An exam in these rooms, with so many students for each paper. Their roll numbers run from 101
-// for paper a, from 201 for paper b, and so on.
+// An exam in these rooms, with so many students for each class. Their roll numbers run from 101
+// for class a, from 201 for class b, and so on.
 pub fn exam_in(rooms: [List<Text>], enrollment: [Int]) -> Exam {
   var exam = Exam()
   for count in enrollment {
-    number = exam.papers.size + 1
-    paper = exam.add_paper("Paper {number}", "P{number}")
+    number = exam.classes.size + 1
+    class = exam.add_class("Class {number}", "C{number}")
     for n in 1..=count {
-      expect exam.enroll(Student { roll: "{paper * 100 + n}", paper })
+      expect exam.enroll(Student { roll: "{class * 100 + n}", class })
     }
   }
 
@@ -74,9 +74,9 @@ pub fn whereabouts(exam: Exam) -> List<Text> {
 // 6A02, 7A03 and 6A04. Only 6A01 has access needs.
 pub fn full_and_locked() -> Exam {
   var exam = exam_in([["AB ab", "ba ba"]], [])
-  for class in [6, 7] {
-    paper = exam.add_paper("Class {class}", "C{class}")
-    for n in 1..=4 { expect exam.enroll(Student { roll: "{class}A0{n}", paper }) }
+  for grade in [6, 7] {
+    class = exam.add_class("Class {grade}", "C{grade}")
+    for n in 1..=4 { expect exam.enroll(Student { roll: "{grade}A0{n}", class }) }
   }
 
   exam.set_access("6A01", true)

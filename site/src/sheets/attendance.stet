@@ -10,11 +10,11 @@ import ./sheet { Sheet }
 const rows_per_sheet = 25
 
 pub view Attendance(room: Room) {
-  for group in groups(store.exam, store.seating, room) key group.paper.id {
+  for group in groups(store.exam, store.seating, room) key group.class.id {
     count = group.placed.size.ceil_div(rows_per_sheet)
     for at, placed in group.placed.chunks(rows_per_sheet) key at {
       kind = if count == 1 { "Attendance sheet" } else { "Attendance sheet {at + 1} of {count}" }
-      <Sheet kind={kind} title="{room.name}: {group.paper.name}">
+      <Sheet kind={kind} title="{room.name}: {group.class.name}">
         <Signatures placed={placed}/>
         <dl>
           <div><dt>"On this sheet"</dt><dd>{placed.size}</dd></div>

@@ -16,7 +16,7 @@ fn printed(printout: Str, prefix: Str, name: Str) -> BrowserTab {
   exam.rule.reach = :sideways
   for number in 10..35 {
     given = if number == 10 { name } else { "Asha Rao" }
-    expect exam.enroll(Student { roll: "{prefix}{number}", name: given, paper: 1 })
+    expect exam.enroll(Student { roll: "{prefix}{number}", name: given, class: 1 })
   }
 
   tab = open_with(exam)

@@ -43,7 +43,7 @@
   text-align: center;
 }
 
-.place[data-color] { background: var(--paper-faint) }
+.place[data-color] { background: var(--class-faint) }
 .place small { color: #444; font-size: min(7pt, 36cqi) }
 .place b { font-size: clamp(5pt, min(24cqi, 165cqi / var(--letters)), 10.5pt) }
 

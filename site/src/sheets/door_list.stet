@@ -11,12 +11,12 @@ pub view DoorList(room: Room) {
   <Sheet kind="Door list" title={room.name}>
     <table class="summary">
       <thead>
-        <tr><th>"Paper"</th><th>"Roll numbers"</th><th class="count">"Students"</th></tr>
+        <tr><th>"Class"</th><th>"Roll numbers"</th><th class="count">"Students"</th></tr>
       </thead>
       <tbody>
-        for group in @in_room key group.paper.id {
+        for group in @in_room key group.class.id {
           <tr>
-            <td>{group.paper.name}</td>
+            <td>{group.class.name}</td>
             <th scope="row">{group.ranges()}</th>
             <td class="count">{group.placed.size}</td>
           </tr>
@@ -25,7 +25,7 @@ pub view DoorList(room: Room) {
     </table>
     <SeatMap room={room}/>
     <div class="names">
-      for group in @in_room key group.paper.id { <Names group={group}/> }
+      for group in @in_room key group.class.id { <Names group={group}/> }
     </div>
   </Sheet>
 }
@@ -39,7 +39,7 @@ view SeatMap(room: Room) {
         for bench, seats in desks.chunks(room.layout.bench_size) key bench {
           <div>
             for desk in seats key desk.place.column {
-              <div class="place" data-color={if desk.student is not none { desk.paper?.color }}>
+              <div class="place" data-color={if desk.student is not none { desk.class?.color }}>
                 <small>{desk.place.label()}</small>
                 <b style.--letters={desk.student?.roll.size else 1}>
                   {desk.student?.roll else (if desk.marks.is_broken { "×" } else { "–" })}
@@ -54,7 +54,7 @@ view SeatMap(room: Room) {
 }
 
 view Names(group: Group) {
-  <h3>{group.paper.name}</h3>
+  <h3>{group.class.name}</h3>
   <ul>
     for p in group.placed key p.student.roll {
       <li><b>{p.student.roll}</b><span>{p.student.name}</span><b>{p.seat.place.label()}</b></li>

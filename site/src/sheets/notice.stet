@@ -1,5 +1,5 @@
 // The sheet for the notice board, which sends each roll number to its room.
-import ../rules/paper { Paper }
+import ../rules/class { Class }
 import ../rules/rolls { as_ranges }
 import ../rules/room_lists { directions }
 import ../state/store
@@ -7,15 +7,15 @@ import ./sheet { Sheet }
 
 pub view Notice() {
   <Sheet kind="Notice board" title="Find your room">
-    for _, paper in store.exam.papers key paper.id { <Directions paper={paper}/> }
+    for _, class in store.exam.classes key class.id { <Directions class={class}/> }
   </Sheet>
 }
 
-view Directions(paper: Paper) {
-  live lines = directions(store.exam, store.seating, paper.id)
+view Directions(class: Class) {
+  live lines = directions(store.exam, store.seating, class.id)
 
   if @lines.is_empty() { return }
-  <h3>{paper.name}</h3>
+  <h3>{class.name}</h3>
   <table class="directions">
     <tbody>
       for at, line in @lines key at {

@@ -13,7 +13,7 @@ pub view PaperCounts() {
       for room in store.exam.rooms key room.id {
         lines = packet(store.exam, store.seating, room)
         <tbody>
-          for at, line in lines key line.paper.id {
+          for at, line in lines key line.class.id {
             <tr>
               if at == 0 {
                 <th scope="rowgroup" rowspan={lines.size}>{room.name}</th>
@@ -28,7 +28,7 @@ pub view PaperCounts() {
     <table class="totals">
       <thead><tr><th>"Paper"</th><CountHeadings/></tr></thead>
       <tbody>
-        for line in @totals key line.paper.id { <tr><Counts line={line}/></tr> }
+        for line in @totals key line.class.id { <tr><Counts line={line}/></tr> }
       </tbody>
     </table>
     if @unseated > 0 {
@@ -46,7 +46,7 @@ view CountHeadings() {
 }
 
 view Counts(line: Copies) {
-  <td>{line.paper.name}</td>
+  <td>{line.class.name}</td>
   <td class="count">{line.seated}</td>
   <td class="count">{line.spares}</td>
   <td class="count"><b>{line.total}</b></td>

@@ -3,7 +3,7 @@
 import test_tabs { BrowserTab, css }
 import ../rules/exam { Exam }
 import ../rules/example { example }
-import ../rules/paper { Paper }
+import ../rules/class { Class }
 import ../rules/rolls { as_ranges }
 import ../rules/room { Room }
 import ../rules/schools { made_up_exam }
@@ -12,25 +12,25 @@ import ../views/visit { open_with }
 
 with test_tabs
 
-// Those who write one paper in one room.
-data Class { room: Room, paper: Paper, placed: List<Placement> }
+// Those of one class who sit in one room.
+data RoomList { room: Room, class: Class, placed: List<Placement> }
 
-fn classes_of(exam: Exam) -> List<Class> {
+fn lists_of(exam: Exam) -> List<RoomList> {
   all = exam.seating().placed.sorted_by(p => p.student.roll)
-  var classes = List<Class>()
+  var lists = List<RoomList>()
   for room in exam.rooms {
-    for id, paper in exam.papers {
-      placed = all.filter(p => p.seat.place.room == room.id and p.student.paper == id)
-      if not placed.is_empty() { classes.push(Class { room, paper, placed }) }
+    for id, class in exam.classes {
+      placed = all.filter(p => p.seat.place.room == room.id and p.student.class == id)
+      if not placed.is_empty() { lists.push(RoomList { room, class, placed }) }
     }
   }
 
-  classes
+  lists
 }
 
-fn Class.ranges(self) -> Text { as_ranges(@placed.map(p => p.student.roll)) }
+fn RoomList.ranges(self) -> Text { as_ranges(@placed.map(p => p.student.roll)) }
 
-fn Class.spares(self, exam: Exam) -> Int { @room.spares else exam.spares }
+fn RoomList.spares(self, exam: Exam) -> Int { @room.spares else exam.spares }
 
 fn label(row: Int, column: Int) -> Text { "{"ABCDEF"[row..row + 1]}{column + 1}" }
 
@@ -38,22 +38,22 @@ fn seat_of(p: Placement) -> Text { label(p.seat.place.row, p.seat.place.column) 
 
 fn shown(tab: BrowserTab, selector: Str) -> Text { tab.texts(css(selector)).join("|") }
 
-fn check_door_lists(tab: BrowserTab, exam: Exam, classes: [Class]) {
-  rooms = exam.rooms.filter(room => classes.any(class => class.room == room))
+fn check_door_lists(tab: BrowserTab, exam: Exam, lists: [RoomList]) {
+  rooms = exam.rooms.filter(room => lists.any(list => list.room == room))
   expect tab.texts(css(".sheet h2")) == rooms.map(room => room.name)
   for room in rooms {
     sheet = ".sheet[aria-label='Door list: {room.name}']"
-    own = classes.filter(class => class.room == room)
-    summary = own.map(class => "{class.paper.name}|{class.ranges()}|{class.placed.size}")
+    own = lists.filter(list => list.room == room)
+    summary = own.map(list => "{list.class.name}|{list.ranges()}|{list.placed.size}")
     expect shown(tab, "{sheet} .summary tbody tr > *") == summary.join("|")
 
-    names = own.map(class => {
-      lines = class.placed.map(p => "{p.student.roll}|{p.student.name}|{seat_of(p)}")
-      "{class.paper.name}|{lines.join("|")}"
+    names = own.map(list => {
+      lines = list.placed.map(p => "{p.student.roll}|{p.student.name}|{seat_of(p)}")
+      "{list.class.name}|{lines.join("|")}"
     })
 
     expect shown(tab, "{sheet} .names :is(h3, li > *)") == names.join("|")
-    check_map(tab, sheet, room, own.flat_map(class => class.placed))
+    check_map(tab, sheet, room, own.flat_map(list => list.placed))
   }
 }
 
@@ -71,11 +71,11 @@ fn check_map(tab: BrowserTab, sheet: Str, room: Room, placed: [Placement]) {
   }
 }
 
-fn check_attendance(tab: BrowserTab, classes: [Class]) {
+fn check_attendance(tab: BrowserTab, lists: [RoomList]) {
   var cells = List<Text>()
-  for class in classes {
-    for placed in class.placed.chunks(25) {
-      cells.push("{class.room.name}: {class.paper.name}")
+  for list in lists {
+    for placed in list.placed.chunks(25) {
+      cells.push("{list.room.name}: {list.class.name}")
       for p in placed {
         note = if p.student.needs_access { " (access needs)" } else { "" }
         cells.push("{p.student.roll}|{p.student.name}{note}|{seat_of(p)}||")
@@ -88,27 +88,27 @@ fn check_attendance(tab: BrowserTab, classes: [Class]) {
   expect shown(tab, ".sheet :is(h2, tbody tr > *, dl > :first-child dd)") == cells.join("|")
 }
 
-fn counts_line(exam: Exam, paper: Paper, classes: [Class]) -> Text {
-  own = classes.filter(class => class.paper == paper)
-  (seated, spares) = (own.sum(class => class.placed.size), own.sum(class => class.spares(exam)))
-  "{paper.name}|{seated}|{spares}|{seated + spares}"
+fn counts_line(exam: Exam, class: Class, lists: [RoomList]) -> Text {
+  own = lists.filter(list => list.class == class)
+  (seated, spares) = (own.sum(list => list.placed.size), own.sum(list => list.spares(exam)))
+  "{class.name}|{seated}|{spares}|{seated + spares}"
 }
 
-fn check_counts(tab: BrowserTab, exam: Exam, classes: [Class]) {
+fn check_counts(tab: BrowserTab, exam: Exam, lists: [RoomList]) {
   var packets = List<Text>()
   for room in exam.rooms {
-    own = classes.filter(class => class.room == room)
+    own = lists.filter(list => list.room == room)
     if own.is_empty() { continue }
-    packets.push("{room.name}|{own.map(class => counts_line(exam, class.paper, own)).join("|")}")
+    packets.push("{room.name}|{own.map(list => counts_line(exam, list.class, own)).join("|")}")
     expect tab.texts(css(".packets th[rowspan='{own.size}']")).has(room.name)
   }
 
   expect shown(tab, ".packets tbody tr > *") == packets.join("|")
-  totals = exam.papers.values().map(paper => counts_line(exam, paper, classes))
+  totals = exam.classes.values().map(class => counts_line(exam, class, lists))
   expect shown(tab, ".totals tbody tr > *") == totals.join("|")
 
-  copies = classes.sum(class => class.placed.size + class.spares(exam))
-  left_out = exam.students.size - classes.sum(class => class.placed.size)
+  copies = lists.sum(list => list.placed.size + list.spares(exam))
+  left_out = exam.students.size - lists.sum(list => list.placed.size)
   notes = tab.texts(css(".sheet h3"))
   expect notes[0].starts_with("All rooms together: {copies} cop")
   expect notes.size == 1 + Int(left_out > 0)
@@ -117,16 +117,16 @@ fn check_counts(tab: BrowserTab, exam: Exam, classes: [Class]) {
   }
 }
 
-fn check_notice(tab: BrowserTab, exam: Exam, classes: [Class]) {
+fn check_notice(tab: BrowserTab, exam: Exam, lists: [RoomList]) {
   var cells = List<Text>()
-  for id, paper in exam.papers {
-    if not exam.students.any((_, student) => student.paper == id) { continue }
-    cells.push(paper.name)
-    for class in classes.filter(class => class.paper == paper) {
-      cells.push("{class.ranges()}|{class.room.name}")
+  for id, class in exam.classes {
+    if not exam.students.any((_, student) => student.class == id) { continue }
+    cells.push(class.name)
+    for list in lists.filter(list => list.class == class) {
+      cells.push("{list.ranges()}|{list.room.name}")
     }
 
-    unseated = exam.seating().unseated.filter(s => s.paper == id).map(s => s.roll)
+    unseated = exam.seating().unseated.filter(s => s.class == id).map(s => s.roll)
     if not unseated.is_empty() {
       cells.push("{as_ranges(unseated)}|Unseated: ask at the office")
     }
@@ -135,38 +135,38 @@ fn check_notice(tab: BrowserTab, exam: Exam, classes: [Class]) {
   expect shown(tab, ".sheet :is(h3, tr > *)") == cells.join("|")
 }
 
-fn check_export(tab: BrowserTab, exam: Exam, classes: [Class]) {
+fn check_export(tab: BrowserTab, exam: Exam, lists: [RoomList]) {
   var seats = Map<Text, Text>()
-  for class in classes {
-    for p in class.placed { seats[p.student.roll] = "{class.room.name},{seat_of(p)}" }
+  for list in lists {
+    for p in list.placed { seats[p.student.roll] = "{list.room.name},{seat_of(p)}" }
   }
 
   lines = exam.students.values().map(student => {
     access = if student.needs_access { "yes" } else { "no" }
-    paper = exam.papers.get(student.paper)?.name else ""
-    "{student.roll},{student.name},{access},{paper},{seats.get(student.roll) else "Unseated,"}"
+    class = exam.classes.get(student.class)?.name else ""
+    "{student.roll},{student.name},{access},{class},{seats.get(student.roll) else "Unseated,"}"
   })
 
   exported = tab.downloads()[0].text().lines()
-  expect exported[0].ends_with("Roll number,Name,Access needs,Paper,Room,Seat")
+  expect exported[0].ends_with("Roll number,Name,Access needs,Class,Room,Seat")
   expect exported[1..].sorted().join("\n") == lines.sorted().join("\n")
 }
 
 fn check_sheets(exam: Exam) {
-  (tab, classes) = (open_with(exam), classes_of(exam))
+  (tab, lists) = (open_with(exam), lists_of(exam))
   tab.click("File")
   tab.click("Export the seating as CSV")
-  check_export(tab, exam, classes)
+  check_export(tab, exam, lists)
 
   tab.click("Print")
-  check_door_lists(tab, exam, classes)
-  if classes.is_empty() { return }
+  check_door_lists(tab, exam, lists)
+  if lists.is_empty() { return }
   tab.click("Attendance sheets")
-  check_attendance(tab, classes)
+  check_attendance(tab, lists)
   tab.click("Question paper counts")
-  check_counts(tab, exam, classes)
+  check_counts(tab, exam, lists)
   tab.click("Notice board")
-  check_notice(tab, exam, classes)
+  check_notice(tab, exam, lists)
 }
 
 test "every sheet, and the export, agrees with the seating" (seed: u32) {

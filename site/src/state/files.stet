@@ -25,10 +25,10 @@ pub fn save_copy() {
 
 pub fn export_seating() {
   var sheet = csv.Writer.for_people(',', [:words, :words])
-  sheet.write_row(["Roll number", "Name", "Access needs", "Paper", "Room", "Seat"])
+  sheet.write_row(["Roll number", "Name", "Access needs", "Class", "Room", "Seat"])
   for line in register(store.exam, store.seating) {
     access = if line.needs_access { "yes" } else { "no" }
-    sheet.write_row([line.roll, line.name, access, line.paper, line.room, line.seat])
+    sheet.write_row([line.roll, line.name, access, line.class, line.room, line.seat])
   }
 
   // Excel needs this mark to read the names as UTF-8.

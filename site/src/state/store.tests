@@ -55,7 +55,7 @@ test "opening an older page's exam saves nothing, so work that a crash took can 
   tab = upgraded()
   expect tab.stored(:unsent, "exam") is none
   tab.store(:unsent, "exam", json.encode(exam_in([["ab"]], [1, 1])))
-  expect drawn_rows(tab) == ["101 P1|201 P2"]
+  expect drawn_rows(tab) == ["101 C1|201 C2"]
 }
 
 test "a damaged save is reported, and an older page's exam isn't passed off as it" {
@@ -69,7 +69,7 @@ test "a damaged save is reported, and an older page's exam isn't passed off as i
 test "a locked exam that was edited by hand in the safe place is locked again too" {
   var edited = exam_in([["ab"]], [0])
   edited.lock()
-  expect edited.enroll(Student { roll: "101", paper: 1 })
+  expect edited.enroll(Student { roll: "101", class: 1 })
   tab = upgraded()
   tab.store(:unsent, "exam", json.encode(edited))
   tab.reload()

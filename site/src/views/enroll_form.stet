@@ -1,15 +1,15 @@
-// The dialog that enrolls students for a paper, from ranges, a pasted list or a CSV file.
+// The dialog that enrolls students in a class, from ranges, a pasted list or a CSV file.
 import uploads
 import widgets/dialog
 import widgets/toasts
 import ../rules/class_list { read_class_list, with_class }
-import ../rules/paper { Paper }
+import ../rules/class { Class }
 import ../rules/rolls { as_ranges }
 import ../state/store
 
 const problems_shown = 4
 
-pub view EnrollForm(paper: Paper, on.close) {
+pub view EnrollForm(class: Class, on.close) {
   var text = ""
   var prefix = ""
   var from_file = ""
@@ -43,14 +43,14 @@ pub view EnrollForm(paper: Paper, on.close) {
 
   fn enroll() {
     if not @is_ready { return }
-    store.change(exam => exam = with_class(exam, paper.id, @list.entries))
+    store.change(exam => exam = with_class(exam, class.id, @list.entries))
     on.close()
   }
 
   // A stray click outside the dialog mustn't throw away a long list.
   <dialog.AlertDialog aria-labelledby="enroll-title" on.close={dismiss()}>
     <form on.submit={enroll()}>
-      <h2 id="enroll-title">"Add students to {paper.name}"</h2>
+      <h2 id="enroll-title">"Add students to {class.name}"</h2>
       <label>
         "Roll numbers"
         <textarea

@@ -8,7 +8,7 @@ with test_tabs
 fn enrolling() -> BrowserTab {
   tab = open_with(exam_in([["ab aB", "ba ba"]], [1, 0]))
   tab.click("Students")
-  tab.click("Add students to Paper 2")
+  tab.click("Add students to Class 2")
   tab
 }
 
@@ -20,8 +20,8 @@ test "ranges and names are enrolled together, and get their seats" {
   expect tab.is_visible("Ready to add 9B-1–9B-2, 9B-7.")
   tab.click("Enroll 3 students")
   tab.click("Seats")
-  expect drawn_rows(tab) == ["101 P1|9B-2 P2|P1|9B-7 P2", "9B-1 P2|P1|P2|P1"]
-  expect tab.name_of(seat("A4")) == "A4: 9B-7 Asha Rao, access needs, Paper 2, near the door"
+  expect drawn_rows(tab) == ["101 C1|9B-2 C2|C1|9B-7 C2", "9B-1 C2|C1|C2|C1"]
+  expect tab.name_of(seat("A4")) == "A4: 9B-7 Asha Rao, access needs, Class 2, near the door"
 }
 
 test "a list with a mistake in it enrolls nobody" {
@@ -47,7 +47,7 @@ test "a list is refused, and not enrolled in part, if another tab has taken one 
   tab = enrolling()
   tab.type("Roll numbers", "201-203")
   other = open_tab("/")
-  for control in ["Students", "Add students to Paper 1"] { other.click(control) }
+  for control in ["Students", "Add students to Class 1"] { other.click(control) }
   other.type("Roll numbers", "202")
   other.click("Enroll 1 student")
   expect tab.texts(css(".reading li")) == ["Already enrolled: 202."] and tab.is_disabled("Enroll")

@@ -17,7 +17,7 @@ fn hold_from(tab: BrowserTab, from: Str, to: Str) {
 test "a drag shows its roll numbers at once, and is saved as one step when it ends" {
   tab = blank_room()
   hold_from(tab, "B3", "A2")
-  expect drawn_rows(tab) == ["|201 P2|102 P1|", "|101 P1|202 P2|", "|||"]
+  expect drawn_rows(tab) == ["|201 C2|102 C1|", "|101 C1|202 C2|", "|||"]
   expect saved_picture(tab) == unpainted
   tab.pointer_up()
   expect saved_picture(tab) == [".b a.", ".a b.", ".. .."]
@@ -26,7 +26,7 @@ test "a drag shows its roll numbers at once, and is saved as one step when it en
   expect saved_picture(tab) == unpainted and tab.is_disabled("Undo")
   tab.press("ctrl+shift+z")
   tab.reload()
-  expect drawn_rows(tab)[0] == "|201 P2|102 P1|"
+  expect drawn_rows(tab)[0] == "|201 C2|102 C1|"
 }
 
 test "Escape abandons a stroke" {
@@ -51,17 +51,17 @@ test "a finger paints, unless it's interrupted" {
   expect saved_picture(tab) == [".. ..", ".. ..", ".. .b"]
   tab.finger_down(seat("A1"), 20.0, 20.0)
   tab.finger_move(seat("A3"), 20.0, 20.0)
-  expect drawn_rows(tab)[0] == "101 P1|201 P2|102 P1|"
+  expect drawn_rows(tab)[0] == "101 C1|201 C2|102 C1|"
   tab.cancel_touch()
   expect drawn_rows(tab)[0] == "|||"
 }
 
-test "the brush uses the papers that are picked, in their order" {
+test "the brush uses the classes that are picked, in their order" {
   tab = blank_room()
   tab.click("Striped")
-  tab.click("P3")
-  tab.click("P1")
-  tab.click("Start the pattern with the next paper")
+  tab.click("C3")
+  tab.click("C1")
+  tab.click("Start the pattern with the next class")
   tab.click("Paint whole room")
   expect saved_picture(tab) == ["cb cb", "cb cb", "cb cb"]
 
@@ -77,7 +77,7 @@ test "a second click takes a mark off again" {
   tab = open_with(exam_in([["ab ab"]], [1, 1]))
   tab.click("Broken")
   tab.click(seat("A1"))
-  expect drawn_rows(tab) == ["|201 P2|101 P1|P2"]
+  expect drawn_rows(tab) == ["|201 C2|101 C1|C2"]
   tab.click(seat("A1"))
   tab.click("Near door")
   tab.click(seat("A4"))
@@ -98,7 +98,7 @@ test "another tab's work shows, and can't be undone from this one" {
   tab.click(seat("A1"))
   other = open_tab("/")
   other.click(seat("A2"))
-  expect drawn_rows(tab)[0] == "101 P1|201 P2||" and tab.is_disabled("Undo")
+  expect drawn_rows(tab)[0] == "101 C1|201 C2||" and tab.is_disabled("Undo")
 }
 
 test "no mark on a seat overlaps another, however the benches and the window are sized" {

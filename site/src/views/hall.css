@@ -22,9 +22,9 @@ li {
   margin: 0;
   padding: 0.35rem 0.8rem;
   border-radius: 4px 12px 4px 4px;
-  background: var(--paper-fill);
-  box-shadow: 2px 2px 0 var(--paper-strong);
-  color: var(--paper-ink);
+  background: var(--class-fill);
+  box-shadow: 2px 2px 0 var(--class-strong);
+  color: var(--class-ink);
   line-height: 1.3;
 }
 

@@ -30,7 +30,7 @@ pub view Hall() {
         <div class="empty">
           <Icon name={icons.school}/>
           <h2>"There are no rooms yet"</h2>
-          <p>"Say how many benches a room has, and then paint them with papers."</p>
+          <p>"Say how many benches a room has, and then paint them with classes."</p>
           <button class="primary" on.click={@form = :adding}>"Add the first room"</button>
         </div>
       }
@@ -65,9 +65,9 @@ view Packet(room: Room) {
   <section class="packet" aria-label="Question papers for this room">
     <h3 class="eyebrow">"Question papers for this room"</h3>
     <ul>
-      for line in @lines key line.paper.id {
-        <li data-color={line.paper.color}>
-          <b>"{line.total} × {line.paper.code}"</b>
+      for line in @lines key line.class.id {
+        <li data-color={line.class.color}>
+          <b>"{line.total} × {line.class.code}"</b>
           <small>"{line.seated} seated + {line.spares} spare"</small>
         </li>
       }

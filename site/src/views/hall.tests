@@ -38,29 +38,29 @@ test "a room needs a name of its own and a size that makes sense" {
 test "a room that's edited keeps its paint, and can have its own spares" {
   tab = open_with(exam_in([["ab ab", "ba ba"]], [3, 4]))
   expect tab.texts(css(".packet li > *"))
-    == ["5 × P1", "3 seated + 2 spare", "6 × P2", "4 seated + 2 spare"]
+    == ["5 × C1", "3 seated + 2 spare", "6 × C2", "4 seated + 2 spare"]
   tab.click("Edit room")
   tab.type("Rows", "1")
   tab.type("Spares of each paper", "0")
   tab.click("Save room")
-  expect saved_picture(tab) == ["ab ab"] and tab.texts(css(".packet b")) == ["2 × P1", "2 × P2"]
+  expect saved_picture(tab) == ["ab ab"] and tab.texts(css(".packet b")) == ["2 × C1", "2 × C2"]
 
   tab.click("Edit room")
   tab.type("Spares of each paper", "")
   tab.click("Save room")
-  expect tab.texts(css(".packet b")) == ["4 × P1", "4 × P2"]
+  expect tab.texts(css(".packet b")) == ["4 × C1", "4 × C2"]
 }
 
 test "rooms can be duplicated, put in another order and removed" {
   tab = open_with(exam_in([["ab"]], [2, 1]))
   tab.click("More for this room")
   tab.click("Duplicate room")
-  expect drawn_rows(tab) == ["102 P1|P2"]
+  expect drawn_rows(tab) == ["102 C1|C2"]
 
   tab.focus(css(".cards li:nth-of-type(2) button:not(.room-card)"))
   for key in ["space", "up", "space"] { tab.press(key) }
   expect tab.texts(css(".room-card b")) == ["Room 2", "Room 1"]
-  expect drawn_rows(tab) == ["101 P1|201 P2"]
+  expect drawn_rows(tab) == ["101 C1|201 C2"]
 
   for _ in 0..2 {
     tab.click("More for this room")

@@ -14,7 +14,7 @@ fn locked() -> BrowserTab {
 test "while the seating is locked, a broken seat moves only its own student" {
   tab = locked()
   tab.click(seat("A1"))
-  expect drawn_rows(tab) == ["|201 P2|102 P1|202 P2|101 P1|203 P2"]
+  expect drawn_rows(tab) == ["|201 C2|102 C1|202 C2|101 C1|203 C2"]
   expect tab.is_visible("101 now sits in Room 1, A5.")
   tab.click(seat("A2"))
   expect tab.is_visible("201 has no seat now.")
@@ -22,9 +22,9 @@ test "while the seating is locked, a broken seat moves only its own student" {
   // Mending the seat doesn't move 101 a second time, but unlocking does.
   tab.click(seat("A1"))
   tab.reload()
-  expect drawn_rows(tab) == ["P1||102 P1|202 P2|101 P1|203 P2"]
+  expect drawn_rows(tab) == ["C1||102 C1|202 C2|101 C1|203 C2"]
   tab.click("Lock the seating")
-  expect drawn_rows(tab) == ["101 P1||102 P1|201 P2|P1|202 P2"]
+  expect drawn_rows(tab) == ["101 C1||102 C1|201 C2|C1|202 C2"]
   expect tab.is_visible("Seats have changed for 101, 201–203.")
 }
 
@@ -43,7 +43,7 @@ test "repainting a locked seating asks first" {
   tab.click("Repaint all rooms for me")
   tab.click("Repaint")
   expect not tab.is_checked("Lock the seating")
-  expect drawn_rows(tab) == ["201 P2|101 P1|202 P2|102 P1|203 P2|"]
+  expect drawn_rows(tab) == ["201 C2|101 C1|202 C2|102 C1|203 C2|"]
 }
 
 test "regrouping a room's seats into longer benches moves nobody" {
@@ -51,7 +51,7 @@ test "regrouping a room's seats into longer benches moves nobody" {
   tab.click("Move")
   for label in ["A3", "A5"] { tab.press_in(seat(label), "enter") }
   before = drawn_rows(tab)
-  expect before == ["101 P1|201 P2|P1|202 P2|102 P1|203 P2"]
+  expect before == ["101 C1|201 C2|C1|202 C2|102 C1|203 C2"]
   wait(10s)
 
   tab.click("Edit room")
@@ -67,10 +67,10 @@ test "a student stays put in a locked exam that was edited by hand" {
   exam.lock()
   exam.put_room(sketch(["xb ab ab"]))
   tab = open_with(exam)
-  expect drawn_rows(tab) == ["|201 P2|102 P1|202 P2|101 P1|203 P2"]
+  expect drawn_rows(tab) == ["|201 C2|102 C1|202 C2|101 C1|203 C2"]
   tab.click("Broken")
   tab.click(seat("A1"))
-  expect drawn_rows(tab) == ["P1|201 P2|102 P1|202 P2|101 P1|203 P2"]
+  expect drawn_rows(tab) == ["C1|201 C2|102 C1|202 C2|101 C1|203 C2"]
 }
 
 test "a repaint that would seat fewer changes nothing, and gives both counts" {
@@ -80,7 +80,7 @@ test "a repaint that would seat fewer changes nothing, and gives both counts" {
   tab = open_with(exam)
   tab.click("Repaint all rooms for me")
   if exam.is_locked { tab.click("Repaint") }
-  expect drawn_rows(tab) == ["101 P1|201 P2|102 P1", "301 P3|401 P4|302 P3"]
+  expect drawn_rows(tab) == ["101 C1|201 C2|102 C1", "301 C3|401 C4|302 C3"]
   expect saved_exam(tab) == exam and tab.is_disabled("Undo")
   expect tab.texts(css(".toast"))
     == ["Repainting would seat 5 students, where 6 are seated now, so nothing was changed. ×"]

@@ -30,8 +30,8 @@ fn find_student(tab: BrowserTab, roll: Str) {
 fn make(tab: BrowserTab, exam: Exam, change: Change) {
   tab.click("Seats")
   match change {
-    :paint(place, paper) => {
-      for control in ["Single", "P{paper}"] { tab.click(control) }
+    :paint(place, class) => {
+      for control in ["Single", "C{class}"] { tab.click(control) }
       use_tool(tab, exam, place)
     }
     :erase(place) => {
@@ -43,7 +43,7 @@ fn make(tab: BrowserTab, exam: Exam, change: Change) {
       use_tool(tab, exam, place)
     }
     :enroll(student) => {
-      for control in ["Students", "Add students to Paper {student.paper}"] { tab.click(control) }
+      for control in ["Students", "Add students to Class {student.class}"] { tab.click(control) }
       answer = if student.needs_access { "yes" } else { "no" }
       tab.type("Roll numbers", "{student.roll}, {student.name}, {answer}")
       tab.click("Enroll 1 student")
@@ -58,7 +58,7 @@ fn make(tab: BrowserTab, exam: Exam, change: Change) {
       tab.click("Edit {roll}")
       tab.type(role(:field, "Roll number"), student.roll)
       tab.type(role(:field, "Name"), student.name)
-      tab.type(css("dialog select"), "Paper {student.paper}")
+      tab.type(css("dialog select"), "Class {student.class}")
       tab.click("Save student")
     }
     :switch_access(roll) => {
@@ -101,10 +101,10 @@ fn make(tab: BrowserTab, exam: Exam, change: Change) {
       open_room(tab, exam, id)
       for control in ["More for this room", "Remove room"] { tab.click(control) }
     }
-    :remove_paper(id) => for control in [
+    :remove_class(id) => for control in [
       "Students",
-      "More for Paper {id}",
-      "Remove paper",
+      "More for Class {id}",
+      "Remove class",
       "Remove",
     ] {
       tab.click(control)
@@ -173,6 +173,6 @@ test "a student whose details are corrected keeps their seat, even if an earlier
   (tab, start) = opened_and_locked(exam_in([["ab ab"]], [2]))
   alone = check_change(tab, start, :withdraw("101"))
   corrected =
-    check_change(tab, alone, :amend("102", Student { roll: "107", name: "Asha", paper: 1 }))
+    check_change(tab, alone, :amend("102", Student { roll: "107", name: "Asha", class: 1 }))
   expect whereabouts(corrected) == ["107 1:A3"]
 }

@@ -25,7 +25,7 @@ test "a saved copy opens in another browser" {
   choose(tab, "Save a copy")
   other = open_tab("/", browser: "office")
   open_file(other, tab.downloads()[0].body)
-  expect drawn_rows(other) == ["101 P1|201 P2||102 P1"]
+  expect drawn_rows(other) == ["101 C1|201 C2||102 C1"]
 }
 
 fn copy_of(exam: Exam) -> Text { "\{\"exam_hall_seating\":{json.encode(exam)}}" }
@@ -53,7 +53,7 @@ test "the export has everyone, seated or not" {
   tab = open_with(exam_in([["ba"]], [2, 0]))
   choose(tab, "Export the seating as CSV")
   expect tab.downloads()[0].text().lines()[1..]
-    == ["101,,no,Paper 1,Room 1,A2", "102,,no,Paper 1,Unseated,"]
+    == ["101,,no,Class 1,Room 1,A2", "102,,no,Class 1,Unseated,"]
 }
 
 test "a new exam in the same rooms asks first, and keeps the broken seats" {
@@ -64,7 +64,7 @@ test "a new exam in the same rooms asks first, and keeps the broken seats" {
     tab.click(answer)
   }
 
-  expect saved_picture(tab) == [".. x."] and tab.is_visible("Add a paper")
+  expect saved_picture(tab) == [".. x."] and tab.is_visible("Add a class")
   tab.click("Undo")
   expect saved_picture(tab) == ["ab xa"]
 }
@@ -80,5 +80,5 @@ test "work goes on when the browser's storage is full" {
   tab = open_with(exam_in([[".."]], [1, 1]))
   tab.set_storage_full(true)
   for label in ["A1", "A2"] { tab.click(seat(label)) }
-  expect drawn_rows(tab) == ["101 P1|201 P2"] and tab.screen().contains("saved")
+  expect drawn_rows(tab) == ["101 C1|201 C2"] and tab.screen().contains("saved")
 }

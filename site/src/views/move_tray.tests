@@ -17,15 +17,15 @@ fn click_each(tab: BrowserTab, labels: [Str]) {
 test "two students swap by clicks or by a drag, and the seating locks" {
   tab = with_move_tool()
   click_each(tab, ["A1", "A3"])
-  expect drawn_rows(tab)[0] == "102 P1|201 P2|101 P1|202 P2" and tab.is_checked("Lock the seating")
+  expect drawn_rows(tab)[0] == "102 C1|201 C2|101 C1|202 C2" and tab.is_checked("Lock the seating")
   tab.drag(seat("A2"), seat("B3"))
-  expect drawn_rows(tab) == ["102 P1||101 P1|202 P2", "||201 P2|"]
+  expect drawn_rows(tab) == ["102 C1||101 C1|202 C2", "||201 C2|"]
 }
 
-test "a move is refused if it makes neighbors of one paper, or the seat is broken" {
+test "a move is refused if it makes neighbors of one class, or the seat is broken" {
   tab = with_move_tool()
   click_each(tab, ["A1", "B3"])
-  expect tab.is_visible("That would make 101 and 102 neighbors, and they write the same paper.")
+  expect tab.is_visible("That would make 101 and 102 neighbors, and they're classmates.")
   click_each(tab, ["B1"])
   expect tab.is_visible("That seat is broken.") and tab.is_disabled("Undo")
   expect tab.count(css(".seat.held")) == 1
@@ -38,9 +38,9 @@ test "a student is carried to another room, and takes their paint along" {
   click_each(tab, ["A1"])
   tab.click("Open Room 2")
   tab.press_in(seat("A4"), "enter")
-  expect drawn_rows(tab) == ["|||101 P1"]
+  expect drawn_rows(tab) == ["|||101 C1"]
   tab.click("Open Room 1")
-  expect drawn_rows(tab)[0] == "|201 P2|102 P1|202 P2"
+  expect drawn_rows(tab)[0] == "|201 C2|102 C1|202 C2"
 }
 
 test "an unseated student can be given an empty seat, but not someone else's" {
@@ -49,7 +49,7 @@ test "an unseated student can be given an empty seat, but not someone else's" {
   click_each(tab, ["A1"])
   expect tab.is_visible("Choose an empty seat, or its student would be left with none.")
   click_each(tab, ["B3"])
-  expect drawn_rows(tab) == ["101 P1|201 P2|102 P1|202 P2", "||203 P2|"]
+  expect drawn_rows(tab) == ["101 C1|201 C2|102 C1|202 C2", "||203 C2|"]
 }
 
 test "changing tools puts a student back" {
@@ -57,7 +57,7 @@ test "changing tools puts a student back" {
   click_each(tab, ["A1"])
   tab.click("Broken")
   tab.drag(seat("B2"), seat("B3"))
-  expect drawn_rows(tab)[0].starts_with("101 P1") and tab.count(css(".seat.broken")) == 3
+  expect drawn_rows(tab)[0].starts_with("101 C1") and tab.count(css(".seat.broken")) == 3
 }
 
 test "a finger that goes on to scroll doesn't put the student down" {
@@ -127,9 +127,9 @@ fn check_refused(tab: BrowserTab, roll: Str, label: Str, advice: Str) {
 
 test "any other move of an unseated student onto a taken seat is refused" {
   tab = stranded()
-  check_refused(tab, "6A01", "A2", "who writes the same paper and has no access needs")
+  check_refused(tab, "6A01", "A2", "a classmate who has no access needs")
   for control in ["Students", "6A02 has access needs", "Seats"] { tab.click(control) }
-  check_refused(tab, "6A01", "B2", "who writes the same paper and has no access needs")
+  check_refused(tab, "6A01", "B2", "a classmate who has no access needs")
   place_unseated(tab, "6A01", "A3")
   check_refused(tab, "6A03", "B4", "Choose an empty seat, or its student would be left with none.")
 }

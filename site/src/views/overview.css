@@ -28,7 +28,7 @@ small:not(.danger) { color: var(--muted-foreground) }
 .verdict.danger { font-weight: 700 }
 
 .meter { height: 0.5rem; overflow: hidden; border-radius: 1rem; background: var(--border) }
-.meter > div { height: 100%; background: var(--paper-strong); transition: width 200ms }
+.meter > div { height: 100%; background: var(--class-strong); transition: width 200ms }
 
 .auto-paint { display: grid; gap: 0.4rem }
 fieldset { display: grid; gap: 0.3rem; margin: 0; padding: 0 0.25rem; border: 0 }

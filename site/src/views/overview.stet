@@ -15,7 +15,7 @@ pub view Overview() {
         " of {store.exam.students.size.with_noun("student", "students")} seated"
       </p>
       <ul class="tallies">
-        for tally in tallies(store.exam, store.seating) key tally.paper.id {
+        for tally in tallies(store.exam, store.seating) key tally.class.id {
           <Meter tally={tally}/>
         }
       </ul>
@@ -30,8 +30,8 @@ pub view Overview() {
 view Meter(tally: Tally) {
   live percent = 100 * (tally.enrolled - tally.unseated) / max(tally.enrolled, 1)
 
-  <li data-color={tally.paper.color}>
-    <b>{tally.paper.name}</b>
+  <li data-color={tally.class.color}>
+    <b>{tally.class.name}</b>
     <div class="meter"><div style.width="{@percent}%"></div></div>
     <small class="figures">"{tally.seats.with_noun("seat", "seats")} for {tally.enrolled}"</small>
     <small class="verdict" class.danger={tally.unseated > 0}>{tally.verdict()}</small>

@@ -5,7 +5,7 @@ import ./visit { drawn_rows, open_with, saved_picture }
 
 with test_tabs
 
-test "each paper's seats are compared with its enrollment, and the unseated are listed" {
+test "each class's seats are compared with its enrollment, and the unseated are listed" {
   tab = open_with(exam_in([["ab xb", "cc dc", "d. .d"]], [4, 2, 3, 1]))
   expect tab.texts(css(".headline")) == ["6 of 10 students seated"]
   expect tab.texts(css(".figures"))
@@ -13,7 +13,7 @@ test "each paper's seats are compared with its enrollment, and the unseated are 
   expect tab.texts(css(".verdict"))
     == ["3 short", "All seated", "1 blocked by clashes", "2 to spare"]
   expect tab.count(css(".meter > [style*='25%']")) == 1
-  expect tab.texts(css(".unseated :is(h3, li)")) == ["4 unseated", "P1: 102–104", "P3: 303"]
+  expect tab.texts(css(".unseated :is(h3, li)")) == ["4 unseated", "C1: 102–104", "C3: 303"]
   expect tab.texts(css(".clashes :is(h3, li)")) == ["1 clash", "Room 1: 1 pair"]
 }
 
@@ -42,15 +42,15 @@ test "the missing seats are painted round the teacher's own, and a repaint start
 test "the page says when the rooms are too small" {
   tab = open_with(exam_in([[".. .."]], [5]))
   tab.click("Paint the missing seats")
-  expect drawn_rows(tab) == ["101 P1||102 P1|"]
+  expect drawn_rows(tab) == ["101 C1||102 C1|"]
   expect tab.has_text(css(".toast"), "No place was found for 3 students.")
 }
 
 test "a student with access needs who isn't near a door is pointed out" {
   var exam = exam_in([["Ab"], ["cb"]], [1, 0, 0])
-  expect exam.enroll(Student { roll: "301", paper: 3, needs_access: true })
+  expect exam.enroll(Student { roll: "301", class: 3, needs_access: true })
   tab = open_with(exam)
   expect tab.texts(css(".far li")) == ["301 is in Room 2, A1"]
   tab.click("301")
-  expect drawn_rows(tab) == ["301 P3|P2"]
+  expect drawn_rows(tab) == ["301 C3|C2"]
 }

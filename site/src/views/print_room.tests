@@ -9,7 +9,7 @@ with test_tabs
 // 104 has access needs, 203 is unseated, and nobody sits in room 3.
 fn printing() -> BrowserTab {
   var exam = exam_in([["ab Ab", "xa .."], ["ac"], ["c."]], [3, 3, 1])
-  expect exam.enroll(Student { roll: "104", name: "Asha Rao", paper: 1, needs_access: true })
+  expect exam.enroll(Student { roll: "104", name: "Asha Rao", class: 1, needs_access: true })
   tab = open_with(exam)
   tab.click("Print")
   tab
@@ -24,7 +24,7 @@ test "each room that's in use has a door list, with its rolls, its map and its n
   tab = printing()
   expect tab.texts(css(".sheet h2")) == ["Room 1", "Room 2"]
   expect rows(tab, ".summary", 3)
-    == ["Paper 1|101–102, 104|3", "Paper 2|201–202|2", "Paper 1|103|1", "Paper 3|301|1"]
+    == ["Class 1|101–102, 104|3", "Class 2|201–202|2", "Class 1|103|1", "Class 3|301|1"]
 
   tab.type("Rooms to print", "Room 1")
   expect tab.texts(css(".place b")) == ["101", "201", "104", "202", "×", "102", "–", "–"]
@@ -40,7 +40,7 @@ test "each paper in a room has its own attendance sheet" {
     == ["101||A1||", "102||B2||", "104|Asha Rao (access needs)|A3||", "201||A2||", "202||A4||"]
   tab.type("Rooms to print", "All rooms")
   expect tab.texts(css(".sheet h2"))
-    == ["Room 1: Paper 1", "Room 1: Paper 2", "Room 2: Paper 1", "Room 2: Paper 3"]
+    == ["Room 1: Class 1", "Room 1: Class 2", "Room 2: Class 1", "Room 2: Class 3"]
   expect tab.texts(css(".sheet dl > :first-child dd")) == ["3", "2", "1", "1"]
 }
 
@@ -64,8 +64,8 @@ test "the counts are the seated students and the chosen spares" {
   }
 
   expect tab.texts(css(".packets tbody tr > *")).join("|")
-    == "Room 1|Paper 1|3|5|8|Paper 2|2|5|7|Room 2|Paper 1|1|5|6|Paper 3|1|5|6"
-  expect rows(tab, ".totals", 4) == ["Paper 1|4|10|14", "Paper 2|2|5|7", "Paper 3|1|5|6"]
+    == "Room 1|Class 1|3|5|8|Class 2|2|5|7|Room 2|Class 1|1|5|6|Class 3|1|5|6"
+  expect rows(tab, ".totals", 4) == ["Class 1|4|10|14", "Class 2|2|5|7", "Class 3|1|5|6"]
   expect tab.texts(css(".sheet h3"))
     == ["All rooms together: 27 copies", "This leaves out 1 student who has no seat."]
 }
@@ -79,8 +79,8 @@ test "a room's own spares are printed in place of the usual number, even if they
   tab.click("Print")
   tab.click("Question paper counts")
   expect tab.texts(css(".packets tbody tr > *")).join("|")
-    == "Room 1|Paper 1|3|0|3|Paper 2|2|0|2|Room 2|Paper 1|1|2|3|Paper 3|1|2|3"
-  expect rows(tab, ".totals", 4) == ["Paper 1|4|2|6", "Paper 2|2|0|2", "Paper 3|1|2|3"]
+    == "Room 1|Class 1|3|0|3|Class 2|2|0|2|Room 2|Class 1|1|2|3|Class 3|1|2|3"
+  expect rows(tab, ".totals", 4) == ["Class 1|4|2|6", "Class 2|2|0|2", "Class 3|1|2|3"]
 }
 
 test "the notice board has every roll number, seated or not" {
@@ -196,7 +196,7 @@ test "the browser's Print gives just the sheets last chosen, whatever is open" {
 
   ways: List<List<Text>> = [
     ["Students"],
-    ["Add students to Paper 1"],
+    ["Add students to Class 1"],
     ["Seats"],
     ["Edit room"],
     ["Repaint all rooms for me"],

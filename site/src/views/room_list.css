@@ -32,7 +32,7 @@ small { color: var(--muted-foreground) }
 
 svg { flex: none; width: 3.25rem; height: 2.75rem }
 rect { fill: var(--border) }
-rect[data-color] { fill: var(--paper-strong) }
+rect[data-color] { fill: var(--class-strong) }
 rect.broken { fill: none }
 rect.clashing { stroke: var(--clash); stroke-width: 0.2 }
 

@@ -53,7 +53,7 @@ view RoomCard(room: Room) {
           width="0.84"
           height="0.84"
           rx="0.2"
-          data-color={desk.paper?.color}
+          data-color={desk.class?.color}
           class.broken={desk.marks.is_broken}
           class.clashing={desk.is_clashing}
         />

@@ -16,12 +16,12 @@
 }
 
 .seat[data-color] {
-  border: 2px dashed var(--paper-strong);
-  background: var(--paper-faint);
-  color: var(--paper-ink);
+  border: 2px dashed var(--class-strong);
+  background: var(--class-faint);
+  color: var(--class-ink);
 }
 
-.seat.taken { border: 0; background: var(--paper-fill) }
+.seat.taken { border: 0; background: var(--class-fill) }
 .seat b { font-size: min(0.95rem, 145cqi / var(--letters)); font-variant-numeric: tabular-nums }
 .seat small { color: inherit; font-size: min(0.68rem, 22cqi); font-weight: 500 }
 

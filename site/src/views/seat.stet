@@ -13,7 +13,7 @@ pub view SeatButton(desk: Desk, ...button) {
     class.held={desk.student is not none and desk.student?.roll == moving.held?.roll}
     class.broken={desk.marks.is_broken}
     class.clashing={desk.is_clashing}
-    data-color={desk.paper?.color}
+    data-color={desk.class?.color}
     aria-label={desk.description()}
     data-tip={if store.stroke is none { desk.description() }}
     ...
@@ -22,7 +22,7 @@ pub view SeatButton(desk: Desk, ...button) {
     if desk.student is some(student) {
       <b style.--letters={student.roll.size}>{student.roll}</b>
     }
-    if desk.paper is some(paper) { <small>{paper.code}</small> }
+    if desk.class is some(class) { <small>{class.code}</small> }
     if desk.marks.is_near_door {
       <i class="pin near-door"><Icon name={icons.door_open}/></i>
     }
@@ -38,7 +38,7 @@ pub view Key() {
   <ul class="key" aria-label="Key">
     <li><i class="pin near-door"><Icon name={icons.door_open}/></i>"Near the door"</li>
     <li><i class="pin access"><Icon name={icons.accessibility}/></i>"Access needs"</li>
-    <li><i class="pin clash">"!"</i>"Same paper as a neighbor"</li>
+    <li><i class="pin clash">"!"</i>"Same class as a neighbor"</li>
     <li><i class="pin vacant"></i>"Painted, but empty"</li>
   </ul>
 }

@@ -8,7 +8,7 @@ import ../state/store
 pub view StudentForm(student: Student, on.close) {
   var roll = student.roll
   var name = student.name
-  var paper = student.paper
+  var class = student.class
   var problem = ""
 
   fn save() {
@@ -22,12 +22,12 @@ pub view StudentForm(student: Student, on.close) {
       return
     }
 
-    amended = Student { ..student, roll: new_roll, name: unicode.trim(@name), paper: @paper }
+    amended = Student { ..student, roll: new_roll, name: unicode.trim(@name), class: @class }
     var is_saved = false
     store.change(exam => is_saved = exam.amend(student.roll, amended))
 
     // The student is still here and the roll number is free, which leaves just one reason.
-    if is_saved { on.close() } else { @problem = "That paper has been removed, so choose another." }
+    if is_saved { on.close() } else { @problem = "That class has been removed, so choose another." }
   }
 
   <dialog.Dialog aria-labelledby="student-form-title" on.close={on.close()}>
@@ -36,9 +36,9 @@ pub view StudentForm(student: Student, on.close) {
       <label>"Roll number" <input value={edit @roll}/></label>
       <label>"Name" <input autofocus value={edit @name}/></label>
       <label>
-        "Paper"
-        <select value={edit @paper}>
-          for id, choice in store.exam.papers key id { <option value={id}>{choice.name}</option> }
+        "Class"
+        <select value={edit @class}>
+          for id, choice in store.exam.classes key id { <option value={id}>{choice.name}</option> }
         </select>
       </label>
       if @problem != "" { <p class="alert danger" role="alert">{@problem}</p> }

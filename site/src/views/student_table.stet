@@ -12,7 +12,7 @@ pub view StudentTable() {
   live columns = [
     column("roll", "Roll number"),
     column("name", "Name"),
-    column("paper", "Paper", filter: true),
+    column("class", "Class", filter: true),
     column("room", "Room", filter: true),
     column("seat", "Seat", searchable: false),
     column("needs_access", "Access needs", filter: true),
@@ -37,7 +37,7 @@ pub view StudentTable() {
   <DataTable
     table={@table}
     label="Students"
-    empty="Students appear here as you add them to a paper."
+    empty="Students appear here as you add them to a class."
   >
     view buttons() {
       count = @table.selected_rows().size

@@ -28,14 +28,14 @@ test "everyone is listed with their seat, and access needs go to the front" {
   expect listed(tab) == ["201 Room 1 A2"]
 }
 
-test "a student can change paper and roll number, but not to one that's taken" {
+test "a student can change class and roll number, but not to one that's taken" {
   tab = student_list()
   tab.click("Edit 103")
   tab.type(role(:field, "Roll number"), "201")
   tab.click("Save student")
   expect tab.is_visible("Another student has the roll number 201.")
   tab.type(role(:field, "Roll number"), "202")
-  tab.type(css("dialog select"), "Paper 2")
+  tab.type(css("dialog select"), "Class 2")
   tab.click("Save student")
   expect listed(tab) == ["101 Room 1 A1", "102 Room 2 A1", "201 Room 1 A2", "202 Room 2 A2"]
 }
@@ -52,22 +52,22 @@ test "selected students are removed in one step" {
   expect listed(tab).size == 4
 }
 
-test "a correction isn't dropped in silence if another tab has removed its paper" {
+test "a correction isn't dropped in silence if another tab has removed its class" {
   tab = student_list()
   tab.click("Edit 103")
-  tab.type(css("dialog select"), "Paper 2")
+  tab.type(css("dialog select"), "Class 2")
   other = open_tab("/")
-  for control in ["Students", "More for Paper 2", "Remove paper", "Remove"] { other.click(control) }
+  for control in ["Students", "More for Class 2", "Remove class", "Remove"] { other.click(control) }
   tab.click("Save student")
-  expect tab.is_visible("That paper has been removed, so choose another.")
+  expect tab.is_visible("That class has been removed, so choose another.")
 }
 
 test "whatever another tab does meanwhile, a correction is saved or the form says why not" {
   changes: List<Change> = [
-    :remove_paper(2),
-    :enroll(Student { roll: "202", paper: 1 }),
-    :amend("201", Student { roll: "202", paper: 2 }),
-    :amend("103", Student { roll: "103", paper: 2 }),
+    :remove_class(2),
+    :enroll(Student { roll: "202", class: 1 }),
+    :amend("201", Student { roll: "202", class: 2 }),
+    :amend("103", Student { roll: "103", class: 2 }),
     :switch_access("103"),
     :withdraw("101"),
     :remove_room(1),
@@ -78,14 +78,14 @@ test "whatever another tab does meanwhile, a correction is saved or the form say
   tab.click("Edit 103")
   tab.type(role(:field, "Roll number"), "202")
   tab.type(role(:field, "Name"), "Asha")
-  tab.type(css("dialog select"), "Paper 2")
+  tab.type(css("dialog select"), "Class 2")
   meanwhile = each(changes).applied_to(saved_exam(tab))
   tab.store(:unsent, "exam", json.encode(meanwhile))
   tab.click("Save student")
 
-  if meanwhile.papers.has(2) and not meanwhile.students.has("202") {
+  if meanwhile.classes.has(2) and not meanwhile.students.has("202") {
     saved = saved_exam(tab).students.get("202") else panic("the correction was lost")
-    expect (saved.name, saved.paper) == ("Asha", 2) and not tab.is_visible(role(:dialog))
+    expect (saved.name, saved.class) == ("Asha", 2) and not tab.is_visible(role(:dialog))
     expect saved.needs_access == meanwhile.students.get("103")?.needs_access
   } else {
     expect saved_exam(tab) == meanwhile and tab.is_visible(css("dialog .alert"))

@@ -23,7 +23,7 @@
 .tool :global(svg) { width: 1.3rem; height: 1.3rem }
 
 .swatch { border-radius: 4px; background: #fff8; shape-rendering: crispEdges }
-rect { fill: var(--paper-strong) }
+rect { fill: var(--class-strong) }
 
 .picker { display: contents }
 .tray { display: flex; flex-wrap: wrap; align-items: center; gap: 0.35rem }
@@ -33,17 +33,17 @@ rect { fill: var(--paper-strong) }
 .note button { font-size: inherit }
 .end { margin-inline-start: auto }
 
-.paper-chip {
+.class-chip {
   display: inline-flex;
   gap: 0.2rem;
   padding: 0.2rem 0.65rem;
-  border: 2px solid var(--paper-strong);
+  border: 2px solid var(--class-strong);
   border-radius: 1rem;
   font-size: 0.8rem;
   font-weight: 600;
 }
 
-.paper-chip[aria-pressed="true"] { background: var(--paper-fill); color: var(--paper-ink) }
+.class-chip[aria-pressed="true"] { background: var(--class-fill); color: var(--class-ink) }
 
 @media (width < 36rem) {
   .tools { display: grid; grid-template-columns: repeat(4, 1fr) }

@@ -1,4 +1,4 @@
-// The brushes, and the papers that can be put on them.
+// The brushes, and the classes that can be put on them.
 import icons { Icon }
 import ../rules/brush { Pattern, whole }
 import ../rules/room { Room }
@@ -23,13 +23,13 @@ pub view Toolbox(room: Room) {
     </div>
     <div class="tray">
       match painting.tool {
-        :checks | :stripes | :solid => <PaperPicker/>
+        :checks | :stripes | :solid => <ClassPicker/>
         :erase | :broken | :near_door => <p class="tool-hint">{painting.tool.hint}</p>
         :move => <MoveTray/>
       }
-      if painting.uses_papers or painting.tool == :erase {
+      if painting.uses_classes or painting.tool == :erase {
         <button class="small end" on.click={painting.paint(room, whole(room))}>
-          if painting.uses_papers { "Paint whole room" } else { "Erase whole room" }
+          if painting.uses_classes { "Paint whole room" } else { "Erase whole room" }
         </button>
       }
     </div>
@@ -39,7 +39,7 @@ pub view Toolbox(room: Room) {
 
 view StripesNote() {
   <p class="note">
-    "Stripes put the same paper one behind another, which your rule counts as a clash. "
+    "Stripes put the same class one behind another, which your rule counts as a clash. "
     <button class="link" on.click={store.change(exam => exam.rule.reach = :sideways)}>
       "Count only side by side"
     </button>
@@ -63,43 +63,43 @@ view Swatch(pattern: Pattern) {
   <svg class="swatch" viewBox="0 0 4 4" aria-hidden="true">
     for row in 0..4 {
       for column in 0..4 {
-        id = pattern.paper_at(painting.pattern_papers, row, column) else continue
+        id = pattern.class_at(painting.pattern_classes, row, column) else continue
         <rect
           x={column}
           y={row}
           width="1"
           height="1"
-          data-color={store.exam.papers.get(id)?.color}
+          data-color={store.exam.classes.get(id)?.color}
         />
       }
     }
   </svg>
 }
 
-view PaperPicker() {
-  <div class="picker" role="group" aria-label="Papers on the brush">
-    for _, paper in store.exam.papers key paper.id {
+view ClassPicker() {
+  <div class="picker" role="group" aria-label="Classes on the brush">
+    for _, class in store.exam.classes key class.id {
       <button
-        class="plain paper-chip"
-        data-color={paper.color}
-        data-tip={paper.name}
-        aria-pressed={painting.papers.has(paper.id)}
-        on.click={painting.pick_paper(paper.id)}
+        class="plain class-chip"
+        data-color={class.color}
+        data-tip={class.name}
+        aria-pressed={painting.classes.has(class.id)}
+        on.click={painting.pick_class(class.id)}
       >
-        if painting.papers.has(paper.id) { <Icon name={icons.check}/> }
-        {paper.code}
+        if painting.classes.has(class.id) { <Icon name={icons.check}/> }
+        {class.code}
       </button>
     }
-    if painting.papers.size > 1 {
+    if painting.classes.size > 1 {
       <button
         class="ghost small icon"
-        aria-label="Start the pattern with the next paper"
-        data-tip="Start the pattern with the next paper"
+        aria-label="Start the pattern with the next class"
+        data-tip="Start the pattern with the next class"
         on.click={painting.shift_pattern()}
       >
         <Icon name={icons.arrow_left_right}/>
       </button>
     }
-    if store.exam.papers.is_empty() { <span class="muted">"Add a paper to paint with."</span> }
+    if store.exam.classes.is_empty() { <span class="muted">"Add a class to paint with."</span> }
   </div>
 }

@@ -16,7 +16,7 @@ pub fn open_with(exam: Exam) -> BrowserTab {
 // The target for a seat such as "B4".
 pub fn seat(label: Str) -> Text { css(".seat[aria-label^='{label}:']") }
 
-// What each row of the open room shows, as in "101 P1|P2|".
+// What each row of the open room shows, as in "101 C1|C2|".
 pub fn drawn_rows(tab: BrowserTab) -> List<Text> {
   List.filled_by(tab.count(css(".bench-row")), row => {
     List

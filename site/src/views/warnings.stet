@@ -18,10 +18,10 @@ view Unseated() {
   <section class="unseated" aria-label="Unseated">
     <h3>"{@unseated.size} unseated"</h3>
     <ul>
-      for _, paper in store.exam.papers key paper.id {
-        rolls = @unseated.filter(student => student.paper == paper.id).map(student => student.roll)
+      for _, class in store.exam.classes key class.id {
+        rolls = @unseated.filter(student => student.class == class.id).map(student => student.roll)
         if rolls.is_empty() { continue }
-        <li><b>"{paper.code}: "</b>{as_ranges(rolls)}</li>
+        <li><b>"{class.code}: "</b>{as_ranges(rolls)}</li>
       }
     </ul>
     if not @with_needs.is_empty() {
@@ -41,7 +41,7 @@ view Clashes() {
   if @counts.sum() == 0 { return }
   <section class="clashes" aria-label="Clashes">
     <h3>{@counts.sum().with_noun("clash", "clashes")}</h3>
-    <p>"Neighbors are painted with the same paper. In each pair, at least one seat stays empty."</p>
+    <p>"Neighbors are painted with the same class. In each pair, at least one seat stays empty."</p>
     <ul>
       for at, room in store.exam.rooms key room.id {
         if @counts[at] == 0 { continue }
@@ -60,7 +60,7 @@ view FarFromDoor() {
   if @far.is_empty() { return }
   <section class="far" aria-label="Access needs">
     <h3>"{@far.size} with access needs, not near a door"</h3>
-    <p>"Each needs a seat that's marked as near the door, and painted with their paper."</p>
+    <p>"Each needs a seat that's marked as near the door, and painted with their class."</p>
     <ul>
       for p in @far key p.student.roll {
         <li>

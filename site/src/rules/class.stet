@@ -1,13 +1,13 @@
-// A question paper, such as Class 9 Mathematics.
+// A class, such as 11 Science. Students are enrolled in one, and benches are painted with them.
 import json { Json }
 import unicode
-import ./place { PaperId }
+import ./place { ClassId }
 
-// The style sheet has this many colors. Any further papers share them, and differ by their codes.
+// The style sheet has this many colors. Any further classes share them, and differ by their codes.
 pub const color_count = 10
 
 // `code` is the short name that's shown on a seat.
-pub data Paper is Json { key id: PaperId, name: Text, code: Text, color: Int }
+pub data Class is Json { key id: ClassId, name: Text, code: Text, color: Int }
 
 // Makes "9 MAT" of "Class 9 Mathematics", and "10 SS" of "Class 10 Social Science".
 pub fn suggest_code(name: Str) -> Text {

@@ -1,4 +1,4 @@
-.papers {
+.classes {
   display: grid;
   grid-template-columns: repeat(auto-fill, minmax(14rem, 1fr));
   gap: 0.9rem;
@@ -16,9 +16,9 @@ li {
   border-radius: 12px;
 }
 
-.paper {
+.class-card {
   border: 1px solid var(--border);
-  border-top: 5px solid var(--paper-strong);
+  border-top: 5px solid var(--class-strong);
   background: var(--card);
 }
 
