@@ -6,6 +6,7 @@ import ./place { NeighborRule, ClassId, Place, RoomId }
 import ./rolls { roll_order }
 import ./room { Layout, Marks, Room, Seat, Spares }
 import ./seating { Seating, fill }
+import ./sitting { Draft, Objection, PaperId, Sitting, SittingId }
 import ./student { Student }
 
 // What's printed at the top of each sheet.
@@ -16,7 +17,8 @@ pub data Heading is Json {
   hours: Text = "",
 }
 
-// Rooms are filled in the order that they're listed. Students are found by their roll numbers.
+// Rooms are filled in the order that they're listed. Students are found by their roll numbers, and
+// sittings are kept in the order that they were added.
 pub type Exam {
   pub heading: Heading = Heading {},
   pub rule: NeighborRule = NeighborRule {},
@@ -25,6 +27,7 @@ pub type Exam {
   pub readonly students: Map<Text, Student> = Map(),
   pub readonly rooms: List<Room> = [],
   pub readonly is_locked: Bool = false,
+  pub readonly sittings: Map<SittingId, Sitting> = Map(),
 }
   // No two students have the same roll number, and each is in one of the exam's classes.
   claim every roll, student in @students { student.roll == roll and @classes.has(student.class) }
@@ -32,6 +35,12 @@ pub type Exam {
   // allow(slow-guard): a school has tens of rooms.
   claim every i, a in @rooms {
     every j, b in @rooms { i == j or a.id != b.id }
+  }
+  // No paper is given to a class or a student that the exam doesn't have.
+  claim every id, sitting in @sittings {
+    sitting.id == id
+      and (every class, _ in sitting.given { @classes.has(class) })
+      and every roll, _ in sitting.named { @students.has(roll) }
   }
   // Only a locked exam has locked seats.
   claim @is_locked or every _, student in @students { student.locked_seat is none }
@@ -52,13 +61,15 @@ pub Exam is Json { classes as "papers" }
 
 pub fn Exam.new() -> Exam { Exam {} }
 
-// The start of another exam in the same school. Broken seats and doors stay, but the paint goes.
+// The start of another exam in the same school. Broken seats and doors stay, but the paint and the
+// date sheet go.
 pub fn Exam.with_only_rooms(self) -> Exam {
   Exam {
     heading: Heading { school: @heading.school },
     rule: @rule,
     spares: @spares,
     rooms: @rooms.map(room => room.repainted(_ => none)),
+    sittings: Map(),
   }
 }
 
@@ -75,7 +86,11 @@ pub fn Exam.rename_class(edit self, id: ClassId, name: Str, code: Str) {
   @classes[id] = Class { ..class, name, code }
 }
 
-// The class's students and its paint go with it.
+pub fn Exam.class_name(self, id: ClassId) -> Text {
+  @classes.get(id)?.name else panic("students and papers only have the exam's classes")
+}
+
+// The class's students and its paint go with it, and they all come off the date sheet.
 pub fn Exam.remove_class(edit self, id: ClassId) {
   claim every roll, student in old @students {
     @students.get(roll) == if student.class == id { none } else { student }
@@ -83,6 +98,7 @@ pub fn Exam.remove_class(edit self, id: ClassId) {
 
   @students.retain((_, student) => student.class != id)
   @classes.retain((other, _) => other != id)
+  for _, edit sitting in @sittings { sitting.drop_class(id, @students) }
   @rooms = @rooms.map(room => room.repainted(class => if class == id { none } else { class }))
 }
 
@@ -120,6 +136,7 @@ pub fn Exam.amend(edit self, roll: Str, student: Student) -> Bool {
   if is_taken or not @classes.has(student.class) { return false }
   before = @students.swap_remove(roll) else return false
   @students[student.roll] = Student { ..student, locked_seat: before.locked_seat }
+  for _, edit sitting in @sittings { sitting.change_roll(roll, student.roll) }
   true
 }
 
@@ -133,6 +150,35 @@ pub fn Exam.withdraw(edit self, roll: Str) {
   }
 
   _ = @students.swap_remove(roll)
+  for _, edit sitting in @sittings { sitting.drop_roll(roll) }
+}
+
+pub fn Exam.add_sitting(edit self, date: time.Date?, hours: Str) -> SittingId {
+  id = (@sittings.keys().max() else 0) + 1
+  @sittings[id] = Sitting(id, date, hours)
+  id
+}
+
+pub fn Exam.reschedule(edit self, id: SittingId, date: time.Date?, hours: Str) {
+  if edit @sittings.get(id) is some(sitting) { (sitting.date, sitting.hours) = (date, hours) }
+}
+
+pub fn Exam.remove_sitting(edit self, id: SittingId) { @sittings.retain((other, _) => other != id) }
+
+// Adds a paper to a sitting, or replaces the one that has this id.
+pub fn Exam.put_paper(edit self, at: SittingId, id: PaperId?, draft: Draft) {
+  var sitting = copy (@sittings.get(at) else fail Objection.no_sitting)
+  if draft.name.is_blank() { fail Objection.no_name }
+  if not draft.classes.all(class => @classes.has(class)) { fail Objection.no_class }
+  strangers = draft.rolls.filter(roll => not @students.has(roll))
+  if not strangers.is_empty() { fail Objection.not_enrolled(strangers) }
+
+  sitting.put_paper(id else sitting.unused_paper_id(), draft)
+  @sittings[at] = sitting
+}
+
+pub fn Exam.remove_paper(edit self, at: SittingId, id: PaperId) {
+  if edit @sittings.get(at) is some(sitting) { sitting.remove_paper(id) }
 }
 
 pub fn Exam.room(self, id: RoomId) -> read Room? { @rooms.first_where(room => room.id == id) }
@@ -254,6 +300,7 @@ pub spec fn differ_only_in_locks(a: Exam, b: Exam) -> Bool {
     and a.spares == b.spares
     and a.classes == b.classes
     and identical(a.rooms, b.rooms)
+    and identical(a.sittings, b.sittings)
     and (every roll, _ in b.students { a.students.has(roll) })
     and every roll, student in a.students {
       b.students.get(roll) is some(same)

@@ -1,8 +1,10 @@
 // Helpers that let a test draw a room as text, with a line for each row and a space for each aisle.
 // A letter is a class, from a for class 1, and a capital is near the door. "." is unpainted, and
 // "x" is broken.
+import time
 import ./exam { Exam }
 import ./room { Layout, Marks, Room }
+import ./sitting { Draft }
 import ./student { Student }
 
 pub fn sketch(rows: [Str], id: Int = 1) -> Room {
@@ -80,6 +82,34 @@ pub fn full_and_locked() -> Exam {
   }
 
   exam.set_access("6A01", true)
+  exam.lock()
+  exam
+}
+
+pub fn march(day: Int) -> time.Date? { time.Date.of(2027, 3, day) }
+
+// Adds a sitting on this day of March 2027.
+pub fn sit(edit exam: Exam, day: Int, papers: [Draft], hours: Str = "") {
+  at = exam.add_sitting(march(day), hours)
+  for draft in papers { exam.put_paper(at, none, draft) }
+}
+
+// A locked exam with sittings on 8 and 10 March. Room 1's row A has 9A01, 11A02, 9A03 and 11A04,
+// and its row B has 11A01, 9A02, 11A03 and 9A04. Room 2 has 11A05, 11B01, 9A05 and 11B02.
+pub fn exam_week() -> Exam {
+  var exam = exam_in([["AB ab", "ba ba"], ["BC ac"]], [])
+  for (name, section, size) in [("Class 9", "9A", 5), ("11 Science", "11A", 5), ("11 Commerce", "11B", 2)] {
+    class = exam.add_class(name, section)
+    for n in 1..=size { expect exam.enroll(Student { roll: "{section}0{n}", class }) }
+  }
+
+  sit(edit exam, 8, [Draft { name: "Mathematics", classes: [1] }, Draft { name: "Physics", classes: [2] }])
+  sit(edit exam, 10, [
+    Draft { name: "Hindi", classes: [1] },
+    Draft { name: "Sanskrit", rolls: ["9A02", "9A05"] },
+    Draft { name: "Accountancy", classes: [3] },
+  ])
+
   exam.lock()
   exam
 }
