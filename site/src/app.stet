@@ -12,6 +12,7 @@ import ./state/print_job
 import ./state/screen
 import ./state/store
 import ./views/banners { Banners }
+import ./views/date_sheet { DateSheet }
 import ./views/enrollment { Enrollment }
 import ./views/hall { Hall }
 import ./views/masthead { Masthead }
@@ -46,6 +47,7 @@ view Page() {
       <tabs.Panel id="steps">
         match screen.step {
           :students => <Enrollment/>
+          :date_sheet => <DateSheet/>
           :seats => <Hall/>
           :print => <PrintRoom/>
         }

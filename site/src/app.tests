@@ -54,7 +54,7 @@ test "no sequence of clicks and keys makes the page panic" {
 test "every screen fits a phone" {
   tab = open_tab("/")
   tab.resize(390, 800)
-  for step in ["Students", "Seats", "Print"] {
+  for step in ["Students", "Date sheet", "Seats", "Print"] {
     tab.click(step)
     expect not tab.overflows_horizontally(css("html"))
   }

@@ -4,6 +4,7 @@ import ./store
 
 pub table Step | label: Str {
   students     | "Students"
+  date_sheet   | "Date sheet"
   seats        | "Seats"
   print        | "Print"
 }
