@@ -4,7 +4,7 @@ import csv
 import unicode
 import ./exam { Exam }
 import ./place { ClassId }
-import ./rolls { as_ranges, next_roll, split_roll }
+import ./rolls { as_ranges, next_roll, roll_order, split_roll }
 import ./student { Student }
 
 // No class is this large, so a longer range is a slip of the finger.
@@ -147,9 +147,41 @@ fn words_of(text: Str) -> List<Text> {
 
 fn has_digit(text: Str) -> Bool { text.bytes.any(byte => byte.is_digit()) }
 
+fn has_name(line: Str) -> Bool {
+  terms_of(line).any(term => not has_digit(term) and term != "to" and term != "-")
+}
+
+// Reads just the roll numbers, as when students are named for a paper. One that's enrolled, such as
+// 9-12, is never taken for a range.
+pub fn read_rolls(text: Str, enrolled: Map<Text, Student>) -> List<Text> {
+  var rolls = List<Text>()
+  for line in lines_of(text) {
+    if rolls.is_empty() and is_heading(line) { continue }
+    items: List<Str> = if has_name(line) { [line] } else { line.split_text(", ").list() }
+    for item in items {
+      roll = item.replace(",", " ").trim().upper_ascii()
+      if enrolled.has(roll) {
+        rolls.push(roll)
+      } else {
+        rolls.append(read_line(item, "").map(entry => entry.roll))
+      }
+    }
+  }
+
+  rolls
+}
+
+// Writes roll numbers so that `read_rolls` reads them back, which rules out too long a range.
+pub fn write_rolls(rolls: [Text]) -> Text {
+  rolls
+    .sorted_by(roll => roll_order(roll))
+    .chunks(max_range)
+    .map(some_rolls => as_ranges(some_rolls))
+    .join("\n")
+}
+
 fn read_line(line: Str, prefix: Str) -> List<Entry> {
-  has_name = terms_of(line).any(term => not has_digit(term) and term != "to" and term != "-")
-  if has_name { return [read_student(line, prefix)] }
+  if has_name(line) { return [read_student(line, prefix)] }
 
   var entries = List<Entry>()
   for item in line.split_text(", ") {

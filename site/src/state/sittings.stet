@@ -2,7 +2,7 @@
 import locale
 import widgets/toasts
 import ../rules/date_sheet { date_sheet }
-import ../rules/sitting { Sitting }
+import ../rules/sitting { Paper, Sitting }
 import ./store
 
 pub live listed = date_sheet(store.exam)
@@ -19,4 +19,9 @@ pub fn title(sitting: Sitting) -> Text {
 pub fn remove(sitting: Sitting) {
   toasts.show("The sitting was removed, with its papers. Undo brings it back.")
   store.change(exam => exam.remove_sitting(sitting.id))
+}
+
+pub fn remove_paper(sitting: Sitting, paper: Paper) {
+  toasts.show("{paper.name} was removed. Undo brings it back.")
+  store.change(exam => exam.remove_paper(sitting.id, paper.id))
 }

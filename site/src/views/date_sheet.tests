@@ -1,31 +1,11 @@
 import test_tabs { BrowserTab, css }
 import ../rules/sketch { exam_in, exam_week }
+import ./scheduling { add_sitting, change_date, open_date_sheet, papers }
 import ./visit { open_with, saved_exam }
 
 with test_tabs
 
-pub fn open_date_sheet() -> BrowserTab {
-  tab = open_with(exam_week())
-  tab.click("Date sheet")
-  tab
-}
-
-pub fn add_sitting(tab: BrowserTab, date: Str, hours: Str = "") {
-  tab.click("Add a sitting")
-  if date != "" { tab.type("Date", date) }
-  tab.type("Time", hours)
-  tab.click("Save sitting")
-}
-
-pub fn change_date(tab: BrowserTab, title: Str, date: Str) {
-  for control in ["More for {title}", "Edit sitting"] { tab.click(control) }
-  tab.type("Date", date)
-  tab.click("Save sitting")
-}
-
 fn titles(tab: BrowserTab) -> List<Text> { tab.texts(css(".sitting h3")) }
-
-fn papers(tab: BrowserTab) -> Text { tab.texts(css(".paper :is(b, span)")).join("|") }
 
 test "the date sheet shows who writes each paper, and how many of each class have none" {
   tab = open_date_sheet()

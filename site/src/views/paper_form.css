@@ -1,0 +1,3 @@
+.classes { display: grid; gap: 0.35rem }
+textarea { max-height: 12rem }
+h2, .alert { overflow-wrap: anywhere }

@@ -1,0 +1,66 @@
+import json
+import test_tabs { BrowserTab, css }
+import ../rules/sketch { exam_week }
+import ./scheduling { add_paper, fill_in, open_date_sheet, papers }
+import ./visit { saved_exam }
+
+with test_tabs
+
+fn edit_paper(tab: BrowserTab, name: Str) {
+  for control in ["More for {name}, Mar 10, 2027", "Edit paper"] { tab.click(control) }
+}
+
+fn check_refused(tab: BrowserTab, why: Str) {
+  expect tab.texts(css("dialog .alert")) == [why]
+  tab.click("Cancel")
+  expect saved_exam(tab) == exam_week() and tab.is_disabled("Undo")
+}
+
+test "a sitting refuses a second paper for anyone, a stranger and a repeated name" {
+  tab = open_date_sheet()
+  edit_paper(tab, "Accountancy")
+  fill_in(tab, ["Class 9"])
+  check_refused(tab, "Class 9 already writes Hindi at this sitting.")
+  edit_paper(tab, "Accountancy")
+  fill_in(tab, [], rolls: "9A02")
+  check_refused(tab, "Already named for Sanskrit at this sitting: 9A02.")
+  edit_paper(tab, "Sanskrit")
+  fill_in(tab, [], rolls: "9A02, 9A05, 9A77")
+  check_refused(tab, "Not enrolled: 9A77.")
+  add_paper(tab, "Mar 10, 2027", "hindi", [])
+  check_refused(tab, "This sitting already has a paper called Hindi.")
+  add_paper(tab, "Mar 10, 2027", "Art", [], rolls: "Asha")
+  check_refused(tab, "Among the roll numbers, “Asha” isn't a roll number such as 1042 or 9A07.")
+
+  add_paper(tab, "Mar 8, 2027", "Hindi", ["11 Commerce"])
+  expect tab.texts(css(".off"))[0] == "Everyone has a paper."
+  tab.click("Seats")
+  expect tab.count(css(".clashes, .toast")) == 0
+}
+
+test "a paper is edited from what it has now, and removed, with Undo" {
+  tab = open_date_sheet()
+  edit_paper(tab, "Sanskrit")
+  expect tab.value("Paper name") == "Sanskrit" and tab.value("Named roll numbers") == "9A02, 9A05"
+  fill_in(tab, [], rolls: "9a01-03")
+  edit_paper(tab, "Hindi")
+  tab.type("Paper name", " Hindi B ")
+  tab.click("Save paper")
+  for control in ["More for Accountancy, Mar 10, 2027", "Remove paper"] { tab.click(control) }
+  expect papers(tab).ends_with("|Hindi B|2 students|Class 9|Sanskrit|3 students|9A01–9A03")
+  expect tab.texts(css(".off"))[1] == "No paper: 5 of 11 Science, 2 of 11 Commerce."
+
+  for _ in 0..3 { tab.click("Undo") }
+  expect saved_exam(tab) == exam_week()
+}
+
+test "a paper is checked against what another tab has done while its form was open" {
+  tab = open_date_sheet()
+  edit_paper(tab, "Accountancy")
+  var meanwhile = exam_week()
+  meanwhile.remove_class(3)
+  tab.store(:unsent, "exam", json.encode(meanwhile))
+  tab.click("Save paper")
+  expect tab.is_visible("One of those classes has been removed, so take it off.")
+  expect saved_exam(tab) == meanwhile
+}
