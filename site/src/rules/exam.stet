@@ -9,13 +9,10 @@ import ./seating { Seating, fill }
 import ./sitting { Draft, Objection, PaperId, Sitting, SittingId }
 import ./student { Student }
 
+part older_exam
+
 // What's printed at the top of each sheet.
-pub data Heading is Json {
-  school: Text = "",
-  title: Text = "",
-  date: time.Date? = none,
-  hours: Text = "",
-}
+pub data Heading is Json { school: Text = "", title: Text = "" }
 
 // Rooms are filled in the order that they're listed. Students are found by their roll numbers, and
 // sittings are kept in the order that they were added.
@@ -57,7 +54,12 @@ pub spec fn keeps_locks(before: Map<Text, Student>, after: Map<Text, Student>) -
   every roll, student in after { student.locked_seat == before.get(roll)?.locked_seat }
 }
 
-pub Exam is Json { classes as "papers" }
+pub Exam is Json {
+  is_saved = true
+  version = 2
+
+  fn upgrade(take old: ExamV1) -> Exam { old.with_date_sheet() }
+}
 
 pub fn Exam.new() -> Exam { Exam {} }
 

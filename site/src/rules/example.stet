@@ -23,12 +23,8 @@ const access_rolls = ["8A17", "9B05", "10A21"]
 
 pub fn example() -> Exam {
   var exam = Exam()
-  exam.heading = Heading {
-    school: example_school,
-    title: "Annual Examination",
-    date: time.Date.of(2027, 3, 8),
-    hours: "9:30 to 12:30",
-  }
+  exam.heading = Heading { school: example_school, title: "Annual Examination" }
+  _ = exam.add_sitting(time.Date.of(2027, 3, 8), "9:30 to 12:30")
 
   enroll_class(edit exam, "Class 8 English", [("8A", 24), ("8B", 22)])
   enroll_class(edit exam, "Class 9 Mathematics", [("9A", 28), ("9B", 26)])

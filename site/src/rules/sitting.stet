@@ -2,6 +2,7 @@
 import json { Json }
 import time
 import unicode
+import ./class { Class }
 import ./place { ClassId }
 import ./student { Student }
 
@@ -29,6 +30,22 @@ pub Sitting is Json
 
 pub fn Sitting.new(id: SittingId, date: time.Date?, hours: Str) -> Sitting {
   Sitting { id, date, hours }
+}
+
+// A sitting at which each class writes a paper of its own name.
+pub fn Sitting.for_each_class(
+  id: SittingId,
+  date: time.Date?,
+  hours: Str,
+  classes: Map<ClassId, Class>,
+) -> Sitting {
+  var sitting = Sitting(id, date, hours)
+  for own, class in classes {
+    sitting.papers[own] = Paper { id: own, name: class.name }
+    sitting.given[own] = own
+  }
+
+  sitting
 }
 
 // A named student writes that paper in place of their class's. Anyone with neither has none.
@@ -76,7 +93,9 @@ pub spec fn Sitting.is_in_the_way(self, id: PaperId, draft: Draft) -> Bool {
 pub spec fn is_put(before: Sitting, after: Sitting, id: PaperId, draft: Draft) -> Bool {
   (after.id, after.date, after.hours) == (before.id, before.date, before.hours)
     and after.papers.get(id)?.name == draft.name
-    and (every other: PaperId { other == id or after.papers.get(other) == before.papers.get(other) })
+    and (every other: PaperId {
+      other == id or after.papers.get(other) == before.papers.get(other)
+    })
     and (every class: ClassId {
       after.given.get(class) == paper_after(before.given.get(class), id, draft.classes.has(class))
     })
@@ -127,7 +146,9 @@ fn reassigned<K: Key + Copy>(
   id: PaperId,
   keys: [K],
 ) -> Map<K, PaperId> {
-  claim every key: K { result.get(key) == paper_after(papers.get(key), id, keys.has(key)) }
+  claim every key: K {
+    result.get(key) == paper_after(papers.get(key), id, keys.has(key))
+  }
 
   papers.retain((_, paper) => paper != id)
   for key in keys { papers[key] = id }

@@ -98,12 +98,17 @@ pub fn sit(edit exam: Exam, day: Int, papers: [Draft], hours: Str = "") {
 // and its row B has 11A01, 9A02, 11A03 and 9A04. Room 2 has 11A05, 11B01, 9A05 and 11B02.
 pub fn exam_week() -> Exam {
   var exam = exam_in([["AB ab", "ba ba"], ["BC ac"]], [])
-  for (name, section, size) in [("Class 9", "9A", 5), ("11 Science", "11A", 5), ("11 Commerce", "11B", 2)] {
+  for (name, section, size) in [
+    ("Class 9", "9A", 5), ("11 Science", "11A", 5), ("11 Commerce", "11B", 2),
+  ] {
     class = exam.add_class(name, section)
     for n in 1..=size { expect exam.enroll(Student { roll: "{section}0{n}", class }) }
   }
 
-  sit(edit exam, 8, [Draft { name: "Mathematics", classes: [1] }, Draft { name: "Physics", classes: [2] }])
+  sit(edit exam, 8, [
+    Draft { name: "Mathematics", classes: [1] },
+    Draft { name: "Physics", classes: [2] },
+  ])
   sit(edit exam, 10, [
     Draft { name: "Hindi", classes: [1] },
     Draft { name: "Sanskrit", rolls: ["9A02", "9A05"] },

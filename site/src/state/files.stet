@@ -10,10 +10,13 @@ import ../rules/register { register }
 import ./painting
 import ./print_job
 import ./screen
+import ./sittings
 import ./store
 
 // The field's name tells this page's files from any other JSON, which would read as an empty exam.
-data SavedCopy is Json { exam_hall_seating: Exam }
+data SavedCopy { exam_hall_seating: Exam }
+
+SavedCopy is Json { is_saved = true }
 
 pub live is_example = store.exam.heading.school == example_school
 
@@ -36,7 +39,7 @@ pub fn export_seating() {
 }
 
 fn file_name(extension: Str) -> Text {
-  if store.exam.heading.date is some(day) {
+  if sittings.listed.first()?.date is some(day) {
     "seating-{day}.{extension}"
   } else {
     "seating.{extension}"

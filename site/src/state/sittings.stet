@@ -7,6 +7,17 @@ import ./store
 
 pub live listed = date_sheet(store.exam)
 
+// What heads a sheet that's for the whole exam: a lone sitting's date and time, or else the first
+// and last dates.
+pub live span = {
+  days = Set.of(@listed.filter_map(sitting => sitting.date)).keys().map(day => locale.date(day))
+  match (@listed, days) {
+    ([only], _) => (days + [only.hours]).filter(part => part != "").join(", ")
+    (_, [first, .., last]) => "{first} to {last}"
+    else => days.join("")
+  }
+}
+
 // Sittings that would have the same title are numbered, so that their sheets can be told apart.
 pub fn title(sitting: Sitting) -> Text {
   day = sitting.date.map(date => locale.date(date)) else "Undated"

@@ -8,7 +8,7 @@ import ./heading_fields { HeadingFields }
 
 pub view PrintRoom() {
   // A field is saved when the cursor leaves it, which may not happen before printing or closing.
-  // Each one needs an id for this, apart from the date, which is saved as it's typed.
+  // Each one needs an id for this.
   task save_typing {
     loop {
       await Window.wait_for(["beforeprint", "pagehide"])

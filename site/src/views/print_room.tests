@@ -1,7 +1,8 @@
 import test_tabs { BrowserTab, css, open_tab }
-import ../rules/sketch { exam_in, full_and_locked }
+import ../rules/sketch { exam_in, full_and_locked, sit }
 import ../rules/student { Student }
 import ../state/screen { Step }
+import ./scheduling { add_sitting }
 import ./visit { open_with, saved_exam }
 
 with test_tabs
@@ -97,17 +98,38 @@ test "the notice board has every roll number, seated or not" {
 
 test "the heading is printed on the sheets" {
   tab = printing()
-  for (field, text) in [
-    ("School", "Model School"), ("Exam", "Unit Test"), ("Date", "2027-03-09"), ("Time", "10 am"),
-  ] {
-    tab.type(field, text)
-  }
+  tab.click("Date sheet")
+  add_sitting(tab, "2027-03-09", hours: "10 am")
+  tab.click("Print")
+  for (field, text) in [("School", "Model School"), ("Exam", "Unit Test")] { tab.type(field, text) }
 
   tab.type("Rooms to print", "Room 2")
   expect tab.texts(css(".sheet header div > *"))
     == ["Model School", "Unit Test", "Door list", "Mar 9, 2027, 10 am"]
-  for _ in 0..2 { tab.click("Undo") }
-  expect tab.value("Date") == "" and tab.value("Exam") == "Unit Test"
+  tab.click("Undo")
+  expect tab.value("Exam") == "" and tab.value("School") == "Model School"
+}
+
+test "a sheet for the whole exam has a lone sitting's date and time, or the first and last dates" {
+  // There's no 0 March, so that's an undated sitting.
+  cases: List<(List<Int>, Text)> = [
+    ([], ""),
+    ([8], "Mar 8, 2027, 10 am"),
+    ([0], "10 am"),
+    ([12, 0, 8, 10], "Mar 8, 2027 to Mar 12, 2027"),
+    ([8, 8, 0], "Mar 8, 2027"),
+    ([0, 0], ""),
+  ]
+
+  (days, heading) = each(cases)
+  var exam = exam_in([["ab"]], [1, 1])
+  for day in days { sit(edit exam, day, [], hours: "10 am") }
+  tab = open_with(exam)
+  tab.click("Print")
+  for sheets in ["Door lists", "Notice board"] {
+    tab.click(sheets)
+    expect tab.texts(css(".when span")).join("") == heading
+  }
 }
 
 test "printing locks the seating, and puts only the sheets on paper" {
@@ -155,8 +177,6 @@ test "whichever field is being typed in, closing the tab or reloading it loses n
   fields = [
     ("School", "Model School"),
     ("Exam", "Unit Test"),
-    ("Date", "2027-03-09"),
-    ("Time", "10 am"),
     ("Spares of each paper, per room", "7"),
   ]
   expect tab.count(css(".controls input:not([type=radio])")) == fields.size

@@ -39,5 +39,6 @@ pub fn add_paper(tab: BrowserTab, sitting: Str, name: Str, classes: [Str], rolls
   fill_in(tab, classes, rolls: rolls)
 }
 
-pub fn papers(tab: BrowserTab) -> Text { tab.texts(css(".paper :is(b, .count, .writers span)")).join("|") }
-
+pub fn papers(tab: BrowserTab) -> Text {
+  tab.texts(css(".paper :is(b, .count, .writers span)")).join("|")
+}

@@ -15,7 +15,11 @@ pub view SittingForm(id: SittingId?, on.close) {
   fn save() {
     (own, day, trimmed) = (@existing?.id, @date, unicode.trim(@hours))
     store.change(exam => {
-      if own is some(at) { exam.reschedule(at, day, trimmed) } else { _ = exam.add_sitting(day, trimmed) }
+      if own is some(at) {
+        exam.reschedule(at, day, trimmed)
+      } else {
+        _ = exam.add_sitting(day, trimmed)
+      }
     })
 
     on.close()

@@ -1,0 +1,76 @@
+import test_tabs { BrowserTab, css, open_tab }
+import ../rules/sketch { exam_week }
+import ../views/scheduling { papers }
+import ../views/visit { open_with, saved_exam }
+
+with test_tabs
+
+// The made-up school, locked, just as the page saved it before there were date sheets.
+const older_school: [u8] = embed "older_school.json"
+
+type Source = safe_place | older_place | saved_copy
+
+fn opened_from(source: Source) -> BrowserTab {
+  (tab, text) = (open_tab("/"), older_school.utf8_lossy())
+  match source {
+    :safe_place => tab.store(:unsent, "exam", text)
+    :older_place => tab.store(:local, "exam", text)
+    :saved_copy => {
+      tab.add_file("copy.json", "application/json", "\{\"exam_hall_seating\":{text}}".bytes)
+      tab.type(css("header input[type=file]"), "copy.json")
+    }
+  }
+
+  tab.reload()
+  tab
+}
+
+test "an earlier save opens with everyone in their seat, and one sitting" {
+  tab = opened_from(each(Source.all))
+  expect tab.is_checked("Lock the seating")
+  expect tab.texts(css(".headline")) == ["178 of 178 students seated"]
+
+  exam = saved_exam(tab)
+  older = json.parse(older_school)
+  for p in exam.seating().placed {
+    seat = older.at("students").at(p.student.roll).at("locked_seat")
+    expect (seat.at("room").int(), seat.at("row").int(), seat.at("column").int())
+      == (p.seat.place.room, Int(p.seat.place.row), Int(p.seat.place.column))
+  }
+
+  expect exam.classes.values().map(class => "{class.name}, {class.code}, {class.color}") == [
+    "Class 8 English, 8 ENG, 0",
+    "Class 9 Mathematics, 9 MAT, 1",
+    "Class 10 Science, 10 SCI, 2",
+    "Class 11 Economics, 11 ECO, 3",
+  ]
+
+  tab.click("Date sheet")
+  expect tab.texts(css(".sitting h3")) == ["Mar 8, 2027, 9:30 to 12:30"]
+  expect papers(tab)
+    == [
+      "Class 8 English|46 students|Class 8 English",
+      "Class 9 Mathematics|54 students|Class 9 Mathematics",
+      "Class 10 Science|48 students|Class 10 Science",
+      "Class 11 Economics|30 students|Class 11 Economics",
+    ].join("|")
+}
+
+test "a copy keeps the date sheet, and is named for its first day" {
+  tab = open_with(exam_week())
+  for control in ["File", "Save a copy"] { tab.click(control) }
+  expect tab.downloads()[0].name == "seating-2027-03-08.json"
+
+  other = open_tab("/", browser: "office")
+  other.add_file("copy.json", "application/json", tab.downloads()[0].body)
+  other.type(css("header input[type=file]"), "copy.json")
+  expect saved_exam(other) == exam_week()
+}
+
+test "a new exam in these rooms has no date sheet, even after a reload" {
+  tab = opened_from(:safe_place)
+  for control in ["File", "New exam in these rooms", "Replace"] { tab.click(control) }
+  tab.reload()
+  tab.click("Date sheet")
+  expect tab.count(css(".sitting")) == 0 and saved_exam(tab).rooms.size == 5
+}
