@@ -20,7 +20,7 @@ test "each room shows its own students, and flags its own clashes" {
 
   tab.click("Open Room 2")
   expect drawn_rows(tab) == ["104 C1|C1"] and tab.count(css(".seat.clashing")) == 2
-  expect tab.name_of(seat("A2")) == "A2: empty, Class 1, same class as a neighbor"
+  expect tab.name_of(seat("A2")) == "A2: empty, Class 1, same class or paper as a neighbor"
 }
 
 test "a teacher goes from the example to door lists of their own" {

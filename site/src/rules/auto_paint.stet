@@ -1,58 +1,58 @@
 // Paints blank seats for the students who have none, without making any neighbors clash.
 import ./exam { Exam }
 import ./paint_plan { Need, propose }
-import ./place { NeighborRule, ClassId, Row }
+import ./place { ClassId, Row }
 import ./room { Marks, Room }
+import ./spacing { Spacing }
 
-// No neighbor of this seat is a usable seat for the class.
-spec fn is_clear(room: Room, row: Row, column: Size, class: ClassId, rule: NeighborRule) -> Bool {
+// No neighbor of this seat is a usable seat for the class, or for one that it's kept apart from.
+spec fn is_clear(room: Room, row: Row, column: Size, class: ClassId, spacing: Spacing) -> Bool {
   every r in 0..room.layout.rows {
     every c in 0..room.layout.columns() {
-      room.grid[r][c].usable_class() != class
-        or not rule.are_neighbors(room.place(row, column), room.place(r, c))
+      if room.grid[r][c].usable_class() is some(other) and spacing.keeps_apart(class, other) {
+        not spacing.rule.are_neighbors(room.place(row, column), room.place(r, c))
+      }
     }
   }
 }
 
-// The only changes are blank seats that have been painted with a class that no neighbor has.
-spec fn is_safely_painted(before: Room, after: Room, rule: NeighborRule) -> Bool {
+// The only changes are blank seats that have been painted with a class that clashes with no
+// neighbor.
+spec fn is_safely_painted(before: Room, after: Room, spacing: Spacing) -> Bool {
   after.id == before.id and after.layout == before.layout and every row in 0..after.layout.rows {
     every column in 0..after.layout.columns() {
       after.grid[row][column] == before.grid[row][column]
         or (before.grid[row][column] == Marks { ..after.grid[row][column], class: none }
           and not after.grid[row][column].is_broken
           and after.grid[row][column].class is some(class)
-          and is_clear(after, row, column, class, rule))
+          and is_clear(after, row, column, class, spacing))
     }
   }
 }
 
-// The seat is broken, is painted already, or is next to a seat for this class.
-spec fn is_ruled_out(
-  room: Room,
-  row: Row,
-  column: Size,
-  class: ClassId,
-  rule: NeighborRule,
-) -> Bool {
+// The seat is broken, is painted already, or would clash if it were painted with this class.
+spec fn is_ruled_out(room: Room, row: Row, column: Size, class: ClassId, spacing: Spacing) -> Bool {
   room.grid[row][column].is_broken
     or room.grid[row][column].class is not none
-    or not is_clear(room, row, column, class, rule)
+    or not is_clear(room, row, column, class, spacing)
 }
 
-spec fn is_full_for(room: Room, class: ClassId, rule: NeighborRule) -> Bool {
+spec fn is_full_for(room: Room, class: ClassId, spacing: Spacing) -> Bool {
   every row in 0..room.layout.rows {
-    every column in 0..room.layout.columns() { is_ruled_out(room, row, column, class, rule) }
+    every column in 0..room.layout.columns() { is_ruled_out(room, row, column, class, spacing) }
   }
 }
 
 spec fn has_only_gained_paint(before: Exam, after: Exam) -> Bool {
   identical(after.students, before.students)
     and identical(after.classes, before.classes)
+    and identical(after.sittings, before.sittings)
     and after.rule == before.rule
     and after.is_locked == before.is_locked
     and after.rooms.size == before.rooms.size
-    and every at, room in after.rooms { is_safely_painted(before.rooms[at], room, before.rule) }
+    and every at, room in after.rooms {
+      is_safely_painted(before.rooms[at], room, before.spacing())
+    }
 }
 
 pub fn auto_paint(edit exam: Exam) {
@@ -60,7 +60,7 @@ pub fn auto_paint(edit exam: Exam) {
 
   // It leaves a student out only if there's no blank seat that it could paint for them.
   claim every student in exam.seating().unseated {
-    every room in exam.rooms { is_full_for(room, student.class, exam.rule) }
+    every room in exam.rooms { is_full_for(room, student.class, exam.spacing()) }
   }
 
   paint_as_proposed(edit exam)
@@ -78,61 +78,62 @@ pub fn auto_paint(edit exam: Exam) {
 fn paint_as_proposed(edit exam: Exam) {
   claim has_only_gained_paint(old exam, exam)
 
-  proposals = propose(exam.rooms, needs(exam), exam.rule)
+  spacing = exam.spacing()
+  proposals = propose(exam.rooms, needs(exam), spacing)
   for at in 0..exam.rooms.size {
     invariant every i, room in exam.rooms {
       if i < at {
-        is_safely_painted((old exam.rooms)[i], room, exam.rule)
+        is_safely_painted((old exam.rooms)[i], room, spacing)
       } else {
         room == (old exam.rooms)[i]
       }
     }
 
-    exam.put_room(accept(exam.rooms[at], proposals[at], exam.rule))
+    exam.put_room(accept(exam.rooms[at], proposals[at], spacing))
   }
 }
 
 // One of the exam's rooms, with a blank seat painted for someone who's unseated.
 fn room_with_another_seat(exam: Exam) -> Room? {
   claim if result is some(painted) {
-    any room in exam.rooms { is_safely_painted(room, painted, exam.rule) }
+    any room in exam.rooms { is_safely_painted(room, painted, exam.spacing()) }
   } else {
     every student in exam.seating().unseated {
-      every room in exam.rooms { is_full_for(room, student.class, exam.rule) }
+      every room in exam.rooms { is_full_for(room, student.class, exam.spacing()) }
     }
   }
 
-  unseated = exam.seating().unseated
+  (unseated, spacing) = (exam.seating().unseated, exam.spacing())
   for class, _ in exam.classes {
     invariant every student in unseated {
       _rest.has(student.class)
-        or every room in exam.rooms { is_full_for(room, student.class, exam.rule) }
+        or every room in exam.rooms { is_full_for(room, student.class, exam.spacing()) }
     }
 
     if not unseated.any(student => student.class == class) { continue }
     for at, room in exam.rooms {
-      invariant every done in exam.rooms[..at] { is_full_for(done, class, exam.rule) }
+      invariant every done in exam.rooms[..at] { is_full_for(done, class, spacing) }
 
-      if with_another_seat(room, class, exam.rule) is some(painted) { return painted }
+      if with_another_seat(room, class, spacing) is some(painted) { return painted }
     }
   }
 
   none
 }
 
-fn with_another_seat(take room: Room, class: ClassId, rule: NeighborRule) -> Room? {
+fn with_another_seat(take room: Room, class: ClassId, spacing: Spacing) -> Room? {
   claim if result is some(painted) {
-    is_safely_painted(room, painted, rule)
+    is_safely_painted(room, painted, spacing)
   } else {
-    is_full_for(room, class, rule)
+    is_full_for(room, class, spacing)
   }
 
   for row in 0..room.layout.rows {
     for column in 0..room.layout.columns() {
       invariant identical(room, old room)
-      invariant every c in 0..column { is_ruled_out(room, row, c, class, rule) }
+      invariant every c in 0..column { is_ruled_out(room, row, c, class, spacing) }
 
-      if paint_if_clear(edit room, row, column, class, rule) { return room }
+      if paint_if_clear(edit room, row, column, class, spacing) { return room }
     }
   }
 
@@ -166,16 +167,16 @@ fn needs(exam: Exam) -> List<Need> {
 }
 
 // Copies as much of the proposal's paint as is safe.
-fn accept(room: Room, proposal: Room, rule: NeighborRule) -> Room {
-  claim is_safely_painted(room, result, rule)
+fn accept(room: Room, proposal: Room, spacing: Spacing) -> Room {
+  claim is_safely_painted(room, result, spacing)
 
   var painted = room
   for row in 0..room.layout.rows {
-    invariant is_safely_painted(room, painted, rule)
+    invariant is_safely_painted(room, painted, spacing)
 
     for column in 0..room.layout.columns() {
       class = proposal.grid[row][column].class else continue
-      _ = paint_if_clear(edit painted, row, column, class, rule)
+      _ = paint_if_clear(edit painted, row, column, class, spacing)
     }
   }
 
@@ -187,28 +188,23 @@ pub fn paint_if_clear(
   row: Row,
   column: Size,
   class: ClassId,
-  rule: NeighborRule,
+  spacing: Spacing,
 ) -> Bool {
   marks = room.grid[row][column]
   if marks.is_broken or marks.class is not none { return false }
-  if has_neighbor_with(room, row, column, class, rule) { return false }
+  if would_clash(room, row, column, class, spacing) { return false }
   room.mark(row, column, Marks { ..marks, class })
   true
 }
 
-fn has_neighbor_with(
-  room: Room,
-  row: Row,
-  column: Size,
-  class: ClassId,
-  rule: NeighborRule,
-) -> Bool {
-  claim result == not is_clear(room, row, column, class, rule)
+fn would_clash(room: Room, row: Row, column: Size, class: ClassId, spacing: Spacing) -> Bool {
+  claim result == not is_clear(room, row, column, class, spacing)
 
   for r in max(row - 1, 0)..min(row + 2, room.layout.rows) {
     for c in max(column - 1, 0)..min(column + 2, room.layout.columns()) {
-      is_same = room.grid[r][c].usable_class() == class
-      if is_same and rule.are_neighbors(room.place(row, column), room.place(r, c)) { return true }
+      other = room.grid[r][c].usable_class() else continue
+      is_near = spacing.rule.are_neighbors(room.place(row, column), room.place(r, c))
+      if is_near and spacing.keeps_apart(class, other) { return true }
     }
   }
 

@@ -1,6 +1,7 @@
 import ./brush { Stroke, whole }
+import ./place { NeighborRule }
 import ./room { clashes }
-import ./schools { made_up_exam }
+import ./schools { made_up_exam, must_sit_apart }
 import ./sketch { exam_in, picture, whereabouts }
 import ./student { Student }
 
@@ -65,7 +66,7 @@ test "a student is left out only if every blank seat is beside their class" (
 
   seats = exam.seats()
   seating = exam.seating()
-  expect clashes(seats, rule).is_empty() and seating.placed.size == seats.size
+  expect clashes(seats, exam.spacing()).is_empty() and seating.placed.size == seats.size
   check_no_blank_seat_would_do(exam)
 }
 
@@ -77,7 +78,10 @@ fn check_no_blank_seat_would_do(exam: Exam) {
         for column, marks in line {
           if marks.class is not none or marks.is_broken { continue }
           place = room.place(row, column)
-          expect seats.any(seat => seat.class == class and rule.are_neighbors(seat.place, place))
+          expect seats.any(
+            seat => rule.are_neighbors(seat.place, place)
+              and must_sit_apart(exam, seat.class, class)
+          )
         }
       }
     }

@@ -1,6 +1,7 @@
 import ./place { NeighborRule }
 import ./room { clashes }
 import ./sketch { picture, sketch }
+import ./spacing { Spacing }
 
 const blank = [".. ..", ".. ..", ".. .."]
 
@@ -20,7 +21,7 @@ test "a pattern of one class leaves every other seat empty" {
 test "checks of four classes or more keep diagonal neighbors apart too" {
   classes = List.filled_by(each(4..=9), n => n + 1)
   room = covered(:paint(:checks, classes), ["... ... ..."; 6])
-  expect clashes(room.seats(), NeighborRule { reach: :all_round }).is_empty()
+  expect clashes(room.seats(), Spacing { rule: NeighborRule { reach: :all_round } }).is_empty()
 }
 
 test "a stroke covers the block between its corners, even if it's drawn backward" {

@@ -42,7 +42,7 @@ pub fn chart(exam: Exam, seating: Seating, room: Room) -> List<List<Desk>> {
 
   claim every desks in result {
     every desk in desks {
-      desk.is_clashing == is_in_a_pair(desk.place, clashes(room.seats(), exam.rule))
+      desk.is_clashing == is_in_a_pair(desk.place, clashes(room.seats(), seating.spacing))
     }
   }
 
@@ -60,7 +60,7 @@ pub fn chart(exam: Exam, seating: Seating, room: Room) -> List<List<Desk>> {
     }
   }
 
-  pairs = clashes(room.seats(), exam.rule)
+  pairs = clashes(room.seats(), seating.spacing)
   for at, (a, b) in pairs {
     invariant every desks in rows {
       every desk in desks { desk.is_clashing == is_in_a_pair(desk.place, pairs[..at]) }
@@ -91,6 +91,6 @@ pub fn Desk.description(self) -> Text {
 
   if @class is some(class) { parts.push(class.name) }
   if @marks.is_near_door { parts.push("near the door") }
-  if @is_clashing { parts.push("same class as a neighbor") }
+  if @is_clashing { parts.push("same class or paper as a neighbor") }
   "{@place.label()}: {parts.join(", ")}"
 }

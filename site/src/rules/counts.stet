@@ -113,21 +113,23 @@ pub fn tallies(exam: Exam, seating: Seating) -> List<Tally> {
 }
 
 // The seats that more students of this class would get, one after another. Open seats can clash
-// with each other, so that may not be all of them.
+// with each other, so that may not be all of them. Another class's spare seats may clash with
+// these, since each is taken alone.
 pub fn spare_seats(seating: Seating, class: ClassId) -> List<Seat> {
   // They could all be used at once, and then no other seat for the class could.
   claim every seat in result { seat.class == class and seating.open.has(seat) }
   claim every i, a in result {
-    every j, b in result { i == j or not are_in_conflict(seating.rule, a, b) }
+    every j, b in result { i == j or not are_in_conflict(seating.spacing, a, b) }
   }
 
   claim every seat in seating.open {
-    seat.class != class or any taken in result { are_in_conflict(seating.rule, taken, seat) }
+    seat.class != class or any taken in result { are_in_conflict(seating.spacing, taken, seat) }
   }
 
   var spare = List<Seat>()
   for seat in seating.open {
-    if seat.class == class and not spare.any(taken => are_in_conflict(seating.rule, taken, seat)) {
+    if seat.class == class
+        and not spare.any(taken => are_in_conflict(seating.spacing, taken, seat)) {
       spare.push(seat)
     }
   }

@@ -1,7 +1,8 @@
 import ./locking { settled }
 import ./room { Layout, Marks }
 import ./schools { made_up_exam, class_ids }
-import ./sketch { exam_in }
+import ./sitting { Draft }
+import ./sketch { exam_in, sit }
 import ./student { Student }
 
 fn sums(lines: [Copies]) -> List<Text> {
@@ -91,4 +92,14 @@ test "painting the seats that are short and blocked seats everyone, with none to
 
 fn verdicts(exam: Exam) -> List<Text> {
   tallies(exam, exam.seating()).map(tally => tally.verdict())
+}
+
+test "seats to spare are for each class taken alone, but not beside another's student" {
+  var exam = exam_in([["ab"]], [0, 0])
+  sit(edit exam, 8, [Draft { name: "English", classes: [1, 2] }])
+  expect verdicts(exam) == ["1 to spare", "1 to spare"]
+  enroll_another(edit exam, 1)
+  expect verdicts(exam) == ["All seated", "All seated"]
+  enroll_another(edit exam, 2)
+  expect verdicts(exam) == ["All seated", "1 blocked by clashes"]
 }

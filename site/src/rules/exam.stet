@@ -7,6 +7,7 @@ import ./rolls { roll_order }
 import ./room { Layout, Marks, Room, Seat, Spares }
 import ./seating { Seating, fill }
 import ./sitting { Draft, Objection, PaperId, Sitting, SittingId }
+import ./spacing { Spacing }
 import ./student { Student }
 
 part older_exam
@@ -233,6 +234,32 @@ pub fn Exam.seats(self) -> List<Seat> {
   seats
 }
 
+// Whether both classes are on one paper, at any sitting.
+pub spec fn Exam.share_a_paper(self, a: ClassId, b: ClassId) -> Bool {
+  any _, sitting in @sittings {
+    any id, _ in sitting.papers {
+      sitting.involves(id, a, @students) and sitting.involves(id, b, @students)
+    }
+  }
+}
+
+pub fn Exam.spacing(self) -> Spacing {
+  claim result.rule == @rule
+  claim every a: ClassId {
+    every b: ClassId { result.keeps_apart(a, b) == (a == b or @share_a_paper(a, b)) }
+  }
+
+  var groups = List<List<ClassId>>()
+  for _, sitting in @sittings {
+    for id, _ in sitting.papers {
+      classes = sitting.classes_on(id, @students).keys()
+      if classes.size > 1 and not groups.has(classes) { groups.push(classes) }
+    }
+  }
+
+  Spacing { rule: @rule, groups }
+}
+
 pub fn Exam.seating(self) -> Seating {
   // Every student is seated once or is on the unseated list, and nobody else is in either.
   claim is_permutation(result.everyone(), @students.values())
@@ -241,10 +268,12 @@ pub fn Exam.seating(self) -> Seating {
     any room in @rooms { is_usable_seat(room, p.seat) }
   }
 
-  claim result.rule == @rule and result.accounts_for(@seats()) and result.puts_access_first()
+  claim result.spacing == @spacing()
+    and result.accounts_for(@seats())
+    and result.puts_access_first()
   claim result.honors_locks(@students.values(), @seats())
 
-  fill(@students.values().sorted_by(student => roll_order(student.roll)), @seats(), @rule)
+  fill(@students.values().sorted_by(student => roll_order(student.roll)), @seats(), @spacing())
 }
 
 // Records where everyone sits now, so that later changes leave them there.

@@ -42,7 +42,7 @@ proof fn locking_gives_no_seat(before: Exam, after: Exam, p: Placement) {
     prove before.students.values().has(student)
     prove before.seating().everyone().has(student)
     prove every q in before.seating().placed {
-      q.student.roll == p.student.roll or not are_in_conflict(before.rule, q.seat, p.seat)
+      q.student.roll == p.student.roll or not are_in_conflict(before.spacing(), q.seat, p.seat)
     }
 
     prove before.seating().placed.any(q => q.student.roll == p.student.roll)

@@ -63,7 +63,13 @@ pub fn describe_moves(before: Exam, after: Exam) -> Text? {
   "{move.roll} now sits in {after.room_name(place)}, {place.label()}."
 }
 
-pub type Refusal = gone | broken | taken | cannot_give_way | neighbors(Text, Text)
+pub type Refusal =
+  | gone
+  | broken
+  | taken
+  | cannot_give_way
+  | neighbors(Text, Text)
+  | shared_paper(Text, Text)
 
 pub fn Refusal.explanation(self) -> Text {
   match self {
@@ -72,6 +78,7 @@ pub fn Refusal.explanation(self) -> Text {
     :taken => "Choose an empty seat, or its student would be left with none."
     :cannot_give_way => "Choose an empty seat, or that of a classmate who has no access needs."
     :neighbors(a, b) => "That would make {a} and {b} neighbors, and they're classmates."
+    :shared_paper(a, b) => "That would make {a} and {b} neighbors, and their classes share a paper."
   }
 }
 
@@ -138,10 +145,13 @@ fn paint(edit exam: Exam, place: Place, class: ClassId?) {
 fn check_neighbors(exam: Exam, roll: Str) {
   student = exam.students.get(roll) else return
   place = student.locked_seat else return
+  spacing = exam.spacing()
   for _, other in exam.students {
     theirs = other.locked_seat else continue
-    if other.class == student.class and exam.rule.are_neighbors(place, theirs) {
-      fail Refusal.neighbors(roll, other.roll)
+    if not exam.rule.are_neighbors(place, theirs) { continue }
+    if other.class == student.class { fail Refusal.neighbors(roll, other.roll) }
+    if spacing.keeps_apart(other.class, student.class) {
+      fail Refusal.shared_paper(roll, other.roll)
     }
   }
 }

@@ -8,6 +8,7 @@
 import ./auto_paint { paint_if_clear }
 import ./place { NeighborRule, ClassId, Row }
 import ./room { Room }
+import ./spacing { Spacing }
 
 // How many more seats a class needs, and how many it needs near a door.
 pub data Need { class: ClassId, seats: Int, near_door: Int }
@@ -15,10 +16,10 @@ pub data Need { class: ClassId, seats: Int, near_door: Int }
 // A working seat that has no paint. `room` is a position in the list of rooms.
 data Blank { room: Size, row: Row, column: Size, lane: Int, is_near_door: Bool }
 
-data Plan { rooms: List<Room>, needs: List<Need>, rule: NeighborRule }
+data Plan { rooms: List<Room>, needs: List<Need>, spacing: Spacing }
 
-pub fn propose(rooms: [Room], needs: [Need], rule: NeighborRule) -> List<Room> {
-  start = Plan { rooms, needs: needs.sorted_by(need => -need.seats), rule }
+pub fn propose(rooms: [Room], needs: [Need], spacing: Spacing) -> List<Room> {
+  start = Plan { rooms, needs: needs.sorted_by(need => -need.seats), spacing }
   plain = start.in_fewest_rooms()
   if plain.needs.all(need => need.near_door <= 0) { return plain.rooms }
 
@@ -75,10 +76,10 @@ fn Plan.with_door_seats(take self, draft: Plan) -> Plan {
   self
 }
 
-// Gives a seat to the class whose need is at `turn`, unless a neighbor has that class.
+// Gives a seat to the class whose need is at `turn`, unless that would make a clash.
 fn Plan.paint(edit self, blank: Blank, turn: Size) -> Bool {
   class = @needs[turn].class
-  if not paint_if_clear(edit @rooms[blank.room], blank.row, blank.column, class, @rule) {
+  if not paint_if_clear(edit @rooms[blank.room], blank.row, blank.column, class, @spacing) {
     return false
   }
 
@@ -94,7 +95,7 @@ fn Plan.blanks(self) -> List<Blank> {
       for row in 0..room.layout.rows {
         marks = room.grid[row][column]
         if marks.is_broken or marks.class is not none { continue }
-        lane = lane_of(room, row, column, @rule)
+        lane = lane_of(room, row, column, @spacing.rule)
         blanks.push(Blank { room: at, row, column, lane, is_near_door: marks.is_near_door })
       }
     }

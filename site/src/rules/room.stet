@@ -1,6 +1,7 @@
 // A classroom: its benches, and what the teacher has marked on each seat.
 import json { Json }
-import ./place { NeighborRule, ClassId, Place, RoomId, max_rows }
+import ./place { ClassId, Place, RoomId, max_rows }
+import ./spacing { Spacing }
 
 pub const max_benches = 10
 pub const max_bench_size = 4
@@ -167,16 +168,19 @@ pub fn Room.seats(self) -> List<Seat> {
   seats
 }
 
-pub fn are_clashing(rule: NeighborRule, a: Seat, b: Seat) -> Bool {
-  a.class == b.class and rule.are_neighbors(a.place, b.place)
+pub fn are_clashing(spacing: Spacing, a: Seat, b: Seat) -> Bool {
+  spacing.rule.are_neighbors(a.place, b.place) and spacing.keeps_apart(a.class, b.class)
 }
 
-// Each pair of neighbors that are painted with the same class, once.
-pub fn clashes(seats: [Seat], rule: NeighborRule) -> List<(Seat, Seat)> {
-  claim every (a, b) in result { seats.has(a) and seats.has(b) and are_clashing(rule, a, b) }
+// Each pair of neighbors that are painted with classes that are kept apart, once.
+pub fn clashes(seats: [Seat], spacing: Spacing) -> List<(Seat, Seat)> {
+  claim every (a, b) in result {
+    seats.has(a) and seats.has(b) and are_clashing(spacing, a, b)
+  }
+
   claim every later in 0..seats.size {
     every earlier in 0..later {
-      if are_clashing(rule, seats[earlier], seats[later]) {
+      if are_clashing(spacing, seats[earlier], seats[later]) {
         result.has((seats[earlier], seats[later]))
       }
     }
@@ -185,7 +189,7 @@ pub fn clashes(seats: [Seat], rule: NeighborRule) -> List<(Seat, Seat)> {
   var pairs = List<(Seat, Seat)>()
   for later in 0..seats.size {
     for earlier in 0..later {
-      if are_clashing(rule, seats[earlier], seats[later]) {
+      if are_clashing(spacing, seats[earlier], seats[later]) {
         pairs.push((seats[earlier], seats[later]))
       }
     }

@@ -1,9 +1,11 @@
 import random
+import ./place { NeighborRule }
 import ./schools { made_up_exam, made_up_layout }
 import ./sketch { picture, sketch }
 
 fn flagged(rows: [Str], rule: NeighborRule) -> List<Text> {
-  clashes(sketch(rows).seats(), rule).map(((a, b)) => "{a.place.label()}-{b.place.label()}")
+  clashes(sketch(rows).seats(), Spacing { rule })
+    .map(((a, b)) => "{a.place.label()}-{b.place.label()}")
 }
 
 test "each rule flags the neighbors that it names" {

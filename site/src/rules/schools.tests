@@ -2,7 +2,7 @@
 // paint and its students would have different classes.
 import random
 import ./exam { Exam }
-import ./place { NeighborRule, Reach }
+import ./place { ClassId, NeighborRule, Reach }
 import ./room { Door, Layout, Marks, Room }
 import ./student { Student }
 
@@ -53,4 +53,16 @@ fn made_up_marks(edit rng: random.Rng) -> Marks {
     is_broken: rng.below(8) == 0,
     is_near_door: rng.below(5) == 0,
   }
+}
+
+// A slow model of which classes are kept apart, straight from the rule's words.
+pub fn must_sit_apart(exam: Exam, a: ClassId, b: ClassId) -> Bool {
+  a == b or exam.sittings.any((_, sitting) => {
+    sitting.papers.any((paper, _) => [a, b].all(class => {
+      sitting.given.get(class) == paper
+        or exam.students.any(
+          (roll, student) => student.class == class and sitting.named.get(roll) == paper
+        )
+    }))
+  })
 }

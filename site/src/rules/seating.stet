@@ -1,6 +1,6 @@
 // Fills painted seats with students.
-import ./place { NeighborRule }
 import ./room { Seat, are_clashing }
+import ./spacing { Spacing }
 import ./student { Student }
 
 pub data Placement { student: Student, seat: Seat }
@@ -8,25 +8,25 @@ pub data Placement { student: Student, seat: Seat }
 pub fn Placement.is_locked(self) -> Bool { @student.is_locked_to(@seat.place) }
 
 // Whether a student in one of these seats rules out a student in the other.
-pub fn are_in_conflict(rule: NeighborRule, a: Seat, b: Seat) -> Bool {
-  a.place.is_same_seat(b.place) or are_clashing(rule, a, b)
+pub fn are_in_conflict(spacing: Spacing, a: Seat, b: Seat) -> Bool {
+  a.place.is_same_seat(b.place) or are_clashing(spacing, a, b)
 }
 
 // `open` has the seats that could still be given to someone.
 pub type Seating {
-  pub readonly rule: NeighborRule,
+  pub readonly spacing: Spacing,
   pub readonly placed: List<Placement>,
   pub readonly unseated: List<Student>,
   pub readonly open: List<Seat>,
 }
   // Everyone who has a seat has one that's painted with their own class.
   claim every p in @placed { p.seat.class == p.student.class }
-  // No two students share a seat, and no two neighbors are classmates.
+  // No two students share a seat, and no two neighbors are of classes that are kept apart.
   claim every i, a in @placed {
-    every j, b in @placed { i == j or not are_in_conflict(@rule, a.seat, b.seat) }
+    every j, b in @placed { i == j or not are_in_conflict(@spacing, a.seat, b.seat) }
   }
   claim every p in @placed {
-    every seat in @open { not are_in_conflict(@rule, p.seat, seat) }
+    every seat in @open { not are_in_conflict(@spacing, p.seat, seat) }
   }
   // Nobody is left out while there's a seat that they could have.
   claim every student in @unseated {
@@ -40,7 +40,7 @@ pub spec fn Seating.accounts_for(self, seats: [Seat]) -> Bool {
   (every p in @placed { seats.has(p.seat) })
     and (every seat in @open { seats.has(seat) })
     and every seat in seats {
-      @open.has(seat) or any p in @placed { are_in_conflict(@rule, p.seat, seat) }
+      @open.has(seat) or any p in @placed { are_in_conflict(@spacing, p.seat, seat) }
     }
 }
 
@@ -72,7 +72,7 @@ pub spec fn Seating.honors_locks(self, students: [Student], seats: [Seat]) -> Bo
       if student.is_locked_to(seat.place) and seat.class == student.class {
         any p in @placed {
           p.is_locked()
-            and are_in_conflict(@rule, p.seat, seat)
+            and are_in_conflict(@spacing, p.seat, seat)
             and (p.student.needs_access or not student.needs_access)
         }
       }
@@ -82,21 +82,21 @@ pub spec fn Seating.honors_locks(self, students: [Student], seats: [Seat]) -> Bo
 
 // Students keep their locked seats if they can. Then those with access needs choose, and the rest
 // take the first open seat for their class. Both lists are in the order that they're to be used.
-pub fn fill(students: [Student], seats: [Seat], rule: NeighborRule) -> Seating {
-  claim result.rule == rule
+pub fn fill(students: [Student], seats: [Seat], spacing: Spacing) -> Seating {
+  claim result.spacing == spacing
   claim is_permutation(result.everyone(), students)
   claim result.accounts_for(seats)
   claim result.puts_access_first()
   claim result.honors_locks(students, seats)
 
-  var seating = Seating { rule, placed: [], unseated: [], open: seats }
+  var seating = Seating { spacing, placed: [], unseated: [], open: seats }
   waiting = seating.keep_locked_seats(students, seats)
   (with_needs, others) =
     (waiting.filter(s => s.needs_access), waiting.filter(s => not s.needs_access))
   spec kept = seating.everyone()
 
   for at, student in with_needs {
-    invariant seating.rule == rule
+    invariant seating.spacing == spacing
       and seating.accounts_for(seats)
       and seating.has_no_door_seat_to_spare()
     invariant is_permutation(seating.everyone(), kept + with_needs[..at])
@@ -107,7 +107,7 @@ pub fn fill(students: [Student], seats: [Seat], rule: NeighborRule) -> Seating {
   }
 
   for at, student in others {
-    invariant seating.rule == rule
+    invariant seating.spacing == spacing
       and seating.accounts_for(seats)
       and seating.has_no_door_seat_to_spare()
     invariant is_permutation(seating.everyone(), kept + with_needs + others[..at])
@@ -132,7 +132,7 @@ spec fn Seating.has_no_door_seat_to_spare(self) -> Bool {
 // neighbors, so those with access needs take theirs first.
 fn Seating.keep_locked_seats(edit self, students: [Student], seats: [Seat]) -> List<Student> {
   proved require @placed.is_empty() and @unseated.is_empty() and @open == seats
-  claim @rule == old @rule and @accounts_for(seats) and @unseated.is_empty()
+  claim @spacing == old @spacing and @accounts_for(seats) and @unseated.is_empty()
   claim is_permutation(@everyone() + result, students)
   claim every p in @placed { p.is_locked() }
   claim @honors_locks(students, seats)
@@ -140,7 +140,7 @@ fn Seating.keep_locked_seats(edit self, students: [Student], seats: [Seat]) -> L
   var waiting = List<Student>()
   queue = access_needs_first(students)
   for at, student in queue {
-    invariant @rule == old @rule and @accounts_for(seats) and @unseated.is_empty()
+    invariant @spacing == old @spacing and @accounts_for(seats) and @unseated.is_empty()
     invariant is_permutation(@everyone() + waiting, queue[..at])
     invariant every p in @placed { p.is_locked() and queue[..at].has(p.student) }
     invariant @honors_locks(queue[..at], seats)
@@ -189,7 +189,7 @@ fn Seating.seat_near_door(edit self, student: Student) {
 fn Seating.give(edit self, student: Student, seat: Seat) {
   proved require @open.has(seat) and seat.class == student.class
 
-  rule = @rule
-  @open.retain(other => not are_in_conflict(rule, seat, other))
+  spacing = copy @spacing
+  @open.retain(other => not are_in_conflict(spacing, seat, other))
   @placed.push(Placement { student, seat })
 }

@@ -5,7 +5,7 @@ fn pupil(roll: Str, class: Int, needs_access: Bool = false) -> Student {
 }
 
 fn outcome(rows: [Str], students: [Student]) -> List<Text> {
-  seating = fill(students, sketch(rows).seats(), NeighborRule {})
+  seating = fill(students, sketch(rows).seats(), Spacing {})
   seating.placed.map(p => "{p.student.roll} {p.seat.place.label()}").sorted()
     + seating.unseated.map(student => "{student.roll} unseated")
 }

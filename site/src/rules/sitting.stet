@@ -59,6 +59,23 @@ pub fn Sitting.paper_of(self, student: Student) -> PaperId? {
   @named.get(student.roll) else @given.get(student.class)
 }
 
+// The classes that are given the paper whole, or have a student named on it.
+pub fn Sitting.classes_on(self, id: PaperId, students: Map<Text, Student>) -> Set<ClassId> {
+  claim every class: ClassId { result.has(class) == @involves(id, class, students) }
+
+  Set.of(@classes_given(id) + @rolls_named(id).filter_map(roll => students.get(roll)?.class))
+}
+
+pub spec fn Sitting.involves(
+  self,
+  id: PaperId,
+  class: ClassId,
+  students: Map<Text, Student>,
+) -> Bool {
+  @given.get(class) == id
+    or any roll, paper in @named { paper == id and students.get(roll)?.class == class }
+}
+
 pub fn Sitting.classes_given(self, id: PaperId) -> List<ClassId> {
   @given.keys().filter(class => @given.get(class) == id)
 }

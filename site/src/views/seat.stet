@@ -38,7 +38,7 @@ pub view Key() {
   <ul class="key" aria-label="Key">
     <li><i class="pin near-door"><Icon name={icons.door_open}/></i>"Near the door"</li>
     <li><i class="pin access"><Icon name={icons.accessibility}/></i>"Access needs"</li>
-    <li><i class="pin clash">"!"</i>"Same class as a neighbor"</li>
+    <li><i class="pin clash">"!"</i>"Same class or paper as a neighbor"</li>
     <li><i class="pin vacant"></i>"Painted, but empty"</li>
   </ul>
 }

@@ -36,12 +36,14 @@ view Unseated() {
 }
 
 view Clashes() {
-  live counts = store.exam.rooms.map(room => clashes(room.seats(), store.exam.rule).size)
+  live counts = store.exam.rooms.map(room => clashes(room.seats(), store.seating.spacing).size)
 
   if @counts.sum() == 0 { return }
   <section class="clashes" aria-label="Clashes">
     <h3>{@counts.sum().with_noun("clash", "clashes")}</h3>
-    <p>"Neighbors are painted with the same class. In each pair, at least one seat stays empty."</p>
+    <p>
+      "Neighbors are painted with one class, or with two that share a paper. In each pair, at least one seat stays empty."
+    </p>
     <ul>
       for at, room in store.exam.rooms key room.id {
         if @counts[at] == 0 { continue }
