@@ -1,7 +1,7 @@
 import ./brush { Stroke, whole }
 import ./place { NeighborRule }
 import ./room { clashes }
-import ./schools { made_up_exam, must_sit_apart }
+import ./schools { made_up_exam, made_up_week, must_sit_apart }
 import ./sketch { exam_in, picture, whereabouts }
 import ./student { Student }
 
@@ -89,7 +89,7 @@ fn check_no_blank_seat_would_do(exam: Exam) {
 }
 
 test "that holds around the teacher's own paint and clashes too" (seed: u32, is_locked: Bool) {
-  var before = made_up_exam(seed)
+  var before = made_up_week(seed)
   if is_locked { before.lock() }
   after = painted(before)
   check_no_blank_seat_would_do(after)
@@ -125,7 +125,7 @@ fn check_repaint(take before: Exam) {
 }
 
 test "a repaint goes ahead just if it seats as many as are seated now" (seed: u32) {
-  check_repaint(made_up_exam(seed))
+  check_repaint(made_up_week(seed))
 }
 
 test "that holds in a checkered hall that's exactly full" (

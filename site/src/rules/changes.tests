@@ -1,12 +1,15 @@
 // The changes that a teacher can make, for generated tests of the rules and of the page.
 import random
+import time
 import ./auto_paint { auto_paint }
 import ./brush { Area, Brush, Cell, Stroke }
 import ./exam { Exam }
 import ./locking { with_move }
 import ./place { ClassId, Place, Reach, RoomId }
 import ./room { Layout }
-import ./schools { made_up_layout }
+import ./schools { made_up_draft, made_up_layout }
+import ./sitting { Draft, PaperId, SittingId }
+import ./sketch { march }
 import ./student { Student }
 
 pub type Change =
@@ -26,6 +29,11 @@ pub type Change =
   | remove_room(RoomId)
   | remove_class(ClassId)
   | switch_lock
+  | add_sitting(time.Date?)
+  | reschedule(SittingId, time.Date?)
+  | remove_sitting(SittingId)
+  | put_paper(SittingId, PaperId?, Draft)
+  | remove_paper(SittingId, PaperId)
 
 // A change that's about this exam's own rooms, classes and students. It never removes the last room
 // or the last class.
@@ -39,7 +47,7 @@ pub fn made_up_change(exam: Exam, edit rng: random.Rng) -> Change {
   if exam.students.is_empty() { return :enroll(newcomer) }
   student = copy exam.students.values()[rng.below(exam.students.size)]
 
-  match rng.below(22) {
+  match rng.below(30) {
     0 | 1 => :paint(place, class)
     2 => :erase(place)
     3 | 4 => :break_or_mend(place)
@@ -56,7 +64,23 @@ pub fn made_up_change(exam: Exam, edit rng: random.Rng) -> Change {
     17 if exam.rooms.size > 1 => :remove_room(room.id)
     18 if exam.classes.size > 1 => :remove_class(class)
     19 => :switch_lock
+    20..=27 => date_sheet_change(exam, edit rng)
     else => :enroll(newcomer)
+  }
+}
+
+fn date_sheet_change(exam: Exam, edit rng: random.Rng) -> Change {
+  date = march(1 + rng.below(20))
+  if exam.sittings.is_empty() { return :add_sitting(date) }
+  sitting = copy exam.sittings.values()[rng.below(exam.sittings.size)]
+  paper = sitting.papers.keys().get(rng.below(sitting.papers.size + 1))
+
+  match (rng.below(8), paper) {
+    (0, _) => :add_sitting(date)
+    (1, _) => :reschedule(sitting.id, date)
+    (2, _) => :remove_sitting(sitting.id)
+    (3 | 4, some(id)) => :remove_paper(sitting.id, id)
+    else => :put_paper(sitting.id, paper, made_up_draft(exam, edit rng))
   }
 }
 
@@ -82,6 +106,11 @@ pub fn Change.applied_to(self, take exam: Exam) -> Exam {
     :remove_room(id) => exam.remove_room(id)
     :remove_class(id) => exam.remove_class(id)
     :switch_lock => if exam.is_locked { exam.unlock() } else { exam.lock() }
+    :add_sitting(date) => _ = exam.add_sitting(date, "")
+    :reschedule(id, date) => exam.reschedule(id, date, "")
+    :remove_sitting(id) => exam.remove_sitting(id)
+    :put_paper(at, id, draft) => exam.put_paper(at, id, draft) catch _ {}
+    :remove_paper(at, id) => exam.remove_paper(at, id)
   }
 
   exam

@@ -1,6 +1,6 @@
 import ./locking { settled }
 import ./room { Layout, Marks }
-import ./schools { made_up_exam, class_ids }
+import ./schools { made_up_exam, made_up_week, class_ids }
 import ./sitting { Draft }
 import ./sketch { exam_in, sit }
 import ./student { Student }
@@ -49,7 +49,8 @@ test "just as many more students get seats as there are said to be to spare" (
   seed: u32,
   is_locked: Bool,
 ) {
-  var exam = made_up_exam(seed)
+  // Until the seating is locked, a newcomer can also take a seat from a class that shares a paper.
+  var exam = if is_locked { made_up_week(seed) } else { made_up_exam(seed) }
   if is_locked { exam.lock() }
   for class in class_ids {
     start = tally_of(exam, class)
@@ -75,7 +76,7 @@ fn add_seat(edit exam: Exam, class: ClassId) {
 test "painting the seats that are short and blocked seats everyone, with none to spare" (
   seed: u32,
 ) {
-  var exam = made_up_exam(seed)
+  var exam = made_up_week(seed)
   exam.lock()
   for class in class_ids {
     start = tally_of(exam, class)

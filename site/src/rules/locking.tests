@@ -3,7 +3,7 @@ import ./changes { Change, made_up_change }
 import ./counts { copies_to_print }
 import ./register { register }
 import ./room_lists { groups }
-import ./schools { made_up_exam }
+import ./schools { made_up_week, must_sit_apart }
 import ./seating { Placement }
 import ./sketch { exam_in, whereabouts }
 
@@ -30,15 +30,18 @@ fn may_move(p: Placement, change: Change, after: Exam) -> Bool {
     :paint(at, class) => at == place and class != student.class
     :erase(at) | :break_or_mend(at) => at == place
     :withdraw(roll) => roll == student.roll
-    :amend(roll, amended) => roll == student.roll and amended.class != student.class
+    // A student who's named on a paper brings their new class onto it.
+    :amend(roll, amended) =>
+      (roll == student.roll and amended.class != student.class) or is_crowded_out(p, after)
     :move(roll, to) => roll == student.roll or to == place
-    :set_reach(_) | :switch_aisles => is_crowded_out(p, after)
+    :set_reach(_) | :switch_aisles | :put_paper(_, _, _) => is_crowded_out(p, after)
     :resize_room(id, layout) => id == place.room
       and (place.row >= layout.rows or place.column >= layout.columns() or is_crowded_out(p, after))
     :remove_room(id) => id == place.room
     :remove_class(id) => id == student.class
     :switch_lock => true
     :enroll(_) | :switch_access(_) | :paint_missing | :move_room(_, _) => false
+    :add_sitting(_) | :reschedule(_, _) | :remove_sitting(_) | :remove_paper(_, _) => false
   }
 }
 
@@ -48,7 +51,7 @@ fn is_crowded_out(p: Placement, after: Exam) -> Bool {
   room = after.room(p.seat.place.room) else return false
   place = room.place(p.seat.place.row, p.seat.place.column)
   after.seating().placed.any(other => {
-    other.student.class == p.student.class
+    must_sit_apart(after, other.student.class, p.student.class)
       and (other.student.needs_access or not p.student.needs_access)
       and other.student.locked_seat?.label() == other.seat.place.label()
       and after.rule.are_neighbors(place, other.seat.place)
@@ -91,6 +94,20 @@ fn check_lists(exam: Exam) {
   expect copies_to_print(exam, seating).sum(line => line.total) == on_doors.size + spares
 }
 
+// No two neighbors are of classes that must sit apart, or write one paper at any sitting.
+fn check_nobody_can_copy(exam: Exam) {
+  placed = exam.seating().placed
+  for a in placed {
+    for b in placed.filter(p => exam.rule.are_neighbors(a.seat.place, p.seat.place)) {
+      expect not must_sit_apart(exam, a.student.class, b.student.class)
+      for _, sitting in exam.sittings {
+        expect sitting.paper_of(a.student) is none
+          or sitting.paper_of(a.student) != sitting.paper_of(b.student)
+      }
+    }
+  }
+}
+
 fn check_changes(take exam: Exam, seed: u32) {
   unlocked = whereabouts(exam)
   exam.lock()
@@ -107,6 +124,7 @@ fn check_changes(take exam: Exam, seed: u32) {
     expect describe_moves(exam, next) == expected_news(exam, next)
     expect describe_moves(next, exam) == expected_news(next, exam)  // This is an Undo.
     check_lists(next)
+    check_nobody_can_copy(next)
     exam = next
   }
 }
@@ -119,7 +137,7 @@ test "that holds in made-up exams too, and the teacher is told just who moved" (
   exam: u32,
   changes: u32,
 ) {
-  check_changes(made_up_exam(exam), changes)
+  check_changes(made_up_week(exam), changes)
 }
 
 test "a stricter rule moves just one of two students whom it makes neighbors" {
@@ -145,7 +163,7 @@ test "if only one of those two has access needs, it's the other who moves" {
 test "an unseated student gets a taken seat just if their access needs outrank its student's" (
   seed: u32,
 ) {
-  var exam = made_up_exam(seed), rng = random.new(seed)
+  var exam = made_up_week(seed), rng = random.new(seed)
   exam.lock()
   for student in exam.seating().unseated { exam.set_access(student.roll, rng.below(2) == 0) }
 

@@ -4,6 +4,8 @@ import random
 import ./exam { Exam }
 import ./place { ClassId, NeighborRule, Reach }
 import ./room { Door, Layout, Marks, Room }
+import ./sitting { Draft }
+import ./sketch { march }
 import ./student { Student }
 
 pub const class_ids = [2, 3, 4]
@@ -36,6 +38,36 @@ pub fn made_up_exam(seed: u32) -> Exam {
   }
 
   exam
+}
+
+// The same, with up to three sittings that have days off, electives and sometimes shared papers.
+// They aren't added in order, and may have the same date or none.
+pub fn made_up_week(seed: u32) -> Exam {
+  var exam = made_up_exam(seed), rng = random.stream(seed, 2)
+  for number in 0..rng.below(4) {
+    at = exam.add_sitting(march(9 * rng.below(3)), "{9 - number}:00")
+    for _ in 0..rng.below(5) { exam.put_paper(at, none, made_up_draft(exam, edit rng)) catch _ {} }
+  }
+
+  exam
+}
+
+// A sitting may well refuse it.
+pub fn made_up_draft(exam: Exam, edit rng: random.Rng) -> Draft {
+  var draft = Draft { name: ["Urdu", "Music", "Art", "Tamil", "Civics", "ART"][rng.below(6)] }
+  main = exam.classes.keys()[rng.below(exam.classes.size)]
+  is_elective = rng.below(3) == 0
+  for class, _ in exam.classes {
+    if (class == main and not is_elective) or rng.below(10) == 0 { draft.classes.push(class) }
+  }
+
+  for roll, student in exam.students {
+    if is_elective and rng.below(if student.class == main { 3 } else { 30 }) == 0 {
+      draft.rolls.push(roll)
+    }
+  }
+
+  draft
 }
 
 pub fn made_up_layout(edit rng: random.Rng) -> Layout {

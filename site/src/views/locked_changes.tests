@@ -3,12 +3,15 @@
 import random
 import test_tabs { BrowserTab, css, role, wait }
 import ../rules/changes { Change, made_up_change }
+import ../rules/date_sheet { date_sheet }
 import ../rules/exam { Exam }
 import ../rules/locking { expected_news, settled }
 import ../rules/place { Place, RoomId }
-import ../rules/schools { made_up_exam }
+import ../rules/schools { made_up_week }
+import ../rules/sitting { PaperId, SittingId }
 import ../rules/sketch { exam_in, whereabouts }
 import ../rules/student { Student }
+import ./scheduling { add_sitting, fill_in }
 import ./visit { open_with, saved_exam, seat }
 
 with test_tabs
@@ -25,6 +28,18 @@ fn use_tool(tab: BrowserTab, exam: Exam, place: Place) {
 fn find_student(tab: BrowserTab, roll: Str) {
   tab.click("Students")
   tab.type(css("input[type=search]"), roll)
+}
+
+// Opens the date sheet, and returns a selector for this sitting's card.
+fn card(tab: BrowserTab, exam: Exam, id: SittingId) -> Text {
+  tab.click("Date sheet")
+  at = date_sheet(exam).find_where(sitting => sitting.id == id) else panic("no sitting")
+  ".sitting:nth-of-type({at + 1})"
+}
+
+fn open_paper_menu(tab: BrowserTab, exam: Exam, sitting: SittingId, id: PaperId) {
+  name = exam.sittings.get(sitting)?.papers.get(id)?.name else panic("no paper")
+  tab.click(css("{card(tab, exam, sitting)} button[aria-label^='More for {name},']"))
 }
 
 fn make(tab: BrowserTab, exam: Exam, change: Change) {
@@ -110,6 +125,41 @@ fn make(tab: BrowserTab, exam: Exam, change: Change) {
       tab.click(control)
     }
     :switch_lock => tab.click("Lock the seating")
+    :add_sitting(date) => {
+      tab.click("Date sheet")
+      add_sitting(tab, date.map(day => "{day}") else "")
+    }
+    :reschedule(id, date) => {
+      for control in [css("{card(tab, exam, id)} header > button"), "Edit sitting"] {
+        tab.click(control)
+      }
+
+      tab.type("Date", date.map(day => "{day}") else "")
+      tab.type("Time", "")
+      tab.click("Save sitting")
+    }
+    :remove_sitting(id) => {
+      for control in [css("{card(tab, exam, id)} header > button"), "Remove sitting"] {
+        tab.click(control)
+      }
+    }
+    :put_paper(at, id, draft) => {
+      if id is some(own) {
+        open_paper_menu(tab, exam, at, own)
+        tab.click("Edit paper")
+      } else {
+        tab.click(css("{card(tab, exam, at)} > button"))
+      }
+
+      tab.type("Paper name", draft.name)
+      for _ in 0..tab.count(css(".chip")) { tab.press_in("Whole classes", "backspace") }
+      fill_in(tab, draft.classes.map(class => "Class {class}"), rolls: draft.rolls.join(", "))
+      if tab.is_visible(css("dialog .alert")) { tab.click("Cancel") }
+    }
+    :remove_paper(at, id) => {
+      open_paper_menu(tab, exam, at, id)
+      tab.click("Remove paper")
+    }
   }
 }
 
@@ -150,8 +200,8 @@ fn opened_and_locked(take exam: Exam) -> (BrowserTab, Exam) {
 // A run takes seconds, so this has a few fixed seeds, which between them make every kind of change.
 test "the page keeps a locked seating through any changes, and says who moves" {
   set_time_limit(120s)
-  seed = u32(each(0..16))
-  (tab, start) = opened_and_locked(made_up_exam(seed))
+  seed = u32(each(0..20))
+  (tab, start) = opened_and_locked(made_up_week(seed))
   var exam = start, rng = random.stream(seed, 1)
   for _ in 0..8 {
     change = made_up_change(exam, edit rng)

@@ -4,7 +4,7 @@ import test_tabs { BrowserTab, css, open_blank_tab, open_tab }
 import ../rules/changes { made_up_change }
 import ../rules/exam { Exam }
 import ../rules/locking { settled }
-import ../rules/schools { made_up_exam }
+import ../rules/schools { made_up_week }
 import ../rules/sketch { exam_in }
 import ./visit { drawn_rows, open_with, saved_picture, seat }
 
@@ -32,7 +32,7 @@ fn copy_of(exam: Exam) -> Text { "\{\"exam_hall_seating\":{json.encode(exam)}}" 
 
 test "a locked exam that was edited by hand is locked again as it's opened" {
   (seed, is_file) = (u32(each(0..6)), each(false, true))
-  var exam = made_up_exam(seed), rng = random.stream(seed, 1)
+  var exam = made_up_week(seed), rng = random.stream(seed, 1)
   exam.lock()
   for _ in 0..6 { exam = made_up_change(exam, edit rng).applied_to(exam) }
 

@@ -23,7 +23,7 @@ pub fn change_date(tab: BrowserTab, title: Str, date: Str) {
 }
 
 // Adds these classes to the open form, types these roll numbers in place of any others, and saves.
-pub fn fill_in(tab: BrowserTab, classes: [Str], rolls: Str? = none) {
+pub fn fill_in(tab: BrowserTab, classes: [Text], rolls: Str? = none) {
   for class in classes {
     tab.type("Whole classes", class)
     tab.click(role(:option, class))
@@ -33,7 +33,7 @@ pub fn fill_in(tab: BrowserTab, classes: [Str], rolls: Str? = none) {
   tab.click("Save paper")
 }
 
-pub fn add_paper(tab: BrowserTab, sitting: Str, name: Str, classes: [Str], rolls: Str? = none) {
+pub fn add_paper(tab: BrowserTab, sitting: Str, name: Str, classes: [Text], rolls: Str? = none) {
   tab.click("Add a paper to {sitting}")
   tab.type("Paper name", name)
   fill_in(tab, classes, rolls: rolls)
