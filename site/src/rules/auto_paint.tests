@@ -2,7 +2,8 @@ import ./brush { Stroke, whole }
 import ./place { NeighborRule }
 import ./room { clashes }
 import ./schools { made_up_exam, made_up_week, must_sit_apart }
-import ./sketch { exam_in, picture, whereabouts }
+import ./sitting { Draft }
+import ./sketch { exam_in, picture, sit, whereabouts }
 import ./student { Student }
 
 fn blank(rows: Size) -> List<Text> { List.filled(rows, ".. ..") }
@@ -46,6 +47,32 @@ test "a seat near the door is set aside for a student with access needs" {
   expect exam.amend("203", Student { roll: "203", class: 2, needs_access: true })
   repaint(edit exam)
   expect whereabouts(exam).has("203 1:A1") and exam.seating().unseated.is_empty()
+}
+
+// Repaints rooms of 36 seats, for classes of these sizes, of which each of these groups shares a
+// paper.
+fn check_all_fit(room_count: Size, sizes: [Int], groups: [List<Int>]) {
+  var exam = exam_in(List.filled(room_count, List.filled(6, ".. .. ..")), sizes)
+  for classes in groups { sit(edit exam, 8, [Draft { name: "English", classes }]) }
+  repaint(edit exam)
+  expect exam.seating().placed.size == sizes.sum()
+  expect clashes(exam.seats(), exam.spacing()).is_empty()
+}
+
+test "four classes fill two rooms exactly, whichever two of them share a paper" {
+  (a, b) = each((2, 4), (1, 2), (1, 3), (1, 4), (2, 3), (3, 4))
+  check_all_fit(2, [18, 18, 18, 18], [[a, b]])
+}
+
+test "so they do if both pairs share, or if the sharing runs on from one class to the next" {
+  check_all_fit(2, [18, 18, 18, 18], [[1, 3], [2, 4]])
+  check_all_fit(2, [18, 18, 18, 18], [[1, 3], [3, 2], [2, 4]])
+  check_all_fit(2, [18, 18, 18, 18], [[1, 2], [1, 3], [2, 4], [3, 4]])
+}
+
+test "classes of unequal sizes are planned for too" {
+  check_all_fit(2, [25, 20, 11, 16], [[2, 4]])
+  check_all_fit(3, [30, 24, 24, 18, 12], [[2, 4, 5]])
 }
 
 type Small = Size where 1 <= it <= 4

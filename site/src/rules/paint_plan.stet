@@ -4,7 +4,8 @@
 // The blank seats are divided into lanes, like the black and the white squares of a chessboard, so
 // that no two seats of one lane are neighbors. The lanes are laid end to end through all the rooms,
 // and the classes are poured along them, largest first. So most rooms get just two classes, and
-// each class's roll numbers run on from one room to the next.
+// each class's roll numbers run on from one room to the next. Classes that share a paper are poured one
+// after another, so that they tend to fall in one lane, or in different rooms.
 import ./auto_paint { paint_if_clear }
 import ./place { NeighborRule, ClassId, Row }
 import ./room { Room }
@@ -19,7 +20,7 @@ data Blank { room: Size, row: Row, column: Size, lane: Int, is_near_door: Bool }
 data Plan { rooms: List<Room>, needs: List<Need>, spacing: Spacing }
 
 pub fn propose(rooms: [Room], needs: [Need], spacing: Spacing) -> List<Room> {
-  start = Plan { rooms, needs: needs.sorted_by(need => -need.seats), spacing }
+  start = Plan { rooms, needs: needs.sorted_by(need => -need.seats), spacing }.reordered()
   plain = start.in_fewest_rooms()
   if plain.needs.all(need => need.near_door <= 0) { return plain.rooms }
 
@@ -29,6 +30,45 @@ pub fn propose(rooms: [Room], needs: [Need], spacing: Spacing) -> List<Room> {
 }
 
 fn Plan.shortfall(self) -> Int { @needs.sum(need => max(need.seats, 0)) }
+
+// Looks for an order of pouring that suits the shared papers. While anyone is left out, it tries
+// each class in each other position, and keeps any order that seats more.
+fn Plan.reordered(take self) -> Plan {
+  if @spacing.groups.is_empty() { return self }
+  @needs = sharers_together(@needs, @spacing)
+
+  blanks = @blanks()
+  unavoidable = max(@shortfall() - blanks.size, 0)
+  var least = @best_pour(blanks).shortfall()
+  loop {
+    had = least
+    for from in 0..@needs.size {
+      for to in 0..@needs.size {
+        if least == unavoidable { return self }
+        if to == from { continue }
+        var other = copy self
+        need = other.needs.remove(from)
+        other.needs.insert(to, need)
+        shortfall = other.best_pour(blanks).shortfall()
+        if shortfall < least { (self, least) = (other, shortfall) }
+      }
+    }
+
+    if least == had { return self }
+  }
+}
+
+// Gathers the classes that shared papers link, however indirectly, and puts the largest lot first.
+fn sharers_together(needs: [Need], spacing: Spacing) -> List<Need> {
+  var lots = List<List<Need>>()
+  for need in needs.filter(need => need.seats > 0) {
+    linked = lots.filter(lot => lot.any(other => spacing.keeps_apart(need.class, other.class)))
+    lots.retain(lot => not linked.has(lot))
+    lots.push(linked.flat_map(lot => lot) + [need])
+  }
+
+  lots.sorted_by(lot => -lot.sum(need => need.seats)).flat_map(lot => lot)
+}
 
 // Begins with just as many seats as there are students, and adds a room at a time until they fit.
 fn Plan.in_fewest_rooms(self) -> Plan {
