@@ -3,7 +3,7 @@ import time
 import ./class { Class }
 import ./exam { Exam }
 import ./rolls { as_ranges }
-import ./sitting { Objection, PaperId, Sitting }
+import ./sitting { Objection, Paper, PaperId, Sitting }
 
 // The sittings by date, with undated ones last, and otherwise as they were added.
 pub fn date_sheet(exam: Exam) -> List<Sitting> {
@@ -30,6 +30,22 @@ pub fn days_off(exam: Exam, sitting: Sitting) -> List<DayOff> {
   exam.classes.values()
     .map(class => DayOff { class, students: free.count(student => student.class == class.id) })
     .filter(off => off.students > 0)
+}
+
+// A paper that two or more classes share, with those classes in the exam's order.
+pub data Shared { classes: List<Class>, paper: Paper, sitting: Sitting }
+
+pub fn shared_papers(exam: Exam) -> List<Shared> {
+  var shared = List<Shared>()
+  for sitting in date_sheet(exam) {
+    for id, paper in sitting.papers {
+      ids = sitting.classes_on(id, exam.students)
+      classes = exam.classes.values().filter(class => ids.has(class.id))
+      if classes.size > 1 { shared.push(Shared { classes, paper, sitting }) }
+    }
+  }
+
+  shared
 }
 
 pub fn explanation(objection: Objection, exam: Exam) -> Text {

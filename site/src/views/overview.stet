@@ -4,6 +4,7 @@ import ../rules/counts { Tally, tallies }
 import ../rules/place { Reach }
 import ../state/planning
 import ../state/store
+import ./kept_apart { KeptApart }
 import ./lock_switch { LockSwitch }
 import ./warnings { Warnings }
 
@@ -23,6 +24,7 @@ pub view Overview() {
     </section>
     <Warnings/>
     <LockSwitch/>
+    <KeptApart/>
     <NeighborChoice/>
   </aside>
 }
