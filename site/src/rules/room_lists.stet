@@ -5,8 +5,9 @@ import ./place { ClassId }
 import ./rolls { as_ranges, roll_order }
 import ./room { Room }
 import ./seating { Placement, Seating }
+import ./sitting { Paper, Sitting }
 
-// The rooms that get a door list and attendance sheets.
+// The rooms that get a door list.
 pub fn rooms_in_use(exam: Exam, seating: Seating) -> List<Room> {
   claim every room in exam.rooms {
     result.has(room) == any p in seating.placed { p.seat.place.room == room.id }
@@ -47,6 +48,37 @@ fn members(class: Class, placed: [Placement]) -> List<Placement> {
 }
 
 pub fn Group.ranges(self) -> Text { as_ranges(@placed.map(p => p.student.roll)) }
+
+// An attendance list: those who write one paper in one room, in order of roll number.
+pub data Roster { paper: Paper, placed: List<Placement> }
+
+pub fn rosters(sitting: Sitting, seating: Seating, room: Room) -> List<Roster> {
+  claim every roster in result {
+    sitting.papers.get(roster.paper.id) == roster.paper
+      and not roster.placed.is_empty()
+      and is_permutation(roster.placed, seating.placed.filter(p => {
+        p.seat.place.room == room.id and sitting.paper_of(p.student) == roster.paper.id
+      }))
+  }
+
+  claim every p in seating.placed {
+    if p.seat.place.room == room.id and sitting.paper_of(p.student) is some(id) {
+      any roster in result { roster.paper.id == id }
+    }
+  }
+
+  claim result.all_distinct(roster => roster.paper.id)
+
+  in_room = seating.placed.filter(p => p.seat.place.room == room.id)
+  all = sitting.papers.values().map(paper => Roster { paper, placed: writing(paper, sitting, in_room) })
+  all.filter(roster => not roster.placed.is_empty())
+}
+
+fn writing(paper: Paper, sitting: Sitting, placed: [Placement]) -> List<Placement> {
+  placed
+    .filter(p => sitting.paper_of(p.student) == paper.id)
+    .sorted_by(p => roll_order(p.student.roll))
+}
 
 // A line of the notice board. `room` is none for those who have no seat.
 pub data Direction { room: Room?, rolls: List<Text> }

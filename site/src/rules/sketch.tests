@@ -94,6 +94,13 @@ pub fn sit(edit exam: Exam, day: Int, papers: [Draft], hours: Str = "") {
   for draft in papers { exam.put_paper(at, none, draft) }
 }
 
+// Adds a sitting on 8 March, at which class 1 writes "Paper 1", and so on.
+pub fn with_one_sitting(take exam: Exam) -> Exam {
+  papers = exam.classes.keys().map(class => Draft { name: "Paper {class}", classes: [class] })
+  sit(edit exam, 8, papers)
+  exam
+}
+
 // A locked exam with sittings on 8 and 10 March. Room 1's row A has 9A01, 11A02, 9A03 and 11A04,
 // and its row B has 11A01, 9A02, 11A03 and 9A04. Room 2 has 11A05, 11B01, 9A05 and 11B02.
 pub fn exam_week() -> Exam {

@@ -1,20 +1,21 @@
-// The invigilator's sheets. There's one for each paper in a room, to be tied up with its answer
-// books.
+// The invigilator's sheets. There's one for each paper in a room at a sitting, to be tied up with
+// its answer books.
 import ../rules/room { Room }
-import ../rules/room_lists { groups }
+import ../rules/room_lists { rosters }
 import ../rules/seating { Placement }
+import ../rules/sitting { Sitting }
 import ../state/store
 import ./sheet { Sheet }
 
 // A longer list goes on to another sheet, which has a heading and totals of its own.
 const rows_per_sheet = 25
 
-pub view Attendance(room: Room) {
-  for group in groups(store.exam, store.seating, room) key group.class.id {
-    count = group.placed.size.ceil_div(rows_per_sheet)
-    for at, placed in group.placed.chunks(rows_per_sheet) key at {
+pub view Attendance(sitting: Sitting, room: Room) {
+  for roster in rosters(sitting, store.seating, room) key roster.paper.id {
+    count = roster.placed.size.ceil_div(rows_per_sheet)
+    for at, placed in roster.placed.chunks(rows_per_sheet) key at {
       kind = if count == 1 { "Attendance sheet" } else { "Attendance sheet {at + 1} of {count}" }
-      <Sheet kind={kind} title="{room.name}: {group.class.name}">
+      <Sheet kind={kind} title="{room.name}: {roster.paper.name}" sitting={sitting}>
         <Signatures placed={placed}/>
         <dl>
           <div><dt>"On this sheet"</dt><dd>{placed.size}</dd></div>

@@ -1,6 +1,6 @@
 // How the sheets lie on paper, which takes a real browser.
 import test_tabs { BrowserTab, css }
-import ../rules/sketch { exam_in }
+import ../rules/sketch { exam_in, with_one_sitting }
 import ../rules/student { Student }
 import ../views/visit { open_with }
 
@@ -19,7 +19,7 @@ fn printed(printout: Str, prefix: Str, name: Str) -> BrowserTab {
     expect exam.enroll(Student { roll: "{prefix}{number}", name: given, class: 1 })
   }
 
-  tab = open_with(exam)
+  tab = open_with(with_one_sitting(exam))
   tab.resize(page_width, 1000)
   for control in ["Print", printout] { tab.click(control) }
   tab.set_printing(true)

@@ -6,12 +6,14 @@ import ./notice { Notice }
 import ./paper_counts { PaperCounts }
 
 pub view ChosenSheets() {
-  if print_job.rooms.is_empty() {
-    <p class="empty">"There's nothing to print until some students have seats."</p>
+  if print_job.obstacle is some(why) {
+    <p class="empty">{why}</p>
   } else {
     match print_job.printout {
       :door_lists => for room in print_job.rooms key room.id { <DoorList room={room}/> }
-      :attendance => for room in print_job.rooms key room.id { <Attendance room={room}/> }
+      :attendance => for sitting in print_job.chosen_sittings key sitting.id {
+        for room in print_job.rooms key room.id { <Attendance sitting={sitting} room={room}/> }
+      }
       :paper_counts => <PaperCounts/>
       :notice => <Notice/>
     }

@@ -21,6 +21,10 @@ header b { font: 700 12pt var(--font-heading) }
 .when { text-align: end }
 h2 { margin: 0.7rem 0; color: inherit; font: 700 24pt/1.1 var(--font-heading) }
 
+/* The sitting's line takes its room from the title, so that a full sheet still fits its page. */
+h2:has(+ p) { margin: 0.5rem 0 0; font-size: 19pt }
+h2 + p { margin: 0 0 0.3rem; font-size: 11pt; font-weight: 700 }
+
 .sheet :global(h3) { margin: 1rem 0 0.35rem; color: inherit; font-size: 11pt; break-after: avoid }
 .sheet :global(table) { width: 100%; margin: 0; border-collapse: collapse; font-size: inherit }
 .sheet :global(tr) { background: none; break-inside: avoid }

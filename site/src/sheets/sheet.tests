@@ -6,8 +6,10 @@ import ../rules/example { example }
 import ../rules/class { Class }
 import ../rules/rolls { as_ranges }
 import ../rules/room { Room }
-import ../rules/schools { made_up_exam }
+import ../rules/schools { made_up_week }
 import ../rules/seating { Placement }
+import ../rules/sitting { Paper, PaperId, Sitting }
+import ../rules/student { Student }
 import ../views/visit { open_with }
 
 with test_tabs
@@ -16,7 +18,7 @@ with test_tabs
 data RoomList { room: Room, class: Class, placed: List<Placement> }
 
 fn lists_of(exam: Exam) -> List<RoomList> {
-  all = exam.seating().placed.sorted_by(p => p.student.roll)
+  all = in_roll_order(exam)
   var lists = List<RoomList>()
   for room in exam.rooms {
     for id, class in exam.classes {
@@ -26,6 +28,40 @@ fn lists_of(exam: Exam) -> List<RoomList> {
   }
 
   lists
+}
+
+// Those who write one paper in one room, at one sitting.
+data PaperList { room: Room, paper: Paper, placed: List<Placement> }
+
+fn writes(student: Student, paper: PaperId, sitting: Sitting) -> Bool {
+  if sitting.named.has(student.roll) { return sitting.named.get(student.roll) == paper }
+  sitting.given.get(student.class) == paper
+}
+
+fn paper_lists_of(exam: Exam, sitting: Sitting) -> List<PaperList> {
+  all = in_roll_order(exam)
+  var lists = List<PaperList>()
+  for room in exam.rooms {
+    for id, paper in sitting.papers {
+      placed = all.filter(p => p.seat.place.room == room.id and writes(p.student, id, sitting))
+      if not placed.is_empty() { lists.push(PaperList { room, paper, placed }) }
+    }
+  }
+
+  lists
+}
+
+// These exams' roll numbers are padded, and their sittings are all in March.
+fn in_roll_order(exam: Exam) -> List<Placement> {
+  exam.seating().placed.sorted_by(p => (p.student.roll.size, p.student.roll[..]))
+}
+
+fn in_date_order(exam: Exam) -> List<Sitting> {
+  exam.sittings.values().sorted_by(sitting => (sitting.date?.day else 32, sitting.id))
+}
+
+fn title_of(sitting: Sitting) -> Text {
+  "{sitting.date.map(date => "Mar {date.day}, 2027") else "Undated"}, {sitting.hours}"
 }
 
 fn RoomList.ranges(self) -> Text { as_ranges(@placed.map(p => p.student.roll)) }
@@ -71,21 +107,24 @@ fn check_map(tab: BrowserTab, sheet: Str, room: Room, placed: [Placement]) {
   }
 }
 
-fn check_attendance(tab: BrowserTab, lists: [RoomList]) {
+fn check_attendance(tab: BrowserTab, exam: Exam) {
   var cells = List<Text>()
-  for list in lists {
-    for placed in list.placed.chunks(25) {
-      cells.push("{list.room.name}: {list.class.name}")
-      for p in placed {
-        note = if p.student.needs_access { " (access needs)" } else { "" }
-        cells.push("{p.student.roll}|{p.student.name}{note}|{seat_of(p)}||")
-      }
+  for sitting in in_date_order(exam) {
+    for list in paper_lists_of(exam, sitting) {
+      for placed in list.placed.chunks(25) {
+        cells.push("{list.room.name}: {list.paper.name}|{title_of(sitting)}")
+        for p in placed {
+          note = if p.student.needs_access { " (access needs)" } else { "" }
+          cells.push("{p.student.roll}|{p.student.name}{note}|{seat_of(p)}||")
+        }
 
-      cells.push("{placed.size}")
+        cells.push("{placed.size}")
+      }
     }
   }
 
-  expect shown(tab, ".sheet :is(h2, tbody tr > *, dl > :first-child dd)") == cells.join("|")
+  expect shown(tab, ".sheet :is(.running-title > *, tbody tr > *, dl > :first-child dd)")
+    == cells.join("|")
 }
 
 fn counts_line(exam: Exam, class: Class, lists: [RoomList]) -> Text {
@@ -162,7 +201,7 @@ fn check_sheets(exam: Exam) {
   check_door_lists(tab, exam, lists)
   if lists.is_empty() { return }
   tab.click("Attendance sheets")
-  check_attendance(tab, lists)
+  check_attendance(tab, exam)
   tab.click("Question paper counts")
   check_counts(tab, exam, lists)
   tab.click("Notice board")
@@ -171,7 +210,7 @@ fn check_sheets(exam: Exam) {
 
 test "every sheet, and the export, agrees with the seating" (seed: u32) {
   set_time_limit(120s)
-  check_sheets(made_up_exam(seed))
+  check_sheets(made_up_week(seed))
 }
 
 test "the example school's sheets agree with its seating, when two rooms have their own spares" {

@@ -3,6 +3,7 @@ import icons { Icon }
 import ../sheets/chosen { ChosenSheets }
 import ../state/print_job { Printout }
 import ../state/screen
+import ../state/sittings
 import ../state/store
 import ./heading_fields { HeadingFields }
 
@@ -35,6 +36,18 @@ pub view PrintRoom() {
           </label>
         }
       </fieldset>
+      if print_job.printout.is_by_sitting and not sittings.listed.is_empty() {
+        <select
+          aria-label="Sittings to print"
+          value={print_job.chosen_sitting?.id}
+          on.change={print_job.choose_sitting(value)}
+        >
+          <option value="">"All sittings"</option>
+          for sitting in sittings.listed key sitting.id {
+            <option value={sitting.id}>{sittings.title(sitting)}</option>
+          }
+        </select>
+      }
       if print_job.printout.is_by_room {
         <select
           aria-label="Rooms to print"
@@ -48,7 +61,7 @@ pub view PrintRoom() {
         </select>
       }
       if print_job.printout == :paper_counts { <SparesField/> }
-      <PrintButton is_disabled={print_job.rooms.is_empty()}/>
+      <PrintButton is_disabled={print_job.obstacle is not none}/>
       <HeadingFields/>
     </section>
     <section class="preview" aria-label="Preview" tabindex="0">

@@ -1,5 +1,5 @@
 import test_tabs { BrowserTab, css, open_tab }
-import ../rules/sketch { exam_in, full_and_locked, sit }
+import ../rules/sketch { exam_in, full_and_locked, sit, with_one_sitting }
 import ../rules/student { Student }
 import ../state/screen { Step }
 import ./scheduling { add_sitting }
@@ -11,7 +11,7 @@ with test_tabs
 fn printing() -> BrowserTab {
   var exam = exam_in([["ab Ab", "xa .."], ["ac"], ["c."]], [3, 3, 1])
   expect exam.enroll(Student { roll: "104", name: "Asha Rao", class: 1, needs_access: true })
-  tab = open_with(exam)
+  tab = open_with(with_one_sitting(exam))
   tab.click("Print")
   tab
 }
@@ -41,14 +41,14 @@ test "each paper in a room has its own attendance sheet" {
     == ["101||A1||", "102||B2||", "104|Asha Rao (access needs)|A3||", "201||A2||", "202||A4||"]
   tab.type("Rooms to print", "All rooms")
   expect tab.texts(css(".sheet h2"))
-    == ["Room 1: Class 1", "Room 1: Class 2", "Room 2: Class 1", "Room 2: Class 3"]
+    == ["Room 1: Paper 1", "Room 1: Paper 2", "Room 2: Paper 1", "Room 2: Paper 3"]
   expect tab.texts(css(".sheet dl > :first-child dd")) == ["3", "2", "1", "1"]
 }
 
 test "a long attendance list goes on to a second sheet" {
   var exam = exam_in([List.filled(14, "ab ab")], [27])
   exam.rule.reach = :sideways
-  tab = open_with(exam)
+  tab = open_with(with_one_sitting(exam))
   tab.click("Print")
   tab.click("Attendance sheets")
   expect tab.texts(css(".when b")) == ["Attendance sheet 1 of 2", "Attendance sheet 2 of 2"]
@@ -99,6 +99,7 @@ test "the notice board has every roll number, seated or not" {
 test "the heading is printed on the sheets" {
   tab = printing()
   tab.click("Date sheet")
+  for control in ["More for Mar 8, 2027", "Remove sitting"] { tab.click(control) }
   add_sitting(tab, "2027-03-09", hours: "10 am")
   tab.click("Print")
   for (field, text) in [("School", "Model School"), ("Exam", "Unit Test")] { tab.type(field, text) }
