@@ -1,6 +1,7 @@
 import test_tabs { css, open_tab }
 import ./rules/room { Layout }
-import ./rules/sketch { exam_in }
+import ./rules/sketch { exam_in, with_one_sitting }
+import ./views/scheduling { add_paper, add_sitting }
 import ./views/visit { drawn_rows, open_with, seat }
 
 with test_tabs
@@ -27,7 +28,7 @@ test "a teacher goes from the example to door lists of their own" {
   tab = open_tab("/")
   tab.click("Start your own exam")
   expect not tab.is_visible("Start your own exam")
-  for (class, rolls) in [("Class 6 Hindi", "601-618"), ("Class 7 Art", "701-717")] {
+  for (class, rolls) in [("Class 6", "601-618"), ("Class 7", "701-717")] {
     tab.click("Add a class")
     tab.type("Class name", class)
     tab.click("Save class")
@@ -40,14 +41,22 @@ test "a teacher goes from the example to door lists of their own" {
   tab.click("Add the first room")
   tab.click("Save room")
   tab.click("Paint whole room")
-  expect tab.texts(css(".packet b")) == ["20 × 6 HIN", "19 × 7 ART"]
+  expect tab.has_text(css(".packet"), "A date sheet is needed")
+  tab.click("Add one")
+  add_sitting(tab, "2027-03-08")
+  for (paper, class) in [("Hindi", "Class 6"), ("Art", "Class 7")] {
+    add_paper(tab, "Mar 8, 2027", paper, [class])
+  }
+
+  tab.click("Seats")
+  expect tab.texts(css(".packet b")) == ["20 × Hindi", "19 × Art"]
   tab.click("Print")
   expect tab.texts(css(".summary tbody th")) == ["601–618", "701–717"]
 }
 
 test "no sequence of clicks and keys makes the page panic" {
   set_time_limit(120s)
-  tab = open_with(exam_in([["Ab xa", "ba .."], ["c."]], [4, 2, 1]))
+  tab = open_with(with_one_sitting(exam_in([["Ab xa", "ba .."], ["c."]], [4, 2, 1])))
   tab.run_random_steps(200)
 }
 

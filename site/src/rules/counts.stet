@@ -4,18 +4,20 @@ import ./class { Class }
 import ./place { ClassId }
 import ./room { Room, Seat }
 import ./seating { Placement, Seating, are_in_conflict }
+import ./sitting { Paper, PaperId, Sitting }
 
 // How many copies of one question paper to pack.
-pub data Copies { class: Class, seated: Int, spares: Int, total: Int }
+pub data Copies { paper: Paper, seated: Int, spares: Int, total: Int }
 
-spec fn writers(placed: [Placement], room: Room, class: ClassId) -> Int {
-  placed.count(p => p.seat.place.room == room.id and p.student.class == class)
+spec fn writers(placed: [Placement], room: Room, sitting: Sitting, paper: PaperId) -> Int {
+  placed.count(p => p.seat.place.room == room.id and sitting.paper_of(p.student) == paper)
 }
 
-// What goes in a room's packet. A room gets no spares of a paper that nobody there is writing.
-pub fn packet(exam: Exam, seating: Seating, room: Room) -> List<Copies> {
+// What goes in a room's packet for a sitting. A room gets no spares of a paper that nobody there is
+// writing.
+pub fn packet(exam: Exam, seating: Seating, room: Room, sitting: Sitting) -> List<Copies> {
   claim every line in result {
-    line.seated == writers(seating.placed, room, line.class.id)
+    line.seated == writers(seating.placed, room, sitting, line.paper.id)
       and line.seated > 0
       and line.spares == (room.spares else exam.spares)
       and line.total == line.seated + line.spares
@@ -23,47 +25,50 @@ pub fn packet(exam: Exam, seating: Seating, room: Room) -> List<Copies> {
 
   // No student sits down to find that their paper wasn't packed.
   claim every p in seating.placed {
-    if p.seat.place.room == room.id and exam.classes.has(p.student.class) {
-      any line in result { line.class.id == p.student.class }
+    if p.seat.place.room == room.id and sitting.paper_of(p.student) is some(id) {
+      any line in result { line.paper.id == id }
     }
   }
 
   claim every i, a in result {
-    every j, b in result { i == j or a.class.id != b.class.id }
+    every j, b in result { i == j or a.paper.id != b.paper.id }
   }
 
   spares = room.spares else exam.spares
   var lines = List<Copies>()
-  for id, class in exam.classes {
-    invariant every line in lines { not _rest.has(line.class.id) }
-    invariant every done, _ in exam.classes {
+  for id, paper in sitting.papers {
+    invariant every line in lines { not _rest.has(line.paper.id) }
+    invariant every done, _ in sitting.papers {
       _rest.has(done)
-        or writers(seating.placed, room, done) == 0
-        or any line in lines { line.class.id == done }
+        or writers(seating.placed, room, sitting, done) == 0
+        or any line in lines { line.paper.id == done }
     }
 
-    seated = seating.placed.count(p => p.seat.place.room == room.id and p.student.class == id)
+    seated =
+      seating.placed.count(p => p.seat.place.room == room.id and sitting.paper_of(p.student) == id)
     if seated > 0 {
-      lines.push(Copies { class, seated, spares, total: seated + spares })
+      lines.push(Copies { paper, seated, spares, total: seated + spares })
     }
   }
 
   lines
 }
 
-// How many copies of each paper the whole exam needs, which is the sum of the rooms' packets.
-pub fn copies_to_print(exam: Exam, seating: Seating) -> List<Copies> {
-  claim result.map(line => line.class) == exam.classes.values()
-  claim every line in result { adds_up(line, exam, seating.placed, exam.rooms) }
+// How many copies of each paper a sitting needs, which is the sum of the rooms' packets.
+pub fn copies_to_print(exam: Exam, seating: Seating, sitting: Sitting) -> List<Copies> {
+  claim result.map(line => line.paper) == sitting.papers.values()
+  claim every line in result { adds_up(line, exam, sitting, seating.placed, exam.rooms) }
 
-  var totals = exam.classes.values().map(class => Copies { class, seated: 0, spares: 0, total: 0 })
+  var totals =
+    sitting.papers.values().map(paper => Copies { paper, seated: 0, spares: 0, total: 0 })
   for at, room in exam.rooms {
-    invariant totals.map(line => line.class) == exam.classes.values()
+    invariant totals.map(line => line.paper) == sitting.papers.values()
     invariant every line in totals {
-      exam.classes.has(line.class.id) and adds_up(line, exam, seating.placed, exam.rooms[..at])
+      sitting.papers.has(line.paper.id)
+        and adds_up(line, exam, sitting, seating.placed, exam.rooms[..at])
     }
 
-    packed = packet(exam, seating, room)
+    packed = packet(exam, seating, room, sitting)
     totals = totals.map(line => line.plus_share_of(packed))
   }
 
@@ -71,7 +76,7 @@ pub fn copies_to_print(exam: Exam, seating: Seating) -> List<Copies> {
 }
 
 fn Copies.plus_share_of(self, packed: [Copies]) -> Copies {
-  share = packed.first_where(line => line.class.id == @class.id) else return self
+  share = packed.first_where(line => line.paper.id == @paper.id) else return self
   Copies {
     ..self,
     seated: @seated + share.seated,
@@ -80,13 +85,28 @@ fn Copies.plus_share_of(self, packed: [Copies]) -> Copies {
   }
 }
 
-// The line counts its class's writers in these rooms, and the spares of each room that has any.
-spec fn adds_up(line: Copies, exam: Exam, placed: [Placement], rooms: [Room]) -> Bool {
-  line.seated == rooms.sum(room => writers(placed, room, line.class.id))
+// The line counts its paper's writers in these rooms, and the spares of each room that has any.
+spec fn adds_up(
+  line: Copies,
+  exam: Exam,
+  sitting: Sitting,
+  placed: [Placement],
+  rooms: [Room],
+) -> Bool {
+  line.seated == rooms.sum(room => writers(placed, room, sitting, line.paper.id))
     and line.spares == rooms.sum(room => {
-      if writers(placed, room, line.class.id) > 0 { room.spares else exam.spares } else { 0 }
+      if writers(placed, room, sitting, line.paper.id) > 0 {
+        room.spares else exam.spares
+      } else {
+        0
+      }
     })
     and line.total == line.seated + line.spares
+}
+
+// How many who have a paper at this sitting have no seat, and so no copy.
+pub fn left_out(seating: Seating, sitting: Sitting) -> Int {
+  seating.unseated.count(student => sitting.paper_of(student) is not none)
 }
 
 // One class's seats, beside its enrollment. `seats` counts those that are painted and not broken,

@@ -2,22 +2,23 @@ import ./locking { settled }
 import ./room { Layout, Marks }
 import ./schools { made_up_exam, made_up_week, class_ids }
 import ./sitting { Draft }
-import ./sketch { exam_in, sit }
+import ./sketch { exam_in, sit, with_one_sitting }
 import ./student { Student }
 
 fn sums(lines: [Copies]) -> List<Text> {
-  lines.map(line => "{line.class.code}: {line.seated}+{line.spares}={line.total}")
+  lines.map(line => "{line.paper.name}: {line.seated}+{line.spares}={line.total}")
 }
 
 test "a packet counts students and not seats, and has spares only of the papers written there" {
-  var exam = exam_in([["ab ab", "bc ca"], ["ab ab"]], [4, 2, 0])
+  var exam = with_one_sitting(exam_in([["ab ab", "bc ca"], ["ab ab"]], [4, 2, 0]))
   var second = exam.rooms[1]
   second.spares = 5
   exam.put_room(second)
-  seating = exam.seating()
-  expect sums(packet(exam, seating, exam.rooms[0])) == ["C1: 3+2=5", "C2: 2+2=4"]
-  expect sums(packet(exam, seating, exam.rooms[1])) == ["C1: 1+5=6"]
-  expect sums(copies_to_print(exam, seating)) == ["C1: 4+7=11", "C2: 2+2=4", "C3: 0+0=0"]
+  (seating, sitting) = (exam.seating(), exam.sittings.values()[0])
+  expect sums(packet(exam, seating, exam.rooms[0], sitting)) == ["Paper 1: 3+2=5", "Paper 2: 2+2=4"]
+  expect sums(packet(exam, seating, exam.rooms[1], sitting)) == ["Paper 1: 1+5=6"]
+  expect sums(copies_to_print(exam, seating, sitting))
+    == ["Paper 1: 4+7=11", "Paper 2: 2+2=4", "Paper 3: 0+0=0"]
 }
 
 test "seats are compared with enrollment" {

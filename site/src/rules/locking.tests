@@ -2,10 +2,10 @@ import random
 import ./changes { Change, made_up_change }
 import ./counts { copies_to_print }
 import ./register { register }
-import ./room_lists { groups }
+import ./room_lists { groups, rosters }
 import ./schools { made_up_week, must_sit_apart }
 import ./seating { Placement }
-import ./sketch { exam_in, whereabouts }
+import ./sketch { exam_in, whereabouts, with_one_sitting }
 
 // Each seated student's seat as it's printed, as in "Room 1, A2".
 fn printed_seats(exam: Exam) -> Map<Text, Text> {
@@ -90,8 +90,15 @@ fn check_lists(exam: Exam) {
   on_doors = listed.flat_map(group => group.placed.map(p => p.student.roll))
   expect (on_doors + seating.unseated.map(student => student.roll)).sorted() == rolls
   expect register(exam, seating).map(line => line.roll).sorted() == rolls
-  spares = exam.rooms.sum(room => groups(exam, seating, room).size * (room.spares else exam.spares))
-  expect copies_to_print(exam, seating).sum(line => line.total) == on_doors.size + spares
+  for _, sitting in exam.sittings {
+    writers = seating.placed.filter(p => sitting.paper_of(p.student) is not none)
+    signed =
+      exam.rooms.flat_map(room => rosters(sitting, seating, room).flat_map(list => list.placed))
+    expect signed.map(p => p.student.roll).sorted() == writers.map(p => p.student.roll).sorted()
+    spares =
+      exam.rooms.sum(room => rosters(sitting, seating, room).size * (room.spares else exam.spares))
+    expect copies_to_print(exam, seating, sitting).sum(line => line.total) == writers.size + spares
+  }
 }
 
 // No two neighbors are of classes that must sit apart, or write one paper at any sitting.
@@ -130,7 +137,8 @@ fn check_changes(take exam: Exam, seed: u32) {
 }
 
 test "once the seating is locked, a change moves only the students that it's about" (seed: u32) {
-  check_changes(exam_in([["Ab ab", "bb ca", "ac ..", ".. .."], ["ca"]], [4, 4, 2]), seed)
+  exam = exam_in([["Ab ab", "bb ca", "ac ..", ".. .."], ["ca"]], [4, 4, 2])
+  check_changes(with_one_sitting(exam), seed)
 }
 
 test "that holds in made-up exams too, and the teacher is told just who moved" (

@@ -4,8 +4,8 @@
 // The blank seats are divided into lanes, like the black and the white squares of a chessboard, so
 // that no two seats of one lane are neighbors. The lanes are laid end to end through all the rooms,
 // and the classes are poured along them, largest first. So most rooms get just two classes, and
-// each class's roll numbers run on from one room to the next. Classes that share a paper are poured one
-// after another, so that they tend to fall in one lane, or in different rooms.
+// each class's roll numbers run on from one room to the next. Classes that share a paper are poured
+// one after another, so that they tend to fall in one lane, or in different rooms.
 import ./auto_paint { paint_if_clear }
 import ./place { NeighborRule, ClassId, Row }
 import ./room { Room }

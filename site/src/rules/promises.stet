@@ -2,12 +2,11 @@
 // but are worded without the helpers that the filling uses, so a slip in one of those would show.
 import ./chart { chart }
 import ./class_list { read_class_list, with_class }
-import ./counts { Copies, copies_to_print, packet }
 import ./exam { Exam }
 import ./place { ClassId }
 import ./register { register }
 import ./room { Marks, Room }
-import ./room_lists { Group, groups, rooms_in_use }
+import ./room_lists { groups, rooms_in_use }
 import ./seating { Placement }
 import ./student { Student }
 
@@ -111,14 +110,7 @@ pub proof fn access_needs_come_first(exam: Exam, needy: Student, other: Placemen
   prove exam.seating().everyone().has(needy)
 }
 
-pub proof fn nobody_goes_without_a_paper(exam: Exam, room: Room, p: Placement) {
-  require exam.seating().placed.has(p) and p.seat.place.room == room.id
-  claim any line in packet(exam, exam.seating(), room) { line.class.id == p.student.class }
-
-  prove exam.seating().everyone().has(p.student)
-}
-
-// The door list and the attendance sheets are both printed from `groups`, and the map from `chart`.
+// The door list is printed from `groups`, and its map from `chart`.
 pub proof fn everyone_seated_is_on_their_rooms_sheets(exam: Exam, room: Room, p: Placement) {
   require exam.seating().placed.has(p) and exam.rooms.has(room) and p.seat.place.room == room.id
   claim rooms_in_use(exam, exam.seating()).has(room)
@@ -131,40 +123,6 @@ pub proof fn everyone_seated_is_on_their_rooms_sheets(exam: Exam, room: Room, p:
   }
 
   every_seat_works_and_has_the_right_class(exam, p)
-}
-
-pub proof fn each_packet_matches_its_attendance_list(exam: Exam, room: Room, group: Group) {
-  require groups(exam, exam.seating(), room).has(group)
-  claim any line in packet(exam, exam.seating(), room) {
-    line.class.id == group.class.id
-      and line.total == group.placed.size + (room.spares else exam.spares)
-  }
-
-  spec writers = exam.seating().placed
-    .filter(p => p.seat.place.room == room.id and p.student.class == group.class.id)
-  nobody_goes_without_a_paper(exam, room, writers[0])
-}
-
-pub proof fn the_totals_count_everyone_seated(exam: Exam, line: Copies) {
-  require copies_to_print(exam, exam.seating()).has(line)
-  claim line.seated == exam.seating().placed.count(p => p.student.class == line.class.id)
-
-  prove every p in exam.seating().placed { exam.rooms.any(room => room.id == p.seat.place.room) }
-  prove exam.rooms.all_distinct(room => room.id)
-
-  counted_room_by_room(exam.seating().placed, exam.rooms, line.class.id)
-}
-
-proof fn counted_room_by_room(placed: [Placement], rooms: [Room], class: ClassId) {
-  require rooms.all_distinct(room => room.id)
-  claim rooms.sum(
-    room => placed.count(p => p.seat.place.room == room.id and p.student.class == class)
-  )
-    == placed.count(
-      p => p.student.class == class and rooms.any(room => room.id == p.seat.place.room)
-    )
-
-  if rooms.size > 0 { counted_room_by_room(placed, rooms[..rooms.size - 1], class) }
 }
 
 pub proof fn the_export_has_everyone_once(exam: Exam) {

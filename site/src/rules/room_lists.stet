@@ -70,7 +70,8 @@ pub fn rosters(sitting: Sitting, seating: Seating, room: Room) -> List<Roster> {
   claim result.all_distinct(roster => roster.paper.id)
 
   in_room = seating.placed.filter(p => p.seat.place.room == room.id)
-  all = sitting.papers.values().map(paper => Roster { paper, placed: writing(paper, sitting, in_room) })
+  all = sitting.papers.values()
+    .map(paper => Roster { paper, placed: writing(paper, sitting, in_room) })
   all.filter(roster => not roster.placed.is_empty())
 }
 

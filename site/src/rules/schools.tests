@@ -46,7 +46,9 @@ pub fn made_up_week(seed: u32) -> Exam {
   var exam = made_up_exam(seed), rng = random.stream(seed, 2)
   for number in 0..rng.below(4) {
     at = exam.add_sitting(march(9 * rng.below(3)), "{9 - number}:00")
-    for _ in 0..rng.below(5) { exam.put_paper(at, none, made_up_draft(exam, edit rng)) catch _ {} }
+    for _ in 0..rng.below(5) {
+      exam.put_paper(at, none, made_up_draft(exam, edit rng)) catch _ {}
+    }
   }
 
   exam

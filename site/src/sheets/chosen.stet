@@ -14,7 +14,9 @@ pub view ChosenSheets() {
       :attendance => for sitting in print_job.chosen_sittings key sitting.id {
         for room in print_job.rooms key room.id { <Attendance sitting={sitting} room={room}/> }
       }
-      :paper_counts => <PaperCounts/>
+      :paper_counts => for sitting in print_job.chosen_sittings key sitting.id {
+        <PaperCounts sitting={sitting}/>
+      }
       :notice => <Notice/>
     }
   }

@@ -3,6 +3,7 @@ import test_tabs { BrowserTab, css }
 import ../rules/exam { Exam }
 import ../rules/sitting { Draft }
 import ../rules/sketch { exam_in, exam_week, sit }
+import ../rules/student { Student }
 import ../views/scheduling { add_sitting, change_date }
 import ../views/visit { open_with }
 
@@ -88,9 +89,57 @@ test "a room where nobody writes has no attendance sheet" {
   expect tab.is_disabled("Print these sheets")
 }
 
+// The chosen sitting's counts for each room, and then its total and any note.
+fn counts(tab: BrowserTab, sitting: Str) -> Text {
+  tab.type("Sittings to print", sitting)
+  tab.texts(css(".sheet :is(.packets tbody :is(th, td:not(.count), b), h3)")).join("|")
+}
+
+test "each sitting has its own counts and total" {
+  tab = printing(exam_week(), "Question paper counts")
+  expect tab.texts(css(".running-title p")) == ["Mar 8, 2027", "Mar 10, 2027"]
+  expect counts(tab, "Mar 8, 2027")
+    == "Room 1|Mathematics|6|Physics|6|Room 2|Mathematics|3|Physics|3|All rooms together: 18 copies"
+  expect counts(tab, "Mar 10, 2027")
+    == "Room 1|Hindi|5|Sanskrit|3|Room 2|Sanskrit|3|Accountancy|4|All rooms together: 15 copies"
+}
+
+test "a shared paper has its spares once, and only an unseated student who writes is noted" {
+  tab = printing(with_english(), "Question paper counts")
+  note = "This leaves out 1 student who has no seat."
+  expect counts(tab, "Mar 12, 2027")
+    == "Room 1|English|6|Room 2|English|4|All rooms together: 10 copies|{note}"
+  expect counts(tab, "Mar 10, 2027").ends_with(note)
+  expect counts(tab, "Mar 8, 2027").ends_with("18 copies")
+  expect counts(printing(with_art(), "Question paper counts"), "Mar 13, 2027")
+    == "Room 1|Art|3|All rooms together: 3 copies|{note}"
+}
+
+test "a corrected roll number is still named for its paper, and one that's enrolled again isn't" {
+  var exam = exam_week()
+  expect exam.amend("9A02", Student { roll: "9A12", class: 1 })
+  exam.withdraw("9A05")
+  expect exam.enroll(Student { roll: "9A05", class: 1 })
+  tab = printing(exam, "Attendance sheets")
+  tab.type("Sittings to print", "Mar 10, 2027")
+  sheets = tab.texts(css(".sheet :is(h2, tbody .whole)")).join("|")
+  expect sheets.contains("Room 1: Sanskrit|9A12|B2|Room 2: Hindi|9A05|A3|Room 2: Accountancy|")
+
+  for control in ["Seats", "Open Room 2"] { tab.click(control) }
+  expect tab.texts(css(".packet b")) == ["3 × Mathematics", "3 × Physics"]
+  tab.type("Sitting to count for", "Mar 10, 2027")
+  expect tab.texts(css(".packet b")) == ["3 × Hindi", "4 × Accountancy"]
+  tab.click("Open Room 1")
+  expect tab.texts(css(".packet b")) == ["5 × Hindi", "3 × Sanskrit"]
+}
+
 test "only the sheets that are for a sitting need a date sheet" {
-  (sheets, is_needed) =
-    each(("Attendance sheets", true), ("Door lists", false), ("Notice board", false))
+  (sheets, is_needed) = each(
+    ("Attendance sheets", true),
+    ("Question paper counts", true),
+    ("Door lists", false),
+    ("Notice board", false),
+  )
   tab = printing(exam_in([["ab"]], [1, 1]), sheets)
   expect tab.has_text(css(".preview"), "A date sheet is needed") == is_needed
   expect tab.is_disabled("Print these sheets") == is_needed

@@ -1,19 +1,20 @@
-// The exam office's sheet, which says how many question papers to pack for each room.
-import ../rules/counts { Copies, copies_to_print, packet }
+// The exam office's sheet, which says how many question papers to pack for each room at a sitting.
+import ../rules/counts { Copies, copies_to_print, left_out, packet }
+import ../rules/sitting { Sitting }
 import ../state/store
 import ./sheet { Sheet }
 
-pub view PaperCounts() {
-  live totals = copies_to_print(store.exam, store.seating)
-  live unseated = store.seating.unseated.size
+pub view PaperCounts(sitting: Sitting) {
+  live totals = copies_to_print(store.exam, store.seating, sitting)
+  live unseated = left_out(store.seating, sitting)
 
-  <Sheet kind="For the exam office" title="Question papers">
+  <Sheet kind="For the exam office" title="Question papers" sitting={sitting}>
     <table class="packets">
       <thead><tr><th>"Room"</th><th>"Paper"</th><CountHeadings/></tr></thead>
       for room in store.exam.rooms key room.id {
-        lines = packet(store.exam, store.seating, room)
+        lines = packet(store.exam, store.seating, room, sitting)
         <tbody>
-          for at, line in lines key line.class.id {
+          for at, line in lines key line.paper.id {
             <tr>
               if at == 0 {
                 <th scope="rowgroup" rowspan={lines.size}>{room.name}</th>
@@ -28,7 +29,7 @@ pub view PaperCounts() {
     <table class="totals">
       <thead><tr><th>"Paper"</th><CountHeadings/></tr></thead>
       <tbody>
-        for line in @totals key line.class.id { <tr><Counts line={line}/></tr> }
+        for line in @totals key line.paper.id { <tr><Counts line={line}/></tr> }
       </tbody>
     </table>
     if @unseated > 0 {
@@ -46,7 +47,7 @@ view CountHeadings() {
 }
 
 view Counts(line: Copies) {
-  <td>{line.class.name}</td>
+  <td>{line.paper.name}</td>
   <td class="count">{line.seated}</td>
   <td class="count">{line.spares}</td>
   <td class="count"><b>{line.total}</b></td>

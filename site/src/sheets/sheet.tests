@@ -66,7 +66,7 @@ fn title_of(sitting: Sitting) -> Text {
 
 fn RoomList.ranges(self) -> Text { as_ranges(@placed.map(p => p.student.roll)) }
 
-fn RoomList.spares(self, exam: Exam) -> Int { @room.spares else exam.spares }
+fn PaperList.spares(self, exam: Exam) -> Int { @room.spares else exam.spares }
 
 fn label(row: Int, column: Int) -> Text { "{"ABCDEF"[row..row + 1]}{column + 1}" }
 
@@ -127,28 +127,33 @@ fn check_attendance(tab: BrowserTab, exam: Exam) {
     == cells.join("|")
 }
 
-fn counts_line(exam: Exam, class: Class, lists: [RoomList]) -> Text {
-  own = lists.filter(list => list.class == class)
+fn counts_line(exam: Exam, paper: Paper, lists: [PaperList]) -> Text {
+  own = lists.filter(list => list.paper == paper)
   (seated, spares) = (own.sum(list => list.placed.size), own.sum(list => list.spares(exam)))
-  "{class.name}|{seated}|{spares}|{seated + spares}"
+  "{paper.name}|{seated}|{spares}|{seated + spares}"
 }
 
-fn check_counts(tab: BrowserTab, exam: Exam, lists: [RoomList]) {
+// `sheet` selects the sitting's own sheet.
+fn check_counts(tab: BrowserTab, sheet: Str, exam: Exam, sitting: Sitting) {
+  expect shown(tab, "{sheet} .running-title p") == title_of(sitting)
+  lists = paper_lists_of(exam, sitting)
   var packets = List<Text>()
   for room in exam.rooms {
     own = lists.filter(list => list.room == room)
     if own.is_empty() { continue }
-    packets.push("{room.name}|{own.map(list => counts_line(exam, list.class, own)).join("|")}")
-    expect tab.texts(css(".packets th[rowspan='{own.size}']")).has(room.name)
+    packets.push("{room.name}|{own.map(list => counts_line(exam, list.paper, own)).join("|")}")
+    expect tab.texts(css("{sheet} .packets th[rowspan='{own.size}']")).has(room.name)
   }
 
-  expect shown(tab, ".packets tbody tr > *") == packets.join("|")
-  totals = exam.classes.values().map(class => counts_line(exam, class, lists))
-  expect shown(tab, ".totals tbody tr > *") == totals.join("|")
+  expect shown(tab, "{sheet} .packets tbody tr > *") == packets.join("|")
+  totals = sitting.papers.values().map(paper => counts_line(exam, paper, lists))
+  expect shown(tab, "{sheet} .totals tbody tr > *") == totals.join("|")
 
   copies = lists.sum(list => list.placed.size + list.spares(exam))
-  left_out = exam.students.size - lists.sum(list => list.placed.size)
-  notes = tab.texts(css(".sheet h3"))
+  writers =
+    exam.students.count((_, student) => sitting.papers.any((id, _) => writes(student, id, sitting)))
+  left_out = writers - lists.sum(list => list.placed.size)
+  notes = tab.texts(css("{sheet} h3"))
   expect notes[0].starts_with("All rooms together: {copies} cop")
   expect notes.size == 1 + Int(left_out > 0)
   if left_out > 0 {
@@ -203,7 +208,11 @@ fn check_sheets(exam: Exam) {
   tab.click("Attendance sheets")
   check_attendance(tab, exam)
   tab.click("Question paper counts")
-  check_counts(tab, exam, lists)
+  expect tab.count(css(".sheet")) == exam.sittings.size
+  for at, sitting in in_date_order(exam) {
+    check_counts(tab, ".sheet:nth-of-type({at + 1})", exam, sitting)
+  }
+
   tab.click("Notice board")
   check_notice(tab, exam, lists)
 }

@@ -80,6 +80,7 @@ fn switch_to(next: Exam, question: Str) {
   painting.cancel()
   print_job.choose_room(none)
   print_job.choose_sitting(none)
+  screen.choose_sitting(none)
   store.replace_exam(next)
   screen.go_to(if next.students.is_empty() { :students } else { :seats })
 }

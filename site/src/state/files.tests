@@ -29,6 +29,8 @@ test "an earlier save opens with everyone in their seat, and one sitting" {
   tab = opened_from(each(Source.all))
   expect tab.is_checked("Lock the seating")
   expect tab.texts(css(".headline")) == ["178 of 178 students seated"]
+  expect tab.texts(css(".packet b"))
+    == ["13 × Class 8 English", "25 × Class 9 Mathematics", "15 × Class 10 Science"]
 
   exam = saved_exam(tab)
   older = json.parse(older_school)

@@ -5,11 +5,11 @@ import ../rules/sitting { SittingId }
 import ./sittings
 import ./store
 
-pub table Printout | label: Str | detail: Str | is_by_room: Bool | is_by_sitting: Bool {
-  door_lists       | "Door lists"            | "Who sits where in each room"   | true | false
-  attendance       | "Attendance sheets"     | "For each paper in each room"   | true | true
-  paper_counts     | "Question paper counts" | "How many to pack, with spares" | false | false
-  notice           | "Notice board"          | "Which room each roll is in"    | false | false
+pub table Printout | label: Str              | detail: Str                     | is_by_room: Bool | is_by_sitting: Bool {
+  door_lists       | "Door lists"            | "Who sits where in each room"   | true             | false
+  attendance       | "Attendance sheets"     | "For each paper in each room"   | true             | true
+  paper_counts     | "Question paper counts" | "How many to pack, with spares" | false            | true
+  notice           | "Notice board"          | "Which room each roll is in"    | false            | false
 }
 
 pub var printout = Printout.door_lists

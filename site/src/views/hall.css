@@ -13,8 +13,10 @@ header h2 { margin-inline-end: auto }
 header p { flex: 1; margin: 0 0.5rem; font-size: 0.85rem; line-height: 1.2 }
 header button { flex: none }
 
-.packet { display: grid; gap: 0.4rem }
+.packet { display: grid; grid-template-columns: minmax(0, 1fr); gap: 0.4rem }
 .packet p { margin: 0 }
+.choice { display: flex; flex-wrap: wrap; align-items: center; gap: 0.3rem 0.8rem }
+.choice select { width: auto; max-width: 100% }
 ul { display: flex; flex-wrap: wrap; gap: 0.5rem; margin: 0; padding: 0; list-style: none }
 
 li {
@@ -22,10 +24,11 @@ li {
   margin: 0;
   padding: 0.35rem 0.8rem;
   border-radius: 4px 12px 4px 4px;
-  background: var(--class-fill);
-  box-shadow: 2px 2px 0 var(--class-strong);
-  color: var(--class-ink);
+  border: 1px solid var(--wall);
+  background: var(--card);
+  box-shadow: 2px 2px 0 var(--wall);
   line-height: 1.3;
+  overflow-wrap: anywhere;
 }
 
 li small { color: inherit }

@@ -1,11 +1,12 @@
 // The screen on which rooms are painted.
 import icons { Icon }
 import widgets/menus
-import ../rules/counts { packet }
+import ../rules/counts { Copies, packet }
 import ../rules/place { RoomId }
 import ../rules/room { Room }
 import ../state/rooms
 import ../state/screen
+import ../state/sittings
 import ../state/store
 import ./floor { Floor }
 import ./overview { Overview }
@@ -60,18 +61,42 @@ view RoomHeading(room: Room, on.change_room) {
 }
 
 view Packet(room: Room) {
-  live lines = packet(store.exam, store.seating, room)
-
   <section class="packet" aria-label="Question papers for this room">
-    <h3 class="eyebrow">"Question papers for this room"</h3>
-    <ul>
-      for line in @lines key line.class.id {
-        <li data-color={line.class.color}>
-          <b>"{line.total} × {line.class.code}"</b>
-          <small>"{line.seated} seated + {line.spares} spare"</small>
-        </li>
+    <div class="choice">
+      <h3 class="eyebrow">"Question papers for this room"</h3>
+      if screen.sitting is some(chosen) {
+        <select
+          aria-label="Sitting to count for"
+          value={chosen.id}
+          on.change={screen.choose_sitting(value)}
+        >
+          for sitting in sittings.listed key sitting.id {
+            <option value={sitting.id}>{sittings.title(sitting)}</option>
+          }
+        </select>
       }
-    </ul>
-    if @lines.is_empty() { <p class="muted">"None, since nobody is seated here."</p> }
+    </div>
+    if screen.sitting is some(sitting) {
+      <PacketLines lines={packet(store.exam, store.seating, room, sitting)}/>
+    } else {
+      <p class="muted">
+        "A date sheet is needed to count them. "
+        <button class="link" on.click={screen.go_to(:date_sheet)}>"Add one"</button>
+      </p>
+    }
   </section>
+}
+
+view PacketLines(lines: [Copies]) {
+  <ul>
+    for line in lines key line.paper.id {
+      <li>
+        <b>"{line.total} × {line.paper.name}"</b>
+        <small>"{line.seated} seated + {line.spares} spare"</small>
+      </li>
+    }
+  </ul>
+  if lines.is_empty() {
+    <p class="muted">"None, since nobody here has a paper at this sitting."</p>
+  }
 }

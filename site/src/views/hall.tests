@@ -1,12 +1,12 @@
 import test_tabs { BrowserTab, css, role }
 import ../rules/room { Layout }
-import ../rules/sketch { exam_in }
+import ../rules/sketch { exam_in, with_one_sitting }
 import ./visit { drawn_rows, open_with, saved_picture, seat }
 
 with test_tabs
 
 test "a room is added with the next name, and opens" {
-  tab = open_with(exam_in([["ab"]], [1, 1]))
+  tab = open_with(with_one_sitting(exam_in([["ab"]], [1, 1])))
   tab.click("Add a room")
   expect tab.value("Room name") == "Room 2"
   tab.type("Rows", "2")
@@ -15,7 +15,7 @@ test "a room is added with the next name, and opens" {
   expect tab.is_visible("That's 12 seats.")
   tab.click("Save room")
   expect tab.texts(css(".workbench h2")) == ["Room 2"] and drawn_rows(tab) == ["|||||", "|||||"]
-  expect tab.is_visible("None, since nobody is seated here.")
+  expect tab.is_visible("None, since nobody here has a paper at this sitting.")
 }
 
 test "a room needs a name of its own and a size that makes sense" {
@@ -36,19 +36,20 @@ test "a room needs a name of its own and a size that makes sense" {
 }
 
 test "a room that's edited keeps its paint, and can have its own spares" {
-  tab = open_with(exam_in([["ab ab", "ba ba"]], [3, 4]))
+  tab = open_with(with_one_sitting(exam_in([["ab ab", "ba ba"]], [3, 4])))
   expect tab.texts(css(".packet li > *"))
-    == ["5 × C1", "3 seated + 2 spare", "6 × C2", "4 seated + 2 spare"]
+    == ["5 × Paper 1", "3 seated + 2 spare", "6 × Paper 2", "4 seated + 2 spare"]
   tab.click("Edit room")
   tab.type("Rows", "1")
   tab.type("Spares of each paper", "0")
   tab.click("Save room")
-  expect saved_picture(tab) == ["ab ab"] and tab.texts(css(".packet b")) == ["2 × C1", "2 × C2"]
+  expect saved_picture(tab) == ["ab ab"]
+    and tab.texts(css(".packet b")) == ["2 × Paper 1", "2 × Paper 2"]
 
   tab.click("Edit room")
   tab.type("Spares of each paper", "")
   tab.click("Save room")
-  expect tab.texts(css(".packet b")) == ["4 × C1", "4 × C2"]
+  expect tab.texts(css(".packet b")) == ["4 × Paper 1", "4 × Paper 2"]
 }
 
 test "rooms can be duplicated, put in another order and removed" {

@@ -1,5 +1,5 @@
 import test_tabs { BrowserTab, css, wait }
-import ../rules/sketch { exam_in, full_and_locked }
+import ../rules/sketch { exam_in, full_and_locked, with_one_sitting }
 import ./visit { drawn_rows, open_with, saved_exam, seat }
 
 with test_tabs
@@ -80,7 +80,7 @@ test "the benches stay still when a student is picked up on a phone" {
 
 // 6A01, who has access needs, has lost seat A1.
 fn stranded() -> BrowserTab {
-  tab = open_with(full_and_locked())
+  tab = open_with(with_one_sitting(full_and_locked()))
   tab.click("Broken")
   tab.press_in(seat("A1"), "enter")
   tab
@@ -113,7 +113,7 @@ test "an unseated student with access needs can be given a classmate's seat" {
   expect drawn_rows(tab) == ["|7A02 C7|6A01 C6|7A04 C7", "7A01 C7|6A02 C6|7A03 C7|6A04 C6"]
   expect tab.is_visible("Seats have changed for 6A01, 6A03.")
   expect tab.texts(css(".unseated :is(li, .needs)")) == ["C6: 6A03"]
-  expect tab.texts(css(".packet b")) == ["5 × C6", "6 × C7"]
+  expect tab.texts(css(".packet b")) == ["5 × Paper 1", "6 × Paper 2"]
 
   tab.click("Undo")
   expect drawn_rows(tab)[0] == "|7A02 C7|6A03 C6|7A04 C7" and tab.is_checked("Lock the seating")

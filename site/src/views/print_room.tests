@@ -65,8 +65,8 @@ test "the counts are the seated students and the chosen spares" {
   }
 
   expect tab.texts(css(".packets tbody tr > *")).join("|")
-    == "Room 1|Class 1|3|5|8|Class 2|2|5|7|Room 2|Class 1|1|5|6|Class 3|1|5|6"
-  expect rows(tab, ".totals", 4) == ["Class 1|4|10|14", "Class 2|2|5|7", "Class 3|1|5|6"]
+    == "Room 1|Paper 1|3|5|8|Paper 2|2|5|7|Room 2|Paper 1|1|5|6|Paper 3|1|5|6"
+  expect rows(tab, ".totals", 4) == ["Paper 1|4|10|14", "Paper 2|2|5|7", "Paper 3|1|5|6"]
   expect tab.texts(css(".sheet h3"))
     == ["All rooms together: 27 copies", "This leaves out 1 student who has no seat."]
 }
@@ -80,8 +80,8 @@ test "a room's own spares are printed in place of the usual number, even if they
   tab.click("Print")
   tab.click("Question paper counts")
   expect tab.texts(css(".packets tbody tr > *")).join("|")
-    == "Room 1|Class 1|3|0|3|Class 2|2|0|2|Room 2|Class 1|1|2|3|Class 3|1|2|3"
-  expect rows(tab, ".totals", 4) == ["Class 1|4|2|6", "Class 2|2|0|2", "Class 3|1|2|3"]
+    == "Room 1|Paper 1|3|0|3|Paper 2|2|0|2|Room 2|Paper 1|1|2|3|Paper 3|1|2|3"
+  expect rows(tab, ".totals", 4) == ["Paper 1|4|2|6", "Paper 2|2|0|2", "Paper 3|1|2|3"]
 }
 
 test "the notice board has every roll number, seated or not" {
