@@ -1,7 +1,7 @@
 import test_tabs { css, open_tab }
 import ./rules/room { Layout }
 import ./rules/sketch { exam_in, with_one_sitting }
-import ./views/scheduling { add_paper, add_sitting }
+import ./views/scheduling { add_paper, add_sitting, papers }
 import ./views/visit { drawn_rows, open_with, seat }
 
 with test_tabs
@@ -9,6 +9,15 @@ with test_tabs
 test "a first visit shows an example school" {
   tab = open_tab("/")
   expect tab.count(css(".room-card")) == 5 and tab.count(css(".seat")) == 48
+}
+
+test "its date sheet has an elective, a shared paper and a day off" {
+  tab = open_tab("/")
+  expect tab.texts(css(".kept-apart b")) == ["11 Science and 11 Commerce"]
+  expect tab.count(css(".clashes, .unseated")) == 0
+  tab.click("Date sheet")
+  expect papers(tab).contains("|Hindi|48 students|Class 9|Sanskrit|6 students|9A02, ")
+  expect tab.texts(css(".off"))[1] == "No paper: 16 of 11 Science."
 }
 
 test "each room shows its own students, and flags its own clashes" {

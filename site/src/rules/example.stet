@@ -3,7 +3,9 @@ import time
 import ./auto_paint { auto_paint }
 import ./exam { Exam, Heading }
 import ./class { suggest_code }
+import ./place { ClassId }
 import ./room { Layout, Marks, Room }
+import ./sitting { Draft }
 import ./student { Student }
 
 pub const example_school = "Gulmohar Secondary School"
@@ -24,12 +26,36 @@ const access_rolls = ["8A17", "9B05", "10A21"]
 pub fn example() -> Exam {
   var exam = Exam()
   exam.heading = Heading { school: example_school, title: "Annual Examination" }
-  _ = exam.add_sitting(time.Date.of(2027, 3, 8), "9:30 to 12:30")
 
-  enroll_class(edit exam, "Class 8 English", [("8A", 24), ("8B", 22)])
-  enroll_class(edit exam, "Class 9 Mathematics", [("9A", 28), ("9B", 26)])
-  enroll_class(edit exam, "Class 10 Science", [("10A", 25), ("10B", 23)])
-  enroll_class(edit exam, "Class 11 Economics", [("11A", 30)])
+  eight = enroll_class(edit exam, "Class 8", [("8A", 24), ("8B", 22)])
+  nine = enroll_class(edit exam, "Class 9", [("9A", 28), ("9B", 26)])
+  ten = enroll_class(edit exam, "Class 10", [("10A", 25), ("10B", 23)])
+  science = enroll_class(edit exam, "11 Science", [("11A", 16)])
+  commerce = enroll_class(edit exam, "11 Commerce", [("11B", 14)])
+
+  add_day(edit exam, 8, [
+    Draft { name: "Geography", classes: [eight] },
+    Draft { name: "Mathematics", classes: [nine] },
+    Draft { name: "Science", classes: [ten] },
+    Draft { name: "Physics", classes: [science] },
+    Draft { name: "Economics", classes: [commerce] },
+  ])
+
+  // Sanskrit is an elective, and 11 Science has the day off.
+  add_day(edit exam, 10, [
+    Draft { name: "Mathematics", classes: [eight] },
+    Draft { name: "Hindi", classes: [nine] },
+    Draft { name: "Sanskrit", rolls: ["9A02", "9A05", "9A06", "9A07", "9B11", "9B20"] },
+    Draft { name: "History", classes: [ten] },
+    Draft { name: "Accountancy", classes: [commerce] },
+  ])
+
+  add_day(edit exam, 12, [
+    Draft { name: "Hindi", classes: [eight] },
+    Draft { name: "Science", classes: [nine] },
+    Draft { name: "Mathematics", classes: [ten] },
+    Draft { name: "English", classes: [science, commerce] },
+  ])
 
   classroom = Layout { rows: 6, benches: 3, bench_size: 2, door: :front_left }
   add_room(edit exam, "Room 101", Layout { ..classroom, benches: 4 }, broken: [(3, 5)])
@@ -41,7 +67,7 @@ pub fn example() -> Exam {
   exam
 }
 
-fn enroll_class(edit exam: Exam, name: Str, sections: [(Str, Int)]) {
+fn enroll_class(edit exam: Exam, name: Str, sections: [(Str, Int)]) -> ClassId {
   class = exam.add_class(name, suggest_code(name))
   for (section, size) in sections {
     for number in 1..=size {
@@ -51,6 +77,15 @@ fn enroll_class(edit exam: Exam, name: Str, sections: [(Str, Int)]) {
       needs_access = access_rolls.has(roll)
       _ = exam.enroll(Student { roll, name: "{given} {family}", class, needs_access })
     }
+  }
+
+  class
+}
+
+fn add_day(edit exam: Exam, day_of_march: Int, papers: [Draft]) {
+  sitting = exam.add_sitting(time.Date.of(2027, 3, day_of_march), "9:30 to 12:30")
+  for draft in papers {
+    exam.put_paper(sitting, none, draft) catch _ { panic("the example's papers don't overlap") }
   }
 }
 
