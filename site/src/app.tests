@@ -75,6 +75,7 @@ test "every screen fits a phone" {
   for step in ["Students", "Date sheet", "Seats", "Print"] {
     tab.click(step)
     expect not tab.overflows_horizontally(css("html"))
+      and not tab.overflows_horizontally(css(".steps"))
   }
 }
 

@@ -46,3 +46,9 @@ h1 { margin: 0; color: inherit; font-size: 1.25rem }
   .actions { gap: 0 }
   .steps { order: 1; width: 100% }
 }
+
+/* A phone only has room for the four steps without their numbers. */
+@media (width < 30rem) {
+  .steps :global([role="tab"]) { padding-inline: 0.7rem }
+  .steps :global([role="tab"])::before { display: none }
+}
