@@ -22,6 +22,11 @@ pub view PaperForm(sitting: Sitting, paper: Paper?, on.close) {
   var problem = ""
 
   fn save() {
+    if not @search.is_blank() {
+      @problem = "Choose “{@search}” from the list of classes, or clear it."
+      return
+    }
+
     named = read_rolls(@rolls, store.exam.students) catch mistake {
       @problem = "Among the roll numbers, {mistake.message}"
       return
@@ -42,7 +47,8 @@ pub view PaperForm(sitting: Sitting, paper: Paper?, on.close) {
     on.close()
   }
 
-  <dialog.Dialog aria-labelledby="paper-form-title" on.close={on.close()}>
+  // A stray click outside the dialog mustn't throw away a long list.
+  <dialog.AlertDialog aria-labelledby="paper-form-title" on.close={on.close()}>
     <form on.submit={save()}>
       <h2 id="paper-form-title">
         "{if paper is none { "New paper" } else { "Edit paper" }}: {sittings.title(sitting)}"
@@ -54,6 +60,7 @@ pub view PaperForm(sitting: Sitting, paper: Paper?, on.close) {
         <label for="paper-classes">"Whole classes"</label>
         <MultiSelect
           id="paper-classes"
+          placeholder="Choose a class"
           chosen={@classes}
           options={@all_classes.filter(option => text_search.contains(option.label, @search))}
           no_options="There's no such class."
@@ -76,5 +83,5 @@ pub view PaperForm(sitting: Sitting, paper: Paper?, on.close) {
         <button class="primary">"Save paper"</button>
       </footer>
     </form>
-  </dialog.Dialog>
+  </dialog.AlertDialog>
 }

@@ -64,3 +64,12 @@ test "a paper is checked against what another tab has done while its form was op
   expect tab.is_visible("One of those classes has been removed, so take it off.")
   expect saved_exam(tab) == meanwhile
 }
+
+test "a class that's typed and not chosen isn't dropped in silence" {
+  tab = open_date_sheet()
+  edit_paper(tab, "Sanskrit")
+  tab.type("Whole classes", "11 Science")
+  tab.press("tab")
+  tab.click("Save paper")
+  check_refused(tab, "Choose “11 Science” from the list of classes, or clear it.")
+}
