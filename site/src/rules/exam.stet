@@ -6,7 +6,7 @@ import ./place { NeighborRule, ClassId, Place, RoomId }
 import ./rolls { roll_order }
 import ./room { Layout, Marks, Room, Seat, Spares }
 import ./seating { Seating, fill }
-import ./sitting { Draft, Objection, PaperId, Sitting, SittingId }
+import ./sitting { Draft, Objection, PaperId, Sitting, SittingId, is_put }
 import ./spacing { Spacing }
 import ./student { Student }
 
@@ -50,6 +50,17 @@ pub type Exam {
   claim every method except [withdraw, remove_class, amend] {
     every roll, _ in old @students { @students.has(roll) }
   }
+
+spec fn fits(
+  id: SittingId,
+  sitting: Sitting,
+  classes: Map<ClassId, Class>,
+  students: Map<Text, Student>,
+) -> Bool {
+  sitting.id == id
+    and (every class, _ in sitting.given { classes.has(class) })
+    and every roll, _ in sitting.named { students.has(roll) }
+}
 
 pub spec fn keeps_locks(before: Map<Text, Student>, after: Map<Text, Student>) -> Bool {
   every roll, student in after { student.locked_seat == before.get(roll)?.locked_seat }
@@ -101,7 +112,18 @@ pub fn Exam.remove_class(edit self, id: ClassId) {
 
   @students.retain((_, student) => student.class != id)
   @classes.retain((other, _) => other != id)
-  for _, edit sitting in @sittings { sitting.drop_class(id, @students) }
+  for _, edit sitting in @sittings {
+    invariant every at, each in @sittings {
+      if _rest.has(at) {
+        identical(each, (old @sittings)[at])
+      } else {
+        fits(at, each, @classes, @students)
+      }
+    }
+
+    sitting.drop_class(id, @students)
+  }
+
   @rooms = @rooms.map(room => room.repainted(class => if class == id { none } else { class }))
 }
 
@@ -135,11 +157,30 @@ pub fn Exam.amend(edit self, roll: Str, student: Student) -> Bool {
   claim every other, was in old @students { other == roll or @students.get(other) == was }
   claim @students.size == old @students.size
 
+  // The student stays named on the same papers.
+  claim if result {
+    every id, sitting in old @sittings {
+      @sittings.get(id)?.named.get(student.roll) == sitting.named.get(roll)
+    }
+  }
+
   is_taken = student.roll != roll and @students.has(student.roll)
   if is_taken or not @classes.has(student.class) { return false }
   before = @students.swap_remove(roll) else return false
   @students[student.roll] = Student { ..student, locked_seat: before.locked_seat }
-  for _, edit sitting in @sittings { sitting.change_roll(roll, student.roll) }
+  for _, edit sitting in @sittings {
+    invariant every at, was in old @sittings {
+      @sittings.get(at) is some(now)
+        and if _rest.has(at) {
+          identical(now, was)
+        } else {
+          fits(at, now, @classes, @students) and now.named.get(student.roll) == was.named.get(roll)
+        }
+    }
+
+    sitting.change_roll(roll, student.roll)
+  }
+
   true
 }
 
@@ -170,6 +211,24 @@ pub fn Exam.remove_sitting(edit self, id: SittingId) { @sittings.retain((other, 
 
 // Adds a paper to a sitting, or replaces the one that has this id.
 pub fn Exam.put_paper(edit self, at: SittingId, id: PaperId?, draft: Draft) {
+  claim if (old @sittings).get(at) is some(before) {
+    succeeds
+      == (not draft.name.is_blank()
+        and draft.classes.all(class => @classes.has(class))
+        and draft.rolls.all(roll => @students.has(roll))
+        and not before.is_in_the_way(id else before.unused_paper_id(), draft))
+  }
+
+  claim if fails {
+    identical(self, old self)
+  } else {
+    (old @sittings).get(at) is some(before)
+      and @sittings.get(at) is some(after)
+      and is_put(before, after, id else before.unused_paper_id(), draft)
+  }
+
+  claim every other, sitting in old @sittings { other == at or @sittings.get(other) == sitting }
+
   var sitting = copy (@sittings.get(at) else fail Objection.no_sitting)
   if draft.name.is_blank() { fail Objection.no_name }
   if not draft.classes.all(class => @classes.has(class)) { fail Objection.no_class }
@@ -234,30 +293,33 @@ pub fn Exam.seats(self) -> List<Seat> {
   seats
 }
 
-// Whether both classes are on one paper, at any sitting.
-pub spec fn Exam.share_a_paper(self, a: ClassId, b: ClassId) -> Bool {
-  any _, sitting in @sittings {
-    any id, _ in sitting.papers {
-      sitting.involves(id, a, @students) and sitting.involves(id, b, @students)
-    }
-  }
+// Whether they're one class, or are both on one paper at any sitting.
+pub spec fn Exam.keeps_apart(self, a: ClassId, b: ClassId) -> Bool {
+  a == b or any _, sitting in @sittings { sitting.is_shared_by(a, b, @students) }
 }
 
 pub fn Exam.spacing(self) -> Spacing {
   claim result.rule == @rule
   claim every a: ClassId {
-    every b: ClassId { result.keeps_apart(a, b) == (a == b or @share_a_paper(a, b)) }
+    every b: ClassId { result.keeps_apart(a, b) == @keeps_apart(a, b) }
   }
 
-  var groups = List<List<ClassId>>()
+  var spacing = Spacing { rule: @rule }
   for _, sitting in @sittings {
-    for id, _ in sitting.papers {
-      classes = sitting.classes_on(id, @students).keys()
-      if classes.size > 1 and not groups.has(classes) { groups.push(classes) }
+    invariant spacing.rule == @rule
+    invariant every a: ClassId {
+      every b: ClassId {
+        a == b
+          or spacing.keeps_apart(a, b) == any id, done in @sittings {
+            not _rest.has(id) and done.is_shared_by(a, b, @students)
+          }
+      }
     }
+
+    spacing.add(sitting.sharers(@students))
   }
 
-  Spacing { rule: @rule, groups }
+  spacing
 }
 
 pub fn Exam.seating(self) -> Seating {

@@ -1,13 +1,34 @@
 // The two halves of the proof that locking moves nobody.
 part of lock_promises
 
+import ./place { ClassId }
 import ./seating { are_in_conflict }
+
+proof fn locking_keeps_the_same_classes_apart(before: Exam, after: Exam) {
+  require differ_only_in_locks(before, after)
+  claim every a: ClassId {
+    every b: ClassId { after.keeps_apart(a, b) == before.keeps_apart(a, b) }
+  }
+
+  prove every roll: Text {
+    after.students.get(roll)?.class == before.students.get(roll)?.class
+  }
+
+  prove every _, sitting in before.sittings {
+    every id, _ in sitting.papers {
+      every class: ClassId {
+        sitting.involves(id, class, after.students) == sitting.involves(id, class, before.students)
+      }
+    }
+  }
+}
 
 proof fn locking_keeps_a_seat(before: Exam, after: Exam, p: Placement) {
   require differ_only_in_locks(before, after) and records(after, before.seating())
   require before.seating().placed.has(p)
   claim is_kept(after.seating(), p)
 
+  locking_keeps_the_same_classes_apart(before, after)
   every_seat_works_and_has_the_right_class(before, p)
   prove every q in before.seating().placed { before.students.get(q.student.roll) == q.student } by {
     every_seat_works_and_has_the_right_class(before, q)
@@ -36,6 +57,7 @@ proof fn locking_gives_no_seat(before: Exam, after: Exam, p: Placement) {
   require after.seating().placed.has(p)
   claim is_kept(before.seating(), p)
 
+  locking_keeps_the_same_classes_apart(before, after)
   every_seat_works_and_has_the_right_class(after, p)
   prove before.seats().has(p.seat)
   if before.students.get(p.student.roll) is some(student) {

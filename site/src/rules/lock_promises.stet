@@ -44,8 +44,10 @@ pub proof fn a_change_moves_nobody_whose_seat_it_leaves(
     and after.students.get(p.student.roll)?.class == p.student.class
   require after.rooms.has(room) and is_usable_by(p.student, room, p.seat.place)
   require every other in before.seating().placed {
-    after.students.get(other.student.roll)?.class != p.student.class
-      or not are_neighbors_in(after, room, other.seat.place, p.seat.place)
+    if after.students.get(other.student.roll) is some(now)
+        and after.keeps_apart(now.class, p.student.class) {
+      not are_neighbors_in(after, room, other.seat.place, p.seat.place)
+    }
   }
 
   claim sits_at(after.seating(), p.student.roll, p.seat.place)
@@ -69,7 +71,7 @@ pub proof fn a_locked_seat_is_kept(exam: Exam, student: Student, room: Room, pla
   require every roll, other in exam.students {
     if other.locked_seat is some(theirs) and roll != student.roll {
       not is_at(theirs, place)
-        and not (may_give_way(student, other) and are_neighbors_in(exam, room, theirs, place))
+        and not (may_give_way(exam, student, other) and are_neighbors_in(exam, room, theirs, place))
     }
   }
 
@@ -115,10 +117,10 @@ spec fn is_usable_by(student: Student, room: Room, place: Place) -> Bool {
     and not marks.is_broken
 }
 
-// Of two neighbors of one class, one has to go. It's never a student with access needs, if
+// Of two neighbors who are kept apart, one has to go. It's never a student with access needs, if
 // the other has none.
-spec fn may_give_way(student: Student, other: Student) -> Bool {
-  other.class == student.class and (other.needs_access or not student.needs_access)
+spec fn may_give_way(exam: Exam, student: Student, other: Student) -> Bool {
+  exam.keeps_apart(other.class, student.class) and (other.needs_access or not student.needs_access)
 }
 
 // A stricter rule, or longer benches, can make neighbors of two seats that weren't.

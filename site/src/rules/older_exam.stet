@@ -29,6 +29,15 @@ pub ExamV1 is Json
 
 // Its papers become classes, and each class writes a paper of its own name.
 fn ExamV1.with_date_sheet(self) -> Exam {
+  claim identical(result.students, @students) and identical(result.rooms, @rooms)
+  claim identical(result.classes, @papers) and result.is_locked == @is_locked
+  claim result.rule == @rule and result.spares == @spares and result.sittings.size == 1
+
+  // So no two classes have to be parted.
+  claim every a: ClassId {
+    every b: ClassId { result.keeps_apart(a, b) == (a == b) }
+  }
+
   var sittings = Map<SittingId, Sitting>()
   sittings[1] = Sitting.for_each_class(1, @heading.date, @heading.hours, @papers)
   Exam {

@@ -75,21 +75,22 @@ pub proof fn nobody_shares_a_seat(exam: Exam, i: Size, j: Size) {
 
 pub proof fn nobody_can_copy(exam: Exam, a: Placement, b: Placement) {
   require exam.seating().placed.has(a) and exam.seating().placed.has(b)
-  require a.student.class == b.student.class
+  require exam.keeps_apart(a.student.class, b.student.class)
   require exam.rule.crosses_aisles or a.seat.place.bench == b.seat.place.bench
   claim not are_apart_by(a, b, down: 0, across: 1)
   claim exam.rule.reach == :sideways or not are_apart_by(a, b, down: 1, across: 0)
   claim exam.rule.reach != :all_round or not are_apart_by(a, b, down: 1, across: 1)
 }
 
-// A student is left out only if each seat for their class is taken, or is next to one of its
-// students.
+// A student is left out only if each seat for their class is taken, or is next to someone
+// whom that class is kept apart from.
 pub proof fn nobody_is_left_out_needlessly(exam: Exam) {
   claim every student in exam.seating().unseated {
     every seat in exam.seats() {
       seat.class != student.class or any p in exam.seating().placed {
         p.seat.place == seat.place
-          or (p.student.class == seat.class and exam.rule.are_neighbors(p.seat.place, seat.place))
+          or (exam.keeps_apart(p.student.class, seat.class)
+            and exam.rule.are_neighbors(p.seat.place, seat.place))
       }
     }
   }
@@ -135,7 +136,7 @@ pub proof fn the_export_has_everyone_once(exam: Exam) {
 }
 
 // Whether two students are in one room, this many rows and columns apart.
-spec fn are_apart_by(a: Placement, b: Placement, down: Int, across: Int) -> Bool {
+pub spec fn are_apart_by(a: Placement, b: Placement, down: Int, across: Int) -> Bool {
   a.seat.place.room == b.seat.place.room
     and (a.seat.place.row - b.seat.place.row).abs() == down
     and (a.seat.place.column - b.seat.place.column).abs() == across

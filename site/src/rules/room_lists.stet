@@ -72,6 +72,10 @@ pub fn rosters(sitting: Sitting, seating: Seating, room: Room) -> List<Roster> {
   in_room = seating.placed.filter(p => p.seat.place.room == room.id)
   all = sitting.papers.values()
     .map(paper => Roster { paper, placed: writing(paper, sitting, in_room) })
+  prove every _, paper in sitting.papers {
+    all.has(Roster { paper, placed: writing(paper, sitting, in_room) })
+  }
+
   all.filter(roster => not roster.placed.is_empty())
 }
 

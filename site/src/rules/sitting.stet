@@ -39,6 +39,12 @@ pub fn Sitting.for_each_class(
   hours: Str,
   classes: Map<ClassId, Class>,
 ) -> Sitting {
+  claim (result.id, result.date, result.hours) == (id, date, hours) and result.named.is_empty()
+  claim every own, _ in result.given { classes.has(own) }
+  claim every own, class in classes {
+    result.given.get(own) == own and result.papers.get(own)?.name == class.name
+  }
+
   var sitting = Sitting(id, date, hours)
   for own, class in classes {
     sitting.papers[own] = Paper { id: own, name: class.name }
@@ -56,6 +62,8 @@ pub fn Sitting.paper_of(self, student: Student) -> PaperId? {
     result == @given.get(student.class)
   }
 
+  claim if result is some(id) { @papers.has(id) }
+
   @named.get(student.roll) else @given.get(student.class)
 }
 
@@ -64,6 +72,26 @@ pub fn Sitting.classes_on(self, id: PaperId, students: Map<Text, Student>) -> Se
   claim every class: ClassId { result.has(class) == @involves(id, class, students) }
 
   Set.of(@classes_given(id) + @rolls_named(id).filter_map(roll => students.get(roll)?.class))
+}
+
+// The classes of each paper that has more than one.
+pub fn Sitting.sharers(self, students: Map<Text, Student>) -> List<List<ClassId>> {
+  claim every a: ClassId {
+    every b: ClassId {
+      a == b or result.any(group => group.has(a) and group.has(b)) == @is_shared_by(a, b, students)
+    }
+  }
+
+  @papers.keys().map(id => @classes_on(id, students).keys()).filter(group => group.size > 1)
+}
+
+pub spec fn Sitting.is_shared_by(
+  self,
+  a: ClassId,
+  b: ClassId,
+  students: Map<Text, Student>,
+) -> Bool {
+  any id, _ in @papers { @involves(id, a, students) and @involves(id, b, students) }
 }
 
 pub spec fn Sitting.involves(
@@ -125,7 +153,11 @@ spec fn paper_after(had: PaperId?, id: PaperId, is_listed: Bool) -> PaperId? {
   if is_listed { id } else if had == id { none } else { had }
 }
 
-pub fn Sitting.unused_paper_id(self) -> PaperId { (@papers.keys().max() else 0) + 1 }
+pub fn Sitting.unused_paper_id(self) -> PaperId {
+  claim not @papers.has(result)
+
+  (@papers.keys().max() else 0) + 1
+}
 
 // Adds the paper, or replaces the one that has this id.
 pub fn Sitting.put_paper(edit self, id: PaperId, draft: Draft) {
@@ -147,7 +179,12 @@ fn Sitting.check_clear(self, id: PaperId, draft: Draft) {
     fail Objection.name_taken(paper.name)
   }
 
-  for paper in others {
+  for at, paper in others {
+    invariant every done in others[..at] {
+      draft.classes.all(class => @given.get(class) != done.id)
+        and draft.rolls.all(roll => @named.get(roll) != done.id)
+    }
+
     if draft.classes.first_where(class => @given.get(class) == paper.id) is some(class) {
       fail Objection.class_taken(class, paper.name)
     }
@@ -155,6 +192,8 @@ fn Sitting.check_clear(self, id: PaperId, draft: Draft) {
     rolls = draft.rolls.filter(roll => @named.get(roll) == paper.id)
     if not rolls.is_empty() { fail Objection.rolls_taken(rolls, paper.name) }
   }
+
+  prove every other, paper in @papers { other == id or others.has(paper) }
 }
 
 // Gives the paper to just these classes, or these roll numbers.
@@ -180,6 +219,10 @@ pub fn Sitting.remove_paper(edit self, id: PaperId) {
 
 // `left` has the students who remain in the exam.
 pub fn Sitting.drop_class(edit self, class: ClassId, left: Map<Text, Student>) {
+  claim @id == old @id
+  claim every other, _ in @given { other != class and (old @given).has(other) }
+  claim every roll, _ in @named { left.has(roll) }
+
   _ = @given.swap_remove(class)
   @named.retain((roll, _) => left.has(roll))
 }

@@ -2,8 +2,9 @@
 // sheet says, and not by the helpers that the filling and the sheets use.
 import ./counts { Copies, copies_to_print, packet }
 import ./exam { Exam }
+import ./promises { are_apart_by, every_seat_works_and_has_the_right_class, nobody_can_copy }
 import ./room { Room }
-import ./room_lists { Roster, rosters }
+import ./room_lists { Roster, rooms_in_use, rosters }
 import ./seating { Placement }
 import ./sitting { PaperId, Sitting }
 import ./student { Student }
@@ -12,6 +13,87 @@ import ./student { Student }
 spec fn writes(student: Student, paper: PaperId, sitting: Sitting) -> Bool {
   sitting.named.get(student.roll) == paper
     or (not sitting.named.has(student.roll) and sitting.given.get(student.class) == paper)
+}
+
+pub proof fn no_neighbors_write_one_paper(
+  exam: Exam,
+  sitting: Sitting,
+  paper: PaperId,
+  a: Placement,
+  b: Placement,
+) {
+  require exam.sittings.get(sitting.id) is some(own) and identical(own, sitting)
+  require exam.seating().placed.has(a) and exam.seating().placed.has(b)
+  require writes(a.student, paper, sitting) and writes(b.student, paper, sitting)
+  require exam.rule.crosses_aisles or a.seat.place.bench == b.seat.place.bench
+  claim not are_apart_by(a, b, down: 0, across: 1)
+  claim exam.rule.reach == :sideways or not are_apart_by(a, b, down: 1, across: 0)
+  claim exam.rule.reach != :all_round or not are_apart_by(a, b, down: 1, across: 1)
+
+  every_seat_works_and_has_the_right_class(exam, a)
+  every_seat_works_and_has_the_right_class(exam, b)
+  prove sitting.involves(paper, a.student.class, exam.students)
+  prove sitting.involves(paper, b.student.class, exam.students)
+  prove sitting.is_shared_by(a.student.class, b.student.class, exam.students)
+  nobody_can_copy(exam, a, b)
+}
+
+// Their room gets sheets, and has a list for their paper with them on it.
+pub proof fn every_seated_writer_is_on_a_list(
+  exam: Exam,
+  sitting: Sitting,
+  p: Placement,
+  paper: PaperId,
+) {
+  require exam.seating().placed.has(p) and writes(p.student, paper, sitting)
+  claim any room in rooms_in_use(exam, exam.seating()) {
+    room.id == p.seat.place.room and any roster in rosters(sitting, exam.seating(), room) {
+      roster.paper.id == paper and roster.placed.has(p)
+    }
+  }
+
+  every_seat_works_and_has_the_right_class(exam, p)
+  if exam.rooms.first_where(room => room.id == p.seat.place.room) is some(room) {
+    prove rooms_in_use(exam, exam.seating()).has(room)
+    prove any roster in rosters(sitting, exam.seating(), room) {
+      roster.paper.id == paper and roster.placed.has(p)
+    }
+  }
+}
+
+// A list has only those who sit in its room and write its paper, each once. A student has one seat
+// and one paper, and a room has one list for each paper, so nobody is on two.
+pub proof fn nobody_else_is_on_a_list(exam: Exam, sitting: Sitting, room: Room, roster: Roster) {
+  require rosters(sitting, exam.seating(), room).has(roster)
+  claim every p in roster.placed {
+    exam.seating().placed.has(p)
+      and p.seat.place.room == room.id
+      and writes(p.student, roster.paper.id, sitting)
+  }
+
+  claim roster.placed.all_distinct(p => p.student.roll)
+  claim every other in rosters(sitting, exam.seating(), room) {
+    other.paper.id != roster.paper.id or other == roster
+  }
+
+  prove exam.seating().placed.all_distinct(p => p.student.roll) by {
+    prove every at, p in exam.seating().placed { exam.seating().everyone()[at] == p.student }
+  }
+
+  spec writers = exam.seating().placed
+    .filter(p => p.seat.place.room == room.id and sitting.paper_of(p.student) == roster.paper.id)
+  prove writers.all_distinct(p => p.student.roll)
+  prove is_permutation(roster.placed, writers)
+}
+
+pub proof fn nothing_is_packed_without_a_list(
+  exam: Exam,
+  sitting: Sitting,
+  room: Room,
+  line: Copies,
+) {
+  require packet(exam, exam.seating(), room, sitting).has(line)
+  claim any roster in rosters(sitting, exam.seating(), room) { roster.paper.id == line.paper.id }
 }
 
 pub proof fn nobody_goes_without_a_paper(

@@ -2,7 +2,7 @@
 part of tally_promises
 
 import ./counts { spare_seats }
-import ./seating { Seating }
+import ./seating { Seating, are_in_conflict }
 
 proof fn each_student_is_counted(exam: Exam, class: ClassId) {
   claim exam.students.values().count(student => student.class == class)
@@ -49,6 +49,12 @@ proof fn each_seat_is_used_or_spare(exam: Exam, class: ClassId) {
 
   prove every seat in used { seats.has(seat) }
   prove every seat in spare { seats.has(seat) }
+  prove every p in exam.seating().placed {
+    every seat in seats {
+      p.seat == seat or not are_in_conflict(exam.spacing(), p.seat, seat)
+    }
+  }
+
   prove every seat in seats { used.has(seat) or exam.seating().open.has(seat) }
   prove every seat in seats { used.has(seat) or spare.has(seat) }
   prove exam.seats().all_distinct(seat => seat)

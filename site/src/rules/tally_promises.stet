@@ -45,6 +45,8 @@ spec fn seats_for(exam: Exam, class: ClassId) -> [Seat] {
 
 spec fn is_free_of_clashes(exam: Exam, class: ClassId) -> Bool {
   every a in seats_for(exam, class) {
-    every b in seats_for(exam, class) { not exam.rule.are_neighbors(a.place, b.place) }
+    every b in exam.seats() {
+      not (exam.keeps_apart(class, b.class) and exam.rule.are_neighbors(a.place, b.place))
+    }
   }
 }
