@@ -306,7 +306,6 @@ pub fn Exam.spacing(self) -> Spacing {
 
   var spacing = Spacing { rule: @rule }
   for _, sitting in @sittings {
-    invariant spacing.rule == @rule
     invariant every a: ClassId {
       every b: ClassId {
         a == b

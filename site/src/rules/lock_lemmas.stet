@@ -10,10 +10,6 @@ proof fn locking_keeps_the_same_classes_apart(before: Exam, after: Exam) {
     every b: ClassId { after.keeps_apart(a, b) == before.keeps_apart(a, b) }
   }
 
-  prove every roll: Text {
-    after.students.get(roll)?.class == before.students.get(roll)?.class
-  }
-
   prove every _, sitting in before.sittings {
     every id, _ in sitting.papers {
       every class: ClassId {

@@ -34,7 +34,6 @@ pub proof fn no_neighbors_write_one_paper(
   every_seat_works_and_has_the_right_class(exam, b)
   prove sitting.involves(paper, a.student.class, exam.students)
   prove sitting.involves(paper, b.student.class, exam.students)
-  prove sitting.is_shared_by(a.student.class, b.student.class, exam.students)
   nobody_can_copy(exam, a, b)
 }
 
@@ -76,9 +75,7 @@ pub proof fn nobody_else_is_on_a_list(exam: Exam, sitting: Sitting, room: Room, 
     other.paper.id != roster.paper.id or other == roster
   }
 
-  prove exam.seating().placed.all_distinct(p => p.student.roll) by {
-    prove every at, p in exam.seating().placed { exam.seating().everyone()[at] == p.student }
-  }
+  prove exam.seating().placed.all_distinct(p => p.student.roll)
 
   spec writers = exam.seating().placed
     .filter(p => p.seat.place.room == room.id and sitting.paper_of(p.student) == roster.paper.id)
