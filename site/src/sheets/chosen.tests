@@ -5,7 +5,7 @@ import ../rules/sitting { Draft }
 import ../rules/sketch { exam_in, exam_week, sit }
 import ../rules/student { Student }
 import ../views/scheduling { add_sitting, change_date }
-import ../views/visit { open_with }
+import ../views/visit { open_with, saved_exam }
 
 with test_tabs
 
@@ -144,6 +144,10 @@ test "only the sheets that are for a sitting need a date sheet" {
   expect tab.has_text(css(".preview"), "A date sheet is needed") == is_needed
   expect tab.is_disabled("Print these sheets") == is_needed
   expect tab.count(css(".sheet")) == Int(not is_needed)
+
+  // Printing only locks the seating if there's a sheet to print.
+  tab.set_printing(true)
+  expect saved_exam(tab).is_locked != is_needed
 }
 
 test "the sitting that was chosen isn't mistaken for a later one, or for another exam's" {

@@ -75,5 +75,5 @@ task finish_printing {
 }
 
 pub fn lock() {
-  if not store.seating.placed.is_empty() { store.change(exam => exam.lock()) }
+  if @obstacle is none { store.change(exam => exam.lock()) }
 }
