@@ -1,6 +1,7 @@
 import ./exam { Exam }
 import ./locking { describe_moves, settled, with_move }
 import ./room { clashes }
+import ./schools { class_ids, made_up_exam, made_up_week, must_sit_apart }
 import ./sitting { Draft }
 import ./sketch { exam_in, exam_week, sit, whereabouts }
 import ./student { Student }
@@ -66,4 +67,19 @@ test "a move is refused if it makes neighbors of classes that share a paper" {
   }
 
   panic("the move was allowed")
+}
+
+test "a date sheet affects the seats only by which classes it keeps apart" (seed: u32) {
+  week = made_up_week(seed)
+  var plain = made_up_exam(seed)
+  for a in class_ids {
+    for b in class_ids {
+      expect week.spacing().keeps_apart(a, b) == must_sit_apart(week, a, b)
+      if a < b and must_sit_apart(week, a, b) {
+        sit(edit plain, 8, [Draft { name: "English", classes: [a, b] }])
+      }
+    }
+  }
+
+  expect whereabouts(week) == whereabouts(plain)
 }
