@@ -4,7 +4,7 @@
   <meta charset="utf-8">
   <meta name="viewport" content="width=device-width, initial-scale=1">
   <title>Exam Hall Seating</title>
-  <meta name="description" content="Paint classroom benches with exam papers, fill in roll numbers, and print door lists.">
+  <meta name="description" content="Paint classroom benches with classes, fill in roll numbers, and print door lists.">
   %SCRIPTS%
   %STYLES%
 </head>
