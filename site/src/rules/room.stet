@@ -45,6 +45,7 @@ pub type Room {
   pub readonly layout: Layout,
   pub readonly grid: List<List<Marks>>,
   pub spares: Spares? = none,
+  pub is_upstairs: Bool = false,
 }
   claim @grid.size == @layout.rows
   claim every row in @grid { row.size == @layout.columns() }

@@ -86,6 +86,30 @@ pub fn full_and_locked() -> Exam {
   exam
 }
 
+// An unlocked exam. Room 1 has 9A03, 10A01, 9A01 and 10A02, and Room 2 has 9A02, 10A03, 9A04 and
+// 10A04. Only 9A03 has access needs.
+pub fn two_rooms() -> Exam {
+  var exam = exam_in([["AB ab"], ["AB ab"]], [])
+  for grade in [9, 10] {
+    class = exam.add_class("Class {grade}", "C{grade}")
+    for n in 1..=4 { expect exam.enroll(Student { roll: "{grade}A0{n}", class }) }
+  }
+
+  exam.set_access("9A03", true)
+  exam
+}
+
+// Just the rooms with these ids are upstairs.
+pub fn with_upstairs(take exam: Exam, ids: [Int]) -> Exam {
+  for room in copy exam.rooms {
+    var changed = room
+    changed.is_upstairs = ids.has(room.id)
+    exam.put_room(changed)
+  }
+
+  exam
+}
+
 pub fn march(day: Int) -> time.Date? { time.Date.of(2027, 3, day) }
 
 // Adds a sitting on this day of March 2027.

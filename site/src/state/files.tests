@@ -1,17 +1,20 @@
 import test_tabs { BrowserTab, css, open_tab }
-import ../rules/sketch { exam_week }
+import ../rules/sketch { exam_week, two_rooms }
 import ../views/scheduling { papers }
-import ../views/visit { open_with, saved_exam }
+import ../views/visit { drawn_rows, open_with, saved_exam }
 
 with test_tabs
 
 // The made-up school, locked, just as the page saved it before there were date sheets.
 const older_school: [u8] = embed "older_school.json"
 
+// `two_rooms`, just as the page saved it before a room could be upstairs.
+const before_floors: [u8] = embed "before_floors.json"
+
 type Source = safe_place | older_place | saved_copy
 
-fn opened_from(source: Source) -> BrowserTab {
-  (tab, text) = (open_tab("/"), older_school.utf8_lossy())
+fn opened_from(source: Source, save: [u8]) -> BrowserTab {
+  (tab, text) = (open_tab("/"), save.utf8_lossy())
   match source {
     :safe_place => tab.store(:unsent, "exam", text)
     :older_place => tab.store(:local, "exam", text)
@@ -26,13 +29,14 @@ fn opened_from(source: Source) -> BrowserTab {
 }
 
 test "an earlier save opens with everyone in their seat, and one sitting" {
-  tab = opened_from(each(Source.all))
+  tab = opened_from(each(Source.all), older_school)
   expect tab.is_checked("Lock the seating")
   expect tab.texts(css(".headline")) == ["178 of 178 students seated"]
   expect tab.texts(css(".packet b"))
     == ["13 × Class 8 English", "25 × Class 9 Mathematics", "15 × Class 10 Science"]
 
   exam = saved_exam(tab)
+  expect not exam.rooms.any(room => room.is_upstairs)
   older = json.parse(older_school)
   for p in exam.seating().placed {
     seat = older.at("students").at(p.student.roll).at("locked_seat")
@@ -58,6 +62,14 @@ test "an earlier save opens with everyone in their seat, and one sitting" {
     ].join("|")
 }
 
+test "a save from before there were floors has no room upstairs, and everyone in the same seats" {
+  tab = opened_from(each(Source.all), before_floors)
+  expect saved_exam(tab) == two_rooms() and tab.count(css(".room-card .badge")) == 0
+  expect drawn_rows(tab) == ["9A03 C9|10A01 C10|9A01 C9|10A02 C10"]
+  tab.click("Open Room 2")
+  expect drawn_rows(tab) == ["9A02 C9|10A03 C10|9A04 C9|10A04 C10"]
+}
+
 test "a copy keeps the date sheet, and is named for its first day" {
   tab = open_with(exam_week())
   for control in ["File", "Save a copy"] { tab.click(control) }
@@ -70,7 +82,7 @@ test "a copy keeps the date sheet, and is named for its first day" {
 }
 
 test "a new exam in these rooms has no date sheet, even after a reload" {
-  tab = opened_from(:safe_place)
+  tab = opened_from(:safe_place, older_school)
   for control in ["File", "New exam in these rooms", "Replace"] { tab.click(control) }
   tab.reload()
   tab.click("Date sheet")

@@ -24,7 +24,7 @@ pub fn unused_name() -> Text {
 }
 
 // Adds the room if `id` is none, or if another tab has removed it meanwhile.
-pub fn save(id: RoomId?, name: Str, layout: Layout, spares: Spares?) {
+pub fn save(id: RoomId?, name: Str, layout: Layout, spares: Spares?, is_upstairs: Bool) {
   store.change(exam => {
     var room = if exam.rooms.first_where(room => room.id == id) is some(existing) {
       if existing.layout.door != layout.door {
@@ -36,7 +36,7 @@ pub fn save(id: RoomId?, name: Str, layout: Layout, spares: Spares?) {
       Room(exam.add_room(name, layout), name, layout)
     }
 
-    (room.name, room.spares) = (name, spares)
+    (room.name, room.spares, room.is_upstairs) = (name, spares, is_upstairs)
     screen.open_room(room.id)
     exam.put_room(room)
   })

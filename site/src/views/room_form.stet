@@ -6,7 +6,7 @@ import ../rules/room { BenchCount, BenchSize, Door, Layout, Room, RowCount, Spar
 import ../state/rooms
 import ../state/store
 
-// `id` is none for a new room, which starts out like the last one in the list.
+// `id` is none for a new room, which starts out with the layout of the last one in the list.
 pub view RoomForm(id: RoomId?, on.close) {
   live existing = store.exam.rooms.first_where(room => room.id == id)
   live model = @existing?.layout else (store.exam.rooms.last()?.layout else rooms.usual_layout)
@@ -17,6 +17,7 @@ pub view RoomForm(id: RoomId?, on.close) {
   var bench_size: BenchSize? = @model.bench_size
   var door = @model.door
   var spares: Spares? = @existing?.spares
+  var is_upstairs = @existing?.is_upstairs else false
   var problem = ""
 
   live layout = layout_of(@rows, @benches, @bench_size, @door)
@@ -28,7 +29,7 @@ pub view RoomForm(id: RoomId?, on.close) {
     } else if rooms.is_name_taken(trimmed, id) {
       @problem = "There's already a room called {trimmed}."
     } else if @layout is some(layout) {
-      rooms.save(id, trimmed, layout, @spares)
+      rooms.save(id, trimmed, layout, @spares, @is_upstairs)
       on.close()
     } else {
       @problem = "Fill in the rows, the benches and the seats."
@@ -58,6 +59,7 @@ pub view RoomForm(id: RoomId?, on.close) {
           <input type="number" placeholder="{store.exam.spares}, as usual" value={edit @spares}/>
         </label>
       </div>
+      <label><input type="checkbox" checked={edit @is_upstairs}/>"Upstairs"</label>
       <p class="muted seat-total">
         if @layout is some(layout) {
           "That's {(layout.rows * layout.columns()).with_noun("seat", "seats")}."

@@ -29,6 +29,7 @@
 .room-card[aria-current] { background: var(--card); box-shadow: 0 0 0 2px var(--primary) }
 .room-card > span { display: grid; min-width: 0; line-height: 1.3; overflow-wrap: anywhere }
 small { color: var(--muted-foreground) }
+.badge { justify-self: start; margin-top: 0.15rem }
 
 svg { flex: none; width: 3.25rem; height: 2.75rem }
 rect { fill: var(--border) }

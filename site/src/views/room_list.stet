@@ -42,6 +42,7 @@ view RoomCard(room: Room) {
   <button
     class="plain room-card"
     aria-label="Open {room.name}"
+    aria-describedby={if room.is_upstairs { "upstairs-{room.id}" }}
     aria-current={if screen.room?.id == room.id { "true" }}
     on.click={screen.open_room(room.id)}
   >
@@ -62,6 +63,7 @@ view RoomCard(room: Room) {
     <span>
       <b>{room.name}</b>
       <small>"{@seated} of {room.working_seat_count()} seats filled"</small>
+      if room.is_upstairs { <span id="upstairs-{room.id}" class="badge">"Upstairs"</span> }
     </span>
     if @desks.any(desk => desk.is_clashing) { <i title="Has clashes">"!"</i> }
   </button>

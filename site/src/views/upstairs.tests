@@ -1,0 +1,50 @@
+// Rooms that are upstairs, by the page's own controls.
+import test_tabs { BrowserTab, css, open_tab }
+import ../rules/sketch { two_rooms, with_upstairs }
+import ./visit { open_with, saved_exam }
+
+with test_tabs
+
+fn switch_floor(tab: BrowserTab, room: Str) {
+  for control in ["Open {room}", "Edit room", "Upstairs", "Save room"] { tab.click(control) }
+}
+
+fn listed_upstairs(tab: BrowserTab) -> List<Text> { tab.texts(css(".room-card:has(.badge) b")) }
+
+test "a room is marked as upstairs in its form, and the list of rooms shows it, with Undo" {
+  tab = open_with(two_rooms())
+  expect listed_upstairs(tab).is_empty()
+  switch_floor(tab, "Room 1")
+  expect listed_upstairs(tab) == ["Room 1"] and tab.texts(css(".room-card .badge")) == ["Upstairs"]
+  expect saved_exam(tab) == with_upstairs(two_rooms(), [1])
+  tab.click("Undo")
+  expect listed_upstairs(tab).is_empty() and saved_exam(tab) == two_rooms()
+}
+
+test "it stays upstairs after a resize, a reload, in a copy, and in a new exam in these rooms" {
+  tab = open_with(two_rooms())
+  switch_floor(tab, "Room 1")
+  tab.click("Edit room")
+  expect tab.is_checked("Upstairs")
+  tab.type("Rows", "2")
+  tab.click("Save room")
+  tab.reload()
+  expect listed_upstairs(tab) == ["Room 1"]
+
+  for control in ["File", "Save a copy"] { tab.click(control) }
+  other = open_tab("/", browser: "office")
+  other.add_file("copy.json", "application/json", tab.downloads()[0].body)
+  other.type(css("header input[type=file]"), "copy.json")
+  expect listed_upstairs(other) == ["Room 1"]
+
+  for control in ["File", "New exam in these rooms", "Replace", "Seats"] { tab.click(control) }
+  expect listed_upstairs(tab) == ["Room 1"] and saved_exam(tab).students.is_empty()
+}
+
+test "its duplicate is upstairs, and a new room isn't, even after one that is" {
+  tab = open_with(with_upstairs(two_rooms(), [1]))
+  for control in ["More for this room", "Duplicate room", "Add a room"] { tab.click(control) }
+  expect not tab.is_checked("Upstairs")
+  for control in ["Save room", "Add a room", "Upstairs", "Save room"] { tab.click(control) }
+  expect listed_upstairs(tab) == ["Room 1", "Room 3", "Room 5"]
+}
