@@ -414,10 +414,13 @@ pub fn Exam.unlock(edit self) {
   @is_locked = false
 }
 
-// The seat is in this room, isn't broken, and has the paint and the mark that the room's grid
-// shows.
+// The seat is in this room and on its floor, isn't broken, and has the paint that the room's grid
+// shows. It's near the door just if it's marked so, and is downstairs.
 spec fn is_usable_seat(room: Room, seat: Seat) -> Bool {
   room.has(seat.place)
-    and room.grid[seat.place.row][seat.place.column]
-      == Marks { class: seat.class, is_broken: false, is_near_door: seat.is_near_door }
+    and seat.is_upstairs == room.is_upstairs
+    and room.grid[seat.place.row].get(seat.place.column) is some(marks)
+    and marks.class == seat.class
+    and not marks.is_broken
+    and seat.is_near_door == (marks.is_near_door and not room.is_upstairs)
 }

@@ -54,8 +54,11 @@ pub proof fn every_seat_works_and_has_the_right_class(exam: Exam, p: Placement) 
   claim exam.students.get(p.student.roll) == p.student
   claim any room in exam.rooms {
     room.id == p.seat.place.room
-      and room.grid.get(p.seat.place.row)?.get(p.seat.place.column)
-        == Marks { class: p.student.class, is_broken: false, is_near_door: p.seat.is_near_door }
+      and room.grid.get(p.seat.place.row)?.get(p.seat.place.column) is some(marks)
+      and marks.class == p.student.class
+      and not marks.is_broken
+      and p.seat.is_upstairs == room.is_upstairs
+      and p.seat.is_near_door == (marks.is_near_door and not room.is_upstairs)
   }
 }
 

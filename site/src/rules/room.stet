@@ -126,8 +126,19 @@ pub fn Room.working_seat_count(self) -> Int {
   @grid.sum(row => row.count(marks => not marks.is_broken))
 }
 
+// A seat upstairs keeps its mark, but doesn't count as near the door.
+pub fn Room.counts_as_near_door(self, marks: Marks) -> Bool {
+  marks.is_near_door and not @is_upstairs
+}
+
 // A seat that a student could be given, since it's painted and isn't broken.
-pub data Seat { place: Place, class: ClassId, is_near_door: Bool, steps_from_door: Int }
+pub data Seat {
+  place: Place,
+  class: ClassId,
+  is_upstairs: Bool,
+  is_near_door: Bool,
+  steps_from_door: Int,
+} where not (is_upstairs and is_near_door)
 
 pub fn Room.seat_at(self, row: place.Row, column: Size) -> Seat? {
   // No seat that's painted and in working order is overlooked.
@@ -139,7 +150,8 @@ pub fn Room.seat_at(self, row: place.Row, column: Size) -> Seat? {
   Seat {
     place: @place(row, column),
     class: try marks.usable_class(),
-    is_near_door: marks.is_near_door,
+    is_upstairs: @is_upstairs,
+    is_near_door: @counts_as_near_door(marks),
     steps_from_door: @layout.steps_from_door(row, column),
   }
 }

@@ -51,17 +51,18 @@ pub spec fn Seating.puts_access_first(self) -> Bool {
       or other.is_locked()
       or ((every left_out in @unseated {
         not (left_out.needs_access and left_out.class == other.student.class)
-      })
-        and every p in @placed {
-          not (p.wants_door()
-            and p.student.class == other.student.class
-            and other.seat.is_near_door)
-        })
+      }) and every p in @placed { not p.went_without(other.seat) })
   }
 }
 
-spec fn Placement.wants_door(self) -> Bool {
-  @student.needs_access and not @seat.is_near_door and not @is_locked()
+// The student has access needs and isn't locked where they are, and this seat for their class is
+// near the door or downstairs while their own isn't.
+spec fn Placement.went_without(self, better: Seat) -> Bool {
+  @student.needs_access
+    and not @is_locked()
+    and better.class == @student.class
+    and ((better.is_near_door and not @seat.is_near_door)
+      or (@seat.is_upstairs and not better.is_upstairs))
 }
 
 // Each of these students is in their locked seat, unless it isn't a seat for their class any more,
@@ -98,7 +99,7 @@ pub fn fill(students: [Student], seats: [Seat], spacing: Spacing) -> Seating {
   for at, student in with_needs {
     invariant seating.spacing == spacing
       and seating.accounts_for(seats)
-      and seating.has_no_door_seat_to_spare()
+      and seating.has_no_better_seat_to_spare()
     invariant is_permutation(seating.everyone(), kept + with_needs[..at])
     invariant seating.honors_locks(students, seats)
     invariant every p in seating.placed { p.student.needs_access or p.is_locked() }
@@ -109,7 +110,7 @@ pub fn fill(students: [Student], seats: [Seat], spacing: Spacing) -> Seating {
   for at, student in others {
     invariant seating.spacing == spacing
       and seating.accounts_for(seats)
-      and seating.has_no_door_seat_to_spare()
+      and seating.has_no_better_seat_to_spare()
     invariant is_permutation(seating.everyone(), kept + with_needs + others[..at])
     invariant seating.honors_locks(students, seats)
 
@@ -119,12 +120,10 @@ pub fn fill(students: [Student], seats: [Seat], spacing: Spacing) -> Seating {
   seating
 }
 
-// No open seat near the door would suit a student who wanted one and didn't get it.
-spec fn Seating.has_no_door_seat_to_spare(self) -> Bool {
+// No open seat is one that a student with access needs went without.
+spec fn Seating.has_no_better_seat_to_spare(self) -> Bool {
   every p in @placed {
-    every seat in @open {
-      not (p.wants_door() and seat.is_near_door and seat.class == p.student.class)
-    }
+    every seat in @open { not p.went_without(seat) }
   }
 }
 
@@ -174,16 +173,17 @@ fn Seating.seat_in_order(edit self, student: Student) {
   if found is some(seat) { @give(student, seat) } else { @unseated.push(student) }
 }
 
-// If no seat that's marked as near the door is left, the closest of the others has to do.
 fn Seating.seat_near_door(edit self, student: Student) {
-  own = @open.filter(seat => seat.class == student.class)
-  if own.first_where(seat => seat.is_near_door) is some(seat) {
-    @give(student, seat)
-  } else if own.min_by(seat => seat.steps_from_door) is some(seat) {
-    @give(student, seat)
-  } else {
-    @unseated.push(student)
-  }
+  found = easiest_to_reach(@open.filter(seat => seat.class == student.class))
+  if found is some(seat) { @give(student, seat) } else { @unseated.push(student) }
+}
+
+// If no seat is near the door, the closest one downstairs has to do, or else the closest upstairs.
+fn easiest_to_reach(seats: [Seat]) -> Seat? {
+  if seats.first_where(seat => seat.is_near_door) is some(seat) { return seat }
+  downstairs = seats.filter(seat => not seat.is_upstairs)
+  if downstairs.min_by(seat => seat.steps_from_door) is some(seat) { return seat }
+  seats.min_by(seat => seat.steps_from_door)
 }
 
 fn Seating.give(edit self, student: Student, seat: Seat) {

@@ -48,3 +48,37 @@ test "its duplicate is upstairs, and a new room isn't, even after one that is" {
   for control in ["Save room", "Add a room", "Upstairs", "Save room"] { tab.click(control) }
   expect listed_upstairs(tab) == ["Room 1", "Room 3", "Room 5"]
 }
+
+// The roll numbers that each of the two rooms shows.
+fn seated(tab: BrowserTab) -> List<Text> {
+  var rooms = List<Text>()
+  for room in ["Room 1", "Room 2"] {
+    tab.click("Open {room}")
+    rooms.push(tab.texts(css(".seat b")).join(" "))
+  }
+
+  rooms
+}
+
+test "a student with access needs comes downstairs, and goes back on Undo or unticking" {
+  tab = open_with(two_rooms())
+  at_first = seated(tab)
+  expect at_first == ["9A03 10A01 9A01 10A02", "9A02 10A03 9A04 10A04"]
+  switch_floor(tab, "Room 1")
+  expect seated(tab) == ["9A01 10A01 9A02 10A02", "9A03 10A03 9A04 10A04"]
+  expect tab.count(css(".far")) == 0
+
+  if each(true, false) { tab.click("Undo") } else { switch_floor(tab, "Room 1") }
+  expect seated(tab) == at_first and saved_exam(tab) == two_rooms()
+  switch_floor(tab, "Room 2")
+  expect seated(tab) == at_first and tab.count(css(".far")) == 0
+}
+
+test "when the seats near the door downstairs run out, the next closest there is used" {
+  var exam = with_upstairs(two_rooms(), [1])
+  for roll in ["9A02", "10A04"] { exam.set_access(roll, true) }
+  tab = open_with(exam)
+  expect seated(tab) == ["9A01 10A01 9A04 10A02", "9A02 10A04 9A03 10A03"]
+  expect tab.texts(css(".far :is(h3, li)"))
+    == ["1 with access needs, not near a door", "9A03 is in Room 2, A3"]
+}
