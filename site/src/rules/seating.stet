@@ -35,6 +35,15 @@ pub type Seating {
 
 pub spec fn Seating.everyone(self) -> [Student] { @placed.map(p => p.student) + @unseated }
 
+// These two are pointed out to the teacher, and nobody is on both.
+pub fn Seating.upstairs_with_needs(self) -> List<Placement> {
+  @placed.filter(p => p.student.needs_access and p.seat.is_upstairs)
+}
+
+pub fn Seating.far_from_door(self) -> List<Placement> {
+  @placed.filter(p => p.student.needs_access and not p.seat.is_upstairs and not p.seat.is_near_door)
+}
+
 // Whether the seating uses only these seats, and closes one only because of someone who's seated.
 pub spec fn Seating.accounts_for(self, seats: [Seat]) -> Bool {
   (every p in @placed { seats.has(p.seat) })

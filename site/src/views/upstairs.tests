@@ -1,7 +1,7 @@
 // Rooms that are upstairs, by the page's own controls.
 import test_tabs { BrowserTab, css, open_tab }
-import ../rules/sketch { two_rooms, with_upstairs }
-import ./visit { open_with, saved_exam }
+import ../rules/sketch { exam_in, two_rooms, with_upstairs }
+import ./visit { open_with, saved_exam, seat }
 
 with test_tabs
 
@@ -66,12 +66,12 @@ test "a student with access needs comes downstairs, and goes back on Undo or unt
   expect at_first == ["9A03 10A01 9A01 10A02", "9A02 10A03 9A04 10A04"]
   switch_floor(tab, "Room 1")
   expect seated(tab) == ["9A01 10A01 9A02 10A02", "9A03 10A03 9A04 10A04"]
-  expect tab.count(css(".far")) == 0
+  expect tab.count(css(".upstairs, .far")) == 0
 
   if each(true, false) { tab.click("Undo") } else { switch_floor(tab, "Room 1") }
   expect seated(tab) == at_first and saved_exam(tab) == two_rooms()
   switch_floor(tab, "Room 2")
-  expect seated(tab) == at_first and tab.count(css(".far")) == 0
+  expect seated(tab) == at_first and tab.count(css(".upstairs, .far")) == 0
 }
 
 test "when the seats near the door downstairs run out, the next closest there is used" {
@@ -81,4 +81,40 @@ test "when the seats near the door downstairs run out, the next closest there is
   expect seated(tab) == ["9A01 10A01 9A04 10A02", "9A02 10A04 9A03 10A03"]
   expect tab.texts(css(".far :is(h3, li)"))
     == ["1 with access needs, not near a door", "9A03 is in Room 2, A3"]
+  expect tab.count(css(".upstairs")) == 0
+}
+
+fn pointed_out(tab: BrowserTab) -> List<Text> { tab.texts(css(":is(.upstairs, .far) :is(h3, li)")) }
+
+test "Move can put them upstairs, and the panel then says so, once" {
+  tab = open_with(with_upstairs(two_rooms(), [1]))
+  for control in ["Move", "Open Room 2"] { tab.click(control) }
+  tab.press_in(seat("A1"), "enter")
+  tab.click("Open Room 1")
+  tab.press_in(seat("A1"), "enter")
+  expect seated(tab) == ["9A03 10A01 9A02 10A02", "9A01 10A03 9A04 10A04"]
+  expect pointed_out(tab) == ["1 with access needs, upstairs", "9A03 is upstairs, in Room 1, A1"]
+  tab.click("9A03")
+  expect tab.texts(css(".workbench h2")) == ["Room 1"]
+}
+
+test "ticking the box in a locked seating moves nobody, and points out who's upstairs" {
+  var exam = two_rooms()
+  exam.lock()
+  tab = open_with(exam)
+  switch_floor(tab, "Room 1")
+  expect seated(tab) == ["9A03 10A01 9A01 10A02", "9A02 10A03 9A04 10A04"]
+  expect pointed_out(tab) == ["1 with access needs, upstairs", "9A03 is upstairs, in Room 1, A1"]
+  expect tab.has_text(css(".upstairs p"), "use Move")
+}
+
+test "one whose class has no seat left downstairs sits upstairs, and is pointed out" {
+  var exam = with_upstairs(exam_in([["Ab ab"], ["ba"]], [3]), [1])
+  for roll in ["102", "103"] { exam.set_access(roll, true) }
+  expect pointed_out(open_with(exam)) == [
+    "1 with access needs, upstairs",
+    "103 is upstairs, in Room 1, A1",
+    "1 with access needs, not near a door",
+    "102 is in Room 2, A2",
+  ]
 }

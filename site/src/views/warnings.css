@@ -10,7 +10,7 @@ section {
   line-height: 1.35;
 }
 
-.far { --tone: var(--access) }
+.upstairs, .far { --tone: var(--access) }
 h3 { margin: 0; font-size: 0.95rem }
 p, li { margin: 0 }
 ul { display: grid; gap: 0.2rem; margin: 0; padding: 0; list-style: none; overflow-wrap: anywhere }

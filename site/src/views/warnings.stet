@@ -1,12 +1,14 @@
 // What needs the teacher's attention before the lists are printed.
 import ../rules/rolls { as_ranges }
 import ../rules/room { clashes }
+import ../rules/seating { Placement }
 import ../state/screen
 import ../state/store
 
 pub view Warnings() {
   <Unseated/>
   <Clashes/>
+  <Upstairs/>
   <FarFromDoor/>
 }
 
@@ -56,22 +58,43 @@ view Clashes() {
   </section>
 }
 
+view Upstairs() {
+  live upstairs = store.seating.upstairs_with_needs()
+
+  if @upstairs.is_empty() { return }
+  <section class="upstairs" aria-label="Access needs, upstairs">
+    <h3>"{@upstairs.size} with access needs, upstairs"</h3>
+    <p>
+      if store.exam.is_locked {
+        "The seating is locked, so use Move to bring them downstairs."
+      } else {
+        "Each needs a seat downstairs that's painted with their class."
+      }
+    </p>
+    <Whereabouts placed={@upstairs} verb="is upstairs, in"/>
+  </section>
+}
+
 view FarFromDoor() {
-  live far = store.seating.placed.filter(p => p.student.needs_access and not p.seat.is_near_door)
+  live far = store.seating.far_from_door()
 
   if @far.is_empty() { return }
   <section class="far" aria-label="Access needs">
     <h3>"{@far.size} with access needs, not near a door"</h3>
     <p>"Each needs a seat that's marked as near the door, and painted with their class."</p>
-    <ul>
-      for p in @far key p.student.roll {
-        <li>
-          <button class="link" on.click={screen.open_room(p.seat.place.room)}>
-            {p.student.roll}
-          </button>
-          " is in {store.exam.room_name(p.seat.place)}, {p.seat.place.label()}"
-        </li>
-      }
-    </ul>
+    <Whereabouts placed={@far} verb="is in"/>
   </section>
+}
+
+view Whereabouts(placed: [Placement], verb: Str) {
+  <ul>
+    for p in placed key p.student.roll {
+      <li>
+        <button class="link" on.click={screen.open_room(p.seat.place.room)}>
+          {p.student.roll}
+        </button>
+        " {verb} {store.exam.room_name(p.seat.place)}, {p.seat.place.label()}"
+      </li>
+    }
+  </ul>
 }
