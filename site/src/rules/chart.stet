@@ -78,7 +78,7 @@ spec fn is_in_a_pair(place: Place, pairs: [(Seat, Seat)]) -> Bool {
 }
 
 // The desk in words, for a screen reader and a tooltip.
-pub fn Desk.description(self) -> Text {
+pub fn Desk.description(self, is_upstairs: Bool) -> Text {
   var parts = List<Text>()
   if @student is some(student) {
     parts.push(student.title())
@@ -90,7 +90,10 @@ pub fn Desk.description(self) -> Text {
   }
 
   if @class is some(class) { parts.push(class.name) }
-  if @marks.is_near_door { parts.push("near the door") }
+  if @marks.is_near_door {
+    parts.push(if is_upstairs { "door mark, which doesn't count upstairs" } else { "near the door" })
+  }
+
   if @is_clashing { parts.push("same class or paper as a neighbor") }
   "{@place.label()}: {parts.join(", ")}"
 }

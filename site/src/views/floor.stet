@@ -102,6 +102,7 @@ view Benches(room: Room) {
               cell = Cell { row, column: desk.place.column }
               <SeatButton
                 desk={desk}
+                is_upstairs={room.is_upstairs}
                 tabindex={if cell == @cursor { 0 } else { -1 }}
                 on.focus={@last_focused = cell}
                 on.pointerdown={press(cell, event)}

@@ -58,6 +58,7 @@
 
 .pin :global(svg) { width: 0.8rem; height: 0.8rem }
 .near-door { top: -7px; left: -5px; background: var(--door) }
+.near-door.unused { opacity: 0.35 }
 .access { bottom: -7px; left: -5px; background: var(--access) }
 .clash { top: -7px; right: -5px; background: var(--clash) }
 .vacant { border: 2px dashed var(--muted-foreground); border-radius: 4px }

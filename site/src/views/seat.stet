@@ -4,7 +4,7 @@ import ../rules/chart { Desk }
 import ../state/moving
 import ../state/store
 
-pub view SeatButton(desk: Desk, ...button) {
+pub view SeatButton(desk: Desk, is_upstairs: Bool, ...button) {
   <button
     id="seat-{desk.place.row}-{desk.place.column}"
     class="plain seat"
@@ -14,8 +14,8 @@ pub view SeatButton(desk: Desk, ...button) {
     class.broken={desk.marks.is_broken}
     class.clashing={desk.is_clashing}
     data-color={desk.class?.color}
-    aria-label={desk.description()}
-    data-tip={if store.stroke is none { desk.description() }}
+    aria-label={desk.description(is_upstairs)}
+    data-tip={if store.stroke is none { desk.description(is_upstairs) }}
     ...
   >
     if desk.marks.is_broken { <Icon name={icons.x}/> }
@@ -24,7 +24,7 @@ pub view SeatButton(desk: Desk, ...button) {
     }
     if desk.class is some(class) { <small>{class.code}</small> }
     if desk.marks.is_near_door {
-      <i class="pin near-door"><Icon name={icons.door_open}/></i>
+      <i class="pin near-door" class.unused={is_upstairs}><Icon name={icons.door_open}/></i>
     }
     if desk.student?.needs_access == true {
       <i class="pin access"><Icon name={icons.accessibility}/></i>

@@ -118,3 +118,13 @@ test "one whose class has no seat left downstairs sits upstairs, and is pointed 
     "102 is in Room 2, A2",
   ]
 }
+
+test "a mark near the door is kept upstairs, and says that it doesn't count there" {
+  tab = open_with(two_rooms())
+  switch_floor(tab, "Room 1")
+  expect tab.name_of(seat("A2")) == "A2: 10A01, Class 10, door mark, which doesn't count upstairs"
+  expect tab.count(css(".seat .near-door.unused")) == 2
+  switch_floor(tab, "Room 1")
+  expect tab.name_of(seat("A2")) == "A2: 10A01, Class 10, near the door"
+  expect tab.count(css(".seat .near-door:not(.unused)")) == 2
+}
