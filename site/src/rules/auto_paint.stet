@@ -19,15 +19,18 @@ spec fn is_clear(room: Room, row: Row, column: Size, class: ClassId, spacing: Sp
 // The only changes are blank seats that have been painted with a class that clashes with no
 // neighbor.
 spec fn is_safely_painted(before: Room, after: Room, spacing: Spacing) -> Bool {
-  after.id == before.id and after.layout == before.layout and every row in 0..after.layout.rows {
-    every column in 0..after.layout.columns() {
-      after.grid[row][column] == before.grid[row][column]
-        or (before.grid[row][column] == Marks { ..after.grid[row][column], class: none }
-          and not after.grid[row][column].is_broken
-          and after.grid[row][column].class is some(class)
-          and is_clear(after, row, column, class, spacing))
+  after.id == before.id
+    and after.layout == before.layout
+    and after.is_upstairs == before.is_upstairs
+    and every row in 0..after.layout.rows {
+      every column in 0..after.layout.columns() {
+        after.grid[row][column] == before.grid[row][column]
+          or (before.grid[row][column] == Marks { ..after.grid[row][column], class: none }
+            and not after.grid[row][column].is_broken
+            and after.grid[row][column].class is some(class)
+            and is_clear(after, row, column, class, spacing))
+      }
     }
-  }
 }
 
 // The seat is broken, is painted already, or would clash if it were painted with this class.
@@ -157,12 +160,19 @@ pub fn repaint(edit exam: Exam) {
   exam = fresh
 }
 
+// Students with access needs choose first, so one who's upstairs and isn't locked there would take
+// a new seat downstairs, and leave their own to a classmate.
 fn needs(exam: Exam) -> List<Need> {
-  unseated = exam.seating().unseated
-  exam.classes.keys().map(class => Need {
-    class,
-    seats: unseated.count(student => student.class == class),
-    near_door: unseated.count(student => student.class == class and student.needs_access),
+  seating = exam.seating()
+  choosers = seating.unseated.filter(student => student.needs_access)
+    + seating.upstairs_with_needs().filter(p => not p.is_locked()).map(p => p.student)
+
+  // With no room upstairs, any seat is downstairs, so there's nothing to set aside for that.
+  has_floors = exam.rooms.any(room => room.is_upstairs)
+  exam.classes.keys().map(class => {
+    seats = seating.unseated.count(student => student.class == class)
+    near_door = min(seats, choosers.count(student => student.class == class))
+    Need { class, seats, near_door, downstairs: if has_floors { near_door } else { 0 } }
   })
 }
 
@@ -197,7 +207,7 @@ pub fn paint_if_clear(
   true
 }
 
-fn would_clash(room: Room, row: Row, column: Size, class: ClassId, spacing: Spacing) -> Bool {
+pub fn would_clash(room: Room, row: Row, column: Size, class: ClassId, spacing: Spacing) -> Bool {
   claim result == not is_clear(room, row, column, class, spacing)
 
   for r in max(row - 1, 0)..min(row + 2, room.layout.rows) {

@@ -1,9 +1,9 @@
 import ./brush { Stroke, whole }
 import ./place { NeighborRule }
-import ./room { clashes }
+import ./room { Layout, clashes }
 import ./schools { made_up_exam, made_up_week, must_sit_apart }
 import ./sitting { Draft }
-import ./sketch { exam_in, picture, sit, whereabouts }
+import ./sketch { exam_in, picture, sit, whereabouts, with_upstairs }
 import ./student { Student }
 
 fn blank(rows: Size) -> List<Text> { List.filled(rows, ".. ..") }
@@ -166,4 +166,109 @@ test "that holds in a checkered hall that's exactly full" (
   exam = Stroke { room: 1, area, brush: :paint(:checks, [1, 2, 3, 4]) }.applied_to(exam)
   for student in exam.seating().unseated { exam.withdraw(student.roll) }
   check_repaint(exam)
+}
+
+// Blank rooms of 36 seats with their usual marks, of which those with these ids are upstairs.
+fn classrooms(count: Size, upstairs: [Int], sizes: [Int], with_needs: [Str]) -> Exam {
+  var exam = exam_in([], sizes)
+  for number in 1..=count {
+    _ = exam.add_room("Room {number}", Layout {
+      rows: 6,
+      benches: 3,
+      bench_size: 2,
+      door: :front_left,
+    })
+  }
+
+  for roll in with_needs { exam.set_access(roll, true) }
+  with_upstairs(exam, upstairs)
+}
+
+fn seats_with_needs(exam: Exam) -> List<Text> {
+  placed = exam.seating().placed.filter(p => p.student.needs_access)
+  placed.map(p => "{p.seat.place.room}:{p.seat.place.label()}").sorted()
+}
+
+test "seats near the door are set aside downstairs, and as before if no room is upstairs" {
+  exam = classrooms(3, [2, 3], [24, 24, 24, 24], ["205", "420"])
+  expect seats_with_needs(painted(exam)) == ["1:A1", "1:A2"]
+  expect seats_with_needs(painted(with_upstairs(exam, []))) == ["3:A1", "3:A2"]
+}
+
+test "when those run out, the closest seats downstairs are set aside, even in the last room" {
+  exam = painted(classrooms(3, [1, 2], [12, 12, 12], ["101", "201", "301"]))
+  expect seats_with_needs(exam) == ["3:A1", "3:A2", "3:B1"] and exam.seats().size == 36
+}
+
+test "a hall that's exactly full still has them downstairs" {
+  exam = painted(classrooms(2, [each(1, 2)], [18, 18, 18, 18], ["101", "102", "201", "301", "401"]))
+  expect exam.seating().unseated.is_empty() and exam.seating().upstairs_with_needs().is_empty()
+}
+
+test "where setting a seat aside would leave someone out, one is traded for instead" {
+  seating = painted(classrooms(2, [each(1, 2)], [36, 18, 18], ["201", "301"])).seating()
+  expect seating.unseated.is_empty() and seating.upstairs_with_needs().is_empty()
+}
+
+test "seats with no mark are set aside only if some room is upstairs" {
+  var exam = exam_in([[".."], [".."]], [2, 2, 1])
+  exam.set_access("301", true)
+  expect painted(exam).rooms.map(picture) == [["ab"], ["ab"]]
+  expect whereabouts(painted(with_upstairs(exam, [1]))).has("301 2:A1")
+}
+
+test "nobody is left with no seat so that another can be downstairs" {
+  // Classes 1 and 2 can't be neighbors, so only one of them can use the room downstairs.
+  var exam = with_upstairs(exam_in([[".."], [".."]], [1, 1, 2]), [2])
+  sit(edit exam, 8, [Draft { name: "English", classes: [1, 2] }])
+  for roll in ["101", "201"] { exam.set_access(roll, true) }
+  seating = painted(exam).seating()
+  expect seating.unseated.is_empty() and seating.upstairs_with_needs().size == 1
+}
+
+test "a classmate's missing seat goes downstairs for one who's upstairs, unless they're locked" {
+  var exam = with_upstairs(exam_in([["a. .."], [".. .."]], [2]), [1])
+  exam.set_access("102", true)
+  expect whereabouts(painted(exam)) == ["101 1:A1", "102 2:A1"]
+  exam.lock()
+  expect whereabouts(painted(exam)) == ["101 1:A3", "102 1:A1"]
+}
+
+test "with no shared papers and a classroom downstairs, nobody with access needs is put upstairs" (
+  sizes: [Count; 4],
+  needs: [Small; 4],
+  ground: Small,
+  rule: NeighborRule,
+) {
+  with_needs =
+    [1, 2, 3, 4].flat_map(class => { List.filled_by(needs[class - 1] - 1, n => "{class}0{n + 1}") })
+
+  count = max(sizes.sum().ceil_div(36), 1)
+  upstairs = [1, 2, 3, 4].filter(id => id != (ground - 1) % count + 1)
+  var exam = classrooms(count, upstairs, sizes, with_needs)
+  exam.rule = rule
+  after = painted(exam)
+  expect after.seating().upstairs_with_needs().is_empty()
+  expect clashes(after.seats(), after.spacing()).is_empty()
+  expect after.seating().placed.size == after.seats().size
+}
+
+test "no seat is painted upstairs for a class that could still have had one downstairs" (
+  seed: u32,
+  is_locked: Bool,
+) {
+  var before = with_upstairs(made_up_week(seed), each([1, 3], [2, 3]))
+  if is_locked { before.lock() }
+  after = painted(before)
+  for p in after.seating().upstairs_with_needs().filter(p => not p.is_locked()) {
+    class = p.student.class
+    if not after.seats()
+        .any(seat => seat.class == class and seat.is_upstairs and not before.seats().has(seat)) {
+      continue
+    }
+
+    for room in after.rooms.filter(room => not room.is_upstairs) {
+      expect with_another_seat(room, class, after.spacing()) is none
+    }
+  }
 }

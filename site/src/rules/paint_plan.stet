@@ -6,16 +6,17 @@
 // and the classes are poured along them, largest first. So most rooms get just two classes, and
 // each class's roll numbers run on from one room to the next. Classes that share a paper are poured
 // one after another, so that they tend to fall in one lane, or in different rooms.
-import ./auto_paint { paint_if_clear }
+import ./auto_paint { paint_if_clear, would_clash }
 import ./place { NeighborRule, ClassId, Row }
-import ./room { Room }
+import ./room { Marks, Room }
 import ./spacing { Spacing }
 
-// How many more seats a class needs, and how many it needs near a door.
-pub data Need { class: ClassId, seats: Int, near_door: Int }
+// How many more seats a class needs, and how many of them should be near a door, and downstairs.
+// A figure below zero means that it has been given more than that.
+pub data Need { class: ClassId, seats: Int, near_door: Int, downstairs: Int }
 
 // A working seat that has no paint. `room` is a position in the list of rooms.
-data Blank { room: Size, row: Row, column: Size, lane: Int, is_near_door: Bool }
+data Blank { room: Size, row: Row, column: Size, lane: Int, is_upstairs: Bool, is_near_door: Bool, steps_from_door: Int }
 
 data Plan { rooms: List<Room>, needs: List<Need>, spacing: Spacing }
 
@@ -24,10 +25,20 @@ pub fn propose(rooms: [Room], needs: [Need], spacing: Spacing) -> List<Room> {
   plain = start.in_fewest_rooms()
   if plain.needs.all(need => need.near_door <= 0) { return plain.rooms }
 
-  // A seat near the door isn't worth leaving someone else with no seat at all.
-  considerate = start.with_door_seats(plain).in_fewest_rooms()
-  if considerate.shortfall() <= plain.shortfall() { considerate.rooms } else { plain.rooms }
+  blanks = start.blanks()
+  doors = blanks.filter(blank => blank.is_near_door)
+  considerate = start
+    .with_seats_aside(doors, plain, need => need.near_door)
+    .with_seats_aside(downstairs_by_door(blanks), plain, need => need.downstairs)
+    .in_fewest_rooms()
+    .traded_downstairs(blanks)
+  fallback = plain.traded_downstairs(blanks)
+  if considerate.cost() <= fallback.cost() { considerate.rooms } else { fallback.rooms }
 }
+
+// A seat near the door isn't worth leaving someone else upstairs who has access needs, and neither
+// is worth leaving someone with no seat at all.
+fn Plan.cost(self) -> (Int, Int) { (@shortfall(), @needs.sum(need => max(need.downstairs, 0))) }
 
 fn Plan.shortfall(self) -> Int { @needs.sum(need => max(need.seats, 0)) }
 
@@ -100,20 +111,77 @@ fn Plan.poured(take self, blanks: [Blank]) -> Plan {
   self
 }
 
-// Sets seats aside near the doors, beginning with those that `draft` gave to the same class.
-fn Plan.with_door_seats(take self, draft: Plan) -> Plan {
-  doors = @blanks().filter(blank => blank.is_near_door)
+// Sets aside as many of these seats as each class wants, beginning with those that `draft` gave to
+// the same class.
+fn Plan.with_seats_aside(take self, blanks: [Blank], draft: Plan, wanted: fn(Need) -> Int) -> Plan {
   for must_match in [true, false] {
-    for blank in doors {
-      drafted = draft.rooms[blank.room].grid[blank.row][blank.column].class
+    for blank in blanks {
+      drafted = draft.class_at(blank)
       for turn in 0..@needs.size {
         is_suited = not must_match or drafted == @needs[turn].class
-        if is_suited and @needs[turn].near_door > 0 and @paint(blank, turn) { break }
+        if is_suited and wanted(@needs[turn]) > 0 and @paint(blank, turn) { break }
       }
     }
   }
 
   self
+}
+
+fn downstairs_by_door(blanks: [Blank]) -> List<Blank> {
+  blanks
+    .filter(blank => not blank.is_upstairs)
+    .sorted_by(blank => (not blank.is_near_door, blank.steps_from_door))
+}
+
+// Seats that are set aside can break the lanes, which a full hall has no room for. So a class that
+// still wants seats downstairs trades its own upstairs for them, which leaves nobody else out.
+fn Plan.traded_downstairs(take self, blanks: [Blank]) -> Plan {
+  downstairs = downstairs_by_door(blanks)
+  for turn in 0..@needs.size {
+    class = @needs[turn].class
+    var own = blanks.filter(blank => blank.is_upstairs and @class_at(blank) == class)
+    for low in downstairs {
+      if @needs[turn].downstairs <= 0 { break }
+      if not @can_spare(low) or not @suits(low, class) { continue }
+      other = @class_at(low)
+      high = own.remove(own.find_last_where(blank => @suits(blank, other)) else continue)
+      @set_class(low, class)
+      @set_class(high, other)
+    }
+  }
+
+  self
+}
+
+// Whether a seat downstairs is unpainted, or its class has enough such seats without it.
+fn Plan.can_spare(self, blank: Blank) -> Bool {
+  need = @needs.first_where(need => need.class == @class_at(blank)) else return true
+  need.downstairs < 0 and (need.near_door < 0 or not blank.is_near_door)
+}
+
+// Whether the seat could have this paint in place of its own.
+fn Plan.suits(self, blank: Blank, paint: ClassId?) -> Bool {
+  class = paint else return true
+  not would_clash(@rooms[blank.room], blank.row, blank.column, class, @spacing)
+}
+
+fn Plan.class_at(self, blank: Blank) -> ClassId? {
+  @rooms[blank.room].grid[blank.row][blank.column].class
+}
+
+fn Plan.set_class(edit self, blank: Blank, class: ClassId?) {
+  marks = copy @rooms[blank.room].grid[blank.row][blank.column]
+  @rooms[blank.room].mark(blank.row, blank.column, Marks { ..marks, class })
+  for edit need in @needs {
+    if need.class == marks.class { need.change_by(1, blank) }
+    if need.class == class { need.change_by(-1, blank) }
+  }
+}
+
+fn Need.change_by(edit self, count: Int, like: Blank) {
+  @seats += count
+  if like.is_near_door { @near_door += count }
+  if not like.is_upstairs { @downstairs += count }
 }
 
 // Gives a seat to the class whose need is at `turn`, unless that would make a clash.
@@ -123,8 +191,7 @@ fn Plan.paint(edit self, blank: Blank, turn: Size) -> Bool {
     return false
   }
 
-  @needs[turn].seats -= 1
-  if blank.is_near_door { @needs[turn].near_door -= 1 }
+  @needs[turn].change_by(-1, blank)
   true
 }
 
@@ -136,7 +203,7 @@ fn Plan.blanks(self) -> List<Blank> {
         marks = room.grid[row][column]
         if marks.is_broken or marks.class is not none { continue }
         lane = lane_of(room, row, column, @spacing.rule)
-        blanks.push(Blank { room: at, row, column, lane, is_near_door: marks.is_near_door })
+        blanks.push(Blank { room: at, row, column, lane, is_upstairs: room.is_upstairs, is_near_door: room.counts_as_near_door(marks), steps_from_door: room.layout.steps_from_door(row, column) })
       }
     }
   }

@@ -1,5 +1,7 @@
 // Rooms that are upstairs, by the page's own controls.
 import test_tabs { BrowserTab, css, open_tab }
+import ../rules/room { Layout }
+import ../rules/student { Student }
 import ../rules/sketch { exam_in, two_rooms, with_upstairs }
 import ./visit { open_with, saved_exam, seat }
 
@@ -127,4 +129,31 @@ test "a mark near the door is kept upstairs, and says that it doesn't count ther
   switch_floor(tab, "Room 1")
   expect tab.name_of(seat("A2")) == "A2: 10A01, Class 10, near the door"
   expect tab.count(css(".seat .near-door:not(.unused)")) == 2
+}
+
+test "Repaint seats everyone, and gives those with access needs the door downstairs" {
+  var exam = exam_in([], [])
+  for number in 1..=3 {
+    _ = exam.add_room("Room {number}", Layout {
+      rows: 6,
+      benches: 3,
+      bench_size: 2,
+      door: :front_left,
+    })
+  }
+
+  for grade in 6..=9 {
+    class = exam.add_class("Class {grade}", "C{grade}")
+    for n in 1..=24 {
+      expect exam.enroll(Student { roll: "{grade}A{n.zero_pad(2)}", class })
+    }
+  }
+
+  for roll in ["7A05", "9A20"] { exam.set_access(roll, true) }
+  tab = open_with(with_upstairs(exam, [2, 3]))
+  tab.click("Repaint all rooms for me")
+  expect tab.texts(css(".headline")) == ["96 of 96 students seated"]
+  expect tab.count(css(".clashes, .upstairs, .far")) == 0
+  expect tab.texts(css(".workbench h2")) == ["Room 1"]
+  expect tab.texts(css("#seat-0-0 b, #seat-0-1 b")).sorted() == ["7A05", "9A20"]
 }
