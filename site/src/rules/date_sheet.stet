@@ -54,7 +54,7 @@ pub fn explanation(objection: Objection, exam: Exam) -> Text {
     :no_name => "Give the paper a name."
     :no_class => "One of those classes has been removed, so take it off."
     :not_enrolled(rolls) => "Not enrolled: {as_ranges(rolls)}."
-    :name_taken(paper) => "This sitting already has a paper called {paper}."
+    :name_taken(paper) => "This sitting already has a paper called {paper}. Try adding the class to the name, as in “Class 9 Mathematics”."
     :class_taken(class, paper) => "{exam.class_name(class)} already writes {paper} at this sitting."
     :rolls_taken(rolls, paper) => "Already named for {paper} at this sitting: {as_ranges(rolls)}."
   }

@@ -51,7 +51,7 @@ test "a paper that's refused changes nothing, and the teacher is told why" {
     == "Already named for Sanskrit at this sitting: 9A02."
   expect refusal(2, 2, Draft { name: "Sanskrit", rolls: ["9A02", "9A77"] }) == "Not enrolled: 9A77."
   expect refusal(2, none, Draft { name: "hindi" })
-    == "This sitting already has a paper called Hindi."
+    == "This sitting already has a paper called Hindi. Try adding the class to the name, as in “Class 9 Mathematics”."
   expect refusal(2, none, Draft { name: " " }) == "Give the paper a name."
   expect refusal(2, none, Draft { name: "Art", classes: [4] }).contains("has been removed")
   expect refusal(3, none, Draft { name: "Art" }) == "That sitting has been removed."

@@ -1,8 +1,8 @@
 import json
 import test_tabs { BrowserTab, css }
-import ../rules/sketch { exam_week }
-import ./scheduling { add_paper, fill_in, open_date_sheet, papers }
-import ./visit { saved_exam }
+import ../rules/sketch { exam_week, two_rooms }
+import ./scheduling { add_paper, add_sitting, fill_in, open_date_sheet, papers }
+import ./visit { open_with, saved_exam }
 
 with test_tabs
 
@@ -28,7 +28,10 @@ test "a sitting refuses a second paper for anyone, a stranger and a repeated nam
   fill_in(tab, [], rolls: "9A02, 9A05, 9A77")
   check_refused(tab, "Not enrolled: 9A77.")
   add_paper(tab, "Mar 10, 2027", "hindi", [])
-  check_refused(tab, "This sitting already has a paper called Hindi.")
+  check_refused(
+    tab,
+    "This sitting already has a paper called Hindi. Try adding the class to the name, as in “Class 9 Mathematics”.",
+  )
   add_paper(tab, "Mar 10, 2027", "Art", [], rolls: "Asha")
   check_refused(tab, "Among the roll numbers, “Asha” isn't a roll number such as 1042 or 9A07.")
 
@@ -36,6 +39,24 @@ test "a sitting refuses a second paper for anyone, a stranger and a repeated nam
   expect tab.texts(css(".off"))[0] == "Everyone has a paper."
   tab.click("Seats")
   expect tab.count(css(".clashes, .toast")) == 0
+}
+
+test "a repeated name is refused with a suggestion, which then makes no clash" {
+  tab = open_with(two_rooms())
+  tab.click("Date sheet")
+  add_sitting(tab, "2027-03-08")
+  add_paper(tab, "Mar 8, 2027", "Mathematics", ["Class 10"])
+  add_paper(tab, "Mar 8, 2027", "mathematics", ["Class 9"])
+  expect tab.has_text(
+    css("dialog .alert"),
+    "adding the class to the name, as in “Class 9 Mathematics”",
+  )
+
+  tab.type("Paper name", "Class 9 Mathematics")
+  tab.click("Save paper")
+  expect papers(tab) == "Mathematics|4 students|Class 10|Class 9 Mathematics|4 students|Class 9"
+  tab.click("Seats")
+  expect tab.count(css(".clashes, .unseated")) == 0
 }
 
 test "a paper is edited from what it has now, and removed, with Undo" {
