@@ -25,6 +25,7 @@ pub type Change =
   | switch_aisles
   | paint_missing
   | resize_room(RoomId, Layout)
+  | switch_floor(RoomId)
   | move_room(RoomId, to: Size)
   | remove_room(RoomId)
   | remove_class(ClassId)
@@ -65,6 +66,7 @@ pub fn made_up_change(exam: Exam, edit rng: random.Rng) -> Change {
     18 if exam.classes.size > 1 => :remove_class(class)
     19 => :switch_lock
     20..=27 => date_sheet_change(exam, edit rng)
+    28 => :switch_floor(room.id)
     else => :enroll(newcomer)
   }
 }
@@ -102,6 +104,11 @@ pub fn Change.applied_to(self, take exam: Exam) -> Exam {
     :paint_missing => auto_paint(edit exam)
     :resize_room(id, layout) =>
       exam.put_room(exam.room(id)?.rearranged(layout) else panic("no room"))
+    :switch_floor(id) => {
+      var room = copy (exam.room(id) else panic("no room"))
+      room.is_upstairs = not room.is_upstairs
+      exam.put_room(room)
+    }
     :move_room(id, to) => exam.move_room(id, to)
     :remove_room(id) => exam.remove_room(id)
     :remove_class(id) => exam.remove_class(id)

@@ -40,7 +40,7 @@ fn may_move(p: Placement, change: Change, after: Exam) -> Bool {
     :remove_room(id) => id == place.room
     :remove_class(id) => id == student.class
     :switch_lock => true
-    :enroll(_) | :switch_access(_) | :paint_missing | :move_room(_, _) => false
+    :enroll(_) | :switch_access(_) | :paint_missing | :move_room(_, _) | :switch_floor(_) => false
     :add_sitting(_) | :reschedule(_, _) | :remove_sitting(_) | :remove_paper(_, _) => false
   }
 }

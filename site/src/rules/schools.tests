@@ -5,7 +5,7 @@ import ./exam { Exam }
 import ./place { ClassId, NeighborRule, Reach }
 import ./room { Door, Layout, Marks, Room }
 import ./sitting { Draft }
-import ./sketch { march }
+import ./sketch { march, with_upstairs }
 import ./student { Student }
 
 pub const class_ids = [2, 3, 4]
@@ -41,7 +41,7 @@ pub fn made_up_exam(seed: u32) -> Exam {
 }
 
 // The same, with up to three sittings that have days off, electives and sometimes shared papers.
-// They aren't added in order, and may have the same date or none.
+// They aren't added in order, and may have the same date or none. Some rooms may be upstairs.
 pub fn made_up_week(seed: u32) -> Exam {
   var exam = made_up_exam(seed), rng = random.stream(seed, 2)
   for number in 0..rng.below(4) {
@@ -51,7 +51,12 @@ pub fn made_up_week(seed: u32) -> Exam {
     }
   }
 
-  exam
+  var upstairs = List<Int>()
+  for room in exam.rooms {
+    if rng.below(3) == 0 { upstairs.push(room.id) }
+  }
+
+  with_upstairs(exam, upstairs)
 }
 
 // A sitting may well refuse it.

@@ -102,6 +102,10 @@ fn make(tab: BrowserTab, exam: Exam, change: Change) {
       tab.type(css("dialog select"), layout.door.label)
       tab.click("Save room")
     }
+    :switch_floor(id) => {
+      open_room(tab, exam, id)
+      for control in ["Edit room", "Upstairs", "Save room"] { tab.click(control) }
+    }
     :move_room(id, to) => {
       from = exam.rooms.find_where(room => room.id == id) else panic("no room")
       tab.focus(css(".cards li:nth-of-type({from + 1}) button:not(.room-card)"))

@@ -1,8 +1,10 @@
 // Rooms that are upstairs, by the page's own controls.
+import json
 import test_tabs { BrowserTab, css, open_tab }
+import ../rules/exam { Exam }
 import ../rules/room { Layout }
 import ../rules/student { Student }
-import ../rules/sketch { exam_in, two_rooms, with_upstairs }
+import ../rules/sketch { exam_in, two_rooms, with_one_sitting, with_upstairs }
 import ./visit { open_with, saved_exam, seat }
 
 with test_tabs
@@ -156,4 +158,25 @@ test "Repaint seats everyone, and gives those with access needs the door downsta
   expect tab.count(css(".clashes, .upstairs, .far")) == 0
   expect tab.texts(css(".workbench h2")) == ["Room 1"]
   expect tab.texts(css("#seat-0-0 b, #seat-0-1 b")).sorted() == ["7A05", "9A20"]
+}
+
+// The text of each kind of sheet, and of the export.
+fn printed(exam: Exam, browser: Str) -> List<Text> {
+  tab = open_tab("/", browser: browser)
+  tab.store(:unsent, "exam", json.encode(exam))
+  for control in ["File", "Export the seating as CSV", "Print"] { tab.click(control) }
+  var texts: List<Text> = [tab.downloads()[0].text()]
+  for kind in ["Door lists", "Notice board", "Attendance sheets", "Question paper counts"] {
+    tab.click(kind)
+    expect tab.count(css(".sheet")) > 0
+    texts.append(tab.texts(css(".sheet")))
+  }
+
+  texts
+}
+
+test "the sheets and the export don't mention floors" {
+  var exam = with_one_sitting(two_rooms())
+  exam.lock()
+  expect printed(with_upstairs(exam, [1]), "one") == printed(exam, "other")
 }
