@@ -91,7 +91,9 @@ pub fn Desk.description(self, is_upstairs: Bool) -> Text {
 
   if @class is some(class) { parts.push(class.name) }
   if @marks.is_near_door {
-    parts.push(if is_upstairs { "door mark, which doesn't count upstairs" } else { "near the door" })
+    parts.push(
+      if is_upstairs { "door mark, which doesn't count upstairs" } else { "near the door" }
+    )
   }
 
   if @is_clashing { parts.push("same class or paper as a neighbor") }

@@ -16,7 +16,15 @@ import ./spacing { Spacing }
 pub data Need { class: ClassId, seats: Int, near_door: Int, downstairs: Int }
 
 // A working seat that has no paint. `room` is a position in the list of rooms.
-data Blank { room: Size, row: Row, column: Size, lane: Int, is_upstairs: Bool, is_near_door: Bool, steps_from_door: Int }
+data Blank {
+  room: Size,
+  row: Row,
+  column: Size,
+  lane: Int,
+  is_upstairs: Bool,
+  is_near_door: Bool,
+  steps_from_door: Int,
+}
 
 data Plan { rooms: List<Room>, needs: List<Need>, spacing: Spacing }
 
@@ -203,7 +211,15 @@ fn Plan.blanks(self) -> List<Blank> {
         marks = room.grid[row][column]
         if marks.is_broken or marks.class is not none { continue }
         lane = lane_of(room, row, column, @spacing.rule)
-        blanks.push(Blank { room: at, row, column, lane, is_upstairs: room.is_upstairs, is_near_door: room.counts_as_near_door(marks), steps_from_door: room.layout.steps_from_door(row, column) })
+        blanks.push(Blank {
+          room: at,
+          row,
+          column,
+          lane,
+          is_upstairs: room.is_upstairs,
+          is_near_door: room.counts_as_near_door(marks),
+          steps_from_door: room.layout.steps_from_door(row, column),
+        })
       }
     }
   }

@@ -63,7 +63,9 @@ view RoomCard(room: Room) {
     <span>
       <b>{room.name}</b>
       <small>"{@seated} of {room.working_seat_count()} seats filled"</small>
-      if room.is_upstairs { <span id="upstairs-{room.id}" class="badge">"Upstairs"</span> }
+      if room.is_upstairs {
+        <span id="upstairs-{room.id}" class="badge">"Upstairs"</span>
+      }
     </span>
     if @desks.any(desk => desk.is_clashing) { <i title="Has clashes">"!"</i> }
   </button>
