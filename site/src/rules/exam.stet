@@ -332,6 +332,7 @@ pub fn Exam.seating(self) -> Seating {
   claim result.spacing == @spacing()
     and result.accounts_for(@seats())
     and result.puts_access_first()
+    and result.has_no_better_seat_to_spare()
   claim result.honors_locks(@students.values(), @seats())
 
   fill(@students.values().sorted_by(student => roll_order(student.roll)), @seats(), @spacing())

@@ -114,6 +114,70 @@ pub proof fn access_needs_come_first(exam: Exam, needy: Student, other: Placemen
   prove exam.seating().everyone().has(needy)
 }
 
+// If a student without access needs sits downstairs, so does each classmate who has them. The only
+// exception is where one of the two is locked to the seat that they have.
+pub proof fn downstairs_goes_to_access_needs_first(exam: Exam, needy: Student, other: Placement) {
+  require exam.students.get(needy.roll) == needy and exam.seating().placed.has(other)
+  require needy.needs_access and not other.student.needs_access
+  require needy.class == other.student.class and not sits_upstairs(exam, other)
+  require not is_locked_there(exam, other)
+  claim any p in exam.seating().placed {
+    p.student == needy and (not sits_upstairs(exam, p) or is_locked_there(exam, p))
+  }
+
+  placements_match_the_exam(exam)
+  prove exam.seating().everyone().has(needy)
+}
+
+// Nor is one sent upstairs while a seat for their class downstairs could have been used.
+pub proof fn nobody_climbs_the_stairs_needlessly(exam: Exam, needy: Placement, room: Room) {
+  require exam.seating().placed.has(needy) and needy.student.needs_access
+  require sits_upstairs(exam, needy) and not is_locked_there(exam, needy)
+  require exam.rooms.has(room) and not room.is_upstairs
+  claim every seat in room.seats() {
+    seat.class != needy.student.class or any p in exam.seating().placed {
+      p.seat.place.is_same_seat(seat.place)
+        or (exam.keeps_apart(p.student.class, seat.class)
+          and exam.rule.are_neighbors(p.seat.place, seat.place))
+    }
+  }
+
+  placements_match_the_exam(exam)
+}
+
+// Seats shows these two lists. Locked or not, each has just the students that it's about.
+pub proof fn anyone_upstairs_with_access_needs_is_pointed_out(exam: Exam, p: Placement) {
+  claim exam.seating().upstairs_with_needs().has(p)
+    == (exam.seating().placed.has(p) and p.student.needs_access and sits_upstairs(exam, p))
+  claim exam.seating().far_from_door().has(p)
+    == (exam.seating().placed.has(p)
+      and p.student.needs_access
+      and not sits_upstairs(exam, p)
+      and not p.seat.is_near_door)
+
+  placements_match_the_exam(exam)
+}
+
+proof fn placements_match_the_exam(exam: Exam) {
+  claim every p in exam.seating().placed {
+    exam.students.get(p.student.roll) == p.student and p.seat.is_upstairs == sits_upstairs(exam, p)
+  }
+
+  prove every p in exam.seating().placed {
+    exam.students.get(p.student.roll) == p.student and p.seat.is_upstairs == sits_upstairs(exam, p)
+  } by {
+    every_seat_works_and_has_the_right_class(exam, p)
+  }
+}
+
+spec fn sits_upstairs(exam: Exam, p: Placement) -> Bool {
+  any room in exam.rooms { room.id == p.seat.place.room and room.is_upstairs }
+}
+
+spec fn is_locked_there(exam: Exam, p: Placement) -> Bool {
+  exam.is_locked and p.student.is_locked_to(p.seat.place)
+}
+
 // The door list is printed from `groups`, and its map from `chart`.
 pub proof fn everyone_seated_is_on_their_rooms_sheets(exam: Exam, room: Room, p: Placement) {
   require exam.seating().placed.has(p) and exam.rooms.has(room) and p.seat.place.room == room.id

@@ -96,7 +96,7 @@ pub fn fill(students: [Student], seats: [Seat], spacing: Spacing) -> Seating {
   claim result.spacing == spacing
   claim is_permutation(result.everyone(), students)
   claim result.accounts_for(seats)
-  claim result.puts_access_first()
+  claim result.puts_access_first() and result.has_no_better_seat_to_spare()
   claim result.honors_locks(students, seats)
 
   var seating = Seating { spacing, placed: [], unseated: [], open: seats }
@@ -130,7 +130,7 @@ pub fn fill(students: [Student], seats: [Seat], spacing: Spacing) -> Seating {
 }
 
 // No open seat is one that a student with access needs went without.
-spec fn Seating.has_no_better_seat_to_spare(self) -> Bool {
+pub spec fn Seating.has_no_better_seat_to_spare(self) -> Bool {
   every p in @placed {
     every seat in @open { not p.went_without(seat) }
   }
@@ -189,6 +189,29 @@ fn Seating.seat_near_door(edit self, student: Student) {
 
 // If no seat is near the door, the closest one downstairs has to do, or else the closest upstairs.
 fn easiest_to_reach(seats: [Seat]) -> Seat? {
+  claim if result is some(seat) { seats.has(seat) } else { seats.is_empty() }
+  claim if result is some(seat) {
+    every other in seats {
+      (seat.is_near_door or not other.is_near_door) and (other.is_upstairs or not seat.is_upstairs)
+    }
+  }
+
+  claim if result is some(seat) and not seat.is_near_door {
+    every other in seats {
+      other.is_upstairs != seat.is_upstairs or seat.steps_from_door <= other.steps_from_door
+    }
+  }
+
+  // With no seat upstairs, it's the choice that was made before rooms had floors.
+  claim if seats.all(seat => not seat.is_upstairs) {
+    result
+      == if seats.any(seat => seat.is_near_door) {
+        seats.first_where(seat => seat.is_near_door)
+      } else {
+        seats.min_by(seat => seat.steps_from_door)
+      }
+  }
+
   if seats.first_where(seat => seat.is_near_door) is some(seat) { return seat }
   downstairs = seats.filter(seat => not seat.is_upstairs)
   if downstairs.min_by(seat => seat.steps_from_door) is some(seat) { return seat }
