@@ -154,8 +154,6 @@ pub proof fn anyone_upstairs_with_access_needs_is_pointed_out(exam: Exam, p: Pla
       and p.student.needs_access
       and not sits_upstairs(exam, p)
       and not p.seat.is_near_door)
-
-  placements_match_the_exam(exam)
 }
 
 proof fn placements_match_the_exam(exam: Exam) {
