@@ -72,6 +72,7 @@ test "a move is refused if it makes neighbors of classes that share a paper" {
 test "a date sheet affects the seats only by which classes it keeps apart" (seed: u32) {
   week = made_up_week(seed)
   var plain = made_up_exam(seed)
+  for room in week.rooms { plain.put_room(room) }  // The same ones are upstairs.
   for a in class_ids {
     for b in class_ids {
       expect week.spacing().keeps_apart(a, b) == must_sit_apart(week, a, b)
