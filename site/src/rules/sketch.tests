@@ -2,6 +2,7 @@
 // A letter is a class, from a for class 1, and a capital is near the door. "." is unpainted, and
 // "x" is broken.
 import time
+import ./brush { Stroke, whole }
 import ./exam { Exam }
 import ./room { Layout, Marks, Room }
 import ./sitting { Draft }
@@ -148,4 +149,33 @@ pub fn exam_week() -> Exam {
 
   exam.lock()
   exam
+}
+
+// Adds Class 9, Class 10 and so on, of these sizes, with roll numbers from 9A01 and 10A01.
+pub fn with_grades(take exam: Exam, sizes: [Int]) -> Exam {
+  for at, size in sizes {
+    grade = 9 + at
+    class = exam.add_class("Class {grade}", "C{grade}")
+    for n in 1..=size {
+      expect exam.enroll(Student { roll: "{grade}A{n.zero_pad(2)}", class })
+    }
+  }
+
+  exam
+}
+
+// Blank rooms with three benches across, and their usual marks.
+pub fn blank_hall(room_count: Size, rows: Size = 6, bench_size: Size = 2) -> Exam {
+  var exam = Exam()
+  for number in 1..=room_count {
+    _ = exam.add_room("Room {number}", Layout { rows, benches: 3, bench_size, door: :front_left })
+  }
+
+  exam
+}
+
+// Checkers a whole room with the brush. One class alone gets every other seat.
+pub fn checker(edit exam: Exam, id: Int, classes: [Int]) {
+  area = whole(exam.room(id) else panic("no room"))
+  exam = Stroke { room: id, area, brush: :paint(:checks, classes) }.applied_to(exam)
 }
