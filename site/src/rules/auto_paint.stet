@@ -150,6 +150,11 @@ pub fn repaint(edit exam: Exam) {
   claim exam.seating().placed.size >= (old exam).seating().placed.size
   claim if fails { identical(exam, old exam) } else { not exam.is_locked }
 
+  // Unless it seats more students, it leaves no fewer with access needs seated downstairs.
+  claim exam.seating().placed.size > (old exam).seating().placed.size
+    or exam.seating().placed.count(p => p.student.needs_access and not p.seat.is_upstairs)
+      >= (old exam).seating().placed.count(p => p.student.needs_access and not p.seat.is_upstairs)
+
   var fresh = copy exam
   fresh.unlock()
   for room in exam.rooms { fresh.put_room(room.repainted(_ => none)) }

@@ -3,7 +3,7 @@ import ./place { NeighborRule }
 import ./room { Layout, clashes }
 import ./schools { made_up_exam, made_up_week, must_sit_apart }
 import ./sitting { Draft }
-import ./sketch { exam_in, picture, sit, whereabouts, with_upstairs }
+import ./sketch { checker, exam_in, picture, sit, whereabouts, with_upstairs }
 import ./student { Student }
 
 fn blank(rows: Size) -> List<Text> { List.filled(rows, ".. ..") }
@@ -270,5 +270,30 @@ test "no seat is painted upstairs for a class that could still have had one down
     for room in after.rooms.filter(room => not room.is_upstairs) {
       expect with_another_seat(room, class, after.spacing()) is none
     }
+  }
+}
+
+type OfThree = Int where 1 <= it <= 3
+
+// The hall is made from a known answer, in which each room is checkered with one or two classes.
+// Any two that never meet in a room share a paper.
+test "a student with access needs is downstairs if their class could have that classroom" (
+  answer: [(OfThree, OfThree); 3],
+  ground: OfThree,
+) {
+  mixes: List<List<Int>> = answer.map(((a, b)) => Set.of([Int(a), Int(b)]).keys())
+  sizes = [1, 2, 3].map(class => 18 * mixes.count(mix => mix.has(class)))
+  upstairs = [1, 2, 3].filter(id => id != ground)
+  var exam = classrooms(3, upstairs, sizes, ["{mixes[ground - 1][0]}04"])
+  for (a, b) in [(1, 2), (1, 3), (2, 3)] {
+    if not mixes.any(mix => mix.has(a) and mix.has(b)) {
+      sit(edit exam, 8, [Draft { name: "English", classes: [a, b] }])
+    }
+  }
+
+  var by_hand = copy exam
+  for at, mix in mixes { checker(edit by_hand, at + 1, mix) }
+  for seating in [by_hand.seating(), painted(exam).seating()] {
+    expect seating.unseated.is_empty() and seating.upstairs_with_needs().is_empty()
   }
 }
