@@ -3,6 +3,7 @@ import ./exam { Exam }
 import ./paint_plan { Need, propose }
 import ./place { ClassId, Row }
 import ./room { Marks, Room }
+import ./seating { Seating }
 import ./spacing { Spacing }
 
 // No neighbor of this seat is a usable seat for the class, or for one that it's kept apart from.
@@ -58,15 +59,48 @@ spec fn has_only_gained_paint(before: Exam, after: Exam) -> Bool {
     }
 }
 
-pub fn auto_paint(edit exam: Exam) {
-  claim has_only_gained_paint(old exam, exam)
-
-  // It leaves a student out only if there's no blank seat that it could paint for them.
-  claim every student in exam.seating().unseated {
+// A student is left out only if there's no blank seat that could be painted for them.
+spec fn has_no_seat_to_paint(exam: Exam) -> Bool {
+  every student in exam.seating().unseated {
     every room in exam.rooms { is_full_for(room, student.class, exam.spacing()) }
   }
+}
 
-  paint_as_proposed(edit exam)
+// Takes the first of the proposals that turn out best.
+pub fn auto_paint(edit exam: Exam) {
+  claim has_only_gained_paint(old exam, exam)
+  claim has_no_seat_to_paint(exam)
+
+  proposals = propose(exam.rooms, needs(exam), exam.spacing())
+  var best = copy exam
+  follow(edit best, proposals[0])
+  for proposal in proposals[1..] {
+    invariant has_only_gained_paint(exam, best) and has_no_seat_to_paint(best)
+
+    var other = copy exam
+    follow(edit other, proposal)
+    if merit(other.seating()) > merit(best.seating()) { best = other }
+  }
+
+  exam = best
+}
+
+// Seating more students comes first, and then having more of those with access needs downstairs.
+fn merit(seating: Seating) -> (Size, Size) {
+  (seating.placed.size, downstairs_with_needs(seating).size)
+}
+
+fn downstairs_with_needs(seating: Seating) -> List<Text> {
+  seating.placed
+    .filter(p => p.student.needs_access and not p.seat.is_upstairs)
+    .map(p => p.student.roll)
+}
+
+fn follow(edit exam: Exam, proposal: [Room]) {
+  claim has_only_gained_paint(old exam, exam)
+  claim has_no_seat_to_paint(exam)
+
+  paint_as_proposed(edit exam, proposal)
 
   // A new seat can draw a student with access needs away from clashing seats, so that they fill in
   // another order, and hold fewer than the proposal counted on.
@@ -78,11 +112,10 @@ pub fn auto_paint(edit exam: Exam) {
   }
 }
 
-fn paint_as_proposed(edit exam: Exam) {
+fn paint_as_proposed(edit exam: Exam, proposal: [Room]) {
   claim has_only_gained_paint(old exam, exam)
 
   spacing = exam.spacing()
-  proposals = propose(exam.rooms, needs(exam), spacing)
   for at in 0..exam.rooms.size {
     invariant every i, room in exam.rooms {
       if i < at {
@@ -92,7 +125,7 @@ fn paint_as_proposed(edit exam: Exam) {
       }
     }
 
-    exam.put_room(accept(exam.rooms[at], proposals[at], spacing))
+    exam.put_room(accept(exam.rooms[at], proposal[at], spacing))
   }
 }
 
@@ -101,9 +134,7 @@ fn room_with_another_seat(exam: Exam) -> Room? {
   claim if result is some(painted) {
     any room in exam.rooms { is_safely_painted(room, painted, exam.spacing()) }
   } else {
-    every student in exam.seating().unseated {
-      every room in exam.rooms { is_full_for(room, student.class, exam.spacing()) }
-    }
+    has_no_seat_to_paint(exam)
   }
 
   (unseated, spacing) = (exam.seating().unseated, exam.spacing())

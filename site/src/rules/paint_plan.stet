@@ -1,5 +1,4 @@
-// Works out a good way to paint the blank seats. It only proposes, and auto_paint has the last
-// word.
+// Works out good ways to paint the blank seats. It only proposes, and auto_paint has the last word.
 //
 // The blank seats are divided into lanes, like the black and the white squares of a chessboard, so
 // that no two seats of one lane are neighbors. The lanes are laid end to end through all the rooms,
@@ -26,22 +25,48 @@ data Blank {
   steps_from_door: Int,
 }
 
-data Plan { rooms: List<Room>, needs: List<Need>, spacing: Spacing }
+// `route` has the rooms' positions, in the order that the lanes go through them.
+data Plan { rooms: List<Room>, needs: List<Need>, spacing: Spacing, route: List<Size> }
 
-pub fn propose(rooms: [Room], needs: [Need], spacing: Spacing) -> List<Room> {
-  start = Plan { rooms, needs: needs.sorted_by(need => -need.seats), spacing }.reordered()
-  plain = start.in_fewest_rooms()
-  if plain.needs.all(need => need.near_door <= 0) { return plain.rooms }
+// The usual way to paint the rooms, and then any others that may do better where it falls short.
+pub fn propose(rooms: [Room], needs: [Need], spacing: Spacing) -> List<List<Room>> {
+  route: List<Size> = List.filled_by(rooms.size, at => at)
+  start = Plan { rooms, needs: needs.sorted_by(need => -need.seats), spacing, route }.reordered()
+  usual = start.carried_out()
+  var proposals: List<List<Room>> = [usual.rooms]
+  if start.rerouted(usual) is some(other) { proposals.push(other.carried_out().rooms) }
+  proposals
+}
 
-  blanks = start.blanks()
+// Pours the classes, with seats set aside for those who have access needs.
+fn Plan.carried_out(self) -> Plan {
+  plain = @in_fewest_rooms()
+  if plain.needs.all(need => need.near_door <= 0) { return plain }
+
+  blanks = @blanks()
   doors = blanks.filter(blank => blank.is_near_door)
-  considerate = start
+  considerate = self
     .with_seats_aside(doors, plain, need => need.near_door)
     .with_seats_aside(downstairs_by_door(blanks), plain, need => need.downstairs)
     .in_fewest_rooms()
     .traded_downstairs(blanks)
   fallback = plain.traded_downstairs(blanks)
-  if considerate.cost() <= fallback.cost() { considerate.rooms } else { fallback.rooms }
+  if considerate.cost() <= fallback.cost() { considerate } else { fallback }
+}
+
+// A class can't trade its way into a room that's full of one that it's kept apart from. So if
+// `draft` leaves a class wanting seats downstairs, those rooms move to where that class was poured.
+fn Plan.rerouted(self, draft: Plan) -> Plan? {
+  wanting = draft.needs.filter(need => need.downstairs > 0)
+  found = try @blanks().first_where(
+    blank => blank.is_upstairs and wanting.any(need => need.class == draft.class_at(blank))
+  )
+
+  upstairs = @route.filter(at => @rooms[at].is_upstairs)
+  downstairs = @route.filter(at => not @rooms[at].is_upstairs)
+  before = min(found.room, upstairs.size)
+  route = upstairs[..before] + downstairs + upstairs[before..]
+  if route == @route { none } else { Plan { ..self, route } }
 }
 
 // A seat near the door isn't worth leaving someone else upstairs who has access needs, and neither
@@ -97,7 +122,7 @@ fn Plan.in_fewest_rooms(self) -> Plan {
     plan = @best_pour(blanks[..used])
     if plan.shortfall() == 0 or used == blanks.size { return plan }
     room = blanks[used].room
-    used = blanks.count(blank => blank.room <= room)
+    used += blanks[used..].count(blank => blank.room == room)
   }
 }
 
@@ -205,7 +230,8 @@ fn Plan.paint(edit self, blank: Blank, turn: Size) -> Bool {
 
 fn Plan.blanks(self) -> List<Blank> {
   var blanks = List<Blank>()
-  for at, room in @rooms {
+  for at in @route {
+    room = @rooms[at]
     for column in 0..room.layout.columns() {
       for row in 0..room.layout.rows {
         marks = room.grid[row][column]
