@@ -174,9 +174,21 @@ fn with_another_seat(take room: Room, class: ClassId, spacing: Spacing) -> Room?
   none
 }
 
-pub data SeatsFewer { would_seat: Size, seated: Size }
+// Why a new painting is worse than the one that it would replace.
+pub type Setback = seats_fewer(would_seat: Size, seated: Size) | loses_downstairs(rolls: List<Text>)
 
-// Starts afresh, with no paint and no locked seats, unless that would seat fewer students.
+fn check_no_worse(now: Seating, next: Seating) {
+  claim fails == (merit(next) < merit(now))
+
+  (would_seat, seated) = (next.placed.size, now.placed.size)
+  if would_seat < seated { fail Setback.seats_fewer(would_seat, seated) }
+  (had, kept) = (downstairs_with_needs(now), downstairs_with_needs(next))
+  if would_seat == seated and kept.size < had.size {
+    fail Setback.loses_downstairs(had.filter(roll => not kept.has(roll)))
+  }
+}
+
+// Starts afresh, with no paint and no locked seats, unless that would be a setback.
 pub fn repaint(edit exam: Exam) {
   claim exam.seating().placed.size >= (old exam).seating().placed.size
   claim if fails { identical(exam, old exam) } else { not exam.is_locked }
@@ -190,9 +202,7 @@ pub fn repaint(edit exam: Exam) {
   fresh.unlock()
   for room in exam.rooms { fresh.put_room(room.repainted(_ => none)) }
   auto_paint(edit fresh)
-
-  (would_seat, seated) = (fresh.seating().placed.size, exam.seating().placed.size)
-  if would_seat < seated { fail SeatsFewer { would_seat, seated } }
+  check_no_worse(exam.seating(), fresh.seating())
   exam = fresh
 }
 

@@ -136,22 +136,40 @@ test "one more seat is painted if the first one changes who is blocked by a clas
   expect whereabouts(painted(exam)) == ["101 1:A1", "102 2:B1", "103 3:A1"]
 }
 
+// The students with access needs who are upstairs or unseated.
+fn badly_placed(exam: Exam) -> List<Text> {
+  seating = exam.seating()
+  seating.upstairs_with_needs().map(p => p.student.roll)
+    + seating.unseated.filter(student => student.needs_access).map(student => student.roll)
+}
+
 fn check_repaint(take before: Exam) {
   var bare = copy before
   if each(false, true) { before.lock() }
   for room in before.rooms { bare.put_room(room.repainted(_ => none)) }
-  (would_seat, seated) = (painted(bare).seating().placed.size, before.seating().placed.size)
+  fresh = painted(bare)
+  (would_seat, seated) = (fresh.seating().placed.size, before.seating().placed.size)
+  (bad_then, bad_now) = (badly_placed(fresh), badly_placed(before))
+  is_bad_tie = would_seat == seated and bad_then.size > bad_now.size
 
   var after = copy before
-  repaint(edit after) catch fewer {
-    expect would_seat < seated and fewer == SeatsFewer { would_seat, seated } and after == before
+  repaint(edit after) catch setback {
+    expect after == before
+    expect if setback is :loses_downstairs(rolls) {
+      is_bad_tie and rolls.sorted() == bad_then.filter(roll => not bad_now.has(roll)).sorted()
+    } else {
+      would_seat < seated and setback == :seats_fewer(would_seat, seated)
+    }
+
     return
   }
 
-  expect would_seat >= seated and after == painted(bare)
+  expect would_seat >= seated and not is_bad_tie and after == fresh
 }
 
-test "a repaint goes ahead just if it seats as many as are seated now" (seed: u32) {
+test "a repaint goes ahead unless it seats fewer, or as many and is worse for access needs" (
+  seed: u32,
+) {
   check_repaint(made_up_week(seed))
 }
 
@@ -166,6 +184,12 @@ test "that holds in a checkered hall that's exactly full" (
   exam = Stroke { room: 1, area, brush: :paint(:checks, [1, 2, 3, 4]) }.applied_to(exam)
   for student in exam.seating().unseated { exam.withdraw(student.roll) }
   check_repaint(exam)
+}
+
+test "and in a hall that's too small, whoever has access needs and whichever room is upstairs" {
+  var exam = exam_in([["cd"], [each("ab", "a.")]], [2, 2, 1, 1])
+  for roll in ["101", "102", "301", "401"] { exam.set_access(roll, each(false, true)) }
+  check_repaint(with_upstairs(exam, [each(0, 1, 2)]))
 }
 
 // Blank rooms of 36 seats with their usual marks, of which those with these ids are upstairs.

@@ -1,7 +1,8 @@
 // Automatic painting, and what the teacher is told about it.
 import widgets/dialog
 import widgets/toasts
-import ../rules/auto_paint { auto_paint, repaint }
+import ../rules/auto_paint { Setback, auto_paint, repaint }
+import ../rules/rolls { as_ranges }
 import ./store
 
 pub fn paint_missing_seats() {
@@ -18,18 +19,21 @@ pub action repaint_all_rooms() {
   }
 
   var repainted = copy store.exam
-  repaint(edit repainted) catch fewer {
-    students = fewer.would_seat.with_noun("student", "students")
-    toasts.show(
-      "Repainting would seat {students}, where {fewer.seated.with_commas()} are seated now, so nothing was changed.",
-      kind: :warning,
-      duration: 8s,
-    )
-    return
-  }
-
+  repaint(edit repainted) catch setback { return refuse("Repainting", setback) }
   store.change(exam => exam = copy repainted)
   report("Add a room, or count fewer seats as neighbors.")
+}
+
+fn refuse(painting: Str, setback: Setback) {
+  why = match setback {
+    :seats_fewer(would_seat, seated) => {
+      students = would_seat.with_noun("student", "students")
+      "would seat {students}, where {seated.with_commas()} are seated now"
+    }
+    :loses_downstairs(rolls) => "would seat no more students, and would leave more with access needs upstairs or unseated. {as_ranges(rolls)} would lose a seat downstairs"
+  }
+
+  toasts.show("{painting} {why}, so nothing was changed.", kind: :warning, duration: 8s)
 }
 
 fn report(advice: Str) {

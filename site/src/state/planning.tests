@@ -1,8 +1,9 @@
 import test_tabs { BrowserTab, css }
 import ../rules/exam { Exam }
+import ../rules/room { Layout }
 import ../rules/sitting { Draft }
-import ../rules/sketch { blank_hall, checker, sit, with_grades, with_upstairs }
-import ../views/visit { open_with }
+import ../rules/sketch { blank_hall, checker, exam_in, sit, with_grades, with_upstairs }
+import ../views/visit { drawn_rows, open_with, saved_exam }
 
 with test_tabs
 
@@ -42,4 +43,39 @@ test "Repaint leaves a student downstairs whom the teacher has put there by hand
   tab = after_choosing(repaint_all, exam)
   check_all_seated(tab, 72)
   expect tab.texts(css(".workbench h2, #seat-0-0 b")) == ["Room 1", "10A04"]
+}
+
+fn check_refused(button: Str, exam: Exam, why: Str) {
+  tab = after_choosing(button, exam)
+  if exam.is_locked { tab.click("Repaint") }
+  expect tab.texts(css(".toast")) == ["{why}, so nothing was changed. ×"]
+  expect saved_exam(tab) == exam and tab.is_disabled("Undo")
+}
+
+const bad_tie = "Repainting would seat no more students, and would leave more with access needs upstairs or unseated."
+
+// Class 10 needs a room to itself. The rooms differ in size, and automatic painting misses this
+// way.
+test "Repaint changes nothing if it would only send someone upstairs, and says who" {
+  var exam = with_grades(blank_hall(1, rows: 3), [9, 9, 12])
+  larger = exam.add_room("Room 2", Layout { rows: 4, benches: 3, bench_size: 2, door: :front_left })
+  exam = with_upstairs(exam, [larger])
+  checker(edit exam, 1, [2])
+  checker(edit exam, larger, [1, 3])
+  sit(edit exam, 8, [Draft { name: "English", classes: [1, 2] }])
+  sit(edit exam, 9, [Draft { name: "Hindi", classes: [2, 3] }])
+  exam.set_access("10A04", true)
+  if each(false, true) { exam.lock() }
+  check_refused(repaint_all, exam, "{bad_tie} 10A04 would lose a seat downstairs")
+}
+
+test "nor does it leave them unseated, unless as many others with access needs gain a seat" {
+  var exam = exam_in([["cd"]], [1, 1, 1, 1])
+  for roll in ["101", "301", "401"] { exam.set_access(roll, true) }
+  if each(true, false) {
+    return check_refused(repaint_all, exam, "{bad_tie} 301, 401 would lose a seat downstairs")
+  }
+
+  exam.set_access("201", true)
+  expect drawn_rows(after_choosing(repaint_all, exam)) == ["101 C1|201 C2"]
 }
