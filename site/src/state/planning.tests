@@ -1,5 +1,6 @@
 import test_tabs { BrowserTab, css }
 import ../rules/exam { Exam }
+import ../rules/place { NeighborRule }
 import ../rules/room { Layout }
 import ../rules/sitting { Draft }
 import ../rules/sketch { blank_hall, checker, exam_in, sit, with_grades, with_upstairs }
@@ -78,4 +79,18 @@ test "nor does it leave them unseated, unless as many others with access needs g
 
   exam.set_access("201", true)
   expect drawn_rows(after_choosing(repaint_all, exam)) == ["101 C1|201 C2"]
+}
+
+test "either button fills three-seat benches with two classes" {
+  size = each(98, 108)
+  var exam = with_grades(blank_hall(4, bench_size: 3), [size, size])
+  exam.rule = NeighborRule { reach: :sideways, crosses_aisles: false }
+  check_all_seated(after_choosing(each(repaint_all, paint_missing), exam), 2 * size)
+}
+
+test "two classes each get the odd seat in one of two rooms" {
+  tab = after_choosing(repaint_all, with_grades(blank_hall(2, rows: 5, bench_size: 3), [45, 45]))
+  check_all_seated(tab, 90)
+  ninth = saved_exam(tab).rooms.map(room => room.seats().count(seat => seat.class == 1))
+  expect ninth.sorted() == [22, 23]
 }
