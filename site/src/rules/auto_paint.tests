@@ -3,7 +3,7 @@ import ./place { NeighborRule }
 import ./room { Layout, clashes }
 import ./schools { made_up_exam, made_up_week, must_sit_apart }
 import ./sitting { Draft }
-import ./sketch { checker, exam_in, picture, sit, whereabouts, with_upstairs }
+import ./sketch { checker, exam_in, picture, sit, whereabouts, with_grades, with_upstairs }
 import ./student { Student }
 
 fn blank(rows: Size) -> List<Text> { List.filled(rows, ".. ..") }
@@ -77,6 +77,33 @@ test "classes of unequal sizes are planned for too" {
 
 type Small = Size where 1 <= it <= 4
 type Count = Int where 0 <= it <= 30
+
+// The rooms are of any shape, with broken seats and floors, and the neighbors are by any rule.
+test "two classes are all seated if checkering each whole room, either way round, would do it" (
+  seed: u32,
+  are_swapped: [Bool; 3],
+  do_share: Bool,
+) {
+  hall = made_up_week(seed).with_only_rooms()
+  var by_hand = with_grades(hall, [0, 0])
+  for at, room in hall.rooms {
+    checker(edit by_hand, room.id, if are_swapped[at] { [2, 1] } else { [1, 2] })
+  }
+
+  (seats, spare) = (by_hand.seats(), each(0, 2))
+  sizes = [1, 2].map(class => max(seats.count(seat => seat.class == class) - spare, 0))
+  var exam = with_grades(hall, sizes)
+  for roll in ["9A07", "10A04", "10A09"] { exam.set_access(roll, true) }
+  if do_share {
+    sit(edit exam, 8, [Draft { name: "English", classes: [1, 2] }])
+  }
+
+  if not clashes(seats, exam.spacing()).is_empty() { return }
+
+  after = painted(exam)
+  expect after.seating().unseated.is_empty() and after.seats().size == sizes.sum()
+  expect clashes(after.seats(), after.spacing()).is_empty()
+}
 
 test "a student is left out only if every blank seat is beside their class" (
   shapes: [(Small, Small, Small); 3],
