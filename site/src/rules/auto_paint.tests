@@ -261,6 +261,14 @@ test "where setting a seat aside would leave someone out, one is traded for inst
   expect seating.unseated.is_empty() and seating.upstairs_with_needs().is_empty()
 }
 
+test "in a checkered hall, the class with more access needs has the larger share downstairs" {
+  var exam = with_upstairs(exam_in([["..."], ["..."], ["..."], ["..."]], [6, 6]), [1, 2, each(3, 4)])
+  class = each(1, 2)
+  for n in [1, 2] { exam.set_access("{class}0{n}", true) }
+  seating = painted(exam).seating()
+  expect seating.unseated.is_empty() and seating.upstairs_with_needs().is_empty()
+}
+
 test "seats with no mark are set aside only if some room is upstairs" {
   var exam = exam_in([[".."], [".."]], [2, 2, 1])
   exam.set_access("301", true)

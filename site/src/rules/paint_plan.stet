@@ -5,6 +5,9 @@
 // and the classes are poured along them, largest first. So most rooms get just two classes, and
 // each class's roll numbers run on from one room to the next. Classes that share a paper are poured
 // one after another, so that they tend to fall in one lane, or in different rooms.
+//
+// On three-seat benches one lane is longer than the other, and two classes can't always share them
+// out. So if two classes don't fit, each room is also tried as one chessboard, either way round.
 import ./auto_paint { paint_if_clear, would_clash }
 import ./place { NeighborRule, ClassId, Row }
 import ./room { Marks, Room }
@@ -26,7 +29,7 @@ data Blank {
 }
 
 // `route` has the rooms' positions, in the order that the lanes go through them.
-data Plan { rooms: List<Room>, needs: List<Need>, spacing: Spacing, route: List<Size> }
+data Plan { rooms: List<Room>, needs: List<Need>, spacing: Spacing, route: List<Size>, is_checkered: Bool = false }
 
 // The usual way to paint the rooms, and then any others that may do better where it falls short.
 pub fn propose(rooms: [Room], needs: [Need], spacing: Spacing) -> List<List<Room>> {
@@ -35,6 +38,12 @@ pub fn propose(rooms: [Room], needs: [Need], spacing: Spacing) -> List<List<Room
   usual = start.carried_out()
   var proposals: List<List<Room>> = [usual.rooms]
   if start.rerouted(usual) is some(other) { proposals.push(other.carried_out().rooms) }
+
+  short = start.needs.filter(need => need.seats > 0)
+  if short.size <= 2 and usual.shortfall() > 0 {
+    proposals.push(Plan { ..start, needs: short, is_checkered: true }.carried_out().rooms)
+  }
+
   proposals
 }
 
@@ -51,7 +60,7 @@ fn Plan.carried_out(self) -> Plan {
     .in_fewest_rooms()
     .traded_downstairs(blanks)
   fallback = plain.traded_downstairs(blanks)
-  if considerate.cost() <= fallback.cost() { considerate } else { fallback }
+  if cost(considerate.needs) <= cost(fallback.needs) { considerate } else { fallback }
 }
 
 // A class can't trade its way into a room that's full of one that it's kept apart from. So if
@@ -71,9 +80,11 @@ fn Plan.rerouted(self, draft: Plan) -> Plan? {
 
 // A seat near the door isn't worth leaving someone else upstairs who has access needs, and neither
 // is worth leaving someone with no seat at all.
-fn Plan.cost(self) -> (Int, Int) { (@shortfall(), @needs.sum(need => max(need.downstairs, 0))) }
+fn cost(needs: [Need]) -> (Int, Int) {
+  (needs.sum(need => max(need.seats, 0)), needs.sum(need => max(need.downstairs, 0)))
+}
 
-fn Plan.shortfall(self) -> Int { @needs.sum(need => max(need.seats, 0)) }
+fn Plan.shortfall(self) -> Int { cost(@needs).0 }
 
 // Looks for an order of pouring that suits the shared papers. While anyone is left out, it tries
 // each class in each other position, and keeps any order that seats more.
@@ -119,7 +130,7 @@ fn Plan.in_fewest_rooms(self) -> Plan {
   blanks = @blanks()
   var used = min(@shortfall(), blanks.size)
   loop {
-    plan = @best_pour(blanks[..used])
+    plan = if @is_checkered { @checkered(blanks[..used]) } else { @best_pour(blanks[..used]) }
     if plan.shortfall() == 0 or used == blanks.size { return plan }
     room = blanks[used].room
     used += blanks[used..].count(blank => blank.room == room)
@@ -142,6 +153,51 @@ fn Plan.poured(take self, blanks: [Blank]) -> Plan {
   }
 
   self
+}
+
+// Checkers each room with the two classes, and pours anyone who's left into any gaps.
+fn Plan.checkered(take self, blanks: [Blank]) -> Plan {
+  firsts = @best_firsts(blanks)
+  for blank in blanks {
+    turn = @checker_turn(blank, firsts[blank.room]) else continue
+    if @needs[turn].seats > 0 { _ = @paint(blank, turn) }
+  }
+
+  @poured(blanks)
+}
+
+// Whose seat this is, if the need at `first` has its room's corner.
+fn Plan.checker_turn(self, blank: Blank, first: Size) -> Size? {
+  turn = (blank.row + blank.column + first) % 2
+  if @suits(blank, (try @needs.get(turn)).class) { turn } else { none }
+}
+
+// Which need should have each room's corner. This weighs every choice, but a room at a time, and
+// keeps just one of the choices that leave the same needs.
+fn Plan.best_firsts(self, blanks: [Blank]) -> List<Size> {
+  var choices = Map<List<Need>, List<Size>>()
+  choices[@needs] = []
+  for room in 0..@rooms.size {
+    own = blanks.filter(blank => blank.room == room)
+    var longer = Map<List<Need>, List<Size>>()
+    for first in 0..2 {
+      counts = [0, 1].map(turn => own.count(blank => @checker_turn(blank, first) == turn))
+      for needs, firsts in choices {
+        left = List.filled_by(needs.size, turn => needs[turn].less(counts[turn], @rooms[room]))
+        if not longer.has(left) { longer[left] = firsts + [first] }
+      }
+    }
+
+    choices = longer
+  }
+
+  choices[choices.keys().min_by(needs => cost(needs)) else panic("there's always a choice")]
+}
+
+// What's still needed, once the class has had the use of so many of this room's seats.
+fn Need.less(self, count: Int, room: Room) -> Need {
+  downstairs = if room.is_upstairs { @downstairs } else { max(@downstairs - count, 0) }
+  Need { ..self, seats: max(@seats - count, 0), downstairs }
 }
 
 // Sets aside as many of these seats as each class wants, beginning with those that `draft` gave to
