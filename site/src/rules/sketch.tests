@@ -179,3 +179,13 @@ pub fn checker(edit exam: Exam, id: Int, classes: [Int]) {
   area = whole(exam.room(id) else panic("no room"))
   exam = Stroke { room: id, area, brush: :paint(:checks, classes) }.applied_to(exam)
 }
+
+// Two classes that share a paper, on seats that clash, with 3 seated. If 10A01 left for the blank
+// seat in Room 1, then 9A01 would take the seat that blocks all the others.
+pub fn tangled() -> Exam {
+  var exam = with_grades(exam_in([["A"], ["BAB", ".b."]], []), [1, 5])
+  exam.put_room(exam.rooms[0].repainted(_ => none))
+  exam.set_access("10A01", true)
+  sit(edit exam, 8, [Draft { name: "English", classes: [1, 2] }])
+  exam
+}

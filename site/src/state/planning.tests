@@ -3,7 +3,7 @@ import ../rules/exam { Exam }
 import ../rules/place { NeighborRule }
 import ../rules/room { Layout }
 import ../rules/sitting { Draft }
-import ../rules/sketch { blank_hall, checker, exam_in, sit, with_grades, with_upstairs }
+import ../rules/sketch { blank_hall, checker, exam_in, sit, tangled, with_grades, with_upstairs }
 import ../views/visit { drawn_rows, open_with, saved_exam }
 
 with test_tabs
@@ -93,4 +93,9 @@ test "two classes each get the odd seat in one of two rooms" {
   check_all_seated(tab, 90)
   ninth = saved_exam(tab).rooms.map(room => room.seats().count(seat => seat.class == 1))
   expect ninth.sorted() == [22, 23]
+}
+
+test "Paint the missing seats changes nothing if it would seat fewer, and gives both counts" {
+  why = "Painting the missing seats would seat 2 students, where 3 are seated now"
+  check_refused(paint_missing, tangled(), why)
 }
