@@ -68,6 +68,7 @@ spec fn has_no_seat_to_paint(exam: Exam) -> Bool {
 
 // Takes the first of the proposals that turn out best.
 pub fn auto_paint(edit exam: Exam) {
+  claim exam.seating().placed.size >= (old exam).seating().placed.size
   claim has_only_gained_paint(old exam, exam)
   claim has_no_seat_to_paint(exam)
 
