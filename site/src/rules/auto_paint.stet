@@ -67,8 +67,7 @@ spec fn has_no_seat_to_paint(exam: Exam) -> Bool {
 }
 
 // Takes the first of the proposals that turn out best.
-pub fn auto_paint(edit exam: Exam) {
-  claim exam.seating().placed.size >= (old exam).seating().placed.size
+fn auto_paint(edit exam: Exam) {
   claim has_only_gained_paint(old exam, exam)
   claim has_no_seat_to_paint(exam)
 
@@ -178,15 +177,35 @@ fn with_another_seat(take room: Room, class: ClassId, spacing: Spacing) -> Room?
 // Why a new painting is worse than the one that it would replace.
 pub type Setback = seats_fewer(would_seat: Size, seated: Size) | loses_downstairs(rolls: List<Text>)
 
+fn check_no_fewer(now: Seating, next: Seating) {
+  (would_seat, seated) = (next.placed.size, now.placed.size)
+  if would_seat < seated { fail Setback.seats_fewer(would_seat, seated) }
+}
+
 fn check_no_worse(now: Seating, next: Seating) {
   claim fails == (merit(next) < merit(now))
 
-  (would_seat, seated) = (next.placed.size, now.placed.size)
-  if would_seat < seated { fail Setback.seats_fewer(would_seat, seated) }
+  check_no_fewer(now, next)
   (had, kept) = (downstairs_with_needs(now), downstairs_with_needs(next))
-  if would_seat == seated and kept.size < had.size {
+  if next.placed.size == now.placed.size and kept.size < had.size {
     fail Setback.loses_downstairs(had.filter(roll => not kept.has(roll)))
   }
+}
+
+// Adds to the paint that's there, unless that would seat fewer. It can, where seats already clash,
+// by changing which of them are filled.
+pub fn paint_missing(edit exam: Exam) {
+  claim exam.seating().placed.size >= (old exam).seating().placed.size
+  claim if fails {
+    identical(exam, old exam)
+  } else {
+    has_only_gained_paint(old exam, exam) and has_no_seat_to_paint(exam)
+  }
+
+  var painted = copy exam
+  auto_paint(edit painted)
+  check_no_fewer(exam.seating(), painted.seating())
+  exam = painted
 }
 
 // Starts afresh, with no paint and no locked seats, unless that would be a setback.

@@ -3,7 +3,7 @@ import ./place { NeighborRule }
 import ./room { Layout, clashes }
 import ./schools { made_up_exam, made_up_week, must_sit_apart }
 import ./sitting { Draft }
-import ./sketch { checker, exam_in, picture, sit, whereabouts, with_grades, with_upstairs }
+import ./sketch { checker, exam_in, picture, sit, tangled, whereabouts, with_grades, with_upstairs }
 import ./student { Student }
 
 fn blank(rows: Size) -> List<Text> { List.filled(rows, ".. ..") }
@@ -161,6 +161,21 @@ test "one more seat is painted if the first one changes who is blocked by a clas
   exam.set_access("101", true)
   expect whereabouts(exam) == ["101 2:B2", "102 2:C1", "103 unseated"]
   expect whereabouts(painted(exam)) == ["101 1:A1", "102 2:B1", "103 3:A1"]
+}
+
+fn check_paint_missing(before: Exam) {
+  (would_seat, seated) = (painted(before).seating().placed.size, before.seating().placed.size)
+  var after = copy before
+  paint_missing(edit after) catch setback {
+    expect would_seat < seated and setback == :seats_fewer(would_seat, seated) and after == before
+    return
+  }
+
+  expect would_seat >= seated and after == painted(before)
+}
+
+test "painting the missing seats goes ahead just if it seats as many as are seated now" (seed: u32) {
+  check_paint_missing(each(made_up_week(seed), tangled()))
 }
 
 // The students with access needs who are upstairs or unseated.

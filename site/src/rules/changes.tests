@@ -1,7 +1,7 @@
 // The changes that a teacher can make, for generated tests of the rules and of the page.
 import random
 import time
-import ./auto_paint { auto_paint }
+import ./auto_paint { paint_missing }
 import ./brush { Area, Brush, Cell, Stroke }
 import ./exam { Exam }
 import ./locking { with_move }
@@ -101,7 +101,7 @@ pub fn Change.applied_to(self, take exam: Exam) -> Exam {
     :move(roll, to) => return with_move(exam, roll, to) catch _ { exam }
     :set_reach(reach) => exam.rule.reach = reach
     :switch_aisles => exam.rule.crosses_aisles = not exam.rule.crosses_aisles
-    :paint_missing => auto_paint(edit exam)
+    :paint_missing => paint_missing(edit exam) catch _ {}
     :resize_room(id, layout) =>
       exam.put_room(exam.room(id)?.rearranged(layout) else panic("no room"))
     :switch_floor(id) => {

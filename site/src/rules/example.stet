@@ -1,6 +1,6 @@
 // The made-up school that a first visit opens with.
 import time
-import ./auto_paint { auto_paint }
+import ./auto_paint { paint_missing }
 import ./exam { Exam, Heading }
 import ./class { suggest_code }
 import ./place { ClassId }
@@ -63,7 +63,7 @@ pub fn example() -> Exam {
   add_room(edit exam, "Room 103", classroom, broken: [(5, 0), (5, 1)])
   add_room(edit exam, "Library", Layout { rows: 5, benches: 3, bench_size: 3, door: :back_left })
   add_room(edit exam, "Science Lab", Layout { ..classroom, rows: 5 })
-  auto_paint(edit exam)
+  paint_missing(edit exam) catch _ { panic("nobody had a seat to lose") }
   exam
 }
 

@@ -1,12 +1,14 @@
 // Automatic painting, and what the teacher is told about it.
 import widgets/dialog
 import widgets/toasts
-import ../rules/auto_paint { Setback, auto_paint, repaint }
+import ../rules/auto_paint { Setback, paint_missing, repaint }
 import ../rules/rolls { as_ranges }
 import ./store
 
 pub fn paint_missing_seats() {
-  store.change(exam => auto_paint(edit exam))
+  var painted = copy store.exam
+  paint_missing(edit painted) catch setback { return refuse("Painting the missing seats", setback) }
+  store.change(exam => exam = copy painted)
   report("Add a room, or have all the rooms repainted.")
 }
 

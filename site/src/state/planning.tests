@@ -8,7 +8,7 @@ import ../views/visit { drawn_rows, open_with, saved_exam }
 
 with test_tabs
 
-const paint_missing = "Paint the missing seats"
+const missing_seats = "Paint the missing seats"
 const repaint_all = "Repaint all rooms for me"
 
 fn after_choosing(button: Str, exam: Exam) -> BrowserTab {
@@ -32,7 +32,7 @@ fn three_grades() -> Exam {
 }
 
 test "either button gives the room downstairs to the class that needs it" {
-  tab = after_choosing(each(repaint_all, paint_missing), three_grades())
+  tab = after_choosing(each(repaint_all, missing_seats), three_grades())
   check_all_seated(tab, 72)
   expect tab.texts(css(".workbench h2, #seat-0-0 b")) == ["Room 1", "10A04"]
 }
@@ -85,7 +85,7 @@ test "either button fills three-seat benches with two classes" {
   size = each(98, 108)
   var exam = with_grades(blank_hall(4, bench_size: 3), [size, size])
   exam.rule = NeighborRule { reach: :sideways, crosses_aisles: false }
-  check_all_seated(after_choosing(each(repaint_all, paint_missing), exam), 2 * size)
+  check_all_seated(after_choosing(each(repaint_all, missing_seats), exam), 2 * size)
 }
 
 test "two classes each get the odd seat in one of two rooms" {
@@ -97,5 +97,5 @@ test "two classes each get the odd seat in one of two rooms" {
 
 test "Paint the missing seats changes nothing if it would seat fewer, and gives both counts" {
   why = "Painting the missing seats would seat 2 students, where 3 are seated now"
-  check_refused(paint_missing, tangled(), why)
+  check_refused(missing_seats, tangled(), why)
 }
