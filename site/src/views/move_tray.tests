@@ -133,3 +133,33 @@ test "any other move of an unseated student onto a taken seat is refused" {
   place_unseated(tab, "6A01", "A3")
   check_refused(tab, "6A03", "B4", "Choose an empty seat, or its student would be left with none.")
 }
+
+// 201, in A2, has a door mark and an access mark, which both hang over the edge of A1.
+fn with_marks() -> BrowserTab {
+  var exam = exam_in([["AB c."]], [1, 1, 1])
+  exam.set_access("201", true)
+  tab = open_with(exam)
+  tab.click("Move")
+  tab
+}
+
+fn click_edge_of_a_mark(tab: BrowserTab) {
+  mark = css(each("#seat-0-1 .near-door", "#seat-0-1 .access"))
+  tab.point_at(mark, 0.5, tab.bounding_box(mark).height / 2.0)
+  tab.pointer_down()
+  tab.pointer_up()
+}
+
+test "a click on the left edge of a mark picks up its own student, and moves nobody" {
+  tab = with_marks()
+  click_edge_of_a_mark(tab)
+  expect drawn_rows(tab) == ["101 C1|201 C2|301 C3|"]
+  expect tab.texts(css(".seat.held b")) == ["201"] and not tab.is_checked("Lock the seating")
+}
+
+test "with a student in hand, it puts them on the mark's own seat" {
+  tab = with_marks()
+  tab.click(seat("A3"))
+  click_edge_of_a_mark(tab)
+  expect drawn_rows(tab) == ["101 C1|301 C3|201 C2|"]
+}
