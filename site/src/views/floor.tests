@@ -1,6 +1,8 @@
 import test_tabs { BrowserTab, css, open_tab }
+import ../rules/exam { Exam }
 import ../rules/sketch { exam_in }
-import ./visit { drawn_rows, open_with, saved_picture, seat }
+import ../state/painting { Tool }
+import ./visit { drawn_rows, open_with, saved_exam, saved_picture, seat }
 
 with test_tabs
 
@@ -111,5 +113,46 @@ test "no mark on a seat overlaps another, however the benches and the window are
     pins = tab.bounding_boxes(css(".seat .pin"))
     expect pins.size == 16 + 16 + 8
     for at, pin in pins { expect not pins[..at].any(other => other.overlaps(pin)) }
+  }
+}
+
+// Points just inside the left, right, top and bottom of a seat or a mark.
+fn edges(tab: BrowserTab, target: Str) -> List<(F64, F64)> {
+  box = tab.bounding_box(target)
+  (across, down) = (box.width / 2.0, box.height / 2.0)
+  [(0.5, down), (box.width - 1.0, down), (across, 0.5), (across, box.height - 1.0)]
+}
+
+// What a click has done, which is then taken back.
+fn undone(tab: BrowserTab) -> (Exam, List<Text>) {
+  done = (saved_exam(tab), tab.texts(css(".seat.held b")))
+  for key in ["escape", "ctrl+z"] { tab.press(key) }
+  done
+}
+
+test "with any tool, a click on any edge of a seat or its marks does what Enter does there" {
+  set_time_limit(5m)
+  (row, width): (Text, Int) = each(("dCC .ed", 1280), ("dC C. ed", 390))
+  var exam = exam_in([[row, row.replace("C", ".").replace("d", "a")]], [1, 1, 2, 2, 1])
+  exam.set_access("301", true)
+  exam.lock()
+  tab = open_with(exam)
+  tab.resize(width, 1600)
+  parts = ["", " .near-door", " .access", " .clash"].map(part => css("#seat-0-1{part}"))
+  for tool in Tool.all {
+    tab.click(tool.label)
+    tab.press_in(seat("A2"), "enter")
+    by_key = undone(tab)
+    expect by_key != (exam, [])
+
+    for part in parts {
+      for (x, y) in edges(tab, part) {
+        tab.point_at(part, x, y)
+        tab.pointer_down()
+        tab.point_at(part, x - 1.0, y)  // A hand is seldom quite still.
+        tab.pointer_up()
+        expect undone(tab) == by_key
+      }
+    }
   }
 }
