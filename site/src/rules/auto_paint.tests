@@ -174,7 +174,9 @@ fn check_paint_missing(before: Exam) {
   expect would_seat >= seated and after == painted(before)
 }
 
-test "painting the missing seats goes ahead just if it seats as many as are seated now" (seed: u32) {
+test "painting the missing seats goes ahead just if it seats as many as are seated now" (
+  seed: u32,
+) {
   check_paint_missing(each(made_up_week(seed), tangled()))
 }
 
@@ -277,7 +279,8 @@ test "where setting a seat aside would leave someone out, one is traded for inst
 }
 
 test "in a checkered hall, the class with more access needs has the larger share downstairs" {
-  var exam = with_upstairs(exam_in([["..."], ["..."], ["..."], ["..."]], [6, 6]), [1, 2, each(3, 4)])
+  var exam =
+    with_upstairs(exam_in([["..."], ["..."], ["..."], ["..."]], [6, 6]), [1, 2, each(3, 4)])
   class = each(1, 2)
   for n in [1, 2] { exam.set_access("{class}0{n}", true) }
   seating = painted(exam).seating()

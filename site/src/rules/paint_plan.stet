@@ -29,7 +29,13 @@ data Blank {
 }
 
 // `route` has the rooms' positions, in the order that the lanes go through them.
-data Plan { rooms: List<Room>, needs: List<Need>, spacing: Spacing, route: List<Size>, is_checkered: Bool = false }
+data Plan {
+  rooms: List<Room>,
+  needs: List<Need>,
+  spacing: Spacing,
+  route: List<Size>,
+  is_checkered: Bool = false,
+}
 
 // The usual way to paint the rooms, and then any others that may do better where it falls short.
 pub fn propose(rooms: [Room], needs: [Need], spacing: Spacing) -> List<List<Room>> {
@@ -54,8 +60,7 @@ fn Plan.carried_out(self) -> Plan {
 
   blanks = @blanks()
   doors = blanks.filter(blank => blank.is_near_door)
-  considerate = self
-    .with_seats_aside(doors, plain, need => need.near_door)
+  considerate = @with_seats_aside(doors, plain, need => need.near_door)
     .with_seats_aside(downstairs_by_door(blanks), plain, need => need.downstairs)
     .in_fewest_rooms()
     .traded_downstairs(blanks)
