@@ -1,10 +1,14 @@
 // Which seat a pointer or an arrow key is aimed at.
+import page { Rect }
 import ../rules/brush { Cell }
 import ../rules/room { Layout }
 
 // How many pixels floor.css puts between the edge of a bench's share of a row and its seats'
 // shares.
 const bench_inset = 9.0
+
+// How many pixels a pointer may slip during a click.
+const slip = 4.0
 
 table arrow(key: Str) -> (Int, Int)? {
   "ArrowUp"    => (-1, 0)
@@ -21,6 +25,25 @@ pub fn cell_after(key: Str, from: Cell, layout: Layout) -> Cell? {
 
 pub fn nearest_cell(layout: Layout, row: Int, column: Int) -> Cell {
   Cell { row: row.clamp(0, layout.rows - 1), column: column.clamp(0, layout.columns() - 1) }
+}
+
+// A seat's marks hang over its neighbor, which `cell_under` doesn't know. So a pointer that's
+// pressed on a seat is on that seat while it's in one of `places`: where it went down, or a mark.
+pub type Click { cell: Cell, places: List<Rect> }
+
+pub fn Click.new(cell: Cell, press: PointerEvent, marks: [Rect]) -> Click {
+  (x, y) = (press.client_x - slip, press.client_y - slip)
+  Click { cell, places: marks + [Rect { x, y, width: 2.0 * slip, height: 2.0 * slip }] }
+}
+
+// This is none if the pointer has been dragged away.
+pub fn Click.cell_at(self, event: PointerEvent) -> Cell? {
+  is_there = @places.any(place => {
+    0.0 <= event.client_x - place.x <= place.width
+      and 0.0 <= event.client_y - place.y <= place.height
+  })
+
+  if is_there { @cell } else { none }
 }
 
 // `event` is one that the block of benches has heard. Outside that, this gives the nearest seat.

@@ -6,8 +6,8 @@ import ../rules/room { Layout, Room }
 import ../state/moving
 import ../state/painting
 import ../state/store
-import ./aim { cell_after, cell_under, is_inside, nearest_cell }
-import ./seat { Key, SeatButton }
+import ./aim { Click, cell_after, cell_under, is_inside, nearest_cell }
+import ./seat { Key, SeatButton, mark_rects }
 
 pub view Floor(room: Room) {
   live longest_roll = store.exam.students.keys().map(roll => roll.size).max() else 0
@@ -45,16 +45,20 @@ view Benches(room: Room) {
   // The pointer that's down. Any other is ignored until it's lifted.
   var pointer: Int? = none
 
+  // Where it went down, unless the wheel has turned since, which makes a drag of it.
+  var click: Click? = none
+
   fn press(cell: Cell, event: PointerEvent) {
     if event.button != 0 or (store.stroke is not none and @pointer != event.id) { return }
     @pointer = event.id
+    @click = Click(cell, event, mark_rects(cell))
     if painting.tool == :move { return moving.press(room.place(cell.row, cell.column)) }
     painting.begin_stroke(room, cell)
   }
 
   fn drag(event: PointerEvent) {
     if @pointer == event.id and store.stroke is not none {
-      painting.extend_stroke(cell_under(event, room.layout))
+      painting.extend_stroke(@click?.cell_at(event) else cell_under(event, room.layout))
     }
   }
 
@@ -62,8 +66,9 @@ view Benches(room: Room) {
     if @pointer != event.id { return }
     @pointer = none
     if painting.tool != :move { return painting.finish_stroke() }
-    cell = cell_under(event, room.layout)
-    if is_inside(event) { moving.release(room.place(cell.row, cell.column)) }
+    clicked = @click?.cell_at(event)
+    cell = clicked else cell_under(event, room.layout)
+    if clicked is not none or is_inside(event) { moving.release(room.place(cell.row, cell.column)) }
   }
 
   // The browser takes a finger away like this when it begins to scroll.
@@ -93,6 +98,7 @@ view Benches(room: Room) {
     on.pointermove={drag(event)}
     on.pointerup={release(event)}
     on.pointercancel={interrupt()}
+    on.wheel={@click = none}
   >
     for row, desks in chart(store.exam, store.seating, room) key row {
       <div class="bench-row">

@@ -116,43 +116,71 @@ test "no mark on a seat overlaps another, however the benches and the window are
   }
 }
 
-// Points just inside the left, right, top and bottom of a seat or a mark.
+// Points just inside the left, right, top and bottom of a seat or a mark. They're measured from the
+// corner of the benches, since a press can take a mark away.
 fn edges(tab: BrowserTab, target: Str) -> List<(F64, F64)> {
-  box = tab.bounding_box(target)
+  (box, benches) = (tab.bounding_box(target), tab.bounding_box(css(".benches")))
   (across, down) = (box.width / 2.0, box.height / 2.0)
-  [(0.5, down), (box.width - 1.0, down), (across, 0.5), (across, box.height - 1.0)]
+  [(0.5, down), (box.width - 1.0, down), (across, 0.5), (across, box.height - 1.0)].map(
+    ((x, y)) => (x + box.x - benches.x, y + box.y - benches.y)
+  )
 }
 
 // What a click has done, which is then taken back.
 fn undone(tab: BrowserTab) -> (Exam, List<Text>) {
   done = (saved_exam(tab), tab.texts(css(".seat.held b")))
-  for key in ["escape", "ctrl+z"] { tab.press(key) }
+  if done.1.is_empty() { tab.press("ctrl+z") } else { tab.click("Cancel move") }
   done
+}
+
+// Seat A2 has all three marks, and each tool would do something there.
+fn with_marks(row: Str) -> BrowserTab {
+  var exam = exam_in([[row]], [1, 1, 2, 2, 1])
+  exam.set_access("301", true)
+  open_with(exam)
+}
+
+fn check_clicks_on_a2(tab: BrowserTab, tool: Tool, points: [(F64, F64)]) {
+  tab.click(tool.label)
+  tab.press_in(seat("A2"), "enter")
+  by_key = undone(tab)
+  expect by_key != (saved_exam(tab), [])
+
+  for (x, y) in points {
+    tab.point_at(css(".benches"), x, y)
+    tab.pointer_down()
+    tab.point_at(css(".benches"), x - 1.0, y)  // A hand is seldom quite still.
+    tab.pointer_up()
+    expect undone(tab) == by_key
+  }
 }
 
 test "with any tool, a click on any edge of a seat or its marks does what Enter does there" {
   set_time_limit(5m)
-  (row, width): (Text, Int) = each(("dCC .ed", 1280), ("dC C. ed", 390))
-  var exam = exam_in([[row, row.replace("C", ".").replace("d", "a")]], [1, 1, 2, 2, 1])
-  exam.set_access("301", true)
-  exam.lock()
-  tab = open_with(exam)
-  tab.resize(width, 1600)
-  parts = ["", " .near-door", " .access", " .clash"].map(part => css("#seat-0-1{part}"))
-  for tool in Tool.all {
-    tab.click(tool.label)
-    tab.press_in(seat("A2"), "enter")
-    by_key = undone(tab)
-    expect by_key != (exam, [])
+  (row, width) = each(("dCC .ed", 1280), ("dC C. ed", 390))
+  tab = with_marks(row)
+  tab.resize(width, 1200)
+  parts = ["", " .near-door", " .access", " .clash"]
+  points = parts.flat_map(part => edges(tab, css("#seat-0-1{part}")))
+  for tool in Tool.all { check_clicks_on_a2(tab, tool, points) }
+}
 
-    for part in parts {
-      for (x, y) in edges(tab, part) {
-        tab.point_at(part, x, y)
-        tab.pointer_down()
-        tab.point_at(part, x - 1.0, y)  // A hand is seldom quite still.
-        tab.pointer_up()
-        expect undone(tab) == by_key
-      }
-    }
-  }
+test "a press that slides along its own mark is a click, and one that reaches the next seat isn't" {
+  tab = open_with(exam_in([["aB ab"]], [1, 1]))
+  tab.click("Erase")
+  (x, left) = each((0.5, "a. ab"), (-1.0, ".. ab"))
+  tab.hover(css(".seat .near-door"))
+  tab.pointer_down()
+  tab.point_at(css(".seat .near-door"), x, 9.0)
+  tab.pointer_up()
+  expect saved_picture(tab) == [left]
+}
+
+test "turning the wheel drags a stroke, though the mouse stays still" {
+  tab = open_with(exam_in([List.filled(26, "ab")], [1, 1]))
+  tab.click("Erase")
+  hold_from(tab, "A1", "A1")
+  tab.scroll_by(seat("A1"), 0.0, tab.bounding_box(seat("C1")).y - tab.bounding_box(seat("A1")).y)
+  tab.pointer_up()
+  expect saved_picture(tab)[..4] == [".b", ".b", ".b", "ab"]
 }

@@ -1,5 +1,7 @@
 // One seat on a bench, with its paint, its roll number and its marks.
 import icons { Icon }
+import page { Rect }
+import ../rules/brush { Cell }
 import ../rules/chart { Desk }
 import ../state/moving
 import ../state/store
@@ -31,6 +33,13 @@ pub view SeatButton(desk: Desk, is_upstairs: Bool, ...button) {
     }
     if desk.is_clashing { <i class="pin clash">"!"</i> }
   </button>
+}
+
+// Where a seat's marks are drawn in the window.
+pub fn mark_rects(cell: Cell) -> List<Rect> {
+  ["near-door", "access", "clash"].filter_map(
+    mark => page.rect("#seat-{cell.row}-{cell.column} .{mark}")
+  )
 }
 
 // What the marks on the seats mean.
