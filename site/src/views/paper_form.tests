@@ -1,6 +1,8 @@
 import json
 import test_tabs { BrowserTab, css }
-import ../rules/sketch { exam_week, two_rooms }
+import ../rules/class_list { read_class_list, with_class }
+import ../rules/exam { Exam }
+import ../rules/sketch { exam_in, exam_week, sit, two_rooms }
 import ./scheduling { add_paper, add_sitting, fill_in, open_date_sheet, papers }
 import ./visit { open_with, saved_exam }
 
@@ -93,4 +95,27 @@ test "a class that's typed and not chosen isn't dropped in silence" {
   tab.press("tab")
   tab.click("Save paper")
   check_refused(tab, "Choose “11 Science” from the list of classes, or clear it.")
+}
+
+// Its roll numbers run from 9-1 to 9-20.
+fn hyphenated() -> Exam {
+  var exam = with_class(exam_in([], [0]), 1, read_class_list("1-20", "9-", Map()).entries)
+  sit(edit exam, 8, [])
+  exam
+}
+
+fn after_naming(rolls: Str) -> BrowserTab {
+  tab = open_with(hyphenated())
+  tab.click("Date sheet")
+  add_paper(tab, "Mar 8, 2027", "Sanskrit", [], rolls: rolls)
+  tab
+}
+
+test "an enrolled roll number that looks like a range is one student, with a name beside it too" {
+  tab = after_naming("9-13{each(", ", "\t", " ")}Asha Rao")
+  expect papers(tab) == "Sanskrit|1 student|9-13"
+}
+
+test "a range of such roll numbers is still a range" {
+  expect papers(after_naming("9-12-9-14")) == "Sanskrit|3 students|9-12–9-14"
 }
