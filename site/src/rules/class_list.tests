@@ -314,15 +314,27 @@ test "students are named as in a class list, but an enrolled roll number is neve
   expect read_rolls("9A01 9A02", enrolled) fails Mistake { .. }
 }
 
-test "the roll numbers that are written into a paper's form all read back" (picks: List<(u8, u8)>) {
+// Roll numbers of many shapes, most of which could be taken for ranges.
+fn awkward_rolls(picks: [(u8, u8)]) -> List<Text> {
   shapes = [
     ("", ""), ("9-", ""), ("9A0", ""), ("2027-0", ""), ("1A-", "A"), ("1TO", ""), ("", "/9"),
   ]
-  rolls = Set.of(picks.map(((shape, n)) => {
+  Set.of(picks.map(((shape, n)) => {
     (before, after) = shapes[Int(shape) % shapes.size]
     "{before}{n % 14}{after}"
   })).keys()
+}
 
+test "any enrolled roll number names that student, with or without a name" (picks: List<(u8, u8)>) {
+  rolls = awkward_rolls(picks)
+  for rest in ["", ",", ", Asha Rao", "\tAsha Rao\tno", " Asha Rao", " - Asha", ". Asha", ", yes"] {
+    text = rolls.map(roll => "{roll.lower_ascii()}{rest}").join("\n")
+    expect read_rolls(text, enrolled_as(rolls)) == rolls
+  }
+}
+
+test "the roll numbers that are written into a paper's form all read back" (picks: List<(u8, u8)>) {
+  rolls = awkward_rolls(picks)
   expect read_rolls(write_rolls(rolls), enrolled_as(rolls)).sorted() == rolls.sorted()
 }
 
