@@ -155,20 +155,34 @@ fn has_name(line: Str) -> Bool {
 // 9-12, is never taken for a range.
 pub fn read_rolls(text: Str, enrolled: Map<Text, Student>) -> List<Text> {
   var rolls = List<Text>()
-  for line in lines_of(text) {
+  for index, line in lines_of(text) {
     if rolls.is_empty() and is_heading(line) { continue }
-    items: List<Str> = if has_name(line) { [line] } else { line.split_text(", ").list() }
-    for item in items {
-      roll = item.replace(",", " ").trim().upper_ascii()
-      if enrolled.has(roll) {
-        rolls.push(roll)
-      } else {
-        rolls.append(read_line(item, "").map(entry => entry.roll))
-      }
+    named = rolls_on(line, enrolled) catch mistake {
+      fail Mistake { message: "Line {index + 1} of the roll numbers: {mistake.message}" }
     }
+
+    rolls.append(named)
   }
 
   rolls
+}
+
+fn rolls_on(line: Str, enrolled: Map<Text, Student>) -> List<Text> {
+  if has_name(line) {
+    student = student_line(line)
+    if not enrolled.has(student.roll.upper_ascii()) and student.may_be_a_range() {
+      fail Mistake {
+        message: "“{student.roll}” isn't enrolled. If it's a range, put it on a line with no name.",
+      }
+    }
+
+    return [student.entry("").roll]
+  }
+
+  line.split_text(", ").list().flat_map(item => {
+    roll = item.replace(",", " ").trim().upper_ascii()
+    if enrolled.has(roll) { [roll] } else { read_line(item, "").map(entry => entry.roll) }
+  })
 }
 
 // Writes roll numbers so that `read_rolls` reads them back, which rules out too long a range.
@@ -181,7 +195,14 @@ pub fn write_rolls(rolls: [Text]) -> Text {
 }
 
 fn read_line(line: Str, prefix: Str) -> List<Entry> {
-  if has_name(line) { return [read_student(line, prefix)] }
+  if has_name(line) {
+    student = student_line(line)
+    if student.may_be_a_range() {
+      fail Mistake { message: "put a range on a line with no name." }
+    }
+
+    return [student.entry(prefix)]
+  }
 
   var entries = List<Entry>()
   for item in line.split_text(", ") {
@@ -207,7 +228,10 @@ fn terms_of(text: Str) -> List<Text> {
   spaced.words().list().map(term => "{term}")
 }
 
-fn read_student(line: Str, prefix: Str) -> Entry {
+// The parts of a line that has a name on it, as they were typed.
+data StudentLine { roll: Text, name: Text, answer: Text }
+
+fn student_line(line: Str) -> StudentLine {
   cells = cells_of(line)
   if cells.size > 3 {
     fail Mistake { message: "give just a roll number, a name and yes or no." }
@@ -218,16 +242,20 @@ fn read_student(line: Str, prefix: Str) -> Entry {
     else => (cells.get(1) else "", cells.get(2) else "")
   }
 
-  // Only a name shows that something like 2027-09 is one student, and not a mistyped range.
-  word = cells[0].upper_ascii()
-  if (expand(word) != [word]) catch _ { name.is_empty() or looks_like_a_range(word) } {
-    fail Mistake { message: "put a range on a line with no name." }
-  }
+  StudentLine { roll: cells[0], name, answer }
+}
 
+// Only a name shows that something like 2027-09 is one student, and not a mistyped range.
+fn StudentLine.may_be_a_range(self) -> Bool {
+  word = @roll.upper_ascii()
+  (expand(word) != [word]) catch _ { @name.is_empty() or looks_like_a_range(word) }
+}
+
+fn StudentLine.entry(self, prefix: Str) -> Entry {
   Entry {
-    roll: read_roll(cells[0], prefix),
-    name: read_name(name),
-    needs_access: read_answer(answer),
+    roll: read_roll(@roll, prefix),
+    name: read_name(@name),
+    needs_access: read_answer(@answer),
   }
 }
 

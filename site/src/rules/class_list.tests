@@ -314,6 +314,14 @@ test "students are named as in a class list, but an enrolled roll number is neve
   expect read_rolls("9A01 9A02", enrolled) fails Mistake { .. }
 }
 
+test "a second student isn't lost in a name, and headings and blank lines count as lines" {
+  expect read_rolls("Roll no\n\n9-12 Asha 9-13 Tanvi", enrolled_as([
+    "9-12", "9-13",
+  ])) fails Mistake {
+    message: "Line 3 of the roll numbers: “Asha 9-13 Tanvi” isn't a name, so give each student or range a line of its own.",
+  }
+}
+
 // Roll numbers of many shapes, most of which could be taken for ranges.
 fn awkward_rolls(picks: [(u8, u8)]) -> List<Text> {
   shapes = [

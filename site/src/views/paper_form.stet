@@ -28,7 +28,7 @@ pub view PaperForm(sitting: Sitting, paper: Paper?, on.close) {
     }
 
     named = read_rolls(@rolls, store.exam.students) catch mistake {
-      @problem = "Among the roll numbers, {mistake.message}"
+      @problem = mistake.message
       return
     }
 

@@ -35,7 +35,7 @@ test "a sitting refuses a second paper for anyone, a stranger and a repeated nam
     "This sitting already has a paper called Hindi. Try adding the class to the name, as in “Class 9 Mathematics”.",
   )
   add_paper(tab, "Mar 10, 2027", "Art", [], rolls: "Asha")
-  check_refused(tab, "Among the roll numbers, “Asha” isn't a roll number such as 1042 or 9A07.")
+  check_refused(tab, "Line 1 of the roll numbers: “Asha” isn't a roll number such as 1042 or 9A07.")
 
   add_paper(tab, "Mar 8, 2027", "Hindi", ["11 Commerce"])
   expect tab.texts(css(".off"))[0] == "Everyone has a paper."
@@ -118,4 +118,12 @@ test "an enrolled roll number that looks like a range is one student, with a nam
 
 test "a range of such roll numbers is still a range" {
   expect papers(after_naming("9-12-9-14")) == "Sanskrit|3 students|9-12–9-14"
+}
+
+test "a line that can't be read is pointed out, and nothing changes" {
+  tab = after_naming("9-2, Tanvi\n9-30, Asha Rao")
+  expect tab.texts(css("dialog .alert")) == [
+    "Line 2 of the roll numbers: “9-30” isn't enrolled. If it's a range, put it on a line with no name.",
+  ]
+  expect saved_exam(tab) == hyphenated()
 }
