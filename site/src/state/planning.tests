@@ -3,7 +3,9 @@ import ../rules/exam { Exam }
 import ../rules/place { NeighborRule }
 import ../rules/room { Layout }
 import ../rules/sitting { Draft }
-import ../rules/sketch { blank_hall, checker, exam_in, sit, tangled, with_grades, with_upstairs }
+import ../rules/sketch {
+  blank_hall, checker, exam_in, sit, tangled, whereabouts, with_grades, with_upstairs,
+}
 import ../views/visit { drawn_rows, open_with, saved_exam }
 
 with test_tabs
@@ -95,7 +97,32 @@ test "two classes each get the odd seat in one of two rooms" {
   expect ninth.sorted() == [22, 23]
 }
 
+test "three classes fill those two rooms too" {
+  exam = with_grades(blank_hall(2, rows: 5, bench_size: 3), [30, 30, 30])
+  check_all_seated(after_choosing(repaint_all, exam), 90)
+}
+
+test "where they're too small, Repaint fills them and says how many are left out" {
+  tab = after_choosing(repaint_all, with_grades(blank_hall(2, rows: 5, bench_size: 3), [46, 46]))
+  expect tab.texts(css(".headline")) == ["90 of 92 students seated"]
+  expect tab.texts(css(".unseated li")) == ["C10: 10A45–10A46"]
+  expect tab.texts(css(".toast"))
+    == ["No place was found for 2 students. Add a room, or count fewer seats as neighbors. ×"]
+}
+
 test "Paint the missing seats changes nothing if it would seat fewer, and gives both counts" {
   why = "Painting the missing seats would seat 2 students, where 3 are seated now"
   check_refused(missing_seats, tangled(), why)
+}
+
+test "it goes ahead in that hall once it's locked, since those who have seats stay in them" {
+  tab = open_with(tangled())
+  for control in ["Lock the seating", missing_seats] { tab.click(control) }
+  expect tab.texts(css(".headline")) == ["4 of 6 students seated"]
+  expect whereabouts(saved_exam(tab))
+    == ["10A01 2:A1", "10A02 2:B2", "10A03 2:A3", "10A04 1:A1", "10A05 unseated", "9A01 unseated"]
+  expect tab.texts(css(".toast")) == [
+    "No place was found for 2 students. Add a room, or have all the rooms repainted. ×",
+    "10A04 now sits in Room 1, A1. ×",
+  ]
 }

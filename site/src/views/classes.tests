@@ -1,4 +1,5 @@
 import test_tabs { BrowserTab, css }
+import ../rules/exam { Exam }
 import ../rules/sketch { exam_in }
 import ./visit { open_with, saved_picture, seat }
 
@@ -10,16 +11,25 @@ fn two_classes() -> BrowserTab {
   tab
 }
 
+fn add_class(tab: BrowserTab, name: Str) {
+  tab.click("Add a class")
+  tab.type("Class name", name)
+  tab.click("Save class")
+}
+
+test "a blank code is made from the name, which no other class may have in any case" {
+  tab = open_with(Exam())
+  tab.click("Students")
+  for name in ["Class 9", "11 Science", "Std. XII Home Science", "class 9"] { add_class(tab, name) }
+  expect tab.texts(css("dialog .alert")) == ["There's already a class called Class 9."]
+  expect tab.texts(css(".class-card .class-tag")) == ["9", "11 SCI", "XII HS"]
+}
+
 test "a new class gets a code, which no other class may have" {
   tab = two_classes()
   expect tab.texts(css(".class-card :is(.count, .rolls)"))
     == ["3 students", "101–103", "1 student", "201"]
-  for name in ["Class 12 Physics", "Class 12 Physiology"] {
-    tab.click("Add a class")
-    tab.type("Class name", name)
-    tab.click("Save class")
-  }
-
+  for name in ["Class 12 Physics", "Class 12 Physiology"] { add_class(tab, name) }
   expect tab.is_visible("Class 12 Physics has the code 12 PHY, so choose another.")
   tab.type("Short code, for the seats", "12 BIO")
   tab.click("Save class")

@@ -35,6 +35,30 @@ test "a list with a mistake in it enrolls nobody" {
   expect tab.texts(css(".count")) == ["1 student", "0 students"]
 }
 
+test "a wrong answer and an extra cell each have their own message" {
+  tab = enrolling()
+  tab.type("Roll numbers", "1, Asha Rao, maybe\n2, Imran, Khan, no\n3, Tanvi")
+  expect tab.texts(css(".reading :is(li, p)")) == [
+    "Line 1: for access needs, write yes or no in place of “maybe”.",
+    "Line 2: give just a roll number, a name and yes or no.",
+  ]
+}
+
+test "a roll number that reads as a range is refused beside a name, and four problems are shown" {
+  tab = enrolling()
+  tab.type(
+    "Roll numbers",
+    List.filled_by(15, at => "9-{(at + 1).zero_pad(2)}, Asha Rao").join("\n"),
+  )
+  expect tab.texts(css(".reading :is(li, p)")) == [
+    "Line 9: put a range on a line with no name.",
+    "Line 10: put a range on a line with no name.",
+    "Line 11: put a range on a line with no name.",
+    "Line 12: put a range on a line with no name.",
+    "And 3 more.",
+  ]
+}
+
 test "a CSV file is read into the form" {
   tab = enrolling()
   tab.add_file("9b.csv", "text/csv", "Roll,Name\n201,Asha\n202,Imran\n".bytes)

@@ -1,4 +1,4 @@
-import test_tabs { BrowserTab, css, role }
+import test_tabs { BrowserTab, css, open_tab, role }
 import ../rules/room { Layout }
 import ../rules/sketch { exam_in, with_one_sitting }
 import ./visit { drawn_rows, open_with, saved_picture, seat }
@@ -16,6 +16,16 @@ test "a room is added with the next name, and opens" {
   tab.click("Save room")
   expect tab.texts(css(".workbench h2")) == ["Room 2"] and drawn_rows(tab) == ["|||||", "|||||"]
   expect tab.is_visible("None, since nobody here has a paper at this sitting.")
+}
+
+test "the form offers the next numbered name and the last room's size, and refuses a blank name" {
+  tab = open_tab("/")
+  tab.click("Add a room")
+  expect tab.value("Room name") == "Room 104" and tab.value("Rows") == "5"
+  tab.type("Room name", " ")
+  tab.click("Save room")
+  expect tab.texts(css("dialog .alert")) == ["Give the room a name."]
+  expect tab.count(css(".room-card")) == 5
 }
 
 test "a room needs a name of its own and a size that makes sense" {

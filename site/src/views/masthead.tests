@@ -5,7 +5,8 @@ import ../rules/changes { made_up_change }
 import ../rules/exam { Exam }
 import ../rules/locking { settled }
 import ../rules/schools { made_up_week }
-import ../rules/sketch { exam_in }
+import ../rules/sketch { exam_in, sit }
+import ../rules/student { Student }
 import ./visit { drawn_rows, open_with, saved_picture, seat }
 
 with test_tabs
@@ -54,6 +55,24 @@ test "the export has everyone, seated or not" {
   choose(tab, "Export the seating as CSV")
   expect tab.downloads()[0].text().lines()[1..]
     == ["101,,no,Class 1,Room 1,A2", "102,,no,Class 1,Unseated,"]
+}
+
+test "the export keeps a spreadsheet from reading 10E01 as a number, and doesn't lock the seating" {
+  var exam = exam_in([["AB"]], [])
+  expect exam.enroll(Student { roll: "10D01", class: exam.add_class("10 D", "10 D") })
+  expect exam.enroll(Student {
+    roll: "10E01",
+    name: "Rao, Asha",
+    class: exam.add_class("10 E", "10 E"),
+  })
+
+  sit(edit exam, 10, [])
+  tab = open_with(exam)
+  choose(tab, "Export the seating as CSV")
+  expect tab.downloads()[0].name == "seating-2027-03-10.csv"
+  expect tab.downloads()[0].text().lines()[1..]
+    == ["10D01,,no,10 D,Room 1,A1", `"'10E01","Rao, Asha","no","10 E","Room 1","A2"`]
+  expect not tab.is_checked("Lock the seating")
 }
 
 test "a new exam in the same rooms asks first, and keeps the broken seats" {
