@@ -1,6 +1,7 @@
 import test_tabs { css, open_tab }
+import ./rules/builders { with_one_sitting }
 import ./rules/room { Layout }
-import ./rules/sketch { exam_in, with_one_sitting }
+import ./rules/sketch { exam_in }
 import ./views/scheduling { add_paper, add_sitting, papers }
 import ./views/visit { drawn_rows, open_with, seat }
 

@@ -1,9 +1,11 @@
 import ./brush { Stroke, whole }
+import ./builders { blank_hall, checker, sit, with_classes, with_grades, with_upstairs }
 import ./place { NeighborRule }
-import ./room { Layout, clashes }
+import ./room { clashes }
+import ./samples { tangled }
 import ./schools { made_up_exam, made_up_week, must_sit_apart }
 import ./sitting { Draft }
-import ./sketch { checker, exam_in, picture, sit, tangled, whereabouts, with_grades, with_upstairs }
+import ./sketch { exam_in, picture, whereabouts }
 import ./student { Student }
 
 fn blank(rows: Size) -> List<Text> { List.filled(rows, ".. ..") }
@@ -238,16 +240,7 @@ test "and in a hall that's too small, whoever has access needs and whichever roo
 
 // Blank rooms of 36 seats with their usual marks, of which those with these ids are upstairs.
 fn classrooms(count: Size, upstairs: [Int], sizes: [Int], with_needs: [Str]) -> Exam {
-  var exam = exam_in([], sizes)
-  for number in 1..=count {
-    _ = exam.add_room("Room {number}", Layout {
-      rows: 6,
-      benches: 3,
-      bench_size: 2,
-      door: :front_left,
-    })
-  }
-
+  var exam = with_classes(blank_hall(count), sizes)
   for roll in with_needs { exam.set_access(roll, true) }
   with_upstairs(exam, upstairs)
 }

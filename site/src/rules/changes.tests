@@ -3,13 +3,13 @@ import random
 import time
 import ./auto_paint { paint_missing }
 import ./brush { Area, Brush, Cell, Stroke }
+import ./builders { march }
 import ./exam { Exam }
 import ./locking { with_move }
 import ./place { ClassId, Place, Reach, RoomId }
 import ./room { Layout }
 import ./schools { made_up_draft, made_up_layout }
 import ./sitting { Draft, PaperId, SittingId }
-import ./sketch { march }
 import ./student { Student }
 
 pub type Change =

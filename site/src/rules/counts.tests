@@ -1,8 +1,9 @@
+import ./builders { sit, with_one_sitting }
 import ./locking { settled }
 import ./room { Layout, Marks }
 import ./schools { made_up_exam, made_up_week, class_ids }
 import ./sitting { Draft }
-import ./sketch { exam_in, sit, with_one_sitting }
+import ./sketch { exam_in }
 import ./student { Student }
 
 fn sums(lines: [Copies]) -> List<Text> {

@@ -1,5 +1,6 @@
+import ./builders { march }
+import ./samples { exam_week }
 import ./sitting { Draft, SittingId }
-import ./sketch { exam_week, march }
 import ./student { Student }
 
 // Each paper with those who write it, as in "Hindi: 9A01, 9A03–9A04".

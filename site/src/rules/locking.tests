@@ -1,11 +1,12 @@
 import random
+import ./builders { with_one_sitting }
 import ./changes { Change, made_up_change }
 import ./counts { copies_to_print }
 import ./register { register }
 import ./room_lists { groups, rosters }
 import ./schools { made_up_week, must_sit_apart }
 import ./seating { Placement }
-import ./sketch { exam_in, whereabouts, with_one_sitting }
+import ./sketch { exam_in, whereabouts }
 
 // Each seated student's seat as it's printed, as in "Room 1, A2".
 fn printed_seats(exam: Exam) -> Map<Text, Text> {

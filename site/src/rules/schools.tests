@@ -1,11 +1,11 @@
 // Makes up untidy exams for generated tests. A generated Exam would seldom seat anyone, since its
 // paint and its students would have different classes.
 import random
+import ./builders { march, with_upstairs }
 import ./exam { Exam }
 import ./place { ClassId, NeighborRule, Reach }
 import ./room { Door, Layout, Marks, Room }
 import ./sitting { Draft }
-import ./sketch { march, with_upstairs }
 import ./student { Student }
 
 pub const class_ids = [2, 3, 4]

@@ -1,8 +1,9 @@
+import ./builders { with_upstairs }
 import ./exam { Exam }
 import ./place { Place }
 import ./room { Room }
 import ./schools { made_up_week, must_sit_apart }
-import ./sketch { exam_in, sketch, whereabouts, with_upstairs }
+import ./sketch { exam_in, sketch, whereabouts }
 
 fn pupil(roll: Str, class: Int, needs_access: Bool = false) -> Student {
   Student { roll, class, needs_access }

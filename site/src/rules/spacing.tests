@@ -1,9 +1,11 @@
+import ./builders { sit }
 import ./exam { Exam }
 import ./locking { describe_moves, settled, with_move }
 import ./room { clashes }
+import ./samples { exam_week }
 import ./schools { class_ids, made_up_exam, made_up_week, must_sit_apart }
 import ./sitting { Draft }
-import ./sketch { exam_in, exam_week, sit, whereabouts }
+import ./sketch { exam_in, whereabouts }
 import ./student { Student }
 
 const english = Draft { name: "English", classes: [2, 3] }

@@ -1,6 +1,7 @@
 // How the sheets lie on paper, which takes a real browser.
 import test_tabs { BrowserTab, css }
-import ../rules/sketch { exam_in, with_one_sitting }
+import ../rules/builders { with_one_sitting }
+import ../rules/sketch { exam_in }
 import ../rules/student { Student }
 import ../views/visit { open_with }
 

@@ -1,8 +1,10 @@
 // The sheets that are for a sitting, with answers that were worked out by hand.
 import test_tabs { BrowserTab, css }
+import ../rules/builders { sit }
 import ../rules/exam { Exam }
+import ../rules/samples { exam_week }
 import ../rules/sitting { Draft }
-import ../rules/sketch { exam_in, exam_week, sit }
+import ../rules/sketch { exam_in }
 import ../rules/student { Student }
 import ../views/scheduling { add_sitting, change_date }
 import ../views/visit { open_with, saved_exam }

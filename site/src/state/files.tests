@@ -1,5 +1,5 @@
 import test_tabs { BrowserTab, css, open_tab }
-import ../rules/sketch { exam_week, two_rooms }
+import ../rules/samples { exam_week, two_rooms }
 import ../views/scheduling { papers }
 import ../views/visit { drawn_rows, open_with, saved_exam }
 

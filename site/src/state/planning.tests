@@ -1,11 +1,11 @@
 import test_tabs { BrowserTab, css }
+import ../rules/builders { blank_hall, checker, sit, with_grades, with_upstairs }
 import ../rules/exam { Exam }
 import ../rules/place { NeighborRule }
 import ../rules/room { Layout }
+import ../rules/samples { tangled }
 import ../rules/sitting { Draft }
-import ../rules/sketch {
-  blank_hall, checker, exam_in, sit, tangled, whereabouts, with_grades, with_upstairs,
-}
+import ../rules/sketch { exam_in, whereabouts }
 import ../views/visit { drawn_rows, open_with, saved_exam }
 
 with test_tabs

@@ -1,5 +1,6 @@
 import test_tabs { BrowserTab, css, open_blank_tab }
-import ../rules/sketch { exam_in, full_and_locked }
+import ../rules/samples { full_and_locked }
+import ../rules/sketch { exam_in }
 import ../rules/student { Student }
 import ../views/visit { drawn_rows, seat }
 

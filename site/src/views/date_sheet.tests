@@ -1,5 +1,6 @@
 import test_tabs { BrowserTab, css }
-import ../rules/sketch { exam_in, exam_week }
+import ../rules/samples { exam_week }
+import ../rules/sketch { exam_in }
 import ./scheduling { add_sitting, change_date, open_date_sheet, papers }
 import ./visit { open_with, saved_exam }
 

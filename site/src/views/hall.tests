@@ -1,6 +1,7 @@
 import test_tabs { BrowserTab, css, open_tab, role }
+import ../rules/builders { with_one_sitting }
 import ../rules/room { Layout }
-import ../rules/sketch { exam_in, with_one_sitting }
+import ../rules/sketch { exam_in }
 import ./visit { drawn_rows, open_with, saved_picture, seat }
 
 with test_tabs

@@ -1,6 +1,7 @@
 import test_tabs { BrowserTab, css, wait }
+import ../rules/builders { sit }
 import ../rules/sitting { Draft }
-import ../rules/sketch { exam_in, sit }
+import ../rules/sketch { exam_in }
 import ./scheduling { add_paper, add_sitting, open_date_sheet }
 import ./visit { drawn_rows, open_with, seat }
 

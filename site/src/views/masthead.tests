@@ -1,11 +1,12 @@
 import json
 import random
 import test_tabs { BrowserTab, css, open_blank_tab, open_tab }
+import ../rules/builders { sit }
 import ../rules/changes { made_up_change }
 import ../rules/exam { Exam }
 import ../rules/locking { settled }
 import ../rules/schools { made_up_week }
-import ../rules/sketch { exam_in, sit }
+import ../rules/sketch { exam_in }
 import ../rules/student { Student }
 import ./visit { drawn_rows, open_with, saved_picture, seat }
 

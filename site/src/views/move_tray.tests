@@ -1,5 +1,7 @@
 import test_tabs { BrowserTab, css, wait }
-import ../rules/sketch { exam_in, full_and_locked, with_one_sitting }
+import ../rules/builders { with_one_sitting }
+import ../rules/samples { full_and_locked }
+import ../rules/sketch { exam_in }
 import ./visit { drawn_rows, open_with, saved_exam, seat }
 
 with test_tabs

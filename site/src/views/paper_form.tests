@@ -1,8 +1,10 @@
 import json
 import test_tabs { BrowserTab, css }
+import ../rules/builders { sit }
 import ../rules/class_list { read_class_list, with_class }
 import ../rules/exam { Exam }
-import ../rules/sketch { exam_in, exam_week, sit, two_rooms }
+import ../rules/samples { exam_week, two_rooms }
+import ../rules/sketch { exam_in }
 import ./scheduling { add_paper, add_sitting, fill_in, open_date_sheet, papers }
 import ./visit { open_with, saved_exam }
 

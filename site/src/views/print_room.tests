@@ -1,5 +1,7 @@
 import test_tabs { BrowserTab, css, open_tab }
-import ../rules/sketch { exam_in, full_and_locked, sit, with_one_sitting }
+import ../rules/builders { sit, with_one_sitting }
+import ../rules/samples { full_and_locked }
+import ../rules/sketch { exam_in }
 import ../rules/student { Student }
 import ../state/screen { Step }
 import ./scheduling { add_sitting }

@@ -1,6 +1,6 @@
 // Helpers that work the Date sheet screen, for the page's tests.
 import test_tabs { BrowserTab, css, role }
-import ../rules/sketch { exam_week }
+import ../rules/samples { exam_week }
 import ./visit { open_with }
 
 pub fn open_date_sheet() -> BrowserTab {

@@ -1,10 +1,10 @@
 // Rooms that are upstairs, by the page's own controls.
 import json
 import test_tabs { BrowserTab, css, open_tab }
+import ../rules/builders { blank_hall, with_grades, with_one_sitting, with_upstairs }
 import ../rules/exam { Exam }
-import ../rules/room { Layout }
-import ../rules/student { Student }
-import ../rules/sketch { exam_in, two_rooms, with_one_sitting, with_upstairs }
+import ../rules/samples { two_rooms }
+import ../rules/sketch { exam_in }
 import ./visit { open_with, saved_exam, seat }
 
 with test_tabs
@@ -134,23 +134,7 @@ test "a mark near the door is kept upstairs, and says that it doesn't count ther
 }
 
 test "Repaint seats everyone, and gives those with access needs the door downstairs" {
-  var exam = exam_in([], [])
-  for number in 1..=3 {
-    _ = exam.add_room("Room {number}", Layout {
-      rows: 6,
-      benches: 3,
-      bench_size: 2,
-      door: :front_left,
-    })
-  }
-
-  for grade in 6..=9 {
-    class = exam.add_class("Class {grade}", "C{grade}")
-    for n in 1..=24 {
-      expect exam.enroll(Student { roll: "{grade}A{n.zero_pad(2)}", class })
-    }
-  }
-
+  var exam = with_grades(blank_hall(3), [24, 24, 24, 24], from: 6)
   for roll in ["7A05", "9A20"] { exam.set_access(roll, true) }
   tab = open_with(with_upstairs(exam, [2, 3]))
   tab.click("Repaint all rooms for me")
