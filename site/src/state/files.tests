@@ -1,7 +1,7 @@
 import test_tabs { BrowserTab, css, open_tab }
 import ../rules/samples { exam_week, two_rooms }
 import ../views/scheduling { papers }
-import ../views/visit { drawn_rows, open_with, saved_exam }
+import ../views/visit { drawn_rows, open_file, open_with, saved_exam }
 
 with test_tabs
 
@@ -18,10 +18,7 @@ fn opened_from(source: Source, save: [u8]) -> BrowserTab {
   match source {
     :safe_place => tab.store(:unsent, "exam", text)
     :older_place => tab.store(:local, "exam", text)
-    :saved_copy => {
-      tab.add_file("copy.json", "application/json", "\{\"exam_hall_seating\":{text}}".bytes)
-      tab.type(css("header input[type=file]"), "copy.json")
-    }
+    :saved_copy => open_file(tab, "\{\"exam_hall_seating\":{text}}")
   }
 
   tab.reload()
@@ -76,8 +73,7 @@ test "a copy keeps the date sheet, and is named for its first day" {
   expect tab.downloads()[0].name == "seating-2027-03-08.json"
 
   other = open_tab("/", browser: "office")
-  other.add_file("copy.json", "application/json", tab.downloads()[0].body)
-  other.type(css("header input[type=file]"), "copy.json")
+  open_file(other, tab.downloads()[0].body)
   expect saved_exam(other) == exam_week()
 }
 

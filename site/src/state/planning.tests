@@ -49,10 +49,20 @@ test "Repaint leaves a student downstairs whom the teacher has put there by hand
 }
 
 fn check_refused(button: Str, exam: Exam, why: Str) {
-  tab = after_choosing(button, exam)
+  tab = open_with(exam)
+  at_first = drawn_rows(tab)
+  tab.click(button)
   if exam.is_locked { tab.click("Repaint") }
   expect tab.texts(css(".toast")) == ["{why}, so nothing was changed. ×"]
-  expect saved_exam(tab) == exam and tab.is_disabled("Undo")
+  expect saved_exam(tab) == exam and tab.is_disabled("Undo") and drawn_rows(tab) == at_first
+}
+
+test "a repaint that would seat fewer changes nothing, and gives both counts" {
+  var exam = exam_in([["aba", "cdc"]], [2, 1, 2, 1])
+  exam.rule.reach = :all_round
+  if each(true, false) { exam.lock() }
+  expect drawn_rows(open_with(exam)) == ["101 C1|201 C2|102 C1", "301 C3|401 C4|302 C3"]
+  check_refused(repaint_all, exam, "Repainting would seat 5 students, where 6 are seated now")
 }
 
 const bad_tie = "Repainting would seat no more students, and would leave more with access needs upstairs or unseated."

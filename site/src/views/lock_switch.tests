@@ -1,6 +1,6 @@
 import test_tabs { BrowserTab, css, wait }
 import ../rules/sketch { exam_in, sketch }
-import ./visit { drawn_rows, open_with, saved_exam, seat }
+import ./visit { drawn_rows, open_with, seat }
 
 with test_tabs
 
@@ -71,17 +71,4 @@ test "a student stays put in a locked exam that was edited by hand" {
   tab.click("Broken")
   tab.click(seat("A1"))
   expect drawn_rows(tab) == ["C1|201 C2|102 C1|202 C2|101 C1|203 C2"]
-}
-
-test "a repaint that would seat fewer changes nothing, and gives both counts" {
-  var exam = exam_in([["aba", "cdc"]], [2, 1, 2, 1])
-  exam.rule.reach = :all_round
-  if each(true, false) { exam.lock() }
-  tab = open_with(exam)
-  tab.click("Repaint all rooms for me")
-  if exam.is_locked { tab.click("Repaint") }
-  expect drawn_rows(tab) == ["101 C1|201 C2|102 C1", "301 C3|401 C4|302 C3"]
-  expect saved_exam(tab) == exam and tab.is_disabled("Undo")
-  expect tab.texts(css(".toast"))
-    == ["Repainting would seat 5 students, where 6 are seated now, so nothing was changed. ×"]
 }

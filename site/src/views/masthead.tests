@@ -8,18 +8,13 @@ import ../rules/locking { settled }
 import ../rules/schools { made_up_week }
 import ../rules/sketch { exam_in }
 import ../rules/student { Student }
-import ./visit { drawn_rows, open_with, saved_picture, seat }
+import ./visit { drawn_rows, open_file, open_with, saved_picture, seat }
 
 with test_tabs
 
 fn choose(tab: BrowserTab, item: Str) {
   tab.click("File")
   tab.click(item)
-}
-
-fn open_file(tab: BrowserTab, contents: [u8]) {
-  tab.add_file("copy.json", "application/json", contents)
-  tab.type(css("header input[type=file]"), "copy.json")
 }
 
 test "a saved copy opens in another browser" {

@@ -5,7 +5,7 @@ import ../rules/builders { blank_hall, with_grades, with_one_sitting, with_upsta
 import ../rules/exam { Exam }
 import ../rules/samples { two_rooms }
 import ../rules/sketch { exam_in }
-import ./visit { open_with, saved_exam, seat }
+import ./visit { open_file, open_with, saved_exam, seat }
 
 with test_tabs
 
@@ -37,8 +37,7 @@ test "it stays upstairs after a resize, a reload, in a copy, and in a new exam i
 
   for control in ["File", "Save a copy"] { tab.click(control) }
   other = open_tab("/", browser: "office")
-  other.add_file("copy.json", "application/json", tab.downloads()[0].body)
-  other.type(css("header input[type=file]"), "copy.json")
+  open_file(other, tab.downloads()[0].body)
   expect listed_upstairs(other) == ["Room 1"]
 
   for control in ["File", "New exam in these rooms", "Replace", "Seats"] { tab.click(control) }

@@ -13,6 +13,12 @@ pub fn open_with(exam: Exam) -> BrowserTab {
   tab
 }
 
+// Chooses Open a saved copy, and picks a file that has these contents.
+pub fn open_file(tab: BrowserTab, contents: [u8]) {
+  tab.add_file("copy.json", "application/json", contents)
+  tab.type(css("header input[type=file]"), "copy.json")
+}
+
 // The target for a seat such as "B4".
 pub fn seat(label: Str) -> Text { css(".seat[aria-label^='{label}:']") }
 
