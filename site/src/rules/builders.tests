@@ -2,17 +2,15 @@
 import time
 import ./brush { Stroke, whole }
 import ./exam { Exam }
-import ./room { Layout }
+import ./room { Layout, Room }
 import ./sitting { Draft }
 import ./student { Student }
 
 // Blank rooms with three benches across, and their usual marks.
 pub fn blank_hall(room_count: Size, rows: Size = 6, bench_size: Size = 2) -> Exam {
   var exam = Exam()
-  for number in 1..=room_count {
-    _ = exam.add_room("Room {number}", Layout { rows, benches: 3, bench_size, door: :front_left })
-  }
-
+  layout = Layout { rows, benches: 3, bench_size, door: :front_left }
+  for number in 1..=room_count { _ = exam.add_room(Room("Room {number}", layout)) }
   exam
 }
 

@@ -69,10 +69,9 @@ test "just as many more students get seats as there are said to be to spare" (
 
 // A room of one seat, which can't clash with anything.
 fn add_seat(edit exam: Exam, class: ClassId) {
-  layout = Layout { rows: 1, benches: 1, bench_size: 1, door: :front_left }
-  var room = Room(exam.add_room("Annex", layout), "Annex", layout)
+  var room = Room("Annex", Layout { rows: 1, benches: 1, bench_size: 1, door: :front_left })
   room.mark(0, 0, Marks { class })
-  exam.put_room(room)
+  _ = exam.add_room(room)
 }
 
 test "painting the seats that are short and blocked seats everyone, with none to spare" (

@@ -4,7 +4,7 @@ import time
 import ./class { Class, color_count }
 import ./place { NeighborRule, ClassId, Place, RoomId }
 import ./rolls { roll_order }
-import ./room { Layout, Marks, Room, Seat, Spares }
+import ./room { Room, Seat, Spares }
 import ./seating { Seating, fill }
 import ./sitting { Draft, Objection, PaperId, Sitting, SittingId, is_put }
 import ./spacing { Spacing }
@@ -249,9 +249,10 @@ pub fn Exam.room_name(self, place: Place) -> Text {
   @room(place.room)?.name else panic("a seat is always in one of the exam's rooms")
 }
 
-pub fn Exam.add_room(edit self, name: Str, layout: Layout) -> RoomId {
-  id = (@rooms.map(room => room.id).max() else 0) + 1
-  @rooms.push(Room(id, name, layout))
+// Puts the room last in the list, and gives it an id of its own.
+pub fn Exam.add_room(edit self, room: Room) -> RoomId {
+  id = (@rooms.map(other => other.id).max() else 0) + 1
+  @rooms.push(room.with_id(id))
   id
 }
 

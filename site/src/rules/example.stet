@@ -57,12 +57,7 @@ pub fn example() -> Exam {
     Draft { name: "English", classes: [science, commerce] },
   ])
 
-  classroom = Layout { rows: 6, benches: 3, bench_size: 2, door: :front_left }
-  add_room(edit exam, "Room 101", Layout { ..classroom, benches: 4 }, broken: [(3, 5)])
-  add_room(edit exam, "Room 102", Layout { ..classroom, door: :front_right })
-  add_room(edit exam, "Room 103", classroom, broken: [(5, 0), (5, 1)])
-  add_room(edit exam, "Library", Layout { rows: 5, benches: 3, bench_size: 3, door: :back_left })
-  add_room(edit exam, "Science Lab", Layout { ..classroom, rows: 5 })
+  for room in rooms() { _ = exam.add_room(room) }
   paint_missing(edit exam) catch _ { panic("nobody had a seat to lose") }
   exam
 }
@@ -89,11 +84,20 @@ fn add_day(edit exam: Exam, day_of_march: Int, papers: [Draft]) {
   }
 }
 
-fn add_room(edit exam: Exam, name: Str, layout: Layout, broken: List<(Size, Size)> = []) {
-  id = exam.add_room(name, layout)
-  var room = Room(id, name, layout)
-  for (row, column) in broken { room.mark(row, column, Marks { is_broken: true }) }
-  exam.put_room(room)
+fn rooms() -> List<Room> {
+  classroom = Layout { rows: 6, benches: 3, bench_size: 2, door: :front_left }
+  [
+    with_broken(Room("Room 101", Layout { ..classroom, benches: 4 }), [(3, 5)]),
+    Room("Room 102", Layout { ..classroom, door: :front_right }),
+    with_broken(Room("Room 103", classroom), [(5, 0), (5, 1)]),
+    Room("Library", Layout { rows: 5, benches: 3, bench_size: 3, door: :back_left }),
+    Room("Science Lab", Layout { ..classroom, rows: 5 }),
+  ]
+}
+
+fn with_broken(take room: Room, seats: [(Size, Size)]) -> Room {
+  for (row, column) in seats { room.mark(row, column, Marks { is_broken: true }) }
+  room
 }
 
 test "the example seats everyone, and those with access needs are near a door" {

@@ -52,13 +52,14 @@ pub type Room {
 
 pub Room is Json
 
-// A new room is unpainted, and the bench beside its door is marked as near the door.
-pub fn Room.new(id: RoomId, name: Str, layout: Layout) -> Room {
+// A new room is unpainted, and the bench beside its door is marked as near the door. It gets its
+// real id when it's added to an exam.
+pub fn Room.new(name: Str, layout: Layout) -> Room {
   grid = List.filled_by(layout.rows, row => List.filled_by(layout.columns(), column => {
     Marks { is_near_door: layout.is_door_bench(row, column) }
   }))
 
-  Room { id, name, layout, grid }
+  Room { id: 0, name, layout, grid }
 }
 
 fn Layout.is_door_bench(self, row: Int, column: Int) -> Bool {
@@ -99,7 +100,7 @@ fn Layout.door_corner(self) -> (Int, Int) {
   (if @door.is_at_front { 0 } else { @rows - 1 }, if @door.is_on_left { 0 } else { @columns() - 1 })
 }
 
-pub fn Room.copied_as(self, id: RoomId, name: Str) -> Room { Room { ..self, id, name } }
+pub fn Room.with_id(self, id: RoomId) -> Room { Room { ..self, id } }
 
 pub fn Room.mark(edit self, row: Size, column: Size, marks: Marks) {
   require row < @layout.rows and column < @layout.columns()

@@ -36,7 +36,7 @@ fn near_door(room: Room) -> List<Text> {
 
 test "the bench by the door is marked, and the marks follow the door" {
   layout = Layout { rows: 2, benches: 2, bench_size: 2, door: :front_left }
-  room = Room(1, "Lab", layout)
+  room = Room("Lab", layout)
   expect near_door(room) == ["DD..", "...."]
   expect near_door(room.rearranged(Layout { ..layout, door: :back_right })) == ["....", "..DD"]
 }

@@ -21,13 +21,13 @@ pub fn made_up_exam(seed: u32) -> Exam {
 
   for number in 1..=3 {
     layout = made_up_layout(edit rng)
-    var room = Room(exam.add_room("", layout), "Room {number}", layout)
+    var room = Room("Room {number}", layout)
     if rng.below(2) == 0 { room.spares = rng.below(8) }
     for row in 0..layout.rows {
       for column in 0..layout.columns() { room.mark(row, column, made_up_marks(edit rng)) }
     }
 
-    exam.put_room(room)
+    _ = exam.add_room(room)
   }
 
   exam.move_room(3, 0)

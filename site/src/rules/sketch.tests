@@ -14,7 +14,7 @@ pub fn sketch(rows: [Str], id: Int = 1) -> Room {
     door: :front_left,
   }
 
-  var room = Room(id, "Room {id}", layout)
+  var room = Room("Room {id}", layout).with_id(id)
   for row, line in rows {
     for column, letter in line.replace(" ", "").bytes { room.mark(row, column, marks_for(letter)) }
   }
@@ -47,11 +47,7 @@ fn letter_for(marks: Marks) -> Text {
 // for class a, from 201 for class b, and so on.
 pub fn exam_in(rooms: [List<Text>], enrollment: [Int]) -> Exam {
   var exam = with_classes(Exam(), enrollment)
-  for rows in rooms {
-    id = exam.add_room("", sketch(rows).layout)
-    exam.put_room(sketch(rows, id: id))
-  }
-
+  for at, rows in rooms { _ = exam.add_room(sketch(rows, id: at + 1)) }
   exam
 }
 

@@ -2,7 +2,7 @@ import test_tabs { BrowserTab, css }
 import ../rules/builders { blank_hall, checker, sit, with_grades, with_upstairs }
 import ../rules/exam { Exam }
 import ../rules/place { NeighborRule }
-import ../rules/room { Layout }
+import ../rules/room { Layout, Room }
 import ../rules/samples { tangled }
 import ../rules/sitting { Draft }
 import ../rules/sketch { exam_in, whereabouts }
@@ -71,7 +71,8 @@ const bad_tie = "Repainting would seat no more students, and would leave more wi
 // way.
 test "Repaint changes nothing if it would only send someone upstairs, and says who" {
   var exam = with_grades(blank_hall(1, rows: 3), [9, 9, 12])
-  larger = exam.add_room("Room 2", Layout { rows: 4, benches: 3, bench_size: 2, door: :front_left })
+  layout = Layout { rows: 4, benches: 3, bench_size: 2, door: :front_left }
+  larger = exam.add_room(Room("Room 2", layout))
   exam = with_upstairs(exam, [larger])
   checker(edit exam, 1, [2])
   checker(edit exam, larger, [1, 3])

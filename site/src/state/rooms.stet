@@ -26,29 +26,23 @@ pub fn unused_name() -> Text {
 // Adds the room if `id` is none, or if another tab has removed it meanwhile.
 pub fn save(id: RoomId?, name: Str, layout: Layout, spares: Spares?, is_upstairs: Bool) {
   store.change(exam => {
-    var room = if exam.rooms.first_where(room => room.id == id) is some(existing) {
-      if existing.layout.door != layout.door {
-        toasts.show("The door has moved, so the marks near the door have started over.")
-      }
+    existing: read Room? = exam.rooms.first_where(room => room.id == id)
+    var room = existing?.rearranged(layout) else Room(name, layout)
+    (room.name, room.spares, room.is_upstairs) = (name, spares, is_upstairs)
+    if existing is none { return screen.open_room(exam.add_room(room)) }
 
-      existing.rearranged(layout)
-    } else {
-      Room(exam.add_room(name, layout), name, layout)
+    if existing?.layout.door != layout.door {
+      toasts.show("The door has moved, so the marks near the door have started over.")
     }
 
-    (room.name, room.spares, room.is_upstairs) = (name, spares, is_upstairs)
     screen.open_room(room.id)
     exam.put_room(room)
   })
 }
 
-pub fn duplicate(room: Room) {
-  name = unused_name()
-  store.change(exam => {
-    id = exam.add_room(name, room.layout)
-    exam.put_room(room.copied_as(id, name))
-    screen.open_room(id)
-  })
+pub fn duplicate(take room: Room) {
+  room.name = unused_name()
+  store.change(exam => screen.open_room(exam.add_room(room)))
 }
 
 pub fn remove(room: Room) {

@@ -1,6 +1,6 @@
 import test_tabs { BrowserTab, css, open_tab, role }
 import ../rules/builders { with_one_sitting }
-import ../rules/room { Layout }
+import ../rules/room { Layout, Room }
 import ../rules/sketch { exam_in }
 import ./visit { drawn_rows, open_with, saved_picture, seat }
 
@@ -95,7 +95,7 @@ fn check_near_door(tab: BrowserTab, labels: [Str]) {
 
 test "the teacher's marks near a back door outlast a new row, but not another door" {
   var exam = exam_in([], [])
-  _ = exam.add_room("Lab", Layout { rows: 3, benches: 2, bench_size: 2, door: :back_left })
+  _ = exam.add_room(Room("Lab", Layout { rows: 3, benches: 2, bench_size: 2, door: :back_left }))
   tab = open_with(exam)
   tab.click("Near door")
   tab.press_in(seat("A4"), "enter")
