@@ -250,7 +250,7 @@ fn seats_with_needs(exam: Exam) -> List<Text> {
   placed.map(p => "{p.seat.place.room}:{p.seat.place.label()}").sorted()
 }
 
-test "seats near the door are set aside downstairs, and as before if no room is upstairs" {
+test "seats near the door are set aside downstairs, and among classmates if no room is upstairs" {
   exam = classrooms(3, [2, 3], [24, 24, 24, 24], ["205", "420"])
   expect seats_with_needs(painted(exam)) == ["1:A1", "1:A2"]
   expect seats_with_needs(painted(with_upstairs(exam, []))) == ["3:A1", "3:A2"]

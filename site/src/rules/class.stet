@@ -9,12 +9,13 @@ pub const color_count = 10
 // `code` is the short name that's shown on a seat.
 pub data Class is Json { key id: ClassId, name: Text, code: Text, color: Int }
 
-// Makes "9 MAT" of "Class 9 Mathematics", and "10 SS" of "Class 10 Social Science".
+// The grade, and then the start of the stream's name or its initials. So "11 Science" is "11 SCI",
+// and "Class 12 Home Science" is "12 HS".
 pub fn suggest_code(name: Str) -> Text {
   words = name.words().list().filter(word => not is_filler(word))
   grade = words.first_where(word => is_grade(word))
-  subject = words.filter(word => word != grade)
-  letters = if subject is [only] { start_of(only, 3) } else { start_of(initials(subject), 3) }
+  stream = words.filter(word => word != grade)
+  letters = if stream is [only] { start_of(only, 3) } else { start_of(initials(stream), 3) }
   unicode.upper("{start_of(grade else "", 4)} {letters}".trim())
 }
 
@@ -37,8 +38,9 @@ fn start_of(word: Str, count: Size) -> Text {
   start
 }
 
-expect suggest_code("Class 9 Mathematics") == "9 MAT"
-expect suggest_code("Class 10 Social Science") == "10 SS"
-expect suggest_code("Std. XII Physics") == "XII PHY"
-expect suggest_code("Art") == "ART"
+expect suggest_code("Class 9") == "9"
+expect suggest_code("Class 11 Science") == "11 SCI"
+expect suggest_code("Class 12 Home Science") == "12 HS"
+expect suggest_code("Std. XII Commerce") == "XII COM"
+expect suggest_code("Arts") == "ART"
 expect suggest_code("") == ""

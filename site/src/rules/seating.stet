@@ -113,7 +113,7 @@ pub fn fill(students: [Student], seats: [Seat], spacing: Spacing) -> Seating {
     invariant seating.honors_locks(students, seats)
     invariant every p in seating.placed { p.student.needs_access or p.is_locked() }
 
-    seating.seat_near_door(student)
+    seating.seat_within_easy_reach(student)
   }
 
   for at, student in others {
@@ -182,7 +182,7 @@ fn Seating.seat_in_order(edit self, student: Student) {
   if found is some(seat) { @give(student, seat) } else { @unseated.push(student) }
 }
 
-fn Seating.seat_near_door(edit self, student: Student) {
+fn Seating.seat_within_easy_reach(edit self, student: Student) {
   found = easiest_to_reach(@open.filter(seat => seat.class == student.class))
   if found is some(seat) { @give(student, seat) } else { @unseated.push(student) }
 }
@@ -202,7 +202,7 @@ fn easiest_to_reach(seats: [Seat]) -> Seat? {
     }
   }
 
-  // With no seat upstairs, it's the choice that was made before rooms had floors.
+  // With no seat upstairs, it's the first that's near the door, or else the first of the closest.
   claim if seats.all(seat => not seat.is_upstairs) {
     result
       == if seats.any(seat => seat.is_near_door) {
