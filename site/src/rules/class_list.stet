@@ -4,14 +4,9 @@ import csv
 import unicode
 import ./exam { Exam }
 import ./place { ClassId }
-import ./rolls { as_ranges, next_roll, roll_order, split_roll }
+import ./ranges { max_range, meaning_of }
+import ./rolls { as_ranges, has_digit, max_roll_size, roll_order }
 import ./student { Student }
-
-// No class is this large, so a longer range is a slip of the finger.
-const max_range = 1000
-
-// A longer roll number wouldn't fit on a seat.
-pub const max_roll_size = 16
 
 const heading_words = ["roll", "rolls", "rollno", "rollnum", "rollnumber", "enrollment"]
 
@@ -145,8 +140,6 @@ fn words_of(text: Str) -> List<Text> {
   spaced.words().list().map(word => "{word}")
 }
 
-fn has_digit(text: Str) -> Bool { text.bytes.any(byte => byte.is_digit()) }
-
 fn has_name(line: Str) -> Bool {
   terms_of(line).any(term => not has_digit(term) and term != "to" and term != "-")
 }
@@ -170,7 +163,7 @@ pub fn read_rolls(text: Str, enrolled: Map<Text, Student>) -> List<Text> {
 fn rolls_on(line: Str, enrolled: Map<Text, Student>) -> List<Text> {
   if has_name(line) {
     student = student_line(line)
-    if not enrolled.has(student.roll.upper_ascii()) and student.may_be_a_range() {
+    if not enrolled.has(student.roll.upper_ascii()) and student.begins_with_a_range() {
       fail Mistake {
         message: "“{student.roll}” isn't enrolled. If it's a range, put it on a line with no name.",
       }
@@ -197,7 +190,7 @@ pub fn write_rolls(rolls: [Text]) -> Text {
 fn read_line(line: Str, prefix: Str) -> List<Entry> {
   if has_name(line) {
     student = student_line(line)
-    if student.may_be_a_range() {
+    if student.begins_with_a_range() {
       fail Mistake { message: "put a range on a line with no name." }
     }
 
@@ -220,6 +213,15 @@ fn read_line(line: Str, prefix: Str) -> List<Entry> {
   }
 
   entries
+}
+
+// The roll numbers that a word stands for, on a line with no name.
+fn expand(word: Str) -> List<Text> {
+  match take meaning_of(word) {
+    :one_roll => [word]
+    :range(rolls) => rolls
+    :bad_range(message) | :roll_or_bad_range(message) => fail Mistake { message }
+  }
 }
 
 // What stands between the text's spaces, tabs and commas, with each dash as a hyphen.
@@ -246,9 +248,12 @@ fn student_line(line: Str) -> StudentLine {
 }
 
 // Only a name shows that something like 2027-09 is one student, and not a mistyped range.
-fn StudentLine.may_be_a_range(self) -> Bool {
-  word = @roll.upper_ascii()
-  (expand(word) != [word]) catch _ { @name.is_empty() or looks_like_a_range(word) }
+fn StudentLine.begins_with_a_range(self) -> Bool {
+  match meaning_of(@roll.upper_ascii()) {
+    :one_roll => false
+    :range(_) | :bad_range(_) => true
+    :roll_or_bad_range(_) => @name.is_empty()
+  }
 }
 
 fn StudentLine.entry(self, prefix: Str) -> Entry {
@@ -327,70 +332,4 @@ pub fn read_roll(typed: Str, prefix: Str = "") -> Text {
   }
 
   roll
-}
-
-// Lists a range such as "9A01-9A40" or "9A01-40". In "9A-01", the hyphen is just part of the roll.
-fn expand(word: Str) -> List<Text> {
-  var could_be_range = false
-  for at in 1..word.size {
-    if word[at] != '-' or not word[at - 1].is_digit() { continue }
-    could_be_range = true
-    if range(word[..at], word[at + 1..]) is some(rolls) { return rolls }
-  }
-
-  if could_be_range {
-    fail Mistake { message: "“{word}” isn't a range that runs upward, by {max_range} at most." }
-  }
-
-  if looks_like_a_range(word) {
-    fail Mistake {
-      message: "“{word}” looks like a range. Write one as 9A01-9A40, or list each roll number.",
-    }
-  }
-
-  [word]
-}
-
-// Whether the word is two roll numbers of one kind, as in "101A-140A" or "101TO140". Two plain
-// numbers round a hyphen don't count, since 2027-09 could be one student.
-fn looks_like_a_range(word: Str) -> Bool {
-  // A longer word is refused anyway, and would be slow to try.
-  if word.size > 2 * max_roll_size + "TO".size { return false }
-  for at in 1..word.size {
-    if word[at] == '-' {
-      first = outline(word[..at])
-      if first.has('0') and first.size > 1 and first == outline(word[at + 1..]) { return true }
-    } else if word.bytes[at..].starts_with("TO") and has_digit(word[at..]) {
-      if word[at - 1].is_digit() or outline(word[..at]) == outline(word[at + 2..]) { return true }
-    }
-  }
-
-  false
-}
-
-// Writes each number as 0, and each section after a number as A, so "S9B14" is "S0A0".
-fn outline(roll: Str) -> List<u8> {
-  var shape = List<u8>()
-  for byte in roll.bytes {
-    mark: u8 = match byte {
-      '0'..='9' => '0'
-      'A'..='Z' if shape.has('0') => 'A'
-      else => byte
-    }
-
-    if shape.last() != mark { shape.push(mark) }
-  }
-
-  shape
-}
-
-fn range(first: Str, last: Str) -> List<Text>? {
-  ((prefix, from), (last_prefix, to)) = (split_roll(first), split_roll(last))
-  if last_prefix != prefix and last_prefix != "" { return none }
-  steps = try (try to.to_int()).checked_sub(try from.to_int())
-  if not 0 <= steps < max_range { return none }
-
-  var rolls: List<Text> = [first]
-  for at in 0..steps { rolls.push(try next_roll(rolls[at])) }
-  rolls
 }

@@ -1,5 +1,10 @@
 // Roll numbers, such as 1042 or 9A07: their order, and how runs of them are written.
 
+// A longer roll number wouldn't fit on a seat.
+pub const max_roll_size = 16
+
+pub fn has_digit(text: Str) -> Bool { text.bytes.any(byte => byte.is_digit()) }
+
 // Splits "9A07" into "9A" and "07".
 pub fn split_roll(roll: Str) -> (Str, Str) {
   var start = roll.size
