@@ -1,7 +1,8 @@
 // What the page promises a school, for every exam. These follow from the claims in the other files,
 // but are worded without the helpers that the filling uses, so a slip in one of those would show.
 import ./chart { chart }
-import ./class_list { read_class_list, with_class }
+import ./class_list { read_class_list }
+import ./enrolling { with_enrolled }
 import ./exam { Exam }
 import ./place { ClassId }
 import ./register { register }
@@ -20,7 +21,7 @@ pub proof fn everyone_on_an_accepted_list_is_enrolled(
   require exam.classes.has(class)
   claim if read_class_list(text, prefix, exam.students) returns list and list.problems.is_empty() {
     every entry in list.entries {
-      with_class(exam, class, list.entries).students.get(entry.roll) is some(student)
+      with_enrolled(exam, class, list.entries).students.get(entry.roll) is some(student)
         and student.class == class
         and student.needs_access == entry.needs_access
     }

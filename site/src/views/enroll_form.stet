@@ -2,8 +2,9 @@
 import uploads
 import widgets/dialog
 import widgets/toasts
-import ../rules/class_list { read_class_list, with_class }
 import ../rules/class { Class }
+import ../rules/class_list { read_class_list }
+import ../rules/enrolling { with_enrolled }
 import ../rules/rolls { as_ranges }
 import ../state/store
 
@@ -43,7 +44,7 @@ pub view EnrollForm(class: Class, on.close) {
 
   fn enroll() {
     if not @is_ready { return }
-    store.change(exam => exam = with_class(exam, class.id, @list.entries))
+    store.change(exam => exam = with_enrolled(exam, class.id, @list.entries))
     on.close()
   }
 

@@ -3,8 +3,8 @@ import text_search
 import unicode
 import widgets/combobox { MultiSelect, Option }
 import widgets/dialog
-import ../rules/class_list { read_rolls, write_rolls }
 import ../rules/date_sheet { explanation }
+import ../rules/named_rolls { read_rolls, write_rolls }
 import ../rules/sitting { Draft, Paper, Sitting }
 import ../state/sittings
 import ../state/store

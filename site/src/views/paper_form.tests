@@ -1,7 +1,8 @@
 import json
 import test_tabs { BrowserTab, css }
 import ../rules/builders { sit }
-import ../rules/class_list { read_class_list, with_class }
+import ../rules/class_list { read_class_list }
+import ../rules/enrolling { with_enrolled }
 import ../rules/exam { Exam }
 import ../rules/samples { exam_week, two_rooms }
 import ../rules/sketch { exam_in }
@@ -101,7 +102,7 @@ test "a class that's typed and not chosen isn't dropped in silence" {
 
 // Its roll numbers run from 9-1 to 9-20.
 fn hyphenated() -> Exam {
-  var exam = with_class(exam_in([], [0]), 1, read_class_list("1-20", "9-", Map()).entries)
+  var exam = with_enrolled(exam_in([], [0]), 1, read_class_list("1-20", "9-", Map()).entries)
   sit(edit exam, 8, [])
   exam
 }

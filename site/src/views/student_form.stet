@@ -1,8 +1,8 @@
 // The dialog that corrects one student's details.
 import unicode
 import widgets/dialog
-import ../rules/class_list { read_roll }
 import ../rules/student { Student }
+import ../rules/typed_lines { read_roll }
 import ../state/store
 
 pub view StudentForm(student: Student, on.close) {
