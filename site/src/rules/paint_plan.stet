@@ -8,7 +8,7 @@
 //
 // On three-seat benches one lane is longer than the other, and two classes can't always share them
 // out. So if two classes don't fit, each room is also tried as one chessboard, either way round.
-import ./auto_paint { paint_if_clear, would_clash }
+import ./clear_seats { paint_if_clear, would_clash }
 import ./place { NeighborRule, ClassId, Row }
 import ./room { Marks, Room }
 import ./spacing { Spacing }
