@@ -1,7 +1,8 @@
-// Paints blank seats for the students who have none, without making any neighbors clash.
+// Paints blank seats for the students who have none, without making any neighbors clash. paint_plan
+// proposes the paintings. This file takes only what's safe from each, and chooses among them.
 import ./clear_seats { is_clear, paint_if_clear }
 import ./exam { Exam }
-import ./paint_plan { Need, propose }
+import ./paint_plan { propose }
 import ./place { ClassId, Row }
 import ./room { Marks, Room }
 import ./seating { Seating }
@@ -61,7 +62,7 @@ fn auto_paint(edit exam: Exam) {
   claim has_only_gained_paint(old exam, exam)
   claim has_no_seat_to_paint(exam)
 
-  proposals = propose(exam.rooms, needs(exam), exam.spacing())
+  proposals = propose(exam)
   var best = copy exam
   follow(edit best, proposals[0])
   for proposal in proposals[1..] {
@@ -76,6 +77,7 @@ fn auto_paint(edit exam: Exam) {
 }
 
 // Seating more students comes first, and then having more of those with access needs downstairs.
+// This judges a real seating, where the planner's `cost` is only an estimate of the same things.
 fn merit(seating: Seating) -> (Size, Size) {
   (seating.placed.size, downstairs_with_needs(seating).size)
 }
@@ -214,22 +216,6 @@ pub fn repaint(edit exam: Exam) {
   auto_paint(edit fresh)
   check_no_worse(exam.seating(), fresh.seating())
   exam = fresh
-}
-
-// Students with access needs choose first, so one who's upstairs and isn't locked there would take
-// a new seat downstairs, and leave their own to a classmate.
-fn needs(exam: Exam) -> List<Need> {
-  seating = exam.seating()
-  choosers = seating.unseated.filter(student => student.needs_access)
-    + seating.upstairs_with_needs().filter(p => not p.is_locked()).map(p => p.student)
-
-  // With no room upstairs, any seat is downstairs, so there's nothing to set aside for that.
-  has_floors = exam.rooms.any(room => room.is_upstairs)
-  exam.classes.keys().map(class => {
-    seats = seating.unseated.count(student => student.class == class)
-    near_door = min(seats, choosers.count(student => student.class == class))
-    Need { class, seats, near_door, downstairs: if has_floors { near_door } else { 0 } }
-  })
 }
 
 // Copies as much of the proposal's paint as is safe.
