@@ -27,27 +27,34 @@ pub fn nearest_cell(layout: Layout, row: Int, column: Int) -> Cell {
   Cell { row: row.clamp(0, layout.rows - 1), column: column.clamp(0, layout.columns() - 1) }
 }
 
-// A seat's marks hang over its neighbor, which `cell_under` doesn't know. So a pointer that's
-// pressed on a seat is on that seat while it's in one of `places`: where it went down, or a mark.
-pub type Click { cell: Cell, places: List<Rect> }
+// One press of a pointer, from when it goes down on a seat until it's lifted. A seat's marks hang
+// over its neighbor, which `cell_under` doesn't know. So the pointer is still on that seat while
+// it's in one of `click_rects`: round the point where it went down, or on a mark.
+pub type Press { pub readonly pointer: Int, cell: Cell, click_rects: List<Rect> }
 
-pub fn Click.new(cell: Cell, press: PointerEvent, marks: [Rect]) -> Click {
-  (x, y) = (press.client_x - slip, press.client_y - slip)
-  Click { cell, places: marks + [Rect { x, y, width: 2.0 * slip, height: 2.0 * slip }] }
+pub fn Press.new(cell: Cell, event: PointerEvent, marks: [Rect]) -> Press {
+  (x, y) = (event.client_x - slip, event.client_y - slip)
+  around = Rect { x, y, width: 2.0 * slip, height: 2.0 * slip }
+  Press { pointer: event.id, cell, click_rects: marks + [around] }
 }
 
-// This is none if the pointer has been dragged away.
-pub fn Click.cell_at(self, event: PointerEvent) -> Cell? {
-  is_there = @places.any(place => {
-    0.0 <= event.client_x - place.x <= place.width
-      and 0.0 <= event.client_y - place.y <= place.height
+// Once the wheel has turned, the seat may no longer be where it was pressed.
+pub fn Press.become_drag(edit self) { @click_rects = [] }
+
+// Outside the block of benches, `cell` is the nearest seat.
+pub data Aim { cell: Cell, is_outside: Bool }
+
+// `event` is one that the block of benches has heard.
+pub fn Press.aim(self, event: PointerEvent, layout: Layout) -> Aim {
+  is_click = @click_rects.any(rect => {
+    0.0 <= event.client_x - rect.x <= rect.width and 0.0 <= event.client_y - rect.y <= rect.height
   })
 
-  if is_there { @cell } else { none }
+  if is_click { return Aim { cell: @cell, is_outside: false } }
+  Aim { cell: cell_under(event, layout), is_outside: not is_inside(event) }
 }
 
-// `event` is one that the block of benches has heard. Outside that, this gives the nearest seat.
-pub fn cell_under(event: PointerEvent, layout: Layout) -> Cell {
+fn cell_under(event: PointerEvent, layout: Layout) -> Cell {
   bench = share_at(event.x, event.width, layout.benches)
   bench_width = event.width / F64(layout.benches)
   along = event.x - F64(bench) * bench_width - bench_inset
@@ -58,7 +65,7 @@ pub fn cell_under(event: PointerEvent, layout: Layout) -> Cell {
   }
 }
 
-pub fn is_inside(event: PointerEvent) -> Bool {
+fn is_inside(event: PointerEvent) -> Bool {
   0.0 <= event.x <= event.width and 0.0 <= event.y <= event.height
 }
 

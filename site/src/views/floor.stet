@@ -6,8 +6,8 @@ import ../rules/room { Layout, Room }
 import ../state/moving
 import ../state/painting
 import ../state/store
-import ./aim { Click, cell_after, cell_under, is_inside, nearest_cell }
-import ./seat { Key, SeatButton, mark_rects }
+import ./aim { Aim, Press, cell_after, nearest_cell }
+import ./seat { Key, SeatButton, mark_rects, seat_id }
 
 pub view Floor(room: Room) {
   live longest_roll = store.exam.students.keys().map(roll => roll.size).max() else 0
@@ -42,38 +42,35 @@ view Benches(room: Room) {
   var last_focused = Cell { row: 0, column: 0 }
   live cursor = nearest_cell(room.layout, @last_focused.row, @last_focused.column)
 
-  // The pointer that's down. Any other is ignored until it's lifted.
-  var pointer: Int? = none
+  // The press that's under way. While it paints, any other pointer is ignored.
+  var press: Press? = none
 
-  // Where it went down, unless the wheel has turned since, which makes a drag of it.
-  var click: Click? = none
-
-  fn press(cell: Cell, event: PointerEvent) {
-    if event.button != 0 or (store.stroke is not none and @pointer != event.id) { return }
-    @pointer = event.id
-    @click = Click(cell, event, mark_rects(cell))
+  fn begin_press(cell: Cell, event: PointerEvent) {
+    if event.button != 0 or (store.stroke is not none and @press?.pointer != event.id) { return }
+    @press = Press(cell, event, mark_rects(cell))
     if painting.tool == :move { return moving.press(room.place(cell.row, cell.column)) }
     painting.begin_stroke(room, cell)
   }
 
+  // This is none for any pointer but the one that's pressed.
+  fn aim_of(event: PointerEvent) -> Aim? {
+    if @press?.pointer == event.id { @press?.aim(event, room.layout) } else { none }
+  }
+
   fn drag(event: PointerEvent) {
-    if @pointer == event.id and store.stroke is not none {
-      painting.extend_stroke(@click?.cell_at(event) else cell_under(event, room.layout))
-    }
+    if store.stroke is not none and aim_of(event) is some(aim) { painting.extend_stroke(aim.cell) }
   }
 
   fn release(event: PointerEvent) {
-    if @pointer != event.id { return }
-    @pointer = none
+    aim = aim_of(event) else return
+    @press = none
     if painting.tool != :move { return painting.finish_stroke() }
-    clicked = @click?.cell_at(event)
-    cell = clicked else cell_under(event, room.layout)
-    if clicked is not none or is_inside(event) { moving.release(room.place(cell.row, cell.column)) }
+    if not aim.is_outside { moving.release(room.place(aim.cell.row, aim.cell.column)) }
   }
 
   // The browser takes a finger away like this when it begins to scroll.
   fn interrupt() {
-    @pointer = none
+    @press = none
     store.preview(none)
     moving.interrupt()
   }
@@ -86,7 +83,7 @@ view Benches(room: Room) {
   fn step(event: KeyEvent) {
     next = cell_after(event.key, @cursor, room.layout) else return
     event.prevent_default()
-    Window.focus("seat-{next.row}-{next.column}")
+    Window.focus(seat_id(next))
   }
 
   <div
@@ -98,7 +95,7 @@ view Benches(room: Room) {
     on.pointermove={drag(event)}
     on.pointerup={release(event)}
     on.pointercancel={interrupt()}
-    on.wheel={@click = none}
+    on.wheel={if edit @press is some(press) { press.become_drag() }}
   >
     for row, desks in chart(store.exam, store.seating, room) key row {
       <div class="bench-row">
@@ -106,12 +103,15 @@ view Benches(room: Room) {
           <div class="bench">
             for desk in seats key desk.place.column {
               cell = Cell { row, column: desk.place.column }
+
+              // With a handler for moves, even an empty one, a pressed seat follows the pointer
+              // outside the room too. Its events then bubble up to the benches.
               <SeatButton
                 desk={desk}
                 is_upstairs={room.is_upstairs}
                 tabindex={if cell == @cursor { 0 } else { -1 }}
                 on.focus={@last_focused = cell}
-                on.pointerdown={press(cell, event)}
+                on.pointerdown={begin_press(cell, event)}
                 on.pointermove={}
                 on.click={if event.click_count == 0 { use_tool(cell) }}
               />

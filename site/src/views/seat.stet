@@ -8,7 +8,7 @@ import ../state/store
 
 pub view SeatButton(desk: Desk, is_upstairs: Bool, ...button) {
   <button
-    id="seat-{desk.place.row}-{desk.place.column}"
+    id={seat_id(Cell { row: desk.place.row, column: desk.place.column })}
     class="plain seat"
     class.taken={desk.student is not none}
     class.in-stroke={store.stroke?.area.has(desk.place.row, desk.place.column) == true}
@@ -35,10 +35,13 @@ pub view SeatButton(desk: Desk, is_upstairs: Bool, ...button) {
   </button>
 }
 
+// The id of a seat's button.
+pub fn seat_id(cell: Cell) -> HtmlName { "seat-{cell.row}-{cell.column}" }
+
 // Where a seat's marks are drawn in the window.
 pub fn mark_rects(cell: Cell) -> List<Rect> {
   ["near-door", "access", "clash"].filter_map(
-    mark => page.rect("#seat-{cell.row}-{cell.column} .{mark}")
+    mark => page.rect("#{seat_id(cell)} .{mark}")
   )
 }
 
