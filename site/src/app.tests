@@ -64,6 +64,42 @@ test "a teacher goes from the example to door lists of their own" {
   expect tab.texts(css(".summary tbody th")) == ["601–618", "701–717"]
 }
 
+test "the example in README.md runs as shown" {
+  tab = open_tab("/")
+  tab.click("Start your own exam")
+  for (class, rolls) in [
+    ("Class 9", "9A01-9A04"),
+    ("Class 10", "10A01-10A03\n10A04, Asha Rao, yes"),
+  ] {
+    tab.click("Add a class")
+    tab.type("Class name", class)
+    for control in ["Save class", "Add students to {class}"] { tab.click(control) }
+    tab.type("Roll numbers", rolls)
+    tab.click("Enroll 4 students")
+  }
+
+  tab.click("Date sheet")
+  add_sitting(tab, "2027-03-08")
+  add_paper(tab, "Mar 8, 2027", "Hindi", ["Class 9"])
+  add_paper(tab, "Mar 8, 2027", "Science", ["Class 10"])
+
+  for control in ["Seats", "Add the first room"] { tab.click(control) }
+  for field in ["Rows", "Benches across"] { tab.type(field, "2") }
+  for control in ["Save room", "Paint the missing seats"] { tab.click(control) }
+  expect tab.is_visible("Everyone has a seat.")
+  expect tab.texts(css(".headline")) == ["8 of 8 students seated"]
+  expect tab.texts(css(".bench-row:first-child .seat b")) == ["9A01", "10A04", "9A03", "10A03"]
+  expect tab.texts(css(".bench-row:last-child .seat b")) == ["10A01", "9A02", "10A02", "9A04"]
+  expect tab.texts(css(".packet b")) == ["6 × Hindi", "6 × Science"]
+
+  tab.click("Print")
+  expect tab.texts(css(".sheet h2")) == ["Room 1"]
+  expect tab.texts(css(".summary tbody :is(td, th)"))
+    == ["Class 9", "9A01–9A04", "4", "Class 10", "10A01–10A04", "4"]
+  expect tab.texts(css(".names li:last-child > *")).last() == "A2"
+  expect tab.has_text(css(".names"), "Asha Rao")
+}
+
 test "no sequence of clicks and keys makes the page panic" {
   set_time_limit(120s)
   tab = open_with(with_one_sitting(exam_in([["Ab xa", "ba .."], ["c."]], [4, 2, 1])))
