@@ -40,9 +40,7 @@ pub fn seat_id(cell: Cell) -> HtmlName { "seat-{cell.row}-{cell.column}" }
 
 // Where a seat's marks are drawn in the window.
 pub fn mark_rects(cell: Cell) -> List<Rect> {
-  ["near-door", "access", "clash"].filter_map(
-    mark => page.rect("#{seat_id(cell)} .{mark}")
-  )
+  ["near-door", "access", "clash"].filter_map(mark => page.rect("#{seat_id(cell)} .{mark}"))
 }
 
 // What the marks on the seats mean.
